@@ -1,0 +1,65 @@
+// What a pallet is built from, and the weight that its layers put on each other. A stack is a list
+// of layers from the bottom up.
+import ./layout { Layout, arrange }
+import ./units { Count, Footprint, Grams, Length }
+
+// `bears` is the stacking limit: the most that may stand on one carton.
+pub data Carton {
+  name: Text,
+  length: Length,
+  width: Length,
+  height: Length,
+  weight: Grams,
+  bears: Grams,
+}
+
+pub fn Carton.area(self) -> Int { @length * @width }
+
+// Stops are numbered from 1, in the order that the driver reaches them.
+pub type Stop = Size where it >= 1
+
+pub data Layer { carton: Carton, count: Count, stop: Stop, layout: Layout }
+
+pub fn Layer.new(carton: Carton, count: Count, stop: Stop, deck: Footprint) -> Layer {
+  Layer { carton, count, stop, layout: arrange(count, carton.length, carton.width, deck) }
+}
+
+pub fn Layer.weight(self) -> Int { @count * @carton.weight }
+pub fn Layer.area(self) -> Int { @count * @carton.area() }
+pub fn Layer.footprint(self) -> Footprint { @layout.footprint() }
+
+// A small layer doesn't spread its weight over a large one. So the load is taken to fall on the
+// fewest cartons that could be under the layer above.
+pub fn Layer.bearers(self, above: Layer) -> Int {
+  claim 1 <= result <= @count
+  claim result == @count or result * @carton.area() >= above.area()
+  claim (result - 1) * @carton.area() < above.area()
+
+  min(@count, above.area().ceil_div(@carton.area()))
+}
+
+pub fn Layer.capacity(self, above: Layer) -> Int {
+  claim 0 <= result <= @count * @carton.bears
+
+  @bearers(above) * @carton.bears
+}
+
+pub fn weight_of(stack: [Layer]) -> Int { stack.sum(layer => layer.weight()) }
+pub fn height_of(stack: [Layer]) -> Int { stack.sum(layer => Int(layer.carton.height)) }
+
+// How many grams too many stand on the layer at `level`. It's crushed if that's above zero.
+pub fn overload(stack: [Layer], level: Size) -> Int {
+  require level < stack.size
+  claim result >= weight_of(stack[level + 1..]) - stack[level].count * stack[level].carton.bears
+
+  above = stack.get(level + 1) else return 0
+  weight_of(stack[level + 1..]) - stack[level].capacity(above)
+}
+
+// How far the layer at `level` sticks out past the one that it stands on.
+pub fn ledge(stack: [Layer], level: Size) -> Int {
+  require level < stack.size
+
+  if level == 0 { return 0 }
+  stack[level].footprint().overhang(stack[level - 1].footprint())
+}
