@@ -1,0 +1,57 @@
+// What happens to a pallet at one stop. The driver lifts off whatever is in the way, top layer
+// first, and piles it beside the pallet, so that pile is upside down. Once the delivery is out, the
+// pile goes back on, which puts it in its old order.
+import ./stack { Layer, Stop }
+
+// A layer is known all along the route by its position in the pallet as it was built.
+pub type Position = Size
+
+// Each list is from the bottom up.
+pub data Visit {
+  arriving: List<Position>,
+  side_pile: List<Position>,
+  delivered: List<Position>,
+  leaving: List<Position>,
+}
+
+pub fn Visit.new(layers: [Layer], stop: Stop) -> Visit {
+  claim every at in 0..layers.size { result.arriving.has(at) == (layers[at].stop >= stop) }
+  claim every at in 0..layers.size { result.delivered.has(at) == (layers[at].stop == stop) }
+  claim every at in 0..layers.size { result.leaving.has(at) == (layers[at].stop > stop) }
+
+  // The driver lifts all that's on top of this delivery, and nothing else.
+  claim every at in 0..layers.size {
+    result.side_pile.has(at)
+      == (layers[at].stop > stop and any below in 0..at { layers[below].stop == stop })
+  }
+
+  lowest = layers.find_where(layer => layer.stop == stop) else layers.size
+  all = positions(layers)
+  leaving = all.filter(at => layers[at].stop > stop)
+  Visit {
+    arriving: all.filter(at => layers[at].stop >= stop),
+    side_pile: leaving.filter(at => at > lowest).reversed(),
+    delivered: all.filter(at => layers[at].stop == stop),
+    leaving,
+  }
+}
+
+pub fn positions(layers: [Layer]) -> List<Position> {
+  claim result.size == layers.size and every at in 0..layers.size { result[at] == at }
+
+  List.filled_by(layers.size, at => Position(at))
+}
+
+pub fn pick(layers: [Layer], chosen: [Position]) -> List<Layer> { chosen.map(at => layers[at]) }
+
+// The stops that these layers go to, in the route's order.
+pub fn stops_of(layers: [Layer]) -> List<Stop> {
+  claim every layer in layers { result.has(layer.stop) }
+
+  var stops = List<Stop>()
+  for layer in layers {
+    if not stops.has(layer.stop) { stops.push(layer.stop) }
+  }
+
+  stops.sorted()
+}
