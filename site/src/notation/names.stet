@@ -1,0 +1,52 @@
+// Matches what was typed to the name of a carton or a stop. Case and plurals don't matter, and some
+// of a name's words will do if they fit no other name. A misspelling is never taken for a name.
+import ./tokens { Token, span_of }
+
+pub data Name { text: Text, stems: List<Text> }
+
+pub fn Name.new(line: Str, tokens: [Token]) -> Name {
+  Name { text: span_of(tokens).of(line), stems: tokens.map(token => stem(token.word)) }
+}
+
+fn stem(word: Str) -> Text {
+  if word.size <= 3 or word.ends_with("ss") { return word }
+  if word.size > 4 and word.strip_suffix("ies") is some(start) { return "{start}y" }
+  if ["oes", "ches", "shes", "sses", "xes"].any(ending => word.ends_with(ending)) {
+    return word.trim_suffix("es")
+  }
+
+  word.trim_suffix("s")
+}
+
+// The positions of the names that this could stand for.
+pub fn Name.meanings(self, names: [Name]) -> List<Int> {
+  var exact = List<Int>(), partial = List<Int>()
+  is_telling = @stems.any(is_telling_word)
+  for at, name in names {
+    if name.stems == @stems { exact.push(at) }
+    if is_telling and @stems.all(it => name.stems.has(it)) { partial.push(at) }
+  }
+
+  if exact.is_empty() { partial } else { exact }
+}
+
+// A number, a unit or "the" isn't enough to tell a name by.
+fn is_telling_word(word: Str) -> Bool {
+  word.size >= 3 and not word[0].is_digit() and word is not "the" | "and" | "for"
+}
+
+// A name that this would stand for, but for a slip in some of its words.
+pub fn Name.near_miss(self, names: [Name]) -> Text? {
+  found =
+    try names.first_where(name => @stems.all(typed => name.stems.any(it => is_near(typed, it))))
+  found.text
+}
+
+// Whether at most one letter was added, dropped or changed, or two were transposed.
+pub fn is_near(typed: Str, meant: Str) -> Bool {
+  if typed.size < 3 { return typed == meant }
+  start = typed.common_prefix(meant).size
+  end = typed[start..].common_suffix(meant[start..]).size
+  (a, b) = (typed[start..typed.size - end].char_list(), meant[start..meant.size - end].char_list())
+  (a.size <= 1 and b.size <= 1) or (a.size == 2 and a == b.reversed())
+}
