@@ -1,11 +1,12 @@
 // Matches what was typed to the name of a carton or a stop. Case and plurals don't matter, and some
 // of a name's words will do if they fit no other name. A misspelling is never taken for a name.
-import ./tokens { Token, span_of }
+import ./tokens { Span, Token, span_of }
 
-pub data Name { text: Text, stems: List<Text> }
+pub data Name { text: Text, span: Span, stems: List<Text> }
 
 pub fn Name.new(line: Str, tokens: [Token]) -> Name {
-  Name { text: span_of(tokens).of(line), stems: tokens.map(token => stem(token.word)) }
+  span = span_of(tokens)
+  Name { text: span.of(line), span, stems: tokens.map(token => stem(token.word)) }
 }
 
 fn stem(word: Str) -> Text {

@@ -1,0 +1,153 @@
+// Reads the carton list. Each line has a name and five figures: the length, width and height, the
+// weight and the stacking limit, as in "flour 400x300x180 12kg holds 90kg".
+import ../rules/stack { Carton }
+import ../rules/units { Grams, Length }
+import ./names { Name }
+import ./tokens { Query, Token, span_of, tokenize }
+
+// A line that can't be read keeps its name, so that a layer which means this carton is queried, and
+// isn't matched to another one with a similar name. Lines count from 0.
+pub data Entry { line: Size, name: Name, reading: Reading }
+pub type Reading = carton(Carton) | query(Query)
+
+pub fn read_cartons(text: Str) -> List<Entry> {
+  var entries = List<Entry>()
+  for at, line in text.lines() {
+    tokens = tokenize(if is_csv(line) { line.replace(",", " ") } else { line })
+    if not tokens.is_empty() { entries.push(read_entry(at, line, tokens)) }
+  }
+
+  var uses = Map<List<Text>, Int>()
+  for entry in entries { uses.get_or_insert(entry.name.stems, 0) += 1 }
+  for edit entry in entries {
+    if entry.reading is :carton(_) and uses.get(entry.name.stems) != 1 {
+      question = "“{entry.name.text}” is listed more than once. Which is right?"
+      entry.reading = :query(Query { span: entry.name.span, question })
+    }
+  }
+
+  entries
+}
+
+// In "flour,400,300,180,12,90" no comma is a decimal mark.
+fn is_csv(line: Str) -> Bool {
+  line.count(",") == 5 and not line.contains(", ") and not line.has('\t')
+}
+
+fn read_entry(at: Size, line: Str, tokens: [Token]) -> Entry {
+  figures = figures_in(tokens)
+  {
+    [.., length, width, height, first, second] = figures[..] else fail incomplete(tokens)
+    named = tokens[..length.position]
+    last_word = named.last() else fail incomplete(tokens)
+
+    // With no times signs to go by, a sixth figure could be a column that we don't know.
+    is_crossed = length.after.has("x")
+    if is_crossed != width.after.has("x") or (last_word.is_number() and not is_crossed) {
+      fail incomplete(tokens)
+    }
+
+    name = Name(line, named)
+    Entry {
+      line: at,
+      name,
+      reading: :carton(read_carton(name.text, [length, width, height], first, second)),
+    }
+  } catch query {
+    name_end = max(1, figures.first_where(it => it.position > 0)?.position else tokens.size)
+    Entry { line: at, name: Name(line, tokens[..name_end]), reading: :query(query) }
+  }
+}
+
+fn incomplete(tokens: [Token]) -> Query {
+  Query {
+    span: span_of(tokens),
+    question: "A carton needs a name, three sizes, a weight and a stacking limit, as in “flour 400x300x180 12kg holds 90kg”.",
+  }
+}
+
+// A number, and the words between it and the next one.
+data Figure { token: Token, position: Size, after: List<Text> }
+
+fn figures_in(tokens: [Token]) -> List<Figure> {
+  var figures = List<Figure>()
+  for position, token in tokens {
+    if token.is_number() {
+      figures.push(Figure { token, position, after: [] })
+    } else if not figures.is_empty() {
+      figures[figures.size - 1].after.push(token.word)
+    }
+  }
+
+  figures
+}
+
+fn Figure.query(self, question: Str) -> Query { Query { span: @token.span, question } }
+
+table millimetres_in(unit: Str) -> Int? {
+  "mm" => 1
+  "cm" => 10
+  "m"  => 1000
+  else => none
+}
+
+table grams_in(unit: Str) -> Int? {
+  "g"                      => 1
+  "kg" or "kgs" or "kilos" => 1000
+  else                     => none
+}
+
+fn announces_limit(word: Str) -> Bool {
+  word is "holds" | "bears" | "takes" | "max" | "limit" | "stack" | "stacking"
+}
+
+fn is_padding(word: Str) -> Bool {
+  announces_limit(word) or word is "weighs" | "weight" | "each" | "and" | "up" | "to" | "on" | "top"
+}
+
+fn read_carton(name: Str, sizes: [Figure; 3], first: Figure, second: Figure) -> Carton {
+  for at, size in sizes {
+    size.allow(
+      word => millimetres_in(word) is not none
+        or if at < 2 { word == "x" } else { is_padding(word) }
+    )
+  }
+
+  // A unit after the last size goes for all three.
+  unit = sizes[2].after.filter_map(word => millimetres_in(word)).first()
+  (length, width, height) = (sizes[0].length(unit), sizes[1].length(unit), sizes[2].length(unit))
+  if unit is none and max(length, width) <= 120 {
+    fail sizes[0].query(
+      "That's tiny for a carton. Are these centimetres? Write cm or mm after the sizes."
+    )
+  }
+
+  is_limit_first = sizes[2].after.any(word => announces_limit(word))
+    and not first.after.any(word => announces_limit(word))
+  (weight, bears) = if is_limit_first { (second, first) } else { (first, second) }
+  Carton { name, length, width, height, weight: weight.grams(), bears: bears.grams() }
+}
+
+fn Figure.allow(self, is_known: fn(Str) -> Bool) {
+  if @after.first_where(word => not is_known(word)) is some(word) {
+    fail @query("What is “{word}” here? Sizes are in mm, cm or m, and weights in kg or g.")
+  }
+}
+
+fn Figure.length(self, shared_unit: Int?) -> Length {
+  unit = @after.filter_map(word => millimetres_in(word)).first() else shared_unit else 1
+  Length.of(@scaled(unit)) else fail @query("A size has to be from 1 mm to 10 m.")
+}
+
+fn Figure.grams(self) -> Grams {
+  @allow(word => grams_in(word) is not none or is_padding(word))
+  unit = @after.filter_map(word => grams_in(word)).first() else 1000
+  Grams.of(@scaled(unit)) else fail @query("That's more than ten tonnes.")
+}
+
+fn Figure.scaled(self, unit: Int) -> Int {
+  thousandths =
+    @token.thousandths() else fail @query("What number is this? Write it like 1200 or 1.2.")
+  if thousandths * unit % 1000 != 0 { fail @query("Give this to the nearest millimetre or gram.") }
+  thousandths * unit / 1000
+}

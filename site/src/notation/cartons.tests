@@ -1,0 +1,59 @@
+fn readings(text: Str) -> List<Reading> { read_cartons(text).map(entry => entry.reading) }
+
+fn question(line: Str) -> Text {
+  if readings(line) is [:query(query)] { query.question } else { "no query" }
+}
+
+test "a carton can be written in many ways" {
+  line = each(
+    "Flour 400x300x180 12.5kg holds 90kg",
+    "Flour: 40 × 30 × 18 cm, weighs 12,5 kg, takes up to 90 kg on top",
+    "Flour\t400\t300\t180\t12.5\t90",
+    "Flour,400,300,180,12.5,90",
+    "Flour 0.4m x 30cm x 180mm max 90 kg weight 12500 g  # new supplier",
+  )
+
+  expect readings(line) == [
+    :carton(Carton {
+      name: "Flour",
+      length: 400,
+      width: 300,
+      height: 180,
+      weight: 12_500,
+      bears: 90_000,
+    }),
+  ]
+}
+
+expect read_cartons("\n# drinks\ncola 24x330ml 400x270x125 9kg 80kg")
+    .map(it => (it.line, it.name.text))
+  == [(2, "cola 24x330ml")]
+
+test "a line with too few figures, or too many, is queried" {
+  line = each(
+    "flour",
+    "flour 400x300x180 12kg",
+    "400x300x180 12 90",
+    "cola 330 400x270x125 9kg",
+    "flour 400 300 180 12 90 8",
+  )
+  expect question(line).starts_with("A carton needs")
+}
+
+expect question("flour 40x30x18 12kg 90kg").contains("centimetres")
+expect question("flour 400x300x180 26lb 90kg").contains("“lb”")
+expect question("flour 400x300x180 12kg stack 5 high").contains("“high”")
+expect question("flour 400x300x0 12kg 90kg").contains("from 1 mm")
+expect question("flour 400x300x180 12kg 1,200kg").contains("What number")
+
+test "neither of two cartons with one name is trusted" {
+  expect readings("egg 400x300x180 9 20\nEggs 400x300x180 9 90") is [:query(_), :query(_)]
+}
+
+test "any text can be pasted" (text: Text) {
+  for entry in read_cartons(text) {
+    if entry.reading is :query(query) {
+      expect not query.span.of(text.lines()[entry.line]).is_empty()
+    }
+  }
+}
