@@ -1,0 +1,162 @@
+// Reads a layer: how many cartons, which kind and for which stop, as in "8 flour for Hill School".
+// The line is cut in two at every gap, and is understood only if that gives just one meaning.
+import ../rules/stack { Carton, Stop }
+import ../rules/units { Count }
+import ./cartons { Entry }
+import ./names { Name }
+import ./tokens { Query, Token, span_of }
+
+pub data Order { carton: Carton, count: Count, stop: Stop }
+
+// A line, and the names that it can use. If the `route` is empty, stops go by their numbers alone.
+pub data Context { line: Str, cartons: [Entry], carton_names: [Name], route: [Name] }
+
+// Why one way of cutting a line doesn't work. The more that was `understood`, the likelier it is to
+// be the way that was meant.
+data Doubt { query: Query, understood: Int }
+
+fn doubt(tokens: [Token], question: Str, understood: Int = 0) -> Doubt {
+  Doubt { query: Query { span: span_of(tokens), question }, understood }
+}
+
+pub fn Context.read_order(self, tokens: [Token]) -> Order {
+  var orders = List<Order>(), doubts = @doubts_if_uncut(tokens)
+  for gap in 1..tokens.size {
+    for (goods, place) in [(tokens[..gap], tokens[gap..]), (tokens[gap..], tokens[..gap])] {
+      order = @read_halves(goods, place) catch found {
+        doubts.push(found)
+        continue
+      }
+
+      if not orders.has(order) { orders.push(order) }
+    }
+  }
+
+  match orders {
+    [order] => order
+    [] => fail (doubts.min_by(it => -it.understood) else panic("a line has a doubt")).query
+    else => fail doubt(tokens, "This can be read in two ways. Try “8 flour for stop 2”.").query
+  }
+}
+
+fn Context.doubts_if_uncut(self, tokens: [Token]) -> List<Doubt> {
+  _ = @read_goods(tokens) catch _ {
+    return [
+      doubt(
+        tokens,
+        "Is this a layer? One reads like “8 flour for Deli”, and a remark starts with #.",
+        1,
+      ),
+    ]
+  }
+
+  [doubt(tokens, "Which stop is this for?", 9)]
+}
+
+fn Context.read_halves(self, goods: [Token], place: [Token]) -> Order {
+  signpost = if is_signpost(place[0].word) { 2 } else { 0 }
+  (carton, count) = @read_goods(goods) catch found {
+    _ = @read_stop(place) catch _ {
+      fail Doubt { ..found, understood: found.understood + signpost }
+    }
+
+    fail Doubt { ..found, understood: found.understood + signpost + 3 }
+  }
+
+  stop = @read_stop(place) catch found {
+    fail Doubt { ..found, understood: signpost + 3 + goods.size }
+  }
+
+  Order { carton, count, stop }
+}
+
+// Reads "8 flour", "8 x flour", "8 cases of flour", "flour x8" or "flour 8".
+fn Context.read_goods(self, tokens: [Token]) -> (Carton, Count) {
+  // The number in "7 Up" belongs to the name.
+  whole = Name(@line, tokens)
+  if @carton_names.any(name => name.stems.starts_with(whole.stems)) {
+    fail doubt(tokens, "How many cartons?", 2)
+  }
+
+  (number, rest) = match tokens {
+    [first, _, ..] if first.is_number() => (first, tokens[1..])
+    [.., _, last] if last.is_number() => (last, tokens[..tokens.size - 1])
+    else => fail doubt(tokens, "How many cartons, and of what?")
+  }
+
+  carton = @read_carton(without_packaging(rest))
+  count = Count.of(number.whole_number() else 0)
+    else fail doubt([number], "How many? A layer has from 1 to 999 whole cartons.", 2)
+  (carton, count)
+}
+
+fn without_packaging(tokens: [Token]) -> [Token] {
+  var rest = tokens
+  while rest.size > 1 and is_packaging(rest[0].word) { rest = rest[1..] }
+  if rest.size > 1 and rest[rest.size - 1].word == "x" { rest[..rest.size - 1] } else { rest }
+}
+
+fn is_packaging(word: Str) -> Bool {
+  word is "x" | "of" | "case" | "cases" | "cs" | "carton" | "cartons" | "ctn" | "ctns" | "box"
+    | "boxes"
+}
+
+fn Context.read_carton(self, tokens: [Token]) -> Carton {
+  typed = Name(@line, tokens)
+  meanings = typed.meanings(@carton_names)
+  if meanings.is_empty() and tokens.any(token => token.word is "+" | "and") {
+    fail doubt(tokens, "Is this two kinds of carton? Give each a line of its own.", 1)
+  }
+
+  [at] = meanings else fail doubt(tokens, ask_about(typed, @carton_names, "in the carton list"), 1)
+  entry = @cartons[at]
+  :carton(carton) = entry.reading else fail doubt(
+    tokens,
+    "Line {entry.line + 1} of the carton list, for “{entry.name.text}”, has a query of its own.",
+    2,
+  )
+  carton
+}
+
+fn is_signpost(word: Str) -> Bool { word is "for" | "to" | "at" | "stop" | "drop" }
+
+// Reads "Deli", "for Deli", "stop 2" or "stop 2 Deli".
+fn Context.read_stop(self, tokens: [Token]) -> Stop {
+  start = tokens.find_where(token => not is_signpost(token.word))
+    else fail doubt(tokens, "Which stop is this for?")
+  named = tokens[start..]
+  typed = Name(@line, named)
+  if typed.meanings(@route) is [at] { return Stop(at + 1) }
+  if start > 0 and named[0].whole_number() is some(number) {
+    return @read_numbered_stop(number, named)
+  }
+
+  if @route.is_empty() {
+    fail doubt(
+      named,
+      "Where does “{typed.text}” come? Put a line such as “Route: Deli, School” above this pallet.",
+    )
+  }
+
+  fail doubt(named, ask_about(typed, @route, "on the route"))
+}
+
+fn Context.read_numbered_stop(self, number: Int, tokens: [Token]) -> Stop {
+  missing = doubt(tokens[..1], "The route has no stop {number}.")
+  stop = Stop.of(number) else fail missing
+  if 0 < @route.size < stop { fail missing }
+  if tokens.size > 1 and Name(@line, tokens[1..]).meanings(@route) != [stop - 1] {
+    fail doubt(tokens, "Which stop is this? The number and the words don't agree.")
+  }
+
+  stop
+}
+
+fn ask_about(typed: Name, names: [Name], place: Str) -> Text {
+  if typed.meanings(names) is [first, second, ..] {
+    return "Which “{typed.text}”: {names[first].text}, or {names[second].text}?"
+  }
+
+  hint = typed.near_miss(names).map(name => " Do you mean “{name}”?") else ""
+  "“{typed.text}” isn't {place}.{hint}"
+}
