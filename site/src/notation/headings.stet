@@ -1,0 +1,138 @@
+// Reads the parts of a sheet that aren't cartons: routes, pallets' headings and layers' labels.
+import unicode
+import ../rules/units { Footprint, Length }
+import ./names { Name, is_near }
+import ./tokens { Query, Span, Token, span_of, without_remark }
+
+// A layer's line may start with a bullet, or with a label such as "3." or "Layer 3:". The `body` is
+// the rest, and is the part that a swap moves.
+pub data Label { number: Int?, body: Span }
+
+const digits = ascii_set("0123456789")
+const blanks = ascii_set(" \t")
+const label_marks = ascii_set(".):- \t")
+
+pub fn read_label(line: Str) -> Label {
+  bare = unicode.split_prefix_where(line, c => c.is_space() or c is '-' | '*' | '•').1
+  (number, rest) = split_number(bare).map(((n, after)) => (some(n), after)) else (none, bare)
+  start = line.size - rest.size
+  Label { number, body: Span { start, end: start + rest.trim_end().size } }
+}
+
+fn split_number(text: Str) -> (Int, Str)? {
+  lower = text.lower_ascii()
+  word = if lower.starts_with("layer") { 5 } else if lower.starts_with("l") { 1 } else { 0 }
+  start = text.bytes.skip(word, blanks)
+  end = text.bytes.skip(start, digits)
+  number = try text[start..end].to_int()
+
+  // With no word before it and no mark after it, the number is a count.
+  is_marked = text[end..].bytes is ['.' | ')' | ':', ' ' | '\t', ..]
+  if word == 0 and not is_marked { return none }
+  (number, text[end..].trim_start_chars(label_marks))
+}
+
+// A line such as "Driver: Sam" is a remark.
+pub fn is_caption(line: Str) -> Bool {
+  (word, rest) = line.cut(':')
+  rest is not none and word.trim().lower_ascii() is "date" | "van" | "vehicle" | "driver" | "note"
+}
+
+pub fn starts_route(tokens: [Token]) -> Bool {
+  is_near(tokens[0].word, "route") or tokens[0].word is "stops" | "drops" | "run"
+}
+
+// Reads "Route: Deli, School" or "Route 7: Deli -> School".
+pub fn read_route(line: Str, tokens: [Token]) -> List<Name> {
+  unclear = Query {
+    span: span_of(tokens),
+    question: "Is this a route? One reads like “Route: Deli, School”.",
+  }
+
+  colon = without_remark(line).bytes.find(':') else fail unclear
+  groups = split_stops(line, tokens.filter(token => token.span.start > colon))
+  if groups.is_empty() { fail unclear }
+
+  var stops = List<Name>()
+  for at, group in groups {
+    // A small number in front is the stop's own, and a larger one is part of an address.
+    number = group[0].whole_number() else 0
+    is_numbered = group.size > 1 and 1 <= number <= groups.size
+    if is_numbered and number != at + 1 {
+      fail Query { span: span_of(group), question: "Is this stop {number}, or stop {at + 1}?" }
+    }
+
+    name = Name(line, group[if is_numbered { 1 } else { 0 }..])
+    if stops.any(earlier => earlier.stems == name.stems) {
+      fail Query {
+        span: name.span,
+        question: "“{name.text}” is on the route twice. Which call gets the goods?",
+      }
+    }
+
+    stops.push(name)
+  }
+
+  stops
+}
+
+const stop_separators = ascii_set(",;|\t")
+
+fn split_stops(line: Str, tokens: [Token]) -> List<List<Token>> {
+  var groups: List<List<Token>> = [[]]
+  for at, token in tokens {
+    gap = if at == 0 { "" } else { line[tokens[at - 1].span.end..token.span.start] }
+    is_arrow = token.word == "then" or token.span.of(line) is ">" | "→"
+    if is_arrow or gap.bytes.find_in(stop_separators) is not none { groups.push([]) }
+    if not is_arrow { groups[groups.size - 1].push(token) }
+  }
+
+  groups.filter(group => not group.is_empty())
+}
+
+pub data Heading { title: Text, deck: Footprint? }
+
+pub fn starts_heading(tokens: [Token]) -> Bool { tokens[0].word is "pallet" | "plt" }
+
+// Reads "Pallet A", "Pallet 2 chilled", "Pallet B (euro)" or "Pallet C 1000x600".
+pub fn read_heading(line: Str, tokens: [Token]) -> Heading {
+  var named = tokens.filter(token => token.word != "mm")
+  deck = take_deck(edit named)
+
+  // A pallet's own name, such as "A-12", has no spaces. Any number after that could be a layer or a
+  // limit, which mustn't be lost in a title.
+  var name_end = min(2, named.size)
+  while name_end < named.size
+      and not span_of(named[1..=name_end]).of(line).bytes.any(it => it.is_space()) {
+    name_end += 1
+  }
+
+  if named[name_end..].any(token => token.is_number()) {
+    fail Query {
+      span: span_of(tokens),
+      question: "Is this a heading? One reads like “Pallet A”, “Pallet A euro” or “Pallet A 1000x600”.",
+    }
+  }
+
+  Heading { title: span_of(named[..name_end]).of(line), deck }
+}
+
+// Finds the deck that a heading asks for, and removes its figures from the tokens.
+fn take_deck(edit tokens: List<Token>) -> Footprint? {
+  for at in 2..tokens.size - 1 {
+    if tokens[at].word == "x" and deck_of(tokens[at - 1], tokens[at + 1]) is some(deck) {
+      tokens.remove_range(at - 1, at + 2)
+      return deck
+    }
+  }
+
+  is_euro = tokens.any(token => token.word is "euro" | "eur" | "epal")
+  if is_euro { Footprint { length: 1200, width: 800 } } else { none }
+}
+
+fn deck_of(length: Token, width: Token) -> Footprint? {
+  Footprint {
+    length: try Length.of(try length.whole_number()),
+    width: try Length.of(try width.whole_number()),
+  }
+}
