@@ -1,0 +1,142 @@
+// Reads a whole sheet. Every line gets a meaning, and one that has no other is a query.
+import ../rules/stack { Layer }
+import ../rules/units { Footprint }
+import ./cartons { Entry }
+import ./headings {
+  Heading, is_caption, read_heading, read_label, read_route, starts_heading, starts_route,
+}
+import ./layer_line { Context }
+import ./names { Name }
+import ./tokens { Query, Span, Token, span_of, tokenize, without_remark }
+
+pub type Meaning = remark | route(List<Name>) | heading(Heading) | layer(Layer) | query(Query)
+
+// `number` counts from 1. `offset` is where the line starts in the sheet's text.
+pub data Line { key number: Int, offset: Int, text: Text, meaning: Meaning }
+
+pub fn Line.layer(self) -> Layer? {
+  if @meaning is :layer(layer) { layer } else { none }
+}
+
+// Where the part of this line that a swap moves is in the sheet's text.
+pub fn Line.body(self) -> Span {
+  body = read_label(@text).body
+  Span { start: @offset + body.start, end: @offset + body.end }
+}
+
+// A pallet's lines, from its heading to the next one, or else the lines above the first heading.
+pub data Section {
+  title: Text? = none,
+  deck: Footprint,
+  route: List<Name> = [],
+  lines: List<Line> = [],
+}
+
+pub fn Section.layer_lines(self) -> List<Line> { @lines.filter(line => line.meaning is :layer(_)) }
+pub fn Section.has_layers(self) -> Bool { @lines.any(line => line.meaning is :layer(_)) }
+pub fn Section.is_pallet(self) -> Bool { @title is not none or @has_layers() }
+
+data Reader {
+  cartons: [Entry],
+  carton_names: List<Name>,
+  house_deck: Footprint,
+  section: Section,
+  finished: List<Section> = [],
+  route: List<Name> = [],
+  last_label: Int? = none,
+}
+
+pub fn read_sheet(text: Str, cartons: [Entry], house_deck: Footprint) -> List<Section> {
+  carton_names = cartons.map(entry => entry.name)
+  var reader = Reader { cartons, carton_names, house_deck, section: Section { deck: house_deck } }
+  var number = 1, offset = 0
+  for line in text.split('\n') {
+    meaning = reader.meaning_of(line) catch query { Meaning.query(query) }
+    reader.add(Line { number, offset, text: line, meaning })
+    number += 1
+    offset += line.size + 1
+  }
+
+  reader.finish_section(none, house_deck)
+  reader.finished
+}
+
+fn Reader.add(edit self, take line: Line) {
+  if line.meaning is :heading(heading) {
+    @finish_section(heading.title, heading.deck else @house_deck)
+  }
+
+  if line.meaning is :route(stops) {
+    @route = stops
+    if not @section.has_layers() { @section.route = stops }
+  }
+
+  @section.lines.push(line)
+}
+
+// The title and the deck are those of the next section.
+fn Reader.finish_section(edit self, title: Text?, take deck: Footprint) {
+  finished = replace(edit @section, Section { title, deck, route: @route })
+  if not finished.lines.is_empty() { @finished.push(finished) }
+  @last_label = none
+}
+
+fn Reader.meaning_of(edit self, line: Str) -> Meaning {
+  tokens = tokenize(line)
+  if tokens.is_empty() { return wordless_meaning(line) }
+
+  // A layer is tried first, since a carton may be called "pallet wrap".
+  layer = @read_layer(line, tokens) catch query {
+    if is_caption(line) { return :remark }
+    if starts_heading(tokens) { return :heading(read_heading(line, tokens)) }
+    if not starts_route(tokens) { fail query }
+
+    // If this route can't be read, the pallets below it mustn't be checked against the last one.
+    @route = []
+    return :route(read_route(line, tokens))
+  }
+
+  @check_place(line, span_of(tokens))
+  :layer(layer)
+}
+
+// A line with no words is a blank or a rule, unless it's a ditto mark.
+fn wordless_meaning(line: Str) -> Meaning {
+  if not ["\"", "'", "“", "”", "’"].any(mark => without_remark(line).contains(mark)) {
+    return :remark
+  }
+
+  fail Query {
+    span: read_label(line).body,
+    question: "The same again? Write the layer out in full.",
+  }
+}
+
+fn Reader.read_layer(self, line: Str, tokens: [Token]) -> Layer {
+  body = read_label(line).body
+  words = tokens.filter(token => token.span.start >= body.start)
+  if words.is_empty() {
+    fail Query { span: span_of(tokens), question: "What goes in this layer?" }
+  }
+
+  context = Context { line, cartons: @cartons, carton_names: @carton_names, route: @route }
+  order = context.read_order(words)
+  Layer(order.carton, order.count, order.stop, @section.deck)
+}
+
+// Queries a layer that's clear in itself, if it's unclear where it goes.
+fn Reader.check_place(edit self, line: Str, span: Span) {
+  if @route != @section.route {
+    fail Query { span, question: "Which pallet is this on? Put a Pallet line after the new route." }
+  }
+
+  label = read_label(line).number else return
+  if @last_label is some(last) and label <= last {
+    fail Query {
+      span,
+      question: "Layer {label} after layer {last}? Write them from the bottom up.",
+    }
+  }
+
+  @last_label = label
+}

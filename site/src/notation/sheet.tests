@@ -1,0 +1,61 @@
+import ../rules/fixtures { deck }
+import ./cartons { read_cartons }
+
+const stock = "flour 400x300x180 12 90\npallet wrap 400x300x180 5 50"
+
+fn sections(text: Str) -> List<Section> { read_sheet(text, read_cartons(stock), deck) }
+
+// A letter for each line, or a layer's stop, with a space between sections.
+fn outline(text: Str) -> Text {
+  sections(text).map(section => section.lines.map(letter).join("")).join(" ")
+}
+
+fn letter(line: Line) -> Text {
+  match line.meaning {
+    :remark => "-"
+    :route(_) => "R"
+    :heading(_) => "P"
+    :layer(layer) => "{layer.stop}"
+    :query(_) => "?"
+  }
+}
+
+expect outline("") == "-"
+expect outline("8 flour stop 2\n8 flour stop 1") == "21"
+
+expect outline("Van: 3\nRoute: Deli, Inn\nPallet A\n8 flour Inn\n----\nPallet B\n8 flour Deli")
+  == "-R P2- P1"
+
+expect outline("Pallet A\r\nRoute: Deli, Inn\r\npallet wrap x2 Inn\r\n") == "PR2-"
+
+test "a route goes for the pallets below it" {
+  expect outline("Route: Deli, Inn\n8 flour Inn\nRoute: Inn, Deli\nPallet B\n8 flour Inn")
+    == "R2R P1"
+}
+
+test "a route that can't be read doesn't leave the last one in force" {
+  expect outline("Route: Deli, Inn\n8 flour Inn\nRout Inn, Deli\nPallet B\n8 flour Inn") == "R2? P?"
+}
+
+test "a route in the middle of a pallet leaves that pallet queried" {
+  expect outline("Pallet A\n8 flour stop 1\nRoute: Deli, Inn\n8 flour Inn") == "P1R?"
+}
+
+expect outline("8 flour stop 1\n  \"\nditto\n3.") == "1???"
+expect outline("2. 8 flour stop 1\n1. 8 flour stop 1\nPallet B\n1. 8 flour stop 1") == "1? P1"
+expect sections("Pallet A euro\nPallet B").map(section => section.deck.width) == [800, 1000]
+
+const pieces: List<Text> = [
+  "\n", "\n", " ", "Pallet", "Route:", "8", "flour", "stop", "x", ",", ".", "#", "é", "L", "-",
+  "\r",
+]
+
+test "no line is lost or altered" (picks: List<u8>, ending: Text) {
+  text = picks.map(pick => pieces[Int(pick) % pieces.size]).join("") + ending
+  lines = sections(text).flat_map(section => section.lines)
+  expect lines.map(line => line.text).join("\n") == text
+  for line in lines {
+    expect line.text.contains(line.body().of(text))
+    if line.meaning is :query(query) { expect not query.span.of(line.text).is_empty() }
+  }
+}
