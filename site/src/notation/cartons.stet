@@ -124,8 +124,9 @@ fn read_carton(name: Str, sizes: [Figure; 3], first: Figure, second: Figure) -> 
 
   is_limit_first = sizes[2].after.any(word => announces_limit(word))
     and not first.after.any(word => announces_limit(word))
-  (weight, bears) = if is_limit_first { (second, first) } else { (first, second) }
-  Carton { name, length, width, height, weight: weight.grams(), bears: bears.grams() }
+  (one, other) = (first.grams(), second.grams())
+  (weight, bears) = if is_limit_first { (other, one) } else { (one, other) }
+  Carton { name, length, width, height, weight, bears }
 }
 
 fn Figure.allow(self, is_known: fn(Str) -> Bool) {

@@ -1,0 +1,53 @@
+// Checks one section of a sheet, and gives its verdict.
+import ../notation/sheet { Line, Section }
+import ../rules/faults { Fault, Load, is_safely_built }
+import ../rules/limits { Limits }
+import ../rules/visit { Position }
+
+pub table Verdict | stamp: Str {
+  sound           | "Sound"
+  faulty          | "To correct"
+  queried         | "Queried"
+  empty           | "Empty"
+}
+
+pub type Pallet {
+  pub readonly section: Section,
+  pub readonly limits: Limits,
+  pub readonly load: Load,
+  pub readonly faults: List<Fault>,
+}
+  // Every layer that was read is checked.
+  claim @load == load_of(@section)
+  claim @faults == @load.faults(@limits)
+  claim if @faults.is_empty() { is_safely_built(@load, @limits) }
+
+pub fn load_of(section: Section) -> Load {
+  Load { deck: section.deck, layers: section.lines.filter_map(line => line.layer()) }
+}
+
+pub fn Pallet.new(section: Section, limits: Limits) -> Pallet {
+  claim result.section == section and result.limits == limits
+
+  load = load_of(section)
+  Pallet { section, limits, faults: load.faults(limits), load }
+}
+
+pub fn Pallet.verdict(self) -> Verdict {
+  spec has_query = any line in @section.lines { line.meaning is :query(_) }
+  claim (result == :queried) == has_query
+  claim (result == :sound) == (not has_query and @faults.is_empty() and not @load.layers.is_empty())
+  claim if result == :sound { is_safely_built(@load, @limits) }
+
+  if @section.lines.any(line => line.meaning is :query(_)) { return :queried }
+  if @load.layers.is_empty() { return :empty }
+  if @faults.is_empty() { :sound } else { :faulty }
+}
+
+pub fn Pallet.title(self) -> Text { @section.title else "Unnamed pallet" }
+
+pub fn Pallet.line_of(self, layer: Position) -> Line { @section.layer_lines()[layer] }
+
+pub fn Pallet.stop_name(self, stop: Int) -> Text {
+  @section.route.get(stop - 1)?.text else "stop {stop}"
+}
