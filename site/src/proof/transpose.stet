@@ -1,0 +1,47 @@
+// Offers a pallet's swap, and makes it in the text that was typed.
+import ../notation/cartons { Entry }
+import ../notation/sheet { read_sheet }
+import ../notation/tokens { Span }
+import ../rules/limits { Limits }
+import ../rules/swap { Swap, brings_no_fault, suggest }
+import ./pallet { Pallet, load_of }
+
+// A queried line may be a layer, and nothing could be promised about what a swap would do to it.
+pub fn offer(pallet: Pallet) -> Swap? {
+  claim if result is some(swap) { brings_no_fault(swap, pallet.load, pallet.limits) }
+  claim if pallet.verdict() == :queried { result is none }
+
+  if pallet.verdict() == :faulty { suggest(pallet.load, pallet.limits) } else { none }
+}
+
+// Returns the sheet with the swap made in the section at `index`. It's none if that swap isn't the
+// one on offer, or if the new text would be read as anything but the same pallets with that swap.
+pub fn accept(sheet: Str, cartons: [Entry], limits: Limits, index: Size, swap: Swap) -> Text? {
+  sections = read_sheet(sheet, cartons, limits.deck())
+  pallet = Pallet(try sections.get(index), limits)
+  if offer(pallet) != swap { return none }
+
+  corrected =
+    transposed(sheet, pallet.line_of(swap.lower).body(), pallet.line_of(swap.upper).body())
+  var promised = sections.map(load_of)
+  promised[index] = swap.applied_to(pallet.load)
+  if read_sheet(corrected, cartons, limits.deck()).map(load_of) != promised { return none }
+  corrected
+}
+
+fn transposed(text: Str, first: Span, second: Span) -> Text {
+  require first.start <= first.end <= second.start <= second.end <= text.size
+
+  // The two parts change places, and all that's before, between and after them is as it was.
+  spec typed = text.bytes
+  claim result.bytes
+    == typed[..first.start]
+      + typed[second.start..second.end]
+      + typed[first.end..second.start]
+      + typed[first.start..first.end]
+      + typed[second.end..]
+  claim result.size == text.size
+
+  between = text[first.end..second.start]
+  "{text[..first.start]}{second.of(text)}{between}{first.of(text)}{text[second.end..]}"
+}
