@@ -21,6 +21,10 @@ pub fn Footprint.overhang(self, base: Footprint) -> Int {
   max(@length - base.length, @width - base.width).ceil_div(2)
 }
 
+pub fn Footprint.is_worse_across(self, base: Footprint) -> Bool {
+  @width - base.width > @length - base.length
+}
+
 pub fn Footprint.describe(self) -> Text { "{@length} × {@width} mm" }
 
 pub fn kg(grams: Int) -> Text {
