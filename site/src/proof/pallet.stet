@@ -2,7 +2,7 @@
 import ../notation/sheet { Line, Section }
 import ../rules/faults { Fault, Load, is_safely_built }
 import ../rules/limits { Limits }
-import ../rules/visit { Position }
+import ../rules/visit { Position, positions }
 
 pub table Verdict | stamp: Str {
   sound           | "Sound"
@@ -50,4 +50,24 @@ pub fn Pallet.line_of(self, layer: Position) -> Line { @section.layer_lines()[la
 
 pub fn Pallet.stop_name(self, stop: Int) -> Text {
   @section.route.get(stop - 1)?.text else "stop {stop}"
+}
+
+// The layer that a fault is marked on. For the whole pallet's height or weight, that's the first
+// one to pass the limit.
+pub fn Pallet.blamed_layer(self, fault: Fault) -> Position? {
+  if fault.layer is some(at) { return at }
+  positions(@load.layers).first_where(at => {
+    so_far = Load { deck: @load.deck, layers: @load.layers[..=at] }
+    if fault.kind == :too_tall {
+      so_far.height(@limits) > @limits.max_height
+    } else {
+      so_far.weight(@limits) > @limits.max_kg * 1000
+    }
+  })
+}
+
+pub fn Pallet.faults_on(self, line: Line) -> List<Fault> {
+  if line.meaning is not :layer(_) { return [] }
+  at = @section.lines.count(other => other.meaning is :layer(_) and other.number < line.number)
+  @faults.filter(fault => @blamed_layer(fault) == at)
 }

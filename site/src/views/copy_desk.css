@@ -1,0 +1,16 @@
+.copy {
+  display: grid;
+  grid-template-columns: minmax(0, 1fr);
+  gap: 0.7rem;
+  margin: 0 0.75rem 1rem;
+  padding: 0.75rem;
+  border-radius: 4px;
+  background: var(--manila);
+  box-shadow: 0 6px 18px #0006;
+}
+
+.editor { --code-min-height: 12rem; --code-max-height: max(12rem, 100dvh - 16.5rem) }
+
+@media (max-width: 899px) {
+  .editor { --code-max-height: 13rem }
+}

@@ -1,0 +1,85 @@
+// One pallet's lines as they were typed, marked up.
+import ../notation/headings { read_label }
+import ../notation/sheet { Line }
+import ../notation/tokens { Span, without_remark }
+import ../proof/note { Note }
+import ../proof/pallet { Pallet }
+import ../rules/faults { Fault }
+import ../rules/units { kg }
+
+pub view PalletProof(pallet: Pallet) {
+  is_pallet = pallet.section.is_pallet()
+
+  <section
+    class="pallet"
+    class.preamble={not is_pallet}
+    aria-label={if is_pallet { pallet.title() } else { "Top of the sheet" }}
+  >
+    <div class="vignette">
+      if is_pallet {
+        <p class="stamp stamp-{pallet.verdict().name}">{pallet.verdict().stamp}</p>
+      }
+    </div>
+    <div class="lines">
+      for row, line in pallet.section.lines key row {
+        faults = pallet.faults_on(line)
+        <span class="line-number" style.grid-row={row + 1}>
+          if not line.text.is_blank() { "{line.number}" }
+        </span>
+        <div class="line" style.grid-row={row + 1}>
+          <TypedLine line={line} faults={faults}/>
+          if gloss(pallet, line) is some(reading) { <p class="gloss aside">{reading}</p> }
+        </div>
+        <div class="margin" style.grid-row={row + 1}>
+          if line.meaning is :query(query) {
+            <p class="query"><b>"Query. "</b>{query.question}</p>
+          }
+          for at, fault in faults key at {
+            note = Note(pallet, fault)
+            <p class="note"><b>"{note.headline}: "</b>{note.remark}</p>
+          }
+        </div>
+      }
+    </div>
+  </section>
+}
+
+view TypedLine(line: Line, faults: [Fault]) {
+  <p
+    class="typed"
+    class.heading={line.meaning is :heading(_)}
+    class.remark={line.meaning is :remark}
+  >
+    if line.meaning is :query(query) {
+      <Underlined text={line.text} span={query.span} kind="query"/>
+    } else if faults.first() is some(fault) {
+      span = Span {
+        start: read_label(line.text).body.start,
+        end: without_remark(line.text).trim_end().size,
+      }
+      <Underlined text={line.text} span={span} kind={fault.kind.name}/>
+    } else {
+      {line.text}
+    }
+  </p>
+}
+
+view Underlined(text: Str, span: Span, kind: Literal) {
+  {text[..span.start]}
+  <mark class="under-{kind}">{span.of(text)}</mark>
+  {text[span.end..]}
+}
+
+// What a line was taken to mean, so that a misreading can be seen.
+fn gloss(pallet: Pallet, line: Line) -> Text? {
+  match line.meaning {
+    :layer(layer) => "{layer.count} × {layer.carton.name}, {kg(layer.weight())}, stop {layer.stop}"
+    :route(stops) => List.filled_by(stops.size, at => "{at + 1} {stops[at].text}").join(" · ")
+    :heading(_) => {
+      (height, weight) = (pallet.load.height(pallet.limits), pallet.load.weight(pallet.limits))
+      caveat = if pallet.verdict() == :queried { ", without what's queried" } else { "" }
+      "{pallet.load.deck.describe()}, {height} mm tall, {kg(weight)}{caveat}"
+    }
+    :remark | :query(_) => none
+  }
+}
