@@ -24,6 +24,7 @@
 }
 
 body { background: var(--desk); color: var(--ink) }
+p, ol, ul, dl, dd, figure, h1, h2, h3, h4 { margin: 0 }
 
 .small-caps { font-size: 0.75rem; letter-spacing: 0.14em; text-transform: uppercase }
 .aside { color: var(--faint-ink); font-style: italic }

@@ -1,8 +1,9 @@
 import extra/panes { Pane, Panes }
 import ./views/copy_desk { CopyDesk }
+import ./views/engraving { Hatchings }
 import ./views/proof_page { ProofPage }
 
-const layout = [Pane { label: "Copy", size: 410, least: 300 }, Pane { label: "Proof", least: 480 }]
+const layout = [Pane { label: "Copy", size: 440, least: 300 }, Pane { label: "Proof", least: 480 }]
 
 fn has_room_for_panes() -> Bool { Window.size().0 >= 900 }
 
@@ -33,5 +34,6 @@ view Page() {
         <ProofPage/>
       }
     </main>
+    <Hatchings/>
   </div>
 }

@@ -16,6 +16,14 @@ test "the first screen is a sample, marked up" {
   ]
 }
 
+test "each pallet is drawn from its own lines" {
+  tab = open_tab("/")
+  expect tab.attribute(css("[aria-label='Pallet B'] .vignette svg"), "aria-label")
+    == "From the bottom up: 8 pasta, 4 apples, 16 olive oil"
+  expect tab.texts(css("[aria-label='Pallet B'] .vignette .stop-number")) == ["1", "2", "3"]
+  expect tab.texts(css(".vignette .accent-faulty")) == ["1", "2"]
+}
+
 test "each line says how it was read" {
   tab = open_tab("/")
   tab.type("Build sheet", "Route: Inn, Deli\nPallet Z euro\ntinned x8 deli\n4 eggs inn")

@@ -2,7 +2,7 @@
 import ../rules/faults { Fault, Stage }
 import ../rules/stack { weight_of }
 import ../rules/units { Footprint, kg }
-import ../rules/visit { Position, Visit, pick, positions }
+import ../rules/visit { Position, pick, positions }
 import ./pallet { Pallet }
 
 pub data Note { headline: Text, remark: Text, working: List<Step> }
@@ -13,17 +13,8 @@ pub type Role = term | total | outcome
 
 fn step(label: Str, figure: Str, role: Role = :term) -> Step { Step { label, figure, role } }
 
-// The layers in one of a pallet's stacks, from the bottom up.
-pub fn stack_at(pallet: Pallet, stage: Stage) -> List<Position> {
-  match stage {
-    :built => positions(pallet.load.layers)
-    :set_aside(stop) => Visit(pallet.load.layers, stop).side_pile
-    :rebuilt(stop) => Visit(pallet.load.layers, stop).leaving
-  }
-}
-
 pub fn Note.new(pallet: Pallet, fault: Fault) -> Note {
-  stack = stack_at(pallet, fault.stage)
+  stack = pallet.stack_at(fault.stage)
   level = stack.find_where(at => fault.layer == at) else 0
   var note = match fault.kind {
     :crushed => crushed(pallet, fault, stack[level], stack[level + 1..])

@@ -1,8 +1,8 @@
 // Checks one section of a sheet, and gives its verdict.
 import ../notation/sheet { Line, Section }
-import ../rules/faults { Fault, Load, is_safely_built }
+import ../rules/faults { Fault, Load, Stage, is_safely_built }
 import ../rules/limits { Limits }
-import ../rules/visit { Position, positions }
+import ../rules/visit { Position, Visit, positions }
 
 pub table Verdict | stamp: Str {
   sound           | "Sound"
@@ -50,6 +50,15 @@ pub fn Pallet.line_of(self, layer: Position) -> Line { @section.layer_lines()[la
 
 pub fn Pallet.stop_name(self, stop: Int) -> Text {
   @section.route.get(stop - 1)?.text else "stop {stop}"
+}
+
+// The layers in one of the pallet's stacks, from the bottom up.
+pub fn Pallet.stack_at(self, stage: Stage) -> List<Position> {
+  match stage {
+    :built => positions(@load.layers)
+    :set_aside(stop) => Visit(@load.layers, stop).side_pile
+    :rebuilt(stop) => Visit(@load.layers, stop).leaving
+  }
 }
 
 // The layer that a fault is marked on. For the whole pallet's height or weight, that's the first

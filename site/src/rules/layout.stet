@@ -23,6 +23,17 @@ pub fn Layout.footprint(self) -> Footprint {
   Footprint { length: span, width: depth }
 }
 
+// The widths of the cartons that make the layer's outline, from the pallet's side or from its end.
+pub fn Layout.faces(self, is_from_end: Bool) -> List<Int> {
+  if is_from_end != @is_crosswise {
+    return List.filled(@straight.rows(), Int(@straight.deep))
+      + List.filled(@turned.rows(), Int(@turned.deep))
+  }
+
+  widest = if @straight.span() >= @turned.span() { @straight } else { @turned }
+  List.filled(min(widest.count, widest.per_row), Int(widest.along))
+}
+
 // Where one carton lies, measured from a corner of its layer's footprint.
 pub data Spot { x: Int, y: Int, length: Int, width: Int }
 

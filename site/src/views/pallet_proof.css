@@ -1,13 +1,21 @@
 .pallet {
   display: grid;
-  grid-template-columns: 8.5rem minmax(0, 1fr);
+  grid-template-columns: 9.5rem minmax(0, 1fr);
   padding: 0.8rem 0 0.3rem;
   border-top: 1px solid var(--rule);
   break-inside: avoid;
 }
 
 .preamble { border-top: none; padding-bottom: 0 }
-.vignette { display: grid; align-content: start; justify-items: center; padding-bottom: 0.6rem }
+
+.vignette {
+  --engraving-height: 12rem;
+  display: grid;
+  gap: 0.9rem;
+  align-content: start;
+  justify-items: center;
+  padding: 0.2rem 0 0.6rem;
+}
 
 .stamp {
   padding: 0.1rem 0.5rem;

@@ -2,10 +2,12 @@
 import ../notation/headings { read_label }
 import ../notation/sheet { Line }
 import ../notation/tokens { Span, without_remark }
+import ../proof/elevation { as_built }
 import ../proof/note { Note }
 import ../proof/pallet { Pallet }
 import ../rules/faults { Fault }
 import ../rules/units { kg }
+import ./engraving { Engraving }
 
 pub view PalletProof(pallet: Pallet) {
   is_pallet = pallet.section.is_pallet()
@@ -18,6 +20,7 @@ pub view PalletProof(pallet: Pallet) {
     <div class="vignette">
       if is_pallet {
         <p class="stamp stamp-{pallet.verdict().name}">{pallet.verdict().stamp}</p>
+        <Engraving drawing={as_built(pallet)}/>
       }
     </div>
     <div class="lines">
