@@ -26,14 +26,14 @@ pub fn Stage.stop(self) -> Stop? {
 // millimetres, or for a buried delivery in the number of layers to lift.
 pub data Fault { kind: Kind, stage: Stage, layer: Position?, excess: Int }
 
-// Whether one of `known` is the same fault in the same place, and at least as bad.
+// Whether these are the same fault in the same place, however bad each is.
+pub fn Fault.is_same_as(self, other: Fault) -> Bool {
+  other.kind == @kind and other.stage == @stage and other.layer == @layer
+}
+
+// Whether one of `known` is this fault, and at least as bad.
 pub fn Fault.is_among(self, known: [Fault]) -> Bool {
-  known.any(
-    other => other.kind == @kind
-      and other.stage == @stage
-      and other.layer == @layer
-      and other.excess >= @excess
-  )
+  known.any(other => @is_same_as(other) and other.excess >= @excess)
 }
 
 // What the warehouse is promised about a pallet that has no faults.

@@ -3,13 +3,15 @@ import ../notation/headings { read_label }
 import ../notation/sheet { Line }
 import ../notation/tokens { Span, without_remark }
 import ../proof/elevation { as_built }
-import ../proof/note { Note }
 import ../proof/pallet { Pallet }
 import ../rules/faults { Fault }
 import ../rules/units { kg }
 import ./engraving { Engraving }
+import ./plate { MarginNote, OpenPlate }
 
-pub view PalletProof(pallet: Pallet) {
+pub view PalletProof(pallet: Pallet, index: Int) {
+  var opened: Fault? = none
+
   is_pallet = pallet.section.is_pallet()
 
   <section
@@ -38,12 +40,12 @@ pub view PalletProof(pallet: Pallet) {
             <p class="query"><b>"Query. "</b>{query.question}</p>
           }
           for at, fault in faults key at {
-            note = Note(pallet, fault)
-            <p class="note"><b>"{note.headline}: "</b>{note.remark}</p>
+            <MarginNote pallet={pallet} fault={fault} opened={edit @opened}/>
           }
         </div>
       }
     </div>
+    <OpenPlate pallet={pallet} index={index} opened={edit @opened}/>
   </section>
 }
 

@@ -4,6 +4,6 @@ import ./pallet_proof { PalletProof }
 
 pub view ProofPage() {
   <article class="paper">
-    for index, pallet in desk.pallets key index { <PalletProof pallet={pallet}/> }
+    for index, pallet in desk.pallets key index { <PalletProof pallet={pallet} index={index}/> }
   </article>
 }
