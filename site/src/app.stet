@@ -1,4 +1,5 @@
 import extra/panes { Pane, Panes }
+import widgets/toasts
 import ./views/copy_desk { CopyDesk }
 import ./views/engraving { Hatchings }
 import ./views/proof_page { ProofPage }
@@ -35,5 +36,6 @@ view Page() {
       }
     </main>
     <Hatchings/>
+    <toasts.ToastList/>
   </div>
 }

@@ -61,3 +61,11 @@ test "the sheet is still there after a reload" {
   tab.reload()
   expect tab.value("Build sheet") == "8 flour stop 2"
 }
+
+test "the proof follows the sheet even if the browser can't save it" {
+  tab = open_tab("/")
+  tab.type("Build sheet", "8 flour stop 2")
+  tab.set_storage_full(true)
+  tab.type("Build sheet", "18 flour stop 2")
+  expect tab.texts(css(".stamp")) == ["To correct"]
+}

@@ -14,13 +14,17 @@ pub fn offer(pallet: Pallet) -> Swap? {
   if pallet.verdict() == :faulty { suggest(pallet.load, pallet.limits) } else { none }
 }
 
-// Returns the sheet with the swap made in the section at `index`. It's none if that swap isn't the
-// one on offer, or if the new text would be read as anything but the same pallets with that swap.
+// Returns the sheet with the swap made in the section at `index`, or none if it isn't on offer.
 pub fn accept(sheet: Str, cartons: [Entry], limits: Limits, index: Size, swap: Swap) -> Text? {
-  sections = read_sheet(sheet, cartons, limits.deck())
-  pallet = Pallet(try sections.get(index), limits)
-  if offer(pallet) != swap { return none }
+  pallet = Pallet(try read_sheet(sheet, cartons, limits.deck()).get(index), limits)
+  if offer(pallet) == swap { exchange(sheet, cartons, limits, index, swap) } else { none }
+}
 
+// Exchanges two layers' lines, so doing it again undoes it. It's none if the new text would be read
+// as anything but the same pallets with those two layers swapped.
+pub fn exchange(sheet: Str, cartons: [Entry], limits: Limits, index: Size, swap: Swap) -> Text? {
+  sections = read_sheet(sheet, cartons, limits.deck())
+  pallet = Pallet(sections[index], limits)
   corrected =
     transposed(sheet, pallet.line_of(swap.lower).body(), pallet.line_of(swap.upper).body())
   var promised = sections.map(load_of)

@@ -14,3 +14,5 @@
 @media (max-width: 899px) {
   .editor { --code-max-height: 13rem }
 }
+
+.toolbar { display: flex; flex-wrap: wrap; justify-content: space-between }

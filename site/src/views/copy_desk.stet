@@ -1,5 +1,7 @@
 // The left of the desk, where the dispatcher pastes and edits her copy.
+import icons { Icon }
 import extra/code_view { CodeField, Mark }
+import widgets/toasts
 import ../desk
 import ../notation/tokens { Span }
 
@@ -12,7 +14,32 @@ pub view CopyDesk() {
       example="Route: Deli, School\n\nPallet A\n8 flour for School\n6 eggs for Deli"
       on.type={desk.type_sheet(value)}
     />
+    <Toolbar/>
   </section>
+}
+
+view Toolbar() {
+  <div class="toolbar">
+    <button class="ghost small" disabled={not desk.can_undo} on.click={desk.undo()}>
+      <Icon name={icons.undo_2}/>"Undo"
+    </button>
+    <button class="ghost small" disabled={not desk.can_redo} on.click={desk.redo()}>
+      <Icon name={icons.redo_2}/>"Redo"
+    </button>
+    <button class="ghost small" disabled={desk.job.sheet.is_empty()} on.click={copy_sheet()}>
+      <Icon name={icons.clipboard}/>"Copy sheet"
+    </button>
+  </div>
+}
+
+action copy_sheet() {
+  skip if running
+
+  if await Clipboard.write(desk.job.sheet) {
+    toasts.show("The sheet is copied.", kind: :success)
+  } else {
+    toasts.show("This browser wouldn't copy it. Select the text and copy that.", kind: :error)
+  }
 }
 
 live queried_in_sheet = desk.pallets.flat_map(pallet => pallet.section.lines.filter_map(line => {

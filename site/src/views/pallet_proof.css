@@ -3,6 +3,7 @@
   grid-template-columns: 9.5rem minmax(0, 1fr);
   padding: 0.8rem 0 0.3rem;
   border-top: 1px solid var(--rule);
+  outline: none;
   break-inside: avoid;
 }
 
@@ -69,4 +70,3 @@ mark {
 .under-query { background: #23549a1a; text-decoration: underline dotted 2px var(--blue-pencil) }
 
 .query { padding: 0.2rem 0.3rem; color: var(--blue-pencil); font-size: 0.92rem; line-height: 1.25; overflow-wrap: anywhere }
-.note { color: var(--red-ink) }

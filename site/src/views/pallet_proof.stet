@@ -1,15 +1,20 @@
 // One pallet's lines as they were typed, marked up.
+import widgets/toasts
+import ../desk
 import ../notation/headings { read_label }
 import ../notation/sheet { Line }
 import ../notation/tokens { Span, without_remark }
 import ../proof/elevation { as_built }
 import ../proof/pallet { Pallet }
+import ../proof/transpose { offer }
 import ../rules/faults { Fault }
+import ../rules/swap { Swap }
 import ../rules/units { kg }
 import ./engraving { Engraving }
 import ./plate { MarginNote, OpenPlate }
+import ./swap_marks { NoSwap, SwapMade, SwapOffer, TranspositionMark }
 
-pub view PalletProof(pallet: Pallet, index: Int) {
+pub view PalletProof(pallet: Pallet, index: Size) {
   var opened: Fault? = none
 
   is_pallet = pallet.section.is_pallet()
@@ -18,6 +23,7 @@ pub view PalletProof(pallet: Pallet, index: Int) {
     class="pallet"
     class.preamble={not is_pallet}
     aria-label={if is_pallet { pallet.title() } else { "Top of the sheet" }}
+    tabindex="-1"
   >
     <div class="vignette">
       if is_pallet {
@@ -25,28 +31,53 @@ pub view PalletProof(pallet: Pallet, index: Int) {
         <Engraving drawing={as_built(pallet)}/>
       }
     </div>
-    <div class="lines">
-      for row, line in pallet.section.lines key row {
-        faults = pallet.faults_on(line)
-        <span class="line-number" style.grid-row={row + 1}>
-          if not line.text.is_blank() { "{line.number}" }
-        </span>
-        <div class="line" style.grid-row={row + 1}>
-          <TypedLine line={line} faults={faults}/>
-          if gloss(pallet, line) is some(reading) { <p class="gloss aside">{reading}</p> }
-        </div>
-        <div class="margin" style.grid-row={row + 1}>
-          if line.meaning is :query(query) {
-            <p class="query"><b>"Query. "</b>{query.question}</p>
-          }
-          for at, fault in faults key at {
-            <MarginNote pallet={pallet} fault={fault} opened={edit @opened}/>
-          }
-        </div>
-      }
-    </div>
+    <MarkedLines pallet={pallet} index={index} opened={edit @opened}/>
     <OpenPlate pallet={pallet} index={index} opened={edit @opened}/>
   </section>
+}
+
+view MarkedLines(pallet: Pallet, index: Size, edit opened: Fault?) {
+  live offered = offer(pallet)
+
+  <div class="lines">
+    for row, line in pallet.section.lines key row {
+      faults = pallet.faults_on(line)
+      <span class="line-number" style.grid-row={row + 1}>
+        if not line.text.is_blank() { "{line.number}" }
+      </span>
+      <div class="line" style.grid-row={row + 1}>
+        <TypedLine line={line} faults={faults}/>
+        if gloss(pallet, line) is some(reading) { <p class="gloss aside">{reading}</p> }
+      </div>
+      <div class="margin" style.grid-row={row + 1}>
+        if line.meaning is :query(query) {
+          <p class="query"><b>"Query. "</b>{query.question}</p>
+        }
+        for at, fault in faults key at {
+          <MarginNote pallet={pallet} fault={fault} opened={edit @opened}/>
+        }
+        if row == 0 and pallet.verdict() == :faulty and @offered is none {
+          <NoSwap pallet={pallet}/>
+        }
+        if desk.latest_swap(index) is some(made)
+            and pallet.line_of(made.lower).number == line.number {
+          <SwapMade pallet={pallet} swap={made} on.undo={desk.undo_swap(index)}/>
+        }
+        if @offered is some(swap) and pallet.line_of(swap.upper).number == line.number {
+          <SwapOffer pallet={pallet} swap={swap} on.accept={accept(index, swap)}/>
+        }
+      </div>
+    }
+    if @offered is some(swap) { <TranspositionMark pallet={pallet} swap={swap}/> }
+  </div>
+}
+
+fn accept(index: Size, swap: Swap) {
+  if desk.accept_swap(index, swap) { return }
+  toasts.show(
+    "Those lines would read differently if swapped, so they're as you typed them.",
+    kind: :warning,
+  )
 }
 
 view TypedLine(line: Line, faults: [Fault]) {

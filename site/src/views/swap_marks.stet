@@ -1,0 +1,64 @@
+// The proofreader's marks for a swap: the loop that joins two lines, "tr" in the margin to offer
+// it, and "stet" to let the lines stand as they were.
+import ../proof/pallet { Pallet }
+import ../rules/swap { Swap, most_layers_searched }
+
+// The loop goes in the third column of a pallet's grid, which has a row for each line.
+pub view TranspositionMark(pallet: Pallet, swap: Swap) {
+  first_line = pallet.section.lines[0].number
+  from = pallet.line_of(swap.lower).number - first_line + 1
+  to = pallet.line_of(swap.upper).number - first_line + 1
+
+  <div class="transposition" style.grid-row="{from} / {to}" aria-hidden="true">
+    <svg viewBox="0 0 30 100" preserveAspectRatio="none">
+      <path d="M0 0C36 -3 32 32 18 50S38 104 0 100"/>
+    </svg>
+  </div>
+}
+
+pub view SwapOffer(pallet: Pallet, swap: Swap, on.accept) {
+  lines = lines_of(pallet, swap)
+
+  <div class="pencilled offer">
+    <abbr title="Transpose">"tr"</abbr>
+    <p>"Swap {lines}? {benefit(pallet, swap)}"</p>
+    <button
+      class="primary small screen-only"
+      aria-label="Accept the swap of {lines}"
+      on.click={on.accept()}
+    >
+      "Accept"
+    </button>
+  </div>
+}
+
+pub view SwapMade(pallet: Pallet, swap: Swap, on.undo) {
+  lines = lines_of(pallet, swap)
+
+  <div class="pencilled made screen-only">
+    <abbr title="Let it stand as it was">"stet"</abbr>
+    <p>"You swapped {lines}."</p>
+    <button class="small" aria-label="Undo the swap of {lines}" on.click={on.undo()}>"Undo"</button>
+  </div>
+}
+
+pub view NoSwap(pallet: Pallet) {
+  <p class="no-swap aside">
+    if pallet.load.layers.size > most_layers_searched {
+      "Swaps aren't tried on more than {most_layers_searched} layers. Is a Pallet line missing?"
+    } else {
+      "No single swap would safely help here."
+    }
+  </p>
+}
+
+fn lines_of(pallet: Pallet, swap: Swap) -> Text {
+  "lines {pallet.line_of(swap.lower).number} and {pallet.line_of(swap.upper).number}"
+}
+
+fn benefit(pallet: Pallet, swap: Swap) -> Text {
+  left = swap.faults_left(pallet.load, pallet.limits).size
+  if left == 0 { return "That makes the pallet sound." }
+  if left == pallet.faults.size { return "That eases a fault, but clears none." }
+  "That clears {pallet.faults.size - left} of {pallet.faults.size} faults."
+}

@@ -1,0 +1,76 @@
+import test_tabs { css, open_tab }
+import ../samples { Folder }
+
+with test_tabs
+
+const monday = Folder.monday.original().sheet
+
+const with_a_swapped = monday.replace(
+  "8 eggs for Hill School\n8 pasta for Hill School\n8 flour for Hill School",
+  "8 flour for Hill School\n8 pasta for Hill School\n8 eggs for Hill School",
+)
+
+test "a swap can be accepted, and undone" {
+  tab = open_tab("/")
+  expect tab.texts(css(".offer p")) == [
+    "Swap lines 6 and 8? That makes the pallet sound.",
+    "Swap lines 12 and 14? That makes the pallet sound.",
+  ]
+
+  tab.click("Accept the swap of lines 6 and 8")
+  expect tab.value("Build sheet") == with_a_swapped
+  expect tab.texts(css(".stamp")) == ["Sound", "To correct", "Sound"]
+  tab.click("Copy sheet")
+  expect tab.copied() == with_a_swapped
+  tab.click("Undo the swap of lines 6 and 8")
+  expect tab.value("Build sheet") == monday and tab.count(css(".made")) == 0
+}
+
+test "the mark runs from one of its lines to the other" {
+  tab = open_tab("/")
+  mark = tab.bounding_box(css("[aria-label='Pallet A'] .transposition"))
+  first = tab.bounding_box(css(".typed", text: "8 eggs for Hill School"))
+  second = tab.bounding_box(css(".typed", text: "8 flour for Hill School"))
+  expect first.y < mark.y < first.y + first.height
+  expect second.y < mark.y + mark.height < second.y + second.height
+}
+
+test "undoing one pallet's swap keeps a later one on another pallet" {
+  tab = open_tab("/")
+  tab.click("Accept the swap of lines 12 and 14")
+  tab.click("Accept the swap of lines 6 and 8")
+  tab.click("Undo the swap of lines 12 and 14")
+  expect tab.value("Build sheet") == with_a_swapped
+}
+
+test "after more typing, Undo takes back the typing and then the swap" {
+  tab = open_tab("/")
+  expect tab.is_disabled("Undo")
+  tab.click("Accept the swap of lines 6 and 8")
+  tab.type("Build sheet", "8 flour @1")
+  expect tab.count(css(".made")) == 0
+
+  tab.click("Undo")
+  expect tab.value("Build sheet") == with_a_swapped and tab.count(css(".made")) == 1
+  tab.click("Undo")
+  expect tab.value("Build sheet") == monday
+  tab.click("Redo")
+  tab.click("Redo")
+  expect tab.value("Build sheet") == "8 flour @1" and tab.is_disabled("Redo")
+}
+
+test "Undo can't erase what was typed in another tab" {
+  tab = open_tab("/")
+  tab.click("Accept the swap of lines 6 and 8")
+  open_tab("/").type("Build sheet", "# Tuesday\nPallet A\n8 flour @1")
+  expect tab.value("Build sheet") == "# Tuesday\nPallet A\n8 flour @1"
+  expect tab.is_disabled("Undo") and tab.count(css(".made")) == 0
+}
+
+test "the margin says how much a swap would mend, or that none would" {
+  tab = open_tab("/")
+  tab.type("Build sheet", "12 flour @1\n12 flour @2")
+  expect tab.texts(css(".offer p")) == ["Swap lines 1 and 2? That clears 1 of 3 faults."]
+  tab.type("Build sheet", "8 crisps @2\n8 flour @1")
+  expect tab.count(css(".offer")) == 0 and tab.is_visible("No single swap would safely help here.")
+}
