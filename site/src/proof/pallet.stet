@@ -48,10 +48,6 @@ pub fn Pallet.title(self) -> Text { @section.title else "Unnamed pallet" }
 
 pub fn Pallet.line_of(self, layer: Position) -> Line { @section.layer_lines()[layer] }
 
-pub fn Pallet.stop_name(self, stop: Int) -> Text {
-  @section.route.get(stop - 1)?.text else "stop {stop}"
-}
-
 // The layers in one of the pallet's stacks, from the bottom up.
 pub fn Pallet.stack_at(self, stage: Stage) -> List<Position> {
   match stage {

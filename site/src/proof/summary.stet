@@ -1,0 +1,27 @@
+// The verdict on a whole sheet.
+import ./pallet { Pallet }
+
+pub data Summary { headline: Text, detail: Text }
+
+// It's none if the sheet has nothing to check.
+pub fn summarize(sections: [Pallet]) -> Summary? {
+  pallets = sections.count(it => it.section.is_pallet())
+  sound = sections.count(it => it.verdict() == :sound)
+  faults = sections.sum(it => Int(it.faults.size))
+  queries = sections.sum(it => it.section.lines.count(line => line.meaning is :query(_)))
+  if pallets == 0 and queries == 0 { return none }
+
+  counted = pallets.with_noun("pallet", "pallets")
+  if sound == pallets and queries == 0 {
+    return Summary {
+      headline: "Passed for loading",
+      detail: "{counted} followed through every stop, with no faults.",
+    }
+  }
+
+  found = "{faults.with_noun("fault", "faults")} and {queries.with_noun("query", "queries")}"
+  Summary {
+    headline: "Returned for correction",
+    detail: "{found}, with {sound} of {counted} sound.",
+  }
+}
