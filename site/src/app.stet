@@ -1,8 +1,10 @@
 import extra/panes { Pane, Panes }
+import widgets/shortcuts
 import widgets/toasts
+import ./desk
+import ./views/book { Book, turn_by }
 import ./views/copy_desk { CopyDesk }
 import ./views/engraving { Hatchings }
-import ./views/proof_page { ProofPage }
 
 const layout = [Pane { label: "Copy", size: 440, least: 300 }, Pane { label: "Proof", least: 480 }]
 
@@ -17,8 +19,32 @@ task follow_window {
   }
 }
 
+type Action = next_page | previous_page | undo | redo
+
+const commands = [
+  shortcuts.Command { id: Action.next_page, label: "Next page", keys: "right" },
+  shortcuts.Command { id: Action.previous_page, label: "Previous page", keys: "left" },
+  shortcuts.Command { id: Action.undo, label: "Undo", keys: "mod+z" },
+  shortcuts.Command { id: Action.redo, label: "Redo", keys: "mod+shift+z" },
+]
+
+fn run(chosen: Action) {
+  match chosen {
+    :next_page => turn_by(1)
+    :previous_page => turn_by(-1)
+    :undo => desk.undo()
+    :redo => desk.redo()
+  }
+}
+
 view Page() {
-  <div class="desk light" class.side-by-side={@is_wide}>
+  var listener = shortcuts.Listener()
+
+  <div
+    class="desk light"
+    class.side-by-side={@is_wide}
+    on.keydown={if @listener.press(event, commands) is some(chosen) { run(chosen) }}
+  >
     <header class="masthead screen-only">
       <h1>"Pallet Sheet Proofreader"</h1>
       <p>"Hear of it before the driver phones."</p>
@@ -27,12 +53,12 @@ view Page() {
       if @is_wide {
         <Panes panes={layout}>
           view pane(index) {
-            if index == 0 { <CopyDesk/> } else { <ProofPage/> }
+            if index == 0 { <CopyDesk/> } else { <Book/> }
           }
         </Panes>
       } else {
         <CopyDesk/>
-        <ProofPage/>
+        <Book/>
       }
     </main>
     <Hatchings/>

@@ -1,11 +1,13 @@
 // Works out a side view of a stack, in millimetres. Across the drawing, 0 is the stack's centre.
 import ../rules/faults { Fault }
+import ../rules/stack { Stop }
 import ../rules/units { Footprint }
-import ../rules/visit { Position }
+import ../rules/visit { Position, Visit }
+import ./itinerary { crushed_before, faults_at }
 import ./pallet { Pallet }
 
 // How a layer is picked out. One that's `pressing` stands on a crushed one.
-pub type Accent = plain | faulty | crushed | pressing | lifted | delivered
+pub type Accent = plain | faulty | crushed | pressing | lifted | set_down | delivered
 
 // One layer. `faces` has the width of each carton that can be seen.
 pub data Tier {
@@ -107,4 +109,25 @@ fn illustrate_overhang(pallet: Pallet, fault: Fault, stack: [Position], level: I
   drawing.mark([fault])
   drawing.guide = :edges(extent(base, is_across), footprint.overhang(base))
   drawing
+}
+
+// The pallet as it arrives at a stop, the pile beside it and the pallet as it leaves, with
+// captions.
+pub fn scenes_at(pallet: Pallet, stop: Stop) -> List<(Text, Elevation)> {
+  visit = Visit(pallet.load.layers, stop)
+  (damage, faults) = (crushed_before(pallet, stop), faults_at(pallet, stop))
+
+  var arriving = Elevation(pallet, visit.arriving)
+  arriving.pick_out(visit.delivered, :delivered)
+  arriving.pick_out(visit.side_pile, :lifted)
+  arriving.mark(damage)
+
+  var leaving = Elevation(pallet, visit.leaving)
+  leaving.mark(damage + faults)
+  if visit.side_pile.is_empty() { return [("On arrival", arriving), ("Driving on", leaving)] }
+
+  var pile = Elevation(pallet, visit.side_pile, is_on_deck: false)
+  pile.pick_out(visit.side_pile, :set_down)
+  pile.mark(damage + faults.filter(fault => fault.stage is :set_aside(_)))
+  [("On arrival", arriving), ("The pile beside it", pile), ("Restacked", leaving)]
 }

@@ -101,7 +101,7 @@ view Cartons(tier: Tier) {
     :pressing => <path class="arrow" d="M{left - 65} {middle - 45}v90m-28 -36l28 36l28 -36"/>
     :lifted => <path class="arrow" d="M{left - 65} {middle + 45}v-90m-28 36l28 -36l28 36"/>
     :delivered => <path class="arrow" d="M{left - 25} {middle}h-90m36 -28l-36 28l36 28"/>
-    :plain | :faulty | :crushed => {}
+    :plain | :faulty | :crushed | :set_down => {}
   }
 }
 

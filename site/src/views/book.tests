@@ -1,0 +1,62 @@
+import test_tabs { css, open_tab, role }
+
+with test_tabs
+
+test "turning the pages follows the route" {
+  tab = open_tab("/")
+  expect tab.is_disabled("Previous page")
+  tab.click("Next page")
+  expect tab.texts(css("h2")) == ["Corner Deli"]
+  expect tab.texts(css(".standfirst")) == ["18 cartons to deliver, and 20 in the way."]
+  expect tab.texts(css("[aria-label='Pallet B'] li")) == [
+    "Lift off 16 olive oil, then 4 apples (199.2 kg), into a pile beside the pallet.",
+    "Deliver 8 pasta (48 kg).",
+    "Put back 4 apples, then 16 olive oil (199.2 kg).",
+  ]
+  expect tab.texts(css(".damage")) == ["Already crushed: the eggs on line 6."]
+
+  for _ in 0..5 { tab.press("right") }
+  expect tab.texts(css("h2")) == ["Bay Hotel"] and tab.texts(css(".page-number")) == ["Page 4 of 4"]
+  tab.press("left")
+  expect tab.texts(css("h2")) == ["Hill School"]
+  tab.press_in("Build sheet", "left")
+  expect tab.texts(css("h2")) == ["Hill School"]
+}
+
+test "a stop's page shows what restacking crushes" {
+  tab = open_tab("/")
+  tab.type("Build sheet", "Route: Deli, Inn, Cafe\n10 flour Deli\n8 pasta Cafe\n8 crisps Inn")
+  tab.click(role(:tab, "Deli"))
+  expect tab.texts(css(".scene .stop-number")) == ["1", "3", "2", "2", "3", "3", "2"]
+  expect tab.texts(css(".note"))
+    == ["Crushed in the pile at stop 1: 48 kg on a layer that holds 40 kg"]
+  expect tab.count(css(".all-clear")) == 0
+  tab.click(css(".note"))
+  expect tab.texts(css(".plate .caption")) == ["8 crisps", "8 pasta"]
+
+  tab.click("Next page")
+  expect tab.count(css(".plate")) == 0 and tab.count(css(".all-clear")) == 1
+  expect tab.texts(css(".damage")) == ["Already crushed: the crisps on line 4."]
+}
+
+test "an arrow key on a tab turns just one page" {
+  tab = open_tab("/")
+  tab.press_in(role(:tab, "The proof"), "right")
+  expect tab.texts(css("h2")) == ["Corner Deli"]
+}
+
+test "a queried pallet is never given the all-clear at a stop" {
+  tab = open_tab("/")
+  tab.type("Build sheet", "8 flour @1\n8 anvils @2")
+  tab.click("Next page")
+  expect tab.count(css(".doubt")) == 1 and tab.count(css(".all-clear")) == 0
+}
+
+test "the book falls back a page if its stop is deleted" {
+  tab = open_tab("/")
+  tab.click(role(:tab, "Bay Hotel"))
+  tab.type("Build sheet", "Route: Deli, Inn\n8 flour Deli")
+  expect tab.texts(css("h2")) == ["Inn"] and tab.is_visible("It's empty by now.")
+  tab.type("Build sheet", "")
+  expect tab.texts(css("h2")) == ["Nothing to read yet"]
+}
