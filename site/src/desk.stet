@@ -77,6 +77,7 @@ fn type_job(typed: Job) {
 }
 
 pub fn type_sheet(sheet: Str) { type_job(Job { ..@job, sheet }) }
+pub fn type_cartons(text: Str) { type_job(Job { ..@job, cartons: text }) }
 
 // Returns false if the lines can't be swapped without changing how the sheet reads.
 pub fn accept_swap(pallet: Size, swap: Swap) -> Bool {

@@ -1,20 +1,65 @@
 // The left of the desk, where the dispatcher pastes and edits her copy.
 import icons { Icon }
 import extra/code_view { CodeField, Mark }
+import widgets/tabs
 import widgets/toasts
 import ../desk
 import ../notation/tokens { Span }
+import ./carton_list { CartonList }
+
+table Drawer | label: Str {
+  sheet      | "Sheet"
+  cartons    | "Cartons"
+}
+
+var drawer = Drawer.sheet
 
 pub view CopyDesk() {
   <section class="copy screen-only" aria-label="Your copy">
-    <Editor
-      label="Build sheet"
-      text={desk.job.sheet}
-      marks={@queried_in_sheet}
-      example="Route: Deli, School\n\nPallet A\n8 flour for School\n6 eggs for Deli"
-      on.type={desk.type_sheet(value)}
-    />
-    <Toolbar/>
+    <tabs.Tabs
+      id="drawers"
+      aria-label="Your copy"
+      items={Drawer.all}
+      selected={@drawer}
+      on.select={@drawer = value}
+    >
+      view label(item) {
+        {item.label}
+        if item == :cartons and not @queried_in_cartons.is_empty() {
+          <span class="badge primary">"{@queried_in_cartons.size} queried"</span>
+        }
+      }
+    </tabs.Tabs>
+    <tabs.Panel id="drawers" class="drawer">
+      match @drawer {
+        :sheet => {
+          <p class="hint aside">
+            "Paste or type here. Each pallet's first line is its bottom layer."
+          </p>
+          <Editor
+            label="Build sheet"
+            text={desk.job.sheet}
+            marks={@queried_in_sheet}
+            example="Route: Deli, School\n\nPallet A\n8 flour for School\n6 eggs for Deli"
+            on.type={desk.type_sheet(value)}
+          />
+          <Toolbar/>
+        }
+        :cartons => {
+          <p class="hint aside">
+            "Give each carton's size, its weight, and what one holds on top."
+          </p>
+          <Editor
+            label="Carton list"
+            text={desk.job.cartons}
+            marks={@queried_in_cartons}
+            example="flour 400x300x200 12kg holds 90kg\neggs 40x30x24 cm 7.5kg holds 12kg"
+            on.type={desk.type_cartons(value)}
+          />
+          <CartonList entries={desk.cartons}/>
+        }
+      }
+    </tabs.Panel>
   </section>
 }
 
@@ -46,6 +91,11 @@ live queried_in_sheet = desk.pallets.flat_map(pallet => pallet.section.lines.fil
   :query(query) = line.meaning else return none
   some(mark(line.number, query.span))
 }))
+
+live queried_in_cartons = desk.cartons.filter_map(entry => {
+  :query(query) = entry.reading else return none
+  some(mark(entry.line + 1, query.span))
+})
 
 fn mark(line: Int, span: Span) -> Mark { Mark { line, start: span.start, end: span.end } }
 

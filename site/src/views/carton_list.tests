@@ -1,0 +1,17 @@
+import test_tabs { css, open_tab, role }
+
+with test_tabs
+
+test "the carton list shows how it was read, and the proof follows it" {
+  tab = open_tab("/")
+  tab.type("Build sheet", "Pallet A\n8 jam @1\n8 jam @1\nPallet B\n8 tea @1")
+  tab.click(role(:tab, "Cartons"))
+  tab.type("Carton list", "jam 40x30x15 cm 4500g holds 4kg\ntea 400x300x200 2kg")
+  expect tab.texts(css(".cartons td")).join(" ").trim() == "jam 400×300×150 4.5 kg 4 kg"
+  expect tab.texts(css(".carton-query b")) == ["Query, line 2."]
+  expect tab.texts(css(".stamp")) == ["To correct", "Queried"]
+  expect tab.texts(css(".note")) == ["Crushed: 36 kg on a layer that holds 32 kg"]
+
+  tab.click(role(:tab, "Sheet"))
+  expect tab.value("Build sheet").starts_with("Pallet A\n8 jam")
+}
