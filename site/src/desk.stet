@@ -30,6 +30,8 @@ fn save(changed: Job) {
   @saved.change(it => it.jobs[open] = copy changed)
 }
 
+pub fn set_limits(changed: Limits) { @saved.change(it => it.limits = copy changed) }
+
 // What Undo brings back. `swaps` has those accepted since the last typing, each with its pallet.
 data Version { job: Job, swaps: List<(Size, Swap)> = [] }
 

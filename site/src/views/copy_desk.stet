@@ -6,10 +6,12 @@ import widgets/toasts
 import ../desk
 import ../notation/tokens { Span }
 import ./carton_list { CartonList }
+import ./house_limits { HouseLimits }
 
 table Drawer | label: Str {
   sheet      | "Sheet"
   cartons    | "Cartons"
+  limits     | "House limits"
 }
 
 var drawer = Drawer.sheet
@@ -58,6 +60,7 @@ pub view CopyDesk() {
           />
           <CartonList entries={desk.cartons}/>
         }
+        :limits => <HouseLimits/>
       }
     </tabs.Panel>
   </section>

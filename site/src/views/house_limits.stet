@@ -1,0 +1,43 @@
+// The form for the house limits. A change takes effect as soon as its field is left.
+import ../desk
+import ../rules/limits { Limits, Setting }
+
+pub view HouseLimits() {
+  var refusal = ""
+
+  fn change(setting: Setting, figure: Int) {
+    @refusal = ""
+    changed = desk.limits.with_setting(setting, figure) else {
+      @refusal = "{setting.label} can't be {figure} {setting.unit}, so it's as it was."
+      return
+    }
+
+    desk.set_limits(changed)
+  }
+
+  for setting in Setting.all key setting {
+    <label class="setting">
+      <span>{setting.label}<small class="aside">{setting.hint}</small></span>
+      <span class="input">
+        <input
+          inputmode="numeric"
+          aria-label={setting.label}
+          value={desk.limits.get(setting)}
+          on.change={change(setting, value)}
+        />
+        {setting.unit}
+      </span>
+    </label>
+  }
+  <p class="refusal" role="alert">{@refusal}</p>
+  <button
+    class="small"
+    disabled={desk.limits == Limits {}}
+    on.click={
+      @refusal = ""
+      desk.set_limits(Limits {})
+    }
+  >
+    "Restore the usual limits"
+  </button>
+}

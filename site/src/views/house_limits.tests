@@ -1,0 +1,29 @@
+import test_tabs { css, open_tab, role }
+
+with test_tabs
+
+test "a house limit changes the verdicts, is kept, and can be restored" {
+  tab = open_tab("/")
+  tab.type("Build sheet", "8 flour @1")
+  tab.click(role(:tab, "House limits"))
+  tab.type("Greatest height", "349")
+  tab.press("enter")
+  tab.reload()
+  expect tab.texts(css(".note")) == ["Too tall: 350 mm, with 349 mm allowed"]
+  tab.click(role(:tab, "House limits"))
+  tab.click("Restore the usual limits")
+  expect tab.texts(css(".stamp")) == ["Sound"] and tab.value("Greatest height") == "1600"
+}
+
+test "a limit that makes no sense is turned down" {
+  tab = open_tab("/")
+  tab.click(role(:tab, "House limits"))
+  tab.type("Deck width", "0")
+  tab.press("enter")
+  expect tab.texts(css(".refusal")) == ["Deck width can't be 0 mm, so it's as it was."]
+  expect tab.value("Deck width") == "1000"
+
+  tab.type("Deck width", "")
+  tab.focus("Deck length")
+  expect tab.value("Deck width") == "1000"
+}
