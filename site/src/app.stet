@@ -1,10 +1,12 @@
 import extra/panes { Pane, Panes }
+import widgets/dialog
 import widgets/shortcuts
 import widgets/toasts
 import ./desk
 import ./views/book { Book, turn_by }
 import ./views/copy_desk { CopyDesk }
 import ./views/engraving { Hatchings }
+import ./views/masthead { Masthead }
 
 const layout = [Pane { label: "Copy", size: 440, least: 300 }, Pane { label: "Proof", least: 480 }]
 
@@ -45,10 +47,7 @@ view Page() {
     class.side-by-side={@is_wide}
     on.keydown={if @listener.press(event, commands) is some(chosen) { run(chosen) }}
   >
-    <header class="masthead screen-only">
-      <h1>"Pallet Sheet Proofreader"</h1>
-      <p>"Hear of it before the driver phones."</p>
-    </header>
+    <Masthead/>
     <main>
       if @is_wide {
         <Panes panes={layout}>
@@ -63,5 +62,6 @@ view Page() {
     </main>
     <Hatchings/>
     <toasts.ToastList/>
+    <dialog.ConfirmDialog/>
   </div>
 }

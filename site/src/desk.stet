@@ -26,8 +26,8 @@ pub live pallets =
   read_sheet(@job.sheet, @cartons, @limits.deck()).map(section => Pallet(section, @limits))
 
 fn save(changed: Job) {
-  open = @folder
-  @saved.change(it => it.jobs[open] = copy changed)
+  current = @folder
+  @saved.change(it => it.jobs[current] = copy changed)
 }
 
 pub fn set_limits(changed: Limits) { @saved.change(it => it.limits = copy changed) }
@@ -68,6 +68,18 @@ pub fn undo() {
 pub fn redo() {
   var later = copy @version
   if @history.redo(edit later) { show(later) }
+}
+
+pub fn open(chosen: Folder) {
+  if chosen == @folder { return }
+  forget_history()
+  @saved.change(it => it.folder = chosen)
+}
+
+pub live is_changed_sample = @folder != :own and @job != @folder.original()
+
+pub fn restore_sample() {
+  if @is_changed_sample { step_to(Version { job: @folder.original() }) }
 }
 
 // A burst of typing is one step to Undo.

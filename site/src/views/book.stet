@@ -17,8 +17,11 @@ live calls = calls_of(desk.pallets)
 live page = min(@chosen_page, @calls.size)
 
 pub fn turn_to(wanted: Int) {
-  if wanted == @page or not 0 <= wanted <= @calls.size { return }
-  @last_turn = if wanted > @page { :forward } else { :back }
+  if not 0 <= wanted <= @calls.size { return }
+  if wanted != @page {
+    @last_turn = if wanted > @page { :forward } else { :back }
+  }
+
   @chosen_page = wanted
   Window.scroll_into_view("book-top")
 }
