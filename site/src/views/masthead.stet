@@ -4,15 +4,22 @@ import widgets/menus
 import ../desk
 import ../samples { Folder }
 import ./book { turn_to }
+import ./guide { Guide }
 
 pub view Masthead() {
+  var shows_guide = false
+
   <header class="masthead screen-only">
     <h1>"Pallet Sheet Proofreader"</h1>
     <p class="motto wide-only">"Hear of it before the driver phones."</p>
     <div class="tools">
       <FolderMenu/>
+      <button class="tool" on.click={@shows_guide = true}>
+        <Icon name={icons.book_open}/>"Guide"
+      </button>
     </div>
   </header>
+  if @shows_guide { <Guide on.close={@shows_guide = false}/> }
 }
 
 view FolderMenu() {

@@ -1,0 +1,67 @@
+// The guide to the notation, and to how the sums are done.
+import widgets/dialog
+
+data Topic { key title: Text, example: Text, explanation: Text }
+
+const cartons = Topic {
+  title: "Cartons",
+  example: "flour 400x300x200 12kg holds 90kg\neggs: 40 × 30 × 24 cm, 7.5 kg, max 12 kg",
+  explanation: "These go under Cartons. After the name come the length, width and height, the weight, "
+    + "and the most that one carton can have on top. Six columns from a spreadsheet will do too.",
+}
+
+const sheet_topics = [
+  Topic {
+    title: "The route",
+    example: "Route: Corner Deli, Hill School",
+    explanation: "List the stops in the order they're reached, above the pallets that go to them. "
+      + "With no route, use stop numbers.",
+  },
+  Topic {
+    title: "Pallets",
+    example: "Pallet A\nPallet B euro\nPallet C 1200x1200",
+    explanation: "Each starts at its heading, and has the house's deck unless you give another.",
+  },
+  Topic {
+    title: "Layers",
+    example: "8 flour for Hill School\n2. flour x8 -> school\nDeli: 8 cases of eggs\n4 eggs (stop 1)  # a remark",
+    explanation: "Write them from the bottom up, each with one kind of carton and one stop. Part of a "
+      + "name is enough if it fits no other. Whatever is unclear is queried in blue.",
+  },
+]
+
+const sums = [
+  (
+    "Crushing.",
+    "A layer carries all that's above it. Under a smaller layer, only the cartons that it covers share the load.",
+  ),
+  ("Overhang.", "Cartons stand upright in the rows that fit best, centred on the deck."),
+  (
+    "Restacking.",
+    "The driver piles whatever is in the way beside the pallet, so the top layer ends up underneath, and then puts it back.",
+  ),
+]
+
+pub view Guide(on.close) {
+  <dialog.Sheet side={:right} class="guide" aria-label="Guide" on.close={on.close()}>
+    <div class="guide-head">
+      <h2>"How to write a sheet"</h2>
+      <button class="small" on.click={on.close()}>"Close"</button>
+    </div>
+    for topic in sheet_topics { <Explained topic={topic}/> }
+    <Explained topic={cartons}/>
+    <div class="topic">
+      <h3>"How it's checked"</h3>
+      for (name, rule) in sums key name { <p><b>{name}</b>" {rule}"</p> }
+      <p class="aside">"The arrow keys turn the pages. Your sheets never leave this browser."</p>
+    </div>
+  </dialog.Sheet>
+}
+
+view Explained(topic: Topic) {
+  <div class="topic">
+    <h3>{topic.title}</h3>
+    <pre>{topic.example}</pre>
+    <p>{topic.explanation}</p>
+  </div>
+}

@@ -1,0 +1,14 @@
+import test_tabs { css, open_tab, role }
+
+test "the guide's examples can be read" with test_tabs {
+  tab = open_tab("/")
+  tab.click("Guide")
+  expect tab.is_visible("How to write a sheet")
+  tab.click("Close")
+  expect not tab.is_visible("How to write a sheet")
+
+  tab.type("Build sheet", sheet_topics.map(topic => topic.example).join("\n"))
+  tab.click(role(:tab, "Cartons"))
+  tab.type("Carton list", cartons.example)
+  expect tab.count(css(".query")) == 0 and tab.texts(css(".stamp")) == ["Empty", "Empty", "Sound"]
+}
