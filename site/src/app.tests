@@ -69,3 +69,18 @@ test "the proof follows the sheet even if the browser can't save it" {
   tab.type("Build sheet", "18 flour stop 2")
   expect tab.texts(css(".stamp")) == ["To correct"]
 }
+
+test "the page fits a phone" {
+  tab = open_tab("/")
+  tab.resize(390, 800)
+  for target in [
+    "Crushed: 153 kg on a layer that holds 96 kg",
+    "Cartons",
+    "House limits",
+    "Next page",
+  ] {
+    tab.click(target)
+    expect not tab.overflows_horizontally(css("html"))
+      and not tab.overflows_horizontally(css(".copy"))
+  }
+}

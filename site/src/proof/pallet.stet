@@ -2,6 +2,7 @@
 import ../notation/sheet { Line, Section }
 import ../rules/faults { Fault, Load, Stage, is_safely_built }
 import ../rules/limits { Limits }
+import ../rules/stack { height_of, weight_of }
 import ../rules/visit { Position, Visit, positions }
 
 pub table Verdict | stamp: Str {
@@ -48,6 +49,11 @@ pub fn Pallet.title(self) -> Text { @section.title else "Unnamed pallet" }
 
 pub fn Pallet.line_of(self, layer: Position) -> Line { @section.layer_lines()[layer] }
 
+pub fn Pallet.position_of(self, line: Line) -> Position? {
+  if line.meaning is not :layer(_) { return none }
+  @section.lines.count(other => other.meaning is :layer(_) and other.number < line.number)
+}
+
 // The layers in one of the pallet's stacks, from the bottom up.
 pub fn Pallet.stack_at(self, stage: Stage) -> List<Position> {
   match stage {
@@ -61,18 +67,16 @@ pub fn Pallet.stack_at(self, stage: Stage) -> List<Position> {
 // one to pass the limit.
 pub fn Pallet.blamed_layer(self, fault: Fault) -> Position? {
   if fault.layer is some(at) { return at }
+
+  // That's the lowest layer for which taking off all those above it wouldn't be enough.
   positions(@load.layers).first_where(at => {
-    so_far = Load { deck: @load.deck, layers: @load.layers[..=at] }
-    if fault.kind == :too_tall {
-      so_far.height(@limits) > @limits.max_height
-    } else {
-      so_far.weight(@limits) > @limits.max_kg * 1000
-    }
+    above = @load.layers[at + 1..]
+    saved = if fault.kind == :too_tall { height_of(above) } else { weight_of(above) }
+    saved < fault.excess
   })
 }
 
 pub fn Pallet.faults_on(self, line: Line) -> List<Fault> {
-  if line.meaning is not :layer(_) { return [] }
-  at = @section.lines.count(other => other.meaning is :layer(_) and other.number < line.number)
+  at = @position_of(line) else return []
   @faults.filter(fault => @blamed_layer(fault) == at)
 }

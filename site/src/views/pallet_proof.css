@@ -35,9 +35,11 @@
 /* The columns are the line numbers, the text, room for a transposition mark, and the margin. */
 .lines {
   display: grid;
-  grid-template-columns: 2.2rem minmax(0, 1.15fr) 2rem minmax(0, 1fr);
+  grid-template-columns: 2.2rem minmax(0, 1.1fr) 2rem minmax(0, 1fr);
   align-content: start;
 }
+
+.marked-line { display: grid; grid-column: 1 / -1; grid-template-columns: subgrid }
 
 .line-number {
   grid-column: 1;
@@ -70,3 +72,14 @@ mark {
 .under-query { background: #23549a1a; text-decoration: underline dotted 2px var(--blue-pencil) }
 
 .query { padding: 0.2rem 0.3rem; color: var(--blue-pencil); font-size: 0.92rem; line-height: 1.25; overflow-wrap: anywhere }
+
+/* A narrow page has no room for a margin, so each note goes under its line. */
+@container (max-width: 42rem) {
+  .lines { grid-template-columns: 1.8rem minmax(0, 1fr) 2rem }
+  .margin { grid-column: 2; padding-left: 0.3rem }
+}
+
+@container (max-width: 28rem) {
+  .pallet { grid-template-columns: minmax(0, 1fr) }
+  .vignette { grid-template-columns: 1fr 9rem; align-items: center; padding: 0 }
+}

@@ -38,37 +38,45 @@ pub view PalletProof(pallet: Pallet, index: Size) {
 
 view MarkedLines(pallet: Pallet, index: Size, edit opened: Fault?) {
   live offered = offer(pallet)
+  live made = desk.latest_swap(index)
 
   <div class="lines">
     for row, line in pallet.section.lines key row {
-      faults = pallet.faults_on(line)
-      <span class="line-number" style.grid-row={row + 1}>
-        if not line.text.is_blank() { "{line.number}" }
-      </span>
-      <div class="line" style.grid-row={row + 1}>
-        <TypedLine line={line} faults={faults}/>
-        if gloss(pallet, line) is some(reading) { <p class="gloss aside">{reading}</p> }
-      </div>
-      <div class="margin" style.grid-row={row + 1}>
-        if line.meaning is :query(query) {
-          <p class="query"><b>"Query. "</b>{query.question}</p>
-        }
-        for at, fault in faults key at {
-          <MarginNote pallet={pallet} fault={fault} opened={edit @opened}/>
-        }
+      <MarkedLine pallet={pallet} line={line} row={row} opened={edit @opened}>
         if row == 0 and pallet.verdict() == :faulty and @offered is none {
           <NoSwap pallet={pallet}/>
         }
-        if desk.latest_swap(index) is some(made)
-            and pallet.line_of(made.lower).number == line.number {
-          <SwapMade pallet={pallet} swap={made} on.undo={desk.undo_swap(index)}/>
+        if @made is some(swap) and pallet.position_of(line) == swap.lower {
+          <SwapMade pallet={pallet} swap={swap} on.undo={desk.undo_swap(index)}/>
         }
-        if @offered is some(swap) and pallet.line_of(swap.upper).number == line.number {
+        if @offered is some(swap) and pallet.position_of(line) == swap.upper {
           <SwapOffer pallet={pallet} swap={swap} on.accept={accept(index, swap)}/>
         }
-      </div>
+      </MarkedLine>
     }
     if @offered is some(swap) { <TranspositionMark pallet={pallet} swap={swap}/> }
+  </div>
+}
+
+// The children go in the margin, after the line's own notes.
+view MarkedLine(pallet: Pallet, line: Line, row: Int, edit opened: Fault?, children: view()) {
+  faults = pallet.faults_on(line)
+
+  <div class="marked-line" style.grid-row={row + 1}>
+    <span class="line-number">
+      if not line.text.is_blank() { "{line.number}" }
+    </span>
+    <div class="line">
+      <TypedLine line={line} faults={faults}/>
+      if gloss(pallet, line) is some(reading) { <p class="gloss aside">{reading}</p> }
+    </div>
+    <div class="margin">
+      if line.meaning is :query(query) { <p class="query"><b>"Query. "</b>{query.question}</p> }
+      for at, fault in faults key at {
+        <MarginNote pallet={pallet} fault={fault} opened={edit @opened}/>
+      }
+      children()
+    </div>
   </div>
 }
 
