@@ -21,7 +21,8 @@ test "each pallet is drawn from its own lines" {
   expect tab.attribute(css("[aria-label='Pallet B'] .vignette svg"), "aria-label")
     == "From the bottom up: 8 pasta, 4 apples, 16 olive oil"
   expect tab.texts(css("[aria-label='Pallet B'] .vignette .stop-number")) == ["1", "2", "3"]
-  expect tab.texts(css(".vignette .accent-faulty")) == ["1", "2"]
+  expect tab.texts(css(".vignette .accent-faulty")) == ["2", "1", "2"]
+  expect tab.texts(css(".vignette .crushed")) == ["2"]
 }
 
 test "each line says how it was read" {
@@ -73,8 +74,8 @@ test "the proof follows the sheet even if the browser can't save it" {
 test "the page fits a phone" {
   tab = open_tab("/")
   tab.resize(390, 800)
+  tab.click(css("[aria-label='Pallet A'] .note"))
   for target in [
-    "Crushed: 153 kg on a layer that holds 96 kg",
     "Cartons",
     "House limits",
     "Next page",

@@ -7,7 +7,7 @@ import ./itinerary { crushed_before, faults_at }
 import ./pallet { Pallet }
 
 // How a layer is picked out. One that's `pressing` stands on a crushed one.
-pub type Accent = plain | faulty | crushed | pressing | lifted | set_down | delivered
+pub type Accent = plain | faulty | pressing | lifted | set_down | delivered
 
 // One layer. `faces` has the width of each carton that can be seen.
 pub data Tier {
@@ -18,6 +18,7 @@ pub data Tier {
   height: Int,
   faces: List<Int>,
   accent: Accent = :plain,
+  is_crushed: Bool = false,
 }
 
 pub fn Tier.width(self) -> Int { @faces.sum() }
@@ -65,11 +66,11 @@ pub fn Elevation.pick_out(edit self, layers: [Position], accent: Accent) {
 }
 
 pub fn Elevation.mark(edit self, faults: [Fault]) {
-  @pick_out(faults.filter_map(fault => fault.layer), :faulty)
-  @pick_out(
-    faults.filter(fault => fault.kind == :crushed).filter_map(fault => fault.layer),
-    :crushed,
-  )
+  for edit tier in @tiers {
+    own = faults.filter(fault => fault.layer == tier.at)
+    tier.is_crushed = own.any(fault => fault.kind == :crushed)
+    if tier.accent == :plain and not own.is_empty() { tier.accent = :faulty }
+  }
 }
 
 // The pallet as it leaves the dock.

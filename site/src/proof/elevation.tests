@@ -8,8 +8,8 @@ fn last_drawing(sheet: Str) -> Elevation {
 test "the side pile is drawn on the ground, upside down" {
   drawing = last_drawing("8 tins @1\n8 pasta @2\n8 crisps @2")
   expect drawing.deck is none
-  expect drawing.tiers.map(it => "{it.caption} {it.bottom} {it.accent.name}")
-    == ["8 crisps 0 crushed", "8 pasta 200 pressing"]
+  expect drawing.tiers.map(it => "{it.caption} {it.bottom} {it.accent.name} {it.is_crushed}")
+    == ["8 crisps 0 faulty true", "8 pasta 200 pressing false"]
 }
 
 test "only later stops are lifted off a buried layer" {

@@ -19,9 +19,13 @@ pub fn summarize(sections: [Pallet]) -> Summary? {
     }
   }
 
-  found = "{faults.with_noun("fault", "faults")} and {queries.with_noun("query", "queries")}"
+  empty = sections.count(it => it.section.is_pallet() and it.verdict() == :empty)
+  var found = List<Text>()
+  if faults > 0 { found.push(faults.with_noun("fault", "faults")) }
+  if queries > 0 { found.push(queries.with_noun("query", "queries")) }
+  if empty > 0 { found.push(empty.with_noun("empty pallet", "empty pallets")) }
   Summary {
     headline: "Returned for correction",
-    detail: "{found}, with {sound} of {counted} sound.",
+    detail: "{found.join(" and ")}, with {sound} of {counted} sound.",
   }
 }

@@ -10,9 +10,9 @@ expect summary("# Monday\nPallet A\n8 tins @1")
   == "Passed for loading: 1 pallet followed through every stop, with no faults."
 
 expect summary("Pallet A\n12 tins @1\nPallet B\nPallet C\n8 tins @1")
-  == "Returned for correction: 1 fault and 0 queries, with 1 of 3 pallets sound."
+  == "Returned for correction: 1 fault and 1 empty pallet, with 1 of 3 pallets sound."
 
 test "a query above the first pallet holds the sheet back" {
   expect summary("8 tnis @1\nPallet A\n8 tins @1")
-    == "Returned for correction: 0 faults and 1 query, with 1 of 1 pallet sound."
+    == "Returned for correction: 1 query, with 1 of 1 pallet sound."
 }

@@ -1,5 +1,6 @@
 .book { max-width: 64rem; margin: 0 auto; padding: 0 1.3rem 1.6rem 0.75rem; overflow: clip }
 
+.tab-strip { position: sticky; top: 0; z-index: 1; margin-right: -1rem; background: var(--desk) }
 .thumb-index { gap: 3px; padding: 0 0.6rem; border: none; box-shadow: none }
 
 .thumb-index :global([role="tab"]) {

@@ -32,7 +32,8 @@ fn title_of(number: Int) -> Text { @calls.get(number - 1)?.name() else "The proo
 
 pub view Book() {
   <div class="book">
-    <div id="book-top" class="screen-only">
+    <div id="book-top"></div>
+    <div class="tab-strip screen-only">
       <tabs.Tabs
         id="pages"
         class="thumb-index"

@@ -19,10 +19,10 @@ fn row_of(entry: Entry) -> Row? {
 
 pub view CartonList(entries: [Entry]) {
   live columns = [
-    column("name", "Carton"),
-    column("size", "Size, mm", sortable: false),
-    column("weight", "Weighs"),
-    column("holds", "Holds"),
+    column("name", "Carton", width: 120),
+    column("size", "Size, mm", sortable: false, width: 100),
+    column("weight", "Weighs", width: 88),
+    column("holds", "Holds", width: 80),
   ]
   live table =
     data_table.table(entries.filter_map(row_of), row => row.name, @columns, is_paged: false)

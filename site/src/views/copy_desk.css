@@ -12,7 +12,8 @@
 .drawer { display: grid; grid-template-columns: minmax(0, 1fr); gap: 0.6rem; margin: 0; padding: 0 }
 .hint { font-size: 0.9rem }
 
-.editor { --code-min-height: 12rem; --code-max-height: max(12rem, 100dvh - 16.5rem) }
+.editor { --code-min-height: 12rem; --code-max-height: max(12rem, 100dvh - 13.5rem) }
+.drawer-sheet .editor { --code-min-height: var(--code-max-height) }
 
 @media (max-width: 899px) {
   .editor { --code-max-height: 13rem }

@@ -32,7 +32,7 @@ pub view CopyDesk() {
         }
       }
     </tabs.Tabs>
-    <tabs.Panel id="drawers" class="drawer">
+    <tabs.Panel id="drawers" class="drawer drawer-{@drawer.name}">
       match @drawer {
         :sheet => {
           <p class="hint aside">

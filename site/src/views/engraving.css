@@ -26,9 +26,9 @@ text { fill: currentColor; dominant-baseline: central; font: italic 82px var(--s
 .leader { stroke-dasharray: 1 3 }
 
 .tier { transition: translate 0.5s ease-in-out }
-.accent-faulty, .accent-crushed { --line: 2px; color: var(--red-ink) }
 .accent-lifted, .accent-set_down { --line: 2px; color: var(--blue-pencil) }
 .accent-delivered { --line: 2px; color: var(--green-ink) }
+.accent-faulty, .crushed { --line: 2px; color: var(--red-ink) }
 .accent-pressing .arrow, .guide { color: var(--red-ink) }
 .guide path:not(.measure) { stroke-dasharray: 6 3 }
 

@@ -54,7 +54,11 @@ pub view Engraving(drawing: Elevation, has_captions: Bool = false, frame: (Int, 
     <path class="edge" d="M{-half} 0H{half}"/>
     if drawing.deck is some(deck) { <Boards deck={deck}/> }
     for tier in drawing.tiers {
-      <g class="tier accent-{tier.accent.name}" style.translate="0 {-tier.top()}px">
+      <g
+        class="tier accent-{tier.accent.name}"
+        class.crushed={tier.is_crushed}
+        style.translate="0 {-tier.top()}px"
+      >
         <Cartons tier={tier}/>
         if has_captions { <Caption tier={tier} left={half}/> }
       </g>
@@ -91,7 +95,7 @@ view Cartons(tier: Tier) {
         width={face}
         height={tier.height}
         hatching={(tier.stop - 1) % hatchings}
-        is_crushed={tier.accent == :crushed}
+        is_crushed={tier.is_crushed}
       />
     </g>
   }
@@ -101,7 +105,7 @@ view Cartons(tier: Tier) {
     :pressing => <path class="arrow" d="M{left - 65} {middle - 45}v90m-28 -36l28 36l28 -36"/>
     :lifted => <path class="arrow" d="M{left - 65} {middle + 45}v-90m-28 36l28 -36l28 36"/>
     :delivered => <path class="arrow" d="M{left - 25} {middle}h-90m36 -28l-36 28l36 28"/>
-    :plain | :faulty | :crushed | :set_down => {}
+    :plain | :faulty | :set_down => {}
   }
 }
 

@@ -18,8 +18,13 @@ pub view MarginNote(pallet: Pallet, fault: Fault, edit opened: Fault?) {
     on.click={@opened = if @is_open { none } else { fault }}
   >
     <b>"{@note.headline}: "</b>
-    {@note.remark}
+    {with_units_attached(@note.remark)}
   </button>
+}
+
+// A no-break space keeps each unit on the same line as its figure.
+fn with_units_attached(text: Str) -> Text {
+  text.replace(" kg", "\u{a0}kg").replace(" mm", "\u{a0}mm")
 }
 
 // The plate follows its fault's figures as the sheet is edited, and goes once that's mended.

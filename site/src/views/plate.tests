@@ -7,7 +7,7 @@ test "a note opens its arithmetic beside a side view, and closes it again" {
   note = css("[aria-label='Pallet A'] .note")
   tab.click(note)
   expect tab.texts(css(".working dd")) == ["9 kg", "96 kg", "48 kg", "153 kg", "96 kg", "57 kg"]
-  expect tab.texts(css(".plate .accent-crushed .caption")) == ["8 eggs"]
+  expect tab.texts(css(".plate .crushed .caption")) == ["8 eggs"]
   expect tab.texts(css(".plate .accent-pressing .caption")) == ["8 pasta", "8 flour", "6 crisps"]
   tab.click(note)
   expect tab.count(css(".plate")) == 0
