@@ -14,10 +14,6 @@
   --blue-pencil: #23549a;
   --green-ink: #26683f;
 
-  --background: #fdf9ee;
-  --card: #fdf9ee;
-  --popover: #fdf9ee;
-
   --serif: "Iowan Old Style", "Palatino Linotype", Palatino, Georgia, "Liberation Serif", serif;
   --typewriter: "Courier Prime", "Liberation Mono", Menlo, Consolas, monospace;
   --font-sans: var(--serif);
