@@ -84,16 +84,23 @@ fn Context.read_goods(self, tokens: [Token]) -> (Carton, Count) {
     else => fail doubt(tokens, "How many cartons, and of what?")
   }
 
-  carton = @read_carton(without_packaging(rest))
+  carton = @read_carton(@without_packaging(rest))
   count = Count.of(number.whole_number() else 0)
     else fail doubt([number], "How many? A layer has from 1 to 999 whole cartons.", 2)
   (carton, count)
 }
 
-fn without_packaging(tokens: [Token]) -> [Token] {
-  var rest = tokens
-  while rest.size > 1 and is_packaging(rest[0].word) { rest = rest[1..] }
-  if rest.size > 1 and rest[rest.size - 1].word == "x" { rest[..rest.size - 1] } else { rest }
+// The "box" in "8 box wine" stays, if a carton has just that name.
+fn Context.without_packaging(self, tokens: [Token]) -> [Token] {
+  ends_in_times = tokens.size > 1 and tokens[tokens.size - 1].word == "x"
+  var rest = if ends_in_times { tokens[..tokens.size - 1] } else { tokens }
+  while rest.size > 1 and is_packaging(rest[0].word) {
+    typed = Name(@line, rest)
+    if @carton_names.any(name => name.stems == typed.stems) { break }
+    rest = rest[1..]
+  }
+
+  rest
 }
 
 fn is_packaging(word: Str) -> Bool {

@@ -8,6 +8,8 @@ const stock = """
   7 Up 400x300x120 9 80
   oil 400x300
   olive oil 400x300x250 14 60
+  wine 400x300x330 16 60
+  box wine 400x300x250 20 30
   """
 
 // What the line is read as, or else the words that are queried and the question.
@@ -37,6 +39,8 @@ test "a layer can be written in many ways" {
 }
 
 expect reading("6 x 7up for Pier 9") == "6/7 Up/3"
+expect reading(each("8 boxes of box wine", "box wine x8") + " for Deli") == "8/box wine/1"
+expect reading("8 boxes of wine for Deli") == "8/wine/1"
 expect reading("8 flour stop 5", stops: []) == "8/flour/5"
 
 expect reading("8 flour") == "8 flour: Which stop is this for?"

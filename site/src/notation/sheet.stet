@@ -88,7 +88,10 @@ fn Reader.meaning_of(edit self, line: Str) -> Meaning {
   // A layer is tried first, since a carton may be called "pallet wrap".
   layer = @read_layer(line, tokens) catch query {
     if is_caption(line) { return :remark }
-    if starts_heading(tokens) { return :heading(read_heading(line, tokens)) }
+    if starts_heading(tokens) and not @starts_carton_name(line, tokens) {
+      return :heading(@read_new_heading(line, tokens))
+    }
+
     if not starts_route(tokens) { fail query }
 
     // If this route can't be read, the pallets below it mustn't be checked against the last one.
@@ -98,6 +101,24 @@ fn Reader.meaning_of(edit self, line: Str) -> Meaning {
 
   @check_place(line, span_of(tokens))
   :layer(layer)
+}
+
+fn Reader.starts_carton_name(self, line: Str, tokens: [Token]) -> Bool {
+  tokens.size >= 2 and not Name(line, tokens[..2]).meanings(@carton_names).is_empty()
+}
+
+// If "Pallet A continued" began a new pallet, each half could pass though the whole would not.
+fn Reader.read_new_heading(self, line: Str, tokens: [Token]) -> Heading {
+  heading = read_heading(line, tokens)
+  is_repeated = @section.title is some(title) and title.bytes.equals_no_case_ascii(heading.title)
+  if is_repeated and tokens.size > 1 and @route == @section.route {
+    fail Query {
+      span: span_of(tokens),
+      question: "Is this the same pallet? Delete this line, or give the new one its own name.",
+    }
+  }
+
+  heading
 }
 
 // A line with no words is a blank or a rule, unless it's a ditto mark.

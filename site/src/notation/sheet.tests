@@ -45,6 +45,11 @@ expect outline("8 flour stop 1\n  \"\nditto\n3.") == "1???"
 expect outline("2. 8 flour stop 1\n1. 8 flour stop 1\nPallet B\n1. 8 flour stop 1") == "1? P1"
 expect sections("Pallet A euro\nPallet B").map(section => section.deck.width) == [800, 1000]
 
+test "a line that only looks like a heading doesn't cut its pallet in two" {
+  line = each("pallet wrap", "PALLET A continued")
+  expect outline("Pallet A\n8 flour stop 1\n{line}\n8 flour stop 1") == "P1?1"
+}
+
 const pieces: List<Text> = [
   "\n", "\n", " ", "Pallet", "Route:", "8", "flour", "stop", "x", ",", ".", "#", "é", "L", "-",
   "\r",
