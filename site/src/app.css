@@ -4,3 +4,7 @@
 @media screen {
   .side-by-side { display: grid; grid-template: auto minmax(0, 1fr) / minmax(0, 1fr); height: 100dvh }
 }
+
+@media print {
+  .copy-and-proof { display: block }
+}

@@ -50,7 +50,7 @@ view Page() {
     <Masthead/>
     <main>
       if @is_wide {
-        <Panes panes={layout}>
+        <Panes panes={layout} class="copy-and-proof">
           view pane(index) {
             if index == 0 { <CopyDesk/> } else { <Book/> }
           }

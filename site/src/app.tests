@@ -85,3 +85,8 @@ test "the page fits a phone" {
       and not tab.overflows_horizontally(css(".copy"))
   }
 }
+
+test "no run of clicks and keys makes the page panic" {
+  set_time_limit(120s)
+  open_tab("/").run_random_steps(60)
+}

@@ -24,8 +24,6 @@ pub fn summarize(sections: [Pallet]) -> Summary? {
   if faults > 0 { found.push(faults.with_noun("fault", "faults")) }
   if queries > 0 { found.push(queries.with_noun("query", "queries")) }
   if empty > 0 { found.push(empty.with_noun("empty pallet", "empty pallets")) }
-  Summary {
-    headline: "Returned for correction",
-    detail: "{found.join(" and ")}, with {sound} of {counted} sound.",
-  }
+  score = if pallets == 0 { "" } else { ", with {sound} of {counted} sound" }
+  Summary { headline: "Returned for correction", detail: "{found.join(" and ")}{score}." }
 }

@@ -12,6 +12,8 @@ expect summary("# Monday\nPallet A\n8 tins @1")
 expect summary("Pallet A\n12 tins @1\nPallet B\nPallet C\n8 tins @1")
   == "Returned for correction: 1 fault and 1 empty pallet, with 1 of 3 pallets sound."
 
+expect summary("hello") == "Returned for correction: 1 query."
+
 test "a query above the first pallet holds the sheet back" {
   expect summary("8 tnis @1\nPallet A\n8 tins @1")
     == "Returned for correction: 1 query, with 1 of 1 pallet sound."

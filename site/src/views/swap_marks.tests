@@ -74,3 +74,12 @@ test "the margin says how much a swap would mend, or that none would" {
   tab.type("Build sheet", "8 crisps @2\n8 flour @1")
   expect tab.count(css(".offer")) == 0 and tab.is_visible("No single swap would safely help here.")
 }
+
+test "a swap is refused if a line would read differently in its new place" {
+  // Without the label in front of it, "8." would be taken for a label.
+  sheet = "1. 8. crisps @1\n8 flour @1"
+  tab = open_tab("/")
+  tab.type("Build sheet", sheet)
+  tab.click("Accept the swap of lines 1 and 2")
+  expect tab.value("Build sheet") == sheet and tab.has_text(css(".toast"), "would read differently")
+}
