@@ -2,9 +2,8 @@ import extra/panes { Pane, Panes }
 import widgets/dialog
 import widgets/shortcuts
 import widgets/toasts
-import ./desk
 import ./views/book { Book, turn_by }
-import ./views/copy_desk { CopyDesk }
+import ./views/copy_desk { CopyDesk, redo, undo }
 import ./views/engraving { Hatchings }
 import ./views/masthead { Masthead }
 
@@ -34,8 +33,8 @@ fn run(chosen: Action) {
   match chosen {
     :next_page => turn_by(1)
     :previous_page => turn_by(-1)
-    :undo => desk.undo()
-    :redo => desk.redo()
+    :undo => undo()
+    :redo => redo()
   }
 }
 

@@ -16,6 +16,17 @@ table Drawer | label: Str {
 
 var drawer = Drawer.sheet
 
+pub fn undo() { showing_change(() => desk.undo()) }
+pub fn redo() { showing_change(() => desk.redo()) }
+
+// Opens the drawer whose text a step changes, so that nothing is undone out of sight.
+fn showing_change(step: fn()) {
+  before = copy desk.job
+  step()
+  if desk.job.cartons != before.cartons { @drawer = :cartons }
+  if desk.job.sheet != before.sheet { @drawer = :sheet }
+}
+
 pub view CopyDesk() {
   <section class="copy screen-only" aria-label="Your copy">
     <tabs.Tabs
@@ -58,6 +69,7 @@ pub view CopyDesk() {
             example="flour 400x300x200 12kg holds 90kg\neggs 40x30x24 cm 7.5kg holds 12kg"
             on.type={desk.type_cartons(value)}
           />
+          <Toolbar/>
           <CartonList entries={desk.cartons}/>
         }
         :limits => <HouseLimits/>
@@ -68,10 +80,10 @@ pub view CopyDesk() {
 
 view Toolbar() {
   <div class="toolbar">
-    <button class="ghost small" disabled={not desk.can_undo} on.click={desk.undo()}>
+    <button class="ghost small" disabled={not desk.can_undo} on.click={undo()}>
       <Icon name={icons.undo_2}/>"Undo"
     </button>
-    <button class="ghost small" disabled={not desk.can_redo} on.click={desk.redo()}>
+    <button class="ghost small" disabled={not desk.can_redo} on.click={redo()}>
       <Icon name={icons.redo_2}/>"Redo"
     </button>
     <button class="ghost small" disabled={desk.job.sheet.is_empty()} on.click={copy_sheet()}>

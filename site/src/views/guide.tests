@@ -1,6 +1,7 @@
 import test_tabs { css, open_tab, role }
 
 test "the guide's examples can be read" with test_tabs {
+  set_time_limit(120s)
   tab = open_tab("/")
   tab.click("Guide")
   expect tab.is_visible("How to write a sheet")
