@@ -29,3 +29,9 @@ test "a layer is drawn as wide as it was measured" {
   drawn = Elevation(pallet, [0], is_across: is_across).tiers[0].width()
   expect drawn == extent(pallet.load.layers[0].footprint(), is_across)
 }
+
+test "a stop's scenes show what's lifted, and a crush only once it has happened" {
+  scenes = scenes_at(pallets("8 tins @3\n8 tins @1\n8 pasta @2\n8 crisps @2")[0], 1)
+  expect scenes[0].1.tiers.map(it => it.accent) == [:plain, :delivered, :lifted, :lifted]
+  expect scenes.map(scene => scene.1.tiers.find_where(it => it.is_crushed)) == [none, 0, 2]
+}

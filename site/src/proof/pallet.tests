@@ -26,3 +26,10 @@ test "a slip in a layer's line never makes that layer vanish from a sound pallet
   pallet = pallets("8 tins for stop 1\n{slipped}")[0]
   expect pallet.verdict() != :sound or pallet.load.layers.size == 2
 }
+
+test "a layer that just reaches the weight limit isn't the one blamed" {
+  // With the pallet's 25 kg, the pasta brings it to exactly 750 kg.
+  pallet = pallets("10 tins @1\n".repeat(7) + "5 pasta @1\n1 crisps @1")[0]
+  too_heavy = pallet.faults.filter(fault => fault.kind == :too_heavy)
+  expect too_heavy.map(fault => pallet.blamed_layer(fault)) == [8]
+}

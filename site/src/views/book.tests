@@ -14,6 +14,11 @@ test "turning the pages follows the route" {
     "Put back 4 apples, then 16 olive oil (199.2 kg).",
   ]
   expect tab.texts(css(".damage")) == ["Already crushed: the eggs on line 6."]
+  expect tab.texts(css(".all-clear")) == [
+    "It comes straight off the top.",
+    "Restacking does no harm here.",
+    "It comes straight off the top.",
+  ]
 
   for _ in 0..5 { tab.press("right") }
   expect tab.texts(css("h2")) == ["Bay Hotel"] and tab.texts(css(".page-number")) == ["Page 4 of 4"]

@@ -30,3 +30,15 @@ test "an open plate follows the sheet as it's edited" {
   tab.type("Build sheet", "10 flour @1")
   expect tab.count(css(".plate")) == 0
 }
+
+test "the layers are drawn to scale, each standing on the last" {
+  tab = open_tab("/")
+  tab.click(css("[aria-label='Pallet A'] .note"))
+  middles = ["8 tinned tomatoes", "8 eggs", "6 crisps"].map(
+    name => tab.bounding_box(css(".caption", text: name)).y
+  )
+
+  // The eggs' middle is 185 mm above the tomatoes' middle, and the crisps' is 865 mm above it.
+  share = F64(middles[0] - middles[1]) / F64(middles[0] - middles[2])
+  expect (share - 185.0 / 865.0).abs() < 0.01 and middles[2] < middles[0]
+}
