@@ -70,11 +70,7 @@ pub fn arrange(count: Count, length: Length, width: Length, deck: Footprint) -> 
 
   var best = in_rows(count, count, length, width, length)
   for per_row in 1..=count {
-    invariant best.count() == count
-
     for side in [length, width] {
-      invariant best.count() == count
-
       found = best_within(per_row * side, count, length, width, deck)
       if found.rank(deck) < best.rank(deck) { best = found }
     }

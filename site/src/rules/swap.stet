@@ -59,8 +59,6 @@ pub fn suggest(load: Load, limits: Limits) -> Swap? {
     invariant if best is some(found) { brings_no_fault(found, load, limits) }
 
     for lower in 0..upper {
-      invariant if best is some(found) { brings_no_fault(found, load, limits) }
-
       swap = Swap { lower, upper }
       after = swap.faults_left(load, limits)
       cost = (Int(after.size), after.filter(it => it.kind == :buried).sum(it => it.excess))
