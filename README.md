@@ -48,7 +48,7 @@ The proofs cover calls that return. They don't show that the code never panics.
 | A line that can't be understood is queried, and its pallet is never passed | A pallet is sound just when it has layers, no query and no fault | Reading the text: what each line means, which are queried, and which pallet each is on |
 | A sound pallet is safe to load | It's within the height and weight limits, no layer carries more than all of its cartons hold, no layer's outline passes the deck by more than the limit, and nothing is under a later stop's goods | The totals and outlines that go into that, the stricter rule under a small layer, overhang past the layer beneath, and that a good pallet gets no faults |
 | A swap keeps every carton and its destination | Swapping gives the same layers, with two in each other's places | |
-| A swap never brings a new fault | Each fault that's found after a suggested swap was found before it, on the same layer at the same stop, and was at least as bad | Finding the faults at stops, and that a helpful swap is offered where there is one |
+| A swap never brings a new fault | Each fault that's found after a suggested swap was found before it, on the same layer at the same stop, and was at least as bad | Finding the faults, following each one to its layer across the swap, and that a helpful swap is offered where there is one |
 | Accepting a swap leaves all other text as typed | Two stretches of text change places, and all before, between and after them is unchanged | That those are the right two stretches, and Undo |
 | The driver lifts only what's in the way | Which layers arrive, are lifted, are delivered and go on at each stop | Their order in each stack |
 
