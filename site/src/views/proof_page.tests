@@ -1,0 +1,66 @@
+import test_tabs { css, open_tab }
+
+with test_tabs
+
+const noted_lines = ".marked-line:has(.note) .line-number"
+const queried_lines = ".marked-line:has(.query) .line-number"
+
+test "a delivery is found to be buried on a route that has dashes or slashes" {
+  tab = open_tab("/")
+  for mark in [" - ", " – ", " — ", " / "] {
+    top = "Route: Corner Deli{mark}Hill School{mark}Bay Hotel\nPallet A"
+    tab.type("Build sheet", "{top}\n8 flour for Corner Deli\n8 flour for Bay Hotel")
+    expect tab.texts(css(".stamp")) == ["To correct"] and tab.texts(css(noted_lines)) == ["3"]
+    expect tab.texts(css(".note")) == ["Buried: stop 1 is under 96 kg for later stops"]
+    expect tab.texts(css(".thumb-index [role=tab]"))
+      == ["The proof", "1 Corner Deli", "2 Hill School", "3 Bay Hotel"]
+
+    tab.click("Accept the swap of lines 3 and 4")
+    expect tab.texts(css(".stamp")) == ["Sound"]
+    expect tab.value("Build sheet") == "{top}\n8 flour for Bay Hotel\n8 flour for Corner Deli"
+  }
+}
+
+test "two names that reach one stop are queried" {
+  tab = open_tab("/")
+  for (route, second) in [
+    ("Corner Deli, Hill School and Bay Hotel", "Bay Hotel"),
+    ("Hill School to Park School", "Park School"),
+  ] {
+    tab.type(
+      "Build sheet",
+      "Route: {route}\nPallet A\n8 flour for Hill School\n8 flour for {second}",
+    )
+    expect tab.texts(css(".stamp")) == ["Queried"] and tab.count(css(".offer")) == 0
+    expect tab.texts(css(queried_lines)) == ["4"] and tab.texts(css(".typed mark")) == [second]
+    expect tab.texts(css(".query")) == [
+      "Query. Are “Hill School” and “{second}” one stop or two? Commas divide a route. If it's one stop, use one name.",
+    ]
+  }
+}
+
+test "a customer's name may have a dash or an “and” in it" {
+  tab = open_tab("/")
+  sheet = """
+    Route: Tesco - High Street, Rose and Crown, Co-op
+    Pallet A
+    8 flour for Co-op
+    8 flour for Rose and Crown
+    8 pasta for crown
+    8 eggs for Tesco
+    """
+
+  tab.type("Build sheet", sheet)
+  expect tab.texts(css(".stamp")) == ["Sound"] and tab.count(css(".query")) == 0
+  expect tab.texts(css(".gloss")) == [
+    "1 Tesco - High Street · 2 Rose and Crown · 3 Co-op",
+    "1200 × 1000 mm, 1010 mm tall, 325 kg",
+    "8 × flour, 96 kg, stop 3",
+    "8 × flour, 96 kg, stop 2",
+    "8 × pasta, 48 kg, stop 2",
+    "8 × eggs, 60 kg, stop 1",
+  ]
+
+  tab.type("Build sheet", "Route: Co-op - Bay Hotel\nPallet A")
+  expect tab.texts(css(".gloss"))[0] == "1 Co-op · 2 Bay Hotel"
+}
