@@ -33,3 +33,40 @@ test "a layer that just reaches the weight limit isn't the one blamed" {
   too_heavy = pallet.faults.filter(fault => fault.kind == :too_heavy)
   expect too_heavy.map(fault => pallet.blamed_layer(fault)) == [8]
 }
+
+// The van calls on these in the order that they're listed.
+table Customer | full: Str        | short: Str {
+  deli         | "Corner Deli"    | "DELIS"
+  hill         | "Hill School"    | "hill"
+  crown        | "Rose and Crown" | "Crown"
+  park         | "Park School"    | "park"
+}
+
+// What someone might put between two stops, whether or not the notation has it.
+const links: List<Text> = [
+  ", ", "; ", " -> ", " then ", " - ", " – ", " — ", " / ", "-", "/", " -- ", " to ", " and ",
+  " & ", " + ", " via ", ". ", " ",
+]
+
+data Delivery { customer: Customer, is_short: Bool, is_name_first: Bool }
+
+fn Delivery.line(self) -> Text {
+  name = if @is_short { @customer.short } else { @customer.full }
+  if @is_name_first { "{name}: 8 tins" } else { "8 tins for {name}" }
+}
+
+test "however a route is written, a pallet with a buried delivery is never sound" (
+  picks: [u8; 3],
+  deliveries: [Delivery; 3],
+) {
+  var route = "Route: {Customer.deli.full}"
+  for at, pick in picks {
+    route.add(links[Int(pick) % links.size] + Customer.all[at + 1].full)
+  }
+
+  pallet = pallets("{route}\n{deliveries.map(it => it.line()).join("\n")}")[0]
+
+  calls = deliveries.map(it => Int(it.customer))
+  if calls.reversed() != calls.sorted() { expect pallet.verdict() != :sound }
+  if calls.min() == calls.max() { expect pallet.verdict() == :sound }
+}
