@@ -26,6 +26,10 @@ Under **Sheet**, give the route, and then each pallet **from its bottom layer up
 
 Set your own figures under **House limits**. The tabs or the arrow keys turn the pages, and **Guide** has more of the notation.
 
+## Routes and headings
+
+**A route** is divided by commas, semicolons, bars, tabs, arrows or "then". If it has none of those, it's divided by a dash (-, – or —) or a slash with a space on each side. So `Co-op - Bay Hotel` is two stops, and so is `Tesco - High Street, Co-op`. A comma at the end counts, so `Tesco - High Street,` is one.
+
 ## What the spec left open
 
 These are the builder's decisions, and a warehouse should check them against its own practice.

@@ -2,7 +2,7 @@
 import unicode
 import ../rules/units { Footprint, Length }
 import ./names { Name, is_near }
-import ./tokens { Query, Span, Token, span_of, without_remark }
+import ./tokens { Query, Span, Token, gaps_after, span_of, without_remark }
 
 // A layer's line may start with a bullet, or with a label such as "3." or "Layer 3:". The `body` is
 // the rest, and is the part that a swap moves.
@@ -42,7 +42,7 @@ pub fn starts_route(tokens: [Token]) -> Bool {
   is_near(tokens[0].word, "route") or tokens[0].word is "stops" | "drops" | "run"
 }
 
-// Reads "Route: Deli, School" or "Route 7: Deli -> School".
+// Reads "Route: Deli, School", "Route 7: Deli -> School" or "Route: Deli - School".
 pub fn read_route(line: Str, tokens: [Token]) -> List<Name> {
   unclear = Query {
     span: span_of(tokens),
@@ -79,16 +79,33 @@ pub fn read_route(line: Str, tokens: [Token]) -> List<Name> {
 const stop_separators = ascii_set(",;|\t")
 
 fn split_stops(line: Str, tokens: [Token]) -> List<List<Token>> {
+  gaps = gaps_after(line, tokens)
+
+  // On a route that has any other separator, the dash in "Tesco - High Street" is part of a name.
+  is_dashed =
+    not tokens.any(token => is_arrow(line, token)) and not gaps.any(gap => has_separator(gap))
   var groups: List<List<Token>> = [[]]
   for at, token in tokens {
-    gap = if at == 0 { "" } else { line[tokens[at - 1].span.end..token.span.start] }
-    is_arrow = token.word == "then" or token.span.of(line) is ">" | "→"
-    if is_arrow or gap.bytes.find_in(stop_separators) is not none { groups.push([]) }
-    if not is_arrow { groups[groups.size - 1].push(token) }
+    (before, after) = (if at == 0 { "" } else { gaps[at - 1] }, gaps[at])
+    is_slash = token.word == "/" and before.ends_with(" ") and after.starts_with(" ")
+    if is_arrow(line, token) or (is_dashed and is_slash) {
+      groups.push([])
+    } else {
+      groups[groups.size - 1].push(token)
+    }
+
+    has_dash = [" - ", " – ", " — "].any(dash => after.contains(dash))
+    if has_separator(after) or (is_dashed and has_dash) { groups.push([]) }
   }
 
   groups.filter(group => not group.is_empty())
 }
+
+fn is_arrow(line: Str, token: Token) -> Bool {
+  token.word == "then" or token.span.of(line) is ">" | "→"
+}
+
+fn has_separator(gap: Str) -> Bool { gap.bytes.find_in(stop_separators) is not none }
 
 pub data Heading { title: Text, deck: Footprint? }
 

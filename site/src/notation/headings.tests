@@ -22,8 +22,24 @@ test "a route can be written in many ways" {
   expect starts_route(tokenize(line)) and route(line) == ["Farm to Fork", "12 High St"]
 }
 
+test "a dash or a slash between spaces divides a route that has no other separator" {
+  mark = each(" - ", " – ", " — ", " / ", ".  -  ", "\u{a0}– ", "\u{a0}/\u{a0}")
+  (start, end) =
+    each(("Route: ", ""), ("Route 7 - Mon, am:\t", "\t\r"), ("Run: 1. ", " # early, then - home"))
+  expect route("{start}Co-op{mark}Units 1,2 / 24/7 Stores{end}")
+    == ["Co-op", "Units 1,2", "24/7 Stores"]
+}
+
+test "with any other separator, a dash or a slash is part of a name" {
+  separator = each(", ", ";", " | ", "\t", " -> ", " → ", " then ")
+  expect route("Route: Tesco - High St{separator}Bar / Grill") == ["Tesco - High St", "Bar / Grill"]
+}
+
+expect route("Route: Tesco - High St,") == ["Tesco - High St"]
+expect route("Route: Deli{each("-", " -", "- ", "/", " /", "/ ", " and ", " to ")}Inn").size == 1
+
 expect route(
-  each("Route:", "Route 7", "Route: Deli, deli", "Route: 2 Deli, 1 School")
+  each("Route:", "Route 7", "Route: Deli, deli", "Route: 2 Deli, 1 School", "Route: Deli - deli")
 ) fails Query { .. }
 
 fn heading(line: Str) -> (Text, Text?) {

@@ -31,6 +31,16 @@ pub fn span_of(tokens: [Token]) -> Span {
   Span { start: tokens[0].span.start, end: tokens[tokens.size - 1].span.end }
 }
 
+// The spaces and punctuation that follow each of a line's last tokens. A pasted no-break space
+// becomes a plain one.
+pub fn gaps_after(line: Str, tokens: [Token]) -> List<Text> {
+  text = without_remark(line).trim_end()
+  List.filled_by(tokens.size, at => {
+    end = tokens.get(at + 1)?.span.start else text.size
+    unicode.nfkc(text[tokens[at].span.end..end])
+  })
+}
+
 const decimal_marks = ascii_set(".,")
 
 // The line without its remark, which starts at "//", or at a "#" that isn't a number's sign.

@@ -8,6 +8,10 @@ expect words("no.5 weighs .5kg.") == "no 5 weighs .5 kg"
 expect words("Cafe\u{301}") == words("CAFÉ")
 expect words("-----") == ""
 
+fn gaps(line: Str) -> List<Text> { gaps_after(line, tokenize(line)) }
+
+expect gaps("(A1\u{a0}- B),\t# so, there") == ["", " - ", "),"]
+
 expect thousandths("9.6") == 9_600 and thousandths("9,6") == 9_600 and thousandths(".125") == 125
 expect thousandths(each("1,200", "1.2.3", "0.0001", "99999999999999999999", "eggs")) is none
 
@@ -17,4 +21,6 @@ test "any text is cut into tokens that follow each other" (line: Text) {
     expect end <= token.span.start and not token.span.of(line).is_empty()
     end = token.span.end
   }
+
+  expect gaps(line).all(gap => tokenize(gap).is_empty())
 }

@@ -15,7 +15,8 @@ const sheet_topics = [
     title: "The route",
     example: "Route: Corner Deli, Hill School",
     explanation: "List the stops in the order they're reached, above the pallets that go to them. "
-      + "With no route, use stop numbers.",
+      + "Divide them with commas, semicolons, bars, tabs, arrows or “then”. If there are none of those, "
+      + "a dash or a slash with a space on each side divides them. With no route, use stop numbers.",
   },
   Topic {
     title: "Pallets",
