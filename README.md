@@ -30,6 +30,8 @@ Set your own figures under **House limits**. The tabs or the arrow keys turn the
 
 **A route** is divided by commas, semicolons, bars, tabs, arrows or "then". If it has none of those, it's divided by a dash (-, – or —) or a slash with a space on each side. So `Co-op - Bay Hotel` is two stops, and so is `Tesco - High Street, Co-op`. A comma at the end counts, so `Tesco - High Street,` is one.
 
+**"And" and "to"** never divide a route, since "Rose and Crown" is one customer. But where two layers of one pallet reach the same stop by name, and each name has a word that the other lacks, the later line is queried. Case and plurals don't matter. A layer that gives only a stop's number isn't compared, and nor is a line that's already queried.
+
 ## What the spec left open
 
 These are the builder's decisions, and a warehouse should check them against its own practice.

@@ -19,21 +19,24 @@ fn doubt(tokens: [Token], question: Str, understood: Int = 0) -> Doubt {
   Doubt { query: Query { span: span_of(tokens), question }, understood }
 }
 
-pub fn Context.read_order(self, tokens: [Token]) -> Order {
-  var orders = List<Order>(), doubts = @doubts_if_uncut(tokens)
+// Also returns what the line calls its stop. A number alone gives no name, and "8 olive oil Depot"
+// could give both "oil Depot" and "Depot".
+pub fn Context.read_order(self, tokens: [Token]) -> (Order, List<Name>) {
+  var orders = List<Order>(), names = List<Name>(), doubts = @doubts_if_uncut(tokens)
   for gap in 1..tokens.size {
     for (goods, place) in [(tokens[..gap], tokens[gap..]), (tokens[gap..], tokens[..gap])] {
-      order = @read_halves(goods, place) catch found {
+      (order, named) = @read_halves(goods, place) catch found {
         doubts.push(found)
         continue
       }
 
       if not orders.has(order) { orders.push(order) }
+      if named is some(name) { names.push(name) }
     }
   }
 
   match orders {
-    [order] => order
+    [order] => (order, names)
     [] => fail (doubts.min_by(it => -it.understood) else panic("a line has a doubt")).query
     else => fail doubt(tokens, "This can be read in two ways. Try “8 flour for stop 2”.").query
   }
@@ -53,7 +56,7 @@ fn Context.doubts_if_uncut(self, tokens: [Token]) -> List<Doubt> {
   [doubt(tokens, "Which stop is this for?", 9)]
 }
 
-fn Context.read_halves(self, goods: [Token], place: [Token]) -> Order {
+fn Context.read_halves(self, goods: [Token], place: [Token]) -> (Order, Name?) {
   signpost = if is_signpost(place[0].word) { 2 } else { 0 }
   (carton, count) = @read_goods(goods) catch found {
     _ = @read_stop(place) catch _ {
@@ -63,11 +66,11 @@ fn Context.read_halves(self, goods: [Token], place: [Token]) -> Order {
     fail Doubt { ..found, understood: found.understood + signpost + 3 }
   }
 
-  stop = @read_stop(place) catch found {
+  (stop, name) = @read_stop(place) catch found {
     fail Doubt { ..found, understood: signpost + 3 + goods.size }
   }
 
-  Order { carton, count, stop }
+  (Order { carton, count, stop }, name)
 }
 
 // Reads "8 flour", "8 x flour", "8 cases of flour", "flour x8" or "flour 8".
@@ -128,12 +131,12 @@ fn Context.read_carton(self, tokens: [Token]) -> Carton {
 fn is_signpost(word: Str) -> Bool { word is "for" | "to" | "at" | "stop" | "drop" }
 
 // Reads "Deli", "for Deli", "stop 2" or "stop 2 Deli".
-fn Context.read_stop(self, tokens: [Token]) -> Stop {
+fn Context.read_stop(self, tokens: [Token]) -> (Stop, Name?) {
   start = tokens.find_where(token => not is_signpost(token.word))
     else fail doubt(tokens, "Which stop is this for?")
   named = tokens[start..]
   typed = Name(@line, named)
-  if typed.meanings(@route) is [at] { return Stop(at + 1) }
+  if typed.meanings(@route) is [at] { return (Stop(at + 1), typed) }
   if start > 0 and named[0].whole_number() is some(number) {
     return @read_numbered_stop(number, named)
   }
@@ -148,15 +151,17 @@ fn Context.read_stop(self, tokens: [Token]) -> Stop {
   fail doubt(named, ask_about(typed, @route, "on the route"))
 }
 
-fn Context.read_numbered_stop(self, number: Int, tokens: [Token]) -> Stop {
+fn Context.read_numbered_stop(self, number: Int, tokens: [Token]) -> (Stop, Name?) {
   missing = doubt(tokens[..1], "The route has no stop {number}.")
   stop = Stop.of(number) else fail missing
   if 0 < @route.size < stop { fail missing }
-  if tokens.size > 1 and Name(@line, tokens[1..]).meanings(@route) != [stop - 1] {
+  if tokens.size == 1 { return (stop, none) }
+  typed = Name(@line, tokens[1..])
+  if typed.meanings(@route) != [stop - 1] {
     fail doubt(tokens, "Which stop is this? The number and the words don't agree.")
   }
 
-  stop
+  (stop, typed)
 }
 
 fn ask_about(typed: Name, names: [Name], place: Str) -> Text {

@@ -16,7 +16,9 @@ const stock = """
 fn reading(line: Str, stops: List<Text> = ["Corner Deli", "Hill School", "Pier 9"]) -> Text {
   cartons = read_cartons(stock)
   (carton_names, route) = (cartons.map(it => it.name), stops.map(it => Name(it, tokenize(it))))
-  order = Context { line, cartons, carton_names, route }.read_order(tokenize(line)) catch query {
+  (order, _) = Context { line, cartons, carton_names, route }.read_order(
+    tokenize(line)
+  ) catch query {
     return "{query.span.of(line)}: {query.question}"
   }
 

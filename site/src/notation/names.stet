@@ -31,6 +31,11 @@ pub fn Name.meanings(self, names: [Name]) -> List<Int> {
   if exact.is_empty() { partial } else { exact }
 }
 
+// Whether each has a word that the other lacks, so that neither is just short for the other.
+pub fn Name.differs_from(self, other: Name) -> Bool {
+  @stems.any(it => not other.stems.has(it)) and other.stems.any(it => not @stems.has(it))
+}
+
 // A number, a unit or "the" isn't enough to tell a name by.
 fn is_telling_word(word: Str) -> Bool {
   word.size >= 3 and not word[0].is_digit() and word is not "the" | "and" | "for"

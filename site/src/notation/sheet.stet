@@ -1,5 +1,5 @@
 // Reads a whole sheet. Every line gets a meaning, and one that has no other is a query.
-import ../rules/stack { Layer }
+import ../rules/stack { Layer, Stop }
 import ../rules/units { Footprint }
 import ./cartons { Entry }
 import ./headings {
@@ -44,6 +44,7 @@ data Reader {
   finished: List<Section> = [],
   route: List<Name> = [],
   last_label: Int? = none,
+  stop_names: Map<Stop, List<Name>> = Map(),
 }
 
 pub fn read_sheet(text: Str, cartons: [Entry], house_deck: Footprint) -> List<Section> {
@@ -79,6 +80,7 @@ fn Reader.finish_section(edit self, title: Text?, take deck: Footprint) {
   finished = replace(edit @section, Section { title, deck, route: @route })
   if not finished.lines.is_empty() { @finished.push(finished) }
   @last_label = none
+  @stop_names.clear()
 }
 
 fn Reader.meaning_of(edit self, line: Str) -> Meaning {
@@ -86,7 +88,7 @@ fn Reader.meaning_of(edit self, line: Str) -> Meaning {
   if tokens.is_empty() { return wordless_meaning(line) }
 
   // A layer is tried first, since a carton may be called "pallet wrap".
-  layer = @read_layer(line, tokens) catch query {
+  (layer, names) = @read_layer(line, tokens) catch query {
     if is_caption(line) { return :remark }
     if starts_heading(tokens) and not @starts_carton_name(line, tokens) {
       return :heading(@read_new_heading(line, tokens))
@@ -100,6 +102,7 @@ fn Reader.meaning_of(edit self, line: Str) -> Meaning {
   }
 
   @check_place(line, span_of(tokens))
+  @check_stop_names(layer.stop, names)
   :layer(layer)
 }
 
@@ -133,7 +136,7 @@ fn wordless_meaning(line: Str) -> Meaning {
   }
 }
 
-fn Reader.read_layer(self, line: Str, tokens: [Token]) -> Layer {
+fn Reader.read_layer(self, line: Str, tokens: [Token]) -> (Layer, List<Name>) {
   body = read_label(line).body
   words = tokens.filter(token => token.span.start >= body.start)
   if words.is_empty() {
@@ -141,8 +144,8 @@ fn Reader.read_layer(self, line: Str, tokens: [Token]) -> Layer {
   }
 
   context = Context { line, cartons: @cartons, carton_names: @carton_names, route: @route }
-  order = context.read_order(words)
-  Layer(order.carton, order.count, order.stop, @section.deck)
+  (order, names) = context.read_order(words)
+  (Layer(order.carton, order.count, order.stop, @section.deck), names)
 }
 
 // Queries a layer that's clear in itself, if it's unclear where it goes.
@@ -160,4 +163,21 @@ fn Reader.check_place(edit self, line: Str, span: Span) {
   }
 
   @last_label = label
+}
+
+// "Hill School and Bay Hotel" is read as one stop, as "Rose and Crown" has to be. If a pallet's
+// layers call a stop by different names, it may be two, with one's goods buried under the other's.
+fn Reader.check_stop_names(edit self, stop: Stop, names: [Name]) {
+  edit earlier = @stop_names.get_or_insert(stop, [])
+  for name in names {
+    other = earlier.first_where(it => it.differs_from(name)) else continue
+    fail Query {
+      span: name.span,
+      question: "Are “{other.text}” and “{name.text}” one stop or two? Commas divide a route. If it's one stop, use one name.",
+    }
+  }
+
+  for name in names {
+    if not earlier.any(it => it.stems == name.stems) { earlier.push(name) }
+  }
 }

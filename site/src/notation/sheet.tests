@@ -41,6 +41,31 @@ test "a route in the middle of a pallet leaves that pallet queried" {
   expect outline("Pallet A\n8 flour stop 1\nRoute: Deli, Inn\n8 flour Inn") == "P1R?"
 }
 
+const joined_route = "Route: Deli, Hill School and Bay Hotel"
+
+// The outline of a pallet that has a layer of flour for each of these.
+fn flour_for(places: List<Text>) -> Text {
+  outline(joined_route + places.map(place => "\n8 flour for {place}").join(""))[1..]
+}
+
+test flour_for {
+  ["Hill School", "HILL SCHOOLS", "school", "School, Hill"]        => "2222"
+  ["Hill School", "Deli", "Bay Hotel", "Bay Hotel", "Hill School"] => "21??2"
+  ["Hill School & Bay Hotel", "School", "Hotel"]                   => "22?"
+  ["School", "Hill School and Bay Hotel", "Hotel"]                 => "22?"
+  ["stop 2", "Hill School", "stop 2", "stop 2 School"]             => "2222"
+  ["stop 2 Hill School", "stop 2 Bay Hotel"]                       => "2?"
+}
+
+test "names are compared only within a pallet" {
+  expect outline("{joined_route}\n8 flour School\nPallet B\n8 flour Hotel") == "R2 P2"
+}
+
+test "a word that could be the carton's or the stop's is compared as the stop's" {
+  top = "Route: Wrap Bar and Juice Bar\n{each("2 pallet Wrap Bar", "Bar Wrap pallet x2")}"
+  expect outline("{top}\n8 flour Wrap Bar\n8 flour Juice Bar") == "R11?"
+}
+
 expect outline("8 flour stop 1\n  \"\nditto\n3.") == "1???"
 expect outline("2. 8 flour stop 1\n1. 8 flour stop 1\nPallet B\n1. 8 flour stop 1") == "1? P1"
 expect sections("Pallet A euro\nPallet B").map(section => section.deck.width) == [800, 1000]

@@ -16,7 +16,8 @@ const sheet_topics = [
     example: "Route: Corner Deli, Hill School",
     explanation: "List the stops in the order they're reached, above the pallets that go to them. "
       + "Divide them with commas, semicolons, bars, tabs, arrows or “then”. If there are none of those, "
-      + "a dash or a slash with a space on each side divides them. With no route, use stop numbers.",
+      + "a dash or a slash with a space on each side divides them. “And” and “to” never do. "
+      + "With no route, use stop numbers.",
   },
   Topic {
     title: "Pallets",
@@ -27,7 +28,9 @@ const sheet_topics = [
     title: "Layers",
     example: "8 flour for Hill School\n2. flour x8 -> school\nDeli: 8 cases of eggs\n4 eggs (stop 1)  # a remark",
     explanation: "Write them from the bottom up, each with one kind of carton and one stop. Part of a "
-      + "name is enough if it fits no other. Whatever is unclear is queried in blue.",
+      + "name is enough if it fits no other. Whatever is unclear is queried in blue. So is a second "
+      + "name for one stop on a pallet, if each name has a word that the other lacks, since they may "
+      + "be two stops.",
   },
 ]
 
