@@ -64,3 +64,41 @@ test "a customer's name may have a dash or an “and” in it" {
   tab.type("Build sheet", "Route: Co-op - Bay Hotel\nPallet A")
   expect tab.texts(css(".gloss"))[0] == "1 Co-op · 2 Bay Hotel"
 }
+
+test "a sentence that starts with “Pallet” doesn't hide a crushed layer" {
+  tab = open_tab("/")
+  for words in ["liner here", "liner", "continued", "must be wrapped"] {
+    tab.type("Build sheet", "Pallet A\n8 eggs stop 1\nPallet {words}\n10 flour stop 1")
+    expect tab.texts(css(".stamp")) == ["Queried"]
+    expect tab.texts(css(queried_lines)) == ["3"] and tab.texts(css(noted_lines)) == ["2"]
+    expect tab.texts(css(".note")) == ["Crushed: 120 kg on a layer that holds 96 kg"]
+  }
+}
+
+test "a heading with a word that isn't understood is queried" {
+  tab = open_tab("/")
+  for words in [
+    "europallet", "(half pallet)", "eruo", "not euro", "top down", "120x80 cm", "euro 1200x1000",
+  ] {
+    tab.type("Build sheet", "Pallet A {words}\n10 flour stop 1")
+    expect tab.texts(css(".stamp")) == ["Queried"] and tab.texts(css(queried_lines)) == ["1"]
+    expect tab.has_text(css(".query"), "Other words can go after a #")
+    expect tab.texts(css("h2")) == ["Returned for correction"]
+  }
+}
+
+test "a heading may have a name, a deck, a temperature and a remark" {
+  tab = open_tab("/")
+  for (heading, deck) in [
+    ("Pallet", "1200 × 1000 mm"),
+    ("Plt AB", "1200 × 1000 mm"),
+    ("== PALLET A-12 chilled ==", "1200 × 1000 mm"),
+    ("Pallet B # half for the hotel", "1200 × 1000 mm"),
+    ("Pallet #3 (Euro) frozen", "1200 × 800 mm"),
+    ("Pallet C, 1200 x 1200 mm", "1200 × 1200 mm"),
+  ] {
+    tab.type("Build sheet", "{heading}\n8 flour stop 1")
+    expect tab.texts(css(".stamp")) == ["Sound"] and tab.count(css(".query")) == 0
+    expect tab.texts(css(".gloss"))[0] == "{deck}, 350 mm tall, 121 kg"
+  }
+}
