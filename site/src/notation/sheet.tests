@@ -75,6 +75,63 @@ test "a line that only looks like a heading doesn't cut its pallet in two" {
   expect outline("Pallet A\n8 flour stop 1\n{line}\n8 flour stop 1") == "P1?1"
 }
 
+// The parts that a heading may have.
+table PalletName | typed: Str {
+  unnamed        | ""
+  letter         | "B"
+  letters        | "éZ"
+  number         | "#3"
+  code           | "DOCK-12/b"
+}
+
+table DeckForm | typed: Str      | size: Str {
+  house        | ""              | "1200 × 1000 mm"
+  euro         | "(Euro)"        | "1200 × 800 mm"
+  eur          | "EUR"           | "1200 × 800 mm"
+  epal         | "epal"          | "1200 × 800 mm"
+  bare         | "800x600"       | "800 × 600 mm"
+  spaced       | "1000 × 600 mm" | "1000 × 600 mm"
+  starred      | "900mm*700mm"   | "900 × 700 mm"
+}
+
+table Gap  | typed: Str {
+  space    | " "
+  no_break | "\u{a0}"
+  comma    | ", "
+  dash     | " – "
+}
+
+type Temperature = chilled | frozen | ambient
+type Letter = u8 where 'a' <= it <= 'z'
+type Stray = word([Letter; 5]) | second_deck(DeckForm)
+
+test "a heading is read in full, or else is queried and starts no pallet" (
+  name: PalletName,
+  form: DeckForm,
+  before: Temperature?,
+  after: Temperature?,
+  gap: Gap,
+  stray: Stray,
+  place: u8,
+) {
+  (first, last) = (before?.name else "", after?.name else "")
+  var parts: List<Text> = ["Pallet", name.typed, first, form.typed, last]
+  extra: Text = match stray {
+    :word(letters) => letters.map(it => "{Char(it)}").join("")
+    :second_deck(other) => if form == :house or other == :house {
+      "euro 800x600"
+    } else {
+      other.typed
+    }
+  }
+
+  understood = "8 flour stop 1\n{parts.join(gap.typed)} # {extra}\n8 flour stop 1"
+  expect outline(understood) == "1 P1" and sections(understood)[1].deck.describe() == form.size
+
+  parts.insert(1 + Int(place) % parts.size, extra)
+  expect outline("8 flour stop 1\n{parts.join(gap.typed)}\n8 flour stop 1") == "1?1"
+}
+
 const pieces: List<Text> = [
   "\n", "\n", " ", "Pallet", "Route:", "8", "flour", "stop", "x", ",", ".", "#", "é", "L", "-",
   "\r",
