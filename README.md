@@ -32,6 +32,24 @@ Set your own figures under **House limits**. The tabs or the arrow keys turn the
 
 **"And" and "to"** never divide a route, since "Rose and Crown" is one customer. But where two layers of one pallet reach the same stop by name, and each name has a word that the other lacks, the later line is queried. Case and plurals don't matter. A layer that gives only a stop's number isn't compared, and nor is a line that's already queried.
 
+**A heading** starts with "Pallet" or "Plt", and may have only these, each optional:
+
+- first, a name with no spaces, which is one or two letters, or else has a digit in it;
+- one deck, in millimetres, as in `1000x600` or `1000 × 600 mm`, or as "euro", "eur" or "epal";
+- the words "chilled", "frozen" and "ambient", which change nothing.
+
+Other words go after a #. A heading with anything else is queried, and starts no new pallet. As on any line, ordinary punctuation is forgiven, and a sign such as ?, ! or / counts as a word. A layer of a carton called "pallet wrap" is still a layer.
+
+A size or an aside isn't taken for a name, so `Pallet 120x80cm` and `Pallet 2(half)` are queried. A name such as `EUR1` gives a euro deck, unless the heading gives another.
+
+**What these rules can't catch.** The proof says how each line was read, so look at a route's stops and a pallet's deck there.
+
+- Two customers who were read as one stop pass unnoticed if one's name has all the other's words, as in `Tesco and Tesco Express`, if a layer gives only the stop's number or only words that they share, or if their goods are on different pallets.
+- A route of just `Tesco - High Street` is read as two stops.
+- Whatever is shaped like a name is one. So `Pallet ok` in the middle of a pallet starts a new one, as `Pallet # liner` does, and `Pallet EU`, `Pallet 1/2` and `Pallet 2-half` are on the house's deck.
+- A remark is never read, and a # starts one unless a digit follows it. So `Pallet #A euro` is on the house's deck too.
+- Nothing checks that chilled or frozen goods are on the right pallet.
+
 ## What the spec left open
 
 These are the builder's decisions, and a warehouse should check them against its own practice.
@@ -52,6 +70,8 @@ The proofs cover calls that return. They don't show that the code never panics.
 | Rule | Proved | Only tested |
 |-|-|-|
 | A line that can't be understood is queried, and its pallet is never passed | A pallet is sound just when it has layers, no query and no fault | Reading the text: what each line means, which are queried, and which pallet each is on |
+| No word of a heading is silently ignored | | That each is understood, is in a remark or gets its line queried, on generated headings |
+| A pallet is never passed because two plainly different names on it were taken for one stop | | That no buried delivery is sound, on generated routes |
 | A sound pallet is safe to load | It's within the height and weight limits, no layer carries more than all of its cartons hold, no layer's outline passes the deck by more than the limit, and nothing is under a later stop's goods | The totals and outlines that go into that, the stricter rule under a small layer, overhang past the layer beneath, and that a good pallet gets no faults |
 | A swap keeps every carton and its destination | Swapping gives the same layers, with two in each other's places | |
 | A swap never brings a new fault | Each fault that's found after a suggested swap was found before it, on the same layer at the same stop, and was at least as bad | Finding the faults, following each one to its layer across the swap, and that a helpful swap is offered where there is one |

@@ -111,43 +111,79 @@ pub data Heading { title: Text, deck: Footprint? }
 
 pub fn starts_heading(tokens: [Token]) -> Bool { tokens[0].word is "pallet" | "plt" }
 
-// Reads "Pallet A", "Pallet 2 chilled", "Pallet B (euro)" or "Pallet C 1000x600".
+// Reads "Pallet A", "Pallet 2 chilled", "Pallet B (euro)" or "Pallet C 1000x600". Whatever isn't
+// the name or a temperature has to be the deck, so no word is passed over.
 pub fn read_heading(line: Str, tokens: [Token]) -> Heading {
-  var named = tokens.filter(token => token.word != "mm")
-  deck = take_deck(edit named)
+  name_end = 1 + name_size(line, tokens[1..])
 
-  // A pallet's own name, such as "A-12", has no spaces. Any number after that could be a layer or a
-  // limit, which mustn't be lost in a title.
-  var name_end = min(2, named.size)
-  while name_end < named.size
-      and not span_of(named[1..=name_end]).of(line).bytes.any(it => it.is_space()) {
-    name_end += 1
+  // With no names, "Pallet chilled" and "Pallet frozen" still need different titles.
+  first_word = tokens.find_where(token => is_temperature(token) or is_euro(token)) else 0
+  title = span_of(tokens[..if name_end > 1 { name_end } else { first_word + 1 }]).of(line)
+
+  rest = trim_temperatures(tokens[name_end..])
+  if rest.is_empty() {
+    is_named_euro = tokens[1..name_end].any(is_euro)
+    return Heading { title, deck: if is_named_euro { euro_deck } else { none } }
   }
 
-  if named[name_end..].any(token => token.is_number()) {
-    fail Query {
-      span: span_of(tokens),
-      question: "Is this a heading? One reads like “Pallet A”, “Pallet A euro” or “Pallet A 1000x600”.",
-    }
+  deck = read_deck(rest) else fail Query {
+    span: span_of(tokens),
+    question: "Is this a new pallet? A heading reads like “Pallet A euro” or “Pallet 2 1000x600 chilled”. "
+      + "Other words can go after a #. If it isn't one, put the # first.",
   }
 
-  Heading { title: span_of(named[..name_end]).of(line), deck }
+  Heading { title, deck }
 }
 
-// Finds the deck that a heading asks for, and removes its figures from the tokens.
-fn take_deck(edit tokens: List<Token>) -> Footprint? {
-  for at in 2..tokens.size - 1 {
-    if tokens[at].word == "x" and deck_of(tokens[at - 1], tokens[at + 1]) is some(deck) {
-      tokens.remove_range(at - 1, at + 2)
-      return deck
-    }
+const asides = ascii_set(",;|([")
+
+// How many of the words after "Pallet" make up its name, such as the two of "A-12".
+fn name_size(line: Str, words: [Token]) -> Int {
+  gaps = gaps_after(line, words)
+  var size = 0
+  for at, token in words {
+    // The "b" of "2(b)" is part of the name, but the "half" of "2(half)" mustn't be lost in one.
+    is_aside =
+      at > 0 and gaps[at - 1].bytes.find_in(asides) is not none and not is_name(line, [token])
+    if is_aside or starts_size(words[at..]) { break }
+    if is_name(line, words[..=at]) and not is_euro(token) { size = at + 1 }
+    if gaps[at].chars.any(c => c.is_space()) { break }
   }
 
-  is_euro = tokens.any(token => token.word is "euro" | "eur" | "epal")
-  if is_euro { Footprint { length: 1200, width: 800 } } else { none }
+  size
 }
 
-fn deck_of(length: Token, width: Token) -> Footprint? {
+// Whether these have a digit, or else are just one or two letters.
+fn is_name(line: Str, tokens: [Token]) -> Bool {
+  typed = span_of(tokens).of(line).char_list()
+  are_letters = tokens.all(token => token.span.of(line).char_list().any(unicode.is_letter))
+  typed.any(unicode.is_digit) or (are_letters and typed.count(unicode.is_letter) <= 2)
+}
+
+// A size is never a name, even one such as "120x80cm" that can't be read as a deck.
+fn starts_size(tokens: [Token]) -> Bool {
+  if not tokens[0].is_number() { return false }
+  between = tokens[1..].find_where(token => token.is_number()) else return false
+  tokens[1..=between].map(token => token.word).join("") is "x" | "mmx" | "cmx" | "mx"
+}
+
+fn is_temperature(token: Token) -> Bool { token.word is "chilled" | "frozen" | "ambient" }
+
+fn trim_temperatures(tokens: [Token]) -> [Token] {
+  start = tokens.find_where(token => not is_temperature(token)) else return []
+  end = tokens.find_last_where(token => not is_temperature(token)) else start
+  tokens[start..=end]
+}
+
+const euro_deck = Footprint { length: 1200, width: 800 }
+
+fn is_euro(token: Token) -> Bool { token.word is "euro" | "eur" | "epal" }
+
+// It's none unless all of these tokens make one deck.
+fn read_deck(tokens: [Token]) -> Footprint? {
+  if tokens is [only] and is_euro(only) { return euro_deck }
+  [length, times, width] = tokens.filter(token => token.word != "mm") else return none
+  if times.word != "x" { return none }
   Footprint {
     length: try Length.of(try length.whole_number()),
     width: try Length.of(try width.whole_number()),

@@ -55,3 +55,58 @@ expect heading("Pallet C, 1000 x 600 mm") == ("Pallet C", "1000 × 600 mm")
 expect heading(
   each("Pallet A: 8 eggs for Deli", "pallet wrap x2 for Deli", "Pallet C 1000x0")
 ) fails Query { .. }
+
+test "a name is one or two letters, or else has a digit" {
+  name = each("x", "MM", "A-B", "É\u{301}ß", "7", "no.7", "1/2", "FROZEN-1", "1-chilled")
+  expect heading("Pallet {name}") == ("Pallet {name}", none)
+  expect heading("Pallet {name} 800x600") == ("Pallet {name}", "800 × 600 mm")
+}
+
+test "a deck needs no space before it" {
+  (name, deck) = (each("A", "2"), each("(euro)", "-euro", ":1200x800", "-1200x800mm"))
+  expect heading("Pallet {name}{deck}") == ("Pallet {name}", "1200 × 800 mm")
+}
+
+// "2,1200" is one number, on any line.
+expect heading("Pallet A,1200x800") == ("Pallet A", "1200 × 800 mm")
+expect heading("Pallet 2,1200x800") fails Query { .. }
+
+test "a name that says “euro” gives the deck, unless the heading gives another" {
+  expect heading("Pallet EUR1") == ("Pallet EUR1", "1200 × 800 mm")
+  expect heading("Pallet EUR2 1200x1000") == ("Pallet EUR2", "1200 × 1000 mm")
+}
+
+test "a size or an aside is never lost in a name" {
+  words = each(
+    "120x80cm",
+    "120cmx80cm",
+    "1.2x0.8",
+    "1000x0",
+    "800x1200x1500",
+    "1200x1000 euro",
+    "2-euro 1200x1000",
+    "2(half)",
+    "2,europallet",
+    "A-half",
+    "½",
+  )
+  expect heading("Pallet {words}") fails Query { .. }
+}
+
+test "a short word or a sign that's out of place is queried" {
+  words = each(
+    "ABC",
+    "A B",
+    "euro A",
+    "chilled 2",
+    "A mm",
+    "A euro mm",
+    "A euro?",
+    "A?",
+    "@",
+    "A 800 frozen x 600",
+  )
+  expect heading("Pallet {words}") fails Query { .. }
+}
+
+expect heading("Pallet 2(b)") succeeds

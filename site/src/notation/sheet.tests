@@ -71,9 +71,11 @@ expect outline("2. 8 flour stop 1\n1. 8 flour stop 1\nPallet B\n1. 8 flour stop 
 expect sections("Pallet A euro\nPallet B").map(section => section.deck.width) == [800, 1000]
 
 test "a line that only looks like a heading doesn't cut its pallet in two" {
-  line = each("pallet wrap", "PALLET A continued")
+  line = each("pallet wrap", "PALLET A continued", "PALLET A # continued")
   expect outline("Pallet A\n8 flour stop 1\n{line}\n8 flour stop 1") == "P1?1"
 }
+
+expect outline("Pallet\nPallet chilled\nPallet frozen\nPallet euro") == "P P P P"
 
 // The parts that a heading may have.
 table PalletName | typed: Str {

@@ -21,8 +21,12 @@ const sheet_topics = [
   },
   Topic {
     title: "Pallets",
-    example: "Pallet A\nPallet B euro\nPallet C 1200x1200",
-    explanation: "Each starts at its heading, and has the house's deck unless you give another.",
+    example: "Pallet A\nPallet B euro chilled\nPallet C-12 1200x1200  # by the door",
+    explanation: "Each starts at its heading, and has the house's deck unless you give another. "
+      + "After “Pallet” or “Plt” may come a name with no spaces, which is one or two letters or has a "
+      + "digit. Then you can give one deck, in millimetres or as euro, eur or epal, and the words "
+      + "chilled, frozen or ambient, which change nothing. Other words go after a #, or else the line is "
+      + "queried and starts no new pallet.",
   },
   Topic {
     title: "Layers",
