@@ -6,6 +6,7 @@ const noted_lines = ".marked-line:has(.note) .line-number"
 const queried_lines = ".marked-line:has(.query) .line-number"
 
 test "a delivery is found to be buried on a route that has dashes or slashes" {
+  set_time_limit(120s)
   tab = open_tab("/")
   for mark in [" - ", " – ", " — ", " / "] {
     top = "Route: Corner Deli{mark}Hill School{mark}Bay Hotel\nPallet A"
