@@ -122,14 +122,15 @@ pub fn read_heading(line: Str, tokens: [Token]) -> Heading {
 
   rest = trim_temperatures(tokens[name_end..])
   if rest.is_empty() {
+    // A name such as "EUR1" says which deck it is.
     is_named_euro = tokens[1..name_end].any(is_euro)
     return Heading { title, deck: if is_named_euro { euro_deck } else { none } }
   }
 
   deck = read_deck(rest) else fail Query {
     span: span_of(tokens),
-    question: "Is this a new pallet? A heading reads like “Pallet A euro” or “Pallet 2 1000x600 chilled”. "
-      + "Other words can go after a #. If it isn't one, put the # first.",
+    question: "Is this a new pallet? If not, start the line with #. A heading reads like "
+      + "“Pallet A euro” or “Pallet B 1000x600”. Other words can go after a #.",
   }
 
   Heading { title, deck }
