@@ -14,6 +14,19 @@ pub data Visit {
   leaving: List<Position>,
 }
 
+// Each of these is one of the layers, and stands over just those that it was built over.
+pub spec fn is_in_built_order(stack: [Position], layers: [Layer]) -> Bool {
+  every level, at in stack {
+    at < layers.size and every below in 0..level { stack[below] < at }
+  }
+}
+
+pub spec fn is_upside_down(stack: [Position], layers: [Layer]) -> Bool {
+  every level, at in stack {
+    at < layers.size and every below in 0..level { stack[below] > at }
+  }
+}
+
 pub fn Visit.new(layers: [Layer], stop: Stop) -> Visit {
   claim every at in 0..layers.size { result.arriving.has(at) == (layers[at].stop >= stop) }
   claim every at in 0..layers.size { result.delivered.has(at) == (layers[at].stop == stop) }
@@ -24,6 +37,11 @@ pub fn Visit.new(layers: [Layer], stop: Stop) -> Visit {
     result.side_pile.has(at)
       == (layers[at].stop > stop and any below in 0..at { layers[below].stop == stop })
   }
+
+  // The pallet keeps the order that it was built in, and the pile beside it is upside down.
+  claim is_in_built_order(result.arriving, layers) and is_in_built_order(result.leaving, layers)
+  claim is_in_built_order(result.delivered, layers)
+  claim is_upside_down(result.side_pile, layers)
 
   lowest = layers.find_where(layer => layer.stop == stop) else layers.size
   all = positions(layers)
@@ -47,9 +65,18 @@ pub fn pick(layers: [Layer], chosen: [Position]) -> List<Layer> { chosen.map(at 
 // The stops that these layers go to, in the route's order.
 pub fn stops_of(layers: [Layer]) -> List<Stop> {
   claim every layer in layers { result.has(layer.stop) }
+  claim every stop in result {
+    any layer in layers { layer.stop == stop }
+  }
+
+  claim every at in 1..result.size { result[at - 1] < result[at] }
 
   var stops = List<Stop>()
   for layer in layers {
+    invariant every at, stop in stops {
+      every earlier in 0..at { stops[earlier] != stop }
+    }
+
     if not stops.has(layer.stop) { stops.push(layer.stop) }
   }
 
