@@ -3,22 +3,30 @@
 import ./units { Count, Footprint, Length }
 
 // Rows of cartons that all face one way. Each carton takes `along` of its row, and is `deep`.
-data Block { count: Size, per_row: Size, along: Length, deep: Length }
+type Block { count: Size, per_row: Size, along: Length, deep: Length }
+  claim @count == 0 or (@count <= 999 and @per_row >= 1)
 
 fn Block.rows(self) -> Int {
   if @count == 0 { 0 } else { @count.ceil_div(@per_row) }
 }
 
 fn Block.span(self) -> Int { min(@count, @per_row) * @along }
+fn Block.depth(self) -> Int { @rows() * @deep }
 
 // The rows run along the pallet, or across it if the layout `is_crosswise`.
 pub type Layout { straight: Block, turned: Block, is_crosswise: Bool }
+  claim @turned.along == @straight.deep and @turned.deep == @straight.along
+
+// Whether this lays out just so many cartons, of just this size.
+pub spec fn Layout.is_of(self, count: Count, length: Length, width: Length) -> Bool {
+  @count() == count and @straight.along == length and @straight.deep == width
+}
 
 pub fn Layout.count(self) -> Int { @straight.count + @turned.count }
 
 pub fn Layout.footprint(self) -> Footprint {
   span = max(@straight.span(), @turned.span())
-  depth = @straight.rows() * @straight.deep + @turned.rows() * @turned.deep
+  depth = @straight.depth() + @turned.depth()
   if @is_crosswise { return Footprint { length: depth, width: span } }
   Footprint { length: span, width: depth }
 }
@@ -39,19 +47,64 @@ pub data Spot { x: Int, y: Int, length: Int, width: Int }
 
 pub fn Spot.flipped(self) -> Spot { Spot { x: @y, y: @x, length: @width, width: @length } }
 
+pub spec fn Spot.measures(self, length: Int, width: Int) -> Bool {
+  (@length == length and @width == width) or (@length == width and @width == length)
+}
+
+spec fn Spot.is_within(self, outline: Footprint) -> Bool {
+  0 <= @x <= outline.length - @length and 0 <= @y <= outline.width - @width
+}
+
+spec fn Spot.is_clear_of(self, other: Spot) -> Bool {
+  @x + @length <= other.x
+    or other.x + other.length <= @x
+    or @y + @width <= other.y
+    or other.y + other.width <= @y
+}
+
+// Each of these is inside the outline, and no two overlap.
+pub spec fn all_fit(spots: [Spot], outline: Footprint) -> Bool {
+  every at, spot in spots {
+    spot.is_within(outline) and every earlier in 0..at { spots[earlier].is_clear_of(spot) }
+  }
+}
+
 pub fn Layout.spots(self) -> List<Spot> {
+  claim result.size == @count()
+  claim every spot in result { spot.measures(@straight.along, @straight.deep) }
+  claim all_fit(result, @footprint())
+
   span = max(@straight.span(), @turned.span())
-  var spots = List<Spot>(), y = 0
-  for block in [@straight, @turned] {
-    for row in 0..block.rows() {
-      in_row = min(block.per_row, block.count - row * block.per_row)
-      inset = (span - in_row * block.along) / 2
-      for place in 0..in_row {
-        spot = Spot { x: inset + place * block.along, y, length: block.along, width: block.deep }
-        spots.push(if @is_crosswise { spot.flipped() } else { spot })
+  spots = @straight.spots(span, 0) + @turned.spots(span, @straight.depth())
+  if @is_crosswise { spots.map(spot => spot.flipped()) } else { spots }
+}
+
+// Each row is centred in `span`, and the first is at `start`.
+fn Block.spots(self, span: Int, start: Size) -> List<Spot> {
+  proved require span >= @span()
+  spec outline = Footprint { length: span, width: start + @depth() }
+  claim result.size == @count and all_fit(result, outline)
+  claim every spot in result {
+    spot.y >= start and spot.length == @along and spot.width == @deep
+  }
+
+  var spots = List<Spot>()
+  for row in 0..@rows() {
+    invariant spots.size == min(@count, row * @per_row) and all_fit(spots, outline)
+    invariant every spot in spots { start <= spot.y <= start + (row - 1) * @deep }
+    invariant every spot in spots { spot.length == @along and spot.width == @deep }
+
+    in_row = min(@per_row, @count - row * @per_row)
+    (inset, y) = ((span - in_row * @along) / 2, start + row * @deep)
+    for place in 0..in_row {
+      invariant spots.size == row * @per_row + place and all_fit(spots, outline)
+      invariant every spot in spots {
+        start <= spot.y <= y - @deep or (spot.y == y and spot.x <= inset + (place - 1) * @along)
       }
 
-      y += block.deep
+      invariant every spot in spots { spot.length == @along and spot.width == @deep }
+
+      spots.push(Spot { x: inset + place * @along, y, length: @along, width: @deep })
     }
   }
 
@@ -66,7 +119,7 @@ fn Layout.rank(self, deck: Footprint) -> (Int, Bool, Int, Int) {
 }
 
 pub fn arrange(count: Count, length: Length, width: Length, deck: Footprint) -> Layout {
-  claim result.count() == count
+  claim result.is_of(count, length, width)
 
   var best = in_rows(count, count, length, width, length)
   for per_row in 1..=count {
@@ -81,7 +134,8 @@ pub fn arrange(count: Count, length: Length, width: Length, deck: Footprint) -> 
 
 // The best layout whose rows are no longer than `span`, which has room for at least one carton.
 fn best_within(span: Size, count: Count, length: Length, width: Length, deck: Footprint) -> Layout {
-  claim result.count() == count
+  proved require span >= min(length, width)
+  claim result.is_of(count, length, width)
 
   per_row = span / length
   most_rows = if per_row == 0 { 0 } else { count.ceil_div(per_row) }
@@ -99,6 +153,10 @@ fn best_within(span: Size, count: Count, length: Length, width: Length, deck: Fo
 
 // Lays `straight` of the cartons end to end, and the rest side by side.
 fn in_rows(count: Count, straight: Size, length: Length, width: Length, span: Size) -> Layout {
+  proved require straight <= count
+  proved require (straight == 0 or span >= length) and (straight == count or span >= width)
+  claim result.is_of(count, length, width)
+
   Layout {
     straight: Block { count: straight, per_row: span / length, along: length, deep: width },
     turned: Block { count: count - straight, per_row: span / width, along: width, deep: length },

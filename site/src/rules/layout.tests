@@ -32,3 +32,8 @@ test "no plain grid overhangs less" (count: Few, length: Side, width: Side, colu
     expect found <= max(grid.overhang(deck), 0)
   }
 }
+
+test "the most cartons can be laid out, of the least size or the greatest" {
+  (length, width) = (each(1, 10_000), each(1, 10_000))
+  expect arrange(999, length, width, deck).spots().size == 999
+}

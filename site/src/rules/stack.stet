@@ -1,6 +1,6 @@
 // What a pallet is built from, and the weight that its layers put on each other. A stack is a list
 // of layers from the bottom up.
-import ./layout { Layout, arrange }
+import ./layout { Layout, all_fit, arrange }
 import ./units { Count, Footprint, Grams, Length }
 
 // `bears` is the stacking limit: the most that may stand on one carton.
@@ -18,9 +18,24 @@ pub fn Carton.area(self) -> Int { @length * @width }
 // Stops are numbered from 1, in the order that the driver reaches them.
 pub type Stop = Size where it >= 1
 
-pub data Layer { carton: Carton, count: Count, stop: Stop, layout: Layout }
+pub type Layer {
+  pub readonly carton: Carton,
+  pub readonly count: Count,
+  pub readonly stop: Stop,
+  pub readonly layout: Layout,
+}
+  claim @layout.is_of(@count, @carton.length, @carton.width)
+
+// Overhang is measured from a layer's outline, so one that was too small would hide it.
+pub proof fn outline_has_room(layer: Layer) {
+  spec spots = layer.layout.spots()
+  claim spots.size == layer.count and all_fit(spots, layer.footprint())
+  claim every spot in spots { spot.measures(layer.carton.length, layer.carton.width) }
+}
 
 pub fn Layer.new(carton: Carton, count: Count, stop: Stop, deck: Footprint) -> Layer {
+  claim result.carton == carton and result.count == count and result.stop == stop
+
   Layer { carton, count, stop, layout: arrange(count, carton.length, carton.width, deck) }
 }
 
