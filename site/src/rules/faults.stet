@@ -1,8 +1,13 @@
 // Finds everything that's wrong with a pallet, as it's built and at each of its stops.
+import ./lemmas { no_lifting_does_no_harm }
 import ./limits { Limits }
+import ./measures {
+  Place, are_distinct, are_real, are_the_faults, excess_at, strain, total_height, total_weight,
+  excess_as_built, is_marked, place_of,
+}
 import ./stack { Layer, Stop, height_of, ledge, overload, weight_of }
 import ./units { Footprint }
-import ./visit { Position, Visit, pick, positions, stops_of }
+import ./visit { Position, Visit, numbers, pick, positions, stops_of }
 
 pub data Load { deck: Footprint, layers: List<Layer> }
 
@@ -22,6 +27,11 @@ pub fn Stage.stop(self) -> Stop? {
   }
 }
 
+// Whether the pallet has been through this stage, once it has made these stops.
+spec fn Stage.is_within(self, stops: [Stop]) -> Bool {
+  if @stop() is some(stop) { stops.has(stop) }
+}
+
 // `layer` is none for a fault of the whole pallet. `excess` says how bad the fault is, in grams, in
 // millimetres, or for a buried delivery in the number of layers to lift.
 pub data Fault { kind: Kind, stage: Stage, layer: Position?, excess: Int }
@@ -39,8 +49,8 @@ pub fn Fault.is_among(self, known: [Fault]) -> Bool {
 // What the warehouse is promised about a pallet that has no faults.
 pub spec fn is_safely_built(load: Load, limits: Limits) -> Bool {
   layers = load.layers
-  limits.deck_height + height_of(layers) <= limits.max_height
-    and limits.deck_kg * 1000 + weight_of(layers) <= limits.max_kg * 1000
+  limits.deck_height + total_height(layers) <= limits.max_height
+    and limits.deck_kg * 1000 + total_weight(layers) <= limits.max_kg * 1000
     and every level in 0..layers.size { is_safely_placed(load, level, limits) }
 }
 
@@ -48,25 +58,88 @@ spec fn is_safely_placed(load: Load, level: Int, limits: Limits) -> Bool {
   require 0 <= level < load.layers.size
 
   (layer, above) = (load.layers[level], load.layers[level + 1..])
-  weight_of(above) <= layer.count * layer.carton.bears
+  total_weight(above) <= layer.count * layer.carton.bears
     and layer.footprint().length <= load.deck.length + 2 * limits.max_overhang
     and layer.footprint().width <= load.deck.width + 2 * limits.max_overhang
     and every other in above { other.stop <= layer.stop }
 }
 
+proof fn no_fault_is_safe(faults: [Fault], load: Load, limits: Limits) {
+  require are_the_faults(faults, load, limits)
+  claim if faults.is_empty() { is_safely_built(load, limits) }
+
+  if faults.is_empty() {
+    prove excess_at(load, limits, Place { kind: :too_tall, stage: :built, layer: none }) <= 0
+    prove excess_at(load, limits, Place { kind: :too_heavy, stage: :built, layer: none }) <= 0
+    prove every level in 0..load.layers.size { is_safely_placed(load, level, limits) } by {
+      prove excess_at(load, limits, Place { kind: :crushed, stage: :built, layer: level }) <= 0
+      prove excess_at(load, limits, Place { kind: :overhang, stage: :built, layer: level }) <= 0
+      prove excess_at(load, limits, Place { kind: :buried, stage: :built, layer: level }) <= 0
+    }
+  }
+}
+
 pub fn Load.faults(self, limits: Limits) -> List<Fault> {
+  claim are_the_faults(result, self, limits)
   claim if result.is_empty() { is_safely_built(self, limits) }
 
-  @faults_as_built(limits) + stops_of(@layers).flat_map(stop => @faults_at(stop, limits))
+  stops = stops_of(@layers)
+  prove every place: Place {
+    if place.stage.stop() is some(stop) and not stops.has(stop) {
+      excess_at(self, limits, place) <= 0
+    }
+  } by {
+    no_lifting_does_no_harm(@layers, place.stage.stop() else 1, limits, place)
+  }
+
+  var found = @faults_as_built(limits)
+  for at, stop in stops {
+    invariant are_distinct(found) and are_real(found, self, limits)
+    invariant every fault in found { fault.stage.is_within(stops[..at]) }
+    invariant every place: Place {
+      if place.stage.is_within(stops[..at]) and excess_at(self, limits, place) > 0 {
+        is_marked(place, found)
+      }
+    }
+
+    found.append(@faults_at(stop, limits))
+  }
+
+  proof no_fault_is_safe(found, self, limits)
+  found
 }
 
 fn Load.faults_as_built(self, limits: Limits) -> List<Fault> {
-  claim if result.is_empty() { is_safely_built(self, limits) }
+  claim are_distinct(result)
+  claim every fault in result {
+    fault.stage == :built
+      and fault.excess > 0
+      and fault.excess == excess_as_built(self, limits, fault.kind, fault.layer)
+  }
+
+  claim every place: Place {
+    if place.stage == :built and excess_as_built(self, limits, place.kind, place.layer) > 0 {
+      is_marked(place, result)
+    }
+  }
 
   var found = List<Fault>()
   for at, layer in @layers {
-    invariant if found.is_empty() {
-      every level in 0..at { is_safely_placed(self, level, limits) }
+    invariant are_distinct(found)
+    invariant every fault in found { fault.layer is some(done) and done < at }
+    invariant every fault in found {
+      fault.stage == :built
+        and fault.excess > 0
+        and fault.excess == excess_as_built(self, limits, fault.kind, fault.layer)
+    }
+
+    invariant every place: Place {
+      if place.stage == :built
+          and place.layer is some(done)
+          and done < at
+          and excess_as_built(self, limits, place.kind, place.layer) > 0 {
+        is_marked(place, found)
+      }
     }
 
     overhang = layer.footprint().overhang(@deck)
@@ -84,8 +157,24 @@ fn Load.faults_as_built(self, limits: Limits) -> List<Fault> {
 
 // The harm that's done by restacking at one stop.
 fn Load.faults_at(self, stop: Stop, limits: Limits) -> List<Fault> {
+  claim are_distinct(result) and are_real(result, self, limits)
+  claim every fault in result { fault.stage.stop() == stop }
+  claim every place: Place {
+    if place.stage.stop() == stop and excess_at(self, limits, place) > 0 {
+      is_marked(place, result)
+    }
+  }
+
   visit = Visit(@layers, stop)
-  if visit.side_pile.is_empty() { return [] }
+  if visit.side_pile.is_empty() {
+    prove every place: Place {
+      if place.stage.stop() == stop { excess_at(self, limits, place) <= 0 }
+    } by {
+      no_lifting_does_no_harm(@layers, stop, limits, place)
+    }
+
+    return []
+  }
 
   // The side pile doesn't travel, so a ledge in it does no harm.
   in_pile = @strains(visit.side_pile, :set_aside(stop), limits).filter(it => it.kind == :crushed)
@@ -95,10 +184,48 @@ fn Load.faults_at(self, stop: Stop, limits: Limits) -> List<Fault> {
 }
 
 // What some of the layers do to each other when they're stacked in this order.
-pub fn Load.strains(self, order: [Position], stage: Stage, limits: Limits) -> List<Fault> {
+fn Load.strains(self, order: [Position], stage: Stage, limits: Limits) -> List<Fault> {
+  proved require every level, at in order {
+    at < @layers.size and every below in 0..level { order[below] != at }
+  }
+
+  claim are_distinct(result)
+  claim every fault in result {
+    fault.stage == stage
+      and fault.excess > 0
+      and fault.excess == strain(@layers, numbers(order), limits, fault.kind, fault.layer)
+  }
+
+  claim every place: Place {
+    if place.stage == stage
+        and strain(@layers, numbers(order), limits, place.kind, place.layer) > 0 {
+      is_marked(place, result)
+    }
+  }
+
   stacked = pick(@layers, order)
   var found = List<Fault>()
+  prove stacked == numbers(order).map(at => @layers[at])
   for level, at in order {
+    invariant are_distinct(found)
+    invariant every fault in found {
+      any below in 0..level { fault.layer == order[below] }
+    }
+
+    invariant every fault in found {
+      fault.stage == stage
+        and fault.excess > 0
+        and fault.excess == strain(@layers, numbers(order), limits, fault.kind, fault.layer)
+    }
+
+    invariant every place: Place {
+      if place.stage == stage
+          and (any below in 0..level { place.layer == order[below] })
+          and strain(@layers, numbers(order), limits, place.kind, place.layer) > 0 {
+        is_marked(place, found)
+      }
+    }
+
     report(edit found, :crushed, stage, at, overload(stacked, level))
     report(edit found, :ledge, stage, at, ledge(stacked, level) - limits.max_ledge)
   }

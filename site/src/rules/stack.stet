@@ -1,6 +1,7 @@
 // What a pallet is built from, and the weight that its layers put on each other. A stack is a list
 // of layers from the bottom up.
 import ./layout { Layout, all_fit, arrange }
+import ./measures { crush_at, ledge_at, total_height, total_weight }
 import ./units { Count, Footprint, Grams, Length }
 
 // `bears` is the stacking limit: the most that may stand on one carton.
@@ -59,12 +60,22 @@ pub fn Layer.capacity(self, above: Layer) -> Int {
   @bearers(above) * @carton.bears
 }
 
-pub fn weight_of(stack: [Layer]) -> Int { stack.sum(layer => layer.weight()) }
-pub fn height_of(stack: [Layer]) -> Int { stack.sum(layer => Int(layer.carton.height)) }
+pub fn weight_of(stack: [Layer]) -> Int {
+  claim result == total_weight(stack)
+
+  stack.sum(layer => layer.weight())
+}
+
+pub fn height_of(stack: [Layer]) -> Int {
+  claim result == total_height(stack)
+
+  stack.sum(layer => Int(layer.carton.height))
+}
 
 // How many grams too many stand on the layer at `level`. It's crushed if that's above zero.
 pub fn overload(stack: [Layer], level: Size) -> Int {
   require level < stack.size
+  claim result == crush_at(stack, level)
   claim result >= weight_of(stack[level + 1..]) - stack[level].count * stack[level].carton.bears
 
   above = stack.get(level + 1) else return 0
@@ -74,6 +85,7 @@ pub fn overload(stack: [Layer], level: Size) -> Int {
 // How far the layer at `level` sticks out past the one that it stands on.
 pub fn ledge(stack: [Layer], level: Size) -> Int {
   require level < stack.size
+  claim result == ledge_at(stack, level)
 
   if level == 0 { return 0 }
   stack[level].footprint().overhang(stack[level - 1].footprint())

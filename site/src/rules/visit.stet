@@ -1,6 +1,7 @@
 // What happens to a pallet at one stop. The driver lifts off whatever is in the way, top layer
 // first, and piles it beside the pallet, so that pile is upside down. Once the delivery is out, the
 // pile goes back on, which puts it in its old order.
+import ./measures { aboard_after, piled_at }
 import ./stack { Layer, Stop }
 
 // A layer is known all along the route by its position in the pallet as it was built.
@@ -27,6 +28,8 @@ pub spec fn is_upside_down(stack: [Position], layers: [Layer]) -> Bool {
   }
 }
 
+pub spec fn numbers(stack: [Position]) -> [Int] { stack.map(at => Int(at)) }
+
 pub fn Visit.new(layers: [Layer], stop: Stop) -> Visit {
   claim every at in 0..layers.size { result.arriving.has(at) == (layers[at].stop >= stop) }
   claim every at in 0..layers.size { result.delivered.has(at) == (layers[at].stop == stop) }
@@ -43,9 +46,21 @@ pub fn Visit.new(layers: [Layer], stop: Stop) -> Visit {
   claim is_in_built_order(result.delivered, layers)
   claim is_upside_down(result.side_pile, layers)
 
+  claim numbers(result.arriving) == aboard_after(layers, stop - 1)
+  claim numbers(result.leaving) == aboard_after(layers, stop)
+  claim numbers(result.side_pile) == piled_at(layers, stop)
+
   lowest = layers.find_where(layer => layer.stop == stop) else layers.size
   all = positions(layers)
   leaving = all.filter(at => layers[at].stop > stop)
+  prove numbers(all) == range_list(0, layers.size)
+  prove numbers(leaving) == aboard_after(layers, stop)
+  prove numbers(leaving.filter(at => at > lowest)) == numbers(leaving).filter(at => at > lowest)
+  proof filter_same(
+    aboard_after(layers, stop),
+    at => at > lowest,
+    at => layers[..at].any(below => below.stop == stop),
+  )
   Visit {
     arriving: all.filter(at => layers[at].stop >= stop),
     side_pile: leaving.filter(at => at > lowest).reversed(),
@@ -69,7 +84,9 @@ pub fn stops_of(layers: [Layer]) -> List<Stop> {
     any layer in layers { layer.stop == stop }
   }
 
-  claim every at in 1..result.size { result[at - 1] < result[at] }
+  claim every at, stop in result {
+    every earlier in 0..at { result[earlier] < stop }
+  }
 
   var stops = List<Stop>()
   for layer in layers {
