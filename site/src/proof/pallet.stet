@@ -1,7 +1,8 @@
 // Checks one section of a sheet, and gives its verdict.
 import ../notation/sheet { Line, Section }
-import ../rules/faults { Fault, Load, Stage, is_safely_built }
+import ../rules/faults { Fault, Load, Stage }
 import ../rules/limits { Limits }
+import ../rules/safety { is_safely_built }
 import ../rules/stack { height_of, weight_of }
 import ../rules/visit { Position, Visit, positions }
 
@@ -21,7 +22,7 @@ pub type Pallet {
   // Every layer that was read is checked.
   claim @load == load_of(@section)
   claim @faults == @load.faults(@limits)
-  claim if @faults.is_empty() { is_safely_built(@load, @limits) }
+  claim @faults.is_empty() == is_safely_built(@load, @limits)
 
 pub fn load_of(section: Section) -> Load {
   Load { deck: section.deck, layers: section.lines.filter_map(line => line.layer()) }

@@ -1,5 +1,5 @@
 // The verdict on a whole sheet.
-import ../rules/faults { is_safely_built }
+import ../rules/safety { is_safely_built }
 import ./pallet { Pallet }
 
 pub data Summary { headline: Text, detail: Text }

@@ -5,6 +5,9 @@ import ./measures {
   Place, are_distinct, are_real, are_the_faults, excess_at, strain, total_height, total_weight,
   excess_as_built, is_marked, place_of,
 }
+import ./safety {
+  is_safely_built, no_fault_is_safe, no_harm_goes_unmarked, marks_all_harm, safe_has_no_fault,
+}
 import ./stack { Layer, Stop, height_of, ledge, overload, weight_of }
 import ./units { Footprint }
 import ./visit { Position, Visit, numbers, pick, positions, stops_of }
@@ -46,42 +49,10 @@ pub fn Fault.is_among(self, known: [Fault]) -> Bool {
   known.any(other => @is_same_as(other) and other.excess >= @excess)
 }
 
-// What the warehouse is promised about a pallet that has no faults.
-pub spec fn is_safely_built(load: Load, limits: Limits) -> Bool {
-  layers = load.layers
-  limits.deck_height + total_height(layers) <= limits.max_height
-    and limits.deck_kg * 1000 + total_weight(layers) <= limits.max_kg * 1000
-    and every level in 0..layers.size { is_safely_placed(load, level, limits) }
-}
-
-spec fn is_safely_placed(load: Load, level: Int, limits: Limits) -> Bool {
-  require 0 <= level < load.layers.size
-
-  (layer, above) = (load.layers[level], load.layers[level + 1..])
-  total_weight(above) <= layer.count * layer.carton.bears
-    and layer.footprint().length <= load.deck.length + 2 * limits.max_overhang
-    and layer.footprint().width <= load.deck.width + 2 * limits.max_overhang
-    and every other in above { other.stop <= layer.stop }
-}
-
-proof fn no_fault_is_safe(faults: [Fault], load: Load, limits: Limits) {
-  require are_the_faults(faults, load, limits)
-  claim if faults.is_empty() { is_safely_built(load, limits) }
-
-  if faults.is_empty() {
-    prove excess_at(load, limits, Place { kind: :too_tall, stage: :built, layer: none }) <= 0
-    prove excess_at(load, limits, Place { kind: :too_heavy, stage: :built, layer: none }) <= 0
-    prove every level in 0..load.layers.size { is_safely_placed(load, level, limits) } by {
-      prove excess_at(load, limits, Place { kind: :crushed, stage: :built, layer: level }) <= 0
-      prove excess_at(load, limits, Place { kind: :overhang, stage: :built, layer: level }) <= 0
-      prove excess_at(load, limits, Place { kind: :buried, stage: :built, layer: level }) <= 0
-    }
-  }
-}
-
 pub fn Load.faults(self, limits: Limits) -> List<Fault> {
   claim are_the_faults(result, self, limits)
-  claim if result.is_empty() { is_safely_built(self, limits) }
+  claim marks_all_harm(result, self, limits)
+  claim result.is_empty() == is_safely_built(self, limits)
 
   stops = stops_of(@layers)
   prove every place: Place {
@@ -105,6 +76,8 @@ pub fn Load.faults(self, limits: Limits) -> List<Fault> {
     found.append(@faults_at(stop, limits))
   }
 
+  proof no_harm_goes_unmarked(found, self, limits)
+  proof safe_has_no_fault(found, self, limits)
   proof no_fault_is_safe(found, self, limits)
   found
 }
