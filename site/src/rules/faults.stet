@@ -1,13 +1,12 @@
 // Finds everything that's wrong with a pallet, as it's built and at each of its stops.
-import ./lemmas { no_lifting_does_no_harm }
+import ./lemmas {
+  no_fault_is_safe, no_harm_goes_unmarked, no_lifting_does_no_harm, safe_has_no_fault,
+}
 import ./limits { Limits }
 import ./measures {
-  Place, are_distinct, are_real, are_the_faults, excess_at, strain, total_height, total_weight,
-  excess_as_built, is_marked, place_of,
+  Place, are_distinct, are_real, are_the_faults, excess_as_built, excess_at, is_marked, strain,
 }
-import ./safety {
-  is_safely_built, no_fault_is_safe, no_harm_goes_unmarked, marks_all_harm, safe_has_no_fault,
-}
+import ./safety { is_safely_built, marks_all_harm }
 import ./stack { Layer, Stop, height_of, ledge, overload, weight_of }
 import ./units { Footprint }
 import ./visit { Position, Visit, numbers, pick, positions, stops_of }

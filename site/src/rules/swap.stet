@@ -1,6 +1,9 @@
 // Finds two layers of a pallet that would be better in each other's places.
-import ./faults { Fault, Load }
+import ./faults { Fault, Kind, Load }
+import ./lemmas { fault_is_harm, stage_blamed }
 import ./limits { Limits }
+import ./measures { Place, are_distinct, are_the_faults, excess_at, is_marked, place_of }
+import ./safety { harm_at }
 import ./visit { Position }
 
 // Every pair is tried at every keystroke, which is too slow for a long sheet that has lost its
@@ -11,12 +14,17 @@ pub data Swap { lower: Position, upper: Position }
 
 // Where the layer that's at `position` is once the swap has been made, or undone.
 pub fn Swap.moves(self, position: Position) -> Position {
+  claim (position == @lower) == (result == @upper) and (position == @upper) == (result == @lower)
+  claim result == position or position == @lower or position == @upper
+
   if position == @lower { @upper } else if position == @upper { @lower } else { position }
 }
 
 pub fn Swap.applied_to(self, load: Load) -> Load {
   require @lower < @upper < load.layers.size
   claim result.deck == load.deck and is_permutation(result.layers, load.layers)
+  claim result.layers[@lower] == load.layers[@upper]
+    and result.layers[@upper] == load.layers[@lower]
   claim every at in 0..load.layers.size { result.layers[@moves(at)] == load.layers[at] }
 
   var swapped = load
@@ -28,9 +36,22 @@ pub fn Swap.applied_to(self, load: Load) -> Load {
 // so that they can be compared with the present ones.
 pub fn Swap.faults_left(self, load: Load, limits: Limits) -> List<Fault> {
   require @lower < @upper < load.layers.size
+  claim @leaves(result, load, limits)
 
   faults = @applied_to(load).faults(limits)
   faults.map(fault => Fault { ..fault, layer: fault.layer.map(at => @moves(at)) })
+}
+
+spec fn Swap.leaves(self, faults: [Fault], load: Load, limits: Limits) -> Bool {
+  require @lower < @upper < load.layers.size
+
+  are_distinct(faults)
+    and (every fault in faults {
+      fault.excess > 0 and fault.excess == @excess_after(load, limits, place_of(fault))
+    })
+    and every place: Place {
+      if @excess_after(load, limits, place) > 0 { is_marked(place, faults) }
+    }
 }
 
 // No fault is new or worse, and at least one is gone or eased.
@@ -38,29 +59,77 @@ fn is_improvement(before: [Fault], after: [Fault]) -> Bool {
   after.all(fault => fault.is_among(before)) and before.any(fault => not fault.is_among(after))
 }
 
+// The excess at a place after the swap, with its layer named by where that is now.
+spec fn Swap.excess_after(self, load: Load, limits: Limits, place: Place) -> Int {
+  require @lower < @upper < load.layers.size
+
+  excess_at(@applied_to(load), limits, @follows(place))
+}
+
+spec fn Swap.follows(self, place: Place) -> Place {
+  Place { ..place, layer: place.layer.map(at => @moves(at)) }
+}
+
+// These compare the two pallets themselves, so they don't depend on which faults were found.
 pub spec fn brings_no_fault(swap: Swap, load: Load, limits: Limits) -> Bool {
-  swap.lower < swap.upper < load.layers.size and every after in swap.faults_left(load, limits) {
-    any before in load.faults(limits) {
-      after.excess <= before.excess and after == Fault { ..before, excess: after.excess }
-    }
+  swap.lower < swap.upper < load.layers.size and every place: Place {
+    swap.excess_after(load, limits, place) <= max(0, excess_at(load, limits, place))
   }
+}
+
+pub spec fn helps(swap: Swap, load: Load, limits: Limits) -> Bool {
+  brings_no_fault(swap, load, limits) and any place: Place {
+    excess_at(load, limits, place) > max(0, swap.excess_after(load, limits, place))
+  }
+}
+
+proof fn improvement_helps(
+  swap: Swap,
+  load: Load,
+  limits: Limits,
+  before: [Fault],
+  after: [Fault],
+) {
+  require swap.lower < swap.upper < load.layers.size
+  require are_the_faults(before, load, limits) and swap.leaves(after, load, limits)
+  claim is_improvement(before, after) == helps(swap, load, limits)
+
+  prove after.all(fault => fault.is_among(before)) == brings_no_fault(swap, load, limits)
 }
 
 // Of the swaps that improve the pallet, the one that leaves the fewest faults. A tie goes to the
 // one that leaves the driver least to lift.
 pub fn suggest(load: Load, limits: Limits) -> Swap? {
-  claim if result is some(swap) { brings_no_fault(swap, load, limits) }
+  claim if result is some(swap) { helps(swap, load, limits) }
+  claim if result is none and load.layers.size <= most_layers_searched {
+    every swap: Swap { not helps(swap, load, limits) }
+  }
 
   before = load.faults(limits)
   if before.is_empty() or load.layers.size > most_layers_searched { return none }
 
   var best: Swap? = none, least = (0, 0)
   for upper in 0..load.layers.size {
-    invariant if best is some(found) { brings_no_fault(found, load, limits) }
+    invariant if best is some(found) { helps(found, load, limits) }
+    invariant if best is none {
+      every tried: Swap {
+        if tried.upper < upper { not helps(tried, load, limits) }
+      }
+    }
 
     for lower in 0..upper {
+      invariant if best is some(found) { helps(found, load, limits) }
+      invariant if best is none {
+        every tried: Swap {
+          if tried.upper < upper or (tried.upper == upper and tried.lower < lower) {
+            not helps(tried, load, limits)
+          }
+        }
+      }
+
       swap = Swap { lower, upper }
       after = swap.faults_left(load, limits)
+      proof improvement_helps(swap, load, limits, before, after)
       cost = (Int(after.size), after.filter(it => it.kind == :buried).sum(it => it.excess))
       if is_improvement(before, after) and (best is none or cost < least) {
         best = swap
@@ -70,4 +139,26 @@ pub fn suggest(load: Load, limits: Limits) -> Swap? {
   }
 
   best
+}
+
+// Whatever a layer suffers on the route after the swap, it suffered as badly and as soon without
+// it. That's so even where no stop is blamed, because the layer arrived in that state.
+pub proof fn no_layer_fares_worse(
+  swap: Swap,
+  load: Load,
+  limits: Limits,
+  kind: Kind,
+  at: Position,
+  stop: Size,
+) {
+  require brings_no_fault(swap, load, limits)
+
+  spec harm = harm_at(swap.applied_to(load).layers, limits, kind, swap.moves(at), stop)
+  claim harm <= 0 or any when in 0..=stop { harm_at(load.layers, limits, kind, at, when) >= harm }
+
+  if harm > 0 {
+    stage = stage_blamed(swap.applied_to(load), limits, kind, swap.moves(at), stop)
+    prove swap.excess_after(load, limits, Place { kind, stage, layer: at }) >= harm
+    fault_is_harm(load, limits, kind, at, stage)
+  }
 }

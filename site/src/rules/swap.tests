@@ -30,6 +30,13 @@ test "a fault isn't passed from one layer to another" {
   ]) is none
 }
 
+test "swaps are tried on 24 layers, and no more" {
+  limits = Limits { max_height: 10_000 }
+  size = each(24, 25)
+  layers = List.filled_by(size, at => tins(1, if at == size - 2 { 1 } else { 2 }))
+  expect (suggest(Load { deck, layers }, limits) is none) == (size == 25)
+}
+
 type EarlyStop = Int where 1 <= it <= 4
 
 test "sturdy layers end up in the route's order if every swap is accepted" (stops: [EarlyStop; 7]) {
