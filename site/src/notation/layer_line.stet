@@ -42,6 +42,23 @@ pub fn Context.read_order(self, tokens: [Token]) -> (Order, List<Name>) {
   }
 }
 
+// "Van: 8 fluor" and "Rouge: 8 fluor" look like a caption and a route. But if the van calls at Van
+// Dyke or Cafe Rouge, they're layers with a slip in them. A plain "Route:" never names a stop.
+pub fn Context.has_stop_before_colon(self, tokens: [Token]) -> Bool {
+  colon = @line.bytes.find(':') else return false
+  before = tokens.filter(token => token.span.start < colon)
+  if before.all(token => token.word == "route") { return false }
+  not Name(@line, before).meanings(@route).is_empty()
+}
+
+pub fn Context.has_goods_after_colon(self, tokens: [Token]) -> Bool {
+  colon = @line.bytes.find(':') else return false
+  after = tokens.filter(token => token.span.start > colon)
+  if after.is_empty() { return false }
+  _ = @read_goods(after) catch _ { return false }
+  true
+}
+
 fn Context.doubts_if_uncut(self, tokens: [Token]) -> List<Doubt> {
   _ = @read_goods(tokens) catch _ {
     return [
@@ -70,7 +87,19 @@ fn Context.read_halves(self, goods: [Token], place: [Token]) -> (Order, Name?) {
     fail Doubt { ..found, understood: signpost + 3 + goods.size }
   }
 
+  if name is some(typed) and @ends_stop_name(goods[0], typed, stop) {
+    fail doubt(goods, "How many cartons? The {goods[0].word} may be part of the stop's name.", 99)
+  }
+
   (Order { carton, count, stop }, name)
+}
+
+// The number in "Unit 4: flour" belongs to the stop, though "Unit" alone would name it.
+fn Context.ends_stop_name(self, token: Token, typed: Name, stop: Stop) -> Bool {
+  token.is_number()
+    and token.span.start >= typed.span.end
+    and @route[stop - 1].stems.has(token.word)
+    and not typed.stems.has(token.word)
 }
 
 // Reads "8 flour", "8 x flour", "8 cases of flour", "flour x8" or "flour 8".

@@ -89,7 +89,7 @@ fn Reader.meaning_of(edit self, line: Str) -> Meaning {
 
   // A layer is tried first, since a carton may be called "pallet wrap".
   (layer, names) = @read_layer(line, tokens) catch query {
-    if is_caption(line) { return :remark }
+    if is_caption(line) and not @context(line).has_stop_before_colon(tokens) { return :remark }
     if starts_heading(tokens) and not @starts_carton_name(line, tokens) {
       return :heading(@read_new_heading(line, tokens))
     }
@@ -97,7 +97,10 @@ fn Reader.meaning_of(edit self, line: Str) -> Meaning {
     if not starts_route(tokens) { fail query }
 
     // If this route can't be read, the pallets below it mustn't be checked against the last one.
+    could_be_layer =
+      @context(line).has_stop_before_colon(tokens) or @context(line).has_goods_after_colon(tokens)
     @route = []
+    if could_be_layer { fail query }
     return :route(read_route(line, tokens))
   }
 
@@ -136,6 +139,10 @@ fn wordless_meaning(line: Str) -> Meaning {
   }
 }
 
+fn Reader.context(self, line: Str) -> Context {
+  Context { line, cartons: @cartons, carton_names: @carton_names, route: @route }
+}
+
 fn Reader.read_layer(self, line: Str, tokens: [Token]) -> (Layer, List<Name>) {
   body = read_label(line).body
   words = tokens.filter(token => token.span.start >= body.start)
@@ -143,8 +150,7 @@ fn Reader.read_layer(self, line: Str, tokens: [Token]) -> (Layer, List<Name>) {
     fail Query { span: span_of(tokens), question: "What goes in this layer?" }
   }
 
-  context = Context { line, cartons: @cartons, carton_names: @carton_names, route: @route }
-  (order, names) = context.read_order(words)
+  (order, names) = @context(line).read_order(words)
   (Layer(order.carton, order.count, order.stop, @section.deck), names)
 }
 

@@ -41,6 +41,23 @@ test "a route in the middle of a pallet leaves that pallet queried" {
   expect outline("Pallet A\n8 flour stop 1\nRoute: Deli, Inn\n8 flour Inn") == "P1R?"
 }
 
+test "a route that lists cartons is queried, and leaves no route in force" {
+  start = each("Stops 1 and 2", "Drops 2", "Rouge")
+  expect outline("Route: Deli, Inn\n8 flour Inn\n{start}: 8 flour\nPallet B\n8 flour Inn")
+    == "R2? P?"
+}
+
+test "a caption that names no stop is still a remark, and a plain route is still a route" {
+  expect outline("Van: 3\nRoute: Van Dyke, Route 66\nNote: 8 flour\nRoute: Inn\nRun 2: Deli")
+    == "-R-RR"
+}
+
+test "a stop's own number isn't taken for a count" {
+  expect outline("Route: Deli, Unit 4\n{each("Unit 4: flour", "to unit 4 flour")}") == "R?"
+  clear = each("Unit 4: 4 flour", "Unit: 8 flour", "4 flour for Unit", "Unit 4: flour x4")
+  expect outline("Route: Deli, Unit 4\n{clear}") == "R2"
+}
+
 const joined_route = "Route: Deli, Hill School and Bay Hotel"
 
 // The outline of a pallet that has a layer of flour for each of these.

@@ -27,6 +27,13 @@ test "a slip in a layer's line never makes that layer vanish from a sound pallet
   expect pallet.verdict() != :sound or pallet.load.layers.size == 2
 }
 
+test "nor does one for a stop whose name is like a caption's or a route's first word" {
+  stop = each("Van", "Driver", "Rouge", "Route 66", "Run")
+  goods = each("8 tnis", "tins", "8 tins?", "8")
+  route = "Route: Van Dyke, Drivers Rest, Cafe Rouge, Route 66 Diner, Mill Run"
+  expect verdicts("{route}\n8 crisps stop 1\n{stop}: {goods}") == [:queried]
+}
+
 test "a layer that just reaches the weight limit isn't the one blamed" {
   // With the pallet's 25 kg, the pasta brings it to exactly 750 kg.
   pallet = pallets("10 tins @1\n".repeat(7) + "5 pasta @1\n1 crisps @1")[0]
