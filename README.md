@@ -42,7 +42,7 @@ Other words go after a #. A heading with anything else is queried, and starts no
 
 A size or an aside isn't taken for a name, so `Pallet 120x80cm` and `Pallet 2(half)` are queried. A name such as `EUR1` gives a euro deck, unless the heading gives another.
 
-**A line that could be a mistyped layer** is queried, though it starts as a route does, or as a caption such as `Van: 3`. That's so if the words before its colon name a stop, as in `Van: 8 fluor` on a route with Van Dyke, or if a route lists just cartons, as in `Stops 1 and 2: 8 flour`. A plain `Route:` isn't taken to name a stop. `Unit 4: flour` is queried too, since its only number is in the stop's name.
+**A line that could be a mistyped layer** is queried, though it starts as a route does, or as a caption such as `Van: 3`. That's so if the words before its colon name a stop, as in `Van: 8 fluor` on a route with Van Dyke, or if a route lists just cartons, as in `Stops 1 and 2: 8 flour`. A plain `Route:` isn't taken to name a stop. `Unit 4: flour` is queried too, since its only number is in the stop's name. So is a line with a word processor's line break in the middle of it, which could hide a layer in a remark.
 
 **What these rules can't catch.** The proof says how each line was read, so look at a route's stops and a pallet's deck there.
 

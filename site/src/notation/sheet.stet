@@ -1,4 +1,5 @@
 // Reads a whole sheet. Every line gets a meaning, and one that has no other is a query.
+import unicode
 import ../rules/stack { Layer, Stop }
 import ../rules/units { Footprint }
 import ./cartons { Entry }
@@ -52,7 +53,7 @@ pub fn read_sheet(text: Str, cartons: [Entry], house_deck: Footprint) -> List<Se
   var reader = Reader { cartons, carton_names, house_deck, section: Section { deck: house_deck } }
   var number = 1, offset = 0
   for line in text.split('\n') {
-    meaning = reader.meaning_of(line) catch query { Meaning.query(query) }
+    meaning = reader.read_line(line)
     reader.add(Line { number, offset, text: line, meaning })
     number += 1
     offset += line.size + 1
@@ -81,6 +82,21 @@ fn Reader.finish_section(edit self, title: Text?, take deck: Footprint) {
   if not finished.lines.is_empty() { @finished.push(finished) }
   @last_label = none
   @stop_names.clear()
+}
+
+fn Reader.read_line(edit self, line: Str) -> Meaning {
+  meaning = @meaning_of(line) catch query { Meaning.query(query) }
+  if not has_hidden_break(line) { return meaning }
+  :query(Query {
+    span: Span { start: 0, end: line.size },
+    question: "Is this more than one line? It has a pasted line break. Type that again with Enter.",
+  })
+}
+
+// Some word processors end a line with one of these. After a remark, it would hide a whole layer.
+fn has_hidden_break(line: Str) -> Bool {
+  unicode.trim(line).chars
+    .any(c => c is '\r' | '\u{b}' | '\u{c}' | '\u{85}' | '\u{2028}' | '\u{2029}')
 }
 
 fn Reader.meaning_of(edit self, line: Str) -> Meaning {

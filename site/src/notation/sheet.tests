@@ -58,6 +58,13 @@ test "a stop's own number isn't taken for a count" {
   expect outline("Route: Deli, Unit 4\n{clear}") == "R2"
 }
 
+test "a word processor's line break is queried, unless nothing follows it" {
+  mark = each("\r", "\u{b}", "\u{c}", "\u{85}", "\u{2028}", "\u{2029}")
+  first = each("8 flour stop 1 # top", "# top", "Note: top", "Pallet B # top")
+  expect outline("8 flour stop 1\n{first}{mark}8 flour stop 2") == "1?"
+  expect outline("{first}{mark}") == outline(first)
+}
+
 const joined_route = "Route: Deli, Hill School and Bay Hotel"
 
 // The outline of a pallet that has a layer of flour for each of these.

@@ -103,3 +103,10 @@ test "a heading may have a name, a deck, a temperature and a remark" {
     expect tab.texts(css(".gloss"))[0] == "{deck}, 350 mm tall, 121 kg"
   }
 }
+
+test "a pasted line break can't hide a layer in a remark" {
+  tab = open_tab("/")
+  tab.type("Build sheet", "8 crisps @1 # fragile\u{2028}8 flour @1")
+  expect tab.texts(css(".stamp")) == [] and tab.texts(css(queried_lines)) == ["1"]
+  expect tab.is_visible("Returned for correction")
+}
