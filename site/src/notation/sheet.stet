@@ -37,6 +37,49 @@ pub fn Section.layer_lines(self) -> List<Line> { @lines.filter(line => line.mean
 pub fn Section.has_layers(self) -> Bool { @lines.any(line => line.meaning is :layer(_)) }
 pub fn Section.is_pallet(self) -> Bool { @title is not none or @has_layers() }
 
+pub spec fn lines_in(sections: [Section]) -> [Line] { sections.flat_map(section => section.lines) }
+
+// Each line is numbered in turn, and starts just after the break that ends the one before.
+pub spec fn are_consecutive(lines: [Line]) -> Bool {
+  every at, line in lines {
+    line.number == at + 1 and line.offset == offset_after(lines[..at])
+  }
+}
+
+spec fn offset_after(lines: [Line]) -> Int {
+  if lines.last() is some(line) { line.offset + line.text.size + 1 } else { 0 }
+}
+
+// Only its first line may be a heading, and that gives its title and its deck.
+spec fn Section.follows_heading(self, house_deck: Footprint) -> Bool {
+  (every at in 1..@lines.size { @lines[at].meaning is not :heading(_) })
+    and if @lines.first() is some(first) and first.meaning is :heading(heading) {
+      @title == heading.title and @deck == (heading.deck else house_deck)
+    } else {
+      @title is none and @deck == house_deck
+    }
+}
+
+// A sheet is cut at every heading, and nowhere else.
+spec fn are_cut_at_headings(sections: [Section], house_deck: Footprint) -> Bool {
+  every at, section in sections {
+    section.lines.size > 0
+      and section.follows_heading(house_deck)
+      and (at == 0 or section.title is not none)
+  }
+}
+
+// A line with words in it is a layer or a query, unless it's marked as something else.
+spec fn may_mean(line: Str, meaning: Meaning) -> Bool {
+  tokens = tokenize(line)
+  match meaning {
+    :remark => tokens.is_empty() or is_caption(line)
+    :route(_) => not tokens.is_empty() and starts_route(tokens)
+    :heading(_) => not tokens.is_empty() and starts_heading(tokens)
+    :layer(_) | :query(_) => true
+  }
+}
+
 data Reader {
   cartons: [Entry],
   carton_names: List<Name>,
@@ -49,10 +92,22 @@ data Reader {
 }
 
 pub fn read_sheet(text: Str, cartons: [Entry], house_deck: Footprint) -> List<Section> {
+  // Every line of the text is in just one section, in order and as it was typed.
+  claim lines_in(result).map(line => line.text.bytes) == text.bytes.parts('\n')
+  claim are_consecutive(lines_in(result))
+  claim are_cut_at_headings(result, house_deck)
+  claim every line in lines_in(result) { may_mean(line.text, line.meaning) }
+
   carton_names = cartons.map(entry => entry.name)
   var reader = Reader { cartons, carton_names, house_deck, section: Section { deck: house_deck } }
   var number = 1, offset = 0
   for line in text.split('\n') {
+    invariant reader.lines().map(it => it.text.bytes) + _rest.remaining() == text.bytes.parts('\n')
+    invariant are_consecutive(reader.lines())
+    invariant number == reader.lines().size + 1 and offset == offset_after(reader.lines())
+    invariant reader.house_deck == house_deck and reader.is_cut_at_headings()
+    invariant every it in reader.lines() { may_mean(it.text, it.meaning) }
+
     meaning = reader.read_line(line)
     reader.add(Line { number, offset, text: line, meaning })
     number += 1
@@ -63,7 +118,19 @@ pub fn read_sheet(text: Str, cartons: [Entry], house_deck: Footprint) -> List<Se
   reader.finished
 }
 
+spec fn Reader.lines(self) -> [Line] { lines_in(@finished) + @section.lines }
+
+spec fn Reader.is_cut_at_headings(self) -> Bool {
+  are_cut_at_headings(@finished, @house_deck)
+    and @section.follows_heading(@house_deck)
+    and (@finished.is_empty() or @section.title is not none)
+}
+
 fn Reader.add(edit self, take line: Line) {
+  proved require @is_cut_at_headings()
+  claim @lines() == old @lines() + [old line]
+  claim @is_cut_at_headings() and @house_deck == old @house_deck
+
   if line.meaning is :heading(heading) {
     @finish_section(heading.title, heading.deck else @house_deck)
   }
@@ -85,6 +152,9 @@ fn Reader.finish_section(edit self, title: Text?, take deck: Footprint) {
 }
 
 fn Reader.read_line(edit self, line: Str) -> Meaning {
+  claim may_mean(line, result)
+  claim @finished == old @finished and @section == old @section and @house_deck == old @house_deck
+
   meaning = @meaning_of(line) catch query { Meaning.query(query) }
   if not has_hidden_break(line) { return meaning }
   :query(Query {
