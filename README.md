@@ -61,7 +61,7 @@ These are the builder's decisions, and a warehouse should check them against its
 - **Overhang** has two limits: past the deck, and past the layer beneath.
 - **Restacking.** The driver piles whatever is in the way beside the pallet, so that pile is upside down, and then puts it back in its old order. Both the pile and the rebuilt pallet are checked.
 - **A swap** exchanges two layers of one pallet. It's offered only if it clears or eases a fault, and makes none new or worse. A pallet is offered one at a time, so it may have a sound order that swaps don't reach. None is offered on a pallet that has a query, or more than 24 layers.
-- **A swapped line** takes its remark with it. Its indent, bullet or layer number stays where it was.
+- **A swapped line** takes its remark with it. Its indent, bullet (-, * or •) or layer number stays where it was. A swap is refused if Undo couldn't put every character back, as when the dots of `... 8 flour` would join the other line's `1.`.
 - **A query above the first heading** holds back the sheet's verdict, but not the pallets under it.
 - **House limits** are shared by your sheets and the samples. Undo doesn't cover them, and starts over when you reload or open other sheets.
 

@@ -10,13 +10,17 @@ pub data Label { number: Int?, body: Span }
 
 const digits = ascii_set("0123456789")
 const blanks = ascii_set(" \t")
+const dashes = ascii_set("-")
 const label_marks = ascii_set(".):- \t")
 
 pub fn read_label(line: Str) -> Label {
   bare = unicode.split_prefix_where(line, c => c.is_space() or c is '-' | '*' | '•').1
   (number, rest) = split_number(bare).map(((n, after)) => (some(n), after)) else (none, bare)
-  start = line.size - rest.size
-  Label { number, body: Span { start, end: start + rest.trim_end().size } }
+  label = line[..line.size - rest.size]
+
+  // The dash of "-> Deli" is part of its arrow.
+  start = if rest.starts_with(">") { label.trim_end_chars(dashes).size } else { label.size }
+  Label { number, body: Span { start, end: label.size + rest.trim_end().size } }
 }
 
 fn split_number(text: Str) -> (Int, Str)? {

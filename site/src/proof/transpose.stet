@@ -1,6 +1,6 @@
 // Offers a pallet's swap, and makes it in the text that was typed.
 import ../notation/cartons { Entry }
-import ../notation/sheet { read_sheet }
+import ../notation/sheet { Section, read_sheet }
 import ../notation/tokens { Span }
 import ../rules/limits { Limits }
 import ../rules/swap { Swap, brings_no_fault, suggest }
@@ -21,16 +21,23 @@ pub fn accept(sheet: Str, cartons: [Entry], limits: Limits, index: Size, swap: S
 }
 
 // Exchanges two layers' lines, so doing it again undoes it. It's none if the new text would be read
-// as anything but the same pallets with those two layers swapped.
+// as anything but the same pallets with those two layers swapped, or couldn't be undone exactly.
 pub fn exchange(sheet: Str, cartons: [Entry], limits: Limits, index: Size, swap: Swap) -> Text? {
   sections = read_sheet(sheet, cartons, limits.deck())
-  pallet = Pallet(sections[index], limits)
-  corrected =
-    transposed(sheet, pallet.line_of(swap.lower).body(), pallet.line_of(swap.upper).body())
+  corrected = with_lines_swapped(sheet, sections[index], swap)
   var promised = sections.map(load_of)
-  promised[index] = swap.applied_to(pallet.load)
-  if read_sheet(corrected, cartons, limits.deck()).map(load_of) != promised { return none }
+  promised[index] = swap.applied_to(promised[index])
+  reread = read_sheet(corrected, cartons, limits.deck())
+  if reread.map(load_of) != promised { return none }
+
+  // The dots of "... 8 flour" would join a label such as "1.", and Undo would leave them there.
+  if with_lines_swapped(corrected, reread[index], swap) != sheet { return none }
   corrected
+}
+
+fn with_lines_swapped(sheet: Str, section: Section, swap: Swap) -> Text {
+  lines = section.layer_lines()
+  transposed(sheet, lines[swap.lower].body(), lines[swap.upper].body())
 }
 
 fn transposed(text: Str, first: Span, second: Span) -> Text {

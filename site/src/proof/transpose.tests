@@ -25,6 +25,58 @@ test "a swap that's no longer on offer is refused" {
     is none
 }
 
+test "a swap is refused if a mark would change lines when it's undone" {
+  sheet = each("1. • 8 crisps @1\n8 tins @1", "1. 8 crisps @1\n... 8 tins @1")
+  expect offer(pallets(sheet)[0]) is not none and accepted(sheet) is none
+}
+
+test "an arrow that starts a layer moves whole" {
+  (label, arrow) = (each("", "- ", "1. "), each("->", "-->"))
+  expect accepted("{label}{arrow} stop 1: 8 crisps\n8 tins @1")
+    == "{label}8 tins @1\n{arrow} stop 1: 8 crisps"
+}
+
+const labels: List<Text> = ["", "  ", "\t", "- ", "• ", "N. ", " N)\t", "Layer N: ", "LN "]
+const strays: List<Text> = ["", "... ", ": ", "· "]
+const endings: List<Text> = ["", "  ", "\r", "\t\r"]
+
+// All that's typed around a layer. The label and the ending stay where they are.
+data Trimmings { label: u8, stray: u8?, remark: Text, ending: u8 }
+
+fn choose(choices: [Text], pick: u8) -> Text { choices[Int(pick) % choices.size] }
+
+// What stays in front of the layer, and what moves with it. Dots and colons after a number stay.
+fn Trimmings.front(self) -> (Text, Text) {
+  (label, stray) = (choose(labels, @label), choose(strays, @stray else 0))
+  if label.has('N') and stray != "· " { (label + stray, "") } else { (label, stray) }
+}
+
+fn Trimmings.body(self, layer: Str) -> Text {
+  remark = @remark.char_list().filter(c => not c.is_space()).map(c => "{c}").join("")
+  "{@front().1}{layer} # é{remark}"
+}
+
+fn Trimmings.line(self, number: Int, body: Str) -> Text {
+  "{@front().0.replace("N", "{number}")}{body}{choose(endings, @ending)}"
+}
+
+test "a swap moves just two layers and their remarks, and Undo restores every byte" (
+  lower: Trimmings,
+  upper: Trimmings,
+) {
+  (crisps, tins) = (lower.body("8×Crisps @1"), upper.body("tins x8, stop 1"))
+  (top, middle) = ("8×Crisps @1\nwhat?\nPallet É\n", "\n\n# tins x8, stop 1\n")
+  typed = "{top}{lower.line(1, crisps)}{middle}{upper.line(2, tins)}"
+  corrected = accepted(typed, 1) else {
+    expect lower.stray is not none or upper.stray is not none
+    return
+  }
+
+  expect corrected == "{top}{lower.line(1, tins)}{middle}{upper.line(2, crisps)}"
+  expect exchange(corrected, read_cartons(stock), Limits {}, 1, Swap { lower: 0, upper: 1 })
+    == typed
+}
+
 type Goods = tins | pasta | crisps
 type Cartons = Int where 1 <= it <= 12
 type EarlyStop = Int where 1 <= it <= 3
