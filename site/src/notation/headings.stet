@@ -14,6 +14,9 @@ const dashes = ascii_set("-")
 const label_marks = ascii_set(".):- \t")
 
 pub fn read_label(line: Str) -> Label {
+  claim result.body.start <= result.body.end <= line.size
+  claim every byte in line.bytes[result.body.end..] { byte.is_space() }
+
   bare = unicode.split_prefix_where(line, c => c.is_space() or c is '-' | '*' | '•').1
   (number, rest) = split_number(bare).map(((n, after)) => (some(n), after)) else (none, bare)
   label = line[..line.size - rest.size]

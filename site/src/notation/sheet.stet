@@ -19,6 +19,12 @@ pub fn Line.layer(self) -> Layer? {
   if @meaning is :layer(layer) { layer } else { none }
 }
 
+pub spec fn Line.end(self) -> Int { @offset + @text.size }
+
+pub spec fn Line.is_in(self, sheet: [u8]) -> Bool {
+  0 <= @offset and @end() <= sheet.size and sheet[@offset..@end()] == @text.bytes
+}
+
 // Where the part of this line that a swap moves is in the sheet's text.
 pub fn Line.body(self) -> Span {
   body = read_label(@text).body
@@ -37,6 +43,12 @@ pub fn Section.layer_lines(self) -> List<Line> { @lines.filter(line => line.mean
 pub fn Section.has_layers(self) -> Bool { @lines.any(line => line.meaning is :layer(_)) }
 pub fn Section.is_pallet(self) -> Bool { @title is not none or @has_layers() }
 
+pub spec fn Section.is_in(self, sheet: [u8]) -> Bool {
+  every at, line in @lines {
+    line.is_in(sheet) and every earlier in 0..at { @lines[earlier].end() < line.offset }
+  }
+}
+
 pub spec fn lines_in(sections: [Section]) -> [Line] { sections.flat_map(section => section.lines) }
 
 // Each line is numbered in turn, and starts just after the break that ends the one before.
@@ -47,7 +59,7 @@ pub spec fn are_consecutive(lines: [Line]) -> Bool {
 }
 
 spec fn offset_after(lines: [Line]) -> Int {
-  if lines.last() is some(line) { line.offset + line.text.size + 1 } else { 0 }
+  if lines.last() is some(line) { line.end() + 1 } else { 0 }
 }
 
 // Only its first line may be a heading, and that gives its title and its deck.
@@ -95,6 +107,7 @@ pub fn read_sheet(text: Str, cartons: [Entry], house_deck: Footprint) -> List<Se
   // Every line of the text is in just one section, in order and as it was typed.
   claim lines_in(result).map(line => line.text.bytes) == text.bytes.parts('\n')
   claim are_consecutive(lines_in(result))
+  claim every section in result { section.is_in(text) }
   claim are_cut_at_headings(result, house_deck)
   claim every line in lines_in(result) { may_mean(line.text, line.meaning) }
 
@@ -103,11 +116,19 @@ pub fn read_sheet(text: Str, cartons: [Entry], house_deck: Footprint) -> List<Se
   var number = 1, offset = 0
   for line in text.split('\n') {
     invariant reader.lines().map(it => it.text.bytes) + _rest.remaining() == text.bytes.parts('\n')
+    invariant if offset <= text.size {
+      offset >= 0 and _rest.remaining() == text.bytes[offset..].parts('\n')
+    } else {
+      _rest.remaining().size == 0
+    }
+
+    invariant every it in reader.lines() { it.is_in(text) }
     invariant are_consecutive(reader.lines())
     invariant number == reader.lines().size + 1 and offset == offset_after(reader.lines())
     invariant reader.house_deck == house_deck and reader.is_cut_at_headings()
     invariant every it in reader.lines() { may_mean(it.text, it.meaning) }
 
+    proof first_line_is(text.bytes[offset..])
     meaning = reader.read_line(line)
     reader.add(Line { number, offset, text: line, meaning })
     number += 1
@@ -115,7 +136,51 @@ pub fn read_sheet(text: Str, cartons: [Entry], house_deck: Footprint) -> List<Se
   }
 
   reader.finish_section(none, house_deck)
+  proof sections_are_in(reader.finished, text)
   reader.finished
+}
+
+proof fn first_line_is(text: [u8]) {
+  spec lines = text.parts('\n')
+  claim lines.size > 0 and lines[0].is_prefix_of(text)
+  claim if lines[0].size < text.size {
+    lines[1..] == text[lines[0].size + 1..].parts('\n')
+  } else {
+    lines.size == 1
+  }
+
+  cut_is(text, '\n')
+  (first, rest) = text.cut('\n')
+  if rest is some(more) { parts_join(first, '\n', more) } else { parts_one(text, '\n') }
+}
+
+proof fn sections_are_in(sections: [Section], text: [u8]) {
+  require are_consecutive(lines_in(sections))
+    and every line in lines_in(sections) { line.is_in(text) }
+  claim every section in sections { section.is_in(text) }
+
+  if sections.last() is some(last) {
+    (earlier, lines) = (sections[..sections.size - 1], lines_in(sections))
+    start = lines_in(earlier).size
+    prove lines == lines_in(earlier) + last.lines
+    prove every at, line in lines_in(earlier) { lines[at] == line }
+    prove every at, line in last.lines { lines[start + at] == line }
+    prove every at in 0..lines.size {
+      every before in 0..at { lines[before].end() < lines[at].offset }
+    } by {
+      lines_are_apart(lines, before, at)
+    }
+
+    prove last.is_in(text)
+    sections_are_in(earlier, text)
+  }
+}
+
+proof fn lines_are_apart(lines: [Line], earlier: Int, later: Int) {
+  require are_consecutive(lines) and 0 <= earlier < later < lines.size
+  claim lines[earlier].end() < lines[later].offset
+
+  if earlier + 1 < later { lines_are_apart(lines, earlier, later - 1) }
 }
 
 spec fn Reader.lines(self) -> [Line] { lines_in(@finished) + @section.lines }
@@ -145,6 +210,8 @@ fn Reader.add(edit self, take line: Line) {
 
 // The title and the deck are those of the next section.
 fn Reader.finish_section(edit self, title: Text?, take deck: Footprint) {
+  claim lines_in(@finished) == old @lines()
+
   finished = replace(edit @section, Section { title, deck, route: @route })
   if not finished.lines.is_empty() { @finished.push(finished) }
   @last_label = none

@@ -25,6 +25,13 @@ pub type Pallet {
   claim @faults.is_empty() == is_safely_built(@load, @limits)
 
 pub fn load_of(section: Section) -> Load {
+  spec lines = section.layer_lines()
+  claim result.deck == section.deck and result.layers.size == lines.size
+  claim every at, line in lines { result.layers.get(at) == line.layer() }
+  claim every line in section.lines {
+    if line.meaning is :layer(layer) { result.layers.has(layer) }
+  }
+
   Load { deck: section.deck, layers: section.lines.filter_map(line => line.layer()) }
 }
 

@@ -1,14 +1,15 @@
 // Offers a pallet's swap, and makes it in the text that was typed.
 import ../notation/cartons { Entry }
-import ../notation/sheet { Section, read_sheet }
+import ../notation/headings { read_label }
+import ../notation/sheet { Line, Section, read_sheet }
 import ../notation/tokens { Span }
 import ../rules/limits { Limits }
-import ../rules/swap { Swap, brings_no_fault, suggest }
+import ../rules/swap { Swap, helps, suggest }
 import ./pallet { Pallet, load_of }
 
 // A queried line may be a layer, and nothing could be promised about what a swap would do to it.
 pub fn offer(pallet: Pallet) -> Swap? {
-  claim if result is some(swap) { brings_no_fault(swap, pallet.load, pallet.limits) }
+  claim if result is some(swap) { helps(swap, pallet.load, pallet.limits) }
   claim if pallet.verdict() == :queried { result is none }
 
   if pallet.verdict() == :faulty { suggest(pallet.load, pallet.limits) } else { none }
@@ -16,6 +17,21 @@ pub fn offer(pallet: Pallet) -> Swap? {
 
 // Returns the sheet with the swap made in the section at `index`, or none if it isn't on offer.
 pub fn accept(sheet: Str, cartons: [Entry], limits: Limits, index: Size, swap: Swap) -> Text? {
+  spec sections = read_sheet(sheet, cartons, limits.deck())
+  claim if result is not none {
+    index < sections.size and helps(swap, load_of(sections[index]), limits)
+  }
+
+  claim if result is not none {
+    index < sections.size and every line in sections[index].lines { line.meaning is not :query(_) }
+  }
+
+  claim if result is some(corrected) {
+    is_corrected(sheet, corrected, cartons, limits, index, swap)
+  }
+
+  claim result is none or result == exchange(sheet, cartons, limits, index, swap)
+
   pallet = Pallet(try read_sheet(sheet, cartons, limits.deck()).get(index), limits)
   if offer(pallet) == swap { exchange(sheet, cartons, limits, index, swap) } else { none }
 }
@@ -23,6 +39,10 @@ pub fn accept(sheet: Str, cartons: [Entry], limits: Limits, index: Size, swap: S
 // Exchanges two layers' lines, so doing it again undoes it. It's none if the new text would be read
 // as anything but the same pallets with those two layers swapped, or couldn't be undone exactly.
 pub fn exchange(sheet: Str, cartons: [Entry], limits: Limits, index: Size, swap: Swap) -> Text? {
+  claim if result is some(corrected) {
+    is_corrected(sheet, corrected, cartons, limits, index, swap)
+  }
+
   sections = read_sheet(sheet, cartons, limits.deck())
   corrected = with_lines_swapped(sheet, sections[index], swap)
   var promised = sections.map(load_of)
@@ -35,7 +55,72 @@ pub fn exchange(sheet: Str, cartons: [Entry], limits: Limits, index: Size, swap:
   corrected
 }
 
+// Undo makes the same exchange again. That's never refused, and gives back just what she had typed.
+pub proof fn undo_is_exact(
+  sheet: Str,
+  corrected: Str,
+  cartons: [Entry],
+  limits: Limits,
+  index: Size,
+  swap: Swap,
+) {
+  require exchange(sheet, cartons, limits, index, swap) == corrected
+  claim if exchange(corrected, cartons, limits, index, swap) returns undone { undone == sheet }
+
+  before = read_sheet(sheet, cartons, limits.deck()).map(load_of)
+  after = read_sheet(corrected, cartons, limits.deck()).map(load_of)
+  prove after == before.with_item_at(index, swap.applied_to(before[index]))
+  prove swap.applied_to(after[index]) == before[index]
+  prove before == after.with_item_at(index, swap.applied_to(after[index]))
+}
+
+// Only the two layers' lines have changed, and the new text reads as the same pallets but for that
+// swap.
+pub spec fn is_corrected(
+  sheet: Str,
+  corrected: Str,
+  cartons: [Entry],
+  limits: Limits,
+  index: Size,
+  swap: Swap,
+) -> Bool {
+  (before, after) =
+    (read_sheet(sheet, cartons, limits.deck()), read_sheet(corrected, cartons, limits.deck()))
+  section = before.get(index) else return false
+  (lines, load) = (section.layer_lines(), load_of(section))
+  swap.lower < swap.upper < load.layers.size
+    and lines.size == load.layers.size
+    and have_traded_layers(lines[swap.lower], lines[swap.upper], sheet, corrected)
+    and after.map(load_of) == before.map(load_of).with_item_at(index, swap.applied_to(load))
+}
+
+spec fn have_traded_layers(first: Line, second: Line, sheet: [u8], corrected: [u8]) -> Bool {
+  opaque
+
+  first.is_in(sheet)
+    and second.is_in(sheet)
+    and first.end() < second.offset
+    and corrected
+      == sheet[..first.offset]
+        + with_body(first.text, second.text)
+        + sheet[first.end()..second.offset]
+        + with_body(second.text, first.text)
+        + sheet[second.end()..]
+}
+
+// The line keeps its own label and ending.
+spec fn with_body(line: Str, other: Str) -> [u8] {
+  (own, given) = (read_label(line).body, read_label(other).body)
+  line.bytes[..own.start] + other.bytes[given.start..given.end] + line.bytes[own.end..]
+}
+
 fn with_lines_swapped(sheet: Str, section: Section, swap: Swap) -> Text {
+  proved require section.is_in(sheet)
+  require swap.lower < swap.upper
+  spec typed = section.layer_lines()
+  claim swap.upper < typed.size
+    and have_traded_layers(typed[swap.lower], typed[swap.upper], sheet, result)
+
   lines = section.layer_lines()
   transposed(sheet, lines[swap.lower].body(), lines[swap.upper].body())
 }
