@@ -9,7 +9,6 @@ pub const stock = """
   crisps 400x300x200 1kg holds 4kg
   """
 
-pub fn pallets(sheet: Str) -> List<Pallet> {
-  limits = Limits {}
+pub fn pallets(sheet: Str, limits: Limits = Limits {}) -> List<Pallet> {
   read_sheet(sheet, read_cartons(stock), limits.deck()).map(section => Pallet(section, limits))
 }

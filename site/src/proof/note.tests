@@ -1,3 +1,5 @@
+import ../rules/limits { Limits }
+import ./elevation { illustrate }
 import ./fixtures { pallets }
 
 // The last of a pallet's notes, with a line for each step.
@@ -59,4 +61,32 @@ test "the pallet itself counts toward the height and the weight" {
     "House limit = 750 kg",
     "Too heavy by = 75 kg",
   ]
+}
+
+type Goods = tins | pasta | crisps
+type Cartons = Int where 1 <= it <= 12
+type EarlyStop = Int where 1 <= it <= 3
+
+test "each fault is noted once, on its own line, with its figure and its drawing" (
+  layers: [(Cartons, Goods, EarlyStop); 5],
+) {
+  // The layers are on lines 2, 4, 6, 8 and 10, and the fourth passes the height limit.
+  sheet = layers.map(((count, goods, stop)) => "# next\n{count} {goods.name} @{stop}").join("\n")
+  pallet = pallets(sheet, limits: Limits { max_height: 750, max_kg: 150 })[0]
+  var noted = List<Fault>()
+  for line in pallet.section.lines {
+    for fault in pallet.faults_on(line) {
+      noted.push(fault)
+      at = line.number / 2 - 1
+      expect line.number % 2 == 0 and (fault.layer is none or fault.layer == at)
+      if fault.kind == :too_tall { expect at == 3 }
+
+      outcome = Note(pallet, fault).working.last()?.figure
+      if fault.kind is :crushed | :too_heavy { expect outcome == kg(fault.excess) }
+      if fault.kind is :overhang | :ledge | :too_tall { expect outcome == "{fault.excess} mm" }
+      expect illustrate(pallet, fault).tiers.first_where(tier => tier.accent == :faulty)?.at == at
+    }
+  }
+
+  expect noted.size == pallet.faults.size and Set.of(noted) == Set.of(pallet.faults)
 }

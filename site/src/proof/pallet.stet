@@ -2,9 +2,10 @@
 import ../notation/sheet { Line, Section }
 import ../rules/faults { Fault, Load, Stage }
 import ../rules/limits { Limits }
+import ../rules/measures { aboard_after, are_the_faults, piled_at }
 import ../rules/safety { is_safely_built }
 import ../rules/stack { height_of, weight_of }
-import ../rules/visit { Position, Visit, positions }
+import ../rules/visit { Position, Visit, numbers, positions }
 
 pub table Verdict | stamp: Str {
   sound           | "Sound"
@@ -22,6 +23,7 @@ pub type Pallet {
   // Every layer that was read is checked.
   claim @load == load_of(@section)
   claim @faults == @load.faults(@limits)
+  claim are_the_faults(@faults, @load, @limits)
   claim @faults.is_empty() == is_safely_built(@load, @limits)
 
 pub fn load_of(section: Section) -> Load {
@@ -55,7 +57,12 @@ pub fn Pallet.verdict(self) -> Verdict {
 
 pub fn Pallet.title(self) -> Text { @section.title else "Unnamed pallet" }
 
-pub fn Pallet.line_of(self, layer: Position) -> Line { @section.layer_lines()[layer] }
+pub fn Pallet.line_of(self, layer: Position) -> Line {
+  require layer < @load.layers.size
+  claim result.layer() == @load.layers[layer]
+
+  @section.layer_lines()[layer]
+}
 
 pub fn Pallet.position_of(self, line: Line) -> Position? {
   if line.meaning is not :layer(_) { return none }
@@ -64,6 +71,12 @@ pub fn Pallet.position_of(self, line: Line) -> Position? {
 
 // The layers in one of the pallet's stacks, from the bottom up.
 pub fn Pallet.stack_at(self, stage: Stage) -> List<Position> {
+  claim numbers(result) == match stage {
+    :built => range_list(0, @load.layers.size)
+    :set_aside(stop) => piled_at(@load.layers, stop)
+    :rebuilt(stop) => aboard_after(@load.layers, stop)
+  }
+
   match stage {
     :built => positions(@load.layers)
     :set_aside(stop) => Visit(@load.layers, stop).side_pile
@@ -74,6 +87,9 @@ pub fn Pallet.stack_at(self, stage: Stage) -> List<Position> {
 // The layer that a fault is marked on. For the whole pallet's height or weight, that's the first
 // one to pass the limit.
 pub fn Pallet.blamed_layer(self, fault: Fault) -> Position? {
+  claim if fault.layer is not none { result == fault.layer }
+  claim if fault.excess > 0 and not @load.layers.is_empty() { result is not none }
+
   if fault.layer is some(at) { return at }
 
   // That's the lowest layer for which taking off all those above it wouldn't be enough.
