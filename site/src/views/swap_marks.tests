@@ -1,4 +1,4 @@
-import test_tabs { css, open_tab }
+import test_tabs { css, open_tab, role }
 import ../samples { Folder }
 
 with test_tabs
@@ -41,6 +41,28 @@ test "undoing one pallet's swap keeps a later one on another pallet" {
   tab.click("Accept the swap of lines 6 and 8")
   tab.click("Undo the swap of lines 12 and 14")
   expect tab.value("Build sheet") == with_a_swapped
+}
+
+test "two swaps on one pallet are undone in turn, though a limit has changed since" {
+  set_time_limit(120s)
+  sheet = "1. 8 flour @2 # a\n  2) flour x8 @1  \n- 8 flour @3 # c"
+  tab = open_tab("/")
+  tab.type("Build sheet", sheet)
+  tab.click(css(".offer button"))
+  halfway = tab.value("Build sheet")
+  tab.click(css(".offer button"))
+  expect tab.value("Build sheet") == "1. 8 flour @3 # c\n  2) 8 flour @2 # a  \n- flour x8 @1"
+  expect tab.is_visible("Passed for loading")
+
+  tab.click(role(:tab, "House limits"))
+  tab.type("Greatest height", "349")
+  tab.press("enter")
+  expect tab.is_visible("Returned for correction")
+  tab.click(css(".made button"))
+  tab.click(role(:tab, "Sheet"))
+  expect tab.value("Build sheet") == halfway
+  tab.click(css(".made button"))
+  expect tab.value("Build sheet") == sheet and tab.count(css(".made")) == 0
 }
 
 test "after more typing, Undo takes back the typing and then the swap" {
