@@ -31,7 +31,9 @@ pub fn summarize(sections: [Pallet]) -> Summary? {
 
   pallets = sections.count(it => it.section.is_pallet())
   sound = sections.count(it => it.verdict() == :sound)
-  faults = sections.sum(it => Int(it.faults.size))
+
+  // A bare deck may be over a limit, but there's no line to note that on.
+  faults = sections.sum(it => if it.load.layers.is_empty() { 0 } else { Int(it.faults.size) })
   queries = sections.sum(it => it.section.lines.count(line => line.meaning is :query(_)))
   prove every it in sections { it.section.has_layers() == not it.load.layers.is_empty() }
   prove every it in sections {

@@ -1,3 +1,4 @@
+import ../rules/limits { Limits }
 import ./fixtures { pallets }
 
 fn summary(sheet: Str) -> Text? {
@@ -17,4 +18,9 @@ expect summary("hello") == "Returned for correction: 1 query."
 test "a query above the first pallet holds the sheet back" {
   expect summary("8 tnis @1\nPallet A\n8 tins @1")
     == "Returned for correction: 1 query, with 1 of 1 pallet sound."
+}
+
+test "a remark above the first pallet isn't counted as a deck that's too heavy" {
+  sheet = pallets("# Monday\nPallet A\n8 tins @1", limits: Limits { max_kg: 10 })
+  expect summarize(sheet)?.detail == "1 fault, with 0 of 1 pallet sound."
 }
