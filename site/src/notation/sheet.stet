@@ -148,10 +148,6 @@ proof fn first_line_is(text: [u8]) {
   } else {
     lines.size == 1
   }
-
-  cut_is(text, '\n')
-  (first, rest) = text.cut('\n')
-  if rest is some(more) { parts_join(first, '\n', more) } else { parts_one(text, '\n') }
 }
 
 proof fn sections_are_in(sections: [Section], text: [u8]) {
@@ -161,17 +157,12 @@ proof fn sections_are_in(sections: [Section], text: [u8]) {
 
   if sections.last() is some(last) {
     (earlier, lines) = (sections[..sections.size - 1], lines_in(sections))
-    start = lines_in(earlier).size
-    prove lines == lines_in(earlier) + last.lines
-    prove every at, line in lines_in(earlier) { lines[at] == line }
-    prove every at, line in last.lines { lines[start + at] == line }
     prove every at in 0..lines.size {
       every before in 0..at { lines[before].end() < lines[at].offset }
     } by {
       lines_are_apart(lines, before, at)
     }
 
-    prove last.is_in(text)
     sections_are_in(earlier, text)
   }
 }

@@ -97,7 +97,6 @@ fn Load.faults_as_built(self, limits: Limits) -> List<Fault> {
 
   var found = List<Fault>()
   for at, layer in @layers {
-    invariant are_distinct(found)
     invariant every fault in found { fault.layer is some(done) and done < at }
     invariant every fault in found {
       fault.stage == :built
@@ -179,7 +178,6 @@ fn Load.strains(self, order: [Position], stage: Stage, limits: Limits) -> List<F
   var found = List<Fault>()
   prove stacked == numbers(order).map(at => @layers[at])
   for level, at in order {
-    invariant are_distinct(found)
     invariant every fault in found {
       any below in 0..level { fault.layer == order[below] }
     }

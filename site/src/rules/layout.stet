@@ -91,7 +91,6 @@ fn Block.spots(self, span: Int, start: Size) -> List<Spot> {
   var spots = List<Spot>()
   for row in 0..@rows() {
     invariant spots.size == min(@count, row * @per_row) and all_fit(spots, outline)
-    invariant every spot in spots { start <= spot.y <= start + (row - 1) * @deep }
     invariant every spot in spots { spot.length == @along and spot.width == @deep }
 
     in_row = min(@per_row, @count - row * @per_row)
@@ -101,8 +100,6 @@ fn Block.spots(self, span: Int, start: Size) -> List<Spot> {
       invariant every spot in spots {
         start <= spot.y <= y - @deep or (spot.y == y and spot.x <= inset + (place - 1) * @along)
       }
-
-      invariant every spot in spots { spot.length == @along and spot.width == @deep }
 
       spots.push(Spot { x: inset + place * @along, y, length: @along, width: @deep })
     }

@@ -2,8 +2,7 @@
 import ./faults { Fault, Kind, Load, Stage }
 import ./limits { Limits }
 import ./measures {
-  Place, aboard_after, are_the_faults, crush_at, excess_at, ledge_at, piled_at, strain,
-  total_weight,
+  Place, aboard_after, are_the_faults, crush_at, excess_at, piled_at, strain, total_weight,
 }
 import ./safety {
   bears_on_any_cartons, could_carry, harm_at, is_safely_built, is_safely_placed, is_safely_unloaded,
@@ -57,12 +56,10 @@ proof fn top_can_come_off(
 
   if lower.find_where(at => place.layer == at) is some(level) {
     (short, tall) = (lower.map(at => layers[at]), whole.map(at => layers[at]))
-    prove whole.find_where(at => place.layer == at) == level
     prove tall[level + 1..] == short[level + 1..] + tall[short.size..]
-    prove total_weight(tall[short.size..]) >= 0
+
+    // The layer has the same neighbours, and no more weight on it.
     prove total_weight(short[level + 1..]) <= total_weight(tall[level + 1..])
-    prove crush_at(short, level) <= max(0, crush_at(tall, level))
-    prove ledge_at(short, level) == ledge_at(tall, level)
   }
 }
 
@@ -103,7 +100,6 @@ pub proof fn no_fault_is_safe(faults: [Fault], load: Load, limits: Limits) {
       }
     } by {
       no_harm_goes_unmarked(faults, load, limits)
-      prove warns_of(faults, kind, at, stop, harm_at(layers, limits, kind, at, stop))
     }
   }
 }
@@ -129,9 +125,6 @@ proof fn fewest_cartons_decide(stack: [Layer], level: Position) {
     (next.count * next.carton.length * next.carton.width, layer.carton.length * layer.carton.width)
   fewest = min(layer.count, covered.ceil_div(area))
   prove could_carry(fewest, layer, next) and 1 <= fewest
-  prove every few in 1..=layer.count {
-    if could_carry(few, layer, next) { few >= fewest }
-  }
 }
 
 proof fn nothing_to_lift(layers: [Layer], stop: Stop) {
@@ -140,8 +133,6 @@ proof fn nothing_to_lift(layers: [Layer], stop: Stop) {
   }
 
   claim piled_at(layers, stop).size == 0
-
-  filter_none(aboard_after(layers, stop), at => layers[..at].any(below => below.stop == stop))
 }
 
 pub proof fn safe_has_no_fault(faults: [Fault], load: Load, limits: Limits) {
@@ -192,6 +183,4 @@ pub proof fn fault_is_harm(load: Load, limits: Limits, kind: Kind, at: Position,
 proof fn starts_as_built(layers: [Layer]) {
   claim aboard_after(layers, 0) == range_list(0, layers.size) and piled_at(layers, 0).size == 0
   claim aboard_after(layers, 0).map(at => layers[at]) == layers
-
-  filter_all(range_list(0, layers.size), at => layers[at].stop > 0)
 }

@@ -110,15 +110,7 @@ pub fn suggest(load: Load, limits: Limits) -> Swap? {
 
   var best: Swap? = none, least = (0, 0)
   for upper in 0..load.layers.size {
-    invariant if best is some(found) { helps(found, load, limits) }
-    invariant if best is none {
-      every tried: Swap {
-        if tried.upper < upper { not helps(tried, load, limits) }
-      }
-    }
-
     for lower in 0..upper {
-      invariant if best is some(found) { helps(found, load, limits) }
       invariant if best is none {
         every tried: Swap {
           if tried.upper < upper or (tried.upper == upper and tried.lower < lower) {
@@ -158,6 +150,8 @@ pub proof fn no_layer_fares_worse(
 
   if harm > 0 {
     stage = stage_blamed(swap.applied_to(load), limits, kind, swap.moves(at), stop)
+
+    // The harm would be some stage's fault, so the pallet has that fault already.
     prove swap.excess_after(load, limits, Place { kind, stage, layer: at }) >= harm
     fault_is_harm(load, limits, kind, at, stage)
   }
