@@ -19,6 +19,10 @@ test "each pallet gets its own verdict" {
   expect verdicts(sheet) == [:sound, :faulty, :queried, :empty]
 }
 
+test "a layer is laid out for its own pallet's deck" {
+  expect verdicts("Pallet A 1600x600\n8 tins @1\nPallet B\n8 tins @1") == [:sound, :sound]
+}
+
 test "a slip in a layer's line never makes that layer vanish from a sound pallet" {
   line = "8 tins for stop 1"
   at = each(1..line.size)
