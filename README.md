@@ -50,6 +50,7 @@ A size or an aside isn't taken for a name, so `Pallet 120x80cm` and `Pallet 2(ha
 - A route of just `Tesco - High Street` is read as two stops.
 - Whatever is shaped like a name is one. So `Pallet ok` in the middle of a pallet starts a new one, as `Pallet # liner` does, and `Pallet EU`, `Pallet 1/2` and `Pallet 2-half` are on the house's deck.
 - A remark is never read, and a # starts one unless a digit follows it. So `Pallet #A euro` is on the house's deck too.
+- What follows a caption (Date, Van, Vehicle, Driver or Note) is never read, so `Note: add 8 flour for Deli` adds no layer.
 - Nothing checks that chilled or frozen goods are on the right pallet.
 
 ## What the spec left open
@@ -67,28 +68,35 @@ These are the builder's decisions, and a warehouse should check them against its
 
 ## The rules, and how each is checked
 
-The proofs cover calls that return. They don't show that the code never panics.
+The proofs cover calls that return. They don't show that the code never panics. They start from the cartons and layers as they were read, and take the decisions above as given. rules/measures.stet states those apart from the code, and a test compares their crushing and ledges with a driver who moves one layer at a time.
 
 | Rule | Proved | Only tested |
 |-|-|-|
-| A line that can't be understood is queried, and its pallet is never passed | A pallet is sound just when it has layers, no query and no fault | Reading the text: what each line means, which are queried, and which pallet each is on |
+| No line is lost | Every line of the text is on just one pallet or above the first heading, in order and as typed. A pallet starts at each line that's read as a heading, and has that heading's deck or else the house's. Every layer that's read is checked | |
+| A line that can't be understood is queried, and its pallet is never passed | A line with words is a layer or a query, unless it starts as a caption, a route or a heading does. A pallet is sound just when it has layers, no query and no fault | Reading the carton list and each line: what its words and its remark are, how it starts, what it means, and whether it's queried |
 | No word of a heading is silently ignored | | That each is understood, is in a remark or gets its line queried, on generated headings |
 | A pallet is never passed because two plainly different names on it were taken for one stop | | That no buried delivery is sound, on generated routes |
-| A sound pallet is safe to load | It's within the height and weight limits, no layer carries more than all of its cartons hold, no layer's outline passes the deck by more than the limit, and nothing is under a later stop's goods | The totals and outlines that go into that, the stricter rule under a small layer, overhang past the layer beneath, and that a good pallet gets no faults |
+| "Passed for loading" covers the whole sheet | It's given just when there's a pallet, every pallet is sound, and no line anywhere is queried | The counts under it |
+| A sound pallet is safe to load | A pallet has no faults just when it's within the height and weight limits, nothing is under a later stop's goods, and all along the route no layer is crushed, even by a smaller one, or is too far past the deck or the layer beneath | |
+| Every fault is found, and no other | As built, in each side pile and after each restacking, no fault is missed, invented or repeated, and each has the right excess. A stop is blamed only for what it makes worse, but whatever harms a layer has a fault by then that's at least as bad | That each is noted on its own line, with its arithmetic |
+| A layer's outline has room for its cartons | Every carton has a spot of its own size inside the outline, and no two overlap | That the pattern is chosen for the pallet's own deck, and that no plain grid overhangs less |
+| The driver lifts only what's in the way | Which layers arrive, are lifted, are delivered and go on at each stop. The pile is upside down, and the pallet keeps its order | The instructions and warnings on a stop's page |
 | A swap keeps every carton and its destination | Swapping gives the same layers, with two in each other's places | |
-| A swap never brings a new fault | Each fault that's found after a suggested swap was found before it, on the same layer at the same stop, and was at least as bad | Finding the faults, following each one to its layer across the swap, and that a helpful swap is offered where there is one |
-| Accepting a swap leaves all other text as typed | Two stretches of text change places, and all before, between and after them is unchanged | That those are the right two stretches, and Undo |
-| The driver lifts only what's in the way | Which layers arrive, are lifted, are delivered and go on at each stop | Their order in each stack |
+| A swap never brings a new fault | After an offered swap, no fault is new or worse, on any layer at any stop, and one is gone or eased. No layer is crushed or on a ledge sooner or worse than it would have been. On up to 24 layers, the search finds such a swap if there is one. None is offered or accepted on a pallet with a query | That the best one is chosen and shown, and what the margin says it would mend |
+| Accepting a swap leaves all other text as typed | The two layers trade places between their own lines. Each line keeps its label and its trailing spaces, and every other byte is unchanged | Where a label ends, and that an ordinary swap isn't refused |
 
-One rule is checked on every call: an accepted swap's text is read again, and the swap is refused unless that gives the same pallets with just those two layers exchanged.
+Two rules are checked on every call, and the swap is refused if either fails. It's proved that no accepted swap skips them.
 
-The notes, the drawings and the controls are only tested.
+- The new text reads as the same pallets, with just those two layers exchanged.
+- Exchanging them again gives back the old text, byte for byte.
+
+The notes, the drawings and the controls are only tested, and so are saving and the history that Undo keeps.
 
 ## The code
 
 It's all in site/src.
 
-- rules/ has the cartons, stacks, stops, faults and swaps.
+- rules/ has the cartons, stacks, stops, faults and swaps. Its measures.stet and safety.stet say what those are proved to do, and lemmas.stet helps to prove it.
 - notation/ reads the carton list and the sheet.
 - proof/ joins the two into verdicts, notes, side views and corrected text.
 - desk.stet has the state, and views/ draws it.
