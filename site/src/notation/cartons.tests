@@ -57,3 +57,19 @@ test "any text can be pasted" (text: Text) {
     }
   }
 }
+
+test "a stacking limit that comes first isn't taken for the weight" {
+  figures = each("holds 5kg max, weighs 12kg", "up to 5kg on top, weighs 12kg")
+  expect readings("eggs 400x300x240 {figures}") == readings("eggs 400x300x240 12kg holds 5kg")
+}
+
+test "two figures that may not be a weight and then a limit are queried" {
+  figures = each(
+    "5kg max, 12kg each",
+    "holds 5kg, max 12kg",
+    "weighs 10 to 12kg",
+    "10-12kg",
+    "holds 5–9 kg",
+  )
+  expect question("eggs 400x300x240 {figures}").starts_with("Which is the weight")
+}
