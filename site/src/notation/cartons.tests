@@ -73,3 +73,28 @@ test "two figures that may not be a weight and then a limit are queried" {
   )
   expect question("eggs 400x300x240 {figures}").starts_with("Which is the weight")
 }
+
+const weight_phrases: List<Text> = ["weighs N", "weight N", "N weight", "weighs N each"]
+
+const limit_phrases: List<Text> = [
+  "holds N",
+  "holds N max",
+  "max N",
+  "N max",
+  "N limit",
+  "N on top",
+  "up to N",
+  "takes up to N on top",
+  "stacking limit N",
+]
+
+test "however they're worded, a weight and a limit are never read as each other" {
+  (weight, limit) = (each(weight_phrases), each(limit_phrases))
+  (gap, is_limit_first) = (each(", ", "\t", " and ", " "), each(false, true))
+  figures = [weight.replace("N", "12kg"), limit.replace("N", "5kg")]
+  typed = if is_limit_first { figures.reversed().join(gap) } else { figures.join(gap) }
+  match readings("eggs 400x300x240 {typed}")[0] {
+    :carton(carton) => expect (carton.weight, carton.bears) == (12_000, 5_000)
+    :query(_) => expect gap == " " or (is_limit_first and limit.starts_with("N"))
+  }
+}
