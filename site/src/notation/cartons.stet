@@ -3,7 +3,7 @@
 import ../rules/stack { Carton }
 import ../rules/units { Grams, Length }
 import ./names { Name }
-import ./tokens { Query, Token, span_of, tokenize }
+import ./tokens { Query, Token, gaps_after, has_separator, span_of, tokenize }
 
 // A line that can't be read keeps its name, so that a layer which means this carton is queried, and
 // isn't matched to another one with a similar name. Lines count from 0.
@@ -48,10 +48,11 @@ fn read_entry(at: Size, line: Str, tokens: [Token]) -> Entry {
     }
 
     name = Name(line, named)
+    (weight, limit) = weight_and_limit(line, tokens, height.after, first, second)
     Entry {
       line: at,
       name,
-      reading: :carton(read_carton(name.text, [length, width, height], first, second)),
+      reading: :carton(read_carton(name.text, [length, width, height], weight, limit)),
     }
   } catch query {
     name_end = max(1, figures.first_where(it => it.position > 0)?.position else tokens.size)
@@ -98,14 +99,61 @@ table grams_in(unit: Str) -> Int? {
 }
 
 fn announces_limit(word: Str) -> Bool {
-  word is "holds" | "bears" | "takes" | "max" | "limit" | "stack" | "stacking"
+  word is "holds" | "bears" | "takes" | "max" | "limit" | "stack" | "stacking" | "up" | "top"
 }
+
+fn announces_weight(word: Str) -> Bool { word is "weighs" | "weight" }
 
 fn is_padding(word: Str) -> Bool {
-  announces_limit(word) or word is "weighs" | "weight" | "each" | "and" | "up" | "to" | "on" | "top"
+  announces_limit(word) or announces_weight(word) or word is "each" | "and" | "to" | "on"
 }
 
-fn read_carton(name: Str, sizes: [Figure; 3], first: Figure, second: Figure) -> Carton {
+// The weight comes first, unless the words that `lead` up to that figure announce the limit. If any
+// other word says otherwise, the line is queried.
+fn weight_and_limit(
+  line: Str,
+  tokens: [Token],
+  lead: [Text],
+  first: Figure,
+  second: Figure,
+) -> (Figure, Figure) {
+  gaps = gaps_after(line, tokens[first.position..])
+
+  // Of the words between the two, those before a comma or an "and" are about the first.
+  divide = gaps[..=first.after.size].find_where(gap => has_separator(gap))
+    else first.after.find_last_where(word => word is "and" | "top").map(at => at + 1)
+    else 0
+  (about_first, about_second) = (lead + first.after[..divide], first.after[divide..] + second.after)
+
+  is_limit_first = lead.any(word => announces_limit(word))
+  (about_weight, about_limit) = if is_limit_first {
+    (about_second, about_first)
+  } else {
+    (about_first, about_second)
+  }
+
+  is_range = first.after == ["to"]
+    or (first.after.is_empty() and gaps[0] is "-" | "–" and not second.after.is_empty())
+  if is_range
+      or about_weight.any(word => announces_limit(word))
+      or speaks_of_own_weight(about_limit) {
+    fail first.query(
+      "Which is the weight, and which is the limit? Write them like “12kg holds 90kg”."
+    )
+  }
+
+  if is_limit_first { (second, first) } else { (first, second) }
+}
+
+fn speaks_of_own_weight(words: [Text]) -> Bool {
+  phrase = words.join(" ")
+  is_load = ["stack weight", "stacking weight", "weight limit", "weight on top"].any(
+    it => phrase.contains(it)
+  )
+  words.any(word => announces_weight(word)) and not is_load
+}
+
+fn read_carton(name: Str, sizes: [Figure; 3], weight: Figure, limit: Figure) -> Carton {
   for at, size in sizes {
     size.allow(
       word => millimetres_in(word) is not none
@@ -122,11 +170,7 @@ fn read_carton(name: Str, sizes: [Figure; 3], first: Figure, second: Figure) -> 
     )
   }
 
-  is_limit_first = sizes[2].after.any(word => announces_limit(word))
-    and not first.after.any(word => announces_limit(word))
-  (one, other) = (first.grams(), second.grams())
-  (weight, bears) = if is_limit_first { (other, one) } else { (one, other) }
-  Carton { name, length, width, height, weight, bears }
+  Carton { name, length, width, height, weight: weight.grams(), bears: limit.grams() }
 }
 
 fn Figure.allow(self, is_known: fn(Str) -> Bool) {

@@ -10,6 +10,8 @@ test "a carton can be written in many ways" {
     "Flour: 40 × 30 × 18 cm, weighs 12,5 kg, takes up to 90 kg on top",
     "Flour\t400\t300\t180\t12.5\t90",
     "Flour,400,300,180,12.5,90",
+    "Flour - 400x300x180 - 12.5 - 90kg",
+    "Flour 400x300x180 12.5kg each, weight limit 90kg",
     "Flour 0.4m x 30cm x 180mm max 90 kg weight 12500 g  # new supplier",
   )
 

@@ -2,7 +2,7 @@
 import unicode
 import ../rules/units { Footprint, Length }
 import ./names { Name, is_near }
-import ./tokens { Query, Span, Token, gaps_after, span_of, without_remark }
+import ./tokens { Query, Span, Token, gaps_after, has_separator, span_of, without_remark }
 
 // A layer's line may start with a bullet, or with a label such as "3." or "Layer 3:". The `body` is
 // the rest, and is the part that a swap moves.
@@ -83,8 +83,6 @@ pub fn read_route(line: Str, tokens: [Token]) -> List<Name> {
   stops
 }
 
-const stop_separators = ascii_set(",;|\t")
-
 fn split_stops(line: Str, tokens: [Token]) -> List<List<Token>> {
   gaps = gaps_after(line, tokens)
 
@@ -111,8 +109,6 @@ fn split_stops(line: Str, tokens: [Token]) -> List<List<Token>> {
 fn is_arrow(line: Str, token: Token) -> Bool {
   token.word == "then" or token.span.of(line) is ">" | "→"
 }
-
-fn has_separator(gap: Str) -> Bool { gap.bytes.find_in(stop_separators) is not none }
 
 pub data Heading { title: Text, deck: Footprint? }
 

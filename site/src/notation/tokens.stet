@@ -41,6 +41,10 @@ pub fn gaps_after(line: Str, tokens: [Token]) -> List<Text> {
   })
 }
 
+const separators = ascii_set(",;|\t")
+
+pub fn has_separator(gap: Str) -> Bool { gap.bytes.find_in(separators) is not none }
+
 const decimal_marks = ascii_set(".,")
 
 // The line without its remark, which starts at "//", or at a "#" that isn't a number's sign.
