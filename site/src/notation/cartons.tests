@@ -100,3 +100,13 @@ test "however they're worded, a weight and a limit are never read as each other"
     :query(_) => expect gap == " " or (is_limit_first and limit.starts_with("N"))
   }
 }
+
+test "a figure that has no unit of its own isn't given an unlikely one" {
+  figures = each(
+    "40cm x 30cm x 24 7kg 12kg",
+    "40cm x 30 x 24 7kg 12kg",
+    "400x300x240 500g holds 900",
+    "400x300x240 0.5kg stack 5",
+  )
+  expect question("eggs {figures}").starts_with("What unit")
+}
