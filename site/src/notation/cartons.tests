@@ -110,3 +110,18 @@ test "a figure that has no unit of its own isn't given an unlikely one" {
   )
   expect question("eggs {figures}").starts_with("What unit")
 }
+
+test "whichever units are left out, a carton is read in the one that she gave, or is queried" {
+  (unit, sizes) =
+    each(("mm", ["400", "300", "200"]), ("cm", ["40", "30", "20"]), ("m", [".4", ".3", ".2"]))
+  (mass, weights) = each(("kg", ["0.5", "2"]), ("g", ["500", "2000"]))
+  units = [each("", unit), each("", unit), each("", unit)]
+  (first, second) = each((mass, mass), (mass, ""), ("", mass))
+  size = List.filled_by(3, at => "{sizes[at]}{units[at]}").join(" x ")
+
+  match readings("buns {size} {weights[0]}{first} holds {weights[1]}{second}")[0] {
+    :carton(it) =>
+      expect (it.length, it.width, it.height, it.weight, it.bears) == (400, 300, 200, 500, 2000)
+    :query(_) => expect (unit != "mm" and units[2] == "") or (mass == "g" and first != second)
+  }
+}
