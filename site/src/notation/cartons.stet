@@ -142,7 +142,15 @@ fn weight_and_limit(
     )
   }
 
-  if is_limit_first { (second, first) } else { (first, second) }
+  (weight, limit) = if is_limit_first { (second, first) } else { (first, second) }
+
+  // "Stack 5" may mean five high.
+  if about_limit.any(word => word is "stack" | "stacking")
+      and limit.after.all(word => is_padding(word)) {
+    fail limit.query("What unit is this in? Give the kg that one carton holds on top.")
+  }
+
+  (weight, limit)
 }
 
 fn speaks_of_own_weight(words: [Text]) -> Bool {
@@ -170,7 +178,11 @@ fn read_carton(name: Str, sizes: [Figure; 3], weight: Figure, limit: Figure) -> 
     )
   }
 
-  Carton { name, length, width, height, weight: weight.grams(), bears: limit.grams() }
+  if unit is none and sizes.any(size => size.after.any(word => word is "cm" | "m")) {
+    fail sizes[2].query("What unit is this in? Write cm or mm after the sizes.")
+  }
+
+  Carton { name, length, width, height, weight: weight.grams(limit), bears: limit.grams(weight) }
 }
 
 fn Figure.allow(self, is_known: fn(Str) -> Bool) {
@@ -184,10 +196,16 @@ fn Figure.length(self, shared_unit: Int?) -> Length {
   Length.of(@scaled(unit)) else fail @query("A size has to be from 1 mm to 10 m.")
 }
 
-fn Figure.grams(self) -> Grams {
+fn Figure.weight_unit(self) -> Int? { @after.filter_map(word => grams_in(word)).first() }
+
+// A bare figure is in kilograms, but that can't be taken for granted if the `other` is in grams.
+fn Figure.grams(self, other: Figure) -> Grams {
   @allow(word => grams_in(word) is not none or is_padding(word))
-  unit = @after.filter_map(word => grams_in(word)).first() else 1000
-  Grams.of(@scaled(unit)) else fail @query("That's more than ten tonnes.")
+  if @weight_unit() is none and other.weight_unit() == 1 {
+    fail @query("What unit is this in? Write kg or g after it.")
+  }
+
+  Grams.of(@scaled(@weight_unit() else 1000)) else fail @query("That's more than ten tonnes.")
 }
 
 fn Figure.scaled(self, unit: Int) -> Int {
