@@ -125,3 +125,13 @@ test "whichever units are left out, a carton is read in the one that she gave, o
     :query(_) => expect (unit != "mm" and units[2] == "") or (mass == "g" and first != second)
   }
 }
+
+test "a carton never gets another carton's figures, or another column's" {
+  line = each(
+    "buns 400x300x200 2kg holds 3kg; tins 400x300x200 12kg holds 90kg",
+    "buns 400x300x200 2kg 3kg # soft\u{2028}tins 400x300x200 12kg 90kg",
+    "eggs 400mm 300mm 240mm 7 12 80",
+    "cola 330\t400\t270\t125\t9\t",
+  )
+  expect readings(line) is [:query(_)]
+}
