@@ -135,3 +135,20 @@ test "a carton never gets another carton's figures, or another column's" {
   )
   expect readings(line) is [:query(_)]
 }
+
+test "however a carton is written, one with figures to spare is queried" {
+  name = each("buns", "1023 lager 4x6x330ml 5%", "cake box 200x200x100 white")
+  figures = each(
+    " 400x300x200 2kg holds 3kg",
+    ": 40 × 30 × 20 cm, 2 kg, max 3 kg",
+    " 400mm 300mm 200mm 2 3",
+    "\t400\t300\t200\t2\t3",
+    ",400,300,200,2,3",
+  )
+
+  expect readings(name + figures) is [:carton(it)] and it.name == name and it.bears == 3000
+  spare = each(" 80", "\t80", "; tins{figures}", "\u{2028}tins 400x300x200 12kg 90kg")
+  expect readings(name + figures + spare) is [:query(_)]
+}
+
+expect readings("buns 400x300x200 2kg; tins 400x300x200 12kg 90kg") is [:query(_)]
