@@ -3,7 +3,7 @@
 import ../rules/stack { Carton }
 import ../rules/units { Grams, Length }
 import ./names { Name }
-import ./tokens { Query, Token, gaps_after, has_separator, span_of, tokenize }
+import ./tokens { Query, Token, gaps_after, has_separator, hidden_break, span_of, tokenize }
 
 // A line that can't be read keeps its name, so that a layer which means this carton is queried, and
 // isn't matched to another one with a similar name. Lines count from 0.
@@ -37,14 +37,20 @@ fn is_csv(line: Str) -> Bool {
 fn read_entry(at: Size, line: Str, tokens: [Token]) -> Entry {
   figures = figures_in(tokens)
   {
+    if hidden_break(line) is some(query) { fail query }
     [.., length, width, height, first, second] = figures[..] else fail incomplete(tokens)
     named = tokens[..length.position]
-    last_word = named.last() else fail incomplete(tokens)
-
-    // With no times signs to go by, a sixth figure could be a column that we don't know.
     is_crossed = length.after.has("x")
-    if is_crossed != width.after.has("x") or (last_word.is_number() and not is_crossed) {
+    if named.is_empty() or is_crossed != width.after.has("x") { fail incomplete(tokens) }
+    if not is_crossed and has_unclear_columns(line, tokens, length.position) {
       fail incomplete(tokens)
+    }
+
+    if has_own_figures(named) {
+      fail Query {
+        span: span_of(tokens),
+        question: "Is this two cartons? Give each a line of its own.",
+      }
     }
 
     name = Name(line, named)
@@ -58,6 +64,32 @@ fn read_entry(at: Size, line: Str, tokens: [Token]) -> Entry {
     name_end = max(1, figures.first_where(it => it.position > 0)?.position else tokens.size)
     Entry { line: at, name: Name(line, tokens[..name_end]), reading: :query(query) }
   }
+}
+
+// With no times signs to go by, a sixth figure could be a column that we don't know. And if a cell
+// is empty, the first of the sizes, at `start`, could be a number in the name's own cell.
+fn has_unclear_columns(line: Str, tokens: [Token], start: Size) -> Bool {
+  gaps = gaps_after(line, tokens)
+  has_sixth = figures_in(tokens[..start]).last() is some(sixth)
+    and sixth.after.all(word => millimetres_in(word) is not none)
+  has_sixth or (gaps[start].has('\t') and not gaps[start - 1].has('\t'))
+}
+
+// A name may have numbers, as "lager 4x6x330ml 5%" does, but not a carton's sizes and weight.
+fn has_own_figures(name: [Token]) -> Bool {
+  figures = figures_in(name)
+  for weight in 3..figures.size {
+    sizes = figures[weight - 3..weight]
+    are_sizes = sizes.all(size => size.after.all(word => may_follow_size(word)))
+      and sizes[0].after.has("x") == sizes[1].after.has("x")
+    if are_sizes { return true }
+  }
+
+  false
+}
+
+fn may_follow_size(word: Str) -> Bool {
+  word == "x" or millimetres_in(word) is not none or is_padding(word)
 }
 
 fn incomplete(tokens: [Token]) -> Query {

@@ -137,7 +137,8 @@ test "a carton never gets another carton's figures, or another column's" {
 }
 
 test "however a carton is written, one with figures to spare is queried" {
-  name = each("buns", "1023 lager 4x6x330ml 5%", "cake box 200x200x100 white")
+  name =
+    each("buns", "1023 lager 4x6x330ml 5%", "1023 4x6x330ml lager", "cake box 200x200x100 white")
   figures = each(
     " 400x300x200 2kg holds 3kg",
     ": 40 × 30 × 20 cm, 2 kg, max 3 kg",

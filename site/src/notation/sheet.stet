@@ -1,5 +1,4 @@
 // Reads a whole sheet. Every line gets a meaning, and one that has no other is a query.
-import unicode
 import ../rules/stack { Layer, Stop }
 import ../rules/units { Footprint }
 import ./cartons { Entry }
@@ -8,7 +7,7 @@ import ./headings {
 }
 import ./layer_line { Context }
 import ./names { Name }
-import ./tokens { Query, Span, Token, span_of, tokenize, without_remark }
+import ./tokens { Query, Span, Token, hidden_break, span_of, tokenize, without_remark }
 
 pub type Meaning = remark | route(List<Name>) | heading(Heading) | layer(Layer) | query(Query)
 
@@ -214,17 +213,7 @@ fn Reader.read_line(edit self, line: Str) -> Meaning {
   claim @finished == old @finished and @section == old @section and @house_deck == old @house_deck
 
   meaning = @meaning_of(line) catch query { Meaning.query(query) }
-  if not has_hidden_break(line) { return meaning }
-  :query(Query {
-    span: Span { start: 0, end: line.size },
-    question: "Is this more than one line? It has a pasted line break. Type that again with Enter.",
-  })
-}
-
-// Some word processors end a line with one of these. After a remark, it would hide a whole layer.
-fn has_hidden_break(line: Str) -> Bool {
-  unicode.trim(line).chars
-    .any(c => c is '\r' | '\u{b}' | '\u{c}' | '\u{85}' | '\u{2028}' | '\u{2029}')
+  if hidden_break(line) is some(query) { :query(query) } else { meaning }
 }
 
 fn Reader.meaning_of(edit self, line: Str) -> Meaning {

@@ -57,6 +57,17 @@ pub fn without_remark(line: Str) -> Str {
   line
 }
 
+// Some word processors end a line with one of these. After a remark, it would hide a whole line.
+pub fn hidden_break(line: Str) -> Query? {
+  has_break = unicode.trim(line).chars
+    .any(c => c is '\r' | '\u{b}' | '\u{c}' | '\u{85}' | '\u{2028}' | '\u{2029}')
+  if not has_break { return none }
+  Query {
+    span: Span { start: 0, end: line.size },
+    question: "Is this more than one line? It has a pasted line break. Type that again with Enter.",
+  }
+}
+
 pub fn tokenize(line: Str) -> List<Token> {
   text = without_remark(line)
   var tokens = List<Token>(), start = 0
