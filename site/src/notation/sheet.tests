@@ -172,3 +172,15 @@ test "no line is lost or altered" (picks: List<u8>, ending: Text) {
     if line.meaning is :query(query) { expect not query.span.of(line.text).is_empty() }
   }
 }
+
+// What the last line of a sheet is read as, with this carton list.
+fn last_layer(sheet: Str, cartons: Str) -> Text {
+  lines = read_sheet(sheet, read_cartons(cartons), deck).flat_map(section => section.lines)
+  layer = lines[lines.size - 1].layer() else return letter(lines[lines.size - 1])
+  "{layer.count}/{layer.carton.name}/{layer.stop}"
+}
+
+test "a queried carton isn't replaced by one with a similar name" {
+  expect last_layer("8 oil 5L @1", "oil 5L 400x300x200 20kg\nsunflower oil 5L 400x300x200 9 90")
+    == "?"
+}
