@@ -184,3 +184,14 @@ test "a queried carton isn't replaced by one with a similar name" {
   expect last_layer("8 oil 5L @1", "oil 5L 400x300x200 20kg\nsunflower oil 5L 400x300x200 9 90")
     == "?"
 }
+
+test "whatever is wrong with a carton's line, a layer of it is queried, and others aren't" {
+  name = each("oil", "oil 5L", "7 Up 330ml", "flour 16kg", "cola 24x330ml cans")
+  slip =
+    each("", " 400x300x200 20kg", " 40x30x20 9 90", "\t400\t300\t200\t9", " 400x300x200 9lb 90")
+  other = each("best {name}", name)
+  cartons = "{name}{slip}\n{other} 400x300x200 9 90\ntea 400x300x200 9 90"
+  expect last_layer("8 x {name} @1", cartons) == "?"
+  expect last_layer("8 tea @1", cartons) == "8/tea/1"
+  if other != name { expect last_layer("8 {other} @1", cartons) == "8/{other}/1" }
+}
