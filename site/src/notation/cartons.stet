@@ -5,8 +5,8 @@ import ../rules/units { Grams, Length }
 import ./names { Name }
 import ./tokens { Query, Token, gaps_after, has_separator, hidden_break, span_of, tokenize }
 
-// A line that can't be read keeps its name, so that a layer which means this carton is queried, and
-// isn't matched to another one with a similar name. Lines count from 0.
+// If a line can't be read, it's unknown where its name ends, so it answers to all of its words. A
+// layer of that carton is then queried, and isn't matched to a similar one. Lines count from 0.
 pub data Entry { line: Size, name: Name, reading: Reading }
 pub type Reading = carton(Carton) | query(Query)
 
@@ -18,7 +18,10 @@ pub fn read_cartons(text: Str) -> List<Entry> {
   }
 
   var uses = Map<List<Text>, Int>()
-  for entry in entries { uses.get_or_insert(entry.name.stems, 0) += 1 }
+  for entry in entries {
+    for stems in entry.possible_names() { uses.get_or_insert(stems, 0) += 1 }
+  }
+
   for edit entry in entries {
     if entry.reading is :carton(_) and uses.get(entry.name.stems) != 1 {
       question = "“{entry.name.text}” is listed more than once. Which is right?"
@@ -27,6 +30,17 @@ pub fn read_cartons(text: Str) -> List<Entry> {
   }
 
   entries
+}
+
+// A queried line's name could end before any of its numbers.
+fn Entry.possible_names(self) -> List<List<Text>> {
+  var names: List<List<Text>> = [@name.stems]
+  if @reading is :carton(_) { return names }
+  for end, word in @name.stems {
+    if word.bytes.any(byte => byte.is_digit()) { names.push(@name.stems[..end]) }
+  }
+
+  names
 }
 
 // In "flour,400,300,180,12,90" no comma is a decimal mark.
@@ -62,7 +76,8 @@ fn read_entry(at: Size, line: Str, tokens: [Token]) -> Entry {
     }
   } catch query {
     name_end = max(1, figures.first_where(it => it.position > 0)?.position else tokens.size)
-    Entry { line: at, name: Name(line, tokens[..name_end]), reading: :query(query) }
+    name = Name { ..Name(line, tokens[..name_end]), stems: Name(line, tokens).stems }
+    Entry { line: at, name, reading: :query(query) }
   }
 }
 

@@ -142,9 +142,14 @@ fn is_packaging(word: Str) -> Bool {
 
 fn Context.read_carton(self, tokens: [Token]) -> Carton {
   typed = Name(@line, tokens)
-  meanings = typed.meanings(@carton_names)
+  var meanings = typed.meanings(@carton_names)
   if meanings.is_empty() and tokens.any(token => token.word is "+" | "and") {
     fail doubt(tokens, "Is this two kinds of carton? Give each a line of its own.", 1)
+  }
+
+  // If it could mean a carton that's queried, that's the thing to mend first.
+  if meanings.first_where(at => @cartons[at].reading is :query(_)) is some(queried) {
+    meanings = [queried]
   }
 
   [at] = meanings else fail doubt(tokens, ask_about(typed, @carton_names, "in the carton list"), 1)
