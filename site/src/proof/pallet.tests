@@ -81,3 +81,14 @@ test "however a route is written, a pallet with a buried delivery is never sound
   if calls.reversed() != calls.sorted() { expect pallet.verdict() != :sound }
   if calls.min() == calls.max() { expect pallet.verdict() == :sound }
 }
+
+test "cartons in a caption or in a would-be route hold their pallet back" {
+  line = each(
+    "Note: add 10 tins for Deli",
+    "Run 2: 10 tins for Deli",
+    "Route 2: 10 tins for Deli",
+    "Stops 1 and 2: 5 tins each",
+    "Drops 1: 8 patsa",
+  )
+  expect verdicts("Route: Deli, Inn\n8 crisps for Inn\n{line}") == [:queried]
+}
