@@ -92,3 +92,37 @@ test "cartons in a caption or in a would-be route hold their pallet back" {
   )
   expect verdicts("Route: Deli, Inn\n8 crisps for Inn\n{line}") == [:queried]
 }
+
+test "however a line starts, cartons that it counts are on the pallet or it isn't sound" {
+  start = each(
+    "Date",
+    "Van",
+    "Vehicle",
+    "Driver",
+    "Note",
+    "Run",
+    "Run 2",
+    "Stops",
+    "Drops 1 & 2",
+    "Rout",
+    "Deli",
+    "Pallet B",
+  )
+  goods = each("8 tins", "8x tins", "8 cases of tins", "tins x8", "tins 8", "8 patsa")
+  words = each("G", "G for Deli", "add G on top", "Deli, G each, thanks")
+  pallet = pallets("Route: Deli, Inn\n8 tins for Inn\n{start}: {words.replace("G", goods)}")[0]
+  expect pallet.verdict() != :sound or pallet.load.layers.size == 2
+}
+
+test "a caption or a route that counts no cartons leaves its pallet sound" {
+  line = each(
+    "Date: 8 Jan",
+    "Van: 3",
+    "Driver: Tim 07700",
+    "Note: tins at the bottom, gate 4",
+    "Run 2: Pasta Palace",
+    "Stops: 1. Tin Cup, 2. Casa Pasta, 3. Deli",
+    "Route 7: Deli, 12 Tin Lane",
+  )
+  expect verdicts("Route: Deli, Inn\n8 tins for Inn\n{line}") == [:sound]
+}
