@@ -4,7 +4,7 @@ import ../rules/stack { Carton, Stop }
 import ../rules/units { Count }
 import ./cartons { Entry }
 import ./names { Name }
-import ./tokens { Query, Token, span_of }
+import ./tokens { Query, Token, gaps_after, span_of }
 
 pub data Order { carton: Carton, count: Count, stop: Stop }
 
@@ -55,8 +55,34 @@ pub fn Context.has_goods_after_colon(self, tokens: [Token]) -> Bool {
   colon = @line.bytes.find(':') else return false
   after = tokens.filter(token => token.span.start > colon)
   if after.is_empty() { return false }
-  _ = @read_goods(after) catch _ { return false }
+  _ = @read_goods(after) catch _ {
+    // With no "for", a route such as "1. Olive Tree" could be read as a layer.
+    if not after.any(token => is_signpost(token.word)) { return false }
+    _ = @read_order(after) catch _ { return false }
+  }
+
   true
+}
+
+// Whether a number stands beside a word of a carton's name, as in "add 8 cases of flour".
+pub fn Context.counts_cartons(self, tokens: [Token]) -> Bool {
+  gaps = gaps_after(@line, tokens)
+  var previous: Token? = none
+  for at, token in tokens {
+    if not is_packaging(token.word) {
+      if previous is some(other) and other.is_number() != token.is_number() {
+        word = Name(@line, [if token.is_number() { other } else { token }])
+        if word.resembles_one_of(@carton_names) { return true }
+      }
+
+      previous = token
+    }
+
+    // The number in "Run 2: Olive Tree" counts nothing.
+    if not gaps[at].is_blank() { previous = none }
+  }
+
+  false
 }
 
 fn Context.doubts_if_uncut(self, tokens: [Token]) -> List<Doubt> {

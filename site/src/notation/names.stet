@@ -48,6 +48,11 @@ pub fn Name.near_miss(self, names: [Name]) -> Text? {
   found.text
 }
 
+// No slip is allowed for in a short word, or "Jan" would resemble "jam".
+pub fn Name.resembles_one_of(self, names: [Name]) -> Bool {
+  not @meanings(names).is_empty() or (@text.size >= 5 and @near_miss(names) is not none)
+}
+
 // Whether at most one letter was added, dropped or changed, or two were transposed.
 pub fn is_near(typed: Str, meant: Str) -> Bool {
   if typed.size < 3 { return typed == meant }

@@ -222,7 +222,11 @@ fn Reader.meaning_of(edit self, line: Str) -> Meaning {
 
   // A layer is tried first, since a carton may be called "pallet wrap".
   (layer, names) = @read_layer(line, tokens) catch query {
-    if is_caption(line) and not @context(line).has_stop_before_colon(tokens) { return :remark }
+    if is_caption(line) {
+      if @hidden_layer(line, tokens, query) is some(doubt) { fail doubt }
+      return :remark
+    }
+
     if starts_heading(tokens) and not @starts_carton_name(line, tokens) {
       return :heading(@read_new_heading(line, tokens))
     }
@@ -230,16 +234,30 @@ fn Reader.meaning_of(edit self, line: Str) -> Meaning {
     if not starts_route(tokens) { fail query }
 
     // If this route can't be read, the pallets below it mustn't be checked against the last one.
-    could_be_layer =
-      @context(line).has_stop_before_colon(tokens) or @context(line).has_goods_after_colon(tokens)
+    hidden = @hidden_layer(line, tokens, query)
     @route = []
-    if could_be_layer { fail query }
+    if hidden is some(doubt) { fail doubt }
     return :route(read_route(line, tokens))
   }
 
   @check_place(line, span_of(tokens))
   @check_stop_names(layer.stop, names)
   :layer(layer)
+}
+
+// The query for a caption or a route that could be a layer. `slip` is why it wasn't read as one.
+fn Reader.hidden_layer(self, line: Str, tokens: [Token], slip: Query) -> Query? {
+  context = @context(line)
+  if context.has_stop_before_colon(tokens) { return slip }
+
+  // After "Route", a stop may be an address such as "12 Cherry Lane".
+  counts_cartons = tokens[0].word != "route" and context.counts_cartons(tokens)
+  if not counts_cartons and not context.has_goods_after_colon(tokens) { return none }
+  Query {
+    span: span_of(tokens),
+    question: "Are these cartons to load? A layer reads like “8 flour for Deli”. "
+      + "A remark starts with #, and a route with “Route:”.",
+  }
 }
 
 fn Reader.starts_carton_name(self, line: Str, tokens: [Token]) -> Bool {

@@ -48,7 +48,7 @@ test "a route that lists cartons is queried, and leaves no route in force" {
 }
 
 test "a caption that names no stop is still a remark, and a plain route is still a route" {
-  expect outline("Van: 3\nRoute: Van Dyke, Route 66\nNote: 8 flour\nRoute: Inn\nRun 2: Deli")
+  expect outline("Van: 3\nRoute: Van Dyke, Route 66\nNote: flour first\nRoute: Inn\nRun 2: Deli")
     == "-R-RR"
 }
 

@@ -123,6 +123,7 @@ test "a caption or a route that counts no cartons leaves its pallet sound" {
     "Run 2: Pasta Palace",
     "Stops: 1. Tin Cup, 2. Casa Pasta, 3. Deli",
     "Route 7: Deli, 12 Tin Lane",
+    "Route: Deli, 3 Tins",
   )
   expect verdicts("Route: Deli, Inn\n8 tins for Inn\n{line}") == [:sound]
 }
