@@ -195,3 +195,8 @@ test "whatever is wrong with a carton's line, a layer of it is queried, and othe
   expect last_layer("8 tea @1", cartons) == "8/tea/1"
   if other != name { expect last_layer("8 {other} @1", cartons) == "8/{other}/1" }
 }
+
+test "a heading that's repeated in another spelling doesn't cut its pallet in two" {
+  expect outline("Pallet 1\n8 flour @1\n{each("Plt 1", "Pallet  1", "Pallet #1")}\n8 flour @1")
+    == "P1?1"
+}
