@@ -1,3 +1,4 @@
+import unicode
 import ../rules/fixtures { deck }
 import ./cartons { read_cartons }
 
@@ -199,4 +200,16 @@ test "whatever is wrong with a carton's line, a layer of it is queried, and othe
 test "a heading that's repeated in another spelling doesn't cut its pallet in two" {
   expect outline("Pallet 1\n8 flour @1\n{each("Plt 1", "Pallet  1", "Pallet #1")}\n8 flour @1")
     == "P1?1"
+}
+
+test "two headings in a row start two pallets just when their names differ" {
+  (first, second) = (each("É-1", "b2"), each("É-1", "b2"))
+  spelling = each("Pallet N", "plt N", "PALLET:\tN", "== Pallet  (N) ==", "Pallet N euro")
+  name = each(second, unicode.lower(second), second.replace("-", ""))
+
+  // The top of a second page may give the route again.
+  route = each("", "Route: Deli, Inn\n", "Run 2:  deli -> inn\n")
+  top = "Route: Deli, Inn\nPallet {first}\n8 flour @1\n"
+  found = sections("{top}{route}{spelling.replace("N", name)}\n8 flour @1")
+  expect found.count(section => section.is_pallet()) == if first == second { 1 } else { 2 }
 }
