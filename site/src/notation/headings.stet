@@ -2,7 +2,7 @@
 import unicode
 import ../rules/units { Footprint, Length }
 import ./names { Name, is_near }
-import ./tokens { Query, Span, Token, gaps_after, has_separator, span_of, without_remark }
+import ./tokens { Query, Span, Token, gaps_after, has_separator, span_of, tokenize, without_remark }
 
 // A layer's line may start with a bullet, or with a label such as "3." or "Layer 3:". The `body` is
 // the rest, and is the part that a swap moves.
@@ -111,6 +111,11 @@ fn is_arrow(line: Str, token: Token) -> Bool {
 }
 
 pub data Heading { title: Text, deck: Footprint? }
+
+// "Plt #1" repeats "Pallet 1".
+pub fn Heading.repeats(self, title: Str) -> Bool {
+  tokenize(@title)[1..].map(token => token.word) == tokenize(title)[1..].map(token => token.word)
+}
 
 pub fn starts_heading(tokens: [Token]) -> Bool { tokens[0].word is "pallet" | "plt" }
 

@@ -267,8 +267,9 @@ fn Reader.starts_carton_name(self, line: Str, tokens: [Token]) -> Bool {
 // If "Pallet A continued" began a new pallet, each half could pass though the whole would not.
 fn Reader.read_new_heading(self, line: Str, tokens: [Token]) -> Heading {
   heading = read_heading(line, tokens)
-  is_repeated = @section.title is some(title) and title.bytes.equals_no_case_ascii(heading.title)
-  if is_repeated and tokens.size > 1 and @route == @section.route {
+  is_repeated = @section.title is some(title) and heading.repeats(title)
+  is_same_route = @route.map(stop => stop.stems) == @section.route.map(stop => stop.stems)
+  if is_repeated and tokens.size > 1 and is_same_route {
     fail Query {
       span: span_of(tokens),
       question: "Is this the same pallet? Delete this line, or give the new one its own name.",
