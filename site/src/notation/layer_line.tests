@@ -80,3 +80,8 @@ test "a word or a sign that might matter is never passed over" {
   )
   expect reading(line).contains(": ")
 }
+
+test "a line that lacks its count or its carton doesn't borrow one from its stop" {
+  line = each("flour, 4 Mill Lane", "8 Olive Tree")
+  expect reading(line, stops: ["Olive Tree", "4 Mill Lane"]).contains("part of the stop's name")
+}

@@ -213,3 +213,8 @@ test "two headings in a row start two pallets just when their names differ" {
   found = sections("{top}{route}{spelling.replace("N", name)}\n8 flour @1")
   expect found.count(section => section.is_pallet()) == if first == second { 1 } else { 2 }
 }
+
+test "a number that isn't a count isn't taken for one" {
+  line = each("6 pack", "flour #2", "#8 flour", "2)flour", "3.\u{a0}flour", "Layer 1-3: flour")
+  expect last_layer("{line} @1", "{stock}\nbeer 6 pack 400x300x200 9 90") == "?"
+}
