@@ -218,3 +218,18 @@ test "a number that isn't a count isn't taken for one" {
   line = each("6 pack", "flour #2", "#8 flour", "2)flour", "3.\u{a0}flour", "Layer 1-3: flour")
   expect last_layer("{line} @1", "{stock}\nbeer 6 pack 400x300x200 9 90") == "?"
 }
+
+test "a whole layer is read, and one that has lost its count or its carton is queried" {
+  stop = each("Deli", "4 Mill Lane", "Unit 4", "Olive Tree", "The Black Olive")
+  (carton, typed) =
+    each(("olive oil", "olive oil"), ("beer 6 pack", "beer 6 pack"), ("burger buns 12", "buns 12"))
+  label = each("", "- ", "2. ", "Layer 2: ")
+  form = each("N C for S", "N C, S", "C\tN\tS", "S: N C", "S, C N")
+
+  top = "Route: Inn, {stop}\n{label}"
+  cartons = "{carton} 400x300x200 9 90"
+  (count, goods) = each(("8", typed), ("", typed), ("8", ""))
+  line = form.replace("N", count).replace("C", goods).replace("S", stop)
+  expected = if count == "" or goods == "" { "?" } else { "8/{carton}/2" }
+  expect last_layer(top + line, cartons) == expected
+}
