@@ -11,7 +11,6 @@ pub data Label { number: Int?, body: Span }
 const digits = ascii_set("0123456789")
 const blanks = ascii_set(" \t")
 const dashes = ascii_set("-")
-const label_marks = ascii_set(".):- \t")
 
 pub fn read_label(line: Str) -> Label {
   claim result.body.start <= result.body.end <= line.size
@@ -33,10 +32,14 @@ fn split_number(text: Str) -> (Int, Str)? {
   end = text.bytes.skip(start, digits)
   number = try text[start..end].to_int()
 
-  // With no word before it and no mark after it, the number is a count.
-  is_marked = text[end..].bytes is ['.' | ')' | ':', ' ' | '\t', ..]
-  if word == 0 and not is_marked { return none }
-  (number, text[end..].trim_start_chars(label_marks))
+  // With no word before it and no mark after it, the number is a count. "1-3" is several layers.
+  next = text[end..].first_chars(2).char_list()
+  is_marked = next is ['.' | ')' | ':', after] and not after.is_digit()
+  if (word == 0 and not is_marked) or next is ['-' | '–', '0'..='9'] { return none }
+  (
+    number,
+    unicode.split_prefix_where(text[end..], c => c.is_space() or c is '.' | ')' | ':' | '-').1,
+  )
 }
 
 // A line such as "Driver: Sam" is a remark.

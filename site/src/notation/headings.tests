@@ -6,6 +6,7 @@ fn label(line: Str) -> (Int?, Text) {
 }
 
 expect label(each("3. 8 eggs", " 3) 8 eggs\t", "L3 8 eggs", "Layer 3 - 8 eggs")) == (3, "8 eggs")
+expect label(each("3.\u{a0}eggs x8", "3)eggs x8")) == (3, "eggs x8")
 expect label(each("8 eggs", "  - 8 eggs ", "• 8 eggs\r")) == (none, "8 eggs")
 expect label("1.5 lemons") == (none, "1.5 lemons") and label("lemons 8") == (none, "lemons 8")
 

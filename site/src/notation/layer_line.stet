@@ -23,6 +23,7 @@ fn doubt(tokens: [Token], question: Str, understood: Int = 0) -> Doubt {
 // could give both "oil Depot" and "Depot".
 pub fn Context.read_order(self, tokens: [Token]) -> (Order, List<Name>) {
   var orders = List<Order>(), names = List<Name>(), doubts = @doubts_if_uncut(tokens)
+  var is_complete = false
   for gap in 1..tokens.size {
     for (goods, place) in [(tokens[..gap], tokens[gap..]), (tokens[gap..], tokens[..gap])] {
       (order, named) = @read_halves(goods, place) catch found {
@@ -32,12 +33,18 @@ pub fn Context.read_order(self, tokens: [Token]) -> (Order, List<Name>) {
 
       if not orders.has(order) { orders.push(order) }
       if named is some(name) { names.push(name) }
+      if named is some(name) and @borrowed_word(goods, place, name, order.stop) is some(word) {
+        question = "Is something missing? “{word.span.of(@line)}” may be part of the stop's name."
+        doubts.push(doubt(goods, question, 99))
+      } else {
+        is_complete = true
+      }
     }
   }
 
   match orders {
-    [order] => (order, names)
-    [] => fail (doubts.min_by(it => -it.understood) else panic("a line has a doubt")).query
+    [order] if is_complete => (order, names)
+    [] | [_] => fail (doubts.min_by(it => -it.understood) else panic("a line has a doubt")).query
     else => fail doubt(tokens, "This can be read in two ways. Try “8 flour for stop 2”.").query
   }
 }
@@ -113,26 +120,23 @@ fn Context.read_halves(self, goods: [Token], place: [Token]) -> (Order, Name?) {
     fail Doubt { ..found, understood: signpost + 3 + goods.size }
   }
 
-  if name is some(typed) and @ends_stop_name(goods[0], typed, stop) {
-    fail doubt(goods, "How many cartons? The {goods[0].word} may be part of the stop's name.", 99)
-  }
-
   (Order { carton, count, stop }, name)
 }
 
-// The number in "Unit 4: flour" belongs to the stop, though "Unit" alone would name it.
-fn Context.ends_stop_name(self, token: Token, typed: Name, stop: Stop) -> Bool {
-  token.is_number()
-    and token.span.start >= typed.span.end
-    and @route[stop - 1].stems.has(token.word)
-    and not typed.stems.has(token.word)
+// A word of the goods that may belong to the stop's name. A line is complete only if it can be read
+// without borrowing one.
+fn Context.borrowed_word(self, goods: [Token], place: [Token], typed: Name, stop: Stop) -> Token? {
+  is_stop_first = typed.span.start < goods[0].span.start
+  if not is_stop_first and place[0].span.start < typed.span.start { return none }
+  neighbor = goods[if is_stop_first { 0 } else { goods.size - 1 }]
+  if typed.runs_into(neighbor, @route[stop - 1]) { neighbor } else { none }
 }
 
 // Reads "8 flour", "8 x flour", "8 cases of flour", "flour x8" or "flour 8".
 fn Context.read_goods(self, tokens: [Token]) -> (Carton, Count) {
-  // The number in "7 Up" belongs to the name.
+  // The numbers in "7 Up" and "6 pack" belong to the names.
   whole = Name(@line, tokens)
-  if @carton_names.any(name => name.stems.starts_with(whole.stems)) {
+  if @carton_names.any(name => name.includes(whole.stems)) {
     fail doubt(tokens, "How many cartons?", 2)
   }
 
@@ -143,6 +147,10 @@ fn Context.read_goods(self, tokens: [Token]) -> (Carton, Count) {
   }
 
   carton = @read_carton(@without_packaging(rest))
+  if @line[..number.span.start].ends_with("#") {
+    fail doubt([number], "Is this a count? If the line is a remark, put a space after the #.", 2)
+  }
+
   count = Count.of(number.whole_number() else 0)
     else fail doubt([number], "How many? A layer has from 1 to 999 whole cartons.", 2)
   (carton, count)

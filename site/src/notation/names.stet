@@ -36,6 +36,23 @@ pub fn Name.differs_from(self, other: Name) -> Bool {
   @stems.any(it => not other.stems.has(it)) and other.stems.any(it => not @stems.has(it))
 }
 
+// Whether it has these words side by side, in this order.
+pub fn Name.includes(self, stems: [Text]) -> Bool {
+  for start in 0..@stems.size {
+    if @stems[start..].starts_with(stems) { return true }
+  }
+
+  false
+}
+
+// Whether a word beside this name could be more of the `full` one. The 4 of "Unit 4: flour" and the
+// "Olive" of "8 Olive Tree" could, though "Unit" and "Tree" would do without them.
+pub fn Name.runs_into(self, neighbor: Token, full: Name) -> Bool {
+  word = stem(neighbor.word)
+  if neighbor.is_number() { return full.stems.has(word) and not @stems.has(word) }
+  full.includes(if neighbor.span.start < @span.start { [word] + @stems } else { @stems + [word] })
+}
+
 // A number, a unit or "the" isn't enough to tell a name by.
 fn is_telling_word(word: Str) -> Bool {
   word.size >= 3 and not word[0].is_digit() and word is not "the" | "and" | "for"
