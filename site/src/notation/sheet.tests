@@ -233,3 +233,8 @@ test "a whole layer is read, and one that has lost its count or its carton is qu
   expected = if count == "" or goods == "" { "?" } else { "8/{carton}/2" }
   expect last_layer(top + line, cartons) == expected
 }
+
+test "a name's first word isn't dropped for looking like notation" {
+  expect outline("Route: Inn, Drop Inn\n8 flour for Inn\n8 flour for Drop Inn") == "R12"
+  expect last_layer("L2 flour x8 @1", "{stock}\nL2 flour 400x300x200 1 2") == "?"
+}
