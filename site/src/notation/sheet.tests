@@ -238,3 +238,16 @@ test "a name's first word isn't dropped for looking like notation" {
   expect outline("Route: Inn, Drop Inn\n8 flour for Inn\n8 flour for Drop Inn") == "R12"
   expect last_layer("L2 flour x8 @1", "{stock}\nL2 flour 400x300x200 1 2") == "?"
 }
+
+test "names that are typed in full mean themselves, unless the line is queried" {
+  first = each("Drop", "Stop", "At", "To", "For", "Box", "Case", "L8", "Layer 8", "Old")
+  (stop, carton) = (each("Inn", "{first} Inn"), each("wine", "{first} wine"))
+  plain = "8 {carton} for {stop}"
+  line = each(plain, "8 {carton}, {stop}", "{stop}: 8 {carton}", "{carton} x8 -> {stop}")
+  found = last_layer(
+    "Route: Inn, {first} Inn\n{line}",
+    "wine 400x300x200 9 90\n{first} wine 400x300x200 9 90",
+  )
+  expect found == "8/{carton}/{if stop == "Inn" { 1 } else { 2 }}"
+    or (found == "?" and (line != plain or first == "For"))
+}
