@@ -12,8 +12,8 @@ pub data Order { carton: Carton, count: Count, stop: Stop }
 pub data Context { line: Str, cartons: [Entry], carton_names: [Name], route: [Name] }
 
 // Why one way of cutting a line doesn't work. The more that was `understood`, the likelier it is to
-// be the way that was meant.
-data Doubt { query: Query, understood: Int }
+// be the way that was meant. If it `is_ambiguous`, no other way can settle the line.
+data Doubt { query: Query, understood: Int, is_ambiguous: Bool = false }
 
 fn doubt(tokens: [Token], question: Str, understood: Int = 0) -> Doubt {
   Doubt { query: Query { span: span_of(tokens), question }, understood }
@@ -27,6 +27,7 @@ pub fn Context.read_order(self, tokens: [Token]) -> (Order, List<Name>) {
   for gap in 1..tokens.size {
     for (goods, place) in [(tokens[..gap], tokens[gap..]), (tokens[gap..], tokens[..gap])] {
       (order, named) = @read_halves(goods, place) catch found {
+        if found.is_ambiguous { fail found.query }
         doubts.push(found)
         continue
       }
@@ -134,9 +135,9 @@ fn Context.borrowed_word(self, goods: [Token], place: [Token], typed: Name, stop
 
 // Reads "8 flour", "8 x flour", "8 cases of flour", "flour x8" or "flour 8".
 fn Context.read_goods(self, tokens: [Token]) -> (Carton, Count) {
-  // The numbers in "7 Up" and "6 pack" belong to the names.
+  // The number in "7 Up" belongs to the name.
   whole = Name(@line, tokens)
-  if @carton_names.any(name => name.includes(whole.stems)) {
+  if @carton_names.any(name => name.stems.starts_with(whole.stems)) {
     fail doubt(tokens, "How many cartons?", 2)
   }
 
@@ -146,7 +147,10 @@ fn Context.read_goods(self, tokens: [Token]) -> (Carton, Count) {
     else => fail doubt(tokens, "How many cartons, and of what?")
   }
 
-  carton = @read_carton(@without_packaging(rest))
+  (carton, listed) = @read_carton(@without_packaging(rest))
+
+  // So does the one in "6 pack", if that's found to be short for "beer 6 pack".
+  if @carton_names[listed].includes(whole.stems) { fail doubt(tokens, "How many cartons?", 2) }
   if @line[..number.span.start].ends_with("#") {
     fail doubt([number], "Is this a count? If the line is a remark, put a space after the #.", 2)
   }
@@ -174,7 +178,8 @@ fn is_packaging(word: Str) -> Bool {
     | "boxes"
 }
 
-fn Context.read_carton(self, tokens: [Token]) -> Carton {
+// Also returns its position in the list.
+fn Context.read_carton(self, tokens: [Token]) -> (Carton, Int) {
   typed = Name(@line, tokens)
   var meanings = typed.meanings(@carton_names)
   if meanings.is_empty() and tokens.any(token => token.word is "+" | "and") {
@@ -193,7 +198,7 @@ fn Context.read_carton(self, tokens: [Token]) -> Carton {
     "Line {entry.line + 1} of the carton list, for “{entry.name.text}”, has a query of its own.",
     2,
   )
-  carton
+  (carton, at)
 }
 
 fn is_signpost(word: Str) -> Bool { word is "for" | "to" | "at" | "stop" | "drop" }
@@ -202,6 +207,7 @@ fn is_signpost(word: Str) -> Bool { word is "for" | "to" | "at" | "stop" | "drop
 fn Context.read_stop(self, tokens: [Token]) -> (Stop, Name?) {
   start = tokens.find_where(token => not is_signpost(token.word))
     else fail doubt(tokens, "Which stop is this for?")
+  if @stop_named_with_signpost(tokens, start) is some((stop, name)) { return (stop, name) }
   named = tokens[start..]
   typed = Name(@line, named)
   if typed.meanings(@route) is [at] { return (Stop(at + 1), typed) }
@@ -217,6 +223,22 @@ fn Context.read_stop(self, tokens: [Token]) -> (Stop, Name?) {
   }
 
   fail doubt(named, ask_about(typed, @route, "on the route"))
+}
+
+// The "Drop" of "Drop Inn" is part of its name. `start` is where the signposts end.
+fn Context.stop_named_with_signpost(self, tokens: [Token], start: Size) -> (Stop, Name)? {
+  for from in 0..start {
+    typed = Name(@line, tokens[from..])
+    at = @route.find_where(stop => stop.stems == typed.stems) else continue
+    if from == 0 and Name(@line, tokens[start..]).meanings(@route) is [other] and other != at {
+      question = "Which stop is this: {@route[at].text}, or {@route[other].text}?"
+      fail Doubt { ..doubt(tokens, question), is_ambiguous: true }
+    }
+
+    return (Stop(at + 1), typed)
+  }
+
+  none
 }
 
 fn Context.read_numbered_stop(self, number: Int, tokens: [Token]) -> (Stop, Name?) {

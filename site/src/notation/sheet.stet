@@ -303,7 +303,18 @@ fn Reader.read_layer(self, line: Str, tokens: [Token]) -> (Layer, List<Name>) {
   }
 
   (order, names) = @context(line).read_order(words)
+  @check_label(Name(line, tokens[..=tokens.size - words.size]))
   (Layer(order.carton, order.count, order.stop, @section.deck), names)
+}
+
+// `opening` is a line's label and its next word. "L2 eggs x8" may be a layer of "L2 eggs".
+fn Reader.check_label(self, opening: Name) {
+  has_word_and_number = opening.stems.size > 2
+  if not has_word_and_number { return }
+  if @carton_names.any(name => name.includes(opening.stems))
+      or @route.any(name => name.includes(opening.stems)) {
+    fail Query { span: opening.span, question: "Is this a layer's number, or part of a name?" }
+  }
 }
 
 // Queries a layer that's clear in itself, if it's unclear where it goes.
