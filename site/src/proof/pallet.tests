@@ -127,3 +127,9 @@ test "a caption or a route that counts no cartons leaves its pallet sound" {
   )
   expect verdicts("Route: Deli, Inn\n8 tins for Inn\n{line}") == [:sound]
 }
+
+test "a time or a stop's number in a route doesn't hide a buried delivery" {
+  expect verdicts("Route 06:30, van 3: Deli, Inn\n8 tins for Deli\n8 tins stop 2") == [:faulty]
+  route = each("stop 2 Inn, stop 1 Deli", "5. Inn, 4. Deli")
+  expect verdicts("Route: {route}\n8 tins for Deli\n8 tins for Inn") == [:queried]
+}
