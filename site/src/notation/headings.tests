@@ -111,3 +111,17 @@ test "a short word or a sign that's out of place is queried" {
 }
 
 expect heading("Pallet 2(b)") succeeds
+
+test "a numbered route is read just when each stop has the number of its place" {
+  start = each("Route:", "Route 7:", "Run 6:30, van 3:")
+  form = each("N. ", "N) ", "N: ", "stop N ", "Drop #N: ")
+  (first, second) = (each(1..=4), each(1..=4))
+  line = "{start} {form.replace("N", "{first}")}Deli, {form.replace("N", "{second}")}Inn"
+  if (first, second) == (1, 2) {
+    expect route(line) is [deli, inn] and deli.ends_with("Deli") and inn.ends_with("Inn")
+  } else {
+    expect route(line) fails Query { .. }
+  }
+}
+
+expect route("Route: 8:30 Deli, 9:15 Inn") == ["8:30 Deli", "9:15 Inn"]
