@@ -59,20 +59,18 @@ pub fn read_route(line: Str, tokens: [Token]) -> List<Name> {
     question: "Is this a route? One reads like “Route: Deli, School”.",
   }
 
-  colon = without_remark(line).bytes.find(':') else fail unclear
+  colon = route_colon(without_remark(line)) else fail unclear
   groups = split_stops(line, tokens.filter(token => token.span.start > colon))
   if groups.is_empty() { fail unclear }
 
   var stops = List<Name>()
   for at, group in groups {
-    // A small number in front is the stop's own, and a larger one is part of an address.
-    number = group[0].whole_number() else 0
-    is_numbered = group.size > 1 and 1 <= number <= groups.size
-    if is_numbered and number != at + 1 {
-      fail Query { span: span_of(group), question: "Is this stop {number}, or stop {at + 1}?" }
+    number = stop_number(line, group, groups.size)
+    if number is some(given) and given != at + 1 {
+      fail Query { span: span_of(group), question: "Is this stop {given}, or stop {at + 1}?" }
     }
 
-    name = Name(line, group[if is_numbered { 1 } else { 0 }..])
+    name = Name(line, group[if number is not none and group[0].is_number() { 1 } else { 0 }..])
     if stops.any(earlier => earlier.stems == name.stems) {
       fail Query {
         span: name.span,
@@ -84,6 +82,26 @@ pub fn read_route(line: Str, tokens: [Token]) -> List<Name> {
   }
 
   stops
+}
+
+// The first colon that isn't in a time such as 6:30.
+fn route_colon(text: [u8]) -> Int? {
+  for at, byte in text {
+    is_time = text[..at] is [.., '0'..='9'] and text[at + 1..] is ['0'..='9', '0'..='9', ..]
+    if byte == ':' and not is_time { return at }
+  }
+
+  none
+}
+
+// The number of "stop 2 Inn", "2. Inn" or "2 Inn". A bare one that's more than the number of
+// `stops` is part of an address.
+fn stop_number(line: Str, words: [Token], stops: Int) -> Int? {
+  [first, second, ..] = words else return none
+  if first.word is "stop" | "drop" { return second.whole_number() }
+  number = try first.whole_number()
+  is_marked = line.bytes[first.span.end..] is ['.' | ')', ..] | [':', ' ', ..]
+  if is_marked or 1 <= number <= stops { number } else { none }
 }
 
 fn split_stops(line: Str, tokens: [Token]) -> List<List<Token>> {
