@@ -251,3 +251,8 @@ test "names that are typed in full mean themselves, unless the line is queried" 
   expect found == "8/{carton}/{if stop == "Inn" { 1 } else { 2 }}"
     or (found == "?" and (line != plain or first == "For"))
 }
+
+test "a cookie is one of the cookies, and not cookie dough" {
+  expect last_layer("8 cookie @1", "cookies 400x300x200 2 3\ncookie dough 400x300x200 9 90")
+    == "8/cookies/1"
+}
