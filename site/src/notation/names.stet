@@ -9,14 +9,26 @@ pub fn Name.new(line: Str, tokens: [Token]) -> Name {
   Name { text: span.of(line), span, stems: tokens.map(token => stem(token.word)) }
 }
 
+table odd_singular(plural: Str) -> Text? {
+  "loaves"   => "loaf"
+  "leaves"   => "leaf"
+  "halves"   => "half"
+  "chillies" => "chilli"
+  else       => none
+}
+
+// What a singular and its plural share. It needn't be a word: "cookie" and "cookies" give "cooky".
 fn stem(word: Str) -> Text {
+  if odd_singular(word) is some(singular) { return singular }
   if word.size <= 3 or word.ends_with("ss") { return word }
-  if word.size > 4 and word.strip_suffix("ies") is some(start) { return "{start}y" }
-  if ["oes", "ches", "shes", "sses", "xes"].any(ending => word.ends_with(ending)) {
-    return word.trim_suffix("es")
+  bare = word.trim_suffix("s")
+  if bare.size <= 3 { return bare }
+  if bare.strip_suffix("ie") is some(start) { return "{start}y" }
+  if ["oe", "che", "she", "sse", "xe"].any(ending => bare.ends_with(ending)) {
+    return bare.trim_suffix("e")
   }
 
-  word.trim_suffix("s")
+  bare
 }
 
 // The positions of the names that this could stand for.
