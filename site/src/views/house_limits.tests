@@ -27,3 +27,13 @@ test "a limit that makes no sense is turned down" {
   tab.focus("Deck length")
   expect tab.value("Deck width") == "1000"
 }
+
+test "one stray click doesn't lose her house limits" {
+  tab = open_tab("/")
+  tab.click(role(:tab, "House limits"))
+  tab.type("Greatest height", "1400")
+  tab.press("enter")
+  tab.click("Restore the usual limits")
+  tab.press("escape")
+  expect tab.value("Greatest height") == "1400"
+}
