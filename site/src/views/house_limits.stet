@@ -1,4 +1,5 @@
 // The form for the house limits. A change takes effect as soon as its field is left.
+import widgets/dialog
 import ../desk
 import ../rules/limits { Limits, Setting }
 
@@ -13,6 +14,16 @@ pub view HouseLimits() {
     }
 
     desk.set_limits(changed)
+  }
+
+  action restore() {
+    skip if running
+
+    detail = "That replaces all of your own figures, and Undo won't bring them back."
+    if await dialog.confirm("Restore the usual limits?", detail: detail, accept: "Restore") {
+      @refusal = ""
+      desk.set_limits(Limits {})
+    }
   }
 
   for setting in Setting.all key setting {
@@ -30,14 +41,7 @@ pub view HouseLimits() {
     </label>
   }
   <p class="refusal" role="alert">{@refusal}</p>
-  <button
-    class="small"
-    disabled={desk.limits == Limits {}}
-    on.click={
-      @refusal = ""
-      desk.set_limits(Limits {})
-    }
-  >
+  <button class="small" disabled={desk.limits == Limits {}} on.click={restore()}>
     "Restore the usual limits"
   </button>
 }

@@ -12,6 +12,7 @@ test "a house limit changes the verdicts, is kept, and can be restored" {
   expect tab.texts(css(".note")) == ["Too tall: 350 mm, with 349 mm allowed"]
   tab.click(role(:tab, "House limits"))
   tab.click("Restore the usual limits")
+  tab.click("Restore")
   expect tab.texts(css(".stamp")) == ["Sound"] and tab.value("Greatest height") == "1600"
 }
 
