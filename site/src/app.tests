@@ -63,6 +63,19 @@ test "the sheet is still there after a reload" {
   expect tab.value("Build sheet") == "8 flour stop 2"
 }
 
+test "her work is saved where it outlasts a crash, with what an older page had saved" {
+  older = `{"folder":"own","jobs":[["own",{"sheet":"8 jam @1","cartons":"jam 400x300x200 9 90"}]]}`
+  tab = open_tab("/")
+  tab.store(:local, "desk", older)
+  tab.reload()
+  expect tab.value("Build sheet") == "8 jam @1"
+
+  tab.type("Build sheet", "6 jam @1")
+  tab.reload()
+  expect tab.texts(css(".gloss")) == ["6 × jam, 54 kg, stop 1"]
+  expect tab.stored(:unsent, "desk") is some(saved) and saved.contains("6 jam @1")
+}
+
 test "the proof follows the sheet even if the browser can't save it" {
   tab = open_tab("/")
   tab.type("Build sheet", "8 flour stop 2")
