@@ -14,7 +14,11 @@ import ./samples { Folder, Job }
 data Saved { folder: Folder = :monday, jobs: Map<Folder, Job> = Map(), limits: Limits = Limits {} }
 Saved is Json
 
-live saved = storage.slot("desk", Saved {}, on.outside_change: forget_history())
+// Older pages saved in the local area, which a crash can set back. Her work starts from what's
+// there.
+var older = json.try_decode<Saved>(Storage.get(:local, "desk") else "") else Saved {}
+
+live saved = storage.slot("desk", @older, area: :unsent, on.outside_change: forget_history())
 
 pub live folder = @saved.value.folder
 pub live job = @saved.value.jobs.get(@folder) else @folder.original()
