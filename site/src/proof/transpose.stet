@@ -12,6 +12,11 @@ pub fn offer(pallet: Pallet) -> Swap? {
   claim if result is some(swap) { helps(swap, pallet.load, pallet.limits) }
   claim if pallet.verdict() == :queried { result is none }
 
+  // Where the margin says that no single swap would help, none would.
+  claim if result is none and pallet.verdict() == :faulty and pallet.load.layers.size <= 24 {
+    every swap: Swap { not helps(swap, pallet.load, pallet.limits) }
+  }
+
   if pallet.verdict() == :faulty { suggest(pallet.load, pallet.limits) } else { none }
 }
 
