@@ -25,6 +25,14 @@ test "each carton has its own spot inside the footprint" (count: Few, length: Si
   }
 }
 
+// An outline that was too large would hide the ledge of the layer above it.
+test "the cartons reach every side of their outline" (count: Few, length: Side, width: Side) {
+  layout = arrange(count, length, width, deck)
+  (spots, outline) = (layout.spots(), layout.footprint())
+  expect spots.any(it => it.x == 0) and spots.any(it => it.x + it.length == outline.length)
+  expect spots.any(it => it.y == 0) and spots.any(it => it.y + it.width == outline.width)
+}
+
 test "no plain grid overhangs less" (count: Few, length: Side, width: Side, columns: Few) {
   found = arrange(count, length, width, deck).footprint().overhang(deck)
   for (along, deep) in [(length, width), (width, length)] {
