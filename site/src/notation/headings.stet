@@ -36,10 +36,9 @@ fn split_number(text: Str) -> (Int, Str)? {
   next = text[end..].first_chars(2).char_list()
   is_marked = next is ['.' | ')' | ':', after] and not after.is_digit()
   if (word == 0 and not is_marked) or next is ['-' | '–', '0'..='9'] { return none }
-  (
-    number,
-    unicode.split_prefix_where(text[end..], c => c.is_space() or c is '.' | ')' | ':' | '-').1,
-  )
+  (marks, _) =
+    unicode.split_prefix_where(text[end..], c => c.is_space() or c is '.' | ')' | ':' | '-')
+  (number, text[end + marks.size..])
 }
 
 // A line such as "Driver: Sam" is a remark.
