@@ -9,12 +9,28 @@ It runs in the browser with no server, and keeps your work there. It's written i
     stet prove
     stet release        # writes the site to site/dist
 
+## Questions for the owner
+
+In 1 to 6, a bad pallet can be "Passed for loading", so settle those before a release. Until then, look at how the proof says each line was read, and at the table under **Cartons**.
+
+1. **May part of a name stand for a carton?** Today it does, so if olives aren't listed, `8 olives` is checked as olive oil. Asking for the whole name would stop that, and would query `tinned x 10` in a sample.
+2. **Should a pallet's name be held to less?** Whatever is shaped like a name is one. So `Pallet ok` in the middle of a pallet starts a new one, as `Pallet # continued` does. `Pallet EU`, `Pallet 1/2`, `Pallet 2-half`, `Pallet 1200/800` and `Pallet #A euro` are on the house's deck, and `Pallet EUR6` is on a whole euro deck. Allowing just a letter, a number or a code such as A-12 would query most of them.
+3. **May a name be used again on one route?** `Pallet A`, `Pallet B`, `Pallet A` is three pallets, so a continued one is checked in halves. Querying it would also query two days' sheets that were pasted together.
+4. **Should a stop with "and" or "to" in it be queried until it's confirmed?** Two customers pass as one stop if one's name has all the other's words, as in `Tesco and Tesco Express`, if a layer gives only the stop's number or only words that they share, or if their goods are on different pallets. A route of just `Tesco - High Street` goes the other way, and is two stops.
+5. **Should words that aren't read be queried?** `Note: top layer first`, `Route (in reverse):`, the numbers in `Route: School (2), Deli (1)` and a ditto of `,,` change nothing. `Route: Monday, Deli` has a stop called Monday. Cartons go unseen in `Note: add some flour`, `Note: 8 egs` and `Route 2: 8 flour each`. The alternative is to have her put every such word after a #.
+6. **Should a spreadsheet's header row be read?** It's queried under **Cartons**, but holds no pallet back. The rows are taken to be in mm and kg, with the weight before the limit, whatever it says.
+7. **Should a query above the first heading hold back each pallet?** Under `All on euro pallets`, the sheet is returned, but its pallets may be stamped Sound on the house's deck.
+8. **Should a swap that would be refused be offered?** Today it is, as for `1. • 8 crisps`. Accept then changes nothing and says so, and no other swap is offered until she tidies the line.
+9. **Should Undo outlast a reload, or a look at other sheets?** Today a sheet that she has pasted over can't be brought back after either.
+
 ## Using it
 
 The page opens on one of four samples. For your own work, choose **Sheets and samples**, then **My sheets**. Under **Cartons**, give each carton's size, its weight and the most that one can have on top. Six columns from a spreadsheet will do too.
 
     flour 400x300x200 12kg holds 90kg
     eggs: 40 × 30 × 24 cm, 7.5 kg, max 12 kg
+
+The weight comes before the limit, unless the first figure follows a word such as "holds" or "max". A line is queried if its words say otherwise, if a unit is in doubt, as in `40cm x 30cm x 24`, `500g holds 900` or `stack 5`, or if it has figures to spare.
 
 Under **Sheet**, give the route, and then each pallet **from its bottom layer up**.
 
@@ -28,7 +44,7 @@ Set your own figures under **House limits**. The tabs or the arrow keys turn the
 
 ## Routes and headings
 
-**A route** is divided by commas, semicolons, bars, tabs, arrows or "then". If it has none of those, it's divided by a dash (-, – or —) or a slash with a space on each side. So `Co-op - Bay Hotel` is two stops, and so is `Tesco - High Street, Co-op`. A comma at the end counts, so `Tesco - High Street,` is one.
+**A route** is divided by commas, semicolons, bars, tabs, arrows or "then". If it has none of those, it's divided by a dash (-, – or —) or a slash with a space on each side. So `Co-op - Bay Hotel` is two stops, and so is `Tesco - High Street, Co-op`. A comma at the end counts, so `Tesco - High Street,` is one. If stops are numbered, as in `2. Deli` or `stop 2 Deli`, each has to have the number of its place.
 
 **"And" and "to"** never divide a route, since "Rose and Crown" is one customer. But where two layers of one pallet reach the same stop by name, and each name has a word that the other lacks, the later line is queried. Case and plurals don't matter. A layer that gives only a stop's number isn't compared, and nor is a line that's already queried.
 
@@ -40,18 +56,13 @@ Set your own figures under **House limits**. The tabs or the arrow keys turn the
 
 Other words go after a #. A heading with anything else is queried, and starts no new pallet. As on any line, ordinary punctuation is forgiven, and a sign such as ?, ! or / counts as a word. A layer of a carton called "pallet wrap" is still a layer.
 
-A size or an aside isn't taken for a name, so `Pallet 120x80cm` and `Pallet 2(half)` are queried. A name such as `EUR1` gives a euro deck, unless the heading gives another.
+A size or an aside isn't taken for a name, so `Pallet 120x80cm` and `Pallet 2(half)` are queried. A name such as `EUR1` gives a euro deck, unless the heading gives another. A heading that repeats the name of the one before it, on the same route, is queried.
 
-**A line that could be a mistyped layer** is queried, though it starts as a route does, or as a caption such as `Van: 3`. That's so if the words before its colon name a stop, as in `Van: 8 fluor` on a route with Van Dyke, or if a route lists just cartons, as in `Stops 1 and 2: 8 flour`. A plain `Route:` isn't taken to name a stop. `Unit 4: flour` is queried too, since its only number is in the stop's name. So is a line with a word processor's line break in the middle of it, which could hide a layer in a remark.
+**A remark** is never read, and a # starts one unless a digit follows it. A caption is a remark too, and starts with Date, Van, Vehicle, Driver or Note and a colon.
 
-**What these rules can't catch.** The proof says how each line was read, so look at a route's stops and a pallet's deck there.
+**A line that could be a mistyped layer** is queried, though it starts as a route or a caption does. That's so if the words before its colon name a stop, as in `Van: 3` on a route with Van Dyke, or if it counts cartons, as in `Note: add 8 flour` or `Stops 1 and 2: 4 flour each`. A line that starts with "Route" may have an address such as `12 Cherry Lane`, so it counts cartons only if it lists nothing but those or a layer. A plain `Route:` isn't taken to name a stop. A line with a word processor's line break in the middle of it is queried too.
 
-- Two customers who were read as one stop pass unnoticed if one's name has all the other's words, as in `Tesco and Tesco Express`, if a layer gives only the stop's number or only words that they share, or if their goods are on different pallets.
-- A route of just `Tesco - High Street` is read as two stops.
-- Whatever is shaped like a name is one. So `Pallet ok` in the middle of a pallet starts a new one, as `Pallet # liner` does, and `Pallet EU`, `Pallet 1/2` and `Pallet 2-half` are on the house's deck.
-- A remark is never read, and a # starts one unless a digit follows it. So `Pallet #A euro` is on the house's deck too.
-- What follows a caption (Date, Van, Vehicle, Driver or Note) is never read, so `Note: add 8 flour for Deli` adds no layer.
-- Nothing checks that chilled or frozen goods are on the right pallet.
+**A layer that may lack its count or its carton** is queried, as `Unit 4: flour`, `flour, 4 Mill Lane` and `8 Olive Tree` are if those are stops. So are `#8 flour` and `Layer 1-3: flour`.
 
 ## What the spec left open
 
@@ -60,11 +71,10 @@ These are the builder's decisions, and a warehouse should check them against its
 - **A layer** has one kind of carton, for one stop. Cartons stand upright in rows, centred on the deck, with some rows turned if that overhangs less. Pinwheel patterns aren't tried, so a layer that fits only that way is marked as overhanging.
 - **Crushing.** A layer carries all that's above it. Under a smaller layer, the load falls on the fewest cartons whose area could cover that layer. Nothing is allowed for jolts or damp. To be exactly at a limit isn't a fault.
 - **Overhang** has two limits: past the deck, and past the layer beneath.
-- **Restacking.** The driver piles whatever is in the way beside the pallet, so that pile is upside down, and then puts it back in its old order. Both the pile and the rebuilt pallet are checked.
-- **A swap** exchanges two layers of one pallet. It's offered only if it clears or eases a fault, and makes none new or worse. A pallet is offered one at a time, so it may have a sound order that swaps don't reach. None is offered on a pallet that has a query, or more than 24 layers.
+- **Restacking.** The driver piles whatever is in the way beside the pallet, so that pile is upside down, and then puts it back in its old order. The pile is checked for crushing, and the rebuilt pallet for that and for overhang past the layer beneath.
+- **A swap** exchanges two layers of one pallet. It's offered only if it clears or eases a fault, and makes none new or worse. A burial is measured by the layers to lift, and not by their weight. A pallet is offered one at a time, so it may have a sound order that swaps don't reach. None is offered on a pallet that has a query, or more than 24 layers.
 - **A swapped line** takes its remark with it. Its indent, bullet (-, * or •) or layer number stays where it was. A swap is refused if Undo couldn't put every character back, as when the dots of `... 8 flour` would join the other line's `1.`.
-- **A query above the first heading** holds back the sheet's verdict, but not the pallets under it.
-- **House limits** are shared by your sheets and the samples. Undo doesn't cover them, and starts over when you reload or open other sheets.
+- **House limits** are shared by your sheets and the samples. Undo doesn't cover them, so the page asks before it restores the usual ones.
 
 ## The rules, and how each is checked
 
@@ -73,16 +83,16 @@ The proofs cover calls that return. They don't show that the code never panics. 
 | Rule | Proved | Only tested |
 |-|-|-|
 | No line is lost | Every line of the text is on just one pallet or above the first heading, in order and as typed. A pallet starts at each line that's read as a heading, and has that heading's deck or else the house's. Every layer that's read is checked | |
-| A line that can't be understood is queried, and its pallet is never passed | A line with words is a layer or a query, unless it starts as a caption, a route or a heading does. A pallet is sound just when it has layers, no query and no fault | Reading the carton list and each line: what its words and its remark are, how it starts, what it means, and whether it's queried |
+| A line that can't be understood is queried, and its pallet is never passed | A line with words is a layer or a query, unless it starts as a caption, a route or a heading does. A pallet is sound just when it has layers, no query and no fault | Reading the carton list and each line: what its words and its remark are, how it starts, what it means, which route it's under, and whether it's queried |
 | No word of a heading is silently ignored | | That each is understood, is in a remark or gets its line queried, on generated headings |
-| A pallet is never passed because two plainly different names on it were taken for one stop | | That no buried delivery is sound, on generated routes |
+| A pallet is never passed because two plainly different names on it were taken for one stop | | That no buried delivery is sound, on generated routes. Question 4 has the exceptions |
 | "Passed for loading" covers the whole sheet | It's given just when there's a pallet, every pallet is sound, and no line anywhere is queried | The counts under it |
 | A sound pallet is safe to load | A pallet has no faults just when it's within the height and weight limits, nothing is under a later stop's goods, and all along the route no layer is crushed, even by a smaller one, or is too far past the deck or the layer beneath | |
 | Every fault is found, and no other | As built, in each side pile and after each restacking, no fault is missed, invented or repeated, and each has the right excess. A stop is blamed only for what it makes worse, but whatever harms a layer has a fault by then that's at least as bad | That each is noted on its own line, with its arithmetic |
-| A layer's outline has room for its cartons | Every carton has a spot of its own size inside the outline, and no two overlap | That the pattern is chosen for the pallet's own deck, and that no plain grid overhangs less |
+| A layer's outline has room for its cartons | Every carton has a spot of its own size inside the outline, and no two overlap | That the outline is no larger than the cartons need, which overhang past the layer beneath relies on. That the pattern is chosen for the pallet's own deck, and that no plain grid overhangs less |
 | The driver lifts only what's in the way | Which layers arrive, are lifted, are delivered and go on at each stop. The pile is upside down, and the pallet keeps its order | The instructions and warnings on a stop's page |
 | A swap keeps every carton and its destination | Swapping gives the same layers, with two in each other's places | |
-| A swap never brings a new fault | After an offered swap, no fault is new or worse, on any layer at any stop, and one is gone or eased. No layer is crushed or on a ledge sooner or worse than it would have been. On up to 24 layers, the search finds such a swap if there is one. None is offered or accepted on a pallet with a query | That the best one is chosen and shown, and what the margin says it would mend |
+| A swap never brings a new fault | After an offered swap, no fault is new or worse, on any layer at any stop, and one is gone or eased. No layer is crushed or on a ledge sooner or worse than it would have been. On up to 24 layers, a pallet that's to be corrected gets such a swap if there is one. None is offered or accepted on a pallet with a query | That the best one is chosen and shown, and what the margin says it would mend |
 | Accepting a swap leaves all other text as typed | The two layers trade places between their own lines. Each line keeps its label and its trailing spaces, and every other byte is unchanged | Where a label ends, and that an ordinary swap isn't refused |
 
 Two rules are checked on every call, and the swap is refused if either fails. It's proved that no accepted swap skips them.
