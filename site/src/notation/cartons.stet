@@ -18,12 +18,11 @@ pub fn read_cartons(text: Str) -> List<Entry> {
   }
 
   var uses = Map<List<Text>, Int>()
-  for entry in entries {
-    for stems in entry.possible_names() { uses.get_or_insert(stems, 0) += 1 }
-  }
-
+  for entry in entries { uses.get_or_insert(entry.name.stems, 0) += 1 }
+  queried = entries.filter(entry => entry.reading is :query(_)).map(entry => entry.name)
   for edit entry in entries {
-    if entry.reading is :carton(_) and uses.get(entry.name.stems) != 1 {
+    if entry.reading is :query(_) { continue }
+    if uses.get(entry.name.stems) != 1 or queried.any(line => could_be_named(line, entry.name)) {
       question = "“{entry.name.text}” is listed more than once. Which is right?"
       entry.reading = :query(Query { span: entry.name.span, question })
     }
@@ -33,14 +32,9 @@ pub fn read_cartons(text: Str) -> List<Entry> {
 }
 
 // A queried line's name could end before any of its numbers.
-fn Entry.possible_names(self) -> List<List<Text>> {
-  var names: List<List<Text>> = [@name.stems]
-  if @reading is :carton(_) { return names }
-  for end, word in @name.stems {
-    if word.bytes.any(byte => byte.is_digit()) { names.push(@name.stems[..end]) }
-  }
-
-  names
+fn could_be_named(line: Name, name: Name) -> Bool {
+  next = line.stems.get(name.stems.size) else return false
+  line.stems.starts_with(name.stems) and next.bytes.any(byte => byte.is_digit())
 }
 
 // In "flour,400,300,180,12,90" no comma is a decimal mark.
