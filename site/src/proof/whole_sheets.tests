@@ -1,0 +1,60 @@
+// Whole sheets, from the text to the verdict, with the usual limits and the samples' cartons.
+import ../notation/cartons { read_cartons }
+import ../notation/sheet { read_sheet }
+import ../rules/limits { Limits }
+import ../samples { Folder }
+import ./note { Note }
+import ./pallet { Pallet }
+import ./summary { summarize }
+
+data Marks {
+  is_passed: Bool,
+  stamps: List<Text> = [],
+  queried: List<Int> = [],
+  questions: List<Text> = [],
+  notes: List<Text> = [],
+}
+
+fn sample_cartons() -> Text { Folder.monday.original().cartons }
+
+fn marks(sheet: Str, cartons: Str) -> Marks {
+  limits = Limits {}
+  pallets = read_sheet(sheet, read_cartons(cartons), limits.deck()).map(it => Pallet(it, limits))
+  var found = Marks { is_passed: summarize(pallets)?.headline == "Passed for loading" }
+  for pallet in pallets {
+    if pallet.section.is_pallet() { found.stamps.push(pallet.verdict().stamp) }
+    for line in pallet.section.lines {
+      if line.meaning is :query(query) {
+        found.queried.push(line.number)
+        found.questions.push(query.question)
+      }
+
+      for fault in pallet.faults_on(line) {
+        note = Note(pallet, fault)
+        found.notes.push("{line.number}: {note.headline}: {note.remark}")
+      }
+    }
+  }
+
+  found
+}
+
+test "fresh tomatoes aren't checked as tins" {
+  cartons = "tinned tomatoes 400x300x130 10kg holds 120kg\nflour 400x300x200 12kg holds 90kg"
+  sheet = "Pallet A\n8 tomatoes stop 1\n8 flour stop 1\n8 flour stop 1"
+  unlisted = marks(sheet, cartons)
+  expect unlisted.queried == [2] and unlisted.questions[0].contains("tinned tomatoes")
+  expect marks(sheet.replace("tomatoes", "Tinned Tomato"), cartons).stamps == ["Sound"]
+
+  listed = marks(sheet, "{cartons}\ntomatoes 400x300x110 3kg holds 15kg")
+  expect listed.queried == []
+  expect listed.notes == ["2: Crushed: 192 kg on a layer that holds 120 kg"]
+}
+
+test "part of a carton's name is queried, though part of a stop's will do" {
+  top = "Route: Corner Deli, Hill School\nPallet A\n8 flour for school"
+  line =
+    each("8 olives for deli", "8 oil for deli", "tomatoes tinned x8 -> deli", "Note: add 8 oil")
+  expect marks("{top}\n{line}", sample_cartons()).queried == [4]
+  expect marks("{top}\n8 olive oil for deli", sample_cartons()).is_passed
+}
