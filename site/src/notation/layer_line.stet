@@ -11,6 +11,11 @@ pub data Order { carton: Carton, count: Count, stop: Stop }
 // A line, and the names that it can use. If the `route` is empty, stops go by their numbers alone.
 pub data Context { line: Str, cartons: [Entry], carton_names: [Name], route: [Name] }
 
+// Whether all of the name that this carton is listed under is among the tokens, in one piece.
+pub spec fn has_name_of(tokens: [Token], carton: Carton, cartons: [Entry]) -> Bool {
+  any entry in cartons { entry.reading == :carton(carton) and entry.name.is_whole_in(tokens) }
+}
+
 // Why one way of cutting a line doesn't work. The more that was `understood`, the likelier it is to
 // be the way that was meant. If it `is_ambiguous`, no other way can settle the line.
 data Doubt { query: Query, understood: Int, is_ambiguous: Bool = false }

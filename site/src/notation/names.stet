@@ -9,6 +9,12 @@ pub fn Name.new(line: Str, tokens: [Token]) -> Name {
   Name { text: span.of(line), span, stems: tokens.map(token => stem(token.word)) }
 }
 
+pub spec fn Name.is_whole_in(self, tokens: [Token]) -> Bool {
+  any start in 0..=tokens.size - @stems.size {
+    every at, word in @stems { stem(tokens[start + at].word) == word }
+  }
+}
+
 table odd_singular(plural: Str) -> Text? {
   "loaves"   => "loaf"
   "leaves"   => "leaf"

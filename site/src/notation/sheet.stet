@@ -5,7 +5,7 @@ import ./cartons { Entry }
 import ./headings {
   Heading, is_caption, read_heading, read_label, read_route, starts_heading, starts_route,
 }
-import ./layer_line { Context }
+import ./layer_line { Context, has_name_of }
 import ./names { Name }
 import ./tokens { Query, Span, Token, hidden_break, span_of, tokenize, without_remark }
 
@@ -91,6 +91,11 @@ spec fn may_mean(line: Str, meaning: Meaning) -> Bool {
   }
 }
 
+// A layer has the figures of a listed carton whose whole name is on its line.
+spec fn names_its_carton(line: Str, meaning: Meaning, cartons: [Entry]) -> Bool {
+  if meaning is :layer(layer) { has_name_of(tokenize(line), layer.carton, cartons) }
+}
+
 data Reader {
   cartons: [Entry],
   carton_names: List<Name>,
@@ -109,6 +114,7 @@ pub fn read_sheet(text: Str, cartons: [Entry], house_deck: Footprint) -> List<Se
   claim every section in result { section.is_in(text) }
   claim are_cut_at_headings(result, house_deck)
   claim every line in lines_in(result) { may_mean(line.text, line.meaning) }
+  claim every line in lines_in(result) { names_its_carton(line.text, line.meaning, cartons) }
 
   carton_names = cartons.map(entry => entry.name)
   var reader = Reader { cartons, carton_names, house_deck, section: Section { deck: house_deck } }

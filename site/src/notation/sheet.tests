@@ -256,3 +256,49 @@ test "a cookie is one of the cookies, and not cookie dough" {
   expect last_layer("8 cookie @1", "cookies 400x300x200 2 3\ncookie dough 400x300x200 9 90")
     == "8/cookies/1"
 }
+
+// With so few words, one name is often part of another, or the same words in another order.
+type CartonWord = olive | oil | green
+type CartonWords = List<CartonWord> where 1 <= it.size <= 3
+
+fn spelled(words: CartonWords, gap: Str = " ") -> Text { words.map(word => word.name).join(gap) }
+
+test "a layer is of the carton that has just its words, and any that has more is only suggested" (
+  listed: [CartonWords; 4],
+  typed: CartonWords,
+) {
+  names = Set.of(listed.map(words => spelled(words)))
+  var cartons = ""
+  for name in names { cartons.add("{name} 400x300x200 9 90\n") }
+
+  goods = each(spelled(typed), spelled(typed, gap: "s, ").upper_ascii())
+  line = each("8 G for Deli", "G x8 -> deli", "Deli: 8 cases of G").replace("G", goods)
+  match read_sheet("Route: Corner Deli\n{line}", read_cartons(cartons), deck)[0].lines[1].meaning {
+    :layer(layer) => expect layer.carton.name == spelled(typed)
+    :query(query) => {
+      expect not names.has(spelled(typed))
+      for words in listed {
+        if typed.all(word => words.has(word)) { expect query.question.contains(spelled(words)) }
+      }
+    }
+    else => expect false
+  }
+}
+
+test "the end of a carton's name isn't taken for a times sign or a stop" {
+  cartons = ["brand", "brand X", "mix X", "apples", "apple juice", "green tea bags", "greens"].map(
+    name => "{name} 400x300x200 9 90"
+  )
+  (line, expected) = each(
+    ("8 brand X @1", "8/brand X/1"),
+    ("brand X x8 @1", "8/brand X/1"),
+    ("brand x8 @1", "8/brand/1"),
+    ("brand X 8 @1", "?"),
+    ("mix X\t8\tBar", "8/mix X/1"),
+    ("mix x8 @1", "?"),
+    ("8 apple juice", "?"),
+    ("8 apples for Juice", "8/apples/1"),
+    ("8 green tea Rooms", "?"),
+  )
+  expect last_layer("Route: Juice Bar, Tea Rooms\n{line}", cartons.join("\n")) == expected
+}
