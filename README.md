@@ -40,6 +40,8 @@ Under **Sheet**, give the route, and then each pallet **from its bottom layer up
     8 flour for Hill School
     eggs x8 -> deli   # a remark
 
+A layer gives its carton's **whole name**, with the words in order. Case, plurals and punctuation don't matter. Part of a name is queried, and the query names the cartons that it could mean. Part of a stop's name will do, if it fits no other.
+
 Set your own figures under **House limits**. The tabs or the arrow keys turn the pages, and **Guide** has more of the notation.
 
 ## Routes and headings
@@ -60,9 +62,9 @@ A size or an aside isn't taken for a name, so `Pallet 120x80cm` and `Pallet 2(ha
 
 **A remark** is never read, and a # starts one unless a digit follows it. A caption is a remark too, and starts with Date, Van, Vehicle, Driver or Note and a colon.
 
-**A line that could be a mistyped layer** is queried, though it starts as a route or a caption does. That's so if the words before its colon name a stop, as in `Van: 3` on a route with Van Dyke, or if it counts cartons, as in `Note: add 8 flour` or `Stops 1 and 2: 4 flour each`. A line that starts with "Route" may have an address such as `12 Cherry Lane`, so it counts cartons only if it lists nothing but those or a layer. A plain `Route:` isn't taken to name a stop. A line with a word processor's line break in the middle of it is queried too.
+**A line that could be a mistyped layer** is queried, though it starts as a route or a caption does. That's so if the words before its colon name a stop, as in `Van: 3` on a route with Van Dyke, or if it counts cartons, even by part of a name, as in `Note: add 8 oil` or `Stops 1 and 2: 4 flour each`. A line that starts with "Route" may have an address such as `12 Cherry Lane`, so it counts cartons only if it lists nothing but those or a layer. A plain `Route:` isn't taken to name a stop. A line with a word processor's line break in the middle of it is queried too.
 
-**A layer that may lack its count or its carton** is queried, as `Unit 4: flour`, `flour, 4 Mill Lane` and `8 Olive Tree` are if those are stops. So are `#8 flour` and `Layer 1-3: flour`.
+**A layer that may lack its count or its carton** is queried, as `Unit 4: flour`, `flour, 4 Mill Lane` and `8 Olive Tree` are if those are stops. So are `#8 flour` and `Layer 1-3: flour`, and a line with a word that could be the carton's or the stop's, such as `8 olive oil Depot` on a route with Oil Depot. A "for" before the stop settles that.
 
 ## What the spec left open
 

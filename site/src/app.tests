@@ -27,7 +27,7 @@ test "each pallet is drawn from its own lines" {
 
 test "each line says how it was read" {
   tab = open_tab("/")
-  tab.type("Build sheet", "Route: Inn, Deli\nPallet Z euro\ntinned x8 deli\n4 eggs inn")
+  tab.type("Build sheet", "Route: Inn, Deli\nPallet Z euro\ntinned tomato x8 deli\n4 eggs inn")
   expect tab.texts(css(".gloss")) == [
     "1 Inn · 2 Deli",
     "1200 × 800 mm, 520 mm tall, 135 kg",
@@ -49,7 +49,7 @@ test "the layer that passes the height or the weight limit is the one underlined
   tab = open_tab("/")
   tab.type(
     "Build sheet",
-    "20 oil @1\n".repeat(3) + "20 oil  @1\n8 flour @1\n7 flour @1\n6 flour @1",
+    "20 olive oil @1\n".repeat(3) + "20 olive oil  @1\n8 flour @1\n7 flour @1\n6 flour @1",
   )
   expect tab.count(css(".typed mark")) == 2
   expect tab.texts(css(".under-too_tall")) == ["7 flour @1"]

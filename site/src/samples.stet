@@ -112,7 +112,7 @@ const hurried = """
 
   PALLET 1
   1. 10x Flour -> ferry
-  2. tinned x 10 (stop 3)
+  2. tinned tomatoes x 10 (stop 3)
   3. Kiosk: 5 cases of apples
   4. 8 eggs @ luigis  # ring the bell
 

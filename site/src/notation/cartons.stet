@@ -5,10 +5,15 @@ import ../rules/units { Grams, Length }
 import ./names { Name }
 import ./tokens { Query, Token, gaps_after, has_separator, hidden_break, span_of, tokenize }
 
-// If a line can't be read, it's unknown where its name ends, so it answers to all of its words. A
+// If a line can't be read, it's unknown where its name ends, so the name has all its words. A
 // layer of that carton is then queried, and isn't matched to a similar one. Lines count from 0.
 pub data Entry { line: Size, name: Name, reading: Reading }
 pub type Reading = carton(Carton) | query(Query)
+
+// Whether that's this carton's whole name, or could be if its line were mended.
+pub fn Entry.answers_to(self, typed: Name) -> Bool {
+  @name.stems == typed.stems or (@reading is :query(_) and could_be_named(@name, typed))
+}
 
 pub fn read_cartons(text: Str) -> List<Entry> {
   var entries = List<Entry>()

@@ -13,24 +13,35 @@ pub data Context { line: Str, cartons: [Entry], carton_names: [Name], route: [Na
 
 // Whether all of the name that this carton is listed under is among the tokens, in one piece.
 pub spec fn has_name_of(tokens: [Token], carton: Carton, cartons: [Entry]) -> Bool {
-  any entry in cartons { entry.reading == :carton(carton) and entry.name.is_whole_in(tokens) }
+  any entry in cartons {
+    entry.reading == :carton(carton) and entry.name.is_whole_in(tokens)
+  }
 }
 
 // Why one way of cutting a line doesn't work. The more that was `understood`, the likelier it is to
-// be the way that was meant. If it `is_ambiguous`, no other way can settle the line.
-data Doubt { query: Query, understood: Int, is_ambiguous: Bool = false }
+// be the way that was meant. If it `is_ambiguous`, no other way can settle the line. If all that's
+// in doubt is the carton, `could_mean` has the names of the listed ones that it may be.
+data Doubt {
+  query: Query,
+  understood: Int,
+  is_ambiguous: Bool = false,
+  could_mean: List<Text> = [],
+}
 
 fn doubt(tokens: [Token], question: Str, understood: Int = 0) -> Doubt {
   Doubt { query: Query { span: span_of(tokens), question }, understood }
 }
 
-// Also returns what the line calls its stop. A number alone gives no name, and "8 olive oil Depot"
-// could give both "oil Depot" and "Depot".
-pub fn Context.read_order(self, tokens: [Token]) -> (Order, List<Name>) {
-  var orders = List<Order>(), names = List<Name>(), doubts = @doubts_if_uncut(tokens)
-  var is_complete = false
+fn Doubt.suggests_other_than(self, carton: Carton) -> Bool {
+  not @could_mean.is_empty() and not @could_mean.has(carton.name)
+}
+
+// Also returns what the line calls its stop. A number alone gives no name.
+pub fn Context.read_order(self, tokens: [Token]) -> (Order, Name?) {
+  var orders = List<Order>(), doubts: List<Doubt> = [@doubt_if_uncut(tokens)]
+  var complete: (Order, Name?)? = none
   for gap in 1..tokens.size {
-    for (goods, place) in [(tokens[..gap], tokens[gap..]), (tokens[gap..], tokens[..gap])] {
+    for (goods, place) in halves(tokens, gap) {
       (order, named) = @read_halves(goods, place) catch found {
         if found.is_ambiguous { fail found.query }
         doubts.push(found)
@@ -38,21 +49,28 @@ pub fn Context.read_order(self, tokens: [Token]) -> (Order, List<Name>) {
       }
 
       if not orders.has(order) { orders.push(order) }
-      if named is some(name) { names.push(name) }
       if named is some(name) and @borrowed_word(goods, place, name, order.stop) is some(word) {
         question = "Is something missing? “{word.span.of(@line)}” may be part of the stop's name."
         doubts.push(doubt(goods, question, 99))
       } else {
-        is_complete = true
+        complete = (order, named)
       }
     }
   }
 
-  match orders {
-    [order] if is_complete => (order, names)
-    [] | [_] => fail (doubts.min_by(it => -it.understood) else panic("a line has a doubt")).query
-    else => fail doubt(tokens, "This can be read in two ways. Try “8 flour for stop 2”.").query
-  }
+  two_ways = doubt(tokens, "This can be read in two ways. Try “8 flour for stop 2”.").query
+  if orders.size > 1 { fail two_ways }
+  (order, named) =
+    complete else fail (doubts.min_by(it => -it.understood) else panic("a line has a doubt")).query
+
+  // "8 apple juice" mustn't be taken for apples that go to the Juice Bar.
+  if doubts.any(it => it.suggests_other_than(order.carton)) { fail two_ways }
+  (order, named)
+}
+
+// The goods and the place, either way round.
+fn halves(tokens: [Token], gap: Size) -> [([Token], [Token]); 2] {
+  [(tokens[..gap], tokens[gap..]), (tokens[gap..], tokens[..gap])]
 }
 
 // "Van: 8 fluor" and "Rouge: 8 fluor" look like a caption and a route. But if the van calls at Van
@@ -64,16 +82,26 @@ pub fn Context.has_stop_before_colon(self, tokens: [Token]) -> Bool {
   not Name(@line, before).meanings(@route).is_empty()
 }
 
+// Part of a carton's name is enough here.
 pub fn Context.has_goods_after_colon(self, tokens: [Token]) -> Bool {
   colon = @line.bytes.find(':') else return false
   after = tokens.filter(token => token.span.start > colon)
   if after.is_empty() { return false }
-  _ = @read_goods(after) catch _ {
-    // With no "for", a route such as "1. Olive Tree" could be read as a layer.
-    if not after.any(token => is_signpost(token.word)) { return false }
-    _ = @read_order(after) catch _ { return false }
+  if is_clear_but_for_carton(() => _ = @read_goods(after)) { return true }
+
+  // With no "for", a route such as "1. Olive Tree" could be read as a layer.
+  if not after.any(token => is_signpost(token.word)) { return false }
+  for gap in 1..after.size {
+    for (goods, place) in halves(after, gap) {
+      if is_clear_but_for_carton(() => _ = @read_halves(goods, place)) { return true }
+    }
   }
 
+  false
+}
+
+fn is_clear_but_for_carton(attempt: fn() fails Doubt) -> Bool {
+  attempt() catch found { return not found.could_mean.is_empty() }
   true
 }
 
@@ -98,28 +126,28 @@ pub fn Context.counts_cartons(self, tokens: [Token]) -> Bool {
   false
 }
 
-fn Context.doubts_if_uncut(self, tokens: [Token]) -> List<Doubt> {
-  _ = @read_goods(tokens) catch _ {
-    return [
-      doubt(
-        tokens,
-        "Is this a layer? One reads like “8 flour for Deli”, and a remark starts with #.",
-        1,
-      ),
-    ]
+fn Context.doubt_if_uncut(self, tokens: [Token]) -> Doubt {
+  (carton, _) = @read_goods(tokens) catch found {
+    if not found.could_mean.is_empty() { return Doubt { query: found.query, understood: 4 } }
+    return doubt(
+      tokens,
+      "Is this a layer? One reads like “8 flour for Deli”, and a remark starts with #.",
+      1,
+    )
   }
 
-  [doubt(tokens, "Which stop is this for?", 9)]
+  Doubt { ..doubt(tokens, "Which stop is this for?", 9), could_mean: [carton.name] }
 }
 
 fn Context.read_halves(self, goods: [Token], place: [Token]) -> (Order, Name?) {
   signpost = if is_signpost(place[0].word) { 2 } else { 0 }
   (carton, count) = @read_goods(goods) catch found {
     _ = @read_stop(place) catch _ {
-      fail Doubt { ..found, understood: found.understood + signpost }
+      fail Doubt { query: found.query, understood: found.understood + signpost }
     }
 
-    fail Doubt { ..found, understood: found.understood + signpost + 3 }
+    named = if found.could_mean.is_empty() { 0 } else { goods.size }
+    fail Doubt { ..found, understood: found.understood + signpost + 3 + named }
   }
 
   (stop, name) = @read_stop(place) catch found {
@@ -152,10 +180,7 @@ fn Context.read_goods(self, tokens: [Token]) -> (Carton, Count) {
     else => fail doubt(tokens, "How many cartons, and of what?")
   }
 
-  (carton, listed) = @read_carton(@without_packaging(rest))
-
-  // So does the one in "6 pack", if that's found to be short for "beer 6 pack".
-  if @carton_names[listed].includes(whole.stems) { fail doubt(tokens, "How many cartons?", 2) }
+  carton = @read_carton(@without_packaging(@without_times_sign(rest, number)))
   if @line[..number.span.start].ends_with("#") {
     fail doubt([number], "Is this a count? If the line is a remark, put a space after the #.", 2)
   }
@@ -165,17 +190,31 @@ fn Context.read_goods(self, tokens: [Token]) -> (Carton, Count) {
   (carton, count)
 }
 
-// The "box" in "8 box wine" stays, if a carton has just that name.
-fn Context.without_packaging(self, tokens: [Token]) -> [Token] {
-  ends_in_times = tokens.size > 1 and tokens[tokens.size - 1].word == "x"
-  var rest = if ends_in_times { tokens[..tokens.size - 1] } else { tokens }
-  while rest.size > 1 and is_packaging(rest[0].word) {
-    typed = Name(@line, rest)
-    if @carton_names.any(name => name.stems == typed.stems) { break }
-    rest = rest[1..]
+// The "X" of "8 brand X" is part of a name, and the one in "brand X 8" is if that name is listed.
+fn Context.without_times_sign(self, tokens: [Token], count: Token) -> [Token] {
+  [_, .., last] = tokens else return tokens
+  if last.word != "x" { return tokens }
+  shorter = tokens[..tokens.size - 1]
+  if last.span.of(@line) is not "x" | "X" or last.span.end == count.span.start { return shorter }
+  if count.span.start < last.span.start { return tokens }
+  if not @lists(@without_packaging(tokens)) { return shorter }
+  if @lists(@without_packaging(shorter)) {
+    fail doubt([last], "Is this a times sign, or part of the name? Put the count first.", 2)
   }
 
+  tokens
+}
+
+// The "box" in "8 box wine" stays, if a carton has just that name.
+fn Context.without_packaging(self, tokens: [Token]) -> [Token] {
+  var rest = tokens
+  while rest.size > 1 and is_packaging(rest[0].word) and not @lists(rest) { rest = rest[1..] }
   rest
+}
+
+fn Context.lists(self, tokens: [Token]) -> Bool {
+  typed = Name(@line, tokens)
+  @cartons.any(entry => entry.answers_to(typed))
 }
 
 fn is_packaging(word: Str) -> Bool {
@@ -183,27 +222,42 @@ fn is_packaging(word: Str) -> Bool {
     | "boxes"
 }
 
-// Also returns its position in the list.
-fn Context.read_carton(self, tokens: [Token]) -> (Carton, Int) {
+// Part of a name isn't enough, since it may be the whole name of a carton that isn't listed.
+fn Context.read_carton(self, tokens: [Token]) -> Carton {
   typed = Name(@line, tokens)
-  var meanings = typed.meanings(@carton_names)
-  if meanings.is_empty() and tokens.any(token => token.word is "+" | "and") {
-    fail doubt(tokens, "Is this two kinds of carton? Give each a line of its own.", 1)
+  entries = typed.meanings(@carton_names).map(at => @cartons[at])
+  if entries is [entry] and entry.name.stems == typed.stems and entry.reading is :carton(carton) {
+    return carton
   }
 
-  // If it could mean a carton that's queried, that's the thing to mend first.
-  if meanings.first_where(at => @cartons[at].reading is :query(_)) is some(queried) {
-    meanings = [queried]
+  fail Doubt {
+    ..@carton_doubt(tokens, typed, entries),
+    could_mean: entries.map(it => it.name.text),
+  }
+}
+
+// `entries` are those that have all the words that were typed.
+fn Context.carton_doubt(self, tokens: [Token], typed: Name, entries: [Entry]) -> Doubt {
+  if entries.first_where(it => entries.size == 1 or it.answers_to(typed)) is some(entry)
+      and entry.reading is :query(_) {
+    return doubt(
+      tokens,
+      "Line {entry.line + 1} of the carton list, for “{entry.name.text}”, has a query of its own.",
+      2,
+    )
   }
 
-  [at] = meanings else fail doubt(tokens, ask_about(typed, @carton_names, "in the carton list"), 1)
-  entry = @cartons[at]
-  :carton(carton) = entry.reading else fail doubt(
-    tokens,
-    "Line {entry.line + 1} of the carton list, for “{entry.name.text}”, has a query of its own.",
-    2,
-  )
-  (carton, at)
+  match entries.map(entry => entry.name.text) {
+    [] if tokens.any(token => token.word is "+" | "and") =>
+      doubt(tokens, "Is this two kinds of carton? Give each a line of its own.", 1)
+    [] => doubt(tokens, ask_about(typed, @carton_names, "in the carton list"), 1)
+    [name] => doubt(
+      tokens,
+      "Do you mean “{name}”? Give its whole name, or list “{typed.text}” under Cartons.",
+      2,
+    )
+    names => doubt(tokens, "Which “{typed.text}”: {names.join(", or ")}?", 2)
+  }
 }
 
 fn is_signpost(word: Str) -> Bool { word is "for" | "to" | "at" | "stop" | "drop" }

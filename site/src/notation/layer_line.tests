@@ -59,6 +59,9 @@ expect reading("8 tinned tomatoes Shcool")
 expect reading("8 tomatoes for Deli")
   == "tomatoes: Which “tomatoes”: tinned tomatoes, or cherry tomatoes?"
 
+expect reading(each("8 tinned for Deli", "8 tinned Corner Deli", "8 tinned", "8 tinned for Inn"))
+  == "tinned: Do you mean “tinned tomatoes”? Give its whole name, or list “tinned” under Cartons."
+
 expect reading("8 oil for Deli").starts_with("oil: Line 5 of the carton list")
 expect reading("8 flour for stop 4") == "4: The route has no stop 4."
 expect reading("8 flour stop 1 School").contains("don't agree")
@@ -82,6 +85,8 @@ test "a word or a sign that might matter is never passed over" {
 }
 
 test "a line that lacks its count or its carton doesn't borrow one from its stop" {
-  line = each("flour, 4 Mill Lane", "8 Olive Tree")
-  expect reading(line, stops: ["Olive Tree", "4 Mill Lane"]).contains("part of the stop's name")
+  stops: List<Text> = ["Olive Tree", "4 Mill Lane", "Wine Bar"]
+  expect reading(each("flour, 4 Mill Lane", "8 Wine Bar"), stops: stops)
+    .contains("part of the stop's name")
+  expect reading("8 Olive Tree", stops: stops).starts_with("Olive: Do you mean “olive oil”?")
 }

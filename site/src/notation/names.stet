@@ -1,5 +1,6 @@
-// Matches what was typed to the name of a carton or a stop. Case and plurals don't matter, and some
-// of a name's words will do if they fit no other name. A misspelling is never taken for a name.
+// Matches what was typed to the name of a carton or a stop. Case and plurals don't matter. Some of
+// a stop's words will do if they fit no other, but some of a carton's only suggest it. A
+// misspelling is never taken for a name.
 import ./tokens { Span, Token, span_of }
 
 pub data Name { text: Text, span: Span, stems: List<Text> }

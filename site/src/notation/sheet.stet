@@ -227,7 +227,7 @@ fn Reader.meaning_of(edit self, line: Str) -> Meaning {
   if tokens.is_empty() { return wordless_meaning(line) }
 
   // A layer is tried first, since a carton may be called "pallet wrap".
-  (layer, names) = @read_layer(line, tokens) catch query {
+  (layer, stop_name) = @read_layer(line, tokens) catch query {
     if is_caption(line) {
       if @hidden_layer(line, tokens, query) is some(doubt) { fail doubt }
       return :remark
@@ -247,7 +247,7 @@ fn Reader.meaning_of(edit self, line: Str) -> Meaning {
   }
 
   @check_place(line, span_of(tokens))
-  @check_stop_names(layer.stop, names)
+  if stop_name is some(name) { @check_stop_name(layer.stop, name) }
   :layer(layer)
 }
 
@@ -301,16 +301,16 @@ fn Reader.context(self, line: Str) -> Context {
   Context { line, cartons: @cartons, carton_names: @carton_names, route: @route }
 }
 
-fn Reader.read_layer(self, line: Str, tokens: [Token]) -> (Layer, List<Name>) {
+fn Reader.read_layer(self, line: Str, tokens: [Token]) -> (Layer, Name?) {
   body = read_label(line).body
   words = tokens.filter(token => token.span.start >= body.start)
   if words.is_empty() {
     fail Query { span: span_of(tokens), question: "What goes in this layer?" }
   }
 
-  (order, names) = @context(line).read_order(words)
+  (order, stop_name) = @context(line).read_order(words)
   @check_label(Name(line, tokens[..=tokens.size - words.size]))
-  (Layer(order.carton, order.count, order.stop, @section.deck), names)
+  (Layer(order.carton, order.count, order.stop, @section.deck), stop_name)
 }
 
 // `opening` is a line's label and its next word. "L2 eggs x8" may be a layer of "L2 eggs".
@@ -342,17 +342,14 @@ fn Reader.check_place(edit self, line: Str, span: Span) {
 
 // "Hill School and Bay Hotel" is read as one stop, as "Rose and Crown" has to be. If a pallet's
 // layers call a stop by different names, it may be two, with one's goods buried under the other's.
-fn Reader.check_stop_names(edit self, stop: Stop, names: [Name]) {
+fn Reader.check_stop_name(edit self, stop: Stop, name: Name) {
   edit earlier = @stop_names.get_or_insert(stop, [])
-  for name in names {
-    other = earlier.first_where(it => it.differs_from(name)) else continue
+  if earlier.first_where(it => it.differs_from(name)) is some(other) {
     fail Query {
       span: name.span,
       question: "Are “{other.text}” and “{name.text}” one stop or two? Commas divide a route. If it's one stop, use one name.",
     }
   }
 
-  for name in names {
-    if not earlier.any(it => it.stems == name.stems) { earlier.push(name) }
-  }
+  if not earlier.any(it => it.stems == name.stems) { earlier.push(name) }
 }

@@ -86,9 +86,14 @@ test "names are compared only within a pallet" {
   expect outline("{joined_route}\n8 flour School\nPallet B\n8 flour Hotel") == "R2 P2"
 }
 
-test "a word that could be the carton's or the stop's is compared as the stop's" {
-  top = "Route: Wrap Bar and Juice Bar\n{each("2 pallet Wrap Bar", "Bar Wrap pallet x2")}"
-  expect outline("{top}\n8 flour Wrap Bar\n8 flour Juice Bar") == "R11?"
+test "a word that could be the carton's or the stop's is queried" {
+  route = "Route: Wrap Bar and Juice Bar"
+  (line, expected) = each(
+    ("2 pallet Wrap Bar", "R?1?"),
+    ("Bar Wrap pallet x2", "R?1?"),
+    ("2 pallet wrap, Wrap Bar", "R11?"),
+  )
+  expect outline("{route}\n{line}\n8 flour Wrap Bar\n8 flour Juice Bar") == expected
 }
 
 expect outline("8 flour stop 1\n  \"\nditto\n3.") == "1???"
@@ -221,14 +226,13 @@ test "a number that isn't a count isn't taken for one" {
 
 test "a whole layer is read, and one that has lost its count or its carton is queried" {
   stop = each("Deli", "4 Mill Lane", "Unit 4", "Olive Tree", "The Black Olive")
-  (carton, typed) =
-    each(("olive oil", "olive oil"), ("beer 6 pack", "beer 6 pack"), ("burger buns 12", "buns 12"))
+  carton = each("olive oil", "beer 6 pack", "burger buns 12")
   label = each("", "- ", "2. ", "Layer 2: ")
   form = each("N C for S", "N C, S", "C\tN\tS", "S: N C", "S, C N")
 
   top = "Route: Inn, {stop}\n{label}"
   cartons = "{carton} 400x300x200 9 90"
-  (count, goods) = each(("8", typed), ("", typed), ("8", ""))
+  (count, goods) = each(("8", carton), ("", carton), ("8", ""))
   line = form.replace("N", count).replace("C", goods).replace("S", stop)
   expected = if count == "" or goods == "" { "?" } else { "8/{carton}/2" }
   expect last_layer(top + line, cartons) == expected

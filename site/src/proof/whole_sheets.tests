@@ -58,3 +58,9 @@ test "part of a carton's name is queried, though part of a stop's will do" {
   expect marks("{top}\n{line}", sample_cartons()).queried == [4]
   expect marks("{top}\n8 olive oil for deli", sample_cartons()).is_passed
 }
+
+test "a caption or a route that counts cartons by part of a name is queried" {
+  goods = each("8 oil", "8 tinned", "8 tomatoes", "oil olive x8")
+  line = each("Note: add G", "Run 2: G each", "Route: G", "Route 2: G for Deli").replace("G", goods)
+  expect marks("Route: Deli\n8 eggs for Deli\n{line}", sample_cartons()).queried == [3]
+}

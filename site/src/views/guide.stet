@@ -31,10 +31,11 @@ const sheet_topics = [
   Topic {
     title: "Layers",
     example: "8 flour for Hill School\n2. flour x8 -> school\nDeli: 8 cases of eggs\n4 eggs (stop 1)  # a remark",
-    explanation: "Write them from the bottom up, each with one kind of carton and one stop. Part of a "
-      + "name is enough if it fits no other. Whatever is unclear is queried in blue. So is a second "
-      + "name for one stop on a pallet, if each name has a word that the other lacks, since they may "
-      + "be two stops.",
+    explanation: "Write them from the bottom up, each with one kind of carton and one stop. Give the "
+      + "carton's whole name, with its words in order. Case, plurals and punctuation don't matter. Part "
+      + "of a stop's name is enough if it fits no other. Whatever is unclear is queried in blue. So is a "
+      + "second name for one stop on a pallet, if each name has a word that the other lacks, since they "
+      + "may be two stops.",
   },
 ]
 

@@ -110,3 +110,11 @@ test "a pasted line break can't hide a layer in a remark" {
   expect tab.texts(css(".stamp")) == [] and tab.texts(css(queried_lines)) == ["1"]
   expect tab.is_visible("Returned for correction")
 }
+
+test "part of a carton's name is underlined, and the margin gives the whole of it" {
+  tab = open_tab("/")
+  tab.type("Build sheet", "Pallet A\n8 flour stop 2\n8 olives stop 1")
+  expect tab.texts(css(".stamp")) == ["Queried"] and tab.texts(css(".typed mark")) == ["olives"]
+  expect tab.texts(css(".query"))
+    == ["Query. Do you mean “olive oil”? Give its whole name, or list “olives” under Cartons."]
+}
