@@ -64,3 +64,15 @@ test "a caption or a route that counts cartons by part of a name is queried" {
   line = each("Note: add G", "Run 2: G each", "Route: G", "Route 2: G for Deli").replace("G", goods)
   expect marks("Route: Deli\n8 eggs for Deli\n{line}", sample_cartons()).queried == [3]
 }
+
+test "a spreadsheet's columns aren't exchanged under its header" {
+  flour = "flour 400x300x200 12kg holds 90kg"
+  header = "Item,Length,Width,Height,Max load,Weight"
+  sheet = "Pallet A\n8 eggs stop 1\n8 eggs stop 1\nPallet B\n8 flour stop 1"
+  gap = each(",", "\t")
+  pasted = marks(sheet, "{flour}\n{header}\neggs,400,300,240,5,12".replace(",", gap))
+  expect pasted.queried == [2, 3] and pasted.stamps == ["Queried", "Sound"]
+
+  mended = marks(sheet, "{flour}\n#{header}\neggs,400,300,240,12,5".replace(",", gap))
+  expect mended.queried == [] and mended.notes == ["2: Crushed: 96 kg on a layer that holds 40 kg"]
+}
