@@ -153,3 +153,38 @@ test "however a carton is written, one with figures to spare is queried" {
 }
 
 expect readings("buns 400x300x200 2kg; tins 400x300x200 12kg 90kg") is [:query(_)]
+
+// A line of a pasted list. Each comma stands for a divider, and N for the line's number.
+table Pasted     | typed: Str                                    | is_header: Bool {
+  row            | "row N,400,300,240,5,12"                      | false
+  worded         | "worded N 400x300x240 5kg holds 12kg"         | false
+  header         | "Item,Length,Width,Height,Max load,Weight"    | true
+  short_header   | "Item,Size (cm),Load # sheet N"               | true
+  gappy_header   | ",,,,Holds,Weighs"                            | true
+  signed_header  | "Item #,L,W,H,Holds,Weighs"                   | true
+  counted_header | "Item,# per case,Size"                        | true
+  marked_header  | " # Item,Length,Width,Height,Max load,Weight" | false
+  title          | "Dry goods,ambient # flour,pasta,rice"        | false
+  short_row      | "short N,400,300"                             | false
+  empty_row      | ",,,,,"                                       | false
+}
+
+table Divider | typed: Str {
+  comma       | ","
+  tab         | "\t"
+  semicolon   | ";"
+  bar         | " | "
+}
+
+test "a carton is read just when there's no header above it" (
+  lines: List<Pasted>,
+  divider: Divider,
+) {
+  var text = "", expected = List<Size>()
+  for at, line in lines {
+    text.add(line.typed.replace("N", "{at}b").replace(",", divider.typed) + "\n")
+    if line is :row | :worded and not lines[..at].any(it => it.is_header) { expected.push(at) }
+  }
+
+  expect read_cartons(text).filter(it => it.reading is :carton(_)).map(it => it.line) == expected
+}
