@@ -32,6 +32,8 @@ The page opens on one of four samples. For your own work, choose **Sheets and sa
 
 The weight comes before the limit, unless the first figure follows a word such as "holds" or "max". A line is queried if its words say otherwise, if a unit is in doubt, as in `40cm x 30cm x 24`, `500g holds 900` or `stack 5`, or if it has figures to spare.
 
+**A header** is a line with no digit and three or more columns, divided by tabs, commas, semicolons or bars. It isn't read, so every carton below it is queried until you delete it or start it with #. First put the columns in this order: name, length, width and height in mm, then weight and stacking limit in kg. Empty columns count, so `Dry goods,,,,,` is a header, but a row that's all empty isn't.
+
 Under **Sheet**, give the route, and then each pallet **from its bottom layer up**.
 
     Route: Corner Deli, Hill School

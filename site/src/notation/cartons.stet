@@ -3,7 +3,9 @@
 import ../rules/stack { Carton }
 import ../rules/units { Grams, Length }
 import ./names { Name }
-import ./tokens { Query, Token, gaps_after, has_separator, hidden_break, span_of, tokenize }
+import ./tokens {
+  Query, Token, columns, gaps_after, has_separator, hidden_break, span_of, tokenize, without_remark,
+}
 
 // If a line can't be read, it's unknown where its name ends, so the name has all its words. A
 // layer of that carton is then queried, and isn't matched to a similar one. Lines count from 0.
@@ -16,8 +18,9 @@ pub fn Entry.answers_to(self, typed: Name) -> Bool {
 }
 
 pub fn read_cartons(text: Str) -> List<Entry> {
+  lines = text.lines()
   var entries = List<Entry>()
-  for at, line in text.lines() {
+  for at, line in lines {
     tokens = tokenize(if is_csv(line) { line.replace(",", " ") } else { line })
     if not tokens.is_empty() { entries.push(read_entry(at, line, tokens)) }
   }
@@ -33,7 +36,34 @@ pub fn read_cartons(text: Str) -> List<Entry> {
     }
   }
 
+  query_below_headers(edit entries, lines)
   entries
+}
+
+// A header may give its columns another order or other units, and it isn't read.
+fn query_below_headers(edit entries: List<Entry>, lines: [Str]) {
+  var header: Size? = none
+  for edit entry in entries {
+    if is_header(lines[entry.line]) {
+      header = entry.line
+      question =
+        "Is this a header? Every carton below it is queried until you delete it or start it "
+          + "with #. First put the columns in this order: name, length, width and height in mm, then "
+          + "weight and stacking limit in kg."
+      entry.reading = :query(Query { span: entry.name.span, question })
+    } else if header is some(at) and entry.reading is :carton(_) {
+      question = "Are these columns in the right order and units? See the header on line {at + 1}."
+      entry.reading = :query(Query { span: entry.name.span, question })
+    }
+  }
+}
+
+fn is_header(line: Str) -> Bool {
+  // The # in a column's title, such as "Item #", mustn't hide the other columns in a remark.
+  titles = columns(line).map(title => title.trim().trim_prefix("#").trim_suffix("#")).join(",")
+  [without_remark(line), without_remark(titles)].any(
+    words => columns(words).size >= 3 and not words.bytes.any(byte => byte.is_digit())
+  )
 }
 
 // A queried line's name could end before any of its numbers.

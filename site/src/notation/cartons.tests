@@ -188,3 +188,9 @@ test "a carton is read just when there's no header above it" (
 
   expect read_cartons(text).filter(it => it.reading is :carton(_)).map(it => it.line) == expected
 }
+
+test "a carton above a header is kept, unless it's listed again below" {
+  top = "oil 400x300x200 9 90\nItem;Size;Weight"
+  expect readings("{top}\noil 5L;400;300;200;9;90") is [:carton(_), :query(_), :query(_)]
+  expect readings("{top}\noil;400;300;200;9;90") is [:query(_), :query(_), :query(_)]
+}

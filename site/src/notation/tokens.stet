@@ -44,6 +44,7 @@ pub fn gaps_after(line: Str, tokens: [Token]) -> List<Text> {
 const separators = ascii_set(",;|\t")
 
 pub fn has_separator(gap: Str) -> Bool { gap.bytes.find_in(separators) is not none }
+pub fn columns(line: Str) -> List<Str> { line.split_in(separators) }
 
 const decimal_marks = ascii_set(".,")
 

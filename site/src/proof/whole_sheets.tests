@@ -76,3 +76,10 @@ test "a spreadsheet's columns aren't exchanged under its header" {
   mended = marks(sheet, "{flour}\n#{header}\neggs,400,300,240,12,5".replace(",", gap))
   expect mended.queried == [] and mended.notes == ["2: Crushed: 96 kg on a layer that holds 40 kg"]
 }
+
+test "a carton under a header isn't lost in a route, or taken for one above the header" {
+  cartons =
+    "wine 400x300x200 9 90\nItem,Size,Weight\neggs,400,300,240,5,12\nbox wine,400,300,240,5,12"
+  line = each("Note: add 8 eggs", "Route 2: 8 eggs for Deli", "8 box wine for Deli")
+  expect marks("Route: Deli\n8 wine for Deli\n{line}", cartons).queried == [3]
+}

@@ -15,3 +15,20 @@ test "the carton list shows how it was read, and the proof follows it" {
   tab.click(role(:tab, "Sheet"))
   expect tab.value("Build sheet").starts_with("Pallet A\n8 jam")
 }
+
+test "a header's query says what to do, and the cartons below it wait for that" {
+  tab = open_tab("/")
+  tab.type("Build sheet", "Pallet A\n8 eggs @1")
+  tab.click(role(:tab, "Cartons"))
+  pasted = "Item,Length,Width,Height,Weight,Max load\neggs,400,300,240,12,5"
+  tab.type("Carton list", pasted)
+  expect tab.texts(css(".stamp")) == ["Queried"]
+  expect tab.texts(css(".carton-query")) == [
+    "Query, line 1. Is this a header? Every carton below it is queried until you delete it or start it with #. "
+      + "First put the columns in this order: name, length, width and height in mm, then weight and stacking limit in kg.",
+    "Query, line 2. Are these columns in the right order and units? See the header on line 1.",
+  ]
+
+  tab.type("Carton list", "#{pasted}")
+  expect tab.texts(css(".stamp")) == ["Sound"] and tab.count(css(".carton-query")) == 0
+}

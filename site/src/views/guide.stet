@@ -7,7 +7,9 @@ const cartons = Topic {
   title: "Cartons",
   example: "flour 400x300x200 12kg holds 90kg\neggs: 40 × 30 × 24 cm, 7.5 kg, max 12 kg",
   explanation: "These go under Cartons. After the name come the length, width and height, the weight, "
-    + "and the most that one carton can have on top. Six columns from a spreadsheet will do too.",
+    + "and the most that one carton can have on top. Six columns from a spreadsheet will do too, in "
+    + "that order, in mm and kg. A line with no digit and three or more columns is a header, and isn't "
+    + "read. Every carton below it is queried until you delete it or start it with #.",
 }
 
 const sheet_topics = [
