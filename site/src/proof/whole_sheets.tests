@@ -10,6 +10,7 @@ import ./summary { summarize }
 data Marks {
   is_passed: Bool,
   stamps: List<Text> = [],
+  decks: List<Text> = [],
   queried: List<Int> = [],
   questions: List<Text> = [],
   notes: List<Text> = [],
@@ -22,7 +23,11 @@ fn marks(sheet: Str, cartons: Str) -> Marks {
   pallets = read_sheet(sheet, read_cartons(cartons), limits.deck()).map(it => Pallet(it, limits))
   var found = Marks { is_passed: summarize(pallets)?.headline == "Passed for loading" }
   for pallet in pallets {
-    if pallet.section.is_pallet() { found.stamps.push(pallet.verdict().stamp) }
+    if pallet.section.is_pallet() {
+      found.stamps.push(pallet.verdict().stamp)
+      found.decks.push(pallet.load.deck.describe())
+    }
+
     for line in pallet.section.lines {
       if line.meaning is :query(query) {
         found.queried.push(line.number)
@@ -82,4 +87,30 @@ test "a carton under a header isn't lost in a route, or taken for one above the 
     "wine 400x300x200 9 90\nItem,Size,Weight\neggs,400,300,240,5,12\nbox wine,400,300,240,5,12"
   line = each("Note: add 8 eggs", "Route 2: 8 eggs for Deli", "8 box wine for Deli")
   expect marks("Route: Deli\n8 wine for Deli\n{line}", cartons).queried == [3]
+}
+
+test "a word or a remark after “Pallet” doesn't cut a crushed pallet into two sound ones" {
+  line = each("Pallet ok", "Pallet # continued")
+  found = marks("Pallet A\n8 eggs stop 1\n{line}\n10 flour stop 1", sample_cartons())
+  expect found.stamps == ["Queried"] and found.queried == [3]
+  expect found.notes == ["2: Crushed: 120 kg on a layer that holds 96 kg"]
+}
+
+test "a kind of deck isn't taken for a pallet's name" {
+  words = each("EU", "EUR6", "1/2", "2-half", "1200/800", "1200by800", "#A euro")
+  found = marks("Pallet {words}\n10 flour stop 1", sample_cartons())
+  expect found.queried == [1] and found.stamps == ["Queried"]
+}
+
+test "a pallet with a plain name, or none, is on the house's deck" {
+  heading = each(
+    "Pallet",
+    "Pallet #3",
+    "Pallet 2b",
+    "Plt PL-0042",
+    "== PALLET A-12 chilled ==",
+    "Pallet B # dairy",
+  )
+  found = marks("{heading}\n10 flour stop 1", sample_cartons())
+  expect found.stamps == ["Sound"] and found.decks == ["1200 × 1000 mm"]
 }
