@@ -306,3 +306,38 @@ test "the end of a carton's name isn't taken for a times sign or a stop" {
   )
   expect last_layer("Route: Juice Bar, Tea Rooms\n{line}", cartons.join("\n")) == expected
 }
+
+// Every word of up to six of these characters that has a letter or a digit at each end.
+fn would_be_names() -> List<Text> {
+  var all = List<Text>(), words: List<Text> = ["k", "7"]
+  for _ in 0..6 {
+    all.extend(words.filter(word => word.ends_with("k") or word.ends_with("7")))
+    words = words.flat_map(word => ["k", "7", "-", "/", "."].map(next => "{word}{next}"))
+  }
+
+  all
+}
+
+fn is_allowed_name(word: Str) -> Bool {
+  before = word.cut('7').0
+  after = word.cut_last('7').1 else return word == "k"
+  before is "" | "k" | "kk" | "k-" | "kk-"
+    and after is "" | "k" | "-k"
+    and word == "{before}{"7".repeat(word.count("7"))}{after}"
+}
+
+test "a heading starts a pallet just when its word is a letter, or a number with a few letters" {
+  deck_words = each("", " euro", " 800x600 # by the door")
+  misread = would_be_names().first_where(word => {
+    outline("\nPallet {word}{deck_words}") != if is_allowed_name(word) { "- P" } else { "-?" }
+  })
+
+  expect misread == none
+}
+
+test "a heading with a remark starts a pallet just when it has a name" {
+  (name, words) = (each("", "B", "#3"), each("", "euro", "chilled", "800x600"))
+  remark = each("# continued", "#A", "#", "// half")
+  expected = if name == "" { "1?" } else { "1 P" }
+  expect outline("8 flour @1\nPallet {name} {words} {remark}") == expected
+}
