@@ -54,13 +54,13 @@ Set your own figures under **House limits**. The tabs or the arrow keys turn the
 
 **A heading** starts with "Pallet" or "Plt", and may have only these, each optional:
 
-- first, a name with no spaces, which is one or two letters, or else has a digit in it;
+- first, a name, which is one letter, or else a whole number with up to two letters before it and up to one after it. A dash may join them, so `#3`, `2b` and `PL-0042` are names, but `AB`, `EUR1` and `no.7` aren't;
 - one deck, in millimetres, as in `1000x600` or `1000 × 600 mm`, or as "euro", "eur" or "epal";
 - the words "chilled", "frozen" and "ambient", which change nothing.
 
-Other words go after a #. A heading with anything else is queried, and starts no new pallet. As on any line, ordinary punctuation is forgiven, and a sign such as ?, ! or / counts as a word. A layer of a carton called "pallet wrap" is still a layer.
+Other words go after a #, and a heading with a remark needs a name. A heading with anything else is queried, and starts no new pallet. As on any line, ordinary punctuation is forgiven, and a sign such as ?, ! or / counts as a word. A layer of a carton called "pallet wrap" is still a layer.
 
-A size or an aside isn't taken for a name, so `Pallet 120x80cm` and `Pallet 2(half)` are queried. A name such as `EUR1` gives a euro deck, unless the heading gives another. A heading that repeats the name of the one before it, on the same route, is queried.
+A size or an aside isn't taken for a name, so `Pallet 120x80cm` and `Pallet 2(half)` are queried, though `2(b)` is a name. A heading that repeats the name of the one before it, on the same route, is queried.
 
 **A remark** is never read, and a # starts one unless a digit follows it. A caption is a remark too, and starts with Date, Van, Vehicle, Driver or Note and a colon.
 

@@ -149,44 +149,53 @@ pub fn read_heading(line: Str, tokens: [Token]) -> Heading {
   title = span_of(tokens[..if name_end > 1 { name_end } else { first_word + 1 }]).of(line)
 
   rest = trim_temperatures(tokens[name_end..])
-  if rest.is_empty() {
-    // A name such as "EUR1" says which deck it is.
-    is_named_euro = tokens[1..name_end].any(is_euro)
-    return Heading { title, deck: if is_named_euro { euro_deck } else { none } }
+  deck = read_deck(rest)
+  if deck is none and not rest.is_empty() {
+    fail Query {
+      span: span_of(tokens),
+      question: "Is this a new pallet? If not, start the line with #. A heading reads like "
+        + "“Pallet A euro” or “Pallet B 1000x600”, and its name is one letter or a number such as 3, "
+        + "2b or PL-42. Other words can go after a #.",
+    }
   }
 
-  deck = read_deck(rest) else fail Query {
-    span: span_of(tokens),
-    question: "Is this a new pallet? If not, start the line with #. A heading reads like "
-      + "“Pallet A euro” or “Pallet B 1000x600”. Other words can go after a #.",
+  // With no name to show that it's a new pallet, the remark could be "continued".
+  if name_end == 1 and without_remark(line) != line {
+    fail Query {
+      span: span_of(tokens),
+      question: "Is this a new pallet? If not, start the line with #. If it is, give it a name "
+        + "before the remark, as in “Pallet B # dairy”.",
+    }
   }
 
   Heading { title, deck }
 }
 
-const asides = ascii_set(",;|([")
-
 // How many of the words after "Pallet" make up its name, such as the two of "A-12".
 fn name_size(line: Str, words: [Token]) -> Int {
-  gaps = gaps_after(line, words)
   var size = 0
-  for at, token in words {
-    // The "b" of "2(b)" is part of the name, but the "half" of "2(half)" mustn't be lost in one.
-    is_aside =
-      at > 0 and gaps[at - 1].bytes.find_in(asides) is not none and not is_name(line, [token])
-    if is_aside or starts_size(words[at..]) { break }
-    if is_name(line, words[..=at]) and not is_euro(token) { size = at + 1 }
-    if gaps[at].chars.any(c => c.is_space()) { break }
+  for at in 0..min(words.size, 3) {
+    if starts_size(words[at..]) { break }
+    if is_name(line, words[..=at]) { size = at + 1 }
   }
 
   size
 }
 
-// Whether these have a digit, or else are just one or two letters.
+// One letter, or a whole number with up to two letters before it and up to one after it. A dash may
+// join them, and the "b" of "2(b)" is part of the name too.
 fn is_name(line: Str, tokens: [Token]) -> Bool {
-  typed = span_of(tokens).of(line).char_list()
-  are_letters = tokens.all(token => token.span.of(line).char_list().any(unicode.is_letter))
-  typed.any(unicode.is_digit) or (are_letters and typed.count(unicode.is_letter) <= 2)
+  shape = tokens.map(token => shape_of(line, token)).join(" ")
+  joins =
+    List.filled_by(tokens.size - 1, at => line[tokens[at].span.end..tokens[at + 1].span.start])
+  shape is "A" | "9" | "A 9" | "AA 9" | "9 A" | "A 9 A" | "AA 9 A"
+    and joins.all(gap => gap is "" | "-" | "–" | "—" | "(" | "[")
+}
+
+// A 9 for a whole number, or else an A for each letter that was typed.
+fn shape_of(line: Str, token: Token) -> Text {
+  if token.is_number() and token.word.bytes.all(byte => byte.is_digit()) { return "9" }
+  "A".repeat(token.span.of(line).char_list().count(unicode.is_letter))
 }
 
 // A size is never a name, even one such as "120x80cm" that can't be read as a deck.
@@ -212,7 +221,7 @@ fn is_euro(token: Token) -> Bool { token.word is "euro" | "eur" | "epal" }
 fn read_deck(tokens: [Token]) -> Footprint? {
   if tokens is [only] and is_euro(only) { return euro_deck }
   [length, times, width] = tokens.filter(token => token.word != "mm") else return none
-  if times.word != "x" { return none }
+  if times.word != "x" or tokens[0] != length { return none }
   Footprint {
     length: try Length.of(try length.whole_number()),
     width: try Length.of(try width.whole_number()),

@@ -57,8 +57,8 @@ expect heading(
   each("Pallet A: 8 eggs for Deli", "pallet wrap x2 for Deli", "Pallet C 1000x0")
 ) fails Query { .. }
 
-test "a name is one or two letters, or else has a digit" {
-  name = each("x", "MM", "A-B", "É\u{301}ß", "7", "no.7", "1/2", "FROZEN-1", "1-chilled")
+test "a name is one letter, or a whole number with a few letters" {
+  name = each("x", "É\u{301}", "ß", "7", "MM7", "É\u{301}ß–7–b", "00350123451234567894")
   expect heading("Pallet {name}") == ("Pallet {name}", none)
   expect heading("Pallet {name} 800x600") == ("Pallet {name}", "800 × 600 mm")
 }
@@ -72,10 +72,12 @@ test "a deck needs no space before it" {
 expect heading("Pallet A,1200x800") == ("Pallet A", "1200 × 800 mm")
 expect heading("Pallet 2,1200x800") fails Query { .. }
 
-test "a name that says “euro” gives the deck, unless the heading gives another" {
-  expect heading("Pallet EUR1") == ("Pallet EUR1", "1200 × 800 mm")
-  expect heading("Pallet EUR2 1200x1000") == ("Pallet EUR2", "1200 × 1000 mm")
+test "any other name is queried, whatever deck follows it" {
+  name = each("MM", "2mm", "A-B", "É\u{301}ß", "no.7", "1/2", "FROZEN-1", "EUR1", "×2", "2@", "&2")
+  expect heading("Pallet {name}{each("", " 1200x1000")}") fails Query { .. }
 }
+
+expect heading("Pallet 1-chilled") == ("Pallet 1", none)
 
 test "a size or an aside is never lost in a name" {
   words = each(

@@ -111,9 +111,9 @@ expect outline("Pallet\nPallet chilled\nPallet frozen\nPallet euro") == "P P P P
 table PalletName | typed: Str {
   unnamed        | ""
   letter         | "B"
-  letters        | "éZ"
+  letters        | "éZ7"
   number         | "#3"
-  code           | "DOCK-12/b"
+  code           | "DK-12-b"
 }
 
 table DeckForm | typed: Str      | size: Str {
@@ -157,7 +157,8 @@ test "a heading is read in full, or else is queried and starts no pallet" (
     }
   }
 
-  understood = "8 flour stop 1\n{parts.join(gap.typed)} # {extra}\n8 flour stop 1"
+  remark = if name == :unnamed { "" } else { " # {extra}" }
+  understood = "8 flour stop 1\n{parts.join(gap.typed)}{remark}\n8 flour stop 1"
   expect outline(understood) == "1 P1" and sections(understood)[1].deck.describe() == form.size
 
   parts.insert(1 + Int(place) % parts.size, extra)
@@ -318,7 +319,9 @@ fn would_be_names() -> List<Text> {
   all
 }
 
-fn is_allowed_name(word: Str) -> Bool {
+fn is_allowed_name(typed: Str) -> Bool {
+  // Two slashes start a remark, and punctuation after a name is forgiven.
+  word = typed.cut_text("//").0.trim_end_chars(ascii_set("-."))
   before = word.cut('7').0
   after = word.cut_last('7').1 else return word == "k"
   before is "" | "k" | "kk" | "k-" | "kk-"

@@ -25,10 +25,11 @@ const sheet_topics = [
     title: "Pallets",
     example: "Pallet A\nPallet B euro chilled\nPallet C-12 1200x1200  # by the door",
     explanation: "Each starts at its heading, and has the house's deck unless you give another. "
-      + "After “Pallet” or “Plt” may come a name with no spaces, which is one or two letters or has a "
-      + "digit. Then you can give one deck, in millimetres or as euro, eur or epal, and the words "
-      + "chilled, frozen or ambient, which change nothing. Other words go after a #, or else the line is "
-      + "queried and starts no new pallet.",
+      + "After “Pallet” or “Plt” may come a name. That's one letter, or a whole number with up to two "
+      + "letters before it and one after it, such as #3, 2b or PL-0042. Then you can give one deck, in "
+      + "millimetres or as euro, eur or epal, and the words chilled, frozen or ambient, which change "
+      + "nothing. Other words go after a #, and a heading with such a remark needs a name. Any other "
+      + "heading is queried, and starts no new pallet.",
   },
   Topic {
     title: "Layers",

@@ -92,7 +92,7 @@ test "a heading may have a name, a deck, a temperature and a remark" {
   tab = open_tab("/")
   for (heading, deck) in [
     ("Pallet", "1200 × 1000 mm"),
-    ("Plt AB", "1200 × 1000 mm"),
+    ("Plt AB1", "1200 × 1000 mm"),
     ("== PALLET A-12 chilled ==", "1200 × 1000 mm"),
     ("Pallet B # half for the hotel", "1200 × 1000 mm"),
     ("Pallet #3 (Euro) frozen", "1200 × 800 mm"),
@@ -117,4 +117,13 @@ test "part of a carton's name is underlined, and the margin gives the whole of i
   expect tab.texts(css(".stamp")) == ["Queried"] and tab.texts(css(".typed mark")) == ["olives"]
   expect tab.texts(css(".query"))
     == ["Query. Do you mean “olive oil”? Give its whole name, or list “olives” under Cartons."]
+}
+
+test "a heading's query says what a name is, or asks for one" {
+  tab = open_tab("/")
+  tab.type("Build sheet", "Plt AB\n8 eggs stop 1\nPallet # continued\n10 flour stop 1")
+  expect tab.texts(css(".stamp")) == ["Queried"] and tab.texts(css(queried_lines)) == ["1", "3"]
+  expect tab.texts(css(".query"))[0].contains("its name is one letter or a number")
+  expect tab.texts(css(".query"))[1].contains("give it a name")
+  expect tab.texts(css(".note")) == ["Crushed: 120 kg on a layer that holds 96 kg"]
 }
