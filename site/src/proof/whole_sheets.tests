@@ -114,3 +114,13 @@ test "a pallet with a plain name, or none, is on the house's deck" {
   found = marks("{heading}\n10 flour stop 1", sample_cartons())
   expect found.stamps == ["Sound"] and found.decks == ["1200 × 1000 mm"]
 }
+
+test "a pallet that's continued further down isn't checked in halves" {
+  (top, rest) = ("Pallet A\n8 eggs stop 1\nPallet B\n10 flour stop 1", "Plt a\n10 flour stop 1")
+  found = marks("{top}\n{rest}", sample_cartons())
+  expect found.stamps == ["Sound", "Queried"] and not found.is_passed
+  expect found.queried == [5] and found.questions[0].contains("line 1")
+
+  two_runs = marks("Route: Deli\n{top}\nRoute: Deli\n{rest}", sample_cartons())
+  expect two_runs.stamps == ["Sound", "Sound", "Sound"]
+}
