@@ -130,7 +130,8 @@ fn is_arrow(line: Str, token: Token) -> Bool {
   token.word == "then" or token.span.of(line) is ">" | "→"
 }
 
-pub data Heading { title: Text, deck: Footprint? }
+// `name` has the words and numbers of the pallet's name, and is empty if there is none.
+pub data Heading { title: Text, name: List<Text>, deck: Footprint? }
 
 // "Plt #1" repeats "Pallet 1".
 pub fn Heading.repeats(self, title: Str) -> Bool {
@@ -168,7 +169,7 @@ pub fn read_heading(line: Str, tokens: [Token]) -> Heading {
     }
   }
 
-  Heading { title, deck }
+  Heading { title, name: tokens[1..name_end].map(token => token.word), deck }
 }
 
 // How many of the words after "Pallet" make up its name, such as the two of "A-12".

@@ -42,6 +42,14 @@ pub fn Section.layer_lines(self) -> List<Line> { @lines.filter(line => line.mean
 pub fn Section.has_layers(self) -> Bool { @lines.any(line => line.meaning is :layer(_)) }
 pub fn Section.is_pallet(self) -> Bool { @title is not none or @has_layers() }
 
+fn Section.name(self) -> [Text] {
+  if @lines.first() is some(first) and first.meaning is :heading(heading) {
+    heading.name
+  } else {
+    []
+  }
+}
+
 pub spec fn Section.is_in(self, sheet: [u8]) -> Bool {
   every at, line in @lines {
     line.is_in(sheet) and every earlier in 0..at { @lines[earlier].end() < line.offset }
@@ -80,6 +88,28 @@ spec fn are_cut_at_headings(sections: [Section], house_deck: Footprint) -> Bool 
   }
 }
 
+// No two pallets have the same name, unless a route lies between them.
+spec fn have_own_names(sections: [Section]) -> Bool {
+  every at, section in sections { is_free(section.name(), sections[..at]) }
+}
+
+spec fn is_free(name: [Text], above: [Section]) -> Bool {
+  name.is_empty() or every at, section in above {
+    section.name() != name
+      or has_route_after_layers(section.lines)
+      or any later in at + 1..above.size {
+        any line in above[later].lines { line.meaning is :route(_) }
+      }
+  }
+}
+
+spec fn has_route_after_layers(lines: [Line]) -> Bool {
+  any at, line in lines {
+    line.meaning is :route(_)
+      and every later in at + 1..lines.size { lines[later].meaning is not :layer(_) }
+  }
+}
+
 // A line with words in it is a layer or a query, unless it's marked as something else.
 spec fn may_mean(line: Str, meaning: Meaning) -> Bool {
   tokens = tokenize(line)
@@ -113,6 +143,7 @@ pub fn read_sheet(text: Str, cartons: [Entry], house_deck: Footprint) -> List<Se
   claim are_consecutive(lines_in(result))
   claim every section in result { section.is_in(text) }
   claim are_cut_at_headings(result, house_deck)
+  claim have_own_names(result)
   claim every line in lines_in(result) { may_mean(line.text, line.meaning) }
   claim every line in lines_in(result) { names_its_carton(line.text, line.meaning, cartons) }
 

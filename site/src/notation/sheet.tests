@@ -344,3 +344,38 @@ test "a heading with a remark starts a pallet just when it has a name" {
   expected = if name == "" { "1?" } else { "1 P" }
   expect outline("8 flour @1\nPallet {name} {words} {remark}") == expected
 }
+
+table Drawn   | typed: Str           | pallet: Str {
+  first       | "Pallet A-1"         | "a1"
+  first_again | "plt a1 euro # more" | "a1"
+  second      | "Pallet #2"          | "2"
+  unnamed     | "Pallet"             | ""
+  layer       | "8 flour @1"         | ""
+  route       | "Route: Deli"        | ""
+}
+
+test "a heading is queried just when its name is taken, and is told where" (drawn: List<Drawn>) {
+  text = "Route: Deli" + drawn.map(it => "\n{it.typed}").join("")
+  lines = sections(text).flat_map(section => section.lines)
+
+  // The lines of the pallets that have had a heading or a layer since the last route.
+  var taken = Map<Text, Int>(), name = "", heading_line = 0
+  for at, it in drawn {
+    line = lines[at + 1]
+    match it {
+      :route => taken.clear()
+      :layer => taken[name] = heading_line
+      else => {
+        earlier = if it.pallet == name { some(heading_line) } else { taken.get(it.pallet) }
+        if it != :unnamed and earlier is some(number) {
+          expect line.meaning is :query(query) and query.question.contains("line {number}")
+        } else {
+          expect line.meaning is :heading(_)
+          name = it.pallet
+          heading_line = line.number
+          taken[name] = heading_line
+        }
+      }
+    }
+  }
+}
