@@ -60,7 +60,9 @@ Set your own figures under **House limits**. The tabs or the arrow keys turn the
 
 Other words go after a #, and a heading with a remark needs a name. A heading with anything else is queried, and starts no new pallet. As on any line, ordinary punctuation is forgiven, and a sign such as ?, ! or / counts as a word. A layer of a carton called "pallet wrap" is still a layer.
 
-A size or an aside isn't taken for a name, so `Pallet 120x80cm` and `Pallet 2(half)` are queried, though `2(b)` is a name. A heading that repeats the name of the one before it, on the same route, is queried.
+A size or an aside isn't taken for a name, so `Pallet 120x80cm` and `Pallet 2(half)` are queried, though `2(b)` is a name.
+
+**A name that an earlier pallet has** is queried, and the query gives that heading's line, unless a route lies between them. That's a route that can be read, and comes after the earlier pallet's last layer. A heading that repeats the one just before it needs a different route. Case and punctuation don't matter, so `Plt a1` repeats `Pallet A-1`.
 
 **A remark** is never read, and a # starts one unless a digit follows it. A caption is a remark too, and starts with Date, Van, Vehicle, Driver or Note and a colon.
 

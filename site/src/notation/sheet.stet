@@ -309,11 +309,37 @@ fn Reader.read_new_heading(self, line: Str, tokens: [Token]) -> Heading {
   if is_repeated and tokens.size > 1 and is_same_route {
     fail Query {
       span: span_of(tokens),
-      question: "Is this the same pallet? Delete this line, or give the new one its own name.",
+      question: "Is this the same pallet? Delete this line, or give the new one its own name. "
+        + "The earlier heading is on line {@section.lines[0].number}.",
+    }
+  }
+
+  if @line_of_pallet(heading.name) is some(number) {
+    fail Query {
+      span: span_of(tokens),
+      question: "Is this the same pallet as on line {number}? Move its layers there, or give the "
+        + "new one its own name.",
     }
   }
 
   heading
+}
+
+// The line of the heading that has this name, unless a route has come since that pallet.
+fn Reader.line_of_pallet(self, name: [Text]) -> Int? {
+  if name.is_empty() { return none }
+  for at in reverse 0..=@finished.size {
+    section = if at < @finished.size { @finished[at] } else { @section }
+    route = section.lines.find_last_where(line => line.meaning is :route(_))
+
+    // A route under a heading is that pallet's own, if any of its layers follow.
+    is_closed =
+      route is some(from) and section.lines[from..].all(line => line.meaning is not :layer(_))
+    if section.name() == name and not is_closed { return section.lines[0].number }
+    if route is not none { break }
+  }
+
+  none
 }
 
 // A line with no words is a blank or a rule, unless it's a ditto mark.

@@ -379,3 +379,10 @@ test "a heading is queried just when its name is taken, and is told where" (draw
     }
   }
 }
+
+test "a route that's queried frees no name, and a temperature isn't a name" {
+  expect outline("Pallet A\nPallet B\nRoute Deli\nPallet A") == "P P??"
+  expect outline("Pallet chilled\nPallet B\nPallet chilled") == "P P P"
+  expect outline("Pallet chilled\nPallet chilled") == "P?"
+  expect outline("Route: Deli\nPallet A\n8 flour @1\nRoute: Inn\nPallet A") == "R P1R P"
+}

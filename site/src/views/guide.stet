@@ -29,7 +29,8 @@ const sheet_topics = [
       + "letters before it and one after it, such as #3, 2b or PL-0042. Then you can give one deck, in "
       + "millimetres or as euro, eur or epal, and the words chilled, frozen or ambient, which change "
       + "nothing. Other words go after a #, and a heading with such a remark needs a name. Any other "
-      + "heading is queried, and starts no new pallet.",
+      + "heading is queried, and starts no new pallet. So is one that has an earlier pallet's name, "
+      + "unless a route lies between them.",
   },
   Topic {
     title: "Layers",

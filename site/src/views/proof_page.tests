@@ -127,3 +127,14 @@ test "a heading's query says what a name is, or asks for one" {
   expect tab.texts(css(".query"))[1].contains("give it a name")
   expect tab.texts(css(".note")) == ["Crushed: 120 kg on a layer that holds 96 kg"]
 }
+
+test "a heading that repeats a name is told where the earlier one is" {
+  tab = open_tab("/")
+  tab.type("Build sheet", "Pallet A\n8 eggs @1\nPallet B\n8 flour @1\nPlt b\nPlt a")
+  expect tab.texts(css(".stamp")) == ["Sound", "Queried"]
+    and tab.is_visible("Returned for correction")
+  expect tab.texts(css(".query")) == [
+    "Query. Is this the same pallet? Delete this line, or give the new one its own name. The earlier heading is on line 3.",
+    "Query. Is this the same pallet as on line 1? Move its layers there, or give the new one its own name.",
+  ]
+}
