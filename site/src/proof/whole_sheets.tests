@@ -124,3 +124,14 @@ test "a pallet that's continued further down isn't checked in halves" {
   two_runs = marks("Route: Deli\n{top}\nRoute: Deli\n{rest}", sample_cartons())
   expect two_runs.stamps == ["Sound", "Sound", "Sound"]
 }
+
+test "a route that says it's backwards isn't taken forwards" {
+  rest = " Deli, School\nPallet A\n8 flour for School\n8 flour for Deli"
+  start = each("Route (load order):", "Route in reverse:", "Drops last first:")
+  found = marks(start + rest, sample_cartons())
+  expect found.queried.first() == 1 and found.stamps == ["Queried"]
+  expect found.questions[0].contains("Other words can go after a # at the end of the line")
+
+  plain = each("Route 7:", "Run B2:", "Route 06:30, van 3:")
+  expect marks(plain + rest, sample_cartons()).is_passed
+}
