@@ -127,3 +127,26 @@ test "a numbered route is read just when each stop has the number of its place" 
 }
 
 expect route("Route: 8:30 Deli, 9:15 Inn") == ["8:30 Deli", "9:15 Inn"]
+
+const route_words: List<Text> = [
+  "7", "B", "B2", "#3", "PL-0042", "van", "(Van 3)", "van3", "06:30", "6.30", "6am", "6:30 p.m.",
+  "06:30–14:00", "06:30:00",
+]
+
+const other_words: List<Text> = [
+  "reverse", "(load order)", "up", "Mon", "vans", "3-1", "3 to 1", "Z-A", "rev1", "1st", "<-", "*",
+  "6:30rev", "06:30-rev", "1.5",
+]
+
+test "a route is read just when all that's before its colon is names, times and “van”" (
+  picks: List<u8>,
+  place: u8,
+) {
+  gap = each(" ", ", ", " - ", "\t", "\u{a0}")
+  var words = picks.map(pick => route_words[Int(pick) % route_words.size])
+  other = each(other_words)
+  expect route("Route {words.join(gap)}: Deli, Inn # {other}") == ["Deli", "Inn"]
+
+  words.insert(Int(place) % (words.size + 1), other)
+  expect route("Route {words.join(gap)}: Deli, Inn") fails Query { .. }
+}
