@@ -50,6 +50,8 @@ Set your own figures under **House limits**. The tabs or the arrow keys turn the
 
 **A route** is divided by commas, semicolons, bars, tabs, arrows or "then". If it has none of those, it's divided by a dash (-, – or —) or a slash with a space on each side. So `Co-op - Bay Hotel` is two stops, and so is `Tesco - High Street, Co-op`. A comma at the end counts, so `Tesco - High Street,` is one. If stops are numbered, as in `2. Deli` or `stop 2 Deli`, each has to have the number of its place.
 
+**Between its first word and its colon**, a route may have only names such as a pallet has, times such as `06:30`, `6.30` or `6am`, and the word "van". With any other it's queried, as `Route in reverse:` is, and the pallets below it have no route. Other words can go after a # at the end of the line.
+
 **"And" and "to"** never divide a route, since "Rose and Crown" is one customer. But where two layers of one pallet reach the same stop by name, and each name has a word that the other lacks, the later line is queried. Case and plurals don't matter. A layer that gives only a stop's number isn't compared, and nor is a line that's already queried.
 
 **A heading** starts with "Pallet" or "Plt", and may have only these, each optional:

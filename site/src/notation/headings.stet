@@ -59,6 +59,7 @@ pub fn read_route(line: Str, tokens: [Token]) -> List<Name> {
   }
 
   colon = route_colon(without_remark(line)) else fail unclear
+  check_route_words(line, tokens[1..].filter(token => token.span.start < colon))
   groups = split_stops(line, tokens.filter(token => token.span.start > colon))
   if groups.is_empty() { fail unclear }
 
@@ -91,6 +92,57 @@ fn route_colon(text: [u8]) -> Int? {
   }
 
   none
+}
+
+// A word before the colon, such as "reverse", could change what the route means.
+fn check_route_words(line: Str, tokens: [Token]) {
+  var previous = ""
+  for word in split_words(line, tokens) {
+    typed = span_of(word).of(line)
+    if word[0].word != "van"
+        and not is_name(line, word)
+        and not are_times(typed)
+        and not are_times("{previous} {typed}") {
+      fail Query {
+        span: span_of(word),
+        question: "What does “{typed}” mean for this route? Before its colon may come only names such as 7 or B2, "
+          + "times and “van”. Other words can go after a # at the end of the line.",
+      }
+    }
+
+    previous = typed
+  }
+}
+
+// Keeps the tokens of "B2", "06:30" or "3-1" together.
+fn split_words(line: Str, tokens: [Token]) -> List<List<Token>> {
+  var words = List<List<Token>>()
+  for at, token in tokens {
+    is_first = at == 0
+      or token.word == "van"
+      or tokens[at - 1].word == "van"
+      or line[tokens[at - 1].span.end..token.span.start].chars.any(
+        c => c.is_space() or c is ',' | ';' | '|' | '(' | '['
+      )
+    if is_first { words.push([]) }
+    words[words.size - 1].push(token)
+  }
+
+  words
+}
+
+// A dash may join them, as in "06:30-14:00".
+fn are_times(text: Str) -> Bool {
+  text.lower_ascii().replace("–", "-").split_text("-").all(time => is_time(time))
+}
+
+// Such as "06:30", "6.30", "6am" or "6:30 p.m".
+fn is_time(text: Str) -> Bool {
+  (clock, half) = unicode.split_prefix_where(text, c => c.is_digit() or c is ':' | '.')
+  parts = clock.split_in(ascii_set(":."))
+  1 <= parts[0].size <= 2
+    and parts[1..].all(part => part.size == 2)
+    and (half.trim() is "am" | "pm" | "a.m" | "p.m" or (half == "" and parts.size > 1))
 }
 
 // The number of "stop 2 Inn", "2. Inn" or "2 Inn". A bare one that's more than the number of

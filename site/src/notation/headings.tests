@@ -26,7 +26,7 @@ test "a route can be written in many ways" {
 test "a dash or a slash between spaces divides a route that has no other separator" {
   mark = each(" - ", " – ", " — ", " / ", ".  -  ", "\u{a0}– ", "\u{a0}/\u{a0}")
   (start, end) =
-    each(("Route: ", ""), ("Route 7 - Mon, am:\t", "\t\r"), ("Run: 1. ", " # early, then - home"))
+    each(("Route: ", ""), ("Route 7 - van, 6am:\t", "\t\r"), ("Run: 1. ", " # early, then - home"))
   expect route("{start}Co-op{mark}Units 1,2 / 24/7 Stores{end}")
     == ["Co-op", "Units 1,2", "24/7 Stores"]
 }
@@ -134,16 +134,17 @@ const route_words: List<Text> = [
 ]
 
 const other_words: List<Text> = [
-  "reverse", "(load order)", "up", "Mon", "vans", "3-1", "3 to 1", "Z-A", "rev1", "1st", "<-", "*",
-  "6:30rev", "06:30-rev", "1.5",
+  "reverse", "(load order)", "up", "Mon, am", "vans", "3-1", "3 to 1", "Z-A", "rev1", "1st", "<-",
+  "*", "6:30rev", "06:30-rev", "1.5",
 ]
 
 test "a route is read just when all that's before its colon is names, times and “van”" (
-  picks: List<u8>,
+  picks: [u8?; 4],
+  gap_pick: u8,
   place: u8,
 ) {
-  gap = each(" ", ", ", " - ", "\t", "\u{a0}")
-  var words = picks.map(pick => route_words[Int(pick) % route_words.size])
+  gap = [" ", ", ", " - ", "\t", "\u{a0}"][Int(gap_pick) % 5]
+  var words = picks.filter_map(pick => pick.map(it => route_words[Int(it) % route_words.size]))
   other = each(other_words)
   expect route("Route {words.join(gap)}: Deli, Inn # {other}") == ["Deli", "Inn"]
 

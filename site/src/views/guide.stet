@@ -19,7 +19,8 @@ const sheet_topics = [
     explanation: "List the stops in the order they're reached, above the pallets that go to them. "
       + "Divide them with commas, semicolons, bars, tabs, arrows or “then”. If there are none of those, "
       + "a dash or a slash with a space on each side divides them. “And” and “to” never do. "
-      + "With no route, use stop numbers.",
+      + "Before the colon may come only names such as a pallet has, times and “van”. Other words go "
+      + "after a # at the end of the line. With no route, use stop numbers.",
   },
   Topic {
     title: "Pallets",

@@ -138,3 +138,12 @@ test "a heading that repeats a name is told where the earlier one is" {
     "Query. Is this the same pallet as on line 1? Move its layers there, or give the new one its own name.",
   ]
 }
+
+test "a stray word before a route's colon is underlined" {
+  tab = open_tab("/")
+  tab.type("Build sheet", "Route 7 reversed: Deli, Inn\nPallet A\n8 flour for Inn")
+  expect tab.texts(css(".stamp")) == ["Queried"]
+    and tab.texts(css(".typed mark")) == ["reversed", "Inn"]
+  expect tab.texts(css(".query"))[0]
+    .ends_with("Other words can go after a # at the end of the line.")
+}
