@@ -18,6 +18,20 @@ pub spec fn has_name_of(tokens: [Token], carton: Carton, cartons: [Entry]) -> Bo
   }
 }
 
+// A name that's among the first or the last of some tokens is among them all.
+pub proof fn name_stays(part: [Token], tokens: [Token], carton: Carton, cartons: [Entry]) {
+  require has_name_of(part, carton, cartons) and part.size <= tokens.size
+  require part == tokens[..part.size] or part == tokens[tokens.size - part.size..]
+  claim has_name_of(tokens, carton, cartons)
+
+  offset = if part == tokens[..part.size] { 0 } else { tokens.size - part.size }
+  prove every entry in cartons {
+    every start in 0..=part.size {
+      if entry.name.is_at(start, part) { entry.name.is_at(offset + start, tokens) }
+    }
+  }
+}
+
 // Why one way of cutting a line doesn't work. The more that was `understood`, the likelier it is to
 // be the way that was meant. If it `is_ambiguous`, no other way can settle the line. If all that's
 // in doubt is the carton, `could_mean` has the names of the listed ones that it may be.
@@ -38,10 +52,16 @@ fn Doubt.suggests_other_than(self, carton: Carton) -> Bool {
 
 // Also returns what the line calls its stop. A number alone gives no name.
 pub fn Context.read_order(self, tokens: [Token]) -> (Order, Name?) {
+  claim if succeeds { has_name_of(tokens, result.0.carton, @cartons) }
+
   var orders = List<Order>(), doubts: List<Doubt> = [@doubt_if_uncut(tokens)]
   var complete: (Order, Name?)? = none
   for gap in 1..tokens.size {
+    invariant if complete is some((order, _)) { has_name_of(tokens, order.carton, @cartons) }
+
     for (goods, place) in halves(tokens, gap) {
+      invariant if complete is some((order, _)) { has_name_of(tokens, order.carton, @cartons) }
+
       (order, named) = @read_halves(goods, place) catch found {
         if found.is_ambiguous { fail found.query }
         doubts.push(found)
@@ -53,6 +73,7 @@ pub fn Context.read_order(self, tokens: [Token]) -> (Order, Name?) {
         question = "Is something missing? “{word.span.of(@line)}” may be part of the stop's name."
         doubts.push(doubt(goods, question, 99))
       } else {
+        proof name_stays(goods, tokens, order.carton, @cartons)
         complete = (order, named)
       }
     }
@@ -140,6 +161,8 @@ fn Context.doubt_if_uncut(self, tokens: [Token]) -> Doubt {
 }
 
 fn Context.read_halves(self, goods: [Token], place: [Token]) -> (Order, Name?) {
+  claim if succeeds { has_name_of(goods, result.0.carton, @cartons) }
+
   signpost = if is_signpost(place[0].word) { 2 } else { 0 }
   (carton, count) = @read_goods(goods) catch found {
     _ = @read_stop(place) catch _ {
@@ -168,6 +191,8 @@ fn Context.borrowed_word(self, goods: [Token], place: [Token], typed: Name, stop
 
 // Reads "8 flour", "8 x flour", "8 cases of flour", "flour x8" or "flour 8".
 fn Context.read_goods(self, tokens: [Token]) -> (Carton, Count) {
+  claim if succeeds { has_name_of(tokens, result.0, @cartons) }
+
   // The number in "7 Up" belongs to the name.
   whole = Name(@line, tokens)
   if @carton_names.any(name => name.stems.starts_with(whole.stems)) {
@@ -180,7 +205,13 @@ fn Context.read_goods(self, tokens: [Token]) -> (Carton, Count) {
     else => fail doubt(tokens, "How many cartons, and of what?")
   }
 
-  carton = @read_carton(@without_packaging(@without_times_sign(rest, number)))
+  packaged = @without_times_sign(rest, number)
+  named = @without_packaging(packaged)
+  carton = @read_carton(named)
+  proof name_stays(named, packaged, carton, @cartons)
+  proof name_stays(packaged, rest, carton, @cartons)
+  proof name_stays(rest, tokens, carton, @cartons)
+
   if @line[..number.span.start].ends_with("#") {
     fail doubt([number], "Is this a count? If the line is a remark, put a space after the #.", 2)
   }
@@ -207,9 +238,14 @@ fn Context.without_times_sign(self, tokens: [Token], count: Token) -> [Token] {
 
 // The "box" in "8 box wine" stays, if a carton has just that name.
 fn Context.without_packaging(self, tokens: [Token]) -> [Token] {
-  var rest = tokens
-  while rest.size > 1 and is_packaging(rest[0].word) and not @lists(rest) { rest = rest[1..] }
-  rest
+  var start = 0
+  while start < tokens.size - 1
+      and is_packaging(tokens[start].word)
+      and not @lists(tokens[start..]) {
+    start += 1
+  }
+
+  tokens[start..]
 }
 
 fn Context.lists(self, tokens: [Token]) -> Bool {
@@ -224,6 +260,8 @@ fn is_packaging(word: Str) -> Bool {
 
 // Part of a name isn't enough, since it may be the whole name of a carton that isn't listed.
 fn Context.read_carton(self, tokens: [Token]) -> Carton {
+  claim if succeeds { has_name_of(tokens, result, @cartons) }
+
   typed = Name(@line, tokens)
   entries = typed.meanings(@carton_names).map(at => @cartons[at])
   if entries is [entry] and entry.name.stems == typed.stems and entry.reading is :carton(carton) {

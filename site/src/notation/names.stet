@@ -11,9 +11,12 @@ pub fn Name.new(line: Str, tokens: [Token]) -> Name {
 }
 
 pub spec fn Name.is_whole_in(self, tokens: [Token]) -> Bool {
-  any start in 0..=tokens.size - @stems.size {
-    every at, word in @stems { stem(tokens[start + at].word) == word }
-  }
+  any start in 0..=tokens.size { @is_at(start, tokens) }
+}
+
+pub spec fn Name.is_at(self, start: Int, tokens: [Token]) -> Bool {
+  0 <= start <= tokens.size - @stems.size
+    and every at, word in @stems { stem(tokens[start + at].word) == word }
 }
 
 table odd_singular(plural: Str) -> Text? {

@@ -5,7 +5,7 @@ import ./cartons { Entry }
 import ./headings {
   Heading, is_caption, read_heading, read_label, read_route, starts_heading, starts_route,
 }
-import ./layer_line { Context, has_name_of }
+import ./layer_line { Context, has_name_of, name_stays }
 import ./names { Name }
 import ./tokens { Query, Span, Token, hidden_break, span_of, tokenize, without_remark }
 
@@ -163,6 +163,9 @@ pub fn read_sheet(text: Str, cartons: [Entry], house_deck: Footprint) -> List<Se
     invariant number == reader.lines().size + 1 and offset == offset_after(reader.lines())
     invariant reader.house_deck == house_deck and reader.is_cut_at_headings()
     invariant every it in reader.lines() { may_mean(it.text, it.meaning) }
+    invariant reader.cartons == cartons
+    invariant every it in reader.lines() { names_its_carton(it.text, it.meaning, cartons) }
+    invariant have_own_names(reader.sections())
 
     proof first_line_is(text.bytes[offset..])
     meaning = reader.read_line(line)
@@ -210,6 +213,7 @@ proof fn lines_are_apart(lines: [Line], earlier: Int, later: Int) {
   if earlier + 1 < later { lines_are_apart(lines, earlier, later - 1) }
 }
 
+spec fn Reader.sections(self) -> [Section] { @finished + [@section] }
 spec fn Reader.lines(self) -> [Line] { lines_in(@finished) + @section.lines }
 
 spec fn Reader.is_cut_at_headings(self) -> Bool {
@@ -219,7 +223,9 @@ spec fn Reader.is_cut_at_headings(self) -> Bool {
 }
 
 fn Reader.add(edit self, take line: Line) {
-  proved require @is_cut_at_headings()
+  proved require @is_cut_at_headings() and have_own_names(@sections())
+  proved require if line.meaning is :heading(heading) { is_free(heading.name, @sections()) }
+  claim have_own_names(@sections()) and @cartons == old @cartons
   claim @lines() == old @lines() + [old line]
   claim @is_cut_at_headings() and @house_deck == old @house_deck
 
@@ -247,6 +253,8 @@ fn Reader.finish_section(edit self, title: Text?, take deck: Footprint) {
 
 fn Reader.read_line(edit self, line: Str) -> Meaning {
   claim may_mean(line, result)
+  claim names_its_carton(line, result, @cartons) and @cartons == old @cartons
+  claim if result is :heading(heading) { is_free(heading.name, @sections()) }
   claim @finished == old @finished and @section == old @section and @house_deck == old @house_deck
 
   meaning = @meaning_of(line) catch query { Meaning.query(query) }
@@ -327,6 +335,8 @@ fn Reader.read_new_heading(self, line: Str, tokens: [Token]) -> Heading {
 
 // The line of the heading that has this name, unless a route has come since that pallet.
 fn Reader.line_of_pallet(self, name: [Text]) -> Int? {
+  claim (result is none) == is_free(name, @sections())
+
   if name.is_empty() { return none }
   for at in reverse 0..=@finished.size {
     section = if at < @finished.size { @finished[at] } else { @section }
@@ -359,13 +369,16 @@ fn Reader.context(self, line: Str) -> Context {
 }
 
 fn Reader.read_layer(self, line: Str, tokens: [Token]) -> (Layer, Name?) {
+  claim if succeeds { has_name_of(tokens, result.0.carton, @cartons) }
+
   body = read_label(line).body
-  words = tokens.filter(token => token.span.start >= body.start)
+  words = tokens[tokens.count(token => token.span.start < body.start)..]
   if words.is_empty() {
     fail Query { span: span_of(tokens), question: "What goes in this layer?" }
   }
 
   (order, stop_name) = @context(line).read_order(words)
+  proof name_stays(words, tokens, order.carton, @cartons)
   @check_label(Name(line, tokens[..=tokens.size - words.size]))
   (Layer(order.carton, order.count, order.stop, @section.deck), stop_name)
 }
