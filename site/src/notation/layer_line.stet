@@ -60,8 +60,6 @@ pub fn Context.read_order(self, tokens: [Token]) -> (Order, Name?) {
     invariant if complete is some((order, _)) { has_name_of(tokens, order.carton, @cartons) }
 
     for (goods, place) in halves(tokens, gap) {
-      invariant if complete is some((order, _)) { has_name_of(tokens, order.carton, @cartons) }
-
       (order, named) = @read_halves(goods, place) catch found {
         if found.is_ambiguous { fail found.query }
         doubts.push(found)
@@ -210,7 +208,6 @@ fn Context.read_goods(self, tokens: [Token]) -> (Carton, Count) {
   carton = @read_carton(named)
   proof name_stays(named, packaged, carton, @cartons)
   proof name_stays(packaged, rest, carton, @cartons)
-  proof name_stays(rest, tokens, carton, @cartons)
 
   if @line[..number.span.start].ends_with("#") {
     fail doubt([number], "Is this a count? If the line is a remark, put a space after the #.", 2)

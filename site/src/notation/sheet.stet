@@ -206,6 +206,7 @@ proof fn sections_are_in(sections: [Section], text: [u8]) {
   }
 }
 
+// Each line starts after the one before it ends, and so after all the earlier ones.
 proof fn lines_are_apart(lines: [Line], earlier: Int, later: Int) {
   require are_consecutive(lines) and 0 <= earlier < later < lines.size
   claim lines[earlier].end() < lines[later].offset
