@@ -9,20 +9,6 @@ It runs in the browser with no server, and keeps your work there. It's written i
     stet prove
     stet release        # writes the site to site/dist
 
-## Questions for the owner
-
-In 1 to 6, a bad pallet can be "Passed for loading", so settle those before a release. Until then, look at how the proof says each line was read, and at the table under **Cartons**.
-
-1. **May part of a name stand for a carton?** Today it does, so if olives aren't listed, `8 olives` is checked as olive oil. Asking for the whole name would stop that, and would query `tinned x 10` in a sample.
-2. **Should a pallet's name be held to less?** Whatever is shaped like a name is one. So `Pallet ok` in the middle of a pallet starts a new one, as `Pallet # continued` does. `Pallet EU`, `Pallet 1/2`, `Pallet 2-half`, `Pallet 1200/800` and `Pallet #A euro` are on the house's deck, and `Pallet EUR6` is on a whole euro deck. Allowing just a letter, a number or a code such as A-12 would query most of them.
-3. **May a name be used again on one route?** `Pallet A`, `Pallet B`, `Pallet A` is three pallets, so a continued one is checked in halves. Querying it would also query two days' sheets that were pasted together.
-4. **Should a stop with "and" or "to" in it be queried until it's confirmed?** Two customers pass as one stop if one's name has all the other's words, as in `Tesco and Tesco Express`, if a layer gives only the stop's number or only words that they share, or if their goods are on different pallets. A route of just `Tesco - High Street` goes the other way, and is two stops.
-5. **Should words that aren't read be queried?** `Note: top layer first`, `Route (in reverse):`, the numbers in `Route: School (2), Deli (1)` and a ditto of `,,` change nothing. `Route: Monday, Deli` has a stop called Monday. Cartons go unseen in `Note: add some flour`, `Note: 8 egs` and `Route 2: 8 flour each`. The alternative is to have her put every such word after a #.
-6. **Should a spreadsheet's header row be read?** It's queried under **Cartons**, but holds no pallet back. The rows are taken to be in mm and kg, with the weight before the limit, whatever it says.
-7. **Should a query above the first heading hold back each pallet?** Under `All on euro pallets`, the sheet is returned, but its pallets may be stamped Sound on the house's deck.
-8. **Should a swap that would be refused be offered?** Today it is, as for `1. • 8 crisps`. Accept then changes nothing and says so, and no other swap is offered until she tidies the line.
-9. **Should Undo outlast a reload, or a look at other sheets?** Today a sheet that she has pasted over can't be brought back after either.
-
 ## Using it
 
 The page opens on one of four samples. For your own work, choose **Sheets and samples**, then **My sheets**. Under **Cartons**, give each carton's size, its weight and the most that one can have on top. Six columns from a spreadsheet will do too.
@@ -45,6 +31,18 @@ Under **Sheet**, give the route, and then each pallet **from its bottom layer up
 A layer gives its carton's **whole name**, with the words in order. Case, plurals and punctuation don't matter. Part of a name is queried, and the query names the cartons that it could mean. Part of a stop's name will do, if it fits no other.
 
 Set your own figures under **House limits**. The tabs or the arrow keys turn the pages, and **Guide** has more of the notation.
+
+## What it can't catch
+
+A bad pallet can still be passed in these ways, so look at how the proof says each line was read, and at the table under **Cartons**.
+
+- **Columns in the wrong order or units,** if there's no header, or it has a digit, or it's deleted or starts with # while the columns stay as they were.
+- **Two customers taken for one stop,** as in `Tesco and Tesco Express`. That passes if one's name has all the other's words, if a layer gives only the stop's number or only words that they share, or if their goods are on different pallets.
+- **Words that aren't read,** such as `Note: top layer first`, `Pallet B # half pallet`, the numbers in `Route: School (2), Deli (1)` and a ditto of `,,`. Cartons go unseen in `Note: add some flour`, `Note: 8 egs` and `Route 2: 8 flour each`.
+- **Words that pass for a name.** `Pallet EU6` is on the house's deck, and `Route: Monday, Deli` calls at Monday. If apple juice isn't listed, `8 apple juice` is apples for a stop called Juice Bar.
+- **A pallet that's continued** under a bare `Pallet`, under another name such as `01` for `1`, or after a route.
+
+A query holds back the sheet, but only its own pallet's stamp. So pallets can be stamped Sound under a queried top line such as `All on euro pallets`, and so can the first half of a pallet whose name is repeated further down.
 
 ## Routes and headings
 
@@ -81,7 +79,8 @@ These are the builder's decisions, and a warehouse should check them against its
 - **Overhang** has two limits: past the deck, and past the layer beneath.
 - **Restacking.** The driver piles whatever is in the way beside the pallet, so that pile is upside down, and then puts it back in its old order. The pile is checked for crushing, and the rebuilt pallet for that and for overhang past the layer beneath.
 - **A swap** exchanges two layers of one pallet. It's offered only if it clears or eases a fault, and makes none new or worse. A burial is measured by the layers to lift, and not by their weight. A pallet is offered one at a time, so it may have a sound order that swaps don't reach. None is offered on a pallet that has a query, or more than 24 layers.
-- **A swapped line** takes its remark with it. Its indent, bullet (-, * or •) or layer number stays where it was. A swap is refused if Undo couldn't put every character back, as when the dots of `... 8 flour` would join the other line's `1.`.
+- **A swapped line** takes its remark with it. Its indent, bullet (-, * or •) or layer number stays where it was. A swap is refused if Undo couldn't put every character back, as when the dots of `... 8 flour` would join the other line's `1.`. It's still offered, and Accept then changes nothing and says so.
+- **Undo** ends at a reload, or when you open other sheets.
 - **House limits** are shared by your sheets and the samples. Undo doesn't cover them, so the page asks before it restores the usual ones.
 
 ## The rules, and how each is checked
@@ -92,8 +91,11 @@ The proofs cover calls that return. They don't show that the code never panics. 
 |-|-|-|
 | No line is lost | Every line of the text is on just one pallet or above the first heading, in order and as typed. A pallet starts at each line that's read as a heading, and has that heading's deck or else the house's. Every layer that's read is checked | |
 | A line that can't be understood is queried, and its pallet is never passed | A line with words is a layer or a query, unless it starts as a caption, a route or a heading does. A pallet is sound just when it has layers, no query and no fault | Reading the carton list and each line: what its words and its remark are, how it starts, what it means, which route it's under, and whether it's queried |
-| No word of a heading is silently ignored | | That each is understood, is in a remark or gets its line queried, on generated headings |
-| A pallet is never passed because two plainly different names on it were taken for one stop | | That no buried delivery is sound, on generated routes. Question 4 has the exceptions |
+| A layer is only checked with the figures of the carton whose whole name it gives | Every layer has the figures of a listed carton that isn't queried, and its line has all the words of that carton's name, together and in order | That the line's other words are just its count, packaging and stop, that a whole name is accepted, which spellings are the same word, and which cartons a query names |
+| No carton below a header is used | | On generated carton lists |
+| No two pallets have the same name, unless a route lies between them | Where two pallets have one name, a route that was read comes after the first one's last layer, and before the second one's heading | What a heading's name is, that a new name is accepted, and the line that the query gives |
+| No word of a heading, or before a route's colon, is silently ignored | | That each is allowed, is in a remark or gets its line queried, on generated headings and routes |
+| A pallet is never passed because two plainly different names on it were taken for one stop | | That no buried delivery is sound, on generated routes. "What it can't catch" has the exceptions |
 | "Passed for loading" covers the whole sheet | It's given just when there's a pallet, every pallet is sound, and no line anywhere is queried | The counts under it |
 | A sound pallet is safe to load | A pallet has no faults just when it's within the height and weight limits, nothing is under a later stop's goods, and all along the route no layer is crushed, even by a smaller one, or is too far past the deck or the layer beneath | |
 | Every fault is found, and no other | As built, in each side pile and after each restacking, no fault is missed, invented or repeated, and each has the right excess. A stop is blamed only for what it makes worse, but whatever harms a layer has a fault by then that's at least as bad | That each is noted on its own line, with its arithmetic |
