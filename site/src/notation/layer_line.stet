@@ -33,8 +33,8 @@ pub proof fn name_stays(part: [Token], tokens: [Token], carton: Carton, cartons:
 }
 
 // Why one way of cutting a line doesn't work. The more that was `understood`, the likelier it is to
-// be the way that was meant. If it `is_ambiguous`, no other way can settle the line. If all that's
-// in doubt is the carton, `could_mean` has the names of the listed ones that it may be.
+// be the way that was meant. If it `is_ambiguous`, no other way can settle the line. If the words
+// could still be a layer, `could_mean` has the names of the listed cartons that it may be of.
 data Doubt {
   query: Query,
   understood: Int,
