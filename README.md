@@ -1,6 +1,6 @@
 # Pallet Sheet Proofreader
 
-Paste a pallet build sheet, and it comes back as a corrected proof. Red notes mark crushed layers, overhang, excess height or weight, and buried deliveries, and each opens its arithmetic beside a side view. Blue pencil queries what can't be understood, and offers swaps to accept or undo. The later pages follow the route stop by stop.
+Paste a pallet build sheet, and it comes back as a corrected proof. Red notes mark crushed layers, overhang, excess height or weight, and buried deliveries, and each opens its arithmetic beside a side view. Blue pencil queries what can't be understood, and offers swaps, and moves between pallets, to accept or undo. The later pages follow the route stop by stop.
 
 It runs in the browser with no server, and keeps your work there. It's written in Stet, whose pages are experimental, and has been tried only in Chromium.
 
@@ -41,6 +41,7 @@ A bad pallet can still be passed in these ways, so look at how the proof says ea
 - **Words that aren't read,** such as `Note: top layer first`, `Pallet B # half pallet`, the numbers in `Route: School (2), Deli (1)` and a ditto of `,,`. Cartons go unseen in `Note: add some flour`, `Note: 8 egs` and `Route 2: 8 flour each`.
 - **Words that pass for a name.** `Pallet EU6` is on the house's deck, and `Route: Monday, Deli` calls at Monday. If apple juice isn't listed, `8 apple juice` is apples for a stop called Juice Bar.
 - **A pallet that's continued** under a bare `Pallet`, under another name such as `01` for `1`, or after a route.
+- **A second van that only a caption or a remark announces.** `Van: 4` isn't read, so a layer may be offered a move past it. Give each van its own Route line.
 
 A query holds back the sheet, but only its own pallet's stamp. So pallets can be stamped Sound under a queried top line such as `All on euro pallets`, and so can the first half of a pallet whose name is repeated further down.
 
@@ -56,7 +57,7 @@ A query holds back the sheet, but only its own pallet's stamp. So pallets can be
 
 - first, a name, which is one letter, or else a whole number with up to two letters before it and up to one after it. A dash may join them, so `#3`, `2b` and `PL-0042` are names, but `AB`, `EUR1` and `no.7` aren't;
 - one deck, in millimetres, as in `1000x600` or `1000 × 600 mm`, or as "euro", "eur" or "epal";
-- the words "chilled", "frozen" and "ambient", which change nothing.
+- the words "chilled", "frozen" and "ambient", which only say where its layers may be moved.
 
 Other words go after a #, and a heading with a remark needs a name. A heading with anything else is queried, and starts no new pallet. As on any line, ordinary punctuation is forgiven, and a sign such as ?, ! or / counts as a word. A layer of a carton called "pallet wrap" is still a layer.
 
@@ -69,6 +70,20 @@ A size or an aside isn't taken for a name, so `Pallet 120x80cm` and `Pallet 2(ha
 **A line that could be a mistyped layer** is queried, though it starts as a route or a caption does. That's so if the words before its colon name a stop, as in `Van: 3` on a route with Van Dyke, or if it counts cartons, even by part of a name, as in `Note: add 8 oil` or `Stops 1 and 2: 4 flour each`. A line that starts with "Route" may have an address such as `12 Cherry Lane`, so it counts cartons only if it lists nothing but those or a layer. A plain `Route:` isn't taken to name a stop. A line with a word processor's line break in the middle of it is queried too.
 
 **A layer that may lack its count or its carton** is queried, as `Unit 4: flour`, `flour, 4 Mill Lane` and `8 Olive Tree` are if those are stops. So are `#8 flour` and `Layer 1-3: flour`, and a line with a word that could be the carton's or the stop's, such as `8 olive oil Depot` on a route with Oil Depot. A "for" before the stop settles that.
+
+## Moves
+
+**A move** takes one whole layer off a pallet, never its only one, and puts it at any height on another. A pallet that's To correct, and has no swap on offer, is offered its best move. That has to clear or ease a fault there, and make none new or worse on either pallet, measured as for swaps. The layer is laid out for its new deck, and any fault that it has there is new. A move that would raise a query, or change how its line reads, is passed over.
+
+**The other pallet** has to be Sound or To correct, and under the same Route line, with no query between the two. Their headings need the same temperature words, and none counts as ambient. Neither may have over 24 layers, before or after. A pallet with no route gets no move. One with a Route line among its layers is under two, so it neither gives nor takes a layer.
+
+**The best move** leaves the sheet with the fewest faults, and then the fewest layers to lift. Ties go to the highest layer, then the earliest pallet, then the highest place on it. The margin counts what it mends on the pallet that the layer leaves.
+
+**A new pallet** is offered only if no other move helps, by the same rules. It's a blank line, a heading and the layer, and goes before the first blank line, route or heading after the old pallet's last layer, or else at the end. The heading is "Pallet", a name, and the old heading's deck and temperature words as they were typed, without brackets or commas. If the old name is a letter, the new one is the first from A to Z that no pallet on the sheet has. Otherwise, or if none is free, it's the lowest such number from 1, and `Pallet 01` has the number 1.
+
+**Accept** puts the line just after that of the layer it will stand on, or else just before the bottom layer's. It keeps its indent, bullet and remark, but loses any layer number. Nothing is renumbered.
+
+**Undo** and Redo take a move as one step. The margin also offers to undo a swap or a move while it's the latest change to each of its pallets, and that keeps later changes to other pallets, even typed ones. Typing changes a pallet if it changes its route, or any line from its heading to the next. Typing under **Cartons** changes them all, and typing a pallet in between a new one and the one it came from changes those two.
 
 ## What the spec left open
 
