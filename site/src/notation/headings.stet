@@ -16,13 +16,24 @@ pub fn read_label(line: Str) -> Label {
   claim result.body.start <= result.body.end <= line.size
   claim every byte in line.bytes[result.body.end..] { byte.is_space() }
 
-  bare = unicode.split_prefix_where(line, c => c.is_space() or c is '-' | '*' | '•').1
+  bare = without_bullet(line)
   (number, rest) = split_number(bare).map(((n, after)) => (some(n), after)) else (none, bare)
   label = line[..line.size - rest.size]
 
   // The dash of "-> Deli" is part of its arrow.
   start = if rest.starts_with(">") { label.trim_end_chars(dashes).size } else { label.size }
   Label { number, body: Span { start, end: label.size + rest.trim_end().size } }
+}
+
+fn without_bullet(line: Str) -> Str {
+  unicode.split_prefix_where(line, c => c.is_space() or c is '-' | '*' | '•').1
+}
+
+// A layer's number would mean nothing on another pallet. The indent and the bullet stay.
+pub fn without_number(line: Str) -> Text {
+  label = read_label(line)
+  if label.number is none { return line }
+  "{line[..line.size - without_bullet(line).size]}{line[label.body.start..]}"
 }
 
 fn split_number(text: Str) -> (Int, Str)? {
@@ -182,8 +193,17 @@ fn is_arrow(line: Str, token: Token) -> Bool {
   token.word == "then" or token.span.of(line) is ">" | "→"
 }
 
+pub type TemperatureWord = chilled | frozen | ambient
+
 // `name` has the words and numbers of the pallet's name, and is empty if there is none.
-pub data Heading { title: Text, name: List<Text>, deck: Footprint? }
+// `particulars` has the deck and temperature words as they were typed, each after a space.
+pub data Heading {
+  title: Text,
+  name: List<Text>,
+  deck: Footprint?,
+  temperatures: List<TemperatureWord>,
+  particulars: Text,
+}
 
 // "Plt #1" repeats "Pallet 1".
 pub fn Heading.repeats(self, title: Str) -> Bool {
@@ -221,7 +241,24 @@ pub fn read_heading(line: Str, tokens: [Token]) -> Heading {
     }
   }
 
-  Heading { title, name: tokens[1..name_end].map(token => token.word), deck }
+  Heading {
+    title,
+    name: tokens[1..name_end].map(token => token.word),
+    deck,
+    temperatures: TemperatureWord.all.filter(it => tokens.any(token => token.word == it.name)),
+    particulars: respaced(line, tokens[name_end..]),
+  }
+}
+
+// Leaves out the punctuation, and keeps "1000x600" in one piece.
+fn respaced(line: Str, tokens: [Token]) -> Text {
+  var text = ""
+  for at, token in tokens {
+    if at == 0 or tokens[at - 1].span.end < token.span.start { text.add(" ") }
+    text.add(token.span.of(line))
+  }
+
+  text
 }
 
 // How many of the words after "Pallet" make up its name, such as the two of "A-12".
@@ -258,7 +295,7 @@ fn starts_size(tokens: [Token]) -> Bool {
   tokens[1..=between].map(token => token.word).join("") is "x" | "mmx" | "cmx" | "mx"
 }
 
-fn is_temperature(token: Token) -> Bool { token.word is "chilled" | "frozen" | "ambient" }
+fn is_temperature(token: Token) -> Bool { TemperatureWord.from_name(token.word) is not none }
 
 fn trim_temperatures(tokens: [Token]) -> [Token] {
   start = tokens.find_where(token => not is_temperature(token)) else return []

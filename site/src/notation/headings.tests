@@ -151,3 +151,21 @@ test "a route is read just when all that's before its colon is names, times and 
   words.insert(Int(place) % (words.size + 1), other)
   expect route("Route {words.join(gap)}: Deli, Inn") fails Query { .. }
 }
+
+test without_number {
+  "2. 8 eggs # top "        => "8 eggs # top "
+  "  - Layer 12: 8 eggs\r"  => "  - 8 eggs\r"
+  "\t• L3 - eggs x8"        => "\t• eggs x8"
+  "3) -> Deli: 8 eggs"      => "-> Deli: 8 eggs"
+  " * 8 eggs # 2. of these" => " * 8 eggs # 2. of these"
+}
+
+fn particulars(line: Str) -> Text { read_heading(line, tokenize(line)).particulars }
+
+test particulars {
+  "Pallet A # euro"                      => ""
+  "Pallet 1 euro frozen # dock 4"        => " euro frozen"
+  "== Plt #3, Chilled (EPAL) =="         => " Chilled EPAL"
+  "Pallet 1000x600"                      => " 1000x600"
+  "Pallet C-12 [1000 × 600 mm], ambient" => " 1000 × 600 mm ambient"
+}

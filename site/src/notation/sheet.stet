@@ -3,7 +3,8 @@ import ../rules/stack { Layer, Stop }
 import ../rules/units { Footprint }
 import ./cartons { Entry }
 import ./headings {
-  Heading, is_caption, read_heading, read_label, read_route, starts_heading, starts_route,
+  Heading, TemperatureWord, is_caption, read_heading, read_label, read_route, starts_heading,
+  starts_route,
 }
 import ./layer_line { Context, has_name_of, name_stays }
 import ./names { Name }
@@ -31,18 +32,38 @@ pub fn Line.body(self) -> Span {
 }
 
 // A pallet's lines, from its heading to the next one, or else the lines above the first heading.
+// `stop_names` has what its layers call each stop.
 pub data Section {
   title: Text? = none,
   deck: Footprint,
   route: List<Name> = [],
   lines: List<Line> = [],
+  stop_names: Map<Stop, List<Name>> = Map(),
 }
 
 pub fn Section.layer_lines(self) -> List<Line> { @lines.filter(line => line.meaning is :layer(_)) }
 pub fn Section.has_layers(self) -> Bool { @lines.any(line => line.meaning is :layer(_)) }
 pub fn Section.is_pallet(self) -> Bool { @title is not none or @has_layers() }
 
-fn Section.name(self) -> [Text] {
+pub fn Section.heading(self) -> Heading? {
+  if @lines.first() is some(first) and first.meaning is :heading(heading) { heading } else { none }
+}
+
+// A pallet with no temperature word is ambient.
+pub fn Section.temperatures(self) -> List<TemperatureWord> {
+  given = @heading()?.temperatures else []
+  if given.is_empty() { [:ambient] } else { given }
+}
+
+// Whether their layers could be on one pallet, with no query about what they call a stop.
+pub fn Section.agrees_with(self, other: Section) -> Bool {
+  @stop_names.all((stop, names) => {
+    others = other.stop_names.get(stop) else return true
+    not names.any(name => others.any(it => it.differs_from(name)))
+  })
+}
+
+pub fn Section.name(self) -> [Text] {
   if @lines.first() is some(first) and first.meaning is :heading(heading) {
     heading.name
   } else {
@@ -246,10 +267,10 @@ fn Reader.add(edit self, take line: Line) {
 fn Reader.finish_section(edit self, title: Text?, take deck: Footprint) {
   claim lines_in(@finished) == old @lines()
 
+  @section.stop_names = replace(edit @stop_names, Map())
   finished = replace(edit @section, Section { title, deck, route: @route })
   if not finished.lines.is_empty() { @finished.push(finished) }
   @last_label = none
-  @stop_names.clear()
 }
 
 fn Reader.read_line(edit self, line: Str) -> Meaning {

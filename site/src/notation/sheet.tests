@@ -386,3 +386,19 @@ test "a route that's queried frees no name, and a temperature isn't a name" {
   expect outline("Pallet chilled\nPallet chilled") == "P?"
   expect outline("Route: Deli\nPallet A\n8 flour @1\nRoute: Inn\nPallet A") == "R P1R P"
 }
+
+fn temperatures(top: Str) -> List<TemperatureWord> {
+  sections("{top}\n8 flour @1")[0].temperatures()
+}
+
+expect temperatures(each("", "Pallet A", "Pallet A # frozen", "Pallet AMBIENT")) == [:ambient]
+expect temperatures("Pallet A frozen euro chilled, frozen") == [:chilled, :frozen]
+expect temperatures("Pallet A ambient chilled") == [:chilled, :ambient]
+
+test "two pallets agree just when their layers would raise no query together" {
+  stops = ["Deli", "Corner", "corner deli", "stop 1", "School"]
+  (first, second) = ("8 flour {stops[each(0..5)]}", "8 flour {stops[each(0..5)]}")
+  top = "Route: Corner Deli, Hill School\nPallet A\n{first}"
+  apart = sections("{top}\nPallet B\n{second}")
+  expect apart[1].agrees_with(apart[2]) == not outline("{top}\n{second}").has('?')
+}
