@@ -55,8 +55,12 @@ spec fn Swap.leaves(self, faults: [Fault], load: Load, limits: Limits) -> Bool {
 }
 
 // No fault is new or worse, and at least one is gone or eased.
-fn is_improvement(before: [Fault], after: [Fault]) -> Bool {
+pub fn is_improvement(before: [Fault], after: [Fault]) -> Bool {
   after.all(fault => fault.is_among(before)) and before.any(fault => not fault.is_among(after))
+}
+
+pub fn layers_to_lift(faults: [Fault]) -> Int {
+  faults.filter(fault => fault.kind == :buried).sum(fault => fault.excess)
 }
 
 // The excess at a place after the swap, with its layer named by where that is now.
@@ -122,7 +126,7 @@ pub fn suggest(load: Load, limits: Limits) -> Swap? {
       swap = Swap { lower, upper }
       after = swap.faults_left(load, limits)
       proof improvement_helps(swap, load, limits, before, after)
-      cost = (Int(after.size), after.filter(it => it.kind == :buried).sum(it => it.excess))
+      cost = (Int(after.size), layers_to_lift(after))
       if is_improvement(before, after) and (best is none or cost < least) {
         best = swap
         least = cost
