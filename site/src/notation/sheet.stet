@@ -41,6 +41,7 @@ pub data Section {
   stop_names: Map<Stop, List<Name>> = Map(),
 }
 
+pub fn Section.texts(self) -> List<Text> { @lines.map(line => line.text) }
 pub fn Section.layer_lines(self) -> List<Line> { @lines.filter(line => line.meaning is :layer(_)) }
 pub fn Section.has_layers(self) -> Bool { @lines.any(line => line.meaning is :layer(_)) }
 pub fn Section.is_pallet(self) -> Bool { @title is not none or @has_layers() }
