@@ -46,6 +46,13 @@ pub fn Section.layer_lines(self) -> List<Line> { @lines.filter(line => line.mean
 pub fn Section.has_layers(self) -> Bool { @lines.any(line => line.meaning is :layer(_)) }
 pub fn Section.is_pallet(self) -> Bool { @title is not none or @has_layers() }
 
+// Whether it has a route, and all its layers are under the same Route line.
+pub fn Section.has_one_route(self) -> Bool {
+  first = @lines.find_where(line => line.meaning is :layer(_)) else return false
+  last = @lines.find_last_where(line => line.meaning is :layer(_)) else first
+  not @route.is_empty() and @lines[first..last].all(line => line.meaning is not :route(_))
+}
+
 pub fn Section.heading(self) -> Heading? {
   if @lines.first() is some(first) and first.meaning is :heading(heading) { heading } else { none }
 }
