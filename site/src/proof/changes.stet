@@ -1,0 +1,70 @@
+// Remembers the swaps and moves that were accepted, so that the margin can undo them out of turn.
+import ../notation/cartons { Entry }
+import ../notation/sheet { read_sheet }
+import ../rules/limits { Limits }
+import ../rules/swap { Swap }
+import ./relocate { Moved }
+import ./transpose { exchange }
+
+// Pallets are known by their present places among the sheet's sections.
+pub type Change = swap(pallet: Size, swap: Swap) | move(Moved)
+
+// The first is the one whose margin offered it.
+fn Change.pallets(self) -> List<Size> {
+  match self {
+    :swap(pallet, _) => [pallet]
+    :move(moved) => [moved.from, moved.to]
+  }
+}
+
+fn Change.new_pallet(self) -> Size? {
+  if self is :move(moved) and moved.made_pallet() { moved.to } else { none }
+}
+
+fn Change.renumbered(self, place: fn(Size) -> Size) -> Change {
+  match self {
+    :swap(pallet, swap) => :swap(place(pallet), swap)
+    :move(moved) => :move(Moved { ..moved, from: place(moved.from), to: place(moved.to) })
+  }
+}
+
+// The earliest comes first.
+pub data Changes { made: List<Change> = [] }
+
+pub fn Changes.followed_by(self, change: Change) -> Changes {
+  added = change.new_pallet() else return Changes { made: @made + [change] }
+  earlier = @made.map(it => it.renumbered(at => if at < added { at } else { at + 1 }))
+  Changes { made: earlier + [change] }
+}
+
+// The change that this pallet's margin offers to undo.
+pub fn Changes.latest(self, pallet: Size) -> Change? { @made[try @find_latest(pallet)] }
+
+fn Changes.find_latest(self, pallet: Size) -> Size? {
+  at = try @made.find_last_where(change => change.pallets()[0] == pallet)
+  own = @made[at].pallets()
+  if @made[at + 1..].any(later => later.pallets().any(it => own.has(it))) { none } else { at }
+}
+
+// Returns the sheet without that change, and the changes that it keeps.
+pub fn Changes.undo(
+  self,
+  pallet: Size,
+  sheet: Str,
+  cartons: [Entry],
+  limits: Limits,
+) -> (Text, Changes)? {
+  var kept = @made
+  change = kept.remove(try @find_latest(pallet))
+  if change.new_pallet() is some(gone) {
+    kept = kept.map(it => it.renumbered(at => if at < gone { at } else { at - 1 }))
+  }
+
+  undone = match change {
+    :swap(_, swap) =>
+      exchange(sheet, cartons, limits, pallet, swap) else panic("a swap can be made again")
+    :move(moved) => moved.taken_back(read_sheet(sheet, cartons, limits.deck()))
+  }
+
+  (undone, Changes { made: kept })
+}
