@@ -4,7 +4,10 @@ import storage
 import extra/undo { History }
 import ./notation/cartons { read_cartons }
 import ./notation/sheet { read_sheet }
+import ./proof/changes { Change, Changes }
+import ./proof/offers
 import ./proof/pallet { Pallet }
+import ./proof/relocate { Move }
 import ./proof/transpose
 import ./rules/limits { Limits }
 import ./rules/swap { Swap }
@@ -29,6 +32,8 @@ pub live cartons = read_cartons(@job.cartons)
 pub live pallets =
   read_sheet(@job.sheet, @cartons, @limits.deck()).map(section => Pallet(section, @limits))
 
+pub live on_offer = offers.offers(@pallets, @cartons)
+
 fn save(changed: Job) {
   current = @folder
   @saved.change(it => it.jobs[current] = copy changed)
@@ -36,19 +41,19 @@ fn save(changed: Job) {
 
 pub fn set_limits(changed: Limits) { @saved.change(it => it.limits = copy changed) }
 
-// What Undo brings back. `swaps` has those accepted since the last typing, each with its pallet.
-data Version { job: Job, swaps: List<(Size, Swap)> = [] }
+// What Undo brings back. `made` has the swaps and moves accepted since the last typing.
+data Version { job: Job, made: Changes = Changes {} }
 
 var history = History<Version>.new(max_steps: 200)
-var swaps = List<(Size, Swap)>()
+var made = Changes {}
 var last_typed: Moment? = none
 
-live version = Version { job: @job, swaps: @swaps }
+live version = Version { job: @job, made: @made }
 pub live can_undo = @history.can_undo()
 pub live can_redo = @history.can_redo()
 
 fn show(next: Version) {
-  @swaps = next.swaps
+  @made = next.made
   @last_typed = none
   save(next.job)
 }
@@ -60,7 +65,7 @@ fn step_to(next: Version) {
 
 fn forget_history() {
   @history.clear()
-  @swaps.clear()
+  @made = Changes {}
   @last_typed = none
 }
 
@@ -100,20 +105,25 @@ pub fn type_cartons(text: Str) { type_job(Job { ..@job, cartons: text }) }
 // Returns false if the lines can't be swapped without changing how the sheet reads.
 pub fn accept_swap(pallet: Size, swap: Swap) -> Bool {
   sheet = transpose.accept(@job.sheet, @cartons, @limits, pallet, swap) else return false
-  step_to(Version { job: Job { ..@job, sheet }, swaps: @swaps + [(pallet, swap)] })
+  change_sheet(sheet, @made.followed_by(:swap(pallet, swap)))
   true
 }
 
-pub fn latest_swap(pallet: Size) -> Swap? {
-  @swaps.last_where(made => made.0 == pallet).map(made => made.1)
+// Returns false if the move is refused, and then nothing has changed.
+pub fn accept_move(move: Move) -> Bool {
+  (sheet, moved) = offers.accept(@job.sheet, @cartons, @limits, move) else return false
+  change_sheet(sheet, @made.followed_by(:move(moved)))
+  true
 }
 
-// Undoes a pallet's latest swap, and keeps any that were made since on other pallets.
-pub fn undo_swap(pallet: Size) {
-  at = @swaps.find_last_where(made => made.0 == pallet) else return
-  var kept = @swaps
-  (_, swap) = kept.remove(at)
-  sheet = transpose.exchange(@job.sheet, @cartons, @limits, pallet, swap)
-    else panic("a swap can be made again")
-  step_to(Version { job: Job { ..@job, sheet }, swaps: kept })
+pub fn latest_change(pallet: Size) -> Change? { @made.latest(pallet) }
+
+// Undoes a pallet's latest swap or move, and keeps what has been done since to other pallets.
+pub fn undo_change(pallet: Size) {
+  (sheet, kept) = @made.undo(pallet, @job.sheet, @cartons, @limits) else return
+  change_sheet(sheet, kept)
+}
+
+fn change_sheet(sheet: Str, made: Changes) {
+  step_to(Version { job: Job { ..@job, sheet }, made })
 }

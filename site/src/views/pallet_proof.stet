@@ -6,13 +6,14 @@ import ../notation/sheet { Line }
 import ../notation/tokens { Span, without_remark }
 import ../proof/elevation { as_built }
 import ../proof/pallet { Pallet }
-import ../proof/transpose { offer }
+import ../proof/relocate { Move }
 import ../rules/faults { Fault }
 import ../rules/swap { Swap }
 import ../rules/units { kg }
 import ./engraving { Engraving }
+import ./move_marks { Carets, MoveMade, MoveOffer }
 import ./plate { MarginNote, OpenPlate }
-import ./swap_marks { NoSwap, SwapMade, SwapOffer, TranspositionMark }
+import ./swap_marks { NoOffer, SwapMade, SwapOffer, TranspositionMark }
 
 pub view PalletProof(pallet: Pallet, index: Size) {
   var opened: Fault? = none
@@ -37,24 +38,30 @@ pub view PalletProof(pallet: Pallet, index: Size) {
 }
 
 view MarkedLines(pallet: Pallet, index: Size, edit opened: Fault?) {
-  live offered = offer(pallet)
-  live made = desk.latest_swap(index)
+  live offered = desk.on_offer.get(index) else none
+  live made = desk.latest_change(index)
 
   <div class="lines">
     for row, line in pallet.section.lines key row {
       <MarkedLine pallet={pallet} line={line} row={row} opened={edit @opened}>
         if row == 0 and pallet.verdict() == :faulty and @offered is none {
-          <NoSwap pallet={pallet}/>
+          <NoOffer pallet={pallet}/>
         }
-        if @made is some(swap) and pallet.position_of(line) == swap.lower {
-          <SwapMade pallet={pallet} swap={swap} on.undo={desk.undo_swap(index)}/>
+        if row == 0 and @made is some(:move(moved)) {
+          <MoveMade moved={moved} on.undo={desk.undo_change(index)}/>
         }
-        if @offered is some(swap) and pallet.position_of(line) == swap.upper {
-          <SwapOffer pallet={pallet} swap={swap} on.accept={accept(index, swap)}/>
+        if @made is some(:swap(_, swap)) and pallet.position_of(line) == swap.lower {
+          <SwapMade pallet={pallet} swap={swap} on.undo={desk.undo_change(index)}/>
+        }
+        if @offered is some(:swap(swap)) and pallet.position_of(line) == swap.upper {
+          <SwapOffer pallet={pallet} swap={swap} on.accept={accept_swap(index, swap)}/>
+        }
+        if @offered is some(:move(move)) and pallet.position_of(line) == move.layer {
+          <MoveOffer pallet={pallet} move={move} on.accept={accept_move(move)}/>
         }
       </MarkedLine>
     }
-    if @offered is some(swap) { <TranspositionMark pallet={pallet} swap={swap}/> }
+    if @offered is some(:swap(swap)) { <TranspositionMark pallet={pallet} swap={swap}/> }
   </div>
 }
 
@@ -69,6 +76,7 @@ view MarkedLine(pallet: Pallet, line: Line, row: Int, edit opened: Fault?, child
     <div class="line">
       <TypedLine line={line} faults={faults}/>
       if gloss(pallet, line) is some(reading) { <p class="gloss aside">{reading}</p> }
+      <Carets line={line.number}/>
     </div>
     <div class="margin">
       if line.meaning is :query(query) { <p class="query"><b>"Query. "</b>{query.question}</p> }
@@ -80,12 +88,17 @@ view MarkedLine(pallet: Pallet, line: Line, row: Int, edit opened: Fault?, child
   </div>
 }
 
-fn accept(index: Size, swap: Swap) {
+fn accept_swap(index: Size, swap: Swap) {
   if desk.accept_swap(index, swap) { return }
   toasts.show(
     "Those lines would read differently if swapped, so they're as you typed them.",
     kind: :warning,
   )
+}
+
+fn accept_move(move: Move) {
+  if desk.accept_move(move) { return }
+  toasts.show("That line would read differently if moved, so it's where it was.", kind: :warning)
 }
 
 view TypedLine(line: Line, faults: [Fault]) {

@@ -18,10 +18,11 @@ pub view TranspositionMark(pallet: Pallet, swap: Swap) {
 
 pub view SwapOffer(pallet: Pallet, swap: Swap, on.accept) {
   lines = lines_of(pallet, swap)
+  left = swap.faults_left(pallet.load, pallet.limits)
 
   <div class="pencilled offer">
     <abbr title="Transpose">"tr"</abbr>
-    <p>"Swap {lines}? {benefit(pallet, swap)}"</p>
+    <p>"Swap {lines}? {benefit(pallet, left.size)}"</p>
     <button
       class="primary small screen-only"
       aria-label="Accept the swap of {lines}"
@@ -42,12 +43,15 @@ pub view SwapMade(pallet: Pallet, swap: Swap, on.undo) {
   </div>
 }
 
-pub view NoSwap(pallet: Pallet) {
+pub view NoOffer(pallet: Pallet) {
   <p class="no-swap aside">
     if pallet.load.layers.size > most_layers_searched {
       "Swaps aren't tried on more than {most_layers_searched} layers. Is a Pallet line missing?"
+    } else if not pallet.section.has_one_route() {
+      "No single swap would safely help here. Moves need a route, on one Route line above all of "
+      "this pallet's layers."
     } else {
-      "No single swap would safely help here."
+      "No single swap or move would safely help here."
     }
   </p>
 }
@@ -56,8 +60,8 @@ fn lines_of(pallet: Pallet, swap: Swap) -> Text {
   "lines {pallet.line_of(swap.lower).number} and {pallet.line_of(swap.upper).number}"
 }
 
-fn benefit(pallet: Pallet, swap: Swap) -> Text {
-  left = swap.faults_left(pallet.load, pallet.limits).size
+// What a swap or a move mends, if it leaves the pallet with so many faults.
+pub fn benefit(pallet: Pallet, left: Int) -> Text {
   if left == 0 { return "That makes the pallet sound." }
   if left == pallet.faults.size { return "That eases a fault, but clears none." }
   "That clears {pallet.faults.size - left} of {pallet.faults.size} faults."

@@ -94,7 +94,9 @@ test "the margin says how much a swap would mend, or that none would" {
   tab.type("Build sheet", "12 flour @1\n12 flour @2")
   expect tab.texts(css(".offer p")) == ["Swap lines 1 and 2? That clears 1 of 3 faults."]
   tab.type("Build sheet", "8 crisps @2\n8 flour @1")
-  expect tab.count(css(".offer")) == 0 and tab.is_visible("No single swap would safely help here.")
+  expect tab.count(css(".offer")) == 0
+  expect tab.texts(css(".no-swap")) is [note]
+    and note.starts_with("No single swap would safely help here.")
 }
 
 test "a swap is refused if a line would read differently in its new place" {
