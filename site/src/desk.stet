@@ -41,7 +41,7 @@ fn save(changed: Job) {
 
 pub fn set_limits(changed: Limits) { @saved.change(it => it.limits = copy changed) }
 
-// What Undo brings back. `made` has the swaps and moves accepted since the last typing.
+// What Undo brings back. `made` has the swaps and moves that the margin may yet undo.
 data Version { job: Job, made: Changes = Changes {} }
 
 var history = History<Version>.new(max_steps: 200)
@@ -92,15 +92,20 @@ pub fn restore_sample() {
 }
 
 // A burst of typing is one step to Undo.
-fn type_job(typed: Job) {
+fn type_job(typed: Version) {
   now = Clock.now()
   is_same_burst = @last_typed is some(before) and now - before < 2s
-  if is_same_burst { save(typed) } else { step_to(Version { job: typed }) }
+  if is_same_burst { show(typed) } else { step_to(typed) }
   @last_typed = now
 }
 
-pub fn type_sheet(sheet: Str) { type_job(Job { ..@job, sheet }) }
-pub fn type_cartons(text: Str) { type_job(Job { ..@job, cartons: text }) }
+pub fn type_sheet(sheet: Str) {
+  before = copy @pallets
+  type_job(Version { job: Job { ..@job, sheet }, made: @made })
+  if @made != Changes {} { @made = @made.after_typing(before, @pallets) }
+}
+
+pub fn type_cartons(text: Str) { type_job(Version { job: Job { ..@job, cartons: text } }) }
 
 // Returns false if the lines can't be swapped without changing how the sheet reads.
 pub fn accept_swap(pallet: Size, swap: Swap) -> Bool {

@@ -3,6 +3,7 @@ import ../notation/cartons { Entry }
 import ../notation/sheet { read_sheet }
 import ../rules/limits { Limits }
 import ../rules/swap { Swap }
+import ./pallet { Pallet }
 import ./relocate { Moved }
 import ./transpose { exchange }
 
@@ -67,4 +68,42 @@ pub fn Changes.undo(
   }
 
   (undone, Changes { made: kept })
+}
+
+// Typing on a pallet is a later change that the margin can't undo, so it ends the offer for all the
+// earlier ones, and for those that they stand in the way of.
+pub fn Changes.after_typing(self, before: [Pallet], after: [Pallet]) -> Changes {
+  var places = places_kept(before, after), kept = List<Change>()
+  for _, change in reverse @made {
+    own = change.pallets()
+    now = own.filter_map(pallet => places[pallet])
+
+    // Undoing a new pallet gives the lines below it back to the old one, so none may come between.
+    if now.size == own.size
+        and (change.new_pallet() is none or now[1] - now[0] == own[1] - own[0]) {
+      kept.push(change.renumbered(pallet => now[if pallet == own[0] { 0 } else { 1 }]))
+    } else {
+      for pallet in own { places[pallet] = none }
+    }
+  }
+
+  Changes { made: kept.reversed() }
+}
+
+// Where each section is after the typing, if it has the same lines and the same route. Pallets may
+// have been added or deleted, so the sections are matched up from the top and then from the end.
+fn places_kept(before: [Pallet], after: [Pallet]) -> List<Size?> {
+  (earlier, later) = (before.map(as_typed), after.map(as_typed))
+  top = earlier.common_prefix(later).size
+  end = earlier[top..].common_suffix(later[top..]).size
+  List.filled_by(earlier.size, at => {
+    is_in_step = earlier.size == later.size and earlier[at] == later[at]
+    is_kept = at < top or at >= earlier.size - end or is_in_step
+    if not is_kept { return none }
+    some(Size(if at < top { at } else { at + later.size - earlier.size }))
+  })
+}
+
+fn as_typed(pallet: Pallet) -> (List<Text>, List<Text>) {
+  (pallet.section.texts(), pallet.section.route.map(stop => stop.text))
 }

@@ -29,6 +29,11 @@ fn Draft.undo(edit self, pallet: Size) -> Bool {
   true
 }
 
+fn Draft.retype(edit self, old_text: Str, new_text: Str) {
+  text = @text.replace(old_text, new_text)
+  self = Draft { text, changes: @changes.after_typing(checked(@text), checked(text)) }
+}
+
 // The pallets whose margins offer to undo something.
 fn Draft.undoable(self) -> List<Size> {
   all = List.filled_by(checked(@text).size, at => Size(at))
@@ -54,6 +59,55 @@ test "changes follow their pallets as a new one comes and goes" {
   expect draft.accept(2) and draft.accept(1) and draft.undoable() == [1, 3]
   expect draft.undo(1) and draft.undoable() == [2]
   expect draft.text == typed.replace(swappable, "4 tins for Inn\n4 tins for Deli\n")
+}
+
+const spare = "Pallet X frozen\n4 oil for Inn\n"
+const three = "{top}Pallet A\n{wrong}{spare}Pallet B\n6 tins for Inn\n"
+
+test "typing on other pallets is kept when a move is undone" {
+  (old_text, new_text, pallet) = each(
+    ("4 oil", "5 oil", 1),
+    ("4 oil", "4 oyl", 1),
+    (spare, "", 1),
+    (spare, "{spare}Pallet Y\n", 1),
+    ("Pallet A", "# early\nPallet Y\nPallet Z\nPallet A", 3),
+  )
+
+  var draft = Draft { text: three }
+  expect draft.accept(1)
+  draft.retype(old_text, new_text)
+  expect draft.undoable() == [pallet] and draft.undo(pallet)
+  expect draft.text == three.replace(old_text, new_text)
+}
+
+test "typing on either pallet, or on their route, ends the offer to undo a move" {
+  (old_text, new_text) = each(
+    ("4 pasta", "5 pasta"),
+    ("6 tins for Inn", "6 tins for Inn # x"),
+    ("Pallet B", "Pallet B euro"),
+    ("Deli, Inn", "Inn, Deli"),
+    (spare, "{spare}Route: Inn, Deli\n"),
+    ("Pallet X", "Pallet B"),
+  )
+
+  var draft = Draft { text: three }
+  expect draft.accept(1)
+  draft.retype(old_text, new_text)
+  expect draft.undoable() == []
+}
+
+test "a move that can no longer be undone holds an earlier one in place" {
+  var draft = Draft { text: "{top}Pallet A\n{wrong}Pallet B\n{wrong}Pallet C\n6 tins for Inn\n" }
+  expect draft.accept(1) and draft.accept(2)
+  draft.retype("Pallet B", "Pallet B # door")
+  expect draft.undoable() == []
+}
+
+test "a new pallet isn't undone once another has been typed just above it" {
+  var draft = Draft { text: "{top}Pallet A\n{wrong}Route: Inn\n" }
+  expect draft.accept(1) and draft.undoable() == [1]
+  draft.retype("Pallet B", "{spare}Pallet B")
+  expect draft.undoable() == []
 }
 
 // Each pallet's layers as they're typed, by its title.

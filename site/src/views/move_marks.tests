@@ -127,6 +127,19 @@ test "a swap can be undone after a new pallet has been put in above it" {
   expect tab.value("Build sheet") == two_faults
 }
 
+test "the margin's Undo outlasts typing on another pallet, but not on its own" {
+  set_time_limit(120s)
+  tab = opened(two_faults)
+  tab.click("Accept the swap of lines 6 and 7")
+  tab.click("Accept the move of line 4")
+  for key in ["ctrl+home", "enter"] { tab.press_in("Build sheet", key) }
+  expect tab.count(css(".made")) == 2
+  for key in ["ctrl+end", "."] { tab.press_in("Build sheet", key) }
+  expect tab.count(css(".made")) == 1
+  tab.click("Undo the move to line 7")
+  expect tab.value("Build sheet") == "\n{first_half}\n8 flour for School\n8 pasta for Deli."
+}
+
 test "a new pallet has the old one's deck and temperature, and comes after its remarks" {
   top = "{route}\nPallet 1 euro frozen # dock 4\n1. 8 crisps for School"
   tab = opened("{top}\n2. 8 flour for Deli\n# wrap twice")
