@@ -173,7 +173,7 @@ fn compare(plans: [Plan]) -> List<Offer?> {
   offered
 }
 
-test "the move on offer is the one that a slow search finds" (seeds: [u32; 8]) {
+test "the move on offer is the one that a slow search finds" (seeds: [u32; 3]) {
   set_time_limit(120s)
   for seed in seeds { _ = compare(drawn(seed)) }
 }

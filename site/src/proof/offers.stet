@@ -1,11 +1,13 @@
 // Decides what each pallet is offered: its swap, or else its best move.
 import ../notation/cartons { Entry }
-import ../notation/headings { read_label, without_number }
+import ../notation/headings { TemperatureWord, read_label, without_number }
 import ../notation/sheet { Section, read_sheet }
 import ../rules/faults { Load }
 import ../rules/limits { Limits }
-import ../rules/move { best_berth, laid_on, relieved }
+import ../rules/move { best_berth, has_room, laid_on, most_cleared, relieved }
+import ../rules/stack { Layer }
 import ../rules/swap { Swap, layers_to_lift, most_layers_searched }
+import ../rules/units { Footprint }
 import ../rules/visit { Position }
 import ./pallet { Pallet, load_of }
 import ./relocate { Move, Moved, new_heading, relocate }
@@ -27,16 +29,15 @@ pub fn accept(sheet: Str, cartons: [Entry], limits: Limits, move: Move) -> (Text
   relocate(sheet, cartons, limits, move)
 }
 
-// A stretch of the sheet with no route or query in it. Layers move only within one. `start` is the
-// line that it comes after, and `route` is the Route line that it's under.
-data Run { start: Int, route: Text }
+// Layers move only between pallets of one group. These have the same Route line, and no query
+// between them. `start` is the number of the last route or query above them.
+data Group { start: Int, route_line: Text, temperatures: List<TemperatureWord> }
 
-// What every pallet's search needs to know about the whole sheet. `runs` has the one that each
-// section starts in, or else that its bottom layer is in.
+// What every pallet's search needs to know about the whole sheet.
 data Survey {
   pallets: [Pallet],
   cartons: [Entry],
-  runs: List<Run>,
+  groups: List<Group?>,
   free_letter: Text?,
   free_number: Int,
 }
@@ -48,21 +49,28 @@ fn Survey.new(pallets: [Pallet], cartons: [Entry]) -> Survey {
   while numbers.has(free_number) { free_number += 1 }
   letters = "ABCDEFGHIJKLMNOPQRSTUVWXYZ".char_list().map(letter => "{letter}")
   free_letter = letters.first_where(letter => not names.has(letter.lower_ascii()))
-  Survey { pallets, cartons, runs: runs_of(pallets), free_letter, free_number }
+  Survey { pallets, cartons, groups: groups_of(pallets), free_letter, free_number }
 }
 
-fn runs_of(pallets: [Pallet]) -> List<Run> {
-  var runs = List<Run>(), run = Run { start: 0, route: "" }
+// A section that can neither give nor take a layer is in no group.
+fn groups_of(pallets: [Pallet]) -> List<Group?> {
+  var groups = List<Group?>(), start = 0, route_line = ""
   for pallet in pallets {
-    bottom = pallet.section.lines.find_where(line => line.meaning is :layer(_)) else 0
-    for row, line in pallet.section.lines {
-      if row == bottom { runs.push(run) }
-      if line.meaning is :route(_) { run.route = line.text }
-      if line.meaning is :route(_) | :query(_) { run.start = line.number }
+    section = pallet.section
+    takes_part = pallet.verdict() is :sound | :faulty and section.has_one_route()
+    var group: Group? = none
+    for line in section.lines {
+      if line.meaning is :route(_) { route_line = line.text }
+      if line.meaning is :route(_) | :query(_) { start = line.number }
+      if line.meaning is :layer(_) and takes_part and group is none {
+        group = Group { start, route_line, temperatures: section.temperatures() }
+      }
     }
+
+    groups.push(group)
   }
 
-  runs
+  groups
 }
 
 fn Survey.offer(self, index: Size) -> Offer? {
@@ -76,38 +84,43 @@ data Rank { is_new_pallet: Bool, faults: Int, lifts: Int }
 Rank is Ordered
 
 fn Survey.best_move(self, from: Size) -> Move? {
-  source = @pallets[from]
-  (load, limits) = (source.load, source.limits)
-  if source.verdict() != :faulty or not source.section.has_one_route() { return none }
-  if not 2 <= load.layers.size <= most_layers_searched { return none }
+  (source, group) = (@pallets[from], try @groups[from])
+  if source.verdict() != :faulty or not 2 <= source.load.layers.size <= most_layers_searched {
+    return none
+  }
 
   var best: (Move, Rank)? = none
   targets = @targets(from)
-  for at in reverse 0..load.layers.size {
-    left = relieved(load, source.faults, at, limits) else continue
-    alone = @read_alone(from, at) else continue
+  for at, layer in reverse source.load.layers {
+    left = relieved(source.load, source.faults, at, source.limits) else continue
+    alone = @read_alone(group, source, at) else continue
 
     // A safe move buries nothing on the other pallet, and can't uncover anything there.
     plain = Rank { is_new_pallet: false, faults: left.size, lifts: layers_to_lift(left) }
+    var laid = Map<Footprint, Layer>()
     for to in targets {
       target = @pallets[to]
-      if not alone.agrees_with(target.section) { continue }
-      layer = laid_on(target.load.deck, load.layers[at])
-      berth = best_berth(target.load, target.faults, layer, target.limits) else continue
-      rank = Rank { ..plain, faults: plain.faults - berth.cleared }
+      (load, faults, limits) = (target.load, target.faults, target.limits)
+      if not beats(plain.clearing(most_cleared(faults)), best) { continue }
+      if not has_room(load, layer, limits) or not alone.agrees_with(target.section) { continue }
+      if not laid.has(load.deck) { laid[load.deck] = laid_on(load.deck, layer) }
+      berth = best_berth(load, faults, laid[load.deck], limits) else continue
+      rank = plain.clearing(berth.cleared)
       if beats(rank, best) {
         best = (Move { from, layer: at, to: :onto(to, berth.level) }, rank)
       }
     }
 
     rank = Rank { ..plain, is_new_pallet: true }
-    if beats(rank, best) and @can_start_pallet(from, at) {
-      best = (Move { from, layer: at, to: :new_pallet(@new_name(from)) }, rank)
+    if beats(rank, best) and @can_start_pallet(group, source, layer) {
+      best = (Move { from, layer: at, to: :new_pallet(@new_name(source)) }, rank)
     }
   }
 
   best.map(((move, _)) => move)
 }
+
+fn Rank.clearing(self, faults: Int) -> Rank { Rank { ..self, faults: @faults - faults } }
 
 fn beats(rank: Rank, best: (Move, Rank)?) -> Bool {
   if best is some((_, least)) { rank < least } else { true }
@@ -115,42 +128,35 @@ fn beats(rank: Rank, best: (Move, Rank)?) -> Bool {
 
 // The pallets that may be given one of this one's layers.
 fn Survey.targets(self, from: Size) -> List<Size> {
-  temperatures = @pallets[from].section.temperatures()
   List.filled_by(@pallets.size, to => Size(to)).filter(to => {
-    target = @pallets[to]
     to != from
-      and @runs[to].start == @runs[from].start
-      and target.load.layers.size < most_layers_searched
-      and target.verdict() is :sound | :faulty
-      and target.section.has_one_route()
-      and target.section.temperatures() == temperatures
+      and @groups[to] == @groups[from]
+      and @pallets[to].load.layers.size < most_layers_searched
   })
 }
 
 // To read the whole sheet for each move would be too slow, so this reads one line under its route.
-fn Survey.read_under_route(self, from: Size, line: Str) -> List<Section> {
-  read_sheet("{@runs[from].route}\n{line}", @cartons, @pallets[from].load.deck)
+fn Survey.read_under_route(self, group: Group, line: Str, deck: Footprint) -> List<Section> {
+  read_sheet("{group.route_line}\n{line}", @cartons, deck)
 }
 
 // A layer's line as it would be moved. It's none if that would read differently, as the "8." of
 // "1. 8. flour" would be the layer's number.
-fn Survey.read_alone(self, from: Size, at: Position) -> Section? {
-  source = @pallets[from]
+fn Survey.read_alone(self, group: Group, source: Pallet, at: Position) -> Section? {
   line = without_number(source.line_of(at).text)
-  section = @read_under_route(from, line)[0]
+  section = @read_under_route(group, line, source.load.deck)[0]
   is_same = load_of(section).layers == [source.load.layers[at]]
   if is_same and read_label(line).number is none { section } else { none }
 }
 
-fn Survey.can_start_pallet(self, from: Size, at: Position) -> Bool {
-  source = @pallets[from]
+fn Survey.can_start_pallet(self, group: Group, source: Pallet, layer: Layer) -> Bool {
   deck = source.load.deck
-  load = Load { deck, layers: [laid_on(deck, source.load.layers[at])] }
-  heading = new_heading(@new_name(from), source.section)
-  load.faults(source.limits).is_empty() and @read_under_route(from, heading).size == 2
+  load = Load { deck, layers: [laid_on(deck, layer)] }
+  heading = new_heading(@new_name(source), source.section)
+  load.faults(source.limits).is_empty() and @read_under_route(group, heading, deck).size == 2
 }
 
-fn Survey.new_name(self, from: Size) -> Text {
-  is_letter = @pallets[from].section.name() is [word] and not word[0].is_digit()
+fn Survey.new_name(self, source: Pallet) -> Text {
+  is_letter = source.section.name() is [word] and not word[0].is_digit()
   if is_letter and @free_letter is some(letter) { letter } else { "{@free_number}" }
 }

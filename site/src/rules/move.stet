@@ -2,7 +2,7 @@
 import ./faults { Fault, Load }
 import ./limits { Limits }
 import ./measures { Place, are_distinct, are_the_faults, excess_at, is_marked, place_of }
-import ./stack { Layer }
+import ./stack { Layer, ledge, overload, weight_of }
 import ./swap { is_improvement }
 import ./units { Footprint }
 import ./visit { Position }
@@ -91,15 +91,77 @@ pub fn best_berth(load: Load, faults: [Fault], layer: Layer, limits: Limits) -> 
     every level: Position { not is_no_worse_with(load, layer, level, limits) }
   }
 
+  if layer.footprint().overhang(load.deck) > limits.max_overhang { return none }
   var best: Berth? = none
-  for level in reverse 0..=load.layers.size {
+  for level in reverse lowest_level(load, layer)..=highest_level(load, layer) {
+    if best is some(berth) and faults.count(it => could_clear(it, level)) <= berth.cleared {
+      continue
+    }
+
+    if not suits_neighbours(load, layer, level, limits) { continue }
     (before, after) = (around_gap(faults, level), with_layer(load, layer, level).faults(limits))
     if not after.all(fault => fault.is_among(before)) { continue }
     cleared = faults.size - after.size
-    if best is none or best is some(other) and cleared > other.cleared {
-      best = Berth { level, cleared }
-    }
+    if cleared > (best?.cleared else -1) { best = Berth { level, cleared } }
   }
 
   best
+}
+
+// One more layer can spread a load or fill out a ledge, but can mend nothing else.
+pub fn most_cleared(faults: [Fault]) -> Int {
+  faults.count(fault => fault.kind is :crushed | :ledge)
+}
+
+// As the pallet is built, it has to touch the layer that it helps.
+fn could_clear(fault: Fault, level: Position) -> Bool {
+  match (fault.kind, fault.stage) {
+    (:crushed, :built) => fault.layer.map(at => at + 1) == level
+    (:ledge, :built) => fault.layer == level
+    (_, stage) => stage is :rebuilt(_)
+  }
+}
+
+// A lorry has tens of thousands of moves, and they're searched at every keystroke. The rest of this
+// file rules most of them out by a glance at the pallet as it would be built.
+
+// This doesn't depend on how the layer is laid out.
+pub fn has_room(load: Load, layer: Layer, limits: Limits) -> Bool {
+  load.height(limits) + layer.carton.height <= limits.max_height
+    and (layer.weight() == 0 or load.weight(limits) + layer.weight() <= limits.max_kg * 1000)
+}
+
+// Any lower, and the layer would be buried.
+fn lowest_level(load: Load, layer: Layer) -> Position {
+  if load.layers.find_last_where(it => it.stop > layer.stop) is some(at) { at + 1 } else { 0 }
+}
+
+// Any higher, and it would bury a layer or crush one.
+fn highest_level(load: Load, layer: Layer) -> Position {
+  var above = weight_of(load.layers)
+  for at, beneath in load.layers {
+    if beneath.stop < layer.stop { return at }
+    next = load.layers.get(at + 1) else break
+    above -= beneath.weight()
+    if layer.weight() > 0 and above + layer.weight() > beneath.capacity(next) { return at + 1 }
+  }
+
+  load.layers.size
+}
+
+// Whether it and the two layers that it touches would be no more crushed, or out on a ledge.
+fn suits_neighbours(load: Load, layer: Layer, level: Position, limits: Limits) -> Bool {
+  require level <= load.layers.size
+
+  layers = load.layers
+  if level > 0 {
+    beneath = layers[level - 1]
+    if layer.footprint().overhang(beneath.footprint()) > limits.max_ledge { return false }
+    crush = weight_of(layers[level..]) + layer.weight() - beneath.capacity(layer)
+    if crush > 0 and crush > overload(layers, level - 1) { return false }
+  }
+
+  next = layers.get(level) else return true
+  next.footprint().overhang(layer.footprint()) <= max(limits.max_ledge, ledge(layers, level))
+    and weight_of(layers[level..]) <= layer.capacity(next)
 }

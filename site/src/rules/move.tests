@@ -1,4 +1,5 @@
 import ./fixtures { crisps, deck, pasta, tins }
+import ./stack { Carton }
 
 // The positions of the layers that the pallet would be better without.
 fn spare(layers: List<Layer>) -> List<Int> {
@@ -44,6 +45,17 @@ test "any fault of the layer itself is new, though its neighbour has the same on
 
 test "a lower place is chosen if it mends a fault" {
   expect berth([tins(4, 1), tins(9, 1)], tins(6, 1)) == (1, 1)
+
+  // Five tins put 50 kg on two cartons of pasta, but a weightless layer would spread that over
+  // eight.
+  narrow = Carton { ..tins(1, 1).carton, length: 200, width: 200 }
+  small = Layer(narrow, 5, 1, deck)
+  limits = Limits { max_ledge: 1000 }
+  air = Layer(Carton { ..tins(1, 1).carton, weight: 0 }, 8, 1, deck)
+  expect berth([pasta(8, 1), small], air, limits: limits) == (1, 1)
+
+  // Once stop 2 is made, the nine would stand on the four, unless the six are between them.
+  expect berth([tins(4, 3), tins(6, 2), tins(9, 3)], tins(6, 3)) == (1, 1)
 }
 
 test "to be exactly at a limit isn't a fault" {
