@@ -11,7 +11,7 @@ It runs in the browser with no server, and keeps your work there. It's written i
 
 ## Using it
 
-The page opens on one of four samples. For your own work, choose **Sheets and samples**, then **My sheets**. Under **Cartons**, give each carton's size, its weight and the most that one can have on top. Six columns from a spreadsheet will do too.
+The page opens on one of five samples. For your own work, choose **Sheets and samples**, then **My sheets**. Under **Cartons**, give each carton's size, its weight and the most that one can have on top. Six columns from a spreadsheet will do too.
 
     flour 400x300x200 12kg holds 90kg
     eggs: 40 × 30 × 24 cm, 7.5 kg, max 12 kg

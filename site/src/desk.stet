@@ -129,6 +129,4 @@ pub fn undo_change(pallet: Size) {
   change_sheet(sheet, kept)
 }
 
-fn change_sheet(sheet: Str, made: Changes) {
-  step_to(Version { job: Job { ..@job, sheet }, made })
-}
+fn change_sheet(sheet: Str, made: Changes) { step_to(Version { job: Job { ..@job, sheet }, made }) }

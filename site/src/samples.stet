@@ -11,6 +11,7 @@ pub table Folder | title: Str            | lesson: Str {
   monday         | "Monday's run"        | "Two mistakes, and a swap for each"
   kerbside       | "Trouble at the kerb" | "Fine on the dock, crushed on the way"
   tight          | "A tight fit"         | "Overhang, height and weight"
+  next_door      | "Room next door"      | "No swap helps, but a move does"
   hurried        | "Written in a hurry"  | "What's forgiven, and what's queried"
 }
 
@@ -22,6 +23,7 @@ pub fn Folder.original(self) -> Job {
     :monday => Job { sheet: monday, cartons }
     :kerbside => Job { sheet: kerbside, cartons }
     :tight => Job { sheet: tight, cartons }
+    :next_door => Job { sheet: next_door, cartons }
     :hurried => Job { sheet: hurried, cartons }
   }
 }
@@ -82,8 +84,8 @@ const kerbside = """
   """
 
 const tight = """
-  # No swap will mend these. Try changing
-  # a count, or one of the house limits.
+  # No swap will mend these. Accept a move,
+  # or change a count or a house limit.
   Route: Market Hall, County Hospital
 
   Pallet A (euro)
@@ -103,6 +105,35 @@ const tight = """
   Pallet C
   4 tinned tomatoes for County Hospital
   10 pasta for Market Hall
+
+  """
+
+const next_door = """
+  # No swap will mend these, but moves will.
+  # A caret shows where each line would go.
+  Route: Corner Deli, Hill School
+
+  Pallet A
+  8 eggs for Hill School
+  10 flour for Corner Deli  # side door
+
+  Pallet B
+  10 tinned tomatoes for Hill School
+  8 crisps for Corner Deli
+
+  Pallet C
+  10 flour for Hill School
+  10 flour for Hill School
+  8 pasta for Hill School
+  8 pasta for Corner Deli
+  8 pasta for Corner Deli
+  8 crisps for Corner Deli
+  6 crisps for Corner Deli
+
+  Pallet D chilled
+  # These can't join an ambient pallet.
+  4 lettuce for Hill School
+  5 apples for Corner Deli
 
   """
 

@@ -1,18 +1,25 @@
 import ./notation/cartons { read_cartons }
 import ./notation/sheet { read_sheet }
 import ./proof/note { Note }
+import ./proof/offers { accept, offers }
 import ./proof/pallet { Pallet }
-import ./proof/transpose { offer }
+import ./proof/summary { summarize }
 import ./rules/limits { Limits }
 
-// Each pallet's verdict, its notes by their lines, and the swap that it's offered.
+fn checked(job: Job) -> List<Pallet> {
+  limits = Limits {}
+  read_sheet(job.sheet, read_cartons(job.cartons), limits.deck()).map(it => Pallet(it, limits))
+}
+
+// Each pallet's verdict, its notes by their lines, and the swap or move that it's offered.
 fn findings(folder: Folder) -> List<Text> {
-  (job, limits) = (folder.original(), Limits {})
-  sections = read_sheet(job.sheet, read_cartons(job.cartons), limits.deck())
-  sections.filter(section => section.is_pallet()).flat_map(section => {
-    pallet = Pallet(section, limits)
-    var found: List<Text> = [pallet.verdict().stamp]
-    for line in section.lines {
+  pallets = checked(folder.original())
+  var found = List<Text>()
+  for index, offer in offers(pallets, read_cartons(cartons)) {
+    pallet = pallets[index]
+    if not pallet.section.is_pallet() { continue }
+    found.push(pallet.verdict().stamp)
+    for line in pallet.section.lines {
       if line.meaning is :query(query) { found.push("{line.number}: {query.question}") }
       for fault in pallet.faults_on(line) {
         note = Note(pallet, fault)
@@ -20,12 +27,17 @@ fn findings(folder: Folder) -> List<Text> {
       }
     }
 
-    if offer(pallet) is some(swap) {
+    if offer is some(:swap(swap)) {
       found.push("Swap {pallet.line_of(swap.lower).number} and {pallet.line_of(swap.upper).number}")
     }
 
-    found
-  })
+    if offer is some(:move(move)) {
+      to = if move.to is :new_pallet(name) { "a new {name}" } else { pallets[move.host()].title() }
+      found.push("Move {pallet.line_of(move.layer).number} to {to}")
+    }
+  }
+
+  found
 }
 
 expect findings(:own).is_empty()
@@ -49,17 +61,48 @@ expect findings(:kerbside) == [
   "To correct",
   "12: Crushed once restacked at stop 2: 27.6 kg on a layer that holds 24 kg",
   "13: Buried: stop 2 is under 27.6 kg for later stops",
+  "Move 14 to a new C",
 ]
 
 expect findings(:tight) == [
   "To correct",
   "7: Overhang: 100 mm past the deck, with 20 mm allowed",
+  "Move 7 to Pallet C",
   "To correct",
   "15: Too heavy: 828 kg, with 750 kg allowed",
   "17: Too tall: 1810 mm, with 1600 mm allowed",
+  "Move 12 to Pallet C",
   "To correct",
   "21: Overhang: 200 mm past line 20, with 150 mm allowed",
+  "Move 21 to a new D",
 ]
+
+expect findings(:next_door) == [
+  "To correct",
+  "6: Crushed: 120 kg on a layer that holds 96 kg",
+  "Move 7 to Pallet B",
+  "Sound",
+  "To correct",
+  "20: Too tall: 1770 mm, with 1600 mm allowed",
+  "Move 20 to Pallet B",
+  "To correct",
+  "24: Crushed: 65 kg on a layer that holds 56 kg",
+  "Move 25 to a new E",
+]
+
+test "three moves mend “Room next door”, whichever end she starts from" {
+  is_from_top = each(true, false)
+  var job = Folder.next_door.original()
+  for _ in 0..3 {
+    offered = offers(checked(job), read_cartons(cartons)).filter_map(offer => offer)
+    some(:move(move)) =
+      (if is_from_top { offered.first() } else { offered.last() }) else panic("a move is offered")
+    job.sheet =
+      (accept(job.sheet, read_cartons(cartons), Limits {}, move) else panic("it's made")).0
+  }
+
+  expect summarize(checked(job))?.headline == "Passed for loading"
+}
 
 expect findings(:hurried) == [
   "Sound",

@@ -20,7 +20,7 @@ const sheet_topics = [
       + "Divide them with commas, semicolons, bars, tabs, arrows or “then”. If there are none of those, "
       + "a dash or a slash with a space on each side divides them. “And” and “to” never do. "
       + "Before the colon may come only names such as a pallet has, times and “van”. Other words go "
-      + "after a # at the end of the line. With no route, use stop numbers.",
+      + "after a # at the end of the line. With no route, use stop numbers, but no moves are offered.",
   },
   Topic {
     title: "Pallets",
@@ -28,10 +28,10 @@ const sheet_topics = [
     explanation: "Each starts at its heading, and has the house's deck unless you give another. "
       + "After “Pallet” or “Plt” may come a name. That's one letter, or a whole number with up to two "
       + "letters before it and one after it, such as #3, 2b or PL-0042. Then you can give one deck, in "
-      + "millimetres or as euro, eur or epal, and the words chilled, frozen or ambient, which change "
-      + "nothing. Other words go after a #, and a heading with such a remark needs a name. Any other "
-      + "heading is queried, and starts no new pallet. So is one that has an earlier pallet's name, "
-      + "unless a route lies between them.",
+      + "millimetres or as euro, eur or epal, and the words chilled, frozen or ambient, which say where "
+      + "its layers may be moved. Other words go after a #, and a heading with such a remark needs a "
+      + "name. Any other heading is queried, and starts no new pallet. So is one that has an earlier "
+      + "pallet's name, unless a route lies between them.",
   },
   Topic {
     title: "Layers",
@@ -56,6 +56,24 @@ const sums = [
   ),
 ]
 
+const corrections = [
+  (
+    "Swaps.",
+    "Two layers of one pallet change places. That's offered only if it clears or eases a fault, and makes none new or worse.",
+  ),
+  (
+    "Moves.",
+    "If no swap helps, one layer may go to another pallet, on the same terms, and a caret shows where. "
+      + "That pallet has to be under the same Route line, with no query between the two, and have the "
+      + "same temperature words. None counts as ambient. “Van:” isn't read, so give each van its own "
+      + "Route line. A new pallet is the last resort. The moved line loses its layer number.",
+  ),
+  (
+    "Undo.",
+    "The margin can undo a swap or a move until something else changes one of its pallets. What you've done since to other pallets is kept.",
+  ),
+]
+
 pub view Guide(on.close) {
   <dialog.Sheet side={:right} class="guide" aria-label="Guide" on.close={on.close()}>
     <div class="guide-head">
@@ -67,6 +85,10 @@ pub view Guide(on.close) {
     <div class="topic">
       <h3>"How it's checked"</h3>
       for (name, rule) in sums key name { <p><b>{name}</b>" {rule}"</p> }
+    </div>
+    <div class="topic">
+      <h3>"What the margin offers"</h3>
+      for (name, rule) in corrections key name { <p><b>{name}</b>" {rule}"</p> }
       <p class="aside">"The arrow keys turn the pages. Your sheets never leave this browser."</p>
     </div>
   </dialog.Sheet>

@@ -5,6 +5,7 @@ test "the guide's examples can be read" with test_tabs {
   tab = open_tab("/")
   tab.click("Guide")
   expect tab.is_visible("How to write a sheet")
+  expect tab.has_text(css(".guide"), "Moves. If no swap helps, one layer may go to another pallet")
   tab.click("Close")
   expect not tab.is_visible("How to write a sheet")
 
