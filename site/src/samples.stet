@@ -84,7 +84,7 @@ const kerbside = """
   """
 
 const tight = """
-  # No swap will mend these. Accept a move,
+  # No swap will mend these. Try a move,
   # or change a count or a house limit.
   Route: Market Hall, County Hospital
 
@@ -109,8 +109,8 @@ const tight = """
   """
 
 const next_door = """
-  # No swap will mend these, but moves will.
-  # A caret shows where each line would go.
+  # No swap helps here, but moves do.
+  # Carets show where the lines would go.
   Route: Corner Deli, Hill School
 
   Pallet A

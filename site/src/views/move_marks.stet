@@ -4,23 +4,15 @@ import ../desk
 import ../proof/pallet { Pallet }
 import ../proof/relocate { Move, Moved }
 import ../rules/move { without_layer }
-import ./swap_marks { benefit }
+import ./swap_marks { MadeNote, OfferNote, benefit }
 
 pub view MoveOffer(pallet: Pallet, move: Move, on.accept) {
   line = pallet.line_of(move.layer).number
   left = without_layer(pallet.load, move.layer).faults(pallet.limits)
 
-  <div class="pencilled offer">
-    <abbr title="Transfer">"tr"</abbr>
-    <p>"Move line {line} to {destination(move)}? {benefit(pallet, left.size)}"</p>
-    <button
-      class="primary small screen-only"
-      aria-label="Accept the move of line {line}"
-      on.click={on.accept()}
-    >
-      "Accept"
-    </button>
-  </div>
+  <OfferNote meaning="Transfer" change="move of line {line}" on.accept={on.accept()}>
+    "Move line {line} to {destination(move)}? {benefit(pallet, left.size)}"
+  </OfferNote>
 }
 
 fn destination(move: Move) -> Text {
@@ -56,11 +48,7 @@ pub view MoveMade(moved: Moved, on.undo) {
   target = desk.pallets[moved.to]
   line = target.line_of(moved.level).number
 
-  <div class="pencilled made screen-only">
-    <abbr title="Let it stand as it was">"stet"</abbr>
-    <p>"You moved a layer to {target.title()}, where it's line {line}."</p>
-    <button class="small" aria-label="Undo the move to line {line}" on.click={on.undo()}>
-      "Undo"
-    </button>
-  </div>
+  <MadeNote change="move to line {line}" on.undo={on.undo()}>
+    "You moved a layer to {target.title()}, where it's line {line}."
+  </MadeNote>
 }

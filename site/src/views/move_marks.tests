@@ -169,3 +169,13 @@ test "each pallet of “A tight fit” is offered a move, and “Monday's run”
     "Line 21 would go here, on a new Pallet D",
   ]
 }
+
+test "no run of clicks and keys makes a page of moves panic" {
+  set_time_limit(120s)
+  tab = open_tab("/")
+  tab.click("Sheets and samples")
+  tab.click("Room next door")
+  for line in [25, 20, 7] { tab.click("Accept the move of line {line}") }
+  expect tab.is_visible("Passed for loading")
+  tab.run_random_steps(40)
+}

@@ -20,12 +20,25 @@ pub view SwapOffer(pallet: Pallet, swap: Swap, on.accept) {
   lines = lines_of(pallet, swap)
   left = swap.faults_left(pallet.load, pallet.limits)
 
+  <OfferNote meaning="Transpose" change="swap of {lines}" on.accept={on.accept()}>
+    "Swap {lines}? {benefit(pallet, left.size)}"
+  </OfferNote>
+}
+
+pub view SwapMade(pallet: Pallet, swap: Swap, on.undo) {
+  lines = lines_of(pallet, swap)
+
+  <MadeNote change="swap of {lines}" on.undo={on.undo()}>"You swapped {lines}."</MadeNote>
+}
+
+// A move is pencilled in with these too. `meaning` is what "tr" stands for.
+pub view OfferNote(meaning: Str, change: Str, children: view(), on.accept) {
   <div class="pencilled offer">
-    <abbr title="Transpose">"tr"</abbr>
-    <p>"Swap {lines}? {benefit(pallet, left.size)}"</p>
+    <abbr title={meaning}>"tr"</abbr>
+    <p>children()</p>
     <button
       class="primary small screen-only"
-      aria-label="Accept the swap of {lines}"
+      aria-label="Accept the {change}"
       on.click={on.accept()}
     >
       "Accept"
@@ -33,13 +46,11 @@ pub view SwapOffer(pallet: Pallet, swap: Swap, on.accept) {
   </div>
 }
 
-pub view SwapMade(pallet: Pallet, swap: Swap, on.undo) {
-  lines = lines_of(pallet, swap)
-
+pub view MadeNote(change: Str, children: view(), on.undo) {
   <div class="pencilled made screen-only">
     <abbr title="Let it stand as it was">"stet"</abbr>
-    <p>"You swapped {lines}."</p>
-    <button class="small" aria-label="Undo the swap of {lines}" on.click={on.undo()}>"Undo"</button>
+    <p>children()</p>
+    <button class="small" aria-label="Undo the {change}" on.click={on.undo()}>"Undo"</button>
   </div>
 }
 
