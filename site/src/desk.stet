@@ -3,10 +3,9 @@ import json { Json }
 import storage
 import extra/undo { History }
 import ./notation/cartons { read_cartons }
-import ./notation/sheet { read_sheet }
 import ./proof/changes { Change, Changes }
 import ./proof/offers
-import ./proof/pallet { Pallet }
+import ./proof/pallet { pallets_in }
 import ./proof/relocate { Move }
 import ./proof/transpose
 import ./rules/limits { Limits }
@@ -29,8 +28,7 @@ pub live limits = @saved.value.limits
 pub live cartons = read_cartons(@job.cartons)
 
 // The lines above the first heading count as a pallet here, even if they have no layers.
-pub live pallets =
-  read_sheet(@job.sheet, @cartons, @limits.deck()).map(section => Pallet(section, @limits))
+pub live pallets = pallets_in(@job.sheet, @cartons, @limits)
 
 pub live on_offer = offers.offers(@pallets, @cartons)
 

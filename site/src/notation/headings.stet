@@ -26,6 +26,8 @@ pub fn read_label(line: Str) -> Label {
 }
 
 fn without_bullet(line: Str) -> Str {
+  claim result.size <= line.size and result.bytes == line.bytes[line.size - result.size..]
+
   unicode.split_prefix_where(line, c => c.is_space() or c is '-' | '*' | '•').1
 }
 

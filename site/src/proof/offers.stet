@@ -1,48 +1,124 @@
 // Decides what each pallet is offered: its swap, or else its best move.
 import ../notation/cartons { Entry }
 import ../notation/headings { TemperatureWord, read_label, without_number }
+import ../notation/names { Name }
 import ../notation/sheet { Section, read_sheet }
-import ../rules/faults { Load }
 import ../rules/limits { Limits }
-import ../rules/move { best_berth, has_room, laid_on, most_cleared, relieved }
+import ../rules/move {
+  best_berth, has_room, is_better_without, is_no_worse_with, laid_on, most_cleared, on_its_own,
+  relieved,
+}
+import ../rules/safety { is_safely_built }
 import ../rules/stack { Layer }
 import ../rules/swap { Swap, layers_to_lift, most_layers_searched }
 import ../rules/units { Footprint }
 import ../rules/visit { Position }
-import ./pallet { Pallet, load_of }
-import ./relocate { Move, Moved, new_heading, relocate }
+import ./pallet { Pallet, load_of, pallets_in }
+import ./relocate { Goods, Move, Moved, manifest_of, new_heading, relocate }
 import ./transpose
 
 pub type Offer = swap(Swap) | move(Move)
 
+// A pallet is offered its swap if it has one, and otherwise only a safe move of its own layer.
+spec fn is_due(offer: Offer?, index: Int, pallets: [Pallet]) -> Bool {
+  require 0 <= index < pallets.size
+
+  swap = transpose.offer(pallets[index])
+  match offer {
+    some(:swap(offered)) => swap == offered
+    some(:move(move)) => swap is none and move.from == index and is_safe(move, pallets)
+    none => swap is none
+  }
+}
+
+// The pallet that's left is better for it, and the one that's reached is no worse, has the same
+// route and temperature, and has no query.
+spec fn is_safe(move: Move, pallets: [Pallet]) -> Bool {
+  source = pallets.get(move.from) else return false
+  layer = source.load.layers.get(move.layer) else return false
+  source.verdict() == :faulty
+    and not source.section.route.is_empty()
+    and 2 <= source.load.layers.size <= 24
+    and is_better_without(source.load, move.layer, source.limits)
+    and match move.to {
+      :onto(to, level) => to != move.from
+        and pallets.get(to) is some(target)
+        and can_share(source, target)
+        and is_no_worse_with(target.load, laid_on(target.load.deck, layer), level, target.limits)
+      :new_pallet(_) => is_safely_built(on_its_own(layer, source.load.deck), source.limits)
+    }
+}
+
+spec fn can_share(source: Pallet, target: Pallet) -> Bool {
+  target.verdict() is :sound | :faulty
+    and target.load.layers.size < 24
+    and target.section.route == source.section.route
+    and target.section.temperatures() == source.section.temperatures()
+}
+
 // There's an item for each of the sheet's sections.
 pub fn offers(pallets: [Pallet], cartons: [Entry]) -> List<Offer?> {
+  claim result.size == pallets.size
+  claim every index, offer in result { is_due(offer, index, pallets) }
+
   survey = Survey(pallets, cartons)
   List.filled_by(pallets.size, index => survey.offer(index))
 }
 
 // Returns the sheet with the move made, or none if it isn't on offer.
 pub fn accept(sheet: Str, cartons: [Entry], limits: Limits, move: Move) -> (Text, Moved)? {
-  pallets = read_sheet(sheet, cartons, limits.deck()).map(section => Pallet(section, limits))
+  spec before = read_sheet(sheet, cartons, limits.deck())
+  claim if result is not none and pallets_in(sheet, cartons, limits) returns pallets {
+    is_safe(move, pallets)
+  }
+
+  claim result is none or result == relocate(sheet, cartons, limits, move)
+
+  // No carton is lost or gained, or changes its stop, its route or its temperature.
+  claim if result is some((corrected, _)) {
+    after = read_sheet(corrected, cartons, limits.deck())
+    every goods: Goods {
+      goods.layers_in(after.map(manifest_of)) == goods.layers_in(before.map(manifest_of))
+    }
+  }
+
+  pallets = pallets_in(sheet, cartons, limits)
   if move.from >= pallets.size { return none }
   if Survey(pallets, cartons).offer(move.from) != :move(move) { return none }
+  prove move.is_between_like(before.map(manifest_of))
   relocate(sheet, cartons, limits, move)
 }
 
 // Layers move only between pallets of one group. These have the same Route line, and no query
 // between them. `start` is the number of the last route or query above them.
-data Group { start: Int, route_line: Text, temperatures: List<TemperatureWord> }
+data Group { start: Int, route_line: Text, route: List<Name>, temperatures: List<TemperatureWord> }
 
 // What every pallet's search needs to know about the whole sheet.
-data Survey {
+type Survey {
   pallets: [Pallet],
   cartons: [Entry],
   groups: List<Group?>,
   free_letter: Text?,
   free_number: Int,
 }
+  claim are_grouped(@pallets, @groups)
+
+spec fn are_grouped(pallets: [Pallet], groups: [Group?]) -> Bool {
+  groups.size == pallets.size and every at, pallet in pallets {
+    if groups[at] is some(group) { is_in(group, pallet) }
+  }
+}
+
+spec fn is_in(group: Group, pallet: Pallet) -> Bool {
+  pallet.verdict() is :sound | :faulty
+    and not group.route.is_empty()
+    and group.route == pallet.section.route
+    and group.temperatures == pallet.section.temperatures()
+}
 
 fn Survey.new(pallets: [Pallet], cartons: [Entry]) -> Survey {
+  claim result.pallets == pallets
+
   names = Set.of(pallets.map(pallet => pallet.section.name().join(" ")))
   numbers = Set.of(names.keys().filter_map(name => name.to_int()))
   var free_number = 1
@@ -54,16 +130,27 @@ fn Survey.new(pallets: [Pallet], cartons: [Entry]) -> Survey {
 
 // A section that can neither give nor take a layer is in no group.
 fn groups_of(pallets: [Pallet]) -> List<Group?> {
+  claim are_grouped(pallets, result)
+
   var groups = List<Group?>(), start = 0, route_line = ""
-  for pallet in pallets {
+  for at, pallet in pallets {
+    invariant are_grouped(pallets[..at], groups)
+
     section = pallet.section
     takes_part = pallet.verdict() is :sound | :faulty and section.has_one_route()
     var group: Group? = none
     for line in section.lines {
+      invariant if group is some(found) { is_in(found, pallet) }
+
       if line.meaning is :route(_) { route_line = line.text }
       if line.meaning is :route(_) | :query(_) { start = line.number }
       if line.meaning is :layer(_) and takes_part and group is none {
-        group = Group { start, route_line, temperatures: section.temperatures() }
+        group = Group {
+          start,
+          route_line,
+          route: section.route,
+          temperatures: section.temperatures(),
+        }
       }
     }
 
@@ -74,6 +161,9 @@ fn groups_of(pallets: [Pallet]) -> List<Group?> {
 }
 
 fn Survey.offer(self, index: Size) -> Offer? {
+  require index < @pallets.size
+  claim is_due(result, index, @pallets)
+
   if transpose.offer(@pallets[index]) is some(swap) { return :swap(swap) }
   :move(try @best_move(index))
 }
@@ -84,6 +174,8 @@ data Rank { is_new_pallet: Bool, faults: Int, lifts: Int }
 Rank is Ordered
 
 fn Survey.best_move(self, from: Size) -> Move? {
+  claim if result is some(move) { move.from == from and is_safe(move, @pallets) }
+
   (source, group) = (@pallets[from], try @groups[from])
   if source.verdict() != :faulty or not 2 <= source.load.layers.size <= most_layers_searched {
     return none
@@ -92,6 +184,8 @@ fn Survey.best_move(self, from: Size) -> Move? {
   var best: (Move, Rank)? = none
   targets = @targets(from)
   for at, layer in reverse source.load.layers {
+    invariant if best is some((move, _)) { move.from == from and is_safe(move, @pallets) }
+
     left = relieved(source.load, source.faults, at, source.limits) else continue
     alone = @read_alone(group, source, at) else continue
 
@@ -99,6 +193,9 @@ fn Survey.best_move(self, from: Size) -> Move? {
     plain = Rank { is_new_pallet: false, faults: left.size, lifts: layers_to_lift(left) }
     var laid = Map<Footprint, Layer>()
     for to in targets {
+      invariant if best is some((move, _)) { move.from == from and is_safe(move, @pallets) }
+      invariant every deck, it in laid { it == laid_on(deck, layer) }
+
       target = @pallets[to]
       (load, faults, limits) = (target.load, target.faults, target.limits)
       if not beats(plain.clearing(most_cleared(faults)), best) { continue }
@@ -128,6 +225,11 @@ fn beats(rank: Rank, best: (Move, Rank)?) -> Bool {
 
 // The pallets that may be given one of this one's layers.
 fn Survey.targets(self, from: Size) -> List<Size> {
+  require from < @pallets.size and @groups[from] is not none
+  claim every to in result {
+    to != from and to < @pallets.size and can_share(@pallets[from], @pallets[to])
+  }
+
   List.filled_by(@pallets.size, to => Size(to)).filter(to => {
     to != from
       and @groups[to] == @groups[from]
@@ -150,10 +252,14 @@ fn Survey.read_alone(self, group: Group, source: Pallet, at: Position) -> Sectio
 }
 
 fn Survey.can_start_pallet(self, group: Group, source: Pallet, layer: Layer) -> Bool {
+  claim if result {
+    is_safely_built(on_its_own(layer, source.load.deck), source.limits)
+  }
+
   deck = source.load.deck
-  load = Load { deck, layers: [laid_on(deck, layer)] }
   heading = new_heading(@new_name(source), source.section)
-  load.faults(source.limits).is_empty() and @read_under_route(group, heading, deck).size == 2
+  on_its_own(layer, deck).faults(source.limits).is_empty()
+    and @read_under_route(group, heading, deck).size == 2
 }
 
 fn Survey.new_name(self, source: Pallet) -> Text {

@@ -1,5 +1,6 @@
 // Checks one section of a sheet, and gives its verdict.
-import ../notation/sheet { Line, Section }
+import ../notation/cartons { Entry }
+import ../notation/sheet { Line, Section, read_sheet }
 import ../rules/faults { Fault, Load, Stage }
 import ../rules/limits { Limits }
 import ../rules/measures { aboard_after, are_the_faults, piled_at }
@@ -42,6 +43,14 @@ pub fn Pallet.new(section: Section, limits: Limits) -> Pallet {
 
   load = load_of(section)
   Pallet { section, limits, faults: load.faults(limits), load }
+}
+
+pub fn pallets_in(sheet: Str, cartons: [Entry], limits: Limits) -> List<Pallet> {
+  spec sections = read_sheet(sheet, cartons, limits.deck())
+  claim result.size == sections.size
+  claim every at, pallet in result { pallet.section == sections[at] and pallet.limits == limits }
+
+  read_sheet(sheet, cartons, limits.deck()).map(section => Pallet(section, limits))
 }
 
 pub fn Pallet.verdict(self) -> Verdict {

@@ -3,10 +3,12 @@ import unicode
 import ../notation/cartons { Entry }
 import ../notation/headings { TemperatureWord, without_number }
 import ../notation/names { Name }
-import ../notation/sheet { Line, Section, read_sheet }
+import ../notation/sheet { Line, Section, are_consecutive, lines_in, read_sheet }
 import ../rules/faults { Load }
 import ../rules/limits { Limits }
-import ../rules/move { laid_on, with_layer, without_layer }
+import ../rules/move { laid_on, on_its_own, with_layer, without_layer }
+import ../rules/stack { Carton, Stop }
+import ../rules/units { Count }
 import ../rules/visit { Position }
 import ./pallet { load_of }
 
@@ -79,7 +81,39 @@ pub fn manifest_of(section: Section) -> Manifest {
   }
 }
 
+// A layer as its customer knows it, whichever pallet it's on.
+pub data Goods {
+  carton: Carton,
+  count: Count,
+  stop: Stop,
+  route: List<Name>,
+  temperatures: List<TemperatureWord>,
+}
+
+pub spec fn Goods.layers_in(self, manifests: [Manifest]) -> Int {
+  manifests.sum(manifest => @layers_on(manifest))
+}
+
+spec fn Goods.layers_on(self, manifest: Manifest) -> Int {
+  if manifest.route != @route or manifest.temperatures != @temperatures { return 0 }
+  manifest.load.layers.count(it => it.carton == @carton and it.count == @count and it.stop == @stop)
+}
+
+// Whether the pallet that the layer goes to has the same route and temperature as its own.
+pub spec fn Move.is_between_like(self, manifests: [Manifest]) -> Bool {
+  :onto(to, _) = @to else return true
+  to != @from
+    and manifests.get(@from) is some(source)
+    and manifests.get(to) is some(target)
+    and target.route == source.route
+    and target.temperatures == source.temperatures
+}
+
 pub fn Move.applied_to(self, manifests: [Manifest]) -> List<Manifest> {
+  claim if @is_between_like(manifests) {
+    every goods: Goods { goods.layers_in(result) == goods.layers_in(manifests) }
+  }
+
   source = manifests[@from]
   layer = source.load.layers[@layer]
   var moved = manifests.list()
@@ -90,7 +124,7 @@ pub fn Move.applied_to(self, manifests: [Manifest]) -> List<Manifest> {
       moved[pallet].load = with_layer(target, laid_on(target.deck, layer), level)
     }
     :new_pallet(_) => {
-      load = Load { deck: source.load.deck, layers: [laid_on(source.load.deck, layer)] }
+      load = on_its_own(layer, source.load.deck)
       moved.insert(@from + 1, Manifest { ..source, load, queried: [] })
     }
   }
@@ -101,6 +135,14 @@ pub fn Move.applied_to(self, manifests: [Manifest]) -> List<Manifest> {
 // Returns the new text, and what's needed to undo it. It's none if that text would be read as
 // anything but the same pallets with this one layer moved, or couldn't be undone exactly.
 pub fn relocate(sheet: Str, cartons: [Entry], limits: Limits, move: Move) -> (Text, Moved)? {
+  spec before = read_sheet(sheet, cartons, limits.deck())
+  claim if result is some((corrected, moved)) {
+    after = read_sheet(corrected, cartons, limits.deck())
+    has_one_line_moved(before, move, corrected)
+      and after.map(manifest_of) == move.applied_to(before.map(manifest_of))
+      and moved.taken_back(after) == sheet
+  }
+
   sections = read_sheet(sheet, cartons, limits.deck())
   corrected = with_line_moved(sections, move)
   reread = read_sheet(corrected, cartons, limits.deck())
@@ -116,12 +158,37 @@ pub fn relocate(sheet: Str, cartons: [Entry], limits: Limits, move: Move) -> (Te
   (corrected, moved)
 }
 
+// The other lines are as they were typed and in order. Somewhere among them is the moved one, with
+// just a blank line and a heading before it if it starts a pallet.
+spec fn has_one_line_moved(sections: [Section], move: Move, corrected: Str) -> Bool {
+  source = sections.get(move.from) else return false
+  line = source.layer_lines().get(move.layer) else return false
+  typed = lines_in(sections).map(it => it.text)
+  if not 1 <= line.number <= typed.size { return false }
+  others = typed.without(line.number - 1)
+  added = move.new_lines(source)
+  typed[line.number - 1] == line.text
+    and added.size == (if move.to is :new_pallet(_) { 3 } else { 1 })
+    and added.last() == without_number(line.text)
+    and any at in 0..=others.size {
+      corrected == (others[..at] + added + others[at..]).join("\n")
+    }
+}
+
 fn with_line_moved(sections: [Section], move: Move) -> Text {
+  proved require are_consecutive(lines_in(sections))
+  claim has_one_line_moved(sections, move, result)
+
   source = sections[move.from]
   number = source.layer_lines()[move.layer].number
   follows = move.to.follows(sections[move.host()])
-  var lines = sections.flat_map(section => section.texts())
+  var lines = sections.flat_map(section => section.lines).map(line => line.text)
   lines.remove(number - 1)
-  at = if follows < number { follows } else { follows - 1 }
-  (lines[..at].list() + move.new_lines(source) + lines[at..].list()).join("\n")
+  spec others = lines
+  (at, added) = (if follows < number { follows } else { follows - 1 }, move.new_lines(source))
+  spec inserted = added
+  lines.replace_range(at, at, added)
+  prove others == lines_in(sections).map(it => it.text).without(number - 1)
+  prove lines == others[..at] + inserted + others[at..]
+  lines.join("\n")
 }
