@@ -133,9 +133,7 @@ fn groups_of(pallets: [Pallet]) -> List<Group?> {
   claim are_grouped(pallets, result)
 
   var groups = List<Group?>(), start = 0, route_line = ""
-  for at, pallet in pallets {
-    invariant are_grouped(pallets[..at], groups)
-
+  for pallet in pallets {
     section = pallet.section
     takes_part = pallet.verdict() is :sound | :faulty and section.has_one_route()
     var group: Group? = none

@@ -134,8 +134,6 @@ pub proof fn none_left_fares_worse(
   if harm > 0 {
     shorter = without_layer(load, gone)
     stage = stage_blamed(shorter, limits, kind, at, stop)
-    prove excess_around(shorter, gone, limits, Place { kind, stage, layer: past_gap(at, gone) })
-      >= harm
     fault_is_harm(load, limits, kind, past_gap(at, gone), stage)
   }
 }
@@ -160,7 +158,6 @@ pub proof fn none_joined_fares_worse(
 
   if harm > 0 {
     stage = stage_blamed(with_layer(load, layer, level), limits, kind, at, stop)
-    prove excess_around(load, level, limits, Place { kind, stage, layer: at }) >= harm
     fault_is_harm(load, limits, kind, was_at, stage)
   }
 }
@@ -203,7 +200,6 @@ pub fn best_berth(load: Load, faults: [Fault], layer: Layer, limits: Limits) -> 
   }
 
   for level in reverse lowest..=highest {
-    invariant if best is some(berth) { is_no_worse_with(load, layer, berth.level, limits) }
     invariant if best is none {
       every tried: Position {
         if tried > level { not is_no_worse_with(load, layer, tried, limits) }

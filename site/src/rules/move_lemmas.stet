@@ -64,10 +64,8 @@ pub proof fn keeps_route_order(
     if at < level {
       prove is_no_worse_at(load, layer, level, limits, :buried, at)
       prove longer[at + 1..] == layers[at + 1..level] + [layer] + layers[level..]
-      prove layers[at + 1..] == layers[at + 1..level] + layers[level..]
     } else {
       prove is_no_worse_at(load, layer, level, limits, :buried, level)
-      prove longer[level + 1..][at - level] == layers[at]
     }
   }
 }
@@ -87,7 +85,6 @@ pub proof fn spares_lower_layers(
     (layers, longer) = (load.layers, with_layer(load, layer, level).layers)
     prove is_no_worse_at(load, layer, level, limits, :crushed, at)
     prove longer[at + 1..] == layers[at + 1..level] + [layer] + layers[level..]
-    prove layers[at + 1..] == layers[at + 1..level] + layers[level..]
     prove crush_at(longer, at) == crush_at(layers, at) + layer.weight()
   }
 }
