@@ -1,6 +1,6 @@
 // Remembers the swaps and moves that were accepted, so that the margin can undo them out of turn.
 import ../notation/cartons { Entry }
-import ../notation/sheet { read_sheet }
+import ../notation/sheet { Meaning, read_sheet }
 import ../rules/limits { Limits }
 import ../rules/swap { Swap }
 import ./pallet { Pallet }
@@ -90,8 +90,9 @@ pub fn Changes.after_typing(self, before: [Pallet], after: [Pallet]) -> Changes 
   Changes { made: kept.reversed() }
 }
 
-// Where each section is after the typing, if it has the same lines and the same route. Pallets may
-// have been added or deleted, so the sections are matched up from the top and then from the end.
+// Where each section is after the typing, if it has the same route, and its lines are typed and
+// read as they were. Pallets may have been added or deleted, so the sections are matched up from
+// the top and then from the end.
 fn places_kept(before: [Pallet], after: [Pallet]) -> List<Size?> {
   (earlier, later) = (before.map(as_typed), after.map(as_typed))
   top = earlier.common_prefix(later).size
@@ -104,6 +105,7 @@ fn places_kept(before: [Pallet], after: [Pallet]) -> List<Size?> {
   })
 }
 
-fn as_typed(pallet: Pallet) -> (List<Text>, List<Text>) {
-  (pallet.section.texts(), pallet.section.route.map(stop => stop.text))
+fn as_typed(pallet: Pallet) -> (List<(Text, Meaning)>, List<Text>) {
+  section = pallet.section
+  (section.lines.map(line => (line.text, line.meaning)), section.route.map(stop => stop.text))
 }

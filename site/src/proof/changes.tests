@@ -96,6 +96,14 @@ test "typing on either pallet, or on their route, ends the offer to undo a move"
   expect draft.undoable() == []
 }
 
+test "a swap isn't undone once its lines read differently, though they're typed the same" {
+  // The second Route line has to be just like the first, or the layer under it is queried.
+  var draft = Draft { text: "{top}Pallet A\n4 tins for Deli\n{top}4 tins for Inn" }
+  expect draft.accept(1) and draft.undoable() == [1]
+  draft.retype("{top}Pallet A", "Route 7: Deli, Inn\nPallet A")
+  expect draft.undoable() == []
+}
+
 test "a move that can no longer be undone holds an earlier one in place" {
   var draft = Draft { text: "{top}Pallet A\n{wrong}Pallet B\n{wrong}Pallet C\n6 tins for Inn\n" }
   expect draft.accept(1) and draft.accept(2)
