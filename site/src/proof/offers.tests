@@ -153,3 +153,21 @@ test "a move that's no longer on offer is refused" {
   move = Move { from: each(1, 2, 3), layer: 0, to: :onto(2, 1) }
   expect accept(usual, read_cartons(stock), Limits {}, move) is none
 }
+
+test "every pallet of a full lorry is offered its move" {
+  set_time_limit(120s)
+  cartons = "card 400x300x40 1kg holds 900kg\nslab 400x300x40 4kg holds 900kg"
+
+  // The odd ones are too heavy, and the even ones stand on one carton, which can join another's.
+  (heavy, perched) =
+    ("10 slab for Deli\n".repeat(23), "1 card for School\n" + "10 card for Deli\n".repeat(22))
+  lorry = List.filled_by(26, at => "Pallet {at + 1}\n{if at % 2 == 0 { heavy } else { perched }}")
+  expect moves("{route}\n{lorry.join("")}", cartons: cartons) == List.filled_by(26, at => {
+    heading = 2 + 24 * at
+    if at % 2 == 0 {
+      "{heading + 23} to Pallet 2 after 49"
+    } else {
+      "{heading + 1} to {if at == 1 { "Pallet 4 after 75" } else { "Pallet 2 after 27" }}"
+    }
+  })
+}
