@@ -36,14 +36,14 @@ Set your own figures under **House limits**. The tabs or the arrow keys turn the
 
 A bad pallet can still be passed in these ways, so look at how the proof says each line was read, and at the table under **Cartons**.
 
-- **Columns in the wrong order or units,** if there's no header, or it has a digit, or it's deleted or starts with # while the columns stay as they were.
+- **Columns in the wrong order or units,** if there's no header, or it has a digit, or its first column is `#`, or it's deleted or starts with # while the columns stay as they were.
 - **Two customers taken for one stop,** as in `Tesco and Tesco Express`. That passes if one's name has all the other's words, if a layer gives only the stop's number or only words that they share, or if their goods are on different pallets.
 - **Words that aren't read,** such as `Note: top layer first`, `Pallet B # half pallet`, the numbers in `Route: School (2), Deli (1)` and a ditto of `,,`. Cartons go unseen in `Note: add some flour`, `Note: 8 egs` and `Route 2: 8 flour each`.
 - **Words that pass for a name.** `Pallet EU6` is on the house's deck, and `Route: Monday, Deli` calls at Monday. If apple juice isn't listed, `8 apple juice` is apples for a stop called Juice Bar.
 - **A pallet that's continued** under a bare `Pallet`, under another name such as `01` for `1`, or after a route.
 - **A second van that only a caption or a remark announces.** `Van: 4` isn't read, so a layer may be offered a move past it. Give each van its own Route line.
 
-A query holds back the sheet, but only its own pallet's stamp. So pallets can be stamped Sound under a queried top line such as `All on euro pallets`, and so can the first half of a pallet whose name is repeated further down.
+A query holds back the sheet, but only its own pallet's stamp. So pallets can be stamped Sound under a queried top line such as `All on euro pallets`, and so can the first half of a pallet whose name is repeated further down. Such a pallet may be offered another's layer.
 
 ## Routes and headings
 
@@ -83,7 +83,7 @@ A size or an aside isn't taken for a name, so `Pallet 120x80cm` and `Pallet 2(ha
 
 **Accept** puts the line just after that of the layer it will stand on, or else just before the bottom layer's. It keeps its indent, bullet and remark, but loses any layer number. Nothing is renumbered.
 
-**Undo** and Redo take a move as one step. The margin also offers to undo a swap or a move while it's the latest change to each of its pallets, and that keeps later changes to other pallets, even typed ones. Typing changes a pallet if it changes its route, or any line from its heading to the next. Typing under **Cartons** changes them all, and typing a pallet in between a new one and the one it came from changes those two.
+**Undo** and Redo take a move as one step. The margin also offers to undo a swap or a move while it's the latest change to each of its pallets, and that keeps later changes to other pallets, even typed ones. Typing changes a pallet if it changes its route, or how any line from its heading to the next is typed or read. Typing under **Cartons** changes them all, and typing a pallet in between a new one and the one it came from changes those two.
 
 ## What the spec left open
 
@@ -119,21 +119,29 @@ The proofs cover calls that return. They don't show that the code never panics. 
 | A swap keeps every carton and its destination | Swapping gives the same layers, with two in each other's places | |
 | A swap never brings a new fault | After an offered swap, no fault is new or worse, on any layer at any stop, and one is gone or eased. No layer is crushed or on a ledge sooner or worse than it would have been. On up to 24 layers, a pallet that's to be corrected gets such a swap if there is one. None is offered or accepted on a pallet with a query | That the best one is chosen and shown, and what the margin says it would mend |
 | Accepting a swap leaves all other text as typed | The two layers trade places between their own lines. Each line keeps its label and its trailing spaces, and every other byte is unchanged | Where a label ends, and that an ordinary swap isn't refused |
+| A move keeps every carton, with its stop, its route and its temperature | An offered move is off a pallet that has a route, and onto a new pallet or one with the same stops and temperature words. After Accept, the sheet has just as many layers of each carton, count, stop, route and temperature | What a heading's temperature words are. That the two pallets are under the same Route line, with no query between them |
+| A move never brings a new or worse fault | After an offered move, no fault on either pallet is new or worse, the moved layer has none, and one on the old pallet is gone or eased. A new pallet is safe to load. No layer is crushed or on a ledge sooner or worse than it would have been. A move is offered only on a pallet that's To correct, has no swap and keeps a layer. The other is new, Sound or To correct, and neither has over 24 layers. The search's quick looks at height, weight, order, crushing and overhang never rule out a safe place | That a move is offered if there is one, that it's the best, and that it isn't then refused. Those are compared with a slow model, which types out every move on drawn sheets. What the margin and the carets say |
+| Accepting a move leaves every other line as typed | The new text is the other lines in their order, and among them the moved one, with two lines before it if it starts a pallet | Where those go, what the two lines say, and that the moved line loses only its number |
 
 Two rules are checked on every call, and the swap is refused if either fails. It's proved that no accepted swap skips them.
 
 - The new text reads as the same pallets, with just those two layers exchanged.
 - Exchanging them again gives back the old text, byte for byte.
 
-The notes, the drawings and the controls are only tested, and so are saving and the history that Undo keeps.
+A move has two such rules as well, and it's proved that no accepted move skips them.
+
+- The new text reads as the same pallets, with the same queries, but for that one layer and any new pallet.
+- Taking it straight back gives the old text, byte for byte.
+
+The notes, the drawings and the controls are only tested. So are saving, the history that Undo keeps, and undoing a swap or a move after changes to other pallets.
 
 ## The code
 
 It's all in site/src.
 
-- rules/ has the cartons, stacks, stops, faults and swaps. Its measures.stet and safety.stet say what those are proved to do, and lemmas.stet helps to prove it.
+- rules/ has the cartons, stacks, stops, faults, swaps and moves. Its measures.stet and safety.stet say what those are proved to do, and lemmas.stet and move_lemmas.stet help to prove it.
 - notation/ reads the carton list and the sheet.
-- proof/ joins the two into verdicts, notes, side views and corrected text.
+- proof/ joins the two into verdicts, notes, side views, offers and corrected text.
 - desk.stet has the state, and views/ draws it.
 
 The page uses Stet's look, panes, code field, data table, undo history, tabs, menus, dialogs, toasts, shortcuts and icons. It leaves these:
