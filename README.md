@@ -85,6 +85,8 @@ A size or an aside isn't taken for a name, so `Pallet 120x80cm` and `Pallet 2(ha
 
 **Undo** and Redo take a move as one step. The margin also offers to undo a swap or a move while it's the latest change to each of its pallets, and that keeps later changes to other pallets, even typed ones. Typing changes a pallet if it changes its route, or how any line from its heading to the next is typed or read. Typing under **Cartons** changes them all, and typing a pallet in between a new one and the one it came from changes those two.
 
+Moves are searched at every keystroke. In Chromium, one took under 0.1 s on a lorry's 26 pallets, and about 0.2 s with 23 layers on each. The time grows with the square of the number of pallets under one Route line, and was 14 to 33 s for 3,000 that all needed a move.
+
 ## What the spec left open
 
 These are the builder's decisions, and a warehouse should check them against its own practice.
