@@ -26,9 +26,10 @@ Under **Sheet**, give the route, and then each pallet **from its bottom layer up
 
     Pallet A euro
     8 flour for Hill School
+    8 pasta
     eggs x8 -> deli   # a remark
 
-A layer gives its carton's **whole name**, with the words in order. Case, plurals and punctuation don't matter. Part of a name is queried, and the query names the cartons that it could mean. Part of a stop's name will do, if it fits no other.
+A layer gives its carton's **whole name**, with the words in order. Case, plurals and punctuation don't matter. Part of a name is queried, and the query names the cartons that it could mean. Part of a stop's name will do, if it fits no other. A layer with **no stop**, like the pasta here, is for the same stop as the layer before it.
 
 Set your own figures under **House limits**. The tabs or the arrow keys turn the pages, and **Guide** has more of the notation.
 
@@ -38,6 +39,7 @@ A bad pallet can still be passed in these ways, so look at how the proof says ea
 
 - **Columns in the wrong order or units,** if there's no header, or it has a digit, or its first column is `#`, or it's deleted or starts with # while the columns stay as they were.
 - **Two customers taken for one stop,** as in `Tesco and Tesco Express`. That passes if one's name has all the other's words, if a layer gives only the stop's number or only words that they share, or if their goods are on different pallets.
+- **A stop that's forgotten,** or is only in a remark, as in `8 pasta # for Deli`. The layer is taken to be for the same stop as the one before it.
 - **Words that aren't read,** such as `Note: top layer first`, `Pallet B # half pallet`, the numbers in `Route: School (2), Deli (1)` and a ditto of `,,`. Cartons go unseen in `Note: add some flour`, `Note: 8 egs` and `Route 2: 8 flour each`.
 - **Words that pass for a name.** `Pallet EU6` is on the house's deck, and `Route: Monday, Deli` calls at Monday. If apple juice isn't listed, `8 apple juice` is apples for a stop called Juice Bar.
 - **A pallet that's continued** under a bare `Pallet`, under another name such as `01` for `1`, or after a route.
@@ -70,6 +72,14 @@ A size or an aside isn't taken for a name, so `Pallet 120x80cm` and `Pallet 2(ha
 **A line that could be a mistyped layer** is queried, though it starts as a route or a caption does. That's so if the words before its colon name a stop, as in `Van: 3` on a route with Van Dyke, or if it counts cartons, even by part of a name, as in `Note: add 8 oil` or `Stops 1 and 2: 4 flour each`. A line that starts with "Route" may have an address such as `12 Cherry Lane`, so it counts cartons only if it lists nothing but those or a layer. A plain `Route:` isn't taken to name a stop. A line with a word processor's line break in the middle of it is queried too.
 
 **A layer that may lack its count or its carton** is queried, as `Unit 4: flour`, `flour, 4 Mill Lane` and `8 Olive Tree` are if those are stops. So are `#8 flour` and `Layer 1-3: flour`, and a line with a word that could be the carton's or the stop's, such as `8 olive oil Depot` on a route with Oil Depot. A "for" before the stop settles that.
+
+## Runs of layers
+
+**A line with just a count and a carton's whole name,** such as `10 flour`, `crisps x6` or `3. 8 cases of pasta`, is a layer for the same stop as the layer just before it on its pallet, which may have got its stop in the same way. Blank lines, remarks and captions between them don't matter, and stop numbers work too. Its reading says where the stop was written, as in "10 × flour, 120 kg, stop 2, from line 3".
+
+**It's asked "Which stop is this for?"** if no layer comes before it on its pallet, or if a route or a queried line comes between them. A line that starts to give a stop, such as `10 flour for`, is queried. So is one that could be read with a stop, as `8 apple juice` can if apples are listed too and the route has Juice Bar. A caption, a heading or a route is never taken for such a layer, so `Date: 12` is a caption even if dates are listed.
+
+**Swaps and moves never write a stop in.** So one is passed over if it would leave any layer with another stop, or with none, and the best of the rest is offered. A line with no stop can only go on top of a layer for the same stop, and never starts a new pallet. If that leaves a pallet without a swap, its margin says that one would help if each layer gave its own stop.
 
 ## Moves
 
