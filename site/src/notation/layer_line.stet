@@ -87,6 +87,25 @@ pub fn Context.read_order(self, tokens: [Token]) -> (Order, Name?) {
   (order, named)
 }
 
+// Reads a line that gives no stop. It's none if the line could be read with one, as "8 apple juice"
+// can on a route with Juice Bar.
+pub fn Context.read_goods_alone(self, tokens: [Token]) -> (Carton, Count)? {
+  claim if result is some((carton, _)) { has_name_of(tokens, carton, @cartons) }
+
+  alone = @read_goods(tokens) catch _ { return none }
+  for gap in 1..tokens.size {
+    for (goods, place) in halves(tokens, gap) {
+      _ = @read_halves(goods, place) catch found {
+        if not found.is_ambiguous { continue }
+      }
+
+      return none
+    }
+  }
+
+  alone
+}
+
 // The goods and the place, either way round.
 fn halves(tokens: [Token], gap: Size) -> [([Token], [Token]); 2] {
   [(tokens[..gap], tokens[gap..]), (tokens[gap..], tokens[..gap])]
@@ -155,7 +174,8 @@ fn Context.doubt_if_uncut(self, tokens: [Token]) -> Doubt {
     )
   }
 
-  Doubt { ..doubt(tokens, "Which stop is this for?", 9), could_mean: [carton.name] }
+  // However long the carton's name is, this is likelier than a cut that doesn't work.
+  Doubt { ..doubt(tokens, "Which stop is this for?", 98), could_mean: [carton.name] }
 }
 
 fn Context.read_halves(self, goods: [Token], place: [Token]) -> (Order, Name?) {

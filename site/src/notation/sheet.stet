@@ -10,13 +10,21 @@ import ./layer_line { Context, has_name_of, name_stays }
 import ./names { Name }
 import ./tokens { Query, Span, Token, hidden_break, span_of, tokenize, without_remark }
 
-pub type Meaning = remark | route(List<Name>) | heading(Heading) | layer(Layer) | query(Query)
+// A layer's stop is on its own line, or is carried on from the layer before it.
+pub type StopSource = own | carried
+
+pub type Meaning =
+  | remark
+  | route(List<Name>)
+  | heading(Heading)
+  | layer(Layer, StopSource)
+  | query(Query)
 
 // `number` counts from 1. `offset` is where the line starts in the sheet's text.
 pub data Line { key number: Int, offset: Int, text: Text, meaning: Meaning }
 
 pub fn Line.layer(self) -> Layer? {
-  if @meaning is :layer(layer) { layer } else { none }
+  if @meaning is :layer(layer, _) { layer } else { none }
 }
 
 pub spec fn Line.end(self) -> Int { @offset + @text.size }
@@ -42,15 +50,25 @@ pub data Section {
 }
 
 pub fn Section.texts(self) -> List<Text> { @lines.map(line => line.text) }
-pub fn Section.layer_lines(self) -> List<Line> { @lines.filter(line => line.meaning is :layer(_)) }
-pub fn Section.has_layers(self) -> Bool { @lines.any(line => line.meaning is :layer(_)) }
+
+pub fn Section.layer_lines(self) -> List<Line> {
+  @lines.filter(line => line.meaning is :layer(_, _))
+}
+
+pub fn Section.has_layers(self) -> Bool { @lines.any(line => line.meaning is :layer(_, _)) }
 pub fn Section.is_pallet(self) -> Bool { @title is not none or @has_layers() }
 
 // Whether it has a route, and all its layers are under the same Route line.
 pub fn Section.has_one_route(self) -> Bool {
-  first = @lines.find_where(line => line.meaning is :layer(_)) else return false
-  last = @lines.find_last_where(line => line.meaning is :layer(_)) else first
+  first = @lines.find_where(line => line.meaning is :layer(_, _)) else return false
+  last = @lines.find_last_where(line => line.meaning is :layer(_, _)) else first
   not @route.is_empty() and @lines[first..last].all(line => line.meaning is not :route(_))
+}
+
+// The line where this one's stop was written, if it carries that on from an earlier layer.
+pub fn Section.stop_line(self, line: Line) -> Line? {
+  if line.meaning is not :layer(_, :carried) { return none }
+  @lines.last_where(it => it.number < line.number and it.meaning is :layer(_, :own))
 }
 
 pub fn Section.heading(self) -> Heading? {
@@ -135,7 +153,7 @@ spec fn is_free(name: [Text], above: [Section]) -> Bool {
 spec fn has_route_after_layers(lines: [Line]) -> Bool {
   any at, line in lines {
     line.meaning is :route(_)
-      and every later in at + 1..lines.size { lines[later].meaning is not :layer(_) }
+      and every later in at + 1..lines.size { lines[later].meaning is not :layer(_, _) }
   }
 }
 
@@ -146,13 +164,13 @@ spec fn may_mean(line: Str, meaning: Meaning) -> Bool {
     :remark => tokens.is_empty() or is_caption(line)
     :route(_) => not tokens.is_empty() and starts_route(tokens)
     :heading(_) => not tokens.is_empty() and starts_heading(tokens)
-    :layer(_) | :query(_) => true
+    :layer(_, _) | :query(_) => true
   }
 }
 
 // A layer has the figures of a listed carton whose whole name is on its line.
 spec fn names_its_carton(line: Str, meaning: Meaning, cartons: [Entry]) -> Bool {
-  if meaning is :layer(layer) { has_name_of(tokenize(line), layer.carton, cartons) }
+  if meaning is :layer(layer, _) { has_name_of(tokenize(line), layer.carton, cartons) }
 }
 
 data Reader {
@@ -306,7 +324,11 @@ fn Reader.meaning_of(edit self, line: Str) -> Meaning {
       return :heading(@read_new_heading(line, tokens))
     }
 
-    if not starts_route(tokens) { fail query }
+    // A line with no stop is tried last, since "Date: 12" and "Pallet 2" could count cartons.
+    if not starts_route(tokens) {
+      carried = @continue_run(line, tokens) else fail query
+      return :layer(carried, :carried)
+    }
 
     // If this route can't be read, the pallets below it mustn't be checked against the last one.
     hidden = @hidden_layer(line, tokens, query)
@@ -317,7 +339,19 @@ fn Reader.meaning_of(edit self, line: Str) -> Meaning {
 
   @check_place(line, span_of(tokens))
   if stop_name is some(name) { @check_stop_name(layer.stop, name) }
-  :layer(layer)
+  :layer(layer, :own)
+}
+
+// Reads a line that gives no stop, if only remarks have come since the pallet's last layer.
+fn Reader.continue_run(edit self, line: Str, tokens: [Token]) -> Layer? {
+  previous = try @section.lines.last_where(it => it.meaning is not :remark)
+  :layer(beneath, _) = previous.meaning else return none
+  words = after_label(line, tokens)
+  (carton, count) = try @context(line).read_goods_alone(words)
+  proof name_stays(words, tokens, carton, @cartons)
+  @check_label(Name(line, tokens[..=tokens.size - words.size]))
+  @check_place(line, span_of(tokens))
+  Layer(carton, count, beneath.stop, @section.deck)
 }
 
 // The query for a caption or a route that could be a layer. `slip` is why it wasn't read as one.
@@ -374,7 +408,7 @@ fn Reader.line_of_pallet(self, name: [Text]) -> Int? {
 
     // A route under a heading is that pallet's own, if any of its layers follow.
     is_closed =
-      route is some(from) and section.lines[from..].all(line => line.meaning is not :layer(_))
+      route is some(from) and section.lines[from..].all(line => line.meaning is not :layer(_, _))
     if section.name() == name and not is_closed { return section.lines[0].number }
     if route is not none { break }
   }
@@ -401,16 +435,21 @@ fn Reader.context(self, line: Str) -> Context {
 fn Reader.read_layer(self, line: Str, tokens: [Token]) -> (Layer, Name?) {
   claim if succeeds { has_name_of(tokens, result.0.carton, @cartons) }
 
+  words = after_label(line, tokens)
+  (order, stop_name) = @context(line).read_order(words)
+  proof name_stays(words, tokens, order.carton, @cartons)
+  @check_label(Name(line, tokens[..=tokens.size - words.size]))
+  (Layer(order.carton, order.count, order.stop, @section.deck), stop_name)
+}
+
+fn after_label(line: Str, tokens: [Token]) -> [Token] {
   body = read_label(line).body
   words = tokens[tokens.count(token => token.span.start < body.start)..]
   if words.is_empty() {
     fail Query { span: span_of(tokens), question: "What goes in this layer?" }
   }
 
-  (order, stop_name) = @context(line).read_order(words)
-  proof name_stays(words, tokens, order.carton, @cartons)
-  @check_label(Name(line, tokens[..=tokens.size - words.size]))
-  (Layer(order.carton, order.count, order.stop, @section.deck), stop_name)
+  words
 }
 
 // `opening` is a line's label and its next word. "L2 eggs x8" may be a layer of "L2 eggs".

@@ -16,7 +16,7 @@ fn letter(line: Line) -> Text {
     :remark => "-"
     :route(_) => "R"
     :heading(_) => "P"
-    :layer(layer) => "{layer.stop}"
+    :layer(layer, _) => "{layer.stop}"
     :query(_) => "?"
   }
 }
@@ -279,7 +279,7 @@ test "a layer is of the carton that has just its words, and any that has more is
   goods = each(spelled(typed), spelled(typed, gap: "s, ").upper_ascii())
   line = each("8 G for Deli", "G x8 -> deli", "Deli: 8 cases of G").replace("G", goods)
   match read_sheet("Route: Corner Deli\n{line}", read_cartons(cartons), deck)[0].lines[1].meaning {
-    :layer(layer) => expect layer.carton.name == spelled(typed)
+    :layer(layer, _) => expect layer.carton.name == spelled(typed)
     :query(query) => {
       expect not names.has(spelled(typed))
       for words in listed {
@@ -401,4 +401,92 @@ test "two pallets agree just when their layers would raise no query together" {
   top = "Route: Corner Deli, Hill School\nPallet A\n{first}"
   apart = sections("{top}\nPallet B\n{second}")
   expect apart[1].agrees_with(apart[2]) == not outline("{top}\n{second}").has('?')
+}
+
+test "a line with just a count and a carton is for the stop of the layer before it" {
+  line =
+    each("8 flour", "flour x8", "3. 8 cases of FLOUR", "- flour 8 # for Deli", "pallet wrap x2")
+  expect outline("Route: Deli, Inn\n8 flour Inn\n{line}\n8 flour\n8 flour Deli\n8 flour")
+    == "R22211"
+}
+
+test "a layer with no stop still needs its number in order, and clear of its name" {
+  expect outline("2. 8 flour @1\n1. 8 flour\n3. 8 flour") == "1??"
+  expect outline("1. 8 flour @1\n3. 8 flour\n2. 8 flour @1") == "11?"
+  expect last_layer("8 flour @1\nL2 flour x8", "{stock}\nL2 flour 400x300x200 1 2") == "?"
+}
+
+test "a caption, a heading or a route isn't taken for a layer with no stop" {
+  cartons = ["dates", "pallets", "drops"].map(name => "{name} 400x300x200 9 90").join("\n")
+  (line, expected) = each(
+    ("Date: 12", "-"),
+    ("Pallet 2", "P"),
+    ("Drops: 2", "R"),
+    ("dates x12", "12/dates/1"),
+    ("2 pallets", "2/pallets/1"),
+  )
+  expect last_layer("8 dates @1\n{line}", cartons) == expected
+}
+
+test "a line that could be read with a stop isn't given the one before it" {
+  cartons = ["apples", "apple juice", "apple drop inn"].map(name => "{name} 400x300x200 9 90")
+  (route, line, expected) = each(
+    ("Juice Bar", "8 apple juice", "?"),
+    ("Inn, Drop Inn", "8 apple drop inn", "?"),
+    ("Inn", "8 apple juice", "8/apple juice/1"),
+    ("Inn", "8 juice", "?"),
+  )
+  expect last_layer("Route: Deli, {route}\n8 apples Deli\n{line}", cartons.join("\n")) == expected
+}
+
+test "a long name is whole, though it starts with another carton's or ends with a stop's word" {
+  cartons = "extra virgin olive oil 400x300x200 9 90\nextra virgin olive oil spray 400x300x200 9 90"
+  name = each("extra virgin olive oil", "extra virgin olive oil spray")
+  (top, line) = ("Route: Deli, Oil Depot", "8 cases of {name}")
+  expect last_layer("{top}\n{line} for Deli\n{line}", cartons) == "8/{name}/1"
+  expect read_sheet("{top}\n{line}", read_cartons(cartons), deck)[0].lines[1].meaning
+      is :query(query)
+    and query.question == "Which stop is this for?"
+}
+
+table RunLine | typed: Str {
+  no_stop     | "8 flour"
+  deli        | "8 flour for Deli"
+  inn         | "flour x8 @2"
+  blank       | ""
+  remark      | "# for Inn"
+  caption     | "Driver: Sam"
+  heading     | "Pallet"
+  route       | "Route: Deli, Inn"
+  slip        | "8 fluor for Inn"
+  unfinished  | "8 flour for"
+  broken      | "8 flour @1 # top\u{2028}8 flour @2"
+  bad_heading | "Pallet ok"
+}
+
+test "a run goes on through remarks, and ends at a heading, a route or a query" (
+  drawn: List<(RunLine, Bool)>,
+) {
+  kinds = drawn.flat_map(((it, is_followed)) => if is_followed { [it, :no_stop] } else { [it] })
+  found = sections("Route: Deli, Inn" + kinds.map(it => "\n{it.typed}").join(""))
+
+  // The run's stop, and the line that gave it.
+  var run: (Int, Int)? = none
+  for section in found {
+    for line in section.lines.filter(line => line.number > 1) {
+      kind = kinds[line.number - 2]
+      expect section.stop_line(line)?.number == if kind == :no_stop { run?.1 } else { none }
+      match kind {
+        :no_stop => if run is some((stop, _)) {
+          expect letter(line) == "{stop}"
+        } else {
+          expect line.meaning is :query(query) and query.question == "Which stop is this for?"
+        }
+        :deli => run = (1, line.number)
+        :inn => run = (2, line.number)
+        :blank | :remark | :caption => continue
+        else => run = none
+      }
+    }
+  }
 }

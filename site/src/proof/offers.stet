@@ -142,7 +142,7 @@ fn groups_of(pallets: [Pallet]) -> List<Group?> {
 
       if line.meaning is :route(_) { route_line = line.text }
       if line.meaning is :route(_) | :query(_) { start = line.number }
-      if line.meaning is :layer(_) and takes_part and group is none {
+      if line.meaning is :layer(_, _) and takes_part and group is none {
         group = Group {
           start,
           route_line,

@@ -32,7 +32,7 @@ pub fn load_of(section: Section) -> Load {
   claim result.deck == section.deck and result.layers.size == lines.size
   claim every at, line in lines { result.layers.get(at) == line.layer() }
   claim every line in section.lines {
-    if line.meaning is :layer(layer) { result.layers.has(layer) }
+    if line.meaning is :layer(layer, _) { result.layers.has(layer) }
   }
 
   Load { deck: section.deck, layers: section.lines.filter_map(line => line.layer()) }
@@ -74,8 +74,8 @@ pub fn Pallet.line_of(self, layer: Position) -> Line {
 }
 
 pub fn Pallet.position_of(self, line: Line) -> Position? {
-  if line.meaning is not :layer(_) { return none }
-  @section.lines.count(other => other.meaning is :layer(_) and other.number < line.number)
+  if line.meaning is not :layer(_, _) { return none }
+  @section.lines.count(other => other.meaning is :layer(_, _) and other.number < line.number)
 }
 
 // The layers in one of the pallet's stacks, from the bottom up.

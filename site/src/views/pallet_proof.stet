@@ -130,7 +130,10 @@ view Underlined(text: Str, span: Span, kind: Literal) {
 // What a line was taken to mean, so that a misreading can be seen.
 fn gloss(pallet: Pallet, line: Line) -> Text? {
   match line.meaning {
-    :layer(layer) => "{layer.count} × {layer.carton.name}, {kg(layer.weight())}, stop {layer.stop}"
+    :layer(layer, _) => {
+      source = pallet.section.stop_line(line).map(it => ", from line {it.number}") else ""
+      "{layer.count} × {layer.carton.name}, {kg(layer.weight())}, stop {layer.stop}{source}"
+    }
     :route(stops) => List.filled_by(stops.size, at => "{at + 1} {stops[at].text}").join(" · ")
     :heading(_) => {
       (height, weight) = (pallet.load.height(pallet.limits), pallet.load.weight(pallet.limits))
