@@ -4,6 +4,7 @@ import ../notation/sheet { Line, Section, read_sheet }
 import ../rules/faults { Fault, Load, Stage }
 import ../rules/limits { Limits }
 import ../rules/measures { aboard_after, are_the_faults, piled_at }
+import ../rules/runs { Runs }
 import ../rules/safety { is_safely_built }
 import ../rules/stack { height_of, weight_of }
 import ../rules/visit { Position, Visit, numbers, positions }
@@ -71,6 +72,17 @@ pub fn Pallet.line_of(self, layer: Position) -> Line {
   claim result.layer() == @load.layers[layer]
 
   @section.layer_lines()[layer]
+}
+
+pub fn Pallet.runs(self) -> Runs {
+  var runs = Runs {}, at: Position = 0
+  for line in @section.lines {
+    if line.meaning is :route(_) { runs.after_route.push(at) }
+    if line.meaning is :layer(_, :carried) { runs.carried.push(at) }
+    if line.meaning is :layer(_, _) { at += 1 }
+  }
+
+  runs
 }
 
 pub fn Pallet.position_of(self, line: Line) -> Position? {

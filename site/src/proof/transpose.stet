@@ -9,15 +9,29 @@ import ./pallet { Pallet, load_of }
 
 // A queried line may be a layer, and nothing could be promised about what a swap would do to it.
 pub fn offer(pallet: Pallet) -> Swap? {
-  claim if result is some(swap) { helps(swap, pallet.load, pallet.limits) }
-  claim if pallet.verdict() == :queried { result is none }
-
-  // Where the margin says that no single swap would help, none would.
-  claim if result is none and pallet.verdict() == :faulty and pallet.load.layers.size <= 24 {
-    every swap: Swap { not helps(swap, pallet.load, pallet.limits) }
+  spec runs = pallet.runs()
+  claim if result is some(swap) {
+    helps(swap, pallet.load, pallet.limits) and swap.keeps_stops(pallet.load, runs)
   }
 
-  if pallet.verdict() == :faulty { suggest(pallet.load, pallet.limits) } else { none }
+  claim if pallet.verdict() == :queried { result is none }
+
+  // Where the margin says that no single swap would safely help, none would.
+  claim if result is none and pallet.verdict() == :faulty and pallet.load.layers.size <= 24 {
+    every swap: Swap {
+      not (helps(swap, pallet.load, pallet.limits) and swap.keeps_stops(pallet.load, runs))
+    }
+  }
+
+  if pallet.verdict() != :faulty { return none }
+  suggest(pallet.load, pallet.limits, runs: pallet.runs())
+}
+
+// Whether a pallet that's offered no swap would have one, if each of its layers gave its own stop.
+pub fn needs_stops_written(pallet: Pallet) -> Bool {
+  pallet.verdict() == :faulty
+    and not pallet.runs().carried.is_empty()
+    and suggest(pallet.load, pallet.limits) is not none
 }
 
 // Returns the sheet with the swap made in the section at `index`, or none if it isn't on offer.

@@ -3,6 +3,7 @@ import ./faults { Fault, Kind, Load }
 import ./lemmas { fault_is_harm, stage_blamed }
 import ./limits { Limits }
 import ./measures { Place, are_distinct, are_the_faults, excess_at, is_marked, place_of }
+import ./runs { Runs, carries_to }
 import ./safety { harm_at }
 import ./visit { Position }
 
@@ -30,6 +31,16 @@ pub fn Swap.applied_to(self, load: Load) -> Load {
   var swapped = load
   swapped.layers.swap(@lower, @upper)
   swapped
+}
+
+// Whether every layer that gives no stop would still get the one that it has.
+pub fn Swap.keeps_stops(self, load: Load, runs: Runs) -> Bool {
+  if not @lower < @upper < load.layers.size { return false }
+  swapped = @applied_to(load).layers
+  runs.carried.all(at => {
+    level = @moves(at)
+    not runs.after_route.has(level) and carries_to(swapped, level, load.layers[at].stop)
+  })
 }
 
 // The faults that the pallet would have after the swap. Each names its layer by where that is now,
@@ -101,12 +112,14 @@ proof fn improvement_helps(
   prove after.all(fault => fault.is_among(before)) == brings_no_fault(swap, load, limits)
 }
 
-// Of the swaps that improve the pallet, the one that leaves the fewest faults. A tie goes to the
-// one that leaves the driver least to lift.
-pub fn suggest(load: Load, limits: Limits) -> Swap? {
-  claim if result is some(swap) { helps(swap, load, limits) }
+// Of the swaps that improve the pallet and keep its stops, the one that leaves the fewest faults.
+// A tie goes to the one that leaves the driver least to lift.
+pub fn suggest(load: Load, limits: Limits, runs: Runs = Runs {}) -> Swap? {
+  claim if result is some(swap) { helps(swap, load, limits) and swap.keeps_stops(load, runs) }
   claim if result is none and load.layers.size <= most_layers_searched {
-    every swap: Swap { not helps(swap, load, limits) }
+    every swap: Swap {
+      not (helps(swap, load, limits) and swap.keeps_stops(load, runs))
+    }
   }
 
   before = load.faults(limits)
@@ -118,12 +131,13 @@ pub fn suggest(load: Load, limits: Limits) -> Swap? {
       invariant if best is none {
         every tried: Swap {
           if tried.upper < upper or (tried.upper == upper and tried.lower < lower) {
-            not helps(tried, load, limits)
+            not (helps(tried, load, limits) and tried.keeps_stops(load, runs))
           }
         }
       }
 
       swap = Swap { lower, upper }
+      if not swap.keeps_stops(load, runs) { continue }
       after = swap.faults_left(load, limits)
       proof improvement_helps(swap, load, limits, before, after)
       cost = (Int(after.size), layers_to_lift(after))

@@ -13,7 +13,7 @@ import ../rules/units { kg }
 import ./engraving { Engraving }
 import ./move_marks { Carets, MoveMade, MoveOffer }
 import ./plate { MarginNote, OpenPlate }
-import ./swap_marks { NoOffer, SwapMade, SwapOffer, TranspositionMark }
+import ./swap_marks { NoOffer, PassedOverSwap, SwapMade, SwapOffer, TranspositionMark }
 
 pub view PalletProof(pallet: Pallet, index: Size) {
   var opened: Fault? = none
@@ -47,6 +47,7 @@ view MarkedLines(pallet: Pallet, index: Size, edit opened: Fault?) {
         if row == 0 and pallet.verdict() == :faulty and @offered is none {
           <NoOffer pallet={pallet}/>
         }
+        if row == 0 and @offered is not some(:swap(_)) { <PassedOverSwap pallet={pallet}/> }
         if row == 0 and @made is some(:move(moved)) {
           <MoveMade moved={moved} on.undo={desk.undo_change(index)}/>
         }

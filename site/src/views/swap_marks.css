@@ -50,4 +50,4 @@ abbr {
   rotate: -7deg;
 }
 
-.no-swap { padding: 0.3rem; font-size: 0.85rem; line-height: 1.25 }
+.no-swap, .passed-over { padding: 0.3rem; font-size: 0.85rem; line-height: 1.25 }

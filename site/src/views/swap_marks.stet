@@ -1,6 +1,7 @@
 // The proofreader's marks for a swap: the loop that joins two lines, "tr" in the margin to offer
 // it, and "stet" to let the lines stand as they were.
 import ../proof/pallet { Pallet }
+import ../proof/transpose { needs_stops_written }
 import ../rules/swap { Swap, most_layers_searched }
 
 // The loop goes in the third column of a pallet's grid, which has a row for each line.
@@ -65,6 +66,12 @@ pub view NoOffer(pallet: Pallet) {
       "No single swap or move would safely help here."
     }
   </p>
+}
+
+pub view PassedOverSwap(pallet: Pallet) {
+  if needs_stops_written(pallet) {
+    <p class="passed-over aside">"A swap would help if each layer gave its own stop."</p>
+  }
 }
 
 fn lines_of(pallet: Pallet, swap: Swap) -> Text {

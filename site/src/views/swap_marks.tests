@@ -107,3 +107,39 @@ test "a swap is refused if a line would read differently in its new place" {
   tab.click("Accept the swap of lines 1 and 2")
   expect tab.value("Build sheet") == sheet and tab.has_text(css(".toast"), "would read differently")
 }
+
+const school_run = "Route: Corner Deli, Hill School\nPallet A\n8 tinned tomatoes for School"
+
+test "layers that give no stop can be swapped, and the swap undone after typing above it" {
+  set_time_limit(120s)
+  tab = open_tab("/")
+  tab.type("Build sheet", "{school_run}\n8 crisps\n8 flour")
+  expect tab.texts(css(".marked-line:has(.note) .line-number, .note"))
+    == ["4", "Crushed: 96 kg on a layer that holds 40 kg"]
+  expect tab.texts(css(".offer p")) == ["Swap lines 4 and 5? That makes the pallet sound."]
+  expect tab.count(css(".passed-over")) == 0
+  tab.click("Accept the swap of lines 4 and 5")
+  expect tab.value("Build sheet") == "{school_run}\n8 flour\n8 crisps"
+  expect tab.is_visible("Passed for loading")
+
+  for key in ["ctrl+home", "enter"] { tab.press_in("Build sheet", key) }
+  expect tab.texts(css(".gloss")).last() == "8 × crisps, 12 kg, stop 2, from line 4"
+  tab.click("Undo the swap of lines 5 and 6")
+  expect tab.value("Build sheet") == "\n{school_run}\n8 crisps\n8 flour"
+}
+
+test "the margin says if a swap is held back by a stop that isn't written" {
+  set_time_limit(120s)
+  tab = open_tab("/")
+  sheet = "{school_run}\n8 crisps for Deli\n8 flour"
+  tab.type("Build sheet", sheet)
+  expect tab.count(css(".transposition")) == 0
+  expect tab.texts(css(".passed-over")) == ["A swap would help if each layer gave its own stop."]
+
+  tab.type("Build sheet", "{sheet} for Deli")
+  expect tab.count(css(".transposition")) == 1 and tab.count(css(".passed-over")) == 0
+
+  // No order would mend this overhang.
+  tab.type("Build sheet", "12 flour @1\n12 flour")
+  expect tab.texts(css(".stamp")) == ["To correct"] and tab.count(css(".passed-over")) == 0
+}
