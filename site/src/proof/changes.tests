@@ -128,7 +128,8 @@ test "whatever is accepted and undone, in any order, undoing the rest restores e
   steps: [(u8, u8); 16],
 ) {
   set_time_limit(120s)
-  var draft = Draft { text: drawn_sheet(seed) }
+  sheet = drawn_sheet(seed, each(false, true))
+  var draft = Draft { text: sheet }
   for turn, (kind, pick) in steps {
     pallet = Size((Int(pick) + turn) % checked(draft.text).size)
     if (Int(kind) + turn) % 4 < 3 {
@@ -145,5 +146,5 @@ test "whatever is accepted and undone, in any order, undoing the rest restores e
   }
 
   while draft.undoable().first() is some(pallet) { expect draft.undo(pallet) }
-  expect draft.text == drawn_sheet(seed) and draft.changes.made.is_empty()
+  expect draft.text == sheet and draft.changes.made.is_empty()
 }

@@ -1,5 +1,5 @@
 // Compares the moves on offer with a slow model, which types out every move and reads the whole
-// sheet again. It shares nothing with the search, and knows each fault by its line's tag.
+// sheet again. It shares nothing with the search, and knows each fault and stop by its line's tag.
 import random
 import ../notation/cartons { read_cartons }
 import ../notation/sheet { read_sheet }
@@ -18,7 +18,7 @@ pub const house = Limits { max_height: 1100, max_kg: 280 }
 
 fn choose(choices: [Text], pick: Int) -> Text { choices[pick % choices.size] }
 
-data Goods { count: Int, carton: Int, stop: Int, label: Int }
+data Goods { count: Int, carton: Int, stop: Int, label: Int, gives_stop: Bool = true }
 data Plan { above: Int, deck: Int, temperature: Int, layers: List<Goods> }
 
 // Generated values lean toward the first of each choice, which would seldom need a move.
@@ -37,7 +37,19 @@ fn drawn(seed: u32) -> List<Plan> {
   })
 }
 
-pub fn drawn_sheet(seed: u32) -> Text { typed(drawn(seed)) }
+// The same sheet, with the stop left off about half of the layers that stand on another.
+fn in_runs(plans: [Plan], seed: u32) -> List<Plan> {
+  var rng = random.new(Int(seed) + 1), shortened = plans.list()
+  for edit plan in shortened {
+    for row in 1..plan.layers.size { plan.layers[row].gives_stop = rng.below(2) == 0 }
+  }
+
+  shortened
+}
+
+pub fn drawn_sheet(seed: u32, has_runs: Bool) -> Text {
+  typed(if has_runs { in_runs(drawn(seed), seed) } else { drawn(seed) })
+}
 
 const route = "Route: Corner Deli, Inn, School"
 
@@ -46,7 +58,7 @@ fn Goods.line(self, number: Int, tag: Str) -> Text {
   count = choose(["8", "6", "10", "4", "8", "9", "12", "8", "6", "8"], @count)
   carton = choose(["tins", "pasta", "tins", "oil", "pasta", "foam"], @carton)
   stop = choose(["Deli", "Inn", "School", "Inn", "Corner", "stop 1"], @stop)
-  "{label}{count} {carton} for {stop} # tag {tag}"
+  "{label}{count} {carton}{if @gives_stop { " for {stop}" } else { "" }} # tag {tag}"
 }
 
 fn Plan.particulars(self) -> Text {
@@ -75,14 +87,22 @@ pub fn checked(sheet: Str) -> List<Pallet> {
   read_sheet(sheet, read_cartons(stock), house.deck()).map(section => Pallet(section, house))
 }
 
-data Marks { faults: Map<Text, Int> = Map(), lifts: Int = 0, queries: Int = 0 }
+data Marks {
+  faults: Map<Text, Int> = Map(),
+  stops: Map<Text, Int> = Map(),
+  lifts: Int = 0,
+  queries: Int = 0,
+}
+
+fn tag_of(pallet: Pallet, at: Size) -> Text { pallet.line_of(at).text.cut('#').1 else "" }
 
 fn marks(sheet: Str) -> Marks {
   var found = Marks {}
   for pallet in checked(sheet) {
     found.queries += pallet.section.lines.count(line => line.meaning is :query(_))
+    for at, layer in pallet.load.layers { found.stops[tag_of(pallet, at)] = layer.stop }
     for fault in pallet.faults {
-      tag = fault.layer.map(at => "{pallet.line_of(at).text.cut('#').1 else ""}") else ""
+      tag = fault.layer.map(at => tag_of(pallet, at)) else ""
       stage = "{fault.stage.stop() else 0} {fault.stage is :rebuilt(_)}"
       found.faults["{pallet.title()} {fault.kind.name} {stage} {tag}"] = fault.excess
       if fault.kind == :buried { found.lifts += fault.excess }
@@ -94,6 +114,7 @@ fn marks(sheet: Str) -> Marks {
 
 fn helps(title: Str, before: Marks, after: Marks) -> Bool {
   after.queries == before.queries
+    and after.stops == before.stops
     and after.faults.all((fault, excess) => excess <= (before.faults.get(fault) else 0))
     and before.faults.any(
       (fault, excess) => fault.starts_with(title) and excess > (after.faults.get(fault) else 0)
@@ -189,4 +210,22 @@ test "the drawn sheets have moves of both kinds" {
   }
 
   expect onto >= 50 and apart >= 50
+}
+
+test "it's the same if stops are left off, and no move changes one" (seeds: [u32; 3]) {
+  set_time_limit(120s)
+  for seed in seeds { _ = compare(in_runs(drawn(seed), seed)) }
+}
+
+test "the drawn runs have moves of lines that give no stop" {
+  set_time_limit(120s)
+  var found = 0
+  for seed in 0..200 {
+    plans = in_runs(drawn(u32(seed)), u32(seed))
+    found += compare(plans).count(
+      offer => offer is some(:move(move)) and not plans[move.from - 1].layers[move.layer].gives_stop
+    )
+  }
+
+  expect found >= 10
 }

@@ -5,15 +5,14 @@ import ../notation/names { Name }
 import ../notation/sheet { Section, read_sheet }
 import ../rules/limits { Limits }
 import ../rules/move {
-  best_berth, has_room, is_better_without, is_no_worse_with, laid_on, most_cleared, on_its_own,
-  relieved,
+  best_berth, has_room, is_berth, is_better_without, laid_on, most_cleared, on_its_own, relieved,
 }
 import ../rules/safety { is_safely_built }
 import ../rules/stack { Layer }
 import ../rules/swap { Swap, layers_to_lift, most_layers_searched }
 import ../rules/units { Footprint }
 import ../rules/visit { Position }
-import ./pallet { Pallet, load_of, pallets_in }
+import ./pallet { Pallet, pallets_in }
 import ./relocate { Goods, Move, Moved, manifest_of, new_heading, relocate }
 import ./transpose
 
@@ -32,20 +31,29 @@ spec fn is_due(offer: Offer?, index: Int, pallets: [Pallet]) -> Bool {
 }
 
 // The pallet that's left is better for it, and the one that's reached is no worse, has the same
-// route and temperature, and has no query.
+// route and temperature, and has no query. No layer on either loses its stop.
 spec fn is_safe(move: Move, pallets: [Pallet]) -> Bool {
   source = pallets.get(move.from) else return false
   layer = source.load.layers.get(move.layer) else return false
+  is_carried = source.runs().carried.has(move.layer)
   source.verdict() == :faulty
     and not source.section.route.is_empty()
     and 2 <= source.load.layers.size <= 24
     and is_better_without(source.load, move.layer, source.limits)
+    and source.runs().can_spare(source.load.layers, move.layer)
     and match move.to {
       :onto(to, level) => to != move.from
         and pallets.get(to) is some(target)
         and can_share(source, target)
-        and is_no_worse_with(target.load, laid_on(target.load.deck, layer), level, target.limits)
-      :new_pallet(_) => is_safely_built(on_its_own(layer, source.load.deck), source.limits)
+        and is_berth(
+          target.load,
+          laid_on(target.load.deck, layer),
+          level,
+          target.limits,
+          is_carried,
+        )
+      :new_pallet(_) =>
+        not is_carried and is_safely_built(on_its_own(layer, source.load.deck), source.limits)
     }
 }
 
@@ -180,10 +188,12 @@ fn Survey.best_move(self, from: Size) -> Move? {
   }
 
   var best: (Move, Rank)? = none
-  targets = @targets(from)
+  (targets, runs) = (@targets(from), source.runs())
   for at, layer in reverse source.load.layers {
     invariant if best is some((move, _)) { move.from == from and is_safe(move, @pallets) }
 
+    if not runs.can_spare(source.load.layers, at) { continue }
+    is_carried = runs.carried.has(at)
     left = relieved(source.load, source.faults, at, source.limits) else continue
     alone = @read_alone(group, source, at) else continue
 
@@ -199,7 +209,8 @@ fn Survey.best_move(self, from: Size) -> Move? {
       if not beats(plain.clearing(most_cleared(faults)), best) { continue }
       if not has_room(load, layer, limits) or not alone.agrees_with(target.section) { continue }
       if not laid.has(load.deck) { laid[load.deck] = laid_on(load.deck, layer) }
-      berth = best_berth(load, faults, laid[load.deck], limits) else continue
+      berth =
+        best_berth(load, faults, laid[load.deck], limits, is_carried: is_carried) else continue
       rank = plain.clearing(berth.cleared)
       if beats(rank, best) {
         best = (Move { from, layer: at, to: :onto(to, berth.level) }, rank)
@@ -207,7 +218,7 @@ fn Survey.best_move(self, from: Size) -> Move? {
     }
 
     rank = Rank { ..plain, is_new_pallet: true }
-    if beats(rank, best) and @can_start_pallet(group, source, layer) {
+    if not is_carried and beats(rank, best) and @can_start_pallet(group, source, layer) {
       best = (Move { from, layer: at, to: :new_pallet(@new_name(source)) }, rank)
     }
   }
@@ -241,11 +252,14 @@ fn Survey.read_under_route(self, group: Group, line: Str, deck: Footprint) -> Li
 }
 
 // A layer's line as it would be moved. It's none if that would read differently, as the "8." of
-// "1. 8. flour" would be the layer's number.
+// "1. 8. flour" would be the layer's number. A line with no stop is read under the one that gives
+// it, but doesn't take that one's name for the stop with it.
 fn Survey.read_alone(self, group: Group, source: Pallet, at: Position) -> Section? {
-  line = without_number(source.line_of(at).text)
-  section = @read_under_route(group, line, source.load.deck)[0]
-  is_same = load_of(section).layers == [source.load.layers[at]]
+  typed = source.line_of(at)
+  (line, lead) = (without_number(typed.text), source.section.stop_line(typed))
+  var section = @read_under_route(group, "{lead?.text else ""}\n{line}", source.load.deck)[0]
+  if lead is not none { section.stop_names.clear() }
+  is_same = section.lines.get(2)?.layer() == source.load.layers[at]
   if is_same and read_label(line).number is none { section } else { none }
 }
 

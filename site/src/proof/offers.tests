@@ -171,3 +171,32 @@ test "every pallet of a full lorry is offered its move" {
     }
   })
 }
+
+const top_heavy =
+  "{route}\nPallet A\n8 pasta for Deli\n8 pasta\n8 pasta\n8 pasta\n8 pasta\n8 pasta\n8 pasta"
+
+test "a line with no stop moves only on top of a layer for its own, and never to a new pallet" {
+  (other, expected) = each(
+    ("8 flour for Deli", "9 to Pallet B after 11"),
+    // It has no name for the stop to disagree with.
+    ("8 flour for Corner", "9 to Pallet B after 11"),
+    ("8 flour for School\n8 flour for Deli\n8 flour", "9 to Pallet B after 13"),
+    ("8 flour for School", ""),
+    ("8 crisps for Deli", ""),
+    ("", ""),
+  )
+  expect moves("{top_heavy}\nPallet B\n{other}").join("") == expected
+}
+
+test "a line that gives a run its stop moves only if the layer beneath has that stop too" {
+  (beneath, rest) = ("{route}\nPallet A\n10 flour for", "12 flour for Deli\n8 pasta")
+  expect moves("{beneath} School\n{rest}\nPallet B 1200x1200\n12 flour for School") == []
+  expect moves("{beneath} Deli\n{rest}\nPallet B 1200x1200\n12 flour for School")
+    == ["4 to Pallet B after 7"]
+}
+
+test "a line with no stop is passed over if it would read differently without its number" {
+  other = "\nPallet B\n8 flour for Deli"
+  expect moves("{top_heavy}\n1. 8 pasta{other}") == ["10 to Pallet B after 12"]
+  expect moves("{top_heavy}\n1. 8. pasta{other}") == ["9 to Pallet B after 12"]
+}

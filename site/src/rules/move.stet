@@ -9,6 +9,7 @@ import ./move_lemmas {
   grows_within_limits, keeps_route_order, spares_above, spares_beneath, spares_lower_layers,
   stays_on_deck,
 }
+import ./runs { carries_to }
 import ./safety { harm_at }
 import ./stack { Layer, ledge, overload, weight_of }
 import ./swap { is_improvement, most_layers_searched }
@@ -180,13 +181,31 @@ pub fn relieved(load: Load, faults: [Fault], at: Position, limits: Limits) -> Li
 // Where a layer goes on a pallet, and how many of that pallet's faults it clears.
 pub data Berth { level: Position, cleared: Int }
 
+pub spec fn is_berth(
+  load: Load,
+  layer: Layer,
+  level: Position,
+  limits: Limits,
+  is_carried: Bool,
+) -> Bool {
+  is_no_worse_with(load, layer, level, limits)
+    and (not is_carried or carries_to(load.layers, level, layer.stop))
+}
+
 // Of the levels where this layer would make none of the pallet's `faults` worse and bring no new
-// one, the highest of those that clear the most.
-pub fn best_berth(load: Load, faults: [Fault], layer: Layer, limits: Limits) -> Berth? {
+// one, the highest of those that clear the most. If its stop `is_carried`, it has to get that
+// there.
+pub fn best_berth(
+  load: Load,
+  faults: [Fault],
+  layer: Layer,
+  limits: Limits,
+  is_carried: Bool = false,
+) -> Berth? {
   proved require are_the_faults(faults, load, limits) and load.layers.size < most_layers_searched
-  claim if result is some(berth) { is_no_worse_with(load, layer, berth.level, limits) }
+  claim if result is some(berth) { is_berth(load, layer, berth.level, limits, is_carried) }
   claim if result is none {
-    every level: Position { not is_no_worse_with(load, layer, level, limits) }
+    every level: Position { not is_berth(load, layer, level, limits, is_carried) }
   }
 
   if not fits_deck(load, layer, limits) { return none }
@@ -202,7 +221,7 @@ pub fn best_berth(load: Load, faults: [Fault], layer: Layer, limits: Limits) -> 
   for level in reverse lowest..=highest {
     invariant if best is none {
       every tried: Position {
-        if tried > level { not is_no_worse_with(load, layer, tried, limits) }
+        if tried > level { not is_berth(load, layer, tried, limits, is_carried) }
       }
     }
 
@@ -210,6 +229,7 @@ pub fn best_berth(load: Load, faults: [Fault], layer: Layer, limits: Limits) -> 
       continue
     }
 
+    if is_carried and not carries_to(load.layers, level, layer.stop) { continue }
     if not suits_neighbours(load, layer, level, limits) { continue }
     longer = with_layer(load, layer, level)
     (before, after) = (around_gap(faults, level), longer.faults(limits))

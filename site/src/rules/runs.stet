@@ -10,3 +10,9 @@ pub data Runs { carried: List<Position> = [], after_route: List<Position> = [] }
 pub fn carries_to(stack: [Layer], level: Position, stop: Stop) -> Bool {
   0 < level <= stack.size and stack[level - 1].stop == stop
 }
+
+// Whether the layer above this one would keep its stop without it.
+pub fn Runs.can_spare(self, stack: [Layer], at: Position) -> Bool {
+  above = stack.get(at + 1) else return true
+  not @carried.has(at + 1) or carries_to(stack, at, above.stop)
+}

@@ -179,3 +179,23 @@ test "no run of clicks and keys makes a page of moves panic" {
   expect tab.is_visible("Passed for loading")
   tab.run_random_steps(40)
 }
+
+test "a moved line that gives no stop takes the same one from its new pallet" {
+  set_time_limit(120s)
+  top = "{route}\nPallet A\n8 eggs for Deli"
+  sheet = "{top}\n10 flour\nPallet B\n10 tinned tomatoes for Deli\n8 crisps"
+  tab = opened(sheet)
+  expect tab.texts(css(".offer p")) == ["Move line 4 to Pallet B, on top of line 6? {sound}"]
+  expect tab.count(css(".passed-over")) == 1
+  tab.click("Accept the move of line 4")
+  expect tab.value("Build sheet")
+    == "{top}\nPallet B\n10 tinned tomatoes for Deli\n10 flour\n8 crisps"
+  expect tab.is_visible("Passed for loading")
+  expect tab.is_visible("10 × flour, 120 kg, stop 1, from line 5")
+  tab.click("Undo the move to line 6")
+  expect tab.value("Build sheet") == sheet
+
+  // On top of these tomatoes, the flour would go to the school.
+  tab.type("Build sheet", sheet.replace("tomatoes for Deli", "tomatoes for School"))
+  expect tab.count(css(".offer")) == 0
+}
