@@ -42,6 +42,15 @@ const sheet_topics = [
       + "second name for one stop on a pallet, if each name has a word that the other lacks, since they "
       + "may be two stops.",
   },
+  Topic {
+    title: "Runs of layers",
+    example: "Pallet D\n8 flour for Hill School\n8 flour\n8 eggs for Deli\neggs x4",
+    explanation: "A line with just a count and a carton is for the same stop as the layer before it on "
+      + "its pallet, and its reading says which line gave that stop. Blank lines and remarks between "
+      + "them don't matter. Give the stop again on each pallet, and after a route or a queried line. "
+      + "Swaps and moves never write a stop in, so none is offered that would change a layer's stop, "
+      + "or leave it without one.",
+  },
 ]
 
 const sums = [
