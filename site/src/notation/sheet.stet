@@ -173,6 +173,41 @@ spec fn names_its_carton(line: Str, meaning: Meaning, cartons: [Entry]) -> Bool 
   if meaning is :layer(layer, _) { has_name_of(tokenize(line), layer.carton, cartons) }
 }
 
+// A layer that gives no stop has that of an earlier one, and only remarks lie between them.
+spec fn may_follow(meaning: Meaning, above: [Line]) -> Bool {
+  if meaning is :layer(layer, :carried) {
+    any at, line in above {
+      line.layer()?.stop == layer.stop
+        and every later in at + 1..above.size { above[later].meaning is :remark }
+    }
+  }
+}
+
+spec fn Section.has_unbroken_runs(self) -> Bool {
+  every at, line in @lines { may_follow(line.meaning, @lines[..at]) }
+}
+
+// However long a run is, its stop was written on its own pallet, with no route or query since.
+pub proof fn stop_was_written(section: Section, at: Int) {
+  require section.has_unbroken_runs() and 0 <= at < section.lines.size
+  require section.lines[at].meaning is :layer(_, _)
+  claim any from in 0..=at { starts_run(section.lines, from, at) }
+  decreases at
+
+  if section.lines[at].meaning is :layer(_, :carried)
+      and section.lines[..at].find_last_where(it => it.meaning is not :remark) is some(before) {
+    stop_was_written(section, before)
+  }
+}
+
+spec fn starts_run(lines: [Line], from: Int, at: Int) -> Bool {
+  require 0 <= from <= at < lines.size
+
+  lines[from].meaning is :layer(first, :own)
+    and lines[at].layer()?.stop == first.stop
+    and every later in from + 1..=at { lines[later].meaning is :remark | :layer(_, :carried) }
+}
+
 data Reader {
   cartons: [Entry],
   carton_names: List<Name>,
@@ -193,6 +228,7 @@ pub fn read_sheet(text: Str, cartons: [Entry], house_deck: Footprint) -> List<Se
   claim have_own_names(result)
   claim every line in lines_in(result) { may_mean(line.text, line.meaning) }
   claim every line in lines_in(result) { names_its_carton(line.text, line.meaning, cartons) }
+  claim every section in result { section.has_unbroken_runs() }
 
   carton_names = cartons.map(entry => entry.name)
   var reader = Reader { cartons, carton_names, house_deck, section: Section { deck: house_deck } }
@@ -213,6 +249,7 @@ pub fn read_sheet(text: Str, cartons: [Entry], house_deck: Footprint) -> List<Se
     invariant reader.cartons == cartons
     invariant every it in reader.lines() { names_its_carton(it.text, it.meaning, cartons) }
     invariant have_own_names(reader.sections())
+    invariant every it in reader.sections() { it.has_unbroken_runs() }
 
     proof first_line_is(text.bytes[offset..])
     meaning = reader.read_line(line)
@@ -273,6 +310,9 @@ spec fn Reader.is_cut_at_headings(self) -> Bool {
 fn Reader.add(edit self, take line: Line) {
   proved require @is_cut_at_headings() and have_own_names(@sections())
   proved require if line.meaning is :heading(heading) { is_free(heading.name, @sections()) }
+  proved require may_follow(line.meaning, @section.lines)
+  proved require every it in @sections() { it.has_unbroken_runs() }
+  claim every it in @sections() { it.has_unbroken_runs() }
   claim have_own_names(@sections()) and @cartons == old @cartons
   claim @lines() == old @lines() + [old line]
   claim @is_cut_at_headings() and @house_deck == old @house_deck
@@ -300,7 +340,7 @@ fn Reader.finish_section(edit self, title: Text?, take deck: Footprint) {
 }
 
 fn Reader.read_line(edit self, line: Str) -> Meaning {
-  claim may_mean(line, result)
+  claim may_mean(line, result) and may_follow(result, @section.lines)
   claim names_its_carton(line, result, @cartons) and @cartons == old @cartons
   claim if result is :heading(heading) { is_free(heading.name, @sections()) }
   claim @finished == old @finished and @section == old @section and @house_deck == old @house_deck

@@ -75,8 +75,19 @@ pub fn Pallet.line_of(self, layer: Position) -> Line {
 }
 
 pub fn Pallet.runs(self) -> Runs {
+  claim every at, line in @section.layer_lines() {
+    result.carried.has(at) == (line.meaning is :layer(_, :carried))
+  }
+
   var runs = Runs {}, at: Position = 0
-  for line in @section.lines {
+  for row, line in @section.lines {
+    spec done = @section.lines[..row].filter(it => it.meaning is :layer(_, _))
+
+    invariant at == done.size and every it in runs.carried { it < at }
+    invariant every level, it in done {
+      runs.carried.has(level) == (it.meaning is :layer(_, :carried))
+    }
+
     if line.meaning is :route(_) { runs.after_route.push(at) }
     if line.meaning is :layer(_, :carried) { runs.carried.push(at) }
     if line.meaning is :layer(_, _) { at += 1 }

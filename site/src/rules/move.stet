@@ -9,7 +9,7 @@ import ./move_lemmas {
   grows_within_limits, keeps_route_order, spares_above, spares_beneath, spares_lower_layers,
   stays_on_deck,
 }
-import ./runs { carries_to }
+import ./runs { Runs, carries_to }
 import ./safety { harm_at }
 import ./stack { Layer, ledge, overload, weight_of }
 import ./swap { is_improvement, most_layers_searched }
@@ -161,6 +161,39 @@ pub proof fn none_joined_fares_worse(
     stage = stage_blamed(with_layer(load, layer, level), limits, kind, at, stop)
     fault_is_harm(load, limits, kind, was_at, stage)
   }
+}
+
+// A layer that takes its stop from the one beneath it still gets that stop once another has come
+// off.
+pub proof fn none_left_changes_stop(load: Load, runs: Runs, gone: Position, at: Position) {
+  require gone < load.layers.size and runs.can_spare(load.layers, gone)
+  require at + 1 < load.layers.size and runs.carried.has(past_gap(at, gone))
+
+  spec was_at = past_gap(at, gone)
+  spec stop = load.layers[was_at].stop
+  claim if carries_to(load.layers, was_at, stop) {
+    carries_to(without_layer(load, gone).layers, at, stop)
+  }
+}
+
+// The search needn't look at the other pallet's runs. A layer for another stop would bury the one
+// beneath it, or be buried by the one above.
+pub proof fn none_joined_changes_stop(
+  load: Load,
+  layer: Layer,
+  level: Position,
+  limits: Limits,
+  at: Position,
+) {
+  require is_no_worse_with(load, layer, level, limits) and at < load.layers.size
+
+  spec stop = load.layers[at].stop
+  claim if carries_to(load.layers, at, stop) {
+    carries_to(with_layer(load, layer, level).layers, past_gap(at, level), stop)
+  }
+
+  keeps_route_order(load, layer, level, limits, at)
+  if at > 0 { keeps_route_order(load, layer, level, limits, at - 1) }
 }
 
 // The faults that are left if this layer comes off. It's none unless that clears or eases one of
