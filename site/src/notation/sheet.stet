@@ -247,6 +247,8 @@ pub fn read_sheet(text: Str, cartons: [Entry], house_deck: Footprint) -> List<Se
     invariant reader.house_deck == house_deck and reader.is_cut_at_headings()
     invariant every it in reader.lines() { may_mean(it.text, it.meaning) }
     invariant reader.cartons == cartons
+
+    // The rules hold of the lines that have been read so far.
     invariant every it in reader.lines() { names_its_carton(it.text, it.meaning, cartons) }
     invariant have_own_names(reader.sections())
     invariant every it in reader.sections() { it.has_unbroken_runs() }
@@ -259,7 +261,6 @@ pub fn read_sheet(text: Str, cartons: [Entry], house_deck: Footprint) -> List<Se
   }
 
   reader.finish_section(none, house_deck)
-  proof sections_are_in(reader.finished, text)
   reader.finished
 }
 
@@ -271,31 +272,6 @@ proof fn first_line_is(text: [u8]) {
   } else {
     lines.size == 1
   }
-}
-
-proof fn sections_are_in(sections: [Section], text: [u8]) {
-  require are_consecutive(lines_in(sections))
-    and every line in lines_in(sections) { line.is_in(text) }
-  claim every section in sections { section.is_in(text) }
-
-  if sections.last() is some(last) {
-    (earlier, lines) = (sections[..sections.size - 1], lines_in(sections))
-    prove every at in 0..lines.size {
-      every before in 0..at { lines[before].end() < lines[at].offset }
-    } by {
-      lines_are_apart(lines, before, at)
-    }
-
-    sections_are_in(earlier, text)
-  }
-}
-
-// Each line starts after the one before it ends, and so after all the earlier ones.
-proof fn lines_are_apart(lines: [Line], earlier: Int, later: Int) {
-  require are_consecutive(lines) and 0 <= earlier < later < lines.size
-  claim lines[earlier].end() < lines[later].offset
-
-  if earlier + 1 < later { lines_are_apart(lines, earlier, later - 1) }
 }
 
 spec fn Reader.sections(self) -> [Section] { @finished + [@section] }

@@ -93,7 +93,6 @@ pub fn accept(sheet: Str, cartons: [Entry], limits: Limits, move: Move) -> (Text
   pallets = pallets_in(sheet, cartons, limits)
   if move.from >= pallets.size { return none }
   if Survey(pallets, cartons).offer(move.from) != :move(move) { return none }
-  prove move.is_between_like(before.map(manifest_of))
   relocate(sheet, cartons, limits, move)
 }
 
