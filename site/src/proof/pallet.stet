@@ -75,6 +75,7 @@ pub fn Pallet.line_of(self, layer: Position) -> Line {
 }
 
 pub fn Pallet.runs(self) -> Runs {
+  claim every at in result.carried { at < @load.layers.size }
   claim every at, line in @section.layer_lines() {
     result.carried.has(at) == (line.meaning is :layer(_, :carried))
   }

@@ -35,6 +35,14 @@ pub fn Swap.applied_to(self, load: Load) -> Load {
 
 // Whether every layer that gives no stop would still get the one that it has.
 pub fn Swap.keeps_stops(self, load: Load, runs: Runs) -> Bool {
+  // Where each layer gives its own stop, no swap is passed over.
+  claim if runs.carried.is_empty() { result == (@lower < @upper < load.layers.size) }
+  claim every at in runs.carried {
+    if result {
+      @moves(at) > 0 and load.layers[@moves(@moves(at) - 1)].stop == load.layers[at].stop
+    }
+  }
+
   if not @lower < @upper < load.layers.size { return false }
   swapped = @applied_to(load).layers
   runs.carried.all(at => {
