@@ -38,7 +38,7 @@ Set your own figures under **House limits**. The tabs or the arrow keys turn the
 A bad pallet can still be passed in these ways, so look at how the proof says each line was read, and at the table under **Cartons**.
 
 - **Columns in the wrong order or units,** if there's no header, or it has a digit, or its first column is `#`, or it's deleted or starts with # while the columns stay as they were.
-- **Two customers taken for one stop,** as in `Tesco and Tesco Express`. That passes if one's name has all the other's words, if a layer gives only the stop's number or only words that they share, or if their goods are on different pallets.
+- **Two customers taken for one stop,** as in `Tesco and Tesco Express`. That passes if one's name has all the other's words, if a layer gives no stop, only the stop's number or only words that they share, or if their goods are on different pallets.
 - **A stop that's forgotten,** or is only in a remark, as in `8 pasta # for Deli`. The layer is taken to be for the same stop as the one before it.
 - **Words that aren't read,** such as `Note: top layer first`, `Pallet B # half pallet`, the numbers in `Route: School (2), Deli (1)` and a ditto of `,,`. Cartons go unseen in `Note: add some flour`, `Note: 8 egs` and `Route 2: 8 flour each`.
 - **Words that pass for a name.** `Pallet EU6` is on the house's deck, and `Route: Monday, Deli` calls at Monday. If apple juice isn't listed, `8 apple juice` is apples for a stop called Juice Bar.
@@ -53,7 +53,7 @@ A query holds back the sheet, but only its own pallet's stamp. So pallets can be
 
 **Between its first word and its colon**, a route may have only names such as a pallet has, times such as `06:30`, `6.30` or `6am`, and the word "van". With any other it's queried, as `Route in reverse:` is, and the pallets below it have no route. Other words can go after a # at the end of the line.
 
-**"And" and "to"** never divide a route, since "Rose and Crown" is one customer. But where two layers of one pallet reach the same stop by name, and each name has a word that the other lacks, the later line is queried. Case and plurals don't matter. A layer that gives only a stop's number isn't compared, and nor is a line that's already queried.
+**"And" and "to"** never divide a route, since "Rose and Crown" is one customer. But where two layers of one pallet reach the same stop by name, and each name has a word that the other lacks, the later line is queried. Case and plurals don't matter. A layer that gives no stop, or only a stop's number, isn't compared, and nor is a line that's already queried.
 
 **A heading** starts with "Pallet" or "Plt", and may have only these, each optional:
 
@@ -79,11 +79,11 @@ A size or an aside isn't taken for a name, so `Pallet 120x80cm` and `Pallet 2(ha
 
 **It's asked "Which stop is this for?"** if no layer comes before it on its pallet, or if a route or a queried line comes between them. A line that starts to give a stop, such as `10 flour for`, is queried. So is one that could be read with a stop, as `8 apple juice` can if apples are listed too and the route has Juice Bar. A caption, a heading or a route is never taken for such a layer, so `Date: 12` is a caption even if dates are listed.
 
-**Swaps and moves never write a stop in.** So one is passed over if it would leave any layer with another stop, or with none, and the best of the rest is offered. A line with no stop can only go on top of a layer for the same stop, and never starts a new pallet. If that leaves a pallet without a swap, its margin says that one would help if each layer gave its own stop.
+**Swaps and moves never write a stop in.** So one is passed over if it would leave any layer with another stop, or with none, and the best of the rest is offered. A line with no stop can only go on top of a layer for the same stop, and never starts a new pallet. If passing them over leaves a pallet without a swap, its margin says that one would help if each layer gave its own stop.
 
 ## Moves
 
-**A move** takes one whole layer off a pallet, never its only one, and puts it at any height on another. A pallet that's To correct, and has no swap on offer, is offered its best move. That has to clear or ease a fault there, and make none new or worse on either pallet, measured as for swaps. The layer is laid out for its new deck, and any fault that it has there is new. A move that would raise a query, or change how its line reads, is passed over.
+**A move** takes one whole layer off a pallet, never its only one, and puts it at any height on another. A pallet that's To correct, and has no swap on offer, is offered its best move. That has to clear or ease a fault there, and make none new or worse on either pallet, measured as for swaps. The layer is laid out for its new deck, and any fault that it has there is new. A move that would raise a query, or change how its line reads or any layer's stop, is passed over.
 
 **The other pallet** has to be Sound or To correct, and under the same Route line, with no query between the two. Their headings need the same temperature words, and none counts as ambient. Neither may have over 24 layers, before or after. A pallet with no route gets no move. One with a Route line among its layers is under two, so it neither gives nor takes a layer.
 
@@ -105,7 +105,7 @@ These are the builder's decisions, and a warehouse should check them against its
 - **Crushing.** A layer carries all that's above it. Under a smaller layer, the load falls on the fewest cartons whose area could cover that layer. Nothing is allowed for jolts or damp. To be exactly at a limit isn't a fault.
 - **Overhang** has two limits: past the deck, and past the layer beneath.
 - **Restacking.** The driver piles whatever is in the way beside the pallet, so that pile is upside down, and then puts it back in its old order. The pile is checked for crushing, and the rebuilt pallet for that and for overhang past the layer beneath.
-- **A swap** exchanges two layers of one pallet. It's offered only if it clears or eases a fault, and makes none new or worse. A burial is measured by the layers to lift, and not by their weight. A pallet is offered one at a time, so it may have a sound order that swaps don't reach. None is offered on a pallet that has a query, or more than 24 layers.
+- **A swap** exchanges two layers of one pallet. It's offered only if it clears or eases a fault, and makes none new or worse, and every layer keeps its stop. A burial is measured by the layers to lift, and not by their weight. A pallet is offered one at a time, so it may have a sound order that swaps don't reach. None is offered on a pallet that has a query, or more than 24 layers.
 - **A swapped line** takes its remark with it. Its indent, bullet (-, * or •) or layer number stays where it was. A swap is refused if Undo couldn't put every character back, as when the dots of `... 8 flour` would join the other line's `1.`. It's still offered, and Accept then changes nothing and says so.
 - **Undo** ends at a reload, or when you open other sheets.
 - **House limits** are shared by your sheets and the samples. Undo doesn't cover them, so the page asks before it restores the usual ones.
@@ -119,6 +119,7 @@ The proofs cover calls that return. They don't show that the code never panics. 
 | No line is lost | Every line of the text is on just one pallet or above the first heading, in order and as typed. A pallet starts at each line that's read as a heading, and has that heading's deck or else the house's. Every layer that's read is checked | |
 | A line that can't be understood is queried, and its pallet is never passed | A line with words is a layer or a query, unless it starts as a caption, a route or a heading does. A pallet is sound just when it has layers, no query and no fault | Reading the carton list and each line: what its words and its remark are, how it starts, what it means, which route it's under, and whether it's queried |
 | A layer is only checked with the figures of the carton whose whole name it gives | Every layer has the figures of a listed carton that isn't queried, and its line has all the words of that carton's name, together and in order | That the line's other words are just its count, packaging and stop, that a whole name is accepted, which spellings are the same word, and which cartons a query names |
+| A layer never gets its stop from another pallet, or from across a route or a queried line | A layer that's read as giving no stop has that of the layer before it on its pallet, with only lines read as remarks between them. So its run starts on that pallet, at a layer that's read as giving the stop, and has no route or query in it | Which lines give no stop, that one isn't queried when it has a run to join, and the line that its reading names |
 | No carton below a header is used | | On generated carton lists |
 | No two pallets have the same name, unless a route lies between them | Where two pallets have one name, a route that was read comes after the first one's last layer, and before the second one's heading | What a heading's name is, that a new name is accepted, and the line that the query gives |
 | No word of a heading, or before a route's colon, is silently ignored | | That each is allowed, is in a remark or gets its line queried, on generated headings and routes |
@@ -128,10 +129,10 @@ The proofs cover calls that return. They don't show that the code never panics. 
 | Every fault is found, and no other | As built, in each side pile and after each restacking, no fault is missed, invented or repeated, and each has the right excess. A stop is blamed only for what it makes worse, but whatever harms a layer has a fault by then that's at least as bad | That each is noted on its own line, with its arithmetic |
 | A layer's outline has room for its cartons | Every carton has a spot of its own size inside the outline, and no two overlap | That the outline is no larger than the cartons need, which overhang past the layer beneath relies on. That the pattern is chosen for the pallet's own deck, and that no plain grid overhangs less |
 | The driver lifts only what's in the way | Which layers arrive, are lifted, are delivered and go on at each stop. The pile is upside down, and the pallet keeps its order | The instructions and warnings on a stop's page |
-| A swap keeps every carton and its destination | Swapping gives the same layers, with two in each other's places | |
-| A swap never brings a new fault | After an offered swap, no fault is new or worse, on any layer at any stop, and one is gone or eased. No layer is crushed or on a ledge sooner or worse than it would have been. On up to 24 layers, a pallet that's to be corrected gets such a swap if there is one. None is offered or accepted on a pallet with a query | That the best one is chosen and shown, and what the margin says it would mend |
+| A swap keeps every carton and its destination | Swapping gives the same layers, with two in each other's places. An offered swap leaves each layer that gives no stop standing on one for its own | That it doesn't put such a layer just after a route, and that the text then reads that way. Those are compared with typing out every swap on drawn pallets |
+| A swap never brings a new fault | After an offered swap, no fault is new or worse, on any layer at any stop, and one is gone or eased. No layer is crushed or on a ledge sooner or worse than it would have been. On up to 24 layers, a pallet that's to be corrected gets such a swap if there is one that keeps every stop. None is offered or accepted on a pallet with a query | That the best one is chosen and shown, what the margin says it would mend, and when it says that a swap needs the stops written |
 | Accepting a swap leaves all other text as typed | The two layers trade places between their own lines. Each line keeps its label and its trailing spaces, and every other byte is unchanged | Where a label ends, and that an ordinary swap isn't refused |
-| A move keeps every carton, with its stop, its route and its temperature | An offered move is off a pallet that has a route, and onto a new pallet or one with the same stops and temperature words. After Accept, the sheet has just as many layers of each carton, count, stop, route and temperature | What a heading's temperature words are. That the two pallets are under the same Route line, with no query between them |
+| A move keeps every carton, with its stop, its route and its temperature | An offered move is off a pallet that has a route, and onto a new pallet or one with the same stops and temperature words. It leaves each layer that gives no stop, on either pallet, standing on one for its own. After Accept, the sheet has just as many layers of each carton, count, stop, route and temperature | What a heading's temperature words are. That the two pallets are under the same Route line, with no query between them |
 | A move never brings a new or worse fault | After an offered move, no fault on either pallet is new or worse, the moved layer has none, and one on the old pallet is gone or eased. A new pallet is safe to load. No layer is crushed or on a ledge sooner or worse than it would have been. A move is offered only on a pallet that's To correct, has no swap and keeps a layer. The other is new, Sound or To correct, and neither has over 24 layers. The search's quick looks at height, weight, order, crushing and overhang never rule out a safe place | That a move is offered if there is one, that it's the best, and that it isn't then refused. Those are compared with a slow model, which types out every move on drawn sheets. What the margin and the carets say |
 | Accepting a move leaves every other line as typed | The new text is the other lines in their order, and among them the moved one, with two lines before it if it starts a pallet | Where those go, what the two lines say, and that the moved line loses only its number |
 
@@ -151,7 +152,7 @@ The notes, the drawings and the controls are only tested. So are saving, the his
 
 It's all in site/src.
 
-- rules/ has the cartons, stacks, stops, faults, swaps and moves. Its measures.stet and safety.stet say what those are proved to do, and lemmas.stet and move_lemmas.stet help to prove it.
+- rules/ has the cartons, stacks, stops, runs, faults, swaps and moves. Its measures.stet and safety.stet say what those are proved to do, and lemmas.stet and move_lemmas.stet help to prove it.
 - notation/ reads the carton list and the sheet.
 - proof/ joins the two into verdicts, notes, side views, offers and corrected text.
 - desk.stet has the state, and views/ draws it.
