@@ -112,28 +112,31 @@ These are the builder's decisions, and a warehouse should check them against its
 
 ## The rules, and how each is checked
 
-The proofs cover calls that return. They don't show that the code never panics. They start from the cartons and layers as they were read, and take the decisions above as given. rules/measures.stet states those apart from the code, and a test compares their crushing and ledges with a driver who moves one layer at a time.
+The proofs cover calls that return. They don't show that the code never panics. They start from the cartons and layers as they were read, and take the decisions above as given. rules/measures.stet states those decisions apart from the code, and a test compares its crushing and ledges with a driver who moves one layer at a time.
+
+Below, a **ledge** is overhang past the layer beneath, and a layer's **outline** is the rectangle that its overhang is measured from.
 
 | Rule | Proved | Only tested |
 |-|-|-|
 | No line is lost | Every line of the text is on just one pallet or above the first heading, in order and as typed. A pallet starts at each line that's read as a heading, and has that heading's deck or else the house's. Every layer that's read is checked | |
 | A line that can't be understood is queried, and its pallet is never passed | A line with words is a layer or a query, unless it starts as a caption, a route or a heading does. A pallet is sound just when it has layers, no query and no fault | Reading the carton list and each line: what its words and its remark are, how it starts, what it means, which route it's under, and whether it's queried |
 | A layer is only checked with the figures of the carton whose whole name it gives | Every layer has the figures of a listed carton that isn't queried, and its line has all the words of that carton's name, together and in order | That the line's other words are just its count, packaging and stop, that a whole name is accepted, which spellings are the same word, and which cartons a query names |
-| A layer never gets its stop from another pallet, or from across a route or a queried line | A layer that's read as giving no stop has that of the layer before it on its pallet, with only lines read as remarks between them. So its run starts on that pallet, at a layer that's read as giving the stop, and has no route or query in it | Which lines give no stop, that one isn't queried when it has a run to join, and the line that its reading names |
+| A layer never gets its stop from another pallet, or from across a route or a queried line | A layer that's read as giving no stop has the same stop as the layer before it on its pallet. That stop was written on the same pallet, with no route or query since | Which lines give no stop, that such a line is accepted when it has a run to join, and the "from line" number |
 | No carton below a header is used | | On generated carton lists |
 | No two pallets have the same name, unless a route lies between them | Where two pallets have one name, a route that was read comes after the first one's last layer, and before the second one's heading | What a heading's name is, that a new name is accepted, and the line that the query gives |
 | No word of a heading, or before a route's colon, is silently ignored | | That each is allowed, is in a remark or gets its line queried, on generated headings and routes |
 | A pallet is never passed because two plainly different names on it were taken for one stop | | That no buried delivery is sound, on generated routes. "What it can't catch" has the exceptions |
 | "Passed for loading" covers the whole sheet | It's given just when there's a pallet, every pallet is sound, and no line anywhere is queried | The counts under it |
 | A sound pallet is safe to load | A pallet has no faults just when it's within the height and weight limits, nothing is under a later stop's goods, and all along the route no layer is crushed, even by a smaller one, or is too far past the deck or the layer beneath | |
-| Every fault is found, and no other | As built, in each side pile and after each restacking, no fault is missed, invented or repeated, and each has the right excess. A stop is blamed only for what it makes worse, but whatever harms a layer has a fault by then that's at least as bad | That each is noted on its own line, with its arithmetic |
-| A layer's outline has room for its cartons | Every carton has a spot of its own size inside the outline, and no two overlap | That the outline is no larger than the cartons need, which overhang past the layer beneath relies on. That the pattern is chosen for the pallet's own deck, and that no plain grid overhangs less |
+| Every fault is found, and no other | As built, in each side pile and after each restacking, no fault is missed, invented or repeated, and each has the right excess. Harm that carries on from one stop to the next is marked where it starts, and again only where it gets worse | That each is noted on its own line, with its arithmetic |
+| A layer's outline has room for its cartons | Every carton has a spot of its own size inside the outline, and no two overlap | That the outline is no larger than the cartons need. A larger one could hide a ledge. That the pattern is chosen for the pallet's own deck, and that no plain grid overhangs less |
 | The driver lifts only what's in the way | Which layers arrive, are lifted, are delivered and go on at each stop. The pile is upside down, and the pallet keeps its order | The instructions and warnings on a stop's page |
-| A swap keeps every carton and its destination | Swapping gives the same layers, with two in each other's places. An offered swap leaves each layer that gives no stop standing on one for its own | That it doesn't put such a layer just after a route, and that the text then reads that way. Those are compared with typing out every swap on drawn pallets |
-| A swap never brings a new fault | After an offered swap, no fault is new or worse, on any layer at any stop, and one is gone or eased. No layer is crushed or on a ledge sooner or worse than it would have been. On up to 24 layers, a pallet that's to be corrected gets such a swap if there is one that keeps every stop. None is offered or accepted on a pallet with a query | That the best one is chosen and shown, what the margin says it would mend, and when it says that a swap needs the stops written |
-| Accepting a swap leaves all other text as typed | The two layers trade places between their own lines. Each line keeps its label and its trailing spaces, and every other byte is unchanged | Where a label ends, and that an ordinary swap isn't refused |
-| A move keeps every carton, with its stop, its route and its temperature | An offered move is off a pallet that has a route, and onto a new pallet or one with the same stops and temperature words. It leaves each layer that gives no stop, on either pallet, standing on one for its own. After Accept, the sheet has just as many layers of each carton, count, stop, route and temperature | What a heading's temperature words are. That the two pallets are under the same Route line, with no query between them |
-| A move never brings a new or worse fault | After an offered move, no fault on either pallet is new or worse, the moved layer has none, and one on the old pallet is gone or eased. A new pallet is safe to load. No layer is crushed or on a ledge sooner or worse than it would have been. A move is offered only on a pallet that's To correct, has no swap and keeps a layer. The other is new, Sound or To correct, and neither has over 24 layers. The search's quick looks at height, weight, order, crushing and overhang never rule out a safe place | That a move is offered if there is one, that it's the best, and that it isn't then refused. Those are compared with a slow model, which types out every move on drawn sheets. What the margin and the carets say |
+| A swap keeps every carton and its destination | Swapping gives the same layers, with two in each other's places. After an offered swap, each layer that gives no stop still stands on a layer for the same stop | That an offered swap doesn't put such a layer just after a route. If it did, Accept would refuse it |
+| A swap never brings a new fault | After an offered swap, no fault is new or worse, on any layer at any stop, and one is gone or eased. No layer is crushed or on a ledge sooner or worse than it would have been. None is offered or accepted on a pallet with a query | What the margin says it would mend |
+| A swap is offered if one would help and keep every stop | That's so on a pallet that's To correct, has up to 24 layers and gives a stop on every layer | That it's so on a pallet where a layer gives no stop. That the best swap is chosen and shown, and when the margin says that a swap needs the stops written |
+| Accepting a swap leaves all other text as typed | The two layers trade places between their own lines. Each line keeps its indent, its bullet or number and its trailing spaces, and every other byte is unchanged | Where a bullet or a number ends, and that an ordinary swap isn't refused |
+| A move keeps every carton, with its stop, its route and its temperature | An offered move is off a pallet that has a route, and onto a new pallet or one with the same stops and temperature words. On both pallets, each layer that gives no stop still stands on a layer for the same stop. A move that passes the checks below leaves just as many layers of each carton, count, stop, route and temperature | What a heading's temperature words are. That the two pallets are under the same Route line, with no query between them |
+| A move never brings a new or worse fault | After an offered move, no fault on either pallet is new or worse, the moved layer has none, and one on the old pallet is gone or eased. A new pallet is safe to load. No layer is crushed or on a ledge sooner or worse than it would have been. A move is offered only on a pallet that's To correct, has no swap and keeps a layer. The other pallet is new, Sound or To correct, and neither has over 24 layers | That a move is offered if there is one, that it's the best, and that it isn't then refused. Those are compared with a slow model, which types out every move on drawn sheets. What the margin and the carets say |
 | Accepting a move leaves every other line as typed | The new text is the other lines in their order, and among them the moved one, with two lines before it if it starts a pallet | Where those go, what the two lines say, and that the moved line loses only its number |
 
 Two rules are checked on every call, and the swap is refused if either fails. It's proved that no accepted swap skips them.
@@ -146,7 +149,7 @@ A move has two such rules as well, and it's proved that no accepted move skips t
 - The new text reads as the same pallets, with the same queries, but for that one layer and any new pallet.
 - Taking it straight back gives the old text, byte for byte.
 
-The notes, the drawings and the controls are only tested. So are saving, the history that Undo keeps, and undoing a swap or a move after changes to other pallets.
+What the page shows is only tested: the stamps, the notes, the drawings and the controls. So are saving, the history that Undo keeps, and undoing a swap or a move after changes to other pallets. The Ctrl+Z key has no test of its own, and inside a text box it can add stale text, as REVIEWS.md shows.
 
 ## The code
 
