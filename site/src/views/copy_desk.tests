@@ -1,4 +1,5 @@
-import test_tabs { open_tab, role, wait }
+import test_tabs { BrowserTab, css, open_tab, role, wait }
+import ../samples { Folder }
 
 with test_tabs
 
@@ -19,4 +20,62 @@ test "Undo shows the carton list if that's what it changes" {
   tab.click(role(:tab, "Sheet"))
   tab.click("Undo")
   expect tab.value("Carton list").contains("eggs")
+}
+
+fn delete_last_line(tab: BrowserTab, box: Str) {
+  tab.press_in(box, "ctrl+end")
+  tab.press(if tab.value(box).ends_with("\n") { "shift+up" } else { "shift+home" })
+  tab.press("backspace")
+}
+
+fn open_folder(tab: BrowserTab, folder: Folder) {
+  tab.click("Sheets and samples")
+  tab.click(folder.title)
+}
+
+test "Ctrl+Z doesn't undo a deletion that the Undo button has undone" {
+  set_time_limit(120s)
+  top = "Route: Corner Deli, Hill School\nPallet A\n8 flour for School\n"
+  tab = open_tab("/")
+  tab.type("Build sheet", "{top}8 pasta")
+  tab.reload()
+  delete_last_line(tab, "Build sheet")
+  tab.click("Undo")
+  tab.press_in("Build sheet", "ctrl+z")
+  expect tab.value("Build sheet") == "{top}8 pasta"
+  tab.press("ctrl+shift+z")
+  expect tab.value("Build sheet") == top
+}
+
+test "Ctrl+Z takes back a swap, and then the paste before it" {
+  set_time_limit(120s)
+  pasted =
+    "Route: Corner Deli, Hill School\nPallet A\n8 tinned tomatoes for School\n8 crisps\n8 flour"
+  tab = open_tab("/")
+  tab.press_in("Build sheet", "ctrl+a")
+  tab.paste("Build sheet", pasted)
+  tab.click("Accept the swap of lines 4 and 5")
+  tab.press_in("Build sheet", "ctrl+z")
+  expect tab.value("Build sheet") == pasted
+  tab.press("ctrl+z")
+  expect tab.value("Build sheet") == Folder.monday.original().sheet
+}
+
+test "Ctrl+Z brings nothing from a sample into her own sheets" {
+  set_time_limit(120s)
+  (label, box, own) = each(
+    ("Cartons", "Carton list", "flour 400x300x200 12kg holds 90kg"),
+    ("Sheet", "Build sheet", "8 flour @1"),
+  )
+  tab = open_tab("/")
+  open_folder(tab, :own)
+  tab.click(role(:tab, label))
+  tab.type(box, own)
+  tab.reload()
+  tab.click(role(:tab, label))
+  open_folder(tab, :monday)
+  delete_last_line(tab, box)
+  open_folder(tab, :own)
+  tab.press_in(box, "ctrl+z")
+  expect tab.value(box) == own
 }

@@ -38,3 +38,11 @@ test "one stray click doesn't lose her house limits" {
   tab.press("escape")
   expect tab.value("Greatest height") == "1400"
 }
+
+test "Ctrl+Z doesn't add an old figure to the one that a refusal has put back" {
+  tab = open_tab("/")
+  tab.click("House limits")
+  tab.focus("Greatest height")
+  for key in ["ctrl+a", "backspace", "0", "enter", "ctrl+z"] { tab.press(key) }
+  expect tab.value("Greatest height") == "1600"
+}
