@@ -1,3 +1,4 @@
+import random
 import test_tabs { BrowserTab, css, open_tab, role, wait }
 import ../samples { Folder }
 
@@ -78,4 +79,63 @@ test "Ctrl+Z brings nothing from a sample into her own sheets" {
   open_folder(tab, :own)
   tab.press_in(box, "ctrl+z")
   expect tab.value(box) == own
+}
+
+// All that changes a box's text, whether she does it or the page does.
+type Edit = typing | deleting | pasting | accepting | opening | other_tab | undoing | redoing
+
+fn edit_sheet(tab: BrowserTab, change: Edit, round: Int) {
+  match change {
+    :typing => for key in ["ctrl+end", "enter", "x"] { tab.press_in("Build sheet", key) }
+    :deleting => delete_last_line(tab, "Build sheet")
+    :pasting => {
+      tab.press_in("Build sheet", "ctrl+a")
+      tab.paste("Build sheet", "{round + 1} crisps @1\n8 flour @1")
+    }
+    :accepting => {
+      tab.type("Build sheet", "8 eggs @1\n9 flour @1")
+      tab.click("Accept the swap of lines 1 and 2")
+    }
+    :opening => {
+      open_folder(tab, :own)
+      open_folder(tab, :tight)
+    }
+    :other_tab => tab.store(
+      :unsent,
+      "desk",
+      (tab.stored(:unsent, "desk") else panic("she has typed")).replace("flour", "pasta"),
+    )
+    :undoing => click_if_enabled(tab, "Undo")
+    :redoing => click_if_enabled(tab, "Redo")
+  }
+}
+
+fn click_if_enabled(tab: BrowserTab, button: Str) {
+  if tab.is_enabled(button) { tab.click(button) }
+}
+
+test "whatever has changed the sheet, the keys do just what the Undo and Redo buttons do" {
+  set_time_limit(300s)
+  (by_keys, by_buttons) = (open_tab("/"), open_tab("/", browser: "other"))
+  var rng = random.new(each(1, 2)), changes = Edit.all.list()
+  rng.shuffle(edit changes)
+  for round, change in changes {
+    for tab in [by_keys, by_buttons] {
+      edit_sheet(tab, :deleting, round)
+      edit_sheet(tab, change, round)
+    }
+
+    wait(3s)
+    for _ in 0..3 {
+      (key, button) = [
+        ("ctrl+z", "Undo"),
+        ("ctrl+z", "Undo"),
+        ("ctrl+shift+z", "Redo"),
+        ("ctrl+y", "Redo"),
+      ][rng.below(4)]
+      by_keys.press_in("Build sheet", key)
+      click_if_enabled(by_buttons, button)
+      expect by_keys.value("Build sheet") == by_buttons.value("Build sheet")
+    }
+  }
 }
