@@ -107,8 +107,8 @@ These are the builder's decisions, and a warehouse should check them against its
 - **Restacking.** The driver piles whatever is in the way beside the pallet, so that pile is upside down, and then puts it back in its old order. The pile is checked for crushing, and the rebuilt pallet for that and for overhang past the layer beneath.
 - **A swap** exchanges two layers of one pallet. It's offered only if it clears or eases a fault, and makes none new or worse, and every layer keeps its stop. A burial is measured by the layers to lift, and not by their weight. A pallet is offered one at a time, so it may have a sound order that swaps don't reach. None is offered on a pallet that has a query, or more than 24 layers.
 - **A swapped line** takes its remark with it. Its indent, bullet (-, * or •) or layer number stays where it was. A swap is refused if Undo couldn't put every character back, as when the dots of `... 8 flour` would join the other line's `1.`. It's still offered, and Accept then changes nothing and says so.
-- **Undo** ends at a reload, or when you open other sheets.
-- **House limits** are shared by your sheets and the samples. Undo doesn't cover them, so the page asks before it restores the usual ones.
+- **Undo** ends at a reload, when you open other sheets, or when another tab changes your work. Ctrl+Z does what the Undo button does, and Ctrl+Shift+Z what Redo does. In the sheet or the carton list, Ctrl+Y redoes too, and the browser's own Undo and Redo use the same history, whenever its menu offers them.
+- **House limits** are shared by your sheets and the samples. Undo doesn't cover them, so the page asks before it restores the usual ones. In one of their fields, Ctrl+Z only goes back to the figure that's in force.
 
 ## The rules, and how each is checked
 
@@ -149,7 +149,7 @@ A move has two such rules as well, and it's proved that no accepted move skips t
 - The new text reads as the same pallets, with the same queries, but for that one layer and any new pallet.
 - Taking it straight back gives the old text, byte for byte.
 
-What the page shows is only tested: the stamps, the notes, the drawings and the controls. So are saving, the history that Undo keeps, and undoing a swap or a move after changes to other pallets. The Ctrl+Z key has no test of its own, and inside a text box it can add stale text, as REVIEWS.md shows.
+What the page shows is only tested: the stamps, the notes, the drawings and the controls. So are saving, the history that Undo keeps, and undoing a swap or a move after changes to other pallets. That Ctrl+Z only gives a box a text that it has had before, in the same sheets, is tested in Chromium, by comparing the keys with the buttons after each kind of change. test/edit_menu.mjs tries the browser's own Undo and Redo.
 
 ## The code
 

@@ -1,6 +1,7 @@
 // The left of the desk, where the dispatcher pastes and edits her copy.
 import icons { Icon }
 import extra/code_view { CodeField, Mark }
+import widgets/shortcuts
 import widgets/tabs
 import widgets/toasts
 import ../desk
@@ -124,13 +125,58 @@ view Editor(label: Str, text: Text, marks: [Mark], example: Str, on.type: Text) 
     @typed = text
   }
 
+  // The browser's own history knows nothing of those changes, and would replay old edits on the new
+  // text. So every way of reaching it leads to the page's history instead.
+  fn take_key(key: KeyEvent) {
+    step = step_for_keys(shortcuts.keys_of(key) else "") else return
+    key.prevent_default()
+    take_step(step)
+  }
+
+  fn take_input(input: TextEvent) {
+    step = step_for_input(input.input_type) else return on.type(@typed)
+    @typed = text
+    take_step(step)
+  }
+
   <div class="editor">
     <CodeField
+      id="editor"
       aria-label={label}
       placeholder={example}
       value={edit @typed}
       marks={marks}
-      on.input={on.type(@typed)}
+      on.keydown={take_key(event)}
+      on.input={take_input(event)}
     />
   </div>
+}
+
+type Step = undo | redo
+
+table step_for_keys(keys: Str) -> Step? {
+  "mod+z"                  => :undo
+  "mod+shift+z" or "mod+y" => :redo
+  else                     => none
+}
+
+// The browser's Edit menu sends these.
+table step_for_input(input_type: Str) -> Step? {
+  "historyUndo" => :undo
+  "historyRedo" => :redo
+  else          => none
+}
+
+// Leaves the cursor just after what the step has changed, so that she can type on from there.
+fn take_step(step: Step) {
+  before = copy desk.job
+  if step == :undo { undo() } else { redo() }
+  if desk.job == before { return }
+  (was, now) = if @drawer == :sheet {
+    (before.sheet, desk.job.sheet)
+  } else {
+    (before.cartons, desk.job.cartons)
+  }
+
+  Window.place_caret("editor", now[..now.size - now.common_suffix(was).size])
 }

@@ -139,3 +139,31 @@ test "whatever has changed the sheet, the keys do just what the Undo and Redo bu
     }
   }
 }
+
+test "after Ctrl+Z, she types on where the change was" {
+  tab = open_tab("/")
+  tab.type("Build sheet", "é\n8 flour @1")
+  wait(3s)
+  for key in ["ctrl+home", "end", "a", "b", "ctrl+z", "c"] { tab.press(key) }
+  expect tab.value("Build sheet") == "éc\n8 flour @1"
+}
+
+test "Ctrl+Z in one box shows the other, if that's what it changes" {
+  tab = open_tab("/")
+  tab.type("Build sheet", "8 flour @1")
+  wait(3s)
+  tab.click(role(:tab, "Cartons"))
+  tab.type("Carton list", "")
+  tab.click(role(:tab, "Sheet"))
+  tab.press_in("Build sheet", "ctrl+z")
+  expect tab.value("Carton list").contains("eggs") and tab.texts(css(".stamp")) == ["Sound"]
+  tab.press("ctrl+z")
+  expect tab.value("Build sheet") == Folder.monday.original().sheet
+}
+
+test "Ctrl+Z undoes a swap from outside the boxes too" {
+  tab = open_tab("/")
+  tab.click("Accept the swap of lines 6 and 8")
+  tab.press("ctrl+z")
+  expect tab.value("Build sheet") == Folder.monday.original().sheet
+}

@@ -79,7 +79,8 @@ const corrections = [
   ),
   (
     "Undo.",
-    "The margin can undo a swap or a move until something else changes one of its pallets. What you've done since to other pallets is kept.",
+    "The margin can undo a swap or a move until something else changes one of its pallets. What you've done since to other pallets is kept. "
+      + "Ctrl+Z does what the Undo button does, and Ctrl+Shift+Z what Redo does.",
   ),
 ]
 

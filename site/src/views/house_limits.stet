@@ -5,6 +5,7 @@ import ../rules/limits { Limits, Setting }
 
 pub view HouseLimits() {
   var refusal = ""
+  var restarts = 0
 
   fn change(setting: Setting, figure: Int) {
     @refusal = ""
@@ -14,6 +15,15 @@ pub view HouseLimits() {
     }
 
     desk.set_limits(changed)
+  }
+
+  // The browser's own Undo would add old digits to a figure that the page has put back. So the
+  // field starts over instead, from the figure that's in force.
+  fn undo_typing(input: TextEvent, setting: Setting) {
+    if input.input_type != "historyUndo" { return }
+    input.prevent_default()
+    @restarts += 1
+    Window.focus("limit-{setting.name}")
   }
 
   action restore() {
@@ -31,10 +41,13 @@ pub view HouseLimits() {
       <span>{setting.label}<small class="aside">{setting.hint}</small></span>
       <span class="input">
         <input
+          key={@restarts}
+          id="limit-{setting.name}"
           inputmode="numeric"
           aria-label={setting.label}
           value={desk.limits.get(setting)}
           on.change={change(setting, value)}
+          on.beforeinput={undo_typing(event, setting)}
         />
         {setting.unit}
       </span>

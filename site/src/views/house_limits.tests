@@ -46,3 +46,13 @@ test "Ctrl+Z doesn't add an old figure to the one that a refusal has put back" {
   for key in ["ctrl+a", "backspace", "0", "enter", "ctrl+z"] { tab.press(key) }
   expect tab.value("Greatest height") == "1600"
 }
+
+test "Ctrl+Z takes back what she's typing in a limit, and leaves the sheet alone" {
+  tab = open_tab("/")
+  tab.type("Build sheet", "8 flour @1")
+  tab.click("House limits")
+  tab.focus("Greatest height")
+  for key in ["end", "backspace", "ctrl+z"] { tab.press(key) }
+  expect tab.value("Greatest height") == "1600" and tab.is_focused("Greatest height")
+  expect tab.texts(css(".stamp")) == ["Sound"]
+}
