@@ -135,3 +135,36 @@ test "a route that says it's backwards isn't taken forwards" {
   plain = each("Route 7:", "Run B2:", "Route 06:30, van 3:")
   expect marks(plain + rest, sample_cartons()).is_passed
 }
+
+fn marks_of_buns(figures: Str) -> Marks {
+  cartons = "{sample_cartons()}buns 400x300x200 {figures}"
+  marks("Route: Deli\nPallet A\n8 buns for Deli\n8 pasta for Deli", cartons)
+}
+
+test "a limit that's followed by “max” isn't taken for the weight" {
+  figures = each(
+    "- 5kg max - 12kg each",
+    "(5kg max) 12kg each",
+    "5kg max. 12kg each",
+    "(5kg limit) (12kg)",
+    "5kg stacking limit – 12kg each",
+    "12kg max. 5kg",
+  )
+  expect marks_of_buns(figures).stamps == ["Queried"]
+  expect read_cartons("buns 400x300x200 {figures}")[0].reading is :query(query)
+    and query.question
+      == "Which is the weight, and which is the limit? Write them like “12kg holds 90kg”."
+}
+
+test "a limit that plainly follows its word is read" {
+  figures = each(
+    "12kg max 5kg",
+    "12kg max: 5kg",
+    "12kg, max. 5kg",
+    "12kg (max 5kg)",
+    "- 12kg each - max 5kg",
+    "12kg - 5kg max",
+    "holds 5kg max, weighs 12kg",
+  )
+  expect marks_of_buns(figures).notes == ["3: Crushed: 48 kg on a layer that holds 40 kg"]
+}
