@@ -101,6 +101,27 @@ test "however they're worded, a weight and a limit are never read as each other"
   }
 }
 
+// Ways to set two phrases apart. A sign is read as a word, so it may get any line queried.
+const punctuated: List<Text> = [
+  "A - B", "A – B", "A—B", "A. B", "A, B", "A; B", "A | B", "A\tB", "A = B", "A · B", "• A • B",
+  "(A) B", "A (B)", "(A) (B)", "[A]: B", "\"A\" B", "'A' B", "‘A’\u{a0}B",
+]
+
+const signed: List<Text> = ["A -> B", "A → B", "A @ B", "A / B", "A & B"]
+
+test "whatever sets them apart, a weight and a limit are never read as each other" {
+  weight = each(weight_phrases + ["N", "N each"]).replace("N", "12kg")
+  (limit, is_limit_first) = (each(limit_phrases).replace("N", "5kg"), each(false, true))
+  (first, second) = if is_limit_first { (limit, weight) } else { (weight, limit) }
+  for form in punctuated + signed {
+    line = "eggs 400x300x240 {form.replace("A", first).replace("B", second)}"
+    match readings(line)[0] {
+      :carton(carton) => expect (line, carton.weight, carton.bears) == (line, 12_000, 5_000)
+      :query(_) => expect is_limit_first or weight.ends_with("weight") or signed.has(form)
+    }
+  }
+}
+
 test "a figure that has no unit of its own isn't given an unlikely one" {
   figures = each(
     "40cm x 30cm x 24 7kg 12kg",
