@@ -18,6 +18,8 @@ The page opens on one of five samples. For your own work, choose **Sheets and sa
 
 The weight comes before the limit, unless the first figure follows a word such as "holds" or "max". A line is queried if its words say otherwise, if a unit is in doubt, as in `40cm x 30cm x 24`, `500g holds 900` or `stack 5`, or if it has figures to spare.
 
+Where the second figure would be the limit, the line is also queried if punctuation other than a colon, or an arrow, comes between such a word and that figure, as in `5kg max - 12kg each` or `12kg max. 5kg`. The exception is a word that a comma, semicolon, bar or tab divides from the first figure, as in `12kg, max. 5kg`.
+
 **A header** is a line with no digit and three or more columns, divided by tabs, commas, semicolons or bars. It isn't read, so every carton below it is queried until you delete it or start it with #. First put the columns in this order: name, length, width and height in mm, then weight and stacking limit in kg. Empty columns count, so `Dry goods,,,,,` is a header, but a row that's all empty isn't.
 
 Under **Sheet**, give the route, and then each pallet **from its bottom layer up**.
@@ -38,6 +40,7 @@ Set your own figures under **House limits**. The tabs or the arrow keys turn the
 A bad pallet can still be passed in these ways, so look at how the proof says each line was read, and at the table under **Cartons**.
 
 - **Columns in the wrong order or units,** if there's no header, or it has a digit, or its first column is `#`, or it's deleted or starts with # while the columns stay as they were.
+- **A limit that comes first, with its word after it.** Nothing settles `5kg max 12kg each`, so it's read as weighing 5 kg and holding 12 kg. So are `5kg max: 12kg` and `5kg, max - 12kg`.
 - **Two customers taken for one stop,** as in `Tesco and Tesco Express`. That passes if one's name has all the other's words, if a layer gives no stop, only the stop's number or only words that they share, or if their goods are on different pallets.
 - **A stop that's forgotten,** or is only in a remark, as in `8 pasta # for Deli`. The layer is taken to be for the same stop as the one before it.
 - **Words that aren't read,** such as `Note: top layer first`, `Pallet B # half pallet`, the numbers in `Route: School (2), Deli (1)` and a ditto of `,,`. Cartons go unseen in `Note: add some flour`, `Note: 8 egs` and `Route 2: 8 flour each`.

@@ -1,5 +1,6 @@
 // Reads the carton list. Each line has a name and five figures: the length, width and height, the
 // weight and the stacking limit, as in "flour 400x300x180 12kg holds 90kg".
+import unicode
 import ../rules/stack { Carton }
 import ../rules/units { Grams, Length }
 import ./names { Name }
@@ -196,7 +197,8 @@ fn weight_and_limit(
   gaps = gaps_after(line, tokens[first.position..])
 
   // Of the words between the two, those before a comma or an "and" are about the first.
-  divide = gaps[..=first.after.size].find_where(gap => has_separator(gap))
+  separator = gaps[..=first.after.size].find_where(gap => has_separator(gap))
+  divide = separator
     else first.after.find_last_where(word => word is "and" | "top").map(at => at + 1)
     else 0
   (about_first, about_second) = (lead + first.after[..divide], first.after[divide..] + second.after)
@@ -210,7 +212,11 @@ fn weight_and_limit(
 
   is_range = first.after == ["to"]
     or (first.after.is_empty() and gaps[0] is "-" | "–" and not second.after.is_empty())
+  is_unsettled = not is_limit_first
+    and separator is none
+    and has_stranded_limit_word(line, tokens[first.position..second.position], second)
   if is_range
+      or is_unsettled
       or about_weight.any(word => announces_limit(word))
       or speaks_of_own_weight(about_limit) {
     fail first.query(
@@ -227,6 +233,15 @@ fn weight_and_limit(
   }
 
   (weight, limit)
+}
+
+// Whether punctuation other than a colon comes between a word such as "max" and the `next` figure.
+// In "5kg max - 12kg" that word is about the figure before it, but in "12kg max. 5kg" it isn't.
+fn has_stranded_limit_word(line: Str, tokens: [Token], next: Figure) -> Bool {
+  word = tokens.first_where(token => announces_limit(token.word)) else return false
+  line[word.span.start..next.token.span.start].chars.any(
+    c => not (unicode.is_letter(c) or c.is_space() or c == ':')
+  )
 }
 
 fn speaks_of_own_weight(words: [Text]) -> Bool {

@@ -122,6 +122,19 @@ test "whatever sets them apart, a weight and a limit are never read as each othe
   }
 }
 
+test "“max” goes with the next figure, after a separator or with only a colon between" {
+  figures = each(
+    "12kg max 5kg each",
+    "12kg max\u{a0}:\u{a0}5kg",
+    "12kg - takes up to 5kg",
+    "12kg each; max - 5kg",
+    "12kg | limit (5kg)",
+    "12kg\tholds = 5kg",
+    "holds 5kg - weighs: 12kg",
+  )
+  expect readings("eggs 400x300x240 {figures}") == readings("eggs 400x300x240 12kg holds 5kg")
+}
+
 test "a figure that has no unit of its own isn't given an unlikely one" {
   figures = each(
     "40cm x 30cm x 24 7kg 12kg",
