@@ -65,3 +65,33 @@ test "the book falls back a page if its stop is deleted" {
   tab.type("Build sheet", "")
   expect tab.texts(css("h2")) == ["Nothing to read yet"]
 }
+
+test "the driver's steps go from the top down" {
+  sheet = """
+    Route: Corner Deli, Hill School
+    Pallet A
+    8 flour for Deli
+    8 tinned tomatoes for School
+    8 pasta for Deli
+    """
+
+  tab = open_tab("/")
+  tab.type("Build sheet", sheet)
+  tab.click(role(:tab, "Corner Deli"))
+  expect tab.texts(css(".instructions li")) == [
+    "Deliver 8 pasta (48 kg).",
+    "Lift off 8 tinned tomatoes (80 kg), into a pile beside the pallet.",
+    "Deliver 8 flour (96 kg).",
+    "Put back 8 tinned tomatoes (80 kg).",
+  ]
+
+  tab.press_in("Build sheet", "ctrl+end")
+  tab.paste("Build sheet", "\n8 crisps for School\n6 crisps for School")
+  expect tab.texts(css(".instructions li")) == [
+    "Lift off 6 crisps, then 8 crisps (21 kg), into a pile beside the pallet.",
+    "Deliver 8 pasta (48 kg).",
+    "Lift off 8 tinned tomatoes (80 kg), onto the same pile.",
+    "Deliver 8 flour (96 kg).",
+    "Put back 8 tinned tomatoes, then 8 crisps, then 6 crisps (101 kg).",
+  ]
+}
