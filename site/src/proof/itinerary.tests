@@ -24,6 +24,51 @@ test "layers come off from the top, and go back in the opposite order" {
   ]
 }
 
+type EarlyStop = Int where 1 <= it <= 3
+type Stops = List<EarlyStop> where it.size <= 12
+
+// The layers are of 10 kg tins, and each is known by its count, which is its number from the
+// bottom.
+test "a driver who does just as he's told only takes what's on top, and delivers it all" (
+  stops: Stops,
+) {
+  pallet = pallets(List.filled_by(stops.size, at => "{at + 1} tins @{stops[at]}").join("\n"))[0]
+  var aboard = List.filled_by(stops.size, at => Int(at + 1))
+  for stop in 1..=3 {
+    due_later = aboard.filter(count => stops[count - 1] > stop)
+    var pile = List<Int>(), last_verb = ""
+    for step in instructions(pallet, Visit(pallet.load.layers, stop)) {
+      expect step.verb != last_verb and last_verb != "Put back"
+      last_verb = step.verb
+      (listed, rest) = step.detail.cut_text(" (")
+      counts = listed.split_text(", then ").filter_map(it => it.trim_suffix(" tins").to_int())
+      place = if pile.is_empty() {
+        ", into a pile beside the pallet"
+      } else {
+        ", onto the same pile"
+      }
+
+      expect rest == "{10 * counts.sum()} kg){if step.verb == "Lift off" { place } else { "" }}"
+
+      for count in counts {
+        match step.verb {
+          "Deliver" => expect aboard.pop() == count and stops[count - 1] == stop
+          "Lift off" => {
+            expect aboard.pop() == count and aboard.any(below => stops[below - 1] == stop)
+            pile.push(count)
+          }
+          else => {
+            expect step.verb == "Put back" and pile.pop() == count
+            aboard.push(count)
+          }
+        }
+      }
+    }
+
+    expect pile.is_empty() and aboard == due_later
+  }
+}
+
 test "a layer that's crushed at one stop stays crushed until it's delivered" {
   pallet = pallets("8 tins @1\n8 pasta @3\n8 crisps @2")[0]
   expect crushed_before(pallet, each(1, 3)).is_empty() and crushed_before(pallet, 2).size == 1
