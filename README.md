@@ -108,6 +108,7 @@ These are the builder's decisions, and a warehouse should check them against its
 - **Crushing.** A layer carries all that's above it. Under a smaller layer, the load falls on the fewest cartons whose area could cover that layer. Nothing is allowed for jolts or damp. To be exactly at a limit isn't a fault.
 - **Overhang** has two limits: past the deck, and past the layer beneath.
 - **Restacking.** The driver piles whatever is in the way beside the pallet, so that pile is upside down, and then puts it back in its old order. The pile is checked for crushing, and the rebuilt pallet for that and for overhang past the layer beneath.
+- **The driver's steps** go from the top down, with one "Deliver" or "Lift off" for each unbroken stretch of such layers, and then one "Put back". All that he lifts goes on one pile.
 - **A swap** exchanges two layers of one pallet. It's offered only if it clears or eases a fault, and makes none new or worse, and every layer keeps its stop. A burial is measured by the layers to lift, and not by their weight. A pallet is offered one at a time, so it may have a sound order that swaps don't reach. None is offered on a pallet that has a query, or more than 24 layers.
 - **A swapped line** takes its remark with it. Its indent, bullet (-, * or •) or layer number stays where it was. A swap is refused if Undo couldn't put every character back, as when the dots of `... 8 flour` would join the other line's `1.`. It's still offered, and Accept then changes nothing and says so.
 - **Undo** ends at a reload, when you open other sheets, or when another tab changes your work. Ctrl+Z does what the Undo button does, and Ctrl+Shift+Z what Redo does. In the sheet or the carton list, Ctrl+Y redoes too, and the browser's own Undo and Redo use the same history, whenever its menu offers them.
@@ -133,7 +134,8 @@ Below, a **ledge** is overhang past the layer beneath, and a layer's **outline**
 | A sound pallet is safe to load | A pallet has no faults just when it's within the height and weight limits, nothing is under a later stop's goods, and all along the route no layer is crushed, even by a smaller one, or is too far past the deck or the layer beneath | |
 | Every fault is found, and no other | As built, in each side pile and after each restacking, no fault is missed, invented or repeated, and each has the right excess. Harm that carries on from one stop to the next is marked where it starts, and again only where it gets worse | That each is noted on its own line, with its arithmetic |
 | A layer's outline has room for its cartons | Every carton has a spot of its own size inside the outline, and no two overlap | That the outline is no larger than the cartons need. A larger one could hide a ledge. That the pattern is chosen for the pallet's own deck, and that no plain grid overhangs less |
-| The driver lifts only what's in the way | Which layers arrive, are lifted, are delivered and go on at each stop. The pile is upside down, and the pallet keeps its order | The instructions and warnings on a stop's page |
+| The driver lifts only what's in the way | Which layers arrive, are lifted, are delivered and go on at each stop. The pile is upside down, and the pallet keeps its order | The warnings on a stop's page |
+| Each of the driver's steps takes only what's then on top of the pallet or the pile | The stretches to deliver or lift off are the arriving layers from the top down, as far as the last one for this stop. Each is all to deliver or all to lift, and the two kinds take turns | The steps' words, and what's put back. A driver follows them on drawn pallets |
 | A swap keeps every carton and its destination | Swapping gives the same layers, with two in each other's places. After an offered swap, each layer that gives no stop still stands on a layer for the same stop | That an offered swap doesn't put such a layer just after a route. If it did, Accept would refuse it |
 | A swap never brings a new fault | After an offered swap, no fault is new or worse, on any layer at any stop, and one is gone or eased. No layer is crushed or on a ledge sooner or worse than it would have been. None is offered or accepted on a pallet with a query | What the margin says it would mend |
 | A swap is offered if one would help and keep every stop | That's so on a pallet that's To correct, has up to 24 layers and gives a stop on every layer | That it's so on a pallet where a layer gives no stop. That the best swap is chosen and shown, and when the margin says that a swap needs the stops written |

@@ -37,18 +37,22 @@ pub data Instruction { verb: Text, detail: Text }
 
 // There are none if the pallet has nothing for this stop.
 pub fn instructions(pallet: Pallet, visit: Visit) -> List<Instruction> {
-  if visit.delivered.is_empty() { return [] }
-  deliver = Instruction { verb: "Deliver", detail: goods(pallet, visit.delivered.reversed()) }
-  if visit.side_pile.is_empty() { return [deliver] }
+  var steps = List<Instruction>(), place = "into a pile beside the pallet"
+  for stretch in visit.stretches() {
+    taken = goods(pallet, stretch.layers)
+    if stretch.is_delivered {
+      steps.push(Instruction { verb: "Deliver", detail: taken })
+    } else {
+      steps.push(Instruction { verb: "Lift off", detail: "{taken}, {place}" })
+      place = "onto the same pile"
+    }
+  }
 
-  [
-    Instruction {
-      verb: "Lift off",
-      detail: "{goods(pallet, visit.side_pile)}, into a pile beside the pallet",
-    },
-    deliver,
-    Instruction { verb: "Put back", detail: goods(pallet, visit.side_pile.reversed()) },
-  ]
+  if not visit.side_pile.is_empty() {
+    steps.push(Instruction { verb: "Put back", detail: goods(pallet, visit.side_pile.reversed()) })
+  }
+
+  steps
 }
 
 fn goods(pallet: Pallet, chosen: [Position]) -> Text {

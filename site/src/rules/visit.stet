@@ -69,6 +69,37 @@ pub fn Visit.new(layers: [Layer], stop: Stop) -> Visit {
   }
 }
 
+// Layers that come off one after another, from the top down, and are all delivered or all piled.
+pub data Stretch { layers: List<Position>, is_delivered: Bool }
+
+pub fn Visit.stretches(self) -> List<Stretch> {
+  // Each layer is on top when its turn comes, and they stop at the last one that's delivered.
+  spec last = @arriving.find_where(at => @delivered.has(at)) else @arriving.size
+  claim result.flat_map(stretch => stretch.layers) == @arriving[last..].reversed()
+  claim every stretch in result {
+    stretch.layers.size > 0
+      and every at in stretch.layers { @delivered.has(at) == stretch.is_delivered }
+  }
+
+  claim every next in 1..result.size { result[next - 1].is_delivered != result[next].is_delivered }
+
+  lowest = @arriving.find_where(at => @delivered.has(at)) else return []
+  var stretches = List<Stretch>()
+  from_top = @arriving[lowest..].reversed()
+  for done, at in from_top {
+    invariant stretches.flat_map(stretch => stretch.layers) == from_top[..done]
+
+    is_delivered = @delivered.has(at)
+    if stretches.last()?.is_delivered == is_delivered {
+      stretches[stretches.size - 1].layers.push(at)
+    } else {
+      stretches.push(Stretch { layers: [at], is_delivered })
+    }
+  }
+
+  stretches
+}
+
 pub fn positions(layers: [Layer]) -> List<Position> {
   claim result.size == layers.size and every at in 0..layers.size { result[at] == at }
 
