@@ -48,11 +48,22 @@ function timeTyping(listed, sheet, line) {
 }
 
 async function compare(title, listed, write) {
-  const [sheet, line] = [lorry(listed, write), write(listed[0], "Deli", 0)];
+  const [sheet, line] = [lorry(listed, write), write(listed[0], "Deli", 7)];
   const short = await timeTyping(listed.slice(0, 200), sheet, line);
   const long = await timeTyping(listed, sheet, line);
   console.log(`${title}: ${short.toFixed(0)} ms with 200 cartons, and ${long.toFixed(0)} ms with ${listed.length}`);
-  assert.ok(long <= 2 * short, `${title}: the unused cartons slow the typing`);
+  if (long > 2 * short) process.exitCode = 1;
 }
 
 await compare("plain layers", names, (name, stop) => `8 ${name} for ${stop}`);
+
+// Every name has one word in common and one of its own, and the sheet has each kind of line that's
+// looked up in the list: layers with labels, packaging or no stop, headings and captions.
+await compare(
+  "other notations",
+  names.map((name, at) => `house ${10_000 + at} ${name}`),
+  (name, stop, level) => {
+    if (level === 0) return `Note: dock 4 loading\nL1 ${stop}: 8 cases of ${name}`;
+    return level === 4 ? `Layer 5: ${name} x8 -> ${stop}` : `8 ${name}`;
+  },
+);
