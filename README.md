@@ -5,7 +5,7 @@ Paste a pallet build sheet, and it comes back as a corrected proof. Red notes ma
 It runs in the browser with no server, and keeps your work there. It's written in Stet, whose pages are experimental, and has been tried only in Chromium.
 
     stet run --watch    # serves it at http://127.0.0.1:8080
-    stet test           # needs Node 22.15 or later, and Chromium
+    stet test           # needs Node 22.15 or later, and Chromium. --scripts runs test/ too
     stet prove
     stet release        # writes the site to site/dist
 
@@ -21,6 +21,8 @@ The weight comes before the limit, unless the first figure follows a word such a
 Where the second figure would be the limit, the line is also queried if punctuation other than a colon, or an arrow, comes between such a word and that figure, as in `5kg max - 12kg each` or `12kg max. 5kg`. The exception is a word that a comma, semicolon, bar or tab divides from the first figure, as in `12kg, max. 5kg`.
 
 **A header** is a line with no digit and three or more columns, divided by tabs, commas, semicolons or bars. It isn't read, so every carton below it is queried until you delete it or start it with #. First put the columns in this order: name, length, width and height in mm, then weight and stacking limit in kg. Empty columns count, so `Dry goods,,,,,` is a header, but a row that's all empty isn't.
+
+The list can be a wholesaler's whole one. On 26 pallets, a key in the sheet took about 0.1 s in Chromium with 200 cartons listed or with 10,000, and test/long_carton_list.mjs fails if the longer list doubles it.
 
 Under **Sheet**, give the route, and then each pallet **from its bottom layer up**.
 
@@ -124,7 +126,7 @@ Below, a **ledge** is overhang past the layer beneath, and a layer's **outline**
 |-|-|-|
 | No line is lost | Every line of the text is on just one pallet or above the first heading, in order and as typed. A pallet starts at each line that's read as a heading, and has that heading's deck or else the house's. Every layer that's read is checked | |
 | A line that can't be understood is queried, and its pallet is never passed | A line with words is a layer or a query, unless it starts as a caption, a route or a heading does. A pallet is sound just when it has layers, no query and no fault | Reading the carton list and each line: what its words and its remark are, how it starts, what it means, which route it's under, and whether it's queried |
-| A layer is only checked with the figures of the carton whose whole name it gives | Every layer has the figures of a listed carton that isn't queried, and its line has all the words of that carton's name, together and in order | That the line's other words are just its count, packaging and stop, that a whole name is accepted, which spellings are the same word, and which cartons a query names |
+| A layer is only checked with the figures of the carton whose whole name it gives | Every layer has the figures of a listed carton that isn't queried, and its line has all the words of that carton's name, together and in order | That the line's other words are just its count, packaging and stop, that a whole name is accepted, which spellings are the same word, and which cartons a query names. The list's index is compared with a search of the whole list |
 | A layer never gets its stop from another pallet, or from across a route or a queried line | A layer that's read as giving no stop has the same stop as the layer before it on its pallet. That stop was written on the same pallet, with no route or query since | Which lines give no stop, that such a line is accepted when it has a run to join, and the "from line" number |
 | No carton below a header is used | | On generated carton lists |
 | No two pallets have the same name, unless a route lies between them | Where two pallets have one name, a route that was read comes after the first one's last layer, and before the second one's heading | What a heading's name is, that a new name is accepted, and the line that the query gives |

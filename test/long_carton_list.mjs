@@ -24,34 +24,47 @@ function lorry(listed, write) {
   return lines.join("\n");
 }
 
-// Types a line at the end of the sheet, and returns the mean time for a key in ms. That's the page's
-// own processor time, which other work on the machine hardly changes.
-function timeTyping(listed, sheet, line) {
-  const cartons = listed.map((name) => `${name}\t400\t300\t200\t6\t90`).join("\n");
-  return withPage({ sheet, cartons }, async (page) => {
-    const text = (selector) => page.run(`document.querySelector("${selector}").textContent`);
-    const spent = async () =>
-      (await page.send("Performance.getMetrics")).metrics.find(({ name }) => name === "TaskDuration").value;
+const text = (page, selector) => page.run(`document.querySelector("${selector}").textContent`);
 
-    assert.equal(await text("h2"), "Passed for loading");
+// In ms of the page's own processor time, which other work on the machine changes least.
+async function timeKey(page, key) {
+  const spent = async () =>
+    (await page.send("Performance.getMetrics")).metrics.find(({ name }) => name === "TaskDuration").value;
+  const before = await spent();
+  await page.press({ key, text: key });
+  return 1000 * ((await spent()) - before);
+}
+
+// Types a line at the end of the sheet in each page, and returns their mean times for a key. They take
+// turns, so a busy moment slows them alike.
+async function timeTyping(pages, line) {
+  for (const page of pages) {
+    assert.equal(await text(page, "h2"), "Passed for loading");
     await page.run(`document.querySelector("textarea").focus()`);
-    await page.press({ key: "End", windowsVirtualKeyCode: 35, commands: ["moveToEndOfDocument"] });
+    await page.press({ key: "End", commands: ["moveToEndOfDocument"] });
     await page.press({ key: "Enter", text: "\r", windowsVirtualKeyCode: 13 });
     await page.send("Performance.enable", { timeDomain: "threadTicks" });
-    const before = await spent();
-    for (const key of line) await page.press({ key, text: key });
-    const mean = (1000 * ((await spent()) - before)) / line.length;
+  }
 
-    assert.match(await text(".note"), /^Too tall:\s1750\smm/);
-    return mean;
-  });
+  const means = pages.map(() => 0);
+  for (const key of line) {
+    for (const [at, page] of pages.entries()) means[at] += (await timeKey(page, key)) / line.length;
+  }
+
+  // The new layer was read, and is the pallet's eighth.
+  for (const page of pages) assert.match(await text(page, ".note"), /^Too tall:\s1750\smm/);
+  return means;
 }
 
 async function compare(title, listed, write) {
-  const [sheet, line] = [lorry(listed, write), write(listed[0], "Deli", 7)];
-  const short = await timeTyping(listed.slice(0, 200), sheet, line);
-  const long = await timeTyping(listed, sheet, line);
-  console.log(`${title}: ${short.toFixed(0)} ms with 200 cartons, and ${long.toFixed(0)} ms with ${listed.length}`);
+  const job = (count) => ({
+    sheet: lorry(listed, write),
+    cartons: listed.slice(0, count).map((name) => `${name}\t400\t300\t200\t6\t90`).join("\n"),
+  });
+  const [short, long] = await withPage(job(200), (first) =>
+    withPage(job(10_000), (second) => timeTyping([first, second], write(listed[0], "Deli", 7))),
+  );
+  console.log(`${title}: ${short.toFixed(0)} ms with 200 cartons, and ${long.toFixed(0)} ms with 10,000`);
   if (long > 2 * short) process.exitCode = 1;
 }
 

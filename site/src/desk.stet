@@ -25,7 +25,10 @@ live saved = storage.slot("desk", @older, area: :unsent, on.outside_change: forg
 pub live folder = @saved.value.folder
 pub live job = @saved.value.jobs.get(@folder) else @folder.original()
 pub live limits = @saved.value.limits
-pub live cartons = read_cartons(@job.cartons)
+
+// By way of its own live value, the carton list is only read again when its text has changed.
+live carton_text = @job.cartons
+pub live cartons = read_cartons(@carton_text)
 
 // The lines above the first heading count as a pallet here, even if they have no layers.
 pub live pallets = pallets_in(@job.sheet, @cartons, @limits)

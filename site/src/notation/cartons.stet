@@ -3,6 +3,7 @@
 import unicode
 import ../rules/stack { Carton }
 import ../rules/units { Grams, Length }
+import ./catalog { Catalog }
 import ./names { Name }
 import ./tokens {
   Query, Token, columns, gaps_after, has_separator, hidden_break, span_of, tokenize, without_remark,
@@ -18,7 +19,7 @@ pub fn Entry.answers_to(self, typed: Name) -> Bool {
   @name.stems == typed.stems or (@reading is :query(_) and could_be_named(@name, typed))
 }
 
-pub fn read_cartons(text: Str) -> List<Entry> {
+pub fn read_cartons(text: Str) -> Catalog {
   lines = text.lines()
   var entries = List<Entry>()
   for at, line in lines {
@@ -38,7 +39,7 @@ pub fn read_cartons(text: Str) -> List<Entry> {
   }
 
   query_below_headers(edit entries, lines)
-  entries
+  Catalog(entries)
 }
 
 // A header may give its columns another order or other units, and it isn't read.

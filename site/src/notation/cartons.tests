@@ -1,4 +1,4 @@
-fn readings(text: Str) -> List<Reading> { read_cartons(text).map(entry => entry.reading) }
+fn readings(text: Str) -> List<Reading> { read_cartons(text).entries.map(entry => entry.reading) }
 
 fn question(line: Str) -> Text {
   if readings(line) is [:query(query)] { query.question } else { "no query" }
@@ -27,7 +27,7 @@ test "a carton can be written in many ways" {
   ]
 }
 
-expect read_cartons("\n# drinks\ncola 24x330ml 400x270x125 9kg 80kg")
+expect read_cartons("\n# drinks\ncola 24x330ml 400x270x125 9kg 80kg").entries
     .map(it => (it.line, it.name.text))
   == [(2, "cola 24x330ml")]
 
@@ -53,7 +53,7 @@ test "neither of two cartons with one name is trusted" {
 }
 
 test "any text can be pasted" (text: Text) {
-  for entry in read_cartons(text) {
+  for entry in read_cartons(text).entries {
     if entry.reading is :query(query) {
       expect not query.span.of(text.lines()[entry.line]).is_empty()
     }
@@ -220,7 +220,8 @@ test "a carton is read just when there's no header above it" (
     if line is :row | :worded and not lines[..at].any(it => it.is_header) { expected.push(at) }
   }
 
-  expect read_cartons(text).filter(it => it.reading is :carton(_)).map(it => it.line) == expected
+  expect read_cartons(text).entries.filter(it => it.reading is :carton(_)).map(it => it.line)
+    == expected
 }
 
 test "a carton above a header is kept, unless it's listed again below" {

@@ -2,52 +2,68 @@
 // The line is cut in two at every gap, and is understood only if that gives just one meaning.
 import ../rules/stack { Carton, Stop }
 import ../rules/units { Count }
-import ./cartons { Entry }
+import ./catalog { Catalog }
 import ./names { Name }
 import ./tokens { Query, Token, gaps_after, span_of }
 
 pub data Order { carton: Carton, count: Count, stop: Stop }
 
 // A line, and the names that it can use. If the `route` is empty, stops go by their numbers alone.
-pub data Context { line: Str, cartons: [Entry], carton_names: [Name], route: [Name] }
+pub data Context { line: Str, cartons: read Catalog, route: [Name] }
 
 // Whether all of the name that this carton is listed under is among the tokens, in one piece.
-pub spec fn has_name_of(tokens: [Token], carton: Carton, cartons: [Entry]) -> Bool {
-  any entry in cartons {
+pub spec fn has_name_of(tokens: [Token], carton: Carton, cartons: Catalog) -> Bool {
+  any entry in cartons.entries {
     entry.reading == :carton(carton) and entry.name.is_whole_in(tokens)
   }
 }
 
 // A name that's among the first or the last of some tokens is among them all.
-pub proof fn name_stays(part: [Token], tokens: [Token], carton: Carton, cartons: [Entry]) {
+pub proof fn name_stays(part: [Token], tokens: [Token], carton: Carton, cartons: Catalog) {
   require has_name_of(part, carton, cartons) and part.size <= tokens.size
   require part == tokens[..part.size] or part == tokens[tokens.size - part.size..]
   claim has_name_of(tokens, carton, cartons)
 
   offset = if part == tokens[..part.size] { 0 } else { tokens.size - part.size }
-  prove every entry in cartons {
+  prove every entry in cartons.entries {
     every start in 0..=part.size {
       if entry.name.is_at(start, part) { entry.name.is_at(offset + start, tokens) }
     }
   }
 }
 
+// Naming the cartons that some words could mean takes a search, and most doubts are never raised.
+// So these just keep the words until the names are needed.
+type Question = ready(Query) | about_carton(Name)
+type Candidates = just(Carton) | meanings_of(Name)
+
 // Why one way of cutting a line doesn't work. The more that was `understood`, the likelier it is to
 // be the way that was meant. If it `is_ambiguous`, no other way can settle the line. If the words
-// could still be a layer, `could_mean` has the names of the listed cartons that it may be of.
+// could still be a layer, `could_mean` gives the listed cartons that it may be of.
 data Doubt {
-  query: Query,
+  question: Question,
   understood: Int,
   is_ambiguous: Bool = false,
-  could_mean: List<Text> = [],
+  could_mean: Candidates? = none,
 }
 
 fn doubt(tokens: [Token], question: Str, understood: Int = 0) -> Doubt {
-  Doubt { query: Query { span: span_of(tokens), question }, understood }
+  Doubt { question: :ready(Query { span: span_of(tokens), question }), understood }
 }
 
-fn Doubt.suggests_other_than(self, carton: Carton) -> Bool {
-  not @could_mean.is_empty() and not @could_mean.has(carton.name)
+fn Context.query_for(self, found: Doubt) -> Query {
+  match found.question {
+    :ready(query) => query
+    :about_carton(typed) => Query { span: typed.span, question: @ask_about_carton(typed) }
+  }
+}
+
+fn Context.suggests_other_than(self, found: Doubt, carton: Carton) -> Bool {
+  match found.could_mean {
+    some(:just(other)) => other.name != carton.name
+    some(:meanings_of(typed)) => @cartons.meanings(typed).all(it => it.name.text != carton.name)
+    none => false
+  }
 }
 
 // Also returns what the line calls its stop. A number alone gives no name.
@@ -61,7 +77,7 @@ pub fn Context.read_order(self, tokens: [Token]) -> (Order, Name?) {
 
     for (goods, place) in halves(tokens, gap) {
       (order, named) = @read_halves(goods, place) catch found {
-        if found.is_ambiguous { fail found.query }
+        if found.is_ambiguous { fail @query_for(found) }
         doubts.push(found)
         continue
       }
@@ -77,13 +93,17 @@ pub fn Context.read_order(self, tokens: [Token]) -> (Order, Name?) {
     }
   }
 
-  two_ways = doubt(tokens, "This can be read in two ways. Try “8 flour for stop 2”.").query
+  two_ways = Query {
+    span: span_of(tokens),
+    question: "This can be read in two ways. Try “8 flour for stop 2”.",
+  }
+
   if orders.size > 1 { fail two_ways }
-  (order, named) =
-    complete else fail (doubts.min_by(it => -it.understood) else panic("a line has a doubt")).query
+  (order, named) = complete
+    else fail @query_for(doubts.min_by(it => -it.understood) else panic("a line has a doubt"))
 
   // "8 apple juice" mustn't be taken for apples that go to the Juice Bar.
-  if doubts.any(it => it.suggests_other_than(order.carton)) { fail two_ways }
+  if doubts.any(it => @suggests_other_than(it, order.carton)) { fail two_ways }
   (order, named)
 }
 
@@ -139,7 +159,7 @@ pub fn Context.has_goods_after_colon(self, tokens: [Token]) -> Bool {
 }
 
 fn is_clear_but_for_carton(attempt: fn() fails Doubt) -> Bool {
-  attempt() catch found { return not found.could_mean.is_empty() }
+  attempt() catch found { return found.could_mean is not none }
   true
 }
 
@@ -151,7 +171,7 @@ pub fn Context.counts_cartons(self, tokens: [Token]) -> Bool {
     if not is_packaging(token.word) {
       if previous is some(other) and other.is_number() != token.is_number() {
         word = Name(@line, [if token.is_number() { other } else { token }])
-        if word.resembles_one_of(@carton_names) { return true }
+        if @cartons.has_name_like(word) { return true }
       }
 
       previous = token
@@ -166,7 +186,7 @@ pub fn Context.counts_cartons(self, tokens: [Token]) -> Bool {
 
 fn Context.doubt_if_uncut(self, tokens: [Token]) -> Doubt {
   (carton, _) = @read_goods(tokens) catch found {
-    if not found.could_mean.is_empty() { return Doubt { query: found.query, understood: 4 } }
+    if found.could_mean is not none { return Doubt { question: found.question, understood: 4 } }
     return doubt(
       tokens,
       "Is this a layer? One reads like “8 flour for Deli”, and a remark starts with #.",
@@ -175,7 +195,7 @@ fn Context.doubt_if_uncut(self, tokens: [Token]) -> Doubt {
   }
 
   // However long the carton's name is, this is likelier than a cut that doesn't work.
-  Doubt { ..doubt(tokens, "Which stop is this for?", 98), could_mean: [carton.name] }
+  Doubt { ..doubt(tokens, "Which stop is this for?", 98), could_mean: :just(carton) }
 }
 
 fn Context.read_halves(self, goods: [Token], place: [Token]) -> (Order, Name?) {
@@ -184,10 +204,10 @@ fn Context.read_halves(self, goods: [Token], place: [Token]) -> (Order, Name?) {
   signpost = if is_signpost(place[0].word) { 2 } else { 0 }
   (carton, count) = @read_goods(goods) catch found {
     _ = @read_stop(place) catch _ {
-      fail Doubt { query: found.query, understood: found.understood + signpost }
+      fail Doubt { question: found.question, understood: found.understood + signpost }
     }
 
-    named = if found.could_mean.is_empty() { 0 } else { goods.size }
+    named = if found.could_mean is none { 0 } else { goods.size }
     fail Doubt { ..found, understood: found.understood + signpost + 3 + named }
   }
 
@@ -212,10 +232,7 @@ fn Context.read_goods(self, tokens: [Token]) -> (Carton, Count) {
   claim if succeeds { has_name_of(tokens, result.0, @cartons) }
 
   // The number in "7 Up" belongs to the name.
-  whole = Name(@line, tokens)
-  if @carton_names.any(name => name.stems.starts_with(whole.stems)) {
-    fail doubt(tokens, "How many cartons?", 2)
-  }
+  if @cartons.has_name_starting(Name(@line, tokens)) { fail doubt(tokens, "How many cartons?", 2) }
 
   (number, rest) = match tokens {
     [first, _, ..] if first.is_number() => (first, tokens[1..])
@@ -265,10 +282,7 @@ fn Context.without_packaging(self, tokens: [Token]) -> [Token] {
   tokens[start..]
 }
 
-fn Context.lists(self, tokens: [Token]) -> Bool {
-  typed = Name(@line, tokens)
-  @cartons.any(entry => entry.answers_to(typed))
-}
+fn Context.lists(self, tokens: [Token]) -> Bool { @cartons.lists(Name(@line, tokens)) }
 
 fn is_packaging(word: Str) -> Bool {
   word is "x" | "of" | "case" | "cases" | "cs" | "carton" | "cartons" | "ctn" | "ctns" | "box"
@@ -280,38 +294,34 @@ fn Context.read_carton(self, tokens: [Token]) -> Carton {
   claim if succeeds { has_name_of(tokens, result, @cartons) }
 
   typed = Name(@line, tokens)
-  entries = typed.meanings(@carton_names).map(at => @cartons[at])
-  if entries is [entry] and entry.name.stems == typed.stems and entry.reading is :carton(carton) {
+  if @cartons.named(typed) is some(entry)
+      and entry.name.stems == typed.stems
+      and entry.reading is :carton(carton) {
     return carton
   }
 
-  fail Doubt {
-    ..@carton_doubt(tokens, typed, entries),
-    could_mean: entries.map(it => it.name.text),
+  if @cartons.has_meaning(typed) {
+    fail Doubt { question: :about_carton(typed), understood: 2, could_mean: :meanings_of(typed) }
   }
+
+  if tokens.any(token => token.word is "+" | "and") {
+    fail doubt(tokens, "Is this two kinds of carton? Give each a line of its own.", 1)
+  }
+
+  fail Doubt { question: :about_carton(typed), understood: 1 }
 }
 
-// `entries` are those that have all the words that were typed.
-fn Context.carton_doubt(self, tokens: [Token], typed: Name, entries: [Entry]) -> Doubt {
+fn Context.ask_about_carton(self, typed: Name) -> Text {
+  entries = @cartons.meanings(typed)
   if entries.first_where(it => entries.size == 1 or it.answers_to(typed)) is some(entry)
       and entry.reading is :query(_) {
-    return doubt(
-      tokens,
-      "Line {entry.line + 1} of the carton list, for “{entry.name.text}”, has a query of its own.",
-      2,
-    )
+    return "Line {entry.line + 1} of the carton list, for “{entry.name.text}”, has a query of its own."
   }
 
   match entries.map(entry => entry.name.text) {
-    [] if tokens.any(token => token.word is "+" | "and") =>
-      doubt(tokens, "Is this two kinds of carton? Give each a line of its own.", 1)
-    [] => doubt(tokens, ask_about(typed, @carton_names, "in the carton list"), 1)
-    [name] => doubt(
-      tokens,
-      "Do you mean “{name}”? Give its whole name, or list “{typed.text}” under Cartons.",
-      2,
-    )
-    names => doubt(tokens, "Which “{typed.text}”: {names.join(", or ")}?", 2)
+    [] => not_found(typed, "in the carton list", @cartons.near_miss(typed))
+    [name] => "Do you mean “{name}”? Give its whole name, or list “{typed.text}” under Cartons."
+    names => "Which “{typed.text}”: {names.join(", or ")}?"
   }
 }
 
@@ -336,7 +346,7 @@ fn Context.read_stop(self, tokens: [Token]) -> (Stop, Name?) {
     )
   }
 
-  fail doubt(named, ask_about(typed, @route, "on the route"))
+  fail doubt(named, ask_about_stop(typed, @route))
 }
 
 // The "Drop" of "Drop Inn" is part of its name. `start` is where the signposts end.
@@ -368,11 +378,15 @@ fn Context.read_numbered_stop(self, number: Int, tokens: [Token]) -> (Stop, Name
   (stop, typed)
 }
 
-fn ask_about(typed: Name, names: [Name], place: Str) -> Text {
-  if typed.meanings(names) is [first, second, ..] {
-    return "Which “{typed.text}”: {names[first].text}, or {names[second].text}?"
+fn ask_about_stop(typed: Name, route: [Name]) -> Text {
+  if typed.meanings(route) is [first, second, ..] {
+    return "Which “{typed.text}”: {route[first].text}, or {route[second].text}?"
   }
 
-  hint = typed.near_miss(names).map(name => " Do you mean “{name}”?") else ""
+  not_found(typed, "on the route", typed.near_miss(route))
+}
+
+fn not_found(typed: Name, place: Str, near_miss: Text?) -> Text {
+  hint = near_miss.map(name => " Do you mean “{name}”?") else ""
   "“{typed.text}” isn't {place}.{hint}"
 }

@@ -15,10 +15,8 @@ const stock = """
 // What the line is read as, or else the words that are queried and the question.
 fn reading(line: Str, stops: List<Text> = ["Corner Deli", "Hill School", "Pier 9"]) -> Text {
   cartons = read_cartons(stock)
-  (carton_names, route) = (cartons.map(it => it.name), stops.map(it => Name(it, tokenize(it))))
-  (order, _) = Context { line, cartons, carton_names, route }.read_order(
-    tokenize(line)
-  ) catch query {
+  route = stops.map(it => Name(it, tokenize(it)))
+  (order, _) = Context { line, cartons, route }.read_order(tokenize(line)) catch query {
     return "{query.span.of(line)}: {query.question}"
   }
 

@@ -44,13 +44,16 @@ fn stem(word: Str) -> Text {
 // The positions of the names that this could stand for.
 pub fn Name.meanings(self, names: [Name]) -> List<Int> {
   var exact = List<Int>(), partial = List<Int>()
-  is_telling = @stems.any(is_telling_word)
   for at, name in names {
     if name.stems == @stems { exact.push(at) }
-    if is_telling and @stems.all(it => name.stems.has(it)) { partial.push(at) }
+    if @is_short_for(name) { partial.push(at) }
   }
 
   if exact.is_empty() { partial } else { exact }
+}
+
+pub fn Name.is_short_for(self, name: Name) -> Bool {
+  @stems.all(it => name.stems.has(it)) and @stems.any(is_telling_word)
 }
 
 // Whether each has a word that the other lacks, so that neither is just short for the other.
@@ -82,14 +85,11 @@ fn is_telling_word(word: Str) -> Bool {
 
 // A name that this would stand for, but for a slip in some of its words.
 pub fn Name.near_miss(self, names: [Name]) -> Text? {
-  found =
-    try names.first_where(name => @stems.all(typed => name.stems.any(it => is_near(typed, it))))
-  found.text
+  names.first_where(name => @is_slip_for(name))?.text
 }
 
-// No slip is allowed for in a short word, or "Jan" would resemble "jam".
-pub fn Name.resembles_one_of(self, names: [Name]) -> Bool {
-  not @meanings(names).is_empty() or (@text.size >= 5 and @near_miss(names) is not none)
+pub fn Name.is_slip_for(self, name: Name) -> Bool {
+  @stems.all(typed => name.stems.any(it => is_near(typed, it)))
 }
 
 // Whether at most one letter was added, dropped or changed, or two were transposed.

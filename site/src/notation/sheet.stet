@@ -1,7 +1,7 @@
 // Reads a whole sheet. Every line gets a meaning, and one that has no other is a query.
 import ../rules/stack { Layer, Stop }
 import ../rules/units { Footprint }
-import ./cartons { Entry }
+import ./catalog { Catalog }
 import ./headings {
   Heading, TemperatureWord, is_caption, read_heading, read_label, read_route, starts_heading,
   starts_route,
@@ -169,7 +169,7 @@ spec fn may_mean(line: Str, meaning: Meaning) -> Bool {
 }
 
 // A layer has the figures of a listed carton whose whole name is on its line.
-spec fn names_its_carton(line: Str, meaning: Meaning, cartons: [Entry]) -> Bool {
+spec fn names_its_carton(line: Str, meaning: Meaning, cartons: Catalog) -> Bool {
   if meaning is :layer(layer, _) { has_name_of(tokenize(line), layer.carton, cartons) }
 }
 
@@ -209,8 +209,7 @@ spec fn starts_run(lines: [Line], from: Int, at: Int) -> Bool {
 }
 
 data Reader {
-  cartons: [Entry],
-  carton_names: List<Name>,
+  cartons: read Catalog,
   house_deck: Footprint,
   section: Section,
   finished: List<Section> = [],
@@ -219,7 +218,7 @@ data Reader {
   stop_names: Map<Stop, List<Name>> = Map(),
 }
 
-pub fn read_sheet(text: Str, cartons: [Entry], house_deck: Footprint) -> List<Section> {
+pub fn read_sheet(text: Str, cartons: Catalog, house_deck: Footprint) -> List<Section> {
   // Every line of the text is in just one section, in order and as it was typed.
   claim lines_in(result).map(line => line.text.bytes) == text.bytes.parts('\n')
   claim are_consecutive(lines_in(result))
@@ -230,8 +229,7 @@ pub fn read_sheet(text: Str, cartons: [Entry], house_deck: Footprint) -> List<Se
   claim every line in lines_in(result) { names_its_carton(line.text, line.meaning, cartons) }
   claim every section in result { section.has_unbroken_runs() }
 
-  carton_names = cartons.map(entry => entry.name)
-  var reader = Reader { cartons, carton_names, house_deck, section: Section { deck: house_deck } }
+  var reader = Reader { cartons, house_deck, section: Section { deck: house_deck } }
   var number = 1, offset = 0
   for line in text.split('\n') {
     invariant reader.lines().map(it => it.text.bytes) + _rest.remaining() == text.bytes.parts('\n')
@@ -386,7 +384,7 @@ fn Reader.hidden_layer(self, line: Str, tokens: [Token], slip: Query) -> Query? 
 }
 
 fn Reader.starts_carton_name(self, line: Str, tokens: [Token]) -> Bool {
-  tokens.size >= 2 and not Name(line, tokens[..2]).meanings(@carton_names).is_empty()
+  tokens.size >= 2 and @cartons.has_meaning(Name(line, tokens[..2]))
 }
 
 // If "Pallet A continued" began a new pallet, each half could pass though the whole would not.
@@ -444,9 +442,7 @@ fn wordless_meaning(line: Str) -> Meaning {
   }
 }
 
-fn Reader.context(self, line: Str) -> Context {
-  Context { line, cartons: @cartons, carton_names: @carton_names, route: @route }
-}
+fn Reader.context(self, line: Str) -> Context { Context { line, cartons: @cartons, route: @route } }
 
 fn Reader.read_layer(self, line: Str, tokens: [Token]) -> (Layer, Name?) {
   claim if succeeds { has_name_of(tokens, result.0.carton, @cartons) }
@@ -472,8 +468,7 @@ fn after_label(line: Str, tokens: [Token]) -> [Token] {
 fn Reader.check_label(self, opening: Name) {
   has_word_and_number = opening.stems.size > 2
   if not has_word_and_number { return }
-  if @carton_names.any(name => name.includes(opening.stems))
-      or @route.any(name => name.includes(opening.stems)) {
+  if @cartons.has_name_including(opening) or @route.any(name => name.includes(opening.stems)) {
     fail Query { span: opening.span, question: "Is this a layer's number, or part of a name?" }
   }
 }

@@ -1,5 +1,5 @@
 // Remembers the swaps and moves that were accepted, so that the margin can undo them out of turn.
-import ../notation/cartons { Entry }
+import ../notation/catalog { Catalog }
 import ../notation/sheet { Meaning, read_sheet }
 import ../rules/limits { Limits }
 import ../rules/swap { Swap }
@@ -52,7 +52,7 @@ pub fn Changes.undo(
   self,
   pallet: Size,
   sheet: Str,
-  cartons: [Entry],
+  cartons: Catalog,
   limits: Limits,
 ) -> (Text, Changes)? {
   var kept = @made

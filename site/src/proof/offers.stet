@@ -1,5 +1,5 @@
 // Decides what each pallet is offered: its swap, or else its best move.
-import ../notation/cartons { Entry }
+import ../notation/catalog { Catalog }
 import ../notation/headings { TemperatureWord, read_label, without_number }
 import ../notation/names { Name }
 import ../notation/sheet { Section, read_sheet }
@@ -65,7 +65,7 @@ spec fn can_share(source: Pallet, target: Pallet) -> Bool {
 }
 
 // There's an item for each of the sheet's sections.
-pub fn offers(pallets: [Pallet], cartons: [Entry]) -> List<Offer?> {
+pub fn offers(pallets: [Pallet], cartons: Catalog) -> List<Offer?> {
   claim result.size == pallets.size
   claim every index, offer in result { is_due(offer, index, pallets) }
 
@@ -74,7 +74,7 @@ pub fn offers(pallets: [Pallet], cartons: [Entry]) -> List<Offer?> {
 }
 
 // Returns the sheet with the move made, or none if it isn't on offer.
-pub fn accept(sheet: Str, cartons: [Entry], limits: Limits, move: Move) -> (Text, Moved)? {
+pub fn accept(sheet: Str, cartons: Catalog, limits: Limits, move: Move) -> (Text, Moved)? {
   spec before = read_sheet(sheet, cartons, limits.deck())
   claim if result is not none and pallets_in(sheet, cartons, limits) returns pallets {
     is_safe(move, pallets)
@@ -103,7 +103,7 @@ data Group { start: Int, route_line: Text, route: List<Name>, temperatures: List
 // What every pallet's search needs to know about the whole sheet.
 type Survey {
   pallets: [Pallet],
-  cartons: [Entry],
+  cartons: read Catalog,
   groups: List<Group?>,
   free_letter: Text?,
   free_number: Int,
@@ -123,7 +123,7 @@ spec fn is_in(group: Group, pallet: Pallet) -> Bool {
     and group.temperatures == pallet.section.temperatures()
 }
 
-fn Survey.new(pallets: [Pallet], cartons: [Entry]) -> Survey {
+fn Survey.new(pallets: [Pallet], cartons: Catalog) -> Survey {
   claim result.pallets == pallets
 
   names = Set.of(pallets.map(pallet => pallet.section.name().join(" ")))

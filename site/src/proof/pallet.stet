@@ -1,5 +1,5 @@
 // Checks one section of a sheet, and gives its verdict.
-import ../notation/cartons { Entry }
+import ../notation/catalog { Catalog }
 import ../notation/sheet { Line, Section, read_sheet }
 import ../rules/faults { Fault, Load, Stage }
 import ../rules/limits { Limits }
@@ -46,7 +46,7 @@ pub fn Pallet.new(section: Section, limits: Limits) -> Pallet {
   Pallet { section, limits, faults: load.faults(limits), load }
 }
 
-pub fn pallets_in(sheet: Str, cartons: [Entry], limits: Limits) -> List<Pallet> {
+pub fn pallets_in(sheet: Str, cartons: Catalog, limits: Limits) -> List<Pallet> {
   spec sections = read_sheet(sheet, cartons, limits.deck())
   claim result.size == sections.size
   claim every at, pallet in result { pallet.section == sections[at] and pallet.limits == limits }

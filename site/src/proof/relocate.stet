@@ -1,6 +1,6 @@
 // Makes a move in the text that was typed, and takes it back.
 import unicode
-import ../notation/cartons { Entry }
+import ../notation/catalog { Catalog }
 import ../notation/headings { TemperatureWord, without_number }
 import ../notation/names { Name }
 import ../notation/sheet { Line, Section, are_consecutive, lines_in, read_sheet }
@@ -134,7 +134,7 @@ pub fn Move.applied_to(self, manifests: [Manifest]) -> List<Manifest> {
 
 // Returns the new text, and what's needed to undo it. It's none if that text would be read as
 // anything but the same pallets with this one layer moved, or couldn't be undone exactly.
-pub fn relocate(sheet: Str, cartons: [Entry], limits: Limits, move: Move) -> (Text, Moved)? {
+pub fn relocate(sheet: Str, cartons: Catalog, limits: Limits, move: Move) -> (Text, Moved)? {
   spec before = read_sheet(sheet, cartons, limits.deck())
   claim if result is some((corrected, moved)) {
     after = read_sheet(corrected, cartons, limits.deck())

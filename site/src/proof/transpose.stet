@@ -1,5 +1,5 @@
 // Offers a pallet's swap, and makes it in the text that was typed.
-import ../notation/cartons { Entry }
+import ../notation/catalog { Catalog }
 import ../notation/headings { read_label }
 import ../notation/sheet { Line, Section, read_sheet }
 import ../notation/tokens { Span }
@@ -35,7 +35,7 @@ pub fn needs_stops_written(pallet: Pallet) -> Bool {
 }
 
 // Returns the sheet with the swap made in the section at `index`, or none if it isn't on offer.
-pub fn accept(sheet: Str, cartons: [Entry], limits: Limits, index: Size, swap: Swap) -> Text? {
+pub fn accept(sheet: Str, cartons: Catalog, limits: Limits, index: Size, swap: Swap) -> Text? {
   spec sections = read_sheet(sheet, cartons, limits.deck())
   claim if result is not none {
     index < sections.size and helps(swap, load_of(sections[index]), limits)
@@ -57,7 +57,7 @@ pub fn accept(sheet: Str, cartons: [Entry], limits: Limits, index: Size, swap: S
 
 // Exchanges two layers' lines, so doing it again undoes it. It's none if the new text would be read
 // as anything but the same pallets with those two layers swapped, or couldn't be undone exactly.
-pub fn exchange(sheet: Str, cartons: [Entry], limits: Limits, index: Size, swap: Swap) -> Text? {
+pub fn exchange(sheet: Str, cartons: Catalog, limits: Limits, index: Size, swap: Swap) -> Text? {
   claim if result is some(corrected) {
     is_corrected(sheet, corrected, cartons, limits, index, swap)
   }
@@ -78,7 +78,7 @@ pub fn exchange(sheet: Str, cartons: [Entry], limits: Limits, index: Size, swap:
 pub proof fn undo_is_exact(
   sheet: Str,
   corrected: Str,
-  cartons: [Entry],
+  cartons: Catalog,
   limits: Limits,
   index: Size,
   swap: Swap,
@@ -98,7 +98,7 @@ pub proof fn undo_is_exact(
 pub spec fn is_corrected(
   sheet: Str,
   corrected: Str,
-  cartons: [Entry],
+  cartons: Catalog,
   limits: Limits,
   index: Size,
   swap: Swap,

@@ -151,7 +151,7 @@ test "a limit that's followed by “max” isn't taken for the weight" {
     "12kg max. 5kg",
   )
   expect marks_of_buns(figures).stamps == ["Queried"]
-  expect read_cartons("buns 400x300x200 {figures}")[0].reading is :query(query)
+  expect read_cartons("buns 400x300x200 {figures}").entries[0].reading is :query(query)
     and query.question
       == "Which is the weight, and which is the limit? Write them like “12kg holds 90kg”."
 }

@@ -71,7 +71,7 @@ pub view CopyDesk() {
             on.type={desk.type_cartons(value)}
           />
           <Toolbar/>
-          <CartonList entries={desk.cartons}/>
+          <CartonList entries={desk.cartons.entries}/>
         }
         :limits => <HouseLimits/>
       }
@@ -108,7 +108,7 @@ live queried_in_sheet = desk.pallets.flat_map(pallet => pallet.section.lines.fil
   some(mark(line.number, query.span))
 }))
 
-live queried_in_cartons = desk.cartons.filter_map(entry => {
+live queried_in_cartons = desk.cartons.entries.filter_map(entry => {
   :query(query) = entry.reading else return none
   some(mark(entry.line + 1, query.span))
 })
