@@ -168,3 +168,14 @@ test "a limit that plainly follows its word is read" {
   )
   expect marks_of_buns(figures).notes == ["3: Crushed: 48 kg on a layer that holds 40 kg"]
 }
+
+test "a square deck gets an overhang only where there is one" {
+  cartons = sample_cartons()
+    .replace("apples 600x400", each("apples 600x400", "apples 400x600"))
+    .replace("flour 400x300", each("flour 400x300", "flour 300x400"))
+  top = "Route: Deli\nPallet A 1200x1200"
+  expect marks("{top}\n4 apples for Deli\n3 apples for Deli", cartons).is_passed
+  expect marks("{top}\n8 flour for Deli\n4 apples for Deli", cartons).is_passed
+  expect marks("{top}\n2 apples for Deli\n4 apples for Deli", cartons).notes
+    == ["4: Overhang: 200 mm past line 3, with 150 mm allowed"]
+}
