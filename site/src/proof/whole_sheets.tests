@@ -179,3 +179,26 @@ test "a square deck gets an overhang only where there is one" {
   expect marks("{top}\n2 apples for Deli\n4 apples for Deli", cartons).notes
     == ["4: Overhang: 200 mm past line 3, with 150 mm allowed"]
 }
+
+// Round sizes, since those are the ones that fit a deck equally well in several ways.
+type Side = Int where 2 <= it <= 6
+type DeckSide = Int where 8 <= it <= 12
+type Few = Int where 1 <= it <= 12
+
+data DrawnLayer { count: Few, length: Side, width: Side, is_early: Bool, is_turned: Bool }
+
+test "a pallet's marks are the same whichever way round each carton is listed" (
+  layers: [DrawnLayer; 4],
+  length: DeckSide,
+  width: DeckSide,
+) {
+  var sheet = "Pallet A {length}00x{each(length, width)}00", listed = "", turned = ""
+  for at, it in layers {
+    sheet.add("\n{it.count} type {at} tins @{if it.is_early { 1 } else { 2 }}")
+    (size, other_way) = ("{it.length}00x{it.width}00", "{it.width}00x{it.length}00")
+    listed.add("type {at} tins {size}x200 9 30\n")
+    turned.add("type {at} tins {if it.is_turned { other_way } else { size }}x200 9 30\n")
+  }
+
+  expect marks(sheet, listed).queried == [] and marks(sheet, listed) == marks(sheet, turned)
+}

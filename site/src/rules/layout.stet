@@ -118,6 +118,9 @@ fn Layout.rank(self, deck: Footprint) -> (Int, Bool, Int, Int) {
 pub fn arrange(count: Count, length: Length, width: Length, deck: Footprint) -> Layout {
   claim result.is_of(count, length, width)
 
+  // A square deck favours neither way round, but layers that lay across each other would overhang.
+  claim if deck.length == deck.width { result.footprint().length >= result.footprint().width }
+
   var best = in_rows(count, count, length, width, length)
   for per_row in 1..=count {
     for side in [length, width] {
@@ -127,6 +130,11 @@ pub fn arrange(count: Count, length: Length, width: Length, deck: Footprint) -> 
   }
 
   best
+}
+
+// Which of a carton's length and width she lists first never changes how it's laid.
+pub proof fn listing_order_is_ignored(count: Count, length: Length, width: Length, deck: Footprint) {
+  claim arrange(count, length, width, deck) == arrange(count, width, length, deck)
 }
 
 // The best layout whose rows are no longer than `span`, which has room for at least one carton.
