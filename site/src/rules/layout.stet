@@ -17,9 +17,11 @@ fn Block.depth(self) -> Int { @rows() * @deep }
 pub type Layout { straight: Block, turned: Block, is_crosswise: Bool }
   claim @turned.along == @straight.deep and @turned.deep == @straight.along
 
-// Whether this lays out just so many cartons, of just this size.
+// Whether this lays out just so many cartons, of just this size, whichever side is given first.
 pub spec fn Layout.is_of(self, count: Count, length: Length, width: Length) -> Bool {
-  @count() == count and @straight.along == length and @straight.deep == width
+  @count() == count
+    and @straight.along == max(length, width)
+    and @straight.deep == min(length, width)
 }
 
 pub fn Layout.count(self) -> Int { @straight.count + @turned.count }
@@ -121,6 +123,27 @@ pub fn arrange(count: Count, length: Length, width: Length, deck: Footprint) -> 
   // A square deck favours neither way round, but layers that lay across each other would overhang.
   claim if deck.length == deck.width { result.footprint().length >= result.footprint().width }
 
+  best = best_of_all(count, max(length, width), min(length, width), deck)
+  outline = best.footprint()
+  if deck.length != deck.width or outline.length >= outline.width { return best }
+  Layout { ..best, is_crosswise: not best.is_crosswise }
+}
+
+// Which of a carton's length and width she lists first never changes how it's laid.
+pub proof fn listing_order_is_ignored(
+  count: Count,
+  length: Length,
+  width: Length,
+  deck: Footprint,
+) {
+  claim arrange(count, length, width, deck) == arrange(count, width, length, deck)
+}
+
+// Ties go to the first layout that's tried, so from here on `length` is always the longer side.
+fn best_of_all(count: Count, length: Length, width: Length, deck: Footprint) -> Layout {
+  proved require length >= width
+  claim result.is_of(count, length, width)
+
   var best = in_rows(count, count, length, width, length)
   for per_row in 1..=count {
     for side in [length, width] {
@@ -132,21 +155,15 @@ pub fn arrange(count: Count, length: Length, width: Length, deck: Footprint) -> 
   best
 }
 
-// Which of a carton's length and width she lists first never changes how it's laid.
-pub proof fn listing_order_is_ignored(count: Count, length: Length, width: Length, deck: Footprint) {
-  claim arrange(count, length, width, deck) == arrange(count, width, length, deck)
-}
-
 // The best layout whose rows are no longer than `span`, which has room for at least one carton.
 fn best_within(span: Size, count: Count, length: Length, width: Length, deck: Footprint) -> Layout {
-  proved require span >= min(length, width)
+  proved require length >= width and span >= width
   claim result.is_of(count, length, width)
 
   per_row = span / length
   most_rows = if per_row == 0 { 0 } else { count.ceil_div(per_row) }
-  fewest_rows = if span < width { most_rows } else { 0 }
   var best = in_rows(count, min(most_rows * per_row, count), length, width, span)
-  for rows in fewest_rows..=most_rows {
+  for rows in 0..=most_rows {
     lengthwise = in_rows(count, min(rows * per_row, count), length, width, span)
     crosswise = Layout { ..lengthwise, is_crosswise: true }
     if lengthwise.rank(deck) < best.rank(deck) { best = lengthwise }
@@ -158,7 +175,7 @@ fn best_within(span: Size, count: Count, length: Length, width: Length, deck: Fo
 
 // Lays `straight` of the cartons end to end, and the rest side by side.
 fn in_rows(count: Count, straight: Size, length: Length, width: Length, span: Size) -> Layout {
-  proved require straight <= count
+  proved require length >= width and straight <= count
   proved require (straight == 0 or span >= length) and (straight == count or span >= width)
   claim result.is_of(count, length, width)
 
