@@ -202,3 +202,10 @@ test "a pallet's marks are the same whichever way round each carton is listed" (
 
   expect marks(sheet, listed).queried == [] and marks(sheet, listed) == marks(sheet, turned)
 }
+
+const after_tomatoes = "Route: Corner Deli, Hill School\nPallet A\n8 tinned tomatoes for School\n"
+
+test "a line that has started to give a stop doesn't join a run" {
+  line = each("8 flour -", "8 flour –", "8 flour:", "8 flour (", "8 flour - # wrap")
+  expect marks(after_tomatoes + line, sample_cartons()).questions == ["Which stop is this for?"]
+}

@@ -253,3 +253,18 @@ test "the crisps in “Written in a hurry” get a stop once the lettuce is coun
   tab.type("Build sheet", Folder.hurried.original().sheet.replace("- lettuce", "- 4 lettuce"))
   expect readings(tab).last() == "6 × crisps, 9 kg, stop 1, from line 14"
 }
+
+test "punctuation that leads to no stop leaves a line in its run" {
+  set_time_limit(120s)
+  tab = open_tab("/")
+  tab.type(
+    "Build sheet",
+    "Route: Corner Deli, Hill School\nPallet A\n8 tinned tomatoes for School\n8",
+  )
+  for line in ["- 8 flour", "8 flour.", "8 flour,", "(8 flour)"] {
+    tab.press("shift+home")
+    tab.paste("Build sheet", line)
+    expect tab.texts(css("h2")) == ["Passed for loading"]
+    expect tab.texts(css(".gloss")).last() == "8 × flour, 96 kg, stop 2, from line 3"
+  }
+}
