@@ -490,3 +490,14 @@ test "a run goes on through remarks, and ends at a heading, a route or a query" 
     }
   }
 }
+
+test "a layer that's broken off just before its stop is asked for it, and joins no run" {
+  goods = each("8 flour", "2. flour x8", "- 8 cases of flour", "pallet wrap x2")
+  lead = each(" - ", "-", " – ", "—", ": ", " (", " [", ", (", " -\u{a0}", " -> ", " @", " for ")
+  ending = each("", "\r", "\t# wrap", " // to come.")
+  top = "Route: Deli, Inn\n8 flour Inn\n"
+  expect outline("{top}{goods}{lead}Deli{ending}") == "R21"
+  expect sections("{top}{goods}{lead}{ending}")[0].lines[2].meaning is :query(query)
+    and query.question == "Which stop is this for?"
+  expect outline("{top}{goods} # wrap{lead}") == "R22"
+}
