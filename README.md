@@ -82,7 +82,7 @@ A size or an aside isn't taken for a name, so `Pallet 120x80cm` and `Pallet 2(ha
 
 **A line with just a count and a carton's whole name,** such as `10 flour`, `crisps x6` or `3. 8 cases of pasta`, is a layer for the same stop as the layer just before it on its pallet, which may have got its stop in the same way. Blank lines, remarks and captions between them don't matter, and stop numbers work too. Its reading says where the stop was written, as in "10 × flour, 120 kg, stop 2, from line 3".
 
-**It's asked "Which stop is this for?"** if no layer comes before it on its pallet, or if a route or a queried line comes between them. A line that starts to give a stop, such as `10 flour for`, is queried. So is one that could be read with a stop, as `8 apple juice` can if apples are listed too and the route has Juice Bar. A caption, a heading or a route is never taken for such a layer, so `Date: 12` is a caption even if dates are listed.
+**It's asked "Which stop is this for?"** if no layer comes before it on its pallet, or if a route or a queried line comes between them. A line that starts to give a stop is queried, as `10 flour for` is, or one that ends in a dash, a colon, a ( or a [ before any remark. So is a line that could be read with a stop, as `8 apple juice` can if apples are listed too and the route has Juice Bar. A caption, a heading or a route is never taken for such a layer, so `Date: 12` is a caption even if dates are listed.
 
 **Swaps and moves never write a stop in.** So one is passed over if it would leave any layer with another stop, or with none, and the best of the rest is offered. A line with no stop can only go on top of a layer for the same stop, and never starts a new pallet. If passing them over leaves a pallet without a swap, its margin says that one would help if each layer gave its own stop.
 

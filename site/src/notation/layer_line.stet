@@ -108,10 +108,11 @@ pub fn Context.read_order(self, tokens: [Token]) -> (Order, Name?) {
 }
 
 // Reads a line that gives no stop. It's none if the line could be read with one, as "8 apple juice"
-// can on a route with Juice Bar.
+// can on a route with Juice Bar, or if it has started to give one, as "8 flour -" has.
 pub fn Context.read_goods_alone(self, tokens: [Token]) -> (Carton, Count)? {
   claim if result is some((carton, _)) { has_name_of(tokens, carton, @cartons) }
 
+  if leads_on(gaps_after(@line, tokens).last() else "") { return none }
   alone = @read_goods(tokens) catch _ { return none }
   for gap in 1..tokens.size {
     for (goods, place) in halves(tokens, gap) {
@@ -124,6 +125,10 @@ pub fn Context.read_goods_alone(self, tokens: [Token]) -> (Carton, Count)? {
   }
 
   alone
+}
+
+fn leads_on(ending: Str) -> Bool {
+  ending.trim_end().char_list() is [.., '-' | '–' | '—' | ':' | '(' | '[']
 }
 
 // The goods and the place, either way round.

@@ -48,6 +48,7 @@ const sheet_topics = [
     explanation: "A line with just a count and a carton is for the same stop as the layer before it on "
       + "its pallet, and its reading says which line gave that stop. Blank lines and remarks between "
       + "them don't matter. Give the stop again on each pallet, and after a route or a queried line. "
+      + "A line that ends in a dash, a colon or an opening bracket is asked for its stop. "
       + "Swaps and moves never write a stop in, so none is offered that would change a layer's stop, "
       + "or leave it without one.",
   },
