@@ -209,3 +209,19 @@ test "a line that has started to give a stop doesn't join a run" {
   line = each("8 flour -", "8 flour –", "8 flour:", "8 flour (", "8 flour - # wrap")
   expect marks(after_tomatoes + line, sample_cartons()).questions == ["Which stop is this for?"]
 }
+
+// What's asked about one more line on a pallet, which has to be stamped Queried.
+fn asked(route: Str, line: Str) -> Text {
+  found = marks("Route: {route}\nPallet A\n8 flour for Deli\n{line}", sample_cartons())
+  expect found.stamps == ["Queried"] and found.queried == [4]
+  found.questions[0]
+}
+
+expect asked("One Stop, Deli", "Stops: School, Hotel")
+  == "Is this a route, or a layer for One Stop? Start a route with “Route:”."
+
+expect asked("One Stop, Deli", "1 - 8 crisps for Deli")
+  == "Which number is the count? Number a layer like “1. 8 flour”."
+
+expect asked("Corner Deli, Hill School", each("Stop 2: flour", "flour stop 2"))
+  == "How many cartons?"
