@@ -225,3 +225,55 @@ expect asked("One Stop, Deli", "1 - 8 crisps for Deli")
 
 expect asked("Corner Deli, Hill School", each("Stop 2: flour", "flour stop 2"))
   == "How many cartons?"
+
+const route_words: List<(Text, Text)> = [
+  ("Stops", "One Stop"), ("Drops", "Drop Inn"), ("run", "Chicken Run"), ("Rouge", "Cafe Rouge"),
+]
+
+test "a route whose first word names a stop is asked which it is" {
+  (word, stop) = each(route_words)
+  stops = each(
+    "School",
+    "School -> Hotel  # early",
+    "1. School, 2. Hotel",
+    "12 High St; Olive Tree",
+    "School - Unit 4",
+  )
+  expect asked("Deli, {stop}", "{word}: {stops}")
+    == "Is this a route, or a layer for {stop}? Start a route with “Route:”."
+}
+
+test "a layer with a slip is asked about that, though its stop could start a route" {
+  (word, stop) = each(route_words)
+  goods = each("flour", "8 fluor", "fluor, 8", "8 anvils", "8 tomatoes", "1 oil", "8 flour, 4 eggs")
+  expect asked("Deli, {stop}", "{word}: {goods}").replace(word, "Hotel")
+    == asked("Deli, Hotel", "Hotel: {goods}")
+}
+
+test "a layer that's numbered without its mark is asked which number is the count" {
+  layer =
+    each("8 crisps for Deli", "8 crisps", "8 x olive oil @1", "crisps x8 -> Deli", "Deli: 8 eggs")
+  number = each("1 - ", "- 12 – ", "3-")
+  expect asked("Deli", number + layer).starts_with("Which number is the count?")
+  expect marks("Route: Deli\n8 flour for Deli\n1. {layer}", sample_cartons()).queried == []
+}
+
+test "a number in a carton's name isn't taken for a second count" {
+  cartons = "spice 400x300x200 9 90\n5 spice mix 400x300x200 9 90"
+  (line, question) = each(
+    ("8 5 spice @1", "Do you mean “5 spice mix”?"),
+    ("8 5 spice mix", "Which stop is this for?"),
+    ("8 spice 405 @1", "“spice 405” isn't in the carton list."),
+    ("8 7 Up @1", "“7 Up” isn't in the carton list."),
+  )
+  expect marks(line, cartons).questions[0].starts_with(question)
+}
+
+test "goods that lack a count are asked the same, whether a stop's number is before or after them" {
+  goods = each("flour", "tinned tomatoes", "cases of flour", "tomatoes", "fluor")
+  (stop, gap) = (each("Stop 2", "drop #2", "@2", "for stop 2"), each(": ", " ", " - ", "\t"))
+  expect asked("Deli, Inn", "{stop}{gap}{goods}") == asked("Deli, Inn", "{goods} {stop}")
+}
+
+expect asked("Deli, Inn", each("Stop: 2 flour", "for 8 flour", "Stop: flour x2"))
+  == "Which stop is this for?"
