@@ -74,9 +74,9 @@ A size or an aside isn't taken for a name, so `Pallet 120x80cm` and `Pallet 2(ha
 
 **A remark** is never read, and a # starts one unless a digit follows it. A caption is a remark too, and starts with Date, Van, Vehicle, Driver or Note and a colon.
 
-**A line that could be a mistyped layer** is queried, though it starts as a route or a caption does. That's so if the words before its colon name a stop, as in `Van: 3` on a route with Van Dyke, or if it counts cartons, even by part of a name, as in `Note: add 8 oil` or `Stops 1 and 2: 4 flour each`. A line that starts with "Route" may have an address such as `12 Cherry Lane`, so it counts cartons only if it lists nothing but those or a layer. A plain `Route:` isn't taken to name a stop. A line with a word processor's line break in the middle of it is queried too.
+**A line that could be a mistyped layer** is queried, though it starts as a route or a caption does. That's so if the words before its colon name a stop, as in `Van: 3` on a route with Van Dyke, or if it counts cartons, even by part of a name, as in `Note: add 8 oil` or `Stops 1 and 2: 4 flour each`. A line that starts with "Route" may have an address such as `12 Cherry Lane`, so it counts cartons only if it lists nothing but those or a layer. A plain `Route:` isn't taken to name a stop. One such as `Stops: School, Hotel`, on a route with One Stop, is asked whether it's a route or a layer. A line with a word processor's line break in the middle of it is queried too.
 
-**A layer that may lack its count or its carton** is queried, as `Unit 4: flour`, `flour, 4 Mill Lane` and `8 Olive Tree` are if those are stops. So are `#8 flour` and `Layer 1-3: flour`, and a line with a word that could be the carton's or the stop's, such as `8 olive oil Depot` on a route with Oil Depot. A "for" before the stop settles that.
+**A layer that may lack its count or its carton** is queried, as `Unit 4: flour`, `flour, 4 Mill Lane` and `8 Olive Tree` are if those are stops. So are `#8 flour` and `Layer 1-3: flour`, and a line with a word that could be the carton's or the stop's, such as `8 olive oil Depot` on a route with Oil Depot. A "for" before the stop settles that. A layer's own number needs its mark, as in `1. 8 flour` or `L1 8 flour`, so `1 - 8 flour` is asked which number is the count.
 
 ## Runs of layers
 

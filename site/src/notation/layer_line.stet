@@ -99,12 +99,45 @@ pub fn Context.read_order(self, tokens: [Token]) -> (Order, Name?) {
   }
 
   if orders.size > 1 { fail two_ways }
-  (order, named) = complete
-    else fail @query_for(doubts.min_by(it => -it.understood) else panic("a line has a doubt"))
+  (order, named) = complete else fail @likeliest_query(tokens, doubts)
 
   // "8 apple juice" mustn't be taken for apples that go to the Juice Bar.
   if doubts.any(it => @suggests_other_than(it, order.carton)) { fail two_ways }
   (order, named)
+}
+
+fn Context.likeliest_query(self, tokens: [Token], doubts: [Doubt]) -> Query {
+  likeliest = doubts.min_by(it => -it.understood) else panic("a line has a doubt")
+  if likeliest.could_mean is not none or not @has_spare_number(tokens) {
+    return @query_for(likeliest)
+  }
+
+  Query {
+    span: span_of(tokens),
+    question: "Which number is the count? Number a layer like “1. 8 flour”.",
+  }
+}
+
+// Whether it would be a layer without its first number, as "1 - 8 flour" would. Where a word
+// follows that directly, as in "8 flour 405", the other number is likelier to be part of a name.
+fn Context.has_spare_number(self, tokens: [Token]) -> Bool {
+  [first, second, ..] = tokens else return false
+  is_set_apart = second.is_number() or not gaps_after(@line, tokens)[0].is_blank()
+  if not first.is_number() or not is_set_apart { return false }
+  rest = tokens[1..]
+  if is_clear(() => _ = @read_goods(rest)) { return true }
+  for gap in 1..rest.size {
+    for (goods, place) in halves(rest, gap) {
+      if is_clear(() => _ = @read_halves(goods, place)) { return true }
+    }
+  }
+
+  false
+}
+
+fn is_clear(attempt: fn() fails Doubt) -> Bool {
+  attempt() catch _ { return false }
+  true
 }
 
 // Reads a line that gives no stop. It's none if the line could be read with one, as "8 apple juice"
@@ -138,11 +171,11 @@ fn halves(tokens: [Token], gap: Size) -> [([Token], [Token]); 2] {
 
 // "Van: 8 fluor" and "Rouge: 8 fluor" look like a caption and a route. But if the van calls at Van
 // Dyke or Cafe Rouge, they're layers with a slip in them. A plain "Route:" never names a stop.
-pub fn Context.has_stop_before_colon(self, tokens: [Token]) -> Bool {
-  colon = @line.bytes.find(':') else return false
+pub fn Context.stops_before_colon(self, tokens: [Token]) -> List<Text> {
+  colon = @line.bytes.find(':') else return []
   before = tokens.filter(token => token.span.start < colon)
-  if before.all(token => token.word == "route") { return false }
-  not Name(@line, before).meanings(@route).is_empty()
+  if before.all(token => token.word == "route") { return [] }
+  Name(@line, before).meanings(@route).map(at => @route[at].text)
 }
 
 // Part of a carton's name is enough here.
@@ -217,10 +250,20 @@ fn Context.read_halves(self, goods: [Token], place: [Token]) -> (Order, Name?) {
   }
 
   (stop, name) = @read_stop(place) catch found {
-    fail Doubt { ..found, understood: signpost + 3 + goods.size }
+    credit = if @takes_stop_number(goods, place) { 2 } else { 3 + goods.size }
+    fail Doubt { ..found, understood: signpost + credit }
   }
 
   (Order { carton, count, stop }, name)
+}
+
+// Whether the count is likelier to be the stop's number, as the 2 of "Stop 2: flour" is.
+fn Context.takes_stop_number(self, goods: [Token], place: [Token]) -> Bool {
+  (end, count) = (span_of(place).end, goods[0])
+  place.all(token => is_signpost(token.word))
+    and count.is_number()
+    and end <= count.span.start
+    and @line[end..count.span.start].is_blank()
 }
 
 // A word of the goods that may belong to the stop's name. A line is complete only if it can be read

@@ -371,7 +371,14 @@ fn Reader.continue_run(edit self, line: Str, tokens: [Token]) -> Layer? {
 // The query for a caption or a route that could be a layer. `slip` is why it wasn't read as one.
 fn Reader.hidden_layer(self, line: Str, tokens: [Token], slip: Query) -> Query? {
   context = @context(line)
-  if context.has_stop_before_colon(tokens) { return slip }
+  named = context.stops_before_colon(tokens)
+  if not named.is_empty() {
+    if not @looks_like_route(line, tokens) { return slip }
+    return Query {
+      span: span_of(tokens),
+      question: "Is this a route, or a layer for {named.join(" or ")}? Start a route with “Route:”.",
+    }
+  }
 
   // After "Route", a stop may be an address such as "12 Cherry Lane".
   counts_cartons = tokens[0].word != "route" and context.counts_cartons(tokens)
@@ -381,6 +388,15 @@ fn Reader.hidden_layer(self, line: Str, tokens: [Token], slip: Query) -> Query? 
     question: "Are these cartons to load? A layer reads like “8 flour for Deli”. "
       + "A remark starts with #, and a route with “Route:”.",
   }
+}
+
+// Whether it reads as a route, and what it lists doesn't look like goods, as "flour" or "8 anvils"
+// does.
+fn Reader.looks_like_route(self, line: Str, tokens: [Token]) -> Bool {
+  if not starts_route(tokens) or @context(line).counts_cartons(tokens) { return false }
+  stops = read_route(line, tokens) catch _ { return false }
+  has_count = stops is [only] and only.text.bytes.any(byte => byte.is_digit())
+  not has_count and not stops.any(stop => @cartons.has_name_like(stop))
 }
 
 fn Reader.starts_carton_name(self, line: Str, tokens: [Token]) -> Bool {
