@@ -42,19 +42,28 @@ Set your own figures under **House limits**. The tabs or the arrow keys turn the
 A bad pallet can still be passed in these ways, so look at how the proof says each line was read, and at the table under **Cartons**.
 
 - **Columns in the wrong order or units,** if there's no header, or it has a digit, or its first column is `#`, or it's deleted or starts with # while the columns stay as they were.
+- **A long carton in centimetres, with no unit.** Sizes with no unit are only queried if the length and width are both 120 or less, so `leeks 130x30x20 12 50` is read in millimetres.
+- **An empty cell after a name that ends in a number,** in a row with commas, semicolons or bars. `cola 330,400,270,125,9,` is read as "cola", 330 × 400 × 270 mm, weighing 125 kg and holding 9 kg. With tabs it's queried.
 - **A limit that comes first, with its word after it.** Nothing settles `5kg max 12kg each`, so it's read as weighing 5 kg and holding 12 kg. So are `5kg max: 12kg` and `5kg, max - 12kg`.
 - **Two customers taken for one stop,** as in `Tesco and Tesco Express`. That passes if one's name has all the other's words, if a layer gives no stop, only the stop's number or only words that they share, or if their goods are on different pallets.
-- **A stop that's forgotten,** or is only in a remark, as in `8 pasta # for Deli`. The layer is taken to be for the same stop as the one before it.
-- **Words that aren't read,** such as `Note: top layer first`, `Pallet B # half pallet`, the numbers in `Route: School (2), Deli (1)` and a ditto of `,,`. Cartons go unseen in `Note: add some flour`, `Note: 8 egs` and `Route 2: 8 flour each`.
+- **Arrows such as ➔ and ⇒.** Only ->, > and → divide a route, so `Route: Deli ➔ School` is one stop, and passes in the same ways.
+- **A stop that's forgotten,** or is only in a remark or a caption, as in `8 pasta # for Deli` or `Note: the rest are for Deli`. A remark never ends a run, so the layer is taken to be for the same stop as the one before it.
+- **Words that aren't read,** such as `Note: top layer first`, `Pallet B # half pallet`, the numbers in `Route: School (2), Deli (1)` and a ditto of `,,`. Cartons go unseen in `Note: add some flour`, `Note: 8 egs` and `Route 2: 8 flour each`, and in `date: 12` though dates are listed.
 - **Words that pass for a name.** `Pallet EU6` is on the house's deck, and `Route: Monday, Deli` calls at Monday. If apple juice isn't listed, `8 apple juice` is apples for a stop called Juice Bar.
 - **A pallet that's continued** under a bare `Pallet`, under another name such as `01` for `1`, or after a route.
 - **A second van that only a caption or a remark announces.** `Van: 4` isn't read, so a layer may be offered a move past it. Give each van its own Route line.
 
-A query holds back the sheet, but only its own pallet's stamp. So pallets can be stamped Sound under a queried top line such as `All on euro pallets`, and so can the first half of a pallet whose name is repeated further down. Such a pallet may be offered another's layer.
+A query holds back the sheet, but only its own pallet's stamp. So pallets can be stamped Sound under a queried top line such as `All on euro pallets`, and so can the first half of a pallet whose name is repeated further down. Such a pallet may be offered another's layer. And a route that isn't recognised, such as `Rte 2: School, Deli`, is queried, but the pallets below it are checked against the route before.
+
+The page can also mislead in these ways.
+
+- **Two vans that make the same calls** share their stops' pages, though each has its own Route line. Their cartons are added together, and nothing says which van has which pallet. A stop that's spelled differently, even in its case, keeps them apart.
+- **A run can hide a move.** One that would change a layer's stop is passed over with no hint, so the margin may say that no swap or move would help, where one would if each layer gave its own stop.
+- **A carton whose name starts with a number** can't have its count last. `7 Up x8` is told that "Up x8" isn't in the carton list, so write `8 7 Up`.
 
 ## Routes and headings
 
-**A route** is divided by commas, semicolons, bars, tabs, arrows or "then". If it has none of those, it's divided by a dash (-, – or —) or a slash with a space on each side. So `Co-op - Bay Hotel` is two stops, and so is `Tesco - High Street, Co-op`. A comma at the end counts, so `Tesco - High Street,` is one. If stops are numbered, as in `2. Deli` or `stop 2 Deli`, each has to have the number of its place.
+**A route** is divided by commas, semicolons, bars, tabs, arrows (->, > or →) or "then". If it has none of those, it's divided by a dash (-, – or —) or a slash with a space on each side. So `Co-op - Bay Hotel` is two stops, and so is `Tesco - High Street, Co-op`. A comma at the end counts, so `Tesco - High Street,` is one. If stops are numbered, as in `2. Deli` or `stop 2 Deli`, each has to have the number of its place.
 
 **Between its first word and its colon**, a route may have only names such as a pallet has, times such as `06:30`, `6.30` or `6am`, and the word "van". With any other it's queried, as `Route in reverse:` is, and the pallets below it have no route. Other words can go after a # at the end of the line.
 
@@ -161,12 +170,14 @@ What the page shows is only tested: the stamps, the notes, the drawings and the 
 
 ## The code
 
-It's all in site/src.
+The page is all in site/src.
 
 - rules/ has the cartons, stacks, stops, runs, faults, swaps and moves. Its measures.stet and safety.stet say what those are proved to do, and lemmas.stet and move_lemmas.stet help to prove it.
 - notation/ reads the carton list and the sheet.
 - proof/ joins the two into verdicts, notes, side views, offers and corrected text.
 - desk.stet has the state, and views/ draws it.
+
+The scripts in test/ drive the built page in Chromium.
 
 The page uses Stet's look, panes, code field, data table, undo history, tabs, menus, dialogs, toasts, shortcuts and icons. It leaves these:
 

@@ -1,5 +1,7 @@
 # Reviews
 
+Each says what was found at its own commit. The Ctrl+Z bug and the second review's bugs 1 to 4 have since been mended, and README.md gives the other findings as limits.
+
 ## 2027-01-08, at 06e069d
 
 **Tried.** I read the code and its claims, and used the built page in Chromium with real keys and the clipboard: accepting, undoing, reloading, restoring a sample, two tabs and odd house limits. A scratch caller read about 150 odd cartons, routes and layers, most of them in runs. It also took 10,000 drawn sheets, half of them garbled, through about 20,000 accepts and undos. Nothing panicked, no layer was lost or changed its stop, and where nothing had been typed in between, undoing everything gave back the text. A keystroke took 0.2 s on 26 pallets of 23 layers, and 1.4 s on one pallet of 500.
