@@ -145,7 +145,7 @@ Below, a **ledge** is overhang past the layer beneath, and a layer's **outline**
 | A sound pallet is safe to load | A pallet has no faults just when it's within the height and weight limits, nothing is under a later stop's goods, and all along the route no layer is crushed, even by a smaller one, or is too far past the deck or the layer beneath | |
 | Every fault is found, and no other | As built, in each side pile and after each restacking, no fault is missed, invented or repeated, and each has the right excess. Harm that carries on from one stop to the next is marked where it starts, and again only where it gets worse | That each is noted on its own line, with its arithmetic |
 | A layer's outline has room for its cartons | Every carton has a spot of its own size inside the outline, and no two overlap | That the outline is no larger than the cartons need. A larger one could hide a ledge. That the pattern is chosen for the pallet's own deck, and that no plain grid overhangs less |
-| A pallet's marks are the same whichever way round a carton's length and width are listed | A layer is laid just the same either way. On a square deck, no outline is wider than it's long | That the stamps and notes are then the same, on drawn pallets. A note's arithmetic quotes the sizes as they're listed |
+| A pallet's marks are the same whichever way round a carton's length and width are listed | The search for a layer's pattern finds the same one either way. On a square deck, its outline is never wider than it's long | That the stamps and notes are then the same, on drawn pallets. A note's arithmetic quotes the sizes as they're listed |
 | The driver lifts only what's in the way | Which layers arrive, are lifted, are delivered and go on at each stop. The pile is upside down, and the pallet keeps its order | The warnings on a stop's page |
 | Each of the driver's steps takes only what's then on top of the pallet or the pile | The stretches to deliver or lift off are the arriving layers from the top down, as far as the last one for this stop. Each is all to deliver or all to lift, and the two kinds take turns | The steps' words, and what's put back. A driver follows them on drawn pallets |
 | A swap keeps every carton and its destination | Swapping gives the same layers, with two in each other's places. After an offered swap, each layer that gives no stop still stands on a layer for the same stop | That an offered swap doesn't put such a layer just after a route. If it did, Accept would refuse it |
