@@ -1,38 +1,25 @@
 import ./notation/cartons { read_cartons }
-import ./notation/sheet { read_sheet }
-import ./proof/note { Note }
+import ./proof/fixtures { margin_of, pallets }
 import ./proof/offers { accept, offers }
-import ./proof/pallet { Pallet }
 import ./proof/summary { summarize }
 import ./rules/limits { Limits }
 
-fn checked(job: Job) -> List<Pallet> {
-  limits = Limits {}
-  read_sheet(job.sheet, read_cartons(job.cartons), limits.deck()).map(it => Pallet(it, limits))
-}
-
 // Each pallet's verdict, its notes by their lines, and the swap or move that it's offered.
 fn findings(folder: Folder) -> List<Text> {
-  pallets = checked(folder.original())
+  job = folder.original()
+  checked = pallets(job.sheet, cartons: job.cartons)
   var found = List<Text>()
-  for index, offer in offers(pallets, read_cartons(cartons)) {
-    pallet = pallets[index]
+  for index, offer in offers(checked, read_cartons(cartons)) {
+    pallet = checked[index]
     if not pallet.section.is_pallet() { continue }
     found.push(pallet.verdict().stamp)
-    for line in pallet.section.lines {
-      if line.meaning is :query(query) { found.push("{line.number}: {query.question}") }
-      for fault in pallet.faults_on(line) {
-        note = Note(pallet, fault)
-        found.push("{line.number}: {note.headline}: {note.remark}")
-      }
-    }
-
+    found.append(margin_of(pallet).map(mark => mark.numbered()))
     if offer is some(:swap(swap)) {
       found.push("Swap {pallet.line_of(swap.lower).number} and {pallet.line_of(swap.upper).number}")
     }
 
     if offer is some(:move(move)) {
-      to = if move.to is :new_pallet(name) { "a new {name}" } else { pallets[move.host()].title() }
+      to = if move.to is :new_pallet(name) { "a new {name}" } else { checked[move.host()].title() }
       found.push("Move {pallet.line_of(move.layer).number} to {to}")
     }
   }
@@ -94,14 +81,15 @@ test "three moves mend “Room next door”, whichever end she starts from" {
   is_from_top = each(true, false)
   var job = Folder.next_door.original()
   for _ in 0..3 {
-    offered = offers(checked(job), read_cartons(cartons)).filter_map(offer => offer)
+    offered = offers(pallets(job.sheet, cartons: job.cartons), read_cartons(cartons))
+      .filter_map(offer => offer)
     some(:move(move)) =
       (if is_from_top { offered.first() } else { offered.last() }) else panic("a move is offered")
     job.sheet =
       (accept(job.sheet, read_cartons(cartons), Limits {}, move) else panic("it's made")).0
   }
 
-  expect summarize(checked(job))?.headline == "Passed for loading"
+  expect summarize(pallets(job.sheet, cartons: job.cartons))?.headline == "Passed for loading"
 }
 
 expect findings(:hurried) == [

@@ -1,5 +1,5 @@
 import ../notation/cartons { read_cartons }
-import ./move_model { checked, drawn_sheet, house, stock }
+import ./drawn_sheets { checked, drawn_sheet, house, stock }
 import ./offers { accept, offers }
 
 data Draft { text: Text, changes: Changes = Changes {} }

@@ -1,3 +1,4 @@
+import ../rules/early_stops { EarlyStop, last_early_stop }
 import ./fixtures { pallets }
 
 fn call_names(sheet: Str) -> List<Text> { calls_of(pallets(sheet)).map(call => call.name()) }
@@ -24,7 +25,6 @@ test "layers come off from the top, and go back in the opposite order" {
   ]
 }
 
-type EarlyStop = Int where 1 <= it <= 3
 type Stops = List<EarlyStop> where it.size <= 12
 
 // The layers are of 10 kg tins, and each is known by its count, which is its number from the
@@ -34,7 +34,7 @@ test "a driver who does just as he's told only takes what's on top, and delivers
 ) {
   pallet = pallets(List.filled_by(stops.size, at => "{at + 1} tins @{stops[at]}").join("\n"))[0]
   var aboard = List.filled_by(stops.size, at => Int(at + 1))
-  for stop in 1..=3 {
+  for stop in 1..=last_early_stop {
     due_later = aboard.filter(count => stops[count - 1] > stop)
     var pile = List<Int>(), last_verb = ""
     for step in instructions(pallet, Visit(pallet.load.layers, stop)) {

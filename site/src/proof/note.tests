@@ -1,6 +1,7 @@
+import ../rules/early_stops { EarlyStop }
 import ../rules/limits { Limits }
 import ./elevation { illustrate }
-import ./fixtures { pallets }
+import ./fixtures { Cartons, Goods, pallets }
 
 // The last of a pallet's notes, with a line for each step.
 fn last_note(sheet: Str) -> List<Text> {
@@ -62,10 +63,6 @@ test "the pallet itself counts toward the height and the weight" {
     "Too heavy by = 75 kg",
   ]
 }
-
-type Goods = tins | pasta | crisps
-type Cartons = Int where 1 <= it <= 12
-type EarlyStop = Int where 1 <= it <= 3
 
 test "each fault is noted once, on its own line, with its figure and its drawing" (
   layers: [(Cartons, Goods, EarlyStop); 5],

@@ -1,20 +1,14 @@
 // Whole sheets, with the usual limits and the samples' cartons.
 import ../notation/cartons { read_cartons }
-import ../samples { Folder }
-
-const stock = Folder.monday.original().cartons
-
-fn checked(sheet: Str, cartons: Str, limits: Limits) -> List<Pallet> {
-  read_sheet(sheet, read_cartons(cartons), limits.deck()).map(section => Pallet(section, limits))
-}
+import ./fixtures { pallets, sample_cartons }
 
 // Each move as its line, where it goes and the line that it would follow. Every one is accepted.
-fn moves(sheet: Str, cartons: Str = stock, limits: Limits = Limits {}) -> List<Text> {
-  pallets = checked(sheet, cartons, limits)
-  offers(pallets, read_cartons(cartons)).filter_map(offer => {
+fn moves(sheet: Str, cartons: Str = sample_cartons, limits: Limits = Limits {}) -> List<Text> {
+  checked = pallets(sheet, cartons: cartons, limits: limits)
+  offers(checked, read_cartons(cartons)).filter_map(offer => {
     some(:move(move)) = offer else return none
     expect accept(sheet, read_cartons(cartons), limits, move) is not none
-    (source, host) = (pallets[move.from], pallets[move.host()])
+    (source, host) = (checked[move.from], checked[move.host()])
     to = if move.to is :new_pallet(name) { "new {name}" } else { host.title() }
     some("{source.line_of(move.layer).number} to {to} after {move.to.follows(host.section)}")
   })
@@ -42,7 +36,7 @@ test "a move that would raise a query is passed over" {
   // With this carton listed, "Pallet C" isn't read as a heading.
   alone = "{route}\nPallet A\n{wrong}\nPallet B"
   expect moves(alone) == ["4 to new C after 4"]
-  expect moves(alone, cartons: "{stock}pallet C collar 400x300x100 1kg holds 9kg") == []
+  expect moves(alone, cartons: "{sample_cartons}pallet C collar 400x300x100 1kg holds 9kg") == []
 }
 
 test "the headings need the same temperature words, and none counts as ambient" {
@@ -102,7 +96,7 @@ test "a pallet keeps its only layer, and one with a swap is offered no move" {
 }
 
 test "neither pallet may have over 24 layers, before or after" {
-  (cartons, size) = ("{stock}card 400x300x10 100g holds 900kg", each(23, 24, 25))
+  (cartons, size) = ("{sample_cartons}card 400x300x10 100g holds 900kg", each(23, 24, 25))
   cards = "10 card for School\n"
   expect moves("{route}\nPallet A\n{wrong}\nPallet B\n{cards.repeat(size)}", cartons: cartons)
     == [if size < 24 { "4 to Pallet B after 28" } else { "4 to new C after 4" }]
@@ -151,7 +145,7 @@ test "a new pallet takes the first free letter, or else the lowest free number" 
 
 test "a move that's no longer on offer is refused" {
   move = Move { from: each(1, 2, 3), layer: 0, to: :onto(2, 1) }
-  expect accept(usual, read_cartons(stock), Limits {}, move) is none
+  expect accept(usual, read_cartons(sample_cartons), Limits {}, move) is none
 }
 
 test "every pallet of a full lorry is offered its move" {

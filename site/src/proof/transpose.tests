@@ -1,5 +1,6 @@
 import ../notation/cartons { read_cartons }
-import ./fixtures { pallets, stock }
+import ../rules/early_stops { EarlyStop }
+import ./fixtures { Cartons, Goods, choose, pallets, stock }
 
 fn accepted(sheet: Str, index: Size = 0) -> Text? {
   accept(sheet, read_cartons(stock), Limits {}, index, try offer(pallets(sheet)[index]))
@@ -43,8 +44,6 @@ const endings: List<Text> = ["", "  ", "\r", "\t\r"]
 // All that's typed around a layer. The label and the ending stay where they are.
 data Trimmings { label: u8, stray: u8?, remark: Text, ending: u8 }
 
-fn choose(choices: [Text], pick: u8) -> Text { choices[Int(pick) % choices.size] }
-
 // What stays in front of the layer, and what moves with it. Dots and colons after a number stay.
 fn Trimmings.front(self) -> (Text, Text) {
   (label, stray) = (choose(labels, @label), choose(strays, @stray else 0))
@@ -76,10 +75,6 @@ test "a swap moves just two layers and their remarks, and Undo restores every by
   expect exchange(corrected, read_cartons(stock), Limits {}, 1, Swap { lower: 0, upper: 1 })
     == typed
 }
-
-type Goods = tins | pasta | crisps
-type Cartons = Int where 1 <= it <= 12
-type EarlyStop = Int where 1 <= it <= 3
 
 // Each fault, known by the text of its line and not by its position.
 fn faults_by_text(sheet: Str) -> Map<Text, Int> {
@@ -140,7 +135,7 @@ type Gap = remark | route
 test "a swap is said to keep every stop just when its text does, and an offer is never refused" (
   layers: [(Goods, EarlyStop, Bool, Gap?); 5],
 ) {
-  var lines: List<Text> = ["Route: Deli, Inn, School"]
+  var lines: List<Text> = ["Route: Deli, Inn, School, Hotel"]
   for at, (goods, stop, gives_stop, gap) in layers {
     if gap is some(kind) {
       lines.push(if kind == :route { copy lines[0] } else { "# wrap" })

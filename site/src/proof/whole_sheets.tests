@@ -1,47 +1,30 @@
 // Whole sheets, from the text to the verdict, with the usual limits and the samples' cartons.
 import ../notation/cartons { read_cartons }
-import ../notation/sheet { read_sheet }
-import ../rules/limits { Limits }
-import ../samples { Folder }
-import ./note { Note }
-import ./pallet { Pallet }
+import ./fixtures { margin_of, pallets, sample_cartons }
 import ./summary { summarize }
 
 data Marks {
   is_passed: Bool,
-  stamps: List<Text> = [],
-  decks: List<Text> = [],
-  queried: List<Int> = [],
-  questions: List<Text> = [],
-  notes: List<Text> = [],
+  stamps: List<Text>,
+  decks: List<Text>,
+  queried: List<Int>,
+  questions: List<Text>,
+  notes: List<Text>,
 }
 
-fn sample_cartons() -> Text { Folder.monday.original().cartons }
-
-fn marks(sheet: Str, cartons: Str) -> Marks {
-  limits = Limits {}
-  pallets = read_sheet(sheet, read_cartons(cartons), limits.deck()).map(it => Pallet(it, limits))
-  var found = Marks { is_passed: summarize(pallets)?.headline == "Passed for loading" }
-  for pallet in pallets {
-    if pallet.section.is_pallet() {
-      found.stamps.push(pallet.verdict().stamp)
-      found.decks.push(pallet.load.deck.describe())
-    }
-
-    for line in pallet.section.lines {
-      if line.meaning is :query(query) {
-        found.queried.push(line.number)
-        found.questions.push(query.question)
-      }
-
-      for fault in pallet.faults_on(line) {
-        note = Note(pallet, fault)
-        found.notes.push("{line.number}: {note.headline}: {note.remark}")
-      }
-    }
+fn marks(sheet: Str, cartons: Str = sample_cartons) -> Marks {
+  checked = pallets(sheet, cartons: cartons)
+  stamped = checked.filter(pallet => pallet.section.is_pallet())
+  margin = checked.flat_map(margin_of)
+  queries = margin.filter(mark => mark.is_query)
+  Marks {
+    is_passed: summarize(checked)?.headline == "Passed for loading",
+    stamps: stamped.map(pallet => pallet.verdict().stamp),
+    decks: stamped.map(pallet => pallet.load.deck.describe()),
+    queried: queries.map(mark => mark.line),
+    questions: queries.map(mark => mark.words),
+    notes: margin.filter(mark => not mark.is_query).map(mark => mark.numbered()),
   }
-
-  found
 }
 
 test "fresh tomatoes aren't checked as tins" {
@@ -60,14 +43,14 @@ test "part of a carton's name is queried, though part of a stop's will do" {
   top = "Route: Corner Deli, Hill School\nPallet A\n8 flour for school"
   line =
     each("8 olives for deli", "8 oil for deli", "tomatoes tinned x8 -> deli", "Note: add 8 oil")
-  expect marks("{top}\n{line}", sample_cartons()).queried == [4]
-  expect marks("{top}\n8 olive oil for deli", sample_cartons()).is_passed
+  expect marks("{top}\n{line}").queried == [4]
+  expect marks("{top}\n8 olive oil for deli").is_passed
 }
 
 test "a caption or a route that counts cartons by part of a name is queried" {
   goods = each("8 oil", "8 tinned", "8 tomatoes", "oil olive x8")
   line = each("Note: add G", "Run 2: G each", "Route: G", "Route 2: G for Deli").replace("G", goods)
-  expect marks("Route: Deli\n8 eggs for Deli\n{line}", sample_cartons()).queried == [3]
+  expect marks("Route: Deli\n8 eggs for Deli\n{line}").queried == [3]
 }
 
 test "a spreadsheet's columns aren't exchanged under its header" {
@@ -91,14 +74,14 @@ test "a carton under a header isn't lost in a route, or taken for one above the 
 
 test "a word or a remark after “Pallet” doesn't cut a crushed pallet into two sound ones" {
   line = each("Pallet ok", "Pallet # continued")
-  found = marks("Pallet A\n8 eggs stop 1\n{line}\n10 flour stop 1", sample_cartons())
+  found = marks("Pallet A\n8 eggs stop 1\n{line}\n10 flour stop 1")
   expect found.stamps == ["Queried"] and found.queried == [3]
   expect found.notes == ["2: Crushed: 120 kg on a layer that holds 96 kg"]
 }
 
 test "a kind of deck isn't taken for a pallet's name" {
   words = each("EU", "EUR6", "1/2", "2-half", "1200/800", "1200by800", "#A euro")
-  found = marks("Pallet {words}\n10 flour stop 1", sample_cartons())
+  found = marks("Pallet {words}\n10 flour stop 1")
   expect found.queried == [1] and found.stamps == ["Queried"]
 }
 
@@ -111,33 +94,33 @@ test "a pallet with a plain name, or none, is on the house's deck" {
     "== PALLET A-12 chilled ==",
     "Pallet B # dairy",
   )
-  found = marks("{heading}\n10 flour stop 1", sample_cartons())
+  found = marks("{heading}\n10 flour stop 1")
   expect found.stamps == ["Sound"] and found.decks == ["1200 × 1000 mm"]
 }
 
 test "a pallet that's continued further down isn't checked in halves" {
   (top, rest) = ("Pallet A\n8 eggs stop 1\nPallet B\n10 flour stop 1", "Plt a\n10 flour stop 1")
-  found = marks("{top}\n{rest}", sample_cartons())
+  found = marks("{top}\n{rest}")
   expect found.stamps == ["Sound", "Queried"] and not found.is_passed
   expect found.queried == [5] and found.questions[0].contains("line 1")
 
-  two_runs = marks("Route: Deli\n{top}\nRoute: Deli\n{rest}", sample_cartons())
+  two_runs = marks("Route: Deli\n{top}\nRoute: Deli\n{rest}")
   expect two_runs.stamps == ["Sound", "Sound", "Sound"]
 }
 
 test "a route that says it's backwards isn't taken forwards" {
   rest = " Deli, School\nPallet A\n8 flour for School\n8 flour for Deli"
   start = each("Route (load order):", "Route in reverse:", "Drops last first:")
-  found = marks(start + rest, sample_cartons())
+  found = marks(start + rest)
   expect found.queried.first() == 1 and found.stamps == ["Queried"]
   expect found.questions[0].contains("Other words can go after a # at the end of the line")
 
   plain = each("Route 7:", "Run B2:", "Route 06:30, van 3:")
-  expect marks(plain + rest, sample_cartons()).is_passed
+  expect marks(plain + rest).is_passed
 }
 
 fn marks_of_buns(figures: Str) -> Marks {
-  cartons = "{sample_cartons()}buns 400x300x200 {figures}"
+  cartons = "{sample_cartons}buns 400x300x200 {figures}"
   marks("Route: Deli\nPallet A\n8 buns for Deli\n8 pasta for Deli", cartons)
 }
 
@@ -170,7 +153,7 @@ test "a limit that plainly follows its word is read" {
 }
 
 test "a square deck gets an overhang only where there is one" {
-  cartons = sample_cartons()
+  cartons = sample_cartons
     .replace("apples 600x400", each("apples 600x400", "apples 400x600"))
     .replace("flour 400x300", each("flour 400x300", "flour 300x400"))
   top = "Route: Deli\nPallet A 1200x1200"
@@ -207,12 +190,12 @@ const after_tomatoes = "Route: Corner Deli, Hill School\nPallet A\n8 tinned toma
 
 test "a line that has started to give a stop doesn't join a run" {
   line = each("8 flour -", "8 flour –", "8 flour:", "8 flour (", "8 flour - # wrap")
-  expect marks(after_tomatoes + line, sample_cartons()).questions == ["Which stop is this for?"]
+  expect marks(after_tomatoes + line).questions == ["Which stop is this for?"]
 }
 
 // What's asked about one more line on a pallet, which has to be stamped Queried.
 fn asked(route: Str, line: Str) -> Text {
-  found = marks("Route: {route}\nPallet A\n8 flour for Deli\n{line}", sample_cartons())
+  found = marks("Route: {route}\nPallet A\n8 flour for Deli\n{line}")
   expect found.stamps == ["Queried"] and found.queried == [4]
   found.questions[0]
 }
@@ -255,7 +238,7 @@ test "a layer that's numbered without its mark is asked which number is the coun
     each("8 crisps for Deli", "8 crisps", "8 x olive oil @1", "crisps x8 -> Deli", "Deli: 8 eggs")
   number = each("1 - ", "- 12 – ", "3-")
   expect asked("Deli", number + layer).starts_with("Which number is the count?")
-  expect marks("Route: Deli\n8 flour for Deli\n1. {layer}", sample_cartons()).queried == []
+  expect marks("Route: Deli\n8 flour for Deli\n1. {layer}").queried == []
 }
 
 test "a number in a carton's name isn't taken for a second count" {

@@ -1,12 +1,12 @@
 // The faults are proved to match the measures. This checks both against a driver who moves one
 // layer at a time, with cartons of mixed sizes.
+import ./early_stops { EarlyStop, last_early_stop }
 import ./fixtures { deck }
 import ./stack { Carton, Stop }
 
 type Side = Int where 2 <= it <= 5
 type Kilos = Int where 0 <= it <= 20
 type Cartons = Int where 1 <= it <= 10
-type EarlyStop = Int where 1 <= it <= 3
 
 data Goods {
   length: Side,
@@ -56,7 +56,7 @@ test "the crushes and ledges are those that a driver would see" (goods: [Goods; 
   layers = goods.map(it => it.layer())
   var pallet: List<Position> = [0, 1, 2, 3, 4]
   var seen = harm(layers, pallet, :built)
-  for stop in 1..=3 {
+  for stop in 1..=last_early_stop {
     on_arrival = harm(layers, pallet, :rebuilt(stop))
     var pile = List<Position>()
     while pallet.any(at => goods[at].stop == stop) {

@@ -1,3 +1,4 @@
+import ./early_stops { EarlyStop }
 import ./fixtures { crisps, deck, pasta, tins }
 import ./stack { Layer }
 
@@ -36,8 +37,6 @@ test "swaps are tried on 24 layers, and no more" {
   layers = List.filled_by(size, at => tins(1, if at == size - 2 { 1 } else { 2 }))
   expect (suggest(Load { deck, layers }, limits) is none) == (size == 25)
 }
-
-type EarlyStop = Int where 1 <= it <= 4
 
 test "sturdy layers end up in the route's order if every swap is accepted" (stops: [EarlyStop; 7]) {
   var load = Load { deck, layers: stops.map(stop => tins(8, stop)) }

@@ -1,6 +1,5 @@
+import ./early_stops { EarlyStop, last_early_stop }
 import ./fixtures { tins }
-
-type EarlyStop = Int where 1 <= it <= 4
 
 test "the side pile is upside down, and leaves out what's under the delivery" {
   layers = [tins(8, 3), tins(8, 2), tins(8, 4), tins(8, 1), tins(8, 2), tins(8, 3)]
@@ -11,7 +10,7 @@ test "the side pile is upside down, and leaves out what's under the delivery" {
 test "it matches a driver who moves one layer at a time" (stops: List<EarlyStop>) {
   layers = stops.map(stop => tins(1, stop))
   var pallet = positions(layers)
-  for stop in 1..=4 {
+  for stop in 1..=last_early_stop {
     visit = Visit(layers, stop)
     expect visit.arriving == pallet
 
