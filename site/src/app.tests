@@ -1,4 +1,5 @@
 import test_tabs { css, open_tab }
+import ./views/steps { opened }
 
 with test_tabs
 
@@ -26,8 +27,7 @@ test "each pallet is drawn from its own lines" {
 }
 
 test "each line says how it was read" {
-  tab = open_tab("/")
-  tab.type("Build sheet", "Route: Inn, Deli\nPallet Z euro\ntinned tomato x8 deli\n4 eggs inn")
+  tab = opened("Route: Inn, Deli\nPallet Z euro\ntinned tomato x8 deli\n4 eggs inn")
   expect tab.texts(css(".gloss")) == [
     "1 Inn · 2 Deli",
     "1200 × 800 mm, 520 mm tall, 135 kg",
@@ -37,8 +37,7 @@ test "each line says how it was read" {
 }
 
 test "a queried line holds its pallet back until it's corrected" {
-  tab = open_tab("/")
-  tab.type("Build sheet", "8 flour stop 2\n8 egs stop 1")
+  tab = opened("8 flour stop 2\n8 egs stop 1")
   expect tab.texts(css(".stamp")) == ["Queried"] and tab.texts(css(".typed mark")) == ["egs"]
   expect tab.texts(css(".query")) == ["Query. “egs” isn't in the carton list. Do you mean “eggs”?"]
   tab.type("Build sheet", "8 flour stop 2\n8 eggs stop 1")
@@ -46,10 +45,8 @@ test "a queried line holds its pallet back until it's corrected" {
 }
 
 test "the layer that passes the height or the weight limit is the one underlined" {
-  tab = open_tab("/")
-  tab.type(
-    "Build sheet",
-    "20 olive oil @1\n".repeat(3) + "20 olive oil  @1\n8 flour @1\n7 flour @1\n6 flour @1",
+  tab = opened(
+    "20 olive oil @1\n".repeat(3) + "20 olive oil  @1\n8 flour @1\n7 flour @1\n6 flour @1"
   )
   expect tab.count(css(".typed mark")) == 2
   expect tab.texts(css(".under-too_tall")) == ["7 flour @1"]
@@ -57,8 +54,7 @@ test "the layer that passes the height or the weight limit is the one underlined
 }
 
 test "the sheet is still there after a reload" {
-  tab = open_tab("/")
-  tab.type("Build sheet", "8 flour stop 2")
+  tab = opened("8 flour stop 2")
   tab.reload()
   expect tab.value("Build sheet") == "8 flour stop 2"
 }
@@ -77,8 +73,7 @@ test "her work is saved where it outlasts a crash, with what an older page had s
 }
 
 test "the proof follows the sheet even if the browser can't save it" {
-  tab = open_tab("/")
-  tab.type("Build sheet", "8 flour stop 2")
+  tab = opened("8 flour stop 2")
   tab.set_storage_full(true)
   tab.type("Build sheet", "18 flour stop 2")
   expect tab.texts(css(".stamp")) == ["To correct"]

@@ -1,4 +1,5 @@
 import test_tabs { css, open_tab, role }
+import ./steps { opened }
 
 with test_tabs
 
@@ -29,8 +30,7 @@ test "turning the pages follows the route" {
 }
 
 test "a stop's page shows what restacking crushes" {
-  tab = open_tab("/")
-  tab.type("Build sheet", "Route: Deli, Inn, Cafe\n10 flour Deli\n8 pasta Cafe\n8 crisps Inn")
+  tab = opened("Route: Deli, Inn, Cafe\n10 flour Deli\n8 pasta Cafe\n8 crisps Inn")
   tab.click(role(:tab, "Deli"))
   expect tab.texts(css(".scene .stop-number")) == ["1", "3", "2", "2", "3", "3", "2"]
   expect tab.texts(css(".note"))
@@ -51,8 +51,7 @@ test "an arrow key on a tab turns just one page" {
 }
 
 test "a queried pallet is never given the all-clear at a stop" {
-  tab = open_tab("/")
-  tab.type("Build sheet", "8 flour @1\n8 anvils @2")
+  tab = opened("8 flour @1\n8 anvils @2")
   tab.click("Next page")
   expect tab.count(css(".doubt")) == 1 and tab.count(css(".all-clear")) == 0
 }
@@ -75,8 +74,7 @@ test "the driver's steps go from the top down" {
     8 pasta for Deli
     """
 
-  tab = open_tab("/")
-  tab.type("Build sheet", sheet)
+  tab = opened(sheet)
   tab.click(role(:tab, "Corner Deli"))
   expect tab.texts(css(".instructions li")) == [
     "Deliver 8 pasta (48 kg).",

@@ -1,10 +1,10 @@
 import test_tabs { css, open_tab, role }
+import ./steps { opened }
 
 with test_tabs
 
 test "the carton list shows how it was read, and the proof follows it" {
-  tab = open_tab("/")
-  tab.type("Build sheet", "Pallet A\n8 jam @1\n8 jam @1\nPallet B\n8 tea @1")
+  tab = opened("Pallet A\n8 jam @1\n8 jam @1\nPallet B\n8 tea @1")
   tab.click(role(:tab, "Cartons"))
   tab.type("Carton list", "jam 40x30x15 cm 4500g holds 4kg\ntea 400x300x200 2kg")
   expect tab.texts(css(".cartons td")).join(" ").trim() == "jam 400×300×150 4.5 kg 4 kg"
@@ -17,8 +17,7 @@ test "the carton list shows how it was read, and the proof follows it" {
 }
 
 test "a header's query says what to do, and the cartons below it wait for that" {
-  tab = open_tab("/")
-  tab.type("Build sheet", "Pallet A\n8 eggs @1")
+  tab = opened("Pallet A\n8 eggs @1")
   tab.click(role(:tab, "Cartons"))
   pasted = "Item,Length,Width,Height,Weight,Max load\neggs,400,300,240,12,5"
   tab.type("Carton list", pasted)

@@ -1,12 +1,12 @@
 import random
 import test_tabs { BrowserTab, css, open_tab, role, wait }
 import ../samples { Folder }
+import ./steps { open_folder, opened }
 
 with test_tabs
 
 test "Undo takes back a burst of typing at a time" {
-  tab = open_tab("/")
-  tab.type("Build sheet", "8 flr @1")
+  tab = opened("8 flr @1")
   wait(3s)
   for key in ["left", "left", "left", "left", "o", "u"] { tab.press(key) }
   expect tab.value("Build sheet") == "8 flour @1"
@@ -29,16 +29,10 @@ fn delete_last_line(tab: BrowserTab, box: Str) {
   tab.press("backspace")
 }
 
-fn open_folder(tab: BrowserTab, folder: Folder) {
-  tab.click("Sheets and samples")
-  tab.click(folder.title)
-}
-
 test "Ctrl+Z doesn't undo a deletion that the Undo button has undone" {
   set_time_limit(120s)
   top = "Route: Corner Deli, Hill School\nPallet A\n8 flour for School\n"
-  tab = open_tab("/")
-  tab.type("Build sheet", "{top}8 pasta")
+  tab = opened("{top}8 pasta")
   tab.reload()
   delete_last_line(tab, "Build sheet")
   tab.click("Undo")
@@ -69,14 +63,14 @@ test "Ctrl+Z brings nothing from a sample into her own sheets" {
     ("Sheet", "Build sheet", "8 flour @1"),
   )
   tab = open_tab("/")
-  open_folder(tab, :own)
+  open_folder(tab, "My sheets")
   tab.click(role(:tab, label))
   tab.type(box, own)
   tab.reload()
   tab.click(role(:tab, label))
-  open_folder(tab, :monday)
+  open_folder(tab, "Monday's run")
   delete_last_line(tab, box)
-  open_folder(tab, :own)
+  open_folder(tab, "My sheets")
   tab.press_in(box, "ctrl+z")
   expect tab.value(box) == own
 }
@@ -97,8 +91,8 @@ fn edit_sheet(tab: BrowserTab, change: Edit, round: Int) {
       tab.click("Accept the swap of lines 1 and 2")
     }
     :opening => {
-      open_folder(tab, :own)
-      open_folder(tab, :tight)
+      open_folder(tab, "My sheets")
+      open_folder(tab, "A tight fit")
     }
     :other_tab => tab.store(
       :unsent,
@@ -141,16 +135,14 @@ test "whatever has changed the sheet, the keys do just what the Undo and Redo bu
 }
 
 test "after Ctrl+Z, she types on where the change was" {
-  tab = open_tab("/")
-  tab.type("Build sheet", "é\n8 flour @1")
+  tab = opened("é\n8 flour @1")
   wait(3s)
   for key in ["ctrl+home", "end", "a", "b", "ctrl+z", "c"] { tab.press(key) }
   expect tab.value("Build sheet") == "éc\n8 flour @1"
 }
 
 test "Ctrl+Z in one box shows the other, if that's what it changes" {
-  tab = open_tab("/")
-  tab.type("Build sheet", "8 flour @1")
+  tab = opened("8 flour @1")
   wait(3s)
   tab.click(role(:tab, "Cartons"))
   tab.type("Carton list", "")

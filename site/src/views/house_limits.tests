@@ -1,10 +1,10 @@
 import test_tabs { css, open_tab, role }
+import ./steps { opened }
 
 with test_tabs
 
 test "a house limit changes the verdicts, is kept, and can be restored" {
-  tab = open_tab("/")
-  tab.type("Build sheet", "8 flour @1")
+  tab = opened("8 flour @1")
   tab.click(role(:tab, "House limits"))
   tab.type("Greatest height", "349")
   tab.press("enter")
@@ -48,8 +48,7 @@ test "Ctrl+Z doesn't add an old figure to the one that a refusal has put back" {
 }
 
 test "Ctrl+Z takes back what she's typing in a limit, and leaves the sheet alone" {
-  tab = open_tab("/")
-  tab.type("Build sheet", "8 flour @1")
+  tab = opened("8 flour @1")
   tab.click("House limits")
   tab.focus("Greatest height")
   for key in ["end", "backspace", "ctrl+z"] { tab.press(key) }

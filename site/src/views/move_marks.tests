@@ -1,5 +1,6 @@
 // The ticket's cases, as the dispatcher meets them.
 import test_tabs { BrowserTab, css, open_tab }
+import ./steps { open_folder, opened }
 
 with test_tabs
 
@@ -10,12 +11,6 @@ const tomatoes = "10 tinned tomatoes for School"
 const crisps = "8 crisps for Deli"
 const usual = "{route}\nPallet A\n{eggs}\n{flour}\nPallet B\n{tomatoes}\n{crisps}"
 const sound = "That makes the pallet sound."
-
-fn opened(sheet: Str) -> BrowserTab {
-  tab = open_tab("/")
-  tab.type("Build sheet", sheet)
-  tab
-}
 
 // Each caret, after the number of the line that it's under.
 fn marked(tab: BrowserTab) -> List<Text> {
@@ -153,8 +148,7 @@ test "each pallet of “A tight fit” is offered a move, and “Monday's run”
   tab = open_tab("/")
   expect tab.count(css(".offer")) == 2 and tab.count(css(".transposition")) == 2
   expect marked(tab) == []
-  tab.click("Sheets and samples")
-  tab.click("A tight fit")
+  open_folder(tab, "A tight fit")
   expect tab.texts(css(".offer p")) == [
     "Move line 7 to Pallet C, at the bottom? {sound}",
     "Move line 12 to Pallet C, at the bottom? {sound}",
@@ -173,8 +167,7 @@ test "each pallet of “A tight fit” is offered a move, and “Monday's run”
 test "no run of clicks and keys makes a page of moves panic" {
   set_time_limit(120s)
   tab = open_tab("/")
-  tab.click("Sheets and samples")
-  tab.click("Room next door")
+  open_folder(tab, "Room next door")
   for line in [25, 20, 7] { tab.click("Accept the move of line {line}") }
   expect tab.is_visible("Passed for loading")
   tab.run_random_steps(40)

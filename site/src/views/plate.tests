@@ -1,4 +1,5 @@
 import test_tabs { css, open_tab }
+import ./steps { opened }
 
 with test_tabs
 
@@ -17,8 +18,7 @@ test "a note opens its arithmetic beside a side view, and closes it again" {
 }
 
 test "an open plate follows the sheet as it's edited" {
-  tab = open_tab("/")
-  tab.type("Build sheet", "12 flour @1")
+  tab = opened("12 flour @1")
   tab.click(css(".note"))
   expect tab.texts(css(".step-outcome dd")) == ["80 mm"]
     and tab.texts(css(".guide text")) == ["100 mm"]

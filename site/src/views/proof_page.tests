@@ -1,5 +1,6 @@
 import test_tabs { BrowserTab, css, open_tab }
 import ../samples { Folder }
+import ./steps { open_folder, opened }
 
 with test_tabs
 
@@ -106,23 +107,20 @@ test "a heading may have a name, a deck, a temperature and a remark" {
 }
 
 test "a pasted line break can't hide a layer in a remark" {
-  tab = open_tab("/")
-  tab.type("Build sheet", "8 crisps @1 # fragile\u{2028}8 flour @1")
+  tab = opened("8 crisps @1 # fragile\u{2028}8 flour @1")
   expect tab.texts(css(".stamp")) == [] and tab.texts(css(queried_lines)) == ["1"]
   expect tab.is_visible("Returned for correction")
 }
 
 test "part of a carton's name is underlined, and the margin gives the whole of it" {
-  tab = open_tab("/")
-  tab.type("Build sheet", "Pallet A\n8 flour stop 2\n8 olives stop 1")
+  tab = opened("Pallet A\n8 flour stop 2\n8 olives stop 1")
   expect tab.texts(css(".stamp")) == ["Queried"] and tab.texts(css(".typed mark")) == ["olives"]
   expect tab.texts(css(".query"))
     == ["Query. Do you mean “olive oil”? Give its whole name, or list “olives” under Cartons."]
 }
 
 test "a heading's query says what a name is, or asks for one" {
-  tab = open_tab("/")
-  tab.type("Build sheet", "Plt AB\n8 eggs stop 1\nPallet # continued\n10 flour stop 1")
+  tab = opened("Plt AB\n8 eggs stop 1\nPallet # continued\n10 flour stop 1")
   expect tab.texts(css(".stamp")) == ["Queried"] and tab.texts(css(queried_lines)) == ["1", "3"]
   expect tab.texts(css(".query"))[0].contains("its name is one letter or a number")
   expect tab.texts(css(".query"))[1].contains("give it a name")
@@ -130,8 +128,7 @@ test "a heading's query says what a name is, or asks for one" {
 }
 
 test "a heading that repeats a name is told where the earlier one is" {
-  tab = open_tab("/")
-  tab.type("Build sheet", "Pallet A\n8 eggs @1\nPallet B\n8 flour @1\nPlt b\nPlt a")
+  tab = opened("Pallet A\n8 eggs @1\nPallet B\n8 flour @1\nPlt b\nPlt a")
   expect tab.texts(css(".stamp")) == ["Sound", "Queried"]
     and tab.is_visible("Returned for correction")
   expect tab.texts(css(".query")) == [
@@ -141,8 +138,7 @@ test "a heading that repeats a name is told where the earlier one is" {
 }
 
 test "a stray word before a route's colon is underlined" {
-  tab = open_tab("/")
-  tab.type("Build sheet", "Route 7 reversed: Deli, Inn\nPallet A\n8 flour for Inn")
+  tab = opened("Route 7 reversed: Deli, Inn\nPallet A\n8 flour for Inn")
   expect tab.texts(css(".stamp")) == ["Queried"]
     and tab.texts(css(".typed mark")) == ["reversed", "Inn"]
   expect tab.texts(css(".query"))[0]
@@ -165,8 +161,7 @@ fn queries(tab: BrowserTab) -> List<Text> { tab.texts(css("{queried_lines}, .que
 
 test "a stop is written once for a run of layers" {
   set_time_limit(120s)
-  tab = open_tab("/")
-  tab.type("Build sheet", runs.replace("8 pasta for Deli", "8 cases of pasta"))
+  tab = opened(runs.replace("8 pasta for Deli", "8 cases of pasta"))
   expect tab.is_visible("Passed for loading")
     and readings(tab)[1..] == [
       "10 × flour, 120 kg, stop 2, from line 3",
@@ -204,8 +199,7 @@ test "a run may have layer numbers and remarks in it, or go by a stop's number" 
 
 test "a stop isn't carried past a heading or a route" {
   set_time_limit(120s)
-  tab = open_tab("/")
-  tab.type("Build sheet", runs.replace("crisps", "Pallet B\ncrisps"))
+  tab = opened(runs.replace("crisps", "Pallet B\ncrisps"))
   expect tab.texts(css(".stamp")) == ["Sound", "Queried"] and queries(tab) == ["7", which_stop]
   tab.type("Build sheet", runs.replace("crisps", "{route_line}\ncrisps"))
   expect tab.texts(css(".stamp")) == ["Queried"] and queries(tab) == ["7", which_stop]
@@ -215,8 +209,7 @@ const misspelt_school = "Query. “Shcool” isn't on the route. Do you mean “
 
 test "a stop isn't carried past a query" {
   set_time_limit(120s)
-  tab = open_tab("/")
-  tab.type("Build sheet", runs.replace("for School", "for Shcool"))
+  tab = opened(runs.replace("for School", "for Shcool"))
   expect queries(tab) == ["3", misspelt_school, "4", which_stop]
   expect readings(tab) == ["8 × pasta, 48 kg, stop 1", "6 × crisps, 9 kg, stop 1, from line 5"]
 
@@ -247,8 +240,7 @@ test "a line with more or less than a count and a carton keeps its query" {
 test "the crisps in “Written in a hurry” get a stop once the lettuce is counted" {
   set_time_limit(120s)
   tab = open_tab("/")
-  tab.click("Sheets and samples")
-  tab.click("Written in a hurry")
+  open_folder(tab, "Written in a hurry")
   expect queries(tab)[6..] == ["15", which_stop]
   tab.type("Build sheet", Folder.hurried.original().sheet.replace("- lettuce", "- 4 lettuce"))
   expect readings(tab).last() == "6 × crisps, 9 kg, stop 1, from line 14"
@@ -256,11 +248,7 @@ test "the crisps in “Written in a hurry” get a stop once the lettuce is coun
 
 test "punctuation that leads to no stop leaves a line in its run" {
   set_time_limit(120s)
-  tab = open_tab("/")
-  tab.type(
-    "Build sheet",
-    "Route: Corner Deli, Hill School\nPallet A\n8 tinned tomatoes for School\n8",
-  )
+  tab = opened("Route: Corner Deli, Hill School\nPallet A\n8 tinned tomatoes for School\n8")
   for line in ["- 8 flour", "8 flour.", "8 flour,", "(8 flour)"] {
     tab.press("shift+home")
     tab.paste("Build sheet", line)

@@ -1,5 +1,6 @@
 import test_tabs { css, open_tab, role }
 import ../samples { Folder }
+import ./steps { opened }
 
 with test_tabs
 
@@ -46,8 +47,7 @@ test "undoing one pallet's swap keeps a later one on another pallet" {
 test "two swaps on one pallet are undone in turn, though a limit has changed since" {
   set_time_limit(120s)
   sheet = "1. 8 flour @2 # a\n  2) flour x8 @1  \n- 8 flour @3 # c"
-  tab = open_tab("/")
-  tab.type("Build sheet", sheet)
+  tab = opened(sheet)
   tab.click(css(".offer button"))
   halfway = tab.value("Build sheet")
   tab.click(css(".offer button"))
@@ -90,8 +90,7 @@ test "Undo can't erase what was typed in another tab" {
 }
 
 test "the margin says how much a swap would mend, or that none would" {
-  tab = open_tab("/")
-  tab.type("Build sheet", "12 flour @1\n12 flour @2")
+  tab = opened("12 flour @1\n12 flour @2")
   expect tab.texts(css(".offer p")) == ["Swap lines 1 and 2? That clears 1 of 3 faults."]
   tab.type("Build sheet", "8 crisps @2\n8 flour @1")
   expect tab.count(css(".offer")) == 0
@@ -102,8 +101,7 @@ test "the margin says how much a swap would mend, or that none would" {
 test "a swap is refused if a line would read differently in its new place" {
   // Without the label in front of it, "8." would be taken for a label.
   sheet = "1. 8. crisps @1\n8 flour @1"
-  tab = open_tab("/")
-  tab.type("Build sheet", sheet)
+  tab = opened(sheet)
   tab.click("Accept the swap of lines 1 and 2")
   expect tab.value("Build sheet") == sheet and tab.has_text(css(".toast"), "would read differently")
 }
@@ -112,8 +110,7 @@ const school_run = "Route: Corner Deli, Hill School\nPallet A\n8 tinned tomatoes
 
 test "layers that give no stop can be swapped, and the swap undone after typing above it" {
   set_time_limit(120s)
-  tab = open_tab("/")
-  tab.type("Build sheet", "{school_run}\n8 crisps\n8 flour")
+  tab = opened("{school_run}\n8 crisps\n8 flour")
   expect tab.texts(css(".marked-line:has(.note) .line-number, .note"))
     == ["4", "Crushed: 96 kg on a layer that holds 40 kg"]
   expect tab.texts(css(".offer p")) == ["Swap lines 4 and 5? That makes the pallet sound."]
