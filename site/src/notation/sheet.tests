@@ -1,25 +1,5 @@
 import unicode
-import ../rules/fixtures { deck }
-import ./cartons { read_cartons }
-
-const stock = "flour 400x300x180 12 90\npallet wrap 400x300x180 5 50"
-
-fn sections(text: Str) -> List<Section> { read_sheet(text, read_cartons(stock), deck) }
-
-// A letter for each line, or a layer's stop, with a space between sections.
-fn outline(text: Str) -> Text {
-  sections(text).map(section => section.lines.map(letter).join("")).join(" ")
-}
-
-fn letter(line: Line) -> Text {
-  match line.meaning {
-    :remark => "-"
-    :route(_) => "R"
-    :heading(_) => "P"
-    :layer(layer, _) => "{layer.stop}"
-    :query(_) => "?"
-  }
-}
+import ../subjects/readings { last_layer, letter, outline, sections, stock }
 
 expect outline("") == "-"
 expect outline("8 flour stop 2\n8 flour stop 1") == "21"
@@ -180,29 +160,6 @@ test "no line is lost or altered" (picks: List<u8>, ending: Text) {
   }
 }
 
-// What the last line of a sheet is read as, with this carton list.
-fn last_layer(sheet: Str, cartons: Str) -> Text {
-  lines = read_sheet(sheet, read_cartons(cartons), deck).flat_map(section => section.lines)
-  layer = lines[lines.size - 1].layer() else return letter(lines[lines.size - 1])
-  "{layer.count}/{layer.carton.name}/{layer.stop}"
-}
-
-test "a queried carton isn't replaced by one with a similar name" {
-  expect last_layer("8 oil 5L @1", "oil 5L 400x300x200 20kg\nsunflower oil 5L 400x300x200 9 90")
-    == "?"
-}
-
-test "whatever is wrong with a carton's line, a layer of it is queried, and others aren't" {
-  name = each("oil", "oil 5L", "7 Up 330ml", "flour 16kg", "cola 24x330ml cans")
-  slip =
-    each("", " 400x300x200 20kg", " 40x30x20 9 90", "\t400\t300\t200\t9", " 400x300x200 9lb 90")
-  other = each("best {name}", name)
-  cartons = "{name}{slip}\n{other} 400x300x200 9 90\ntea 400x300x200 9 90"
-  expect last_layer("8 x {name} @1", cartons) == "?"
-  expect last_layer("8 tea @1", cartons) == "8/tea/1"
-  if other != name { expect last_layer("8 {other} @1", cartons) == "8/{other}/1" }
-}
-
 test "a heading that's repeated in another spelling doesn't cut its pallet in two" {
   expect outline("Pallet 1\n8 flour @1\n{each("Plt 1", "Pallet  1", "Pallet #1")}\n8 flour @1")
     == "P1?1"
@@ -255,57 +212,6 @@ test "names that are typed in full mean themselves, unless the line is queried" 
   )
   expect found == "8/{carton}/{if stop == "Inn" { 1 } else { 2 }}"
     or (found == "?" and (line != plain or first == "For"))
-}
-
-test "a cookie is one of the cookies, and not cookie dough" {
-  expect last_layer("8 cookie @1", "cookies 400x300x200 2 3\ncookie dough 400x300x200 9 90")
-    == "8/cookies/1"
-}
-
-// With so few words, one name is often part of another, or the same words in another order.
-type CartonWord = olive | oil | green
-type CartonWords = List<CartonWord> where 1 <= it.size <= 3
-
-fn spelled(words: CartonWords, gap: Str = " ") -> Text { words.map(word => word.name).join(gap) }
-
-test "a layer is of the carton that has just its words, and any that has more is only suggested" (
-  listed: [CartonWords; 4],
-  typed: CartonWords,
-) {
-  names = Set.of(listed.map(words => spelled(words)))
-  var cartons = ""
-  for name in names { cartons.add("{name} 400x300x200 9 90\n") }
-
-  goods = each(spelled(typed), spelled(typed, gap: "s, ").upper_ascii())
-  line = each("8 G for Deli", "G x8 -> deli", "Deli: 8 cases of G").replace("G", goods)
-  match read_sheet("Route: Corner Deli\n{line}", read_cartons(cartons), deck)[0].lines[1].meaning {
-    :layer(layer, _) => expect layer.carton.name == spelled(typed)
-    :query(query) => {
-      expect not names.has(spelled(typed))
-      for words in listed {
-        if typed.all(word => words.has(word)) { expect query.question.contains(spelled(words)) }
-      }
-    }
-    else => expect false
-  }
-}
-
-test "the end of a carton's name isn't taken for a times sign or a stop" {
-  cartons = ["brand", "brand X", "mix X", "apples", "apple juice", "green tea bags", "greens"].map(
-    name => "{name} 400x300x200 9 90"
-  )
-  (line, expected) = each(
-    ("8 brand X @1", "8/brand X/1"),
-    ("brand X x8 @1", "8/brand X/1"),
-    ("brand x8 @1", "8/brand/1"),
-    ("brand X 8 @1", "?"),
-    ("mix X\t8\tBar", "8/mix X/1"),
-    ("mix x8 @1", "?"),
-    ("8 apple juice", "?"),
-    ("8 apples for Juice", "8/apples/1"),
-    ("8 green tea Rooms", "?"),
-  )
-  expect last_layer("Route: Juice Bar, Tea Rooms\n{line}", cartons.join("\n")) == expected
 }
 
 // Every word of up to six of these characters that has a letter or a digit at each end.
@@ -437,16 +343,6 @@ test "a line that could be read with a stop isn't given the one before it" {
     ("Inn", "8 juice", "?"),
   )
   expect last_layer("Route: Deli, {route}\n8 apples Deli\n{line}", cartons.join("\n")) == expected
-}
-
-test "a long name is whole, though it starts with another carton's or ends with a stop's word" {
-  cartons = "extra virgin olive oil 400x300x200 9 90\nextra virgin olive oil spray 400x300x200 9 90"
-  name = each("extra virgin olive oil", "extra virgin olive oil spray")
-  (top, line) = ("Route: Deli, Oil Depot", "8 cases of {name}")
-  expect last_layer("{top}\n{line} for Deli\n{line}", cartons) == "8/{name}/1"
-  expect read_sheet("{top}\n{line}", read_cartons(cartons), deck)[0].lines[1].meaning
-      is :query(query)
-    and query.question == "Which stop is this for?"
 }
 
 table RunLine | typed: Str {

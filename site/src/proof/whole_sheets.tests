@@ -1,75 +1,11 @@
 // Whole sheets, from the text to the verdict, with the usual limits and the samples' cartons.
-import ../notation/cartons { read_cartons }
-import ./fixtures { margin_of, pallets, sample_cartons }
-import ./summary { summarize }
-
-data Marks {
-  is_passed: Bool,
-  stamps: List<Text>,
-  decks: List<Text>,
-  queried: List<Int>,
-  questions: List<Text>,
-  notes: List<Text>,
-}
-
-fn marks(sheet: Str, cartons: Str = sample_cartons) -> Marks {
-  checked = pallets(sheet, cartons: cartons)
-  stamped = checked.filter(pallet => pallet.section.is_pallet())
-  margin = checked.flat_map(margin_of)
-  queries = margin.filter(mark => mark.is_query)
-  Marks {
-    is_passed: summarize(checked)?.headline == "Passed for loading",
-    stamps: stamped.map(pallet => pallet.verdict().stamp),
-    decks: stamped.map(pallet => pallet.load.deck.describe()),
-    queried: queries.map(mark => mark.line),
-    questions: queries.map(mark => mark.words),
-    notes: margin.filter(mark => not mark.is_query).map(mark => mark.numbered()),
-  }
-}
-
-test "fresh tomatoes aren't checked as tins" {
-  cartons = "tinned tomatoes 400x300x130 10kg holds 120kg\nflour 400x300x200 12kg holds 90kg"
-  sheet = "Pallet A\n8 tomatoes stop 1\n8 flour stop 1\n8 flour stop 1"
-  unlisted = marks(sheet, cartons)
-  expect unlisted.queried == [2] and unlisted.questions[0].contains("tinned tomatoes")
-  expect marks(sheet.replace("tomatoes", "Tinned Tomato"), cartons).stamps == ["Sound"]
-
-  listed = marks(sheet, "{cartons}\ntomatoes 400x300x110 3kg holds 15kg")
-  expect listed.queried == []
-  expect listed.notes == ["2: Crushed: 192 kg on a layer that holds 120 kg"]
-}
-
-test "part of a carton's name is queried, though part of a stop's will do" {
-  top = "Route: Corner Deli, Hill School\nPallet A\n8 flour for school"
-  line =
-    each("8 olives for deli", "8 oil for deli", "tomatoes tinned x8 -> deli", "Note: add 8 oil")
-  expect marks("{top}\n{line}").queried == [4]
-  expect marks("{top}\n8 olive oil for deli").is_passed
-}
+import ../subjects/readings { asked, marks }
+import ./fixtures { sample_cartons }
 
 test "a caption or a route that counts cartons by part of a name is queried" {
   goods = each("8 oil", "8 tinned", "8 tomatoes", "oil olive x8")
   line = each("Note: add G", "Run 2: G each", "Route: G", "Route 2: G for Deli").replace("G", goods)
   expect marks("Route: Deli\n8 eggs for Deli\n{line}").queried == [3]
-}
-
-test "a spreadsheet's columns aren't exchanged under its header" {
-  flour = "flour 400x300x200 12kg holds 90kg"
-  header = "Item,Length,Width,Height,Max load,Weight"
-  sheet = "Pallet A\n8 eggs stop 1\n8 eggs stop 1\nPallet B\n8 flour stop 1"
-  gap = each(",", "\t")
-  pasted = marks(sheet, "{flour}\n{header}\neggs,400,300,240,5,12".replace(",", gap))
-  expect pasted.queried == [2, 3] and pasted.stamps == ["Queried", "Sound"]
-
-  mended = marks(sheet, "{flour}\n#{header}\neggs,400,300,240,12,5".replace(",", gap))
-  expect mended.queried == [] and mended.notes == ["2: Crushed: 96 kg on a layer that holds 40 kg"]
-}
-
-test "a carton under a header isn't lost in a route, or taken for one above the header" {
-  cartons =
-    "wine 400x300x200 9 90\nItem,Size,Weight\neggs,400,300,240,5,12\nbox wine,400,300,240,5,12"
-  line = each("Note: add 8 eggs", "Route 2: 8 eggs for Deli", "8 box wine for Deli")
-  expect marks("Route: Deli\n8 wine for Deli\n{line}", cartons).queried == [3]
 }
 
 test "a word or a remark after “Pallet” doesn't cut a crushed pallet into two sound ones" {
@@ -119,39 +55,6 @@ test "a route that says it's backwards isn't taken forwards" {
   expect marks(plain + rest).is_passed
 }
 
-fn marks_of_buns(figures: Str) -> Marks {
-  cartons = "{sample_cartons}buns 400x300x200 {figures}"
-  marks("Route: Deli\nPallet A\n8 buns for Deli\n8 pasta for Deli", cartons)
-}
-
-test "a limit that's followed by “max” isn't taken for the weight" {
-  figures = each(
-    "- 5kg max - 12kg each",
-    "(5kg max) 12kg each",
-    "5kg max. 12kg each",
-    "(5kg limit) (12kg)",
-    "5kg stacking limit – 12kg each",
-    "12kg max. 5kg",
-  )
-  expect marks_of_buns(figures).stamps == ["Queried"]
-  expect read_cartons("buns 400x300x200 {figures}").entries[0].reading is :query(query)
-    and query.question
-      == "Which is the weight, and which is the limit? Write them like “12kg holds 90kg”."
-}
-
-test "a limit that plainly follows its word is read" {
-  figures = each(
-    "12kg max 5kg",
-    "12kg max: 5kg",
-    "12kg, max. 5kg",
-    "12kg (max 5kg)",
-    "- 12kg each - max 5kg",
-    "12kg - 5kg max",
-    "holds 5kg max, weighs 12kg",
-  )
-  expect marks_of_buns(figures).notes == ["3: Crushed: 48 kg on a layer that holds 40 kg"]
-}
-
 test "a square deck gets an overhang only where there is one" {
   cartons = sample_cartons
     .replace("apples 600x400", each("apples 600x400", "apples 400x600"))
@@ -193,13 +96,6 @@ test "a line that has started to give a stop doesn't join a run" {
   expect marks(after_tomatoes + line).questions == ["Which stop is this for?"]
 }
 
-// What's asked about one more line on a pallet, which has to be stamped Queried.
-fn asked(route: Str, line: Str) -> Text {
-  found = marks("Route: {route}\nPallet A\n8 flour for Deli\n{line}")
-  expect found.stamps == ["Queried"] and found.queried == [4]
-  found.questions[0]
-}
-
 expect asked("One Stop, Deli", "Stops: School, Hotel")
   == "Is this a route, or a layer for One Stop? Start a route with “Route:”."
 
@@ -239,17 +135,6 @@ test "a layer that's numbered without its mark is asked which number is the coun
   number = each("1 - ", "- 12 – ", "3-")
   expect asked("Deli", number + layer).starts_with("Which number is the count?")
   expect marks("Route: Deli\n8 flour for Deli\n1. {layer}").queried == []
-}
-
-test "a number in a carton's name isn't taken for a second count" {
-  cartons = "spice 400x300x200 9 90\n5 spice mix 400x300x200 9 90"
-  (line, question) = each(
-    ("8 5 spice @1", "Do you mean “5 spice mix”?"),
-    ("8 5 spice mix", "Which stop is this for?"),
-    ("8 spice 405 @1", "“spice 405” isn't in the carton list."),
-    ("8 7 Up @1", "“7 Up” isn't in the carton list."),
-  )
-  expect marks(line, cartons).questions[0].starts_with(question)
 }
 
 test "goods that lack a count are asked the same, whether a stop's number is before or after them" {

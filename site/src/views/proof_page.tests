@@ -1,11 +1,8 @@
 import test_tabs { BrowserTab, css, open_tab }
 import ../samples { Folder }
-import ./steps { open_folder, opened }
+import ./steps { noted_lines, open_folder, opened, queried_lines }
 
 with test_tabs
-
-const noted_lines = ".marked-line:has(.note) .line-number"
-const queried_lines = ".marked-line:has(.query) .line-number"
 
 test "a delivery is found to be buried on a route that has dashes or slashes" {
   set_time_limit(120s)
@@ -110,13 +107,6 @@ test "a pasted line break can't hide a layer in a remark" {
   tab = opened("8 crisps @1 # fragile\u{2028}8 flour @1")
   expect tab.texts(css(".stamp")) == [] and tab.texts(css(queried_lines)) == ["1"]
   expect tab.is_visible("Returned for correction")
-}
-
-test "part of a carton's name is underlined, and the margin gives the whole of it" {
-  tab = opened("Pallet A\n8 flour stop 2\n8 olives stop 1")
-  expect tab.texts(css(".stamp")) == ["Queried"] and tab.texts(css(".typed mark")) == ["olives"]
-  expect tab.texts(css(".query"))
-    == ["Query. Do you mean “olive oil”? Give its whole name, or list “olives” under Cartons."]
 }
 
 test "a heading's query says what a name is, or asks for one" {
