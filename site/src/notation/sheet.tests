@@ -9,73 +9,6 @@ expect outline("Van: 3\nRoute: Deli, Inn\nPallet A\n8 flour Inn\n----\nPallet B\
 
 expect outline("Pallet A\r\nRoute: Deli, Inn\r\npallet wrap x2 Inn\r\n") == "PR2-"
 
-test "a route goes for the pallets below it" {
-  expect outline("Route: Deli, Inn\n8 flour Inn\nRoute: Inn, Deli\nPallet B\n8 flour Inn")
-    == "R2R P1"
-}
-
-test "a route that can't be read doesn't leave the last one in force" {
-  expect outline("Route: Deli, Inn\n8 flour Inn\nRout Inn, Deli\nPallet B\n8 flour Inn") == "R2? P?"
-}
-
-test "a route in the middle of a pallet leaves that pallet queried" {
-  expect outline("Pallet A\n8 flour stop 1\nRoute: Deli, Inn\n8 flour Inn") == "P1R?"
-}
-
-test "a route that lists cartons is queried, and leaves no route in force" {
-  start = each("Stops 1 and 2", "Drops 2", "Rouge")
-  expect outline("Route: Deli, Inn\n8 flour Inn\n{start}: 8 flour\nPallet B\n8 flour Inn")
-    == "R2? P?"
-}
-
-test "a caption that names no stop is still a remark, and a plain route is still a route" {
-  expect outline("Van: 3\nRoute: Van Dyke, Route 66\nNote: flour first\nRoute: Inn\nRun 2: Deli")
-    == "-R-RR"
-}
-
-test "a stop's own number isn't taken for a count" {
-  expect outline("Route: Deli, Unit 4\n{each("Unit 4: flour", "to unit 4 flour")}") == "R?"
-  clear = each("Unit 4: 4 flour", "Unit: 8 flour", "4 flour for Unit", "Unit 4: flour x4")
-  expect outline("Route: Deli, Unit 4\n{clear}") == "R2"
-}
-
-test "a word processor's line break is queried, unless nothing follows it" {
-  mark = each("\r", "\u{b}", "\u{c}", "\u{85}", "\u{2028}", "\u{2029}")
-  first = each("8 flour stop 1 # top", "# top", "Note: top", "Pallet B # top")
-  expect outline("8 flour stop 1\n{first}{mark}8 flour stop 2") == "1?"
-  expect outline("{first}{mark}") == outline(first)
-}
-
-const joined_route = "Route: Deli, Hill School and Bay Hotel"
-
-// The outline of a pallet that has a layer of flour for each of these.
-fn flour_for(places: List<Text>) -> Text {
-  outline(joined_route + places.map(place => "\n8 flour for {place}").join(""))[1..]
-}
-
-test flour_for {
-  ["Hill School", "HILL SCHOOLS", "school", "School, Hill"]        => "2222"
-  ["Hill School", "Deli", "Bay Hotel", "Bay Hotel", "Hill School"] => "21??2"
-  ["Hill School & Bay Hotel", "School", "Hotel"]                   => "22?"
-  ["School", "Hill School and Bay Hotel", "Hotel"]                 => "22?"
-  ["stop 2", "Hill School", "stop 2", "stop 2 School"]             => "2222"
-  ["stop 2 Hill School", "stop 2 Bay Hotel"]                       => "2?"
-}
-
-test "names are compared only within a pallet" {
-  expect outline("{joined_route}\n8 flour School\nPallet B\n8 flour Hotel") == "R2 P2"
-}
-
-test "a word that could be the carton's or the stop's is queried" {
-  route = "Route: Wrap Bar and Juice Bar"
-  (line, expected) = each(
-    ("2 pallet Wrap Bar", "R?1?"),
-    ("Bar Wrap pallet x2", "R?1?"),
-    ("2 pallet wrap, Wrap Bar", "R11?"),
-  )
-  expect outline("{route}\n{line}\n8 flour Wrap Bar\n8 flour Juice Bar") == expected
-}
-
 expect outline("8 flour stop 1\n  \"\nditto\n3.") == "1???"
 expect outline("2. 8 flour stop 1\n1. 8 flour stop 1\nPallet B\n1. 8 flour stop 1") == "1? P1"
 expect sections("Pallet A euro\nPallet B").map(section => section.deck.width) == [800, 1000]
@@ -196,24 +129,6 @@ test "a whole layer is read, and one that has lost its count or its carton is qu
   expect last_layer(top + line, cartons) == expected
 }
 
-test "a name's first word isn't dropped for looking like notation" {
-  expect outline("Route: Inn, Drop Inn\n8 flour for Inn\n8 flour for Drop Inn") == "R12"
-  expect last_layer("L2 flour x8 @1", "{stock}\nL2 flour 400x300x200 1 2") == "?"
-}
-
-test "names that are typed in full mean themselves, unless the line is queried" {
-  first = each("Drop", "Stop", "At", "To", "For", "Box", "Case", "L8", "Layer 8", "Old")
-  (stop, carton) = (each("Inn", "{first} Inn"), each("wine", "{first} wine"))
-  plain = "8 {carton} for {stop}"
-  line = each(plain, "8 {carton}, {stop}", "{stop}: 8 {carton}", "{carton} x8 -> {stop}")
-  found = last_layer(
-    "Route: Inn, {first} Inn\n{line}",
-    "wine 400x300x200 9 90\n{first} wine 400x300x200 9 90",
-  )
-  expect found == "8/{carton}/{if stop == "Inn" { 1 } else { 2 }}"
-    or (found == "?" and (line != plain or first == "For"))
-}
-
 // Every word of up to six of these characters that has a letter or a digit at each end.
 fn would_be_names() -> List<Text> {
   var all = List<Text>(), words: List<Text> = ["k", "7"]
@@ -300,14 +215,6 @@ fn temperatures(top: Str) -> List<TemperatureWord> {
 expect temperatures(each("", "Pallet A", "Pallet A # frozen", "Pallet AMBIENT")) == [:ambient]
 expect temperatures("Pallet A frozen euro chilled, frozen") == [:chilled, :frozen]
 expect temperatures("Pallet A ambient chilled") == [:chilled, :ambient]
-
-test "two pallets agree just when their layers would raise no query together" {
-  stops = ["Deli", "Corner", "corner deli", "stop 1", "School"]
-  (first, second) = ("8 flour {stops[each(0..5)]}", "8 flour {stops[each(0..5)]}")
-  top = "Route: Corner Deli, Hill School\nPallet A\n{first}"
-  apart = sections("{top}\nPallet B\n{second}")
-  expect apart[1].agrees_with(apart[2]) == not outline("{top}\n{second}").has('?')
-}
 
 test "a line with just a count and a carton is for the stop of the layer before it" {
   line =

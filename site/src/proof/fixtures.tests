@@ -2,7 +2,7 @@ import ../notation/cartons { read_cartons }
 import ../rules/limits { Limits }
 import ../samples { Folder }
 import ./note { Note }
-import ./pallet { Pallet, pallets_in }
+import ./pallet { Pallet, Verdict, pallets_in }
 
 // These have round figures, so that the tests' sums can be checked by eye.
 pub const stock = """
@@ -23,6 +23,8 @@ pub const sample_cartons = Folder.monday.original().cartons
 pub fn pallets(sheet: Str, cartons: Str = stock, limits: Limits = Limits {}) -> List<Pallet> {
   pallets_in(sheet, read_cartons(cartons), limits)
 }
+
+pub fn verdicts(sheet: Str) -> List<Verdict> { pallets(sheet).map(pallet => pallet.verdict()) }
 
 // A query or a note, and the number of the line that it's beside.
 pub data Mark { line: Int, is_query: Bool, words: Text }

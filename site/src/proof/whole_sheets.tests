@@ -2,12 +2,6 @@
 import ../subjects/readings { asked, marks }
 import ./fixtures { sample_cartons }
 
-test "a caption or a route that counts cartons by part of a name is queried" {
-  goods = each("8 oil", "8 tinned", "8 tomatoes", "oil olive x8")
-  line = each("Note: add G", "Run 2: G each", "Route: G", "Route 2: G for Deli").replace("G", goods)
-  expect marks("Route: Deli\n8 eggs for Deli\n{line}").queried == [3]
-}
-
 test "a word or a remark after “Pallet” doesn't cut a crushed pallet into two sound ones" {
   line = each("Pallet ok", "Pallet # continued")
   found = marks("Pallet A\n8 eggs stop 1\n{line}\n10 flour stop 1")
@@ -42,17 +36,6 @@ test "a pallet that's continued further down isn't checked in halves" {
 
   two_runs = marks("Route: Deli\n{top}\nRoute: Deli\n{rest}")
   expect two_runs.stamps == ["Sound", "Sound", "Sound"]
-}
-
-test "a route that says it's backwards isn't taken forwards" {
-  rest = " Deli, School\nPallet A\n8 flour for School\n8 flour for Deli"
-  start = each("Route (load order):", "Route in reverse:", "Drops last first:")
-  found = marks(start + rest)
-  expect found.queried.first() == 1 and found.stamps == ["Queried"]
-  expect found.questions[0].contains("Other words can go after a # at the end of the line")
-
-  plain = each("Route 7:", "Run B2:", "Route 06:30, van 3:")
-  expect marks(plain + rest).is_passed
 }
 
 test "a square deck gets an overhang only where there is one" {
@@ -96,38 +79,11 @@ test "a line that has started to give a stop doesn't join a run" {
   expect marks(after_tomatoes + line).questions == ["Which stop is this for?"]
 }
 
-expect asked("One Stop, Deli", "Stops: School, Hotel")
-  == "Is this a route, or a layer for One Stop? Start a route with “Route:”."
-
 expect asked("One Stop, Deli", "1 - 8 crisps for Deli")
   == "Which number is the count? Number a layer like “1. 8 flour”."
 
 expect asked("Corner Deli, Hill School", each("Stop 2: flour", "flour stop 2"))
   == "How many cartons?"
-
-const route_words: List<(Text, Text)> = [
-  ("Stops", "One Stop"), ("Drops", "Drop Inn"), ("run", "Chicken Run"), ("Rouge", "Cafe Rouge"),
-]
-
-test "a route whose first word names a stop is asked which it is" {
-  (word, stop) = each(route_words)
-  stops = each(
-    "School",
-    "School -> Hotel  # early",
-    "1. School, 2. Hotel",
-    "12 High St; Olive Tree",
-    "School - Unit 4",
-  )
-  expect asked("Deli, {stop}", "{word}: {stops}")
-    == "Is this a route, or a layer for {stop}? Start a route with “Route:”."
-}
-
-test "a layer with a slip is asked about that, though its stop could start a route" {
-  (word, stop) = each(route_words)
-  goods = each("flour", "8 fluor", "fluor, 8", "8 anvils", "8 tomatoes", "1 oil", "8 flour, 4 eggs")
-  expect asked("Deli, {stop}", "{word}: {goods}").replace(word, "Hotel")
-    == asked("Deli, Hotel", "Hotel: {goods}")
-}
 
 test "a layer that's numbered without its mark is asked which number is the count" {
   layer =

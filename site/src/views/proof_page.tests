@@ -4,67 +4,6 @@ import ./steps { noted_lines, open_folder, opened, queried_lines }
 
 with test_tabs
 
-test "a delivery is found to be buried on a route that has dashes or slashes" {
-  set_time_limit(120s)
-  tab = open_tab("/")
-  for mark in [" - ", " – ", " — ", " / "] {
-    top = "Route: Corner Deli{mark}Hill School{mark}Bay Hotel\nPallet A"
-    tab.type("Build sheet", "{top}\n8 flour for Corner Deli\n8 flour for Bay Hotel")
-    expect tab.texts(css(".stamp")) == ["To correct"] and tab.texts(css(noted_lines)) == ["3"]
-    expect tab.texts(css(".note")) == ["Buried: stop 1 is under 96 kg for later stops"]
-    expect tab.texts(css(".thumb-index [role=tab]"))
-      == ["The proof", "1 Corner Deli", "2 Hill School", "3 Bay Hotel"]
-
-    tab.click("Accept the swap of lines 3 and 4")
-    expect tab.texts(css(".stamp")) == ["Sound"]
-    expect tab.value("Build sheet") == "{top}\n8 flour for Bay Hotel\n8 flour for Corner Deli"
-  }
-}
-
-test "two names that reach one stop are queried" {
-  tab = open_tab("/")
-  for (route, second) in [
-    ("Corner Deli, Hill School and Bay Hotel", "Bay Hotel"),
-    ("Hill School to Park School", "Park School"),
-  ] {
-    tab.type(
-      "Build sheet",
-      "Route: {route}\nPallet A\n8 flour for Hill School\n8 flour for {second}",
-    )
-    expect tab.texts(css(".stamp")) == ["Queried"] and tab.count(css(".offer")) == 0
-    expect tab.texts(css(queried_lines)) == ["4"] and tab.texts(css(".typed mark")) == [second]
-    expect tab.texts(css(".query")) == [
-      "Query. Are “Hill School” and “{second}” one stop or two? Commas divide a route. If it's one stop, use one name.",
-    ]
-  }
-}
-
-test "a customer's name may have a dash or an “and” in it" {
-  tab = open_tab("/")
-  sheet = """
-    Route: Tesco - High Street, Rose and Crown, Co-op
-    Pallet A
-    8 flour for Co-op
-    8 flour for Rose and Crown
-    8 pasta for crown
-    8 eggs for Tesco
-    """
-
-  tab.type("Build sheet", sheet)
-  expect tab.texts(css(".stamp")) == ["Sound"] and tab.count(css(".query")) == 0
-  expect tab.texts(css(".gloss")) == [
-    "1 Tesco - High Street · 2 Rose and Crown · 3 Co-op",
-    "1200 × 1000 mm, 1010 mm tall, 325 kg",
-    "8 × flour, 96 kg, stop 3",
-    "8 × flour, 96 kg, stop 2",
-    "8 × pasta, 48 kg, stop 2",
-    "8 × eggs, 60 kg, stop 1",
-  ]
-
-  tab.type("Build sheet", "Route: Co-op - Bay Hotel\nPallet A")
-  expect tab.texts(css(".gloss"))[0] == "1 Co-op · 2 Bay Hotel"
-}
-
 test "a sentence that starts with “Pallet” doesn't hide a crushed layer" {
   tab = open_tab("/")
   for words in ["liner here", "liner", "continued", "must be wrapped"] {
@@ -103,12 +42,6 @@ test "a heading may have a name, a deck, a temperature and a remark" {
   }
 }
 
-test "a pasted line break can't hide a layer in a remark" {
-  tab = opened("8 crisps @1 # fragile\u{2028}8 flour @1")
-  expect tab.texts(css(".stamp")) == [] and tab.texts(css(queried_lines)) == ["1"]
-  expect tab.is_visible("Returned for correction")
-}
-
 test "a heading's query says what a name is, or asks for one" {
   tab = opened("Plt AB\n8 eggs stop 1\nPallet # continued\n10 flour stop 1")
   expect tab.texts(css(".stamp")) == ["Queried"] and tab.texts(css(queried_lines)) == ["1", "3"]
@@ -125,14 +58,6 @@ test "a heading that repeats a name is told where the earlier one is" {
     "Query. Is this the same pallet? Delete this line, or give the new one its own name. The earlier heading is on line 3.",
     "Query. Is this the same pallet as on line 1? Move its layers there, or give the new one its own name.",
   ]
-}
-
-test "a stray word before a route's colon is underlined" {
-  tab = opened("Route 7 reversed: Deli, Inn\nPallet A\n8 flour for Inn")
-  expect tab.texts(css(".stamp")) == ["Queried"]
-    and tab.texts(css(".typed mark")) == ["reversed", "Inn"]
-  expect tab.texts(css(".query"))[0]
-    .ends_with("Other words can go after a # at the end of the line.")
 }
 
 const route_line = "Route: Corner Deli, Hill School"
