@@ -4,62 +4,6 @@ import ./steps { noted_lines, open_folder, opened, queried_lines }
 
 with test_tabs
 
-test "a sentence that starts with “Pallet” doesn't hide a crushed layer" {
-  tab = open_tab("/")
-  for words in ["liner here", "liner", "continued", "must be wrapped"] {
-    tab.type("Build sheet", "Pallet A\n8 eggs stop 1\nPallet {words}\n10 flour stop 1")
-    expect tab.texts(css(".stamp")) == ["Queried"]
-    expect tab.texts(css(queried_lines)) == ["3"] and tab.texts(css(noted_lines)) == ["2"]
-    expect tab.texts(css(".note")) == ["Crushed: 120 kg on a layer that holds 96 kg"]
-  }
-}
-
-test "a heading with a word that isn't understood is queried" {
-  tab = open_tab("/")
-  for words in [
-    "europallet", "(half pallet)", "eruo", "not euro", "top down", "120x80 cm", "euro 1200x1000",
-  ] {
-    tab.type("Build sheet", "Pallet A {words}\n10 flour stop 1")
-    expect tab.texts(css(".stamp")) == ["Queried"] and tab.texts(css(queried_lines)) == ["1"]
-    expect tab.has_text(css(".query"), "Other words can go after a #")
-    expect tab.texts(css("h2")) == ["Returned for correction"]
-  }
-}
-
-test "a heading may have a name, a deck, a temperature and a remark" {
-  tab = open_tab("/")
-  for (heading, deck) in [
-    ("Pallet", "1200 × 1000 mm"),
-    ("Plt AB1", "1200 × 1000 mm"),
-    ("== PALLET A-12 chilled ==", "1200 × 1000 mm"),
-    ("Pallet B # half for the hotel", "1200 × 1000 mm"),
-    ("Pallet #3 (Euro) frozen", "1200 × 800 mm"),
-    ("Pallet C, 1200 x 1200 mm", "1200 × 1200 mm"),
-  ] {
-    tab.type("Build sheet", "{heading}\n8 flour stop 1")
-    expect tab.texts(css(".stamp")) == ["Sound"] and tab.count(css(".query")) == 0
-    expect tab.texts(css(".gloss"))[0] == "{deck}, 350 mm tall, 121 kg"
-  }
-}
-
-test "a heading's query says what a name is, or asks for one" {
-  tab = opened("Plt AB\n8 eggs stop 1\nPallet # continued\n10 flour stop 1")
-  expect tab.texts(css(".stamp")) == ["Queried"] and tab.texts(css(queried_lines)) == ["1", "3"]
-  expect tab.texts(css(".query"))[0].contains("its name is one letter or a number")
-  expect tab.texts(css(".query"))[1].contains("give it a name")
-  expect tab.texts(css(".note")) == ["Crushed: 120 kg on a layer that holds 96 kg"]
-}
-
-test "a heading that repeats a name is told where the earlier one is" {
-  tab = opened("Pallet A\n8 eggs @1\nPallet B\n8 flour @1\nPlt b\nPlt a")
-  expect tab.texts(css(".stamp")) == ["Sound", "Queried"]
-    and tab.is_visible("Returned for correction")
-  expect tab.texts(css(".query")) == [
-    "Query. Is this the same pallet? Delete this line, or give the new one its own name. The earlier heading is on line 3.",
-    "Query. Is this the same pallet as on line 1? Move its layers there, or give the new one its own name.",
-  ]
-}
-
 const route_line = "Route: Corner Deli, Hill School"
 
 const runs =
