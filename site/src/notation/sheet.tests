@@ -1,4 +1,5 @@
-import ../subjects/readings { last_layer, letter, outline, sections, stock }
+// How a sheet is cut into sections and lines. subjects/ has the tests of each kind of line.
+import ../subjects/readings { outline, sections }
 
 expect outline("") == "-"
 expect outline("8 flour stop 2\n8 flour stop 1") == "21"

@@ -4,7 +4,7 @@ import ./offers { accept, offers }
 
 data Draft { text: Text, changes: Changes = Changes {} }
 
-// Returns false if that pallet is offered nothing.
+// Returns false if that pallet is offered nothing, or if its swap is refused.
 fn Draft.accept(edit self, pallet: Size) -> Bool {
   entries = read_cartons(stock)
   (text, change) = match offers(checked(@text), entries)[pallet] {

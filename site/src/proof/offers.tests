@@ -24,7 +24,7 @@ expect moves(usual) == ["4 to Pallet B after 6"]
 test "a layer is laid out for its new deck" {
   expect moves(usual.replace("B\n10", "B euro\n8")) == ["3 to Pallet B after 6"]
 
-  // Nine cartons lie three by three on either deck, but the long way round on this one.
+  // Ten cartons just fill either deck, so the flour only fits this one if its pattern is turned.
   turned = usual.replace("B\n10", "B 1000x1200\n10")
   expect moves(turned) == ["4 to Pallet B after 6"]
 }

@@ -16,7 +16,7 @@ test "easing a fault is enough, wherever its layer ends up" {
 }
 
 test "a layer stays if it's all that keeps another off a ledge" {
-  // The pallet is 150 mm too tall. Ten tins stand well on six, and six on four.
+  // The pallet is 150 mm too tall. Nine tins stand well on six, and six on four.
   lower = List.filled(5, tins(4, 1))
   expect spare(lower + [tins(6, 1), tins(9, 1), tins(9, 1)]) == [0, 1, 2, 3, 4, 6, 7]
 }

@@ -1,4 +1,4 @@
-// The ticket's cases, as the dispatcher meets them.
+// Moves as the dispatcher meets them: the offer, the carets, Accept and Undo.
 import test_tabs { BrowserTab, css, open_tab }
 import ./steps { open_folder, opened }
 
