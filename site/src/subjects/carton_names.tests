@@ -1,7 +1,7 @@
 // A layer is of the carton whose whole name it gives.
 import test_tabs { css }
 import ../views/steps { opened }
-import ./readings { last_layer, marks, sections }
+import ./readings { last_layer, marks, odd_cartons, query_of, sections, with_juice_bar }
 
 test "fresh tomatoes aren't checked as tins" {
   cartons = "tinned tomatoes 400x300x130 10kg holds 120kg\nflour 400x300x200 12kg holds 90kg"
@@ -99,4 +99,11 @@ test "a number in a carton's name isn't taken for a second count" {
     ("8 7 Up @1", "“7 Up” isn't in the carton list."),
   )
   expect marks(line, cartons).questions[0].starts_with(question)
+}
+
+test "the end of a name that could be a times sign or a stop is asked about" {
+  expect query_of(with_juice_bar, "brand X 8 for Bar", cartons: odd_cartons)
+    == ("X", "Is this a times sign, or part of the name? Put the count first.")
+  expect query_of(with_juice_bar, "8 apple juice", cartons: odd_cartons).1
+    == "This can be read in two ways. Try “8 flour for stop 2”."
 }

@@ -2,7 +2,7 @@
 import test_tabs { css }
 import ../proof/fixtures { pallets, verdicts }
 import ../views/steps { opened, queried_lines }
-import ./readings { asked, marks, outline }
+import ./readings { asked, marks, outline, query_of, with_like_stops }
 
 test "a route that lists cartons is queried, and leaves no route in force" {
   start = each("Stops 1 and 2", "Drops 2", "Rouge")
@@ -120,4 +120,10 @@ test "a pasted line break can't hide a layer in a remark" with test_tabs {
   tab = opened("8 crisps @1 # fragile\u{2028}8 flour @1")
   expect tab.texts(css(".stamp")) == [] and tab.texts(css(queried_lines)) == ["1"]
   expect tab.is_visible("Returned for correction")
+}
+
+test "a caption that counts cartons is asked whether they're to load" {
+  expect query_of(with_like_stops, "Note: add 8 flour").1
+    == "Are these cartons to load? A layer reads like “8 flour for Deli”. "
+      + "A remark starts with #, and a route with “Route:”."
 }

@@ -1,5 +1,7 @@
 // A layer's count and its own number, and what's asked of a line that lacks a part.
-import ./readings { asked, last_layer, marks, outline, stock }
+import ./readings {
+  asked, last_layer, marks, odd_cartons, outline, query_of, stock, with_juice_bar, with_like_stops,
+}
 
 expect outline("8 flour stop 1\n  \"\nditto\n3.") == "1???"
 
@@ -46,3 +48,22 @@ test "goods that lack a count are asked the same, whether a stop's number is bef
 
 expect asked("Deli, Inn", each("Stop: 2 flour", "for 8 flour", "Stop: flour x2"))
   == "Which stop is this for?"
+
+test "a count after a # is asked whether its line is a remark" {
+  expect query_of(with_like_stops, "#8 flour for Inn")
+    == ("8", "Is this a count? If the line is a remark, put a space after the #.")
+}
+
+test "a ditto mark is asked for its layer in full" {
+  expect query_of(with_like_stops, "\"").1 == "The same again? Write the layer out in full."
+}
+
+test "a layer's number that could start a carton's name is asked which it is" {
+  expect query_of(with_juice_bar, "L2 flour x8 for Bar", cartons: odd_cartons)
+    == ("L2 flour", "Is this a layer's number, or part of a name?")
+}
+
+test "layers that are numbered from the top down are queried" {
+  expect query_of("Route: Deli\nPallet A\n2. 8 flour for Deli", "1. 8 pasta for Deli").1
+    == "Layer 1 after layer 2? Write them from the bottom up."
+}

@@ -59,9 +59,28 @@ pub fn marks(sheet: Str, cartons: Str = sample_cartons) -> Marks {
   }
 }
 
-// What's asked about one more line on a pallet, which has to be stamped Queried.
-pub fn asked(route: Str, line: Str) -> Text {
-  found = marks("Route: {route}\nPallet A\n8 flour for Deli\n{line}")
-  expect found.stamps == ["Queried"] and found.queried == [4]
-  found.questions[0]
+// The words that are underlined on one more line of a pallet, and what's asked about them. That
+// line has to be the only one that's queried.
+pub fn query_of(top: Str, line: Str, cartons: Str = sample_cartons) -> (Text, Text) {
+  sheet = "{top}\n{line}"
+  found = marks(sheet, cartons: cartons)
+  expect found.stamps == ["Queried"] and found.queried == [sheet.lines().size]
+  last = sections(sheet, cartons: cartons).last()?.lines.last()?.meaning
+  some(:query(query)) = last else panic("the last line is queried")
+  (query.span.of(line), query.question)
 }
+
+// What's asked about one more line on a pallet that has a layer for the Deli.
+pub fn asked(route: Str, line: Str) -> Text {
+  query_of("Route: {route}\nPallet A\n8 flour for Deli", line).1
+}
+
+// The tops of two sheets on which a line can easily be taken in two ways.
+pub const with_like_stops =
+  "Route: Hill School, Park School, Inn, Drop Inn\nPallet A\n8 flour for stop 4"
+
+pub const with_juice_bar = "Route: Juice Bar\nPallet A\n8 flour for Bar"
+
+// The samples' cartons, and some whose names look like notation or like a stop.
+pub const odd_cartons = sample_cartons
+  + ["brand", "brand X", "L2 flour", "apple juice"].map(it => "{it} 400x300x200 9 90\n").join("")

@@ -2,7 +2,7 @@
 import test_tabs { css, open_tab }
 import ../proof/fixtures { pallets, verdicts }
 import ../views/steps { noted_lines, opened }
-import ./readings { marks, outline }
+import ./readings { marks, outline, query_of }
 
 test "a route goes for the pallets below it" {
   expect outline("Route: Deli, Inn\n8 flour Inn\nRoute: Inn, Deli\nPallet B\n8 flour Inn")
@@ -15,6 +15,11 @@ test "a route that can't be read doesn't leave the last one in force" {
 
 test "a route in the middle of a pallet leaves that pallet queried" {
   expect outline("Pallet A\n8 flour stop 1\nRoute: Deli, Inn\n8 flour Inn") == "P1R?"
+}
+
+test "a layer under a new route is asked which pallet it's on" {
+  expect query_of("Route: Deli\nPallet A\n8 flour for Deli\nRoute: Inn", "8 pasta for Inn").1
+    == "Which pallet is this on? Put a Pallet line after the new route."
 }
 
 test "a route that says it's backwards isn't taken forwards" {

@@ -1,7 +1,7 @@
 // What a layer may call its stop, and when two names for one stop are queried.
 import test_tabs { css, open_tab }
 import ../views/steps { queried_lines }
-import ./readings { last_layer, outline, sections, stock }
+import ./readings { last_layer, outline, query_of, sections, stock, with_like_stops }
 
 test "a stop's own number isn't taken for a count" {
   expect outline("Route: Deli, Unit 4\n{each("Unit 4: flour", "to unit 4 flour")}") == "R?"
@@ -81,4 +81,11 @@ test "two names that reach one stop are queried" with test_tabs {
       "Query. Are “Hill School” and “{second}” one stop or two? Commas divide a route. If it's one stop, use one name.",
     ]
   }
+}
+
+test "words that could be either of two stops are asked which" {
+  expect query_of(with_like_stops, "8 flour for School")
+    == ("School", "Which “School”: Hill School, or Park School?")
+  expect query_of(with_like_stops, "8 flour Drop Inn")
+    == ("Drop Inn", "Which stop is this: Drop Inn, or Inn?")
 }

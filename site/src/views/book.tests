@@ -93,3 +93,20 @@ test "the driver's steps go from the top down" {
     "Put back 8 tinned tomatoes, then 8 crisps, then 6 crisps (101 kg).",
   ]
 }
+
+test "each figure of a queried pallet says that it leaves out what's queried" {
+  tab = opened(
+    "Pallet A\n8 eggs stop 2\n10 flour stop 2\n8 anvils stop 1\nPallet B\n8 pasta stop 1"
+  )
+  expect tab.texts(css(".gloss"))[0]
+    == "1200 × 1000 mm, 590 mm tall, 205 kg, without what's queried"
+  tab.click(css(".note"))
+  expect tab.has_text(css(".plate"), "This leaves out the lines that are queried.")
+
+  tab.click("Next page")
+  expect tab.texts(css(".page-head .small-caps, h2")) == ["On the road", "Stop 1"]
+  expect tab.texts(css(".standfirst"))
+    == ["8 cartons to deliver, and none in the way, leaving out what's queried."]
+  expect tab.texts(css("[aria-label='Pallet A'] .work p"))
+    == ["It has nothing for this stop, and stays in the van."]
+}

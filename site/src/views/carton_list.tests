@@ -31,3 +31,27 @@ test "a header's query says what to do, and the cartons below it wait for that" 
   tab.type("Carton list", "#{pasted}")
   expect tab.texts(css(".stamp")) == ["Sound"] and tab.count(css(".carton-query")) == 0
 }
+
+test "the tab counts the queried cartons, and the table leaves them out" {
+  listed = """
+    flour 400x300x200 12kg holds 10001kg
+    rice 400.5x300x200 12kg holds 90kg
+    tea 400x300x200 2kg holds 9kg; jam 400x300x200 9kg holds 90kg
+    egg 400x300x240 7kg holds 12kg
+    Eggs 400x300x240 7kg holds 20kg
+    oats 400x300x200 5kg holds 10000kg
+    """
+
+  tab = open_tab("/")
+  tab.click(role(:tab, "Cartons"))
+  tab.type("Carton list", listed)
+  expect tab.texts(css("[role=tab] .badge")) == ["5 queried"]
+  expect tab.texts(css(".cartons td")).join(" ").trim() == "oats 400×300×200 5 kg 10000 kg"
+  expect tab.texts(css(".carton-query")) == [
+    "Query, line 1. That's more than ten tonnes.",
+    "Query, line 2. Give this to the nearest millimetre or gram.",
+    "Query, line 3. Is this two cartons? Give each a line of its own.",
+    "Query, line 4. “egg” is listed more than once. Which is right?",
+    "Query, line 5. “Eggs” is listed more than once. Which is right?",
+  ]
+}

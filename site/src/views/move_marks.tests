@@ -1,6 +1,6 @@
 // Moves as the dispatcher meets them: the offer, the carets, Accept and Undo.
 import test_tabs { BrowserTab, css, open_tab }
-import ./steps { open_folder, opened }
+import ./steps { noted_lines, open_folder, opened }
 
 with test_tabs
 
@@ -191,4 +191,16 @@ test "a moved line that gives no stop takes the same one from its new pallet" {
   // On top of these tomatoes, the flour would go to the school.
   tab.type("Build sheet", sheet.replace("tomatoes for Deli", "tomatoes for School"))
   expect tab.count(css(".offer")) == 0
+}
+
+test "the margin says if a move would only ease a fault" {
+  tab = opened("Route: Deli\nPallet A\n{"10 flour for Deli\n".repeat(8)}10 pasta for Deli")
+  expect tab.texts(css("{noted_lines}, .note")) == [
+    "9",
+    "Too heavy: 1045 kg, with 750 kg allowed",
+    "10",
+    "Too tall: 1970 mm, with 1600 mm allowed",
+  ]
+  expect tab.texts(css(".offer p"))
+    == ["Move line 11 to a new pallet? That eases a fault, but clears none."]
 }

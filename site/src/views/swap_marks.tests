@@ -140,3 +140,10 @@ test "the margin says if a swap is held back by a stop that isn't written" {
   tab.type("Build sheet", "12 flour @1\n12 flour")
   expect tab.texts(css(".stamp")) == ["To correct"] and tab.count(css(".passed-over")) == 0
 }
+
+test "the margin says that a pallet has too many layers to search" {
+  tab = opened("Route: Deli\nPallet A\n{"1 crisps for Deli\n".repeat(25)}")
+  expect tab.count(css(".offer")) == 0
+  expect tab.texts(css(".no-swap"))
+    == ["Swaps aren't tried on more than 24 layers. Is a Pallet line missing?"]
+}
