@@ -88,6 +88,12 @@ pub fn Name.near_miss(self, names: [Name]) -> Text? {
   names.first_where(name => @is_slip_for(name))?.text
 }
 
+// Says that this isn't in a list, and what it may be a slip for.
+pub fn Name.not_found(self, place: Str, near_miss: Text?) -> Text {
+  hint = near_miss.map(name => " Do you mean “{name}”?") else ""
+  "“{@text}” isn't {place}.{hint}"
+}
+
 pub fn Name.is_slip_for(self, name: Name) -> Bool {
   @stems.all(typed => name.stems.any(it => is_near(typed, it)))
 }

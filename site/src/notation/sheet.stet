@@ -2,11 +2,12 @@
 import ../rules/stack { Layer, Stop }
 import ../rules/units { Footprint }
 import ./catalog { Catalog }
+import ./goods { has_name_of, name_stays }
 import ./headings {
   Heading, TemperatureWord, is_caption, read_heading, read_label, read_route, starts_heading,
   starts_route,
 }
-import ./layer_line { Context, has_name_of, name_stays }
+import ./layer_line { Context }
 import ./names { Name }
 import ./tokens { Query, Span, Token, hidden_break, span_of, tokenize, without_remark }
 

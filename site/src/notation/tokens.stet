@@ -31,6 +31,10 @@ pub fn span_of(tokens: [Token]) -> Span {
   Span { start: tokens[0].span.start, end: tokens[tokens.size - 1].span.end }
 }
 
+pub fn query_about(tokens: [Token], question: Str) -> Query {
+  Query { span: span_of(tokens), question }
+}
+
 // The spaces and punctuation that follow each of a line's last tokens. A pasted no-break space
 // becomes a plain one.
 pub fn gaps_after(line: Str, tokens: [Token]) -> List<Text> {
