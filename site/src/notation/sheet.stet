@@ -4,210 +4,16 @@ import ../rules/units { Footprint }
 import ./catalog { Catalog }
 import ./goods { has_name_of, name_stays }
 import ./headings {
-  Heading, TemperatureWord, is_caption, read_heading, read_label, read_route, starts_heading,
-  starts_route,
+  Heading, is_caption, read_heading, read_label, read_route, starts_heading, starts_route,
 }
 import ./layer_line { Context }
 import ./names { Name }
+import ./section { Line, Meaning, Section }
+import ./sheet_spec {
+  are_consecutive, are_cut_at_headings, follows_heading, has_unbroken_runs, have_own_names, is_free,
+  lines_in, may_follow, may_mean, names_its_carton, offset_after,
+}
 import ./tokens { Query, Span, Token, hidden_break, span_of, tokenize, without_remark }
-
-// A layer's stop is on its own line, or is carried on from the layer before it.
-pub type StopSource = own | carried
-
-pub type Meaning =
-  | remark
-  | route(List<Name>)
-  | heading(Heading)
-  | layer(Layer, StopSource)
-  | query(Query)
-
-// `number` counts from 1. `offset` is where the line starts in the sheet's text.
-pub data Line { key number: Int, offset: Int, text: Text, meaning: Meaning }
-
-pub fn Line.layer(self) -> Layer? {
-  if @meaning is :layer(layer, _) { layer } else { none }
-}
-
-pub spec fn Line.end(self) -> Int { @offset + @text.size }
-
-pub spec fn Line.is_in(self, sheet: [u8]) -> Bool {
-  0 <= @offset and @end() <= sheet.size and sheet[@offset..@end()] == @text.bytes
-}
-
-// Where the part of this line that a swap moves is in the sheet's text.
-pub fn Line.body(self) -> Span {
-  body = read_label(@text).body
-  Span { start: @offset + body.start, end: @offset + body.end }
-}
-
-// A pallet's lines, from its heading to the next one, or else the lines above the first heading.
-// `stop_names` has what its layers call each stop.
-pub data Section {
-  title: Text? = none,
-  deck: Footprint,
-  route: List<Name> = [],
-  lines: List<Line> = [],
-  stop_names: Map<Stop, List<Name>> = Map(),
-}
-
-pub fn Section.texts(self) -> List<Text> { @lines.map(line => line.text) }
-
-pub fn Section.layer_lines(self) -> List<Line> {
-  @lines.filter(line => line.meaning is :layer(_, _))
-}
-
-pub fn Section.has_layers(self) -> Bool { @lines.any(line => line.meaning is :layer(_, _)) }
-pub fn Section.is_pallet(self) -> Bool { @title is not none or @has_layers() }
-
-// Whether it has a route, and all its layers are under the same Route line.
-pub fn Section.has_one_route(self) -> Bool {
-  first = @lines.find_where(line => line.meaning is :layer(_, _)) else return false
-  last = @lines.find_last_where(line => line.meaning is :layer(_, _)) else first
-  not @route.is_empty() and @lines[first..last].all(line => line.meaning is not :route(_))
-}
-
-// The line where this one's stop was written, if it carries that on from an earlier layer.
-pub fn Section.stop_line(self, line: Line) -> Line? {
-  if line.meaning is not :layer(_, :carried) { return none }
-  @lines.last_where(it => it.number < line.number and it.meaning is :layer(_, :own))
-}
-
-pub fn Section.heading(self) -> Heading? {
-  if @lines.first() is some(first) and first.meaning is :heading(heading) { heading } else { none }
-}
-
-// A pallet with no temperature word is ambient.
-pub fn Section.temperatures(self) -> List<TemperatureWord> {
-  given = @heading()?.temperatures else []
-  if given.is_empty() { [:ambient] } else { given }
-}
-
-// Whether their layers could be on one pallet, with no query about what they call a stop.
-pub fn Section.agrees_with(self, other: Section) -> Bool {
-  @stop_names.all((stop, names) => {
-    others = other.stop_names.get(stop) else return true
-    not names.any(name => others.any(it => it.differs_from(name)))
-  })
-}
-
-pub fn Section.name(self) -> [Text] {
-  if @lines.first() is some(first) and first.meaning is :heading(heading) {
-    heading.name
-  } else {
-    []
-  }
-}
-
-pub spec fn Section.is_in(self, sheet: [u8]) -> Bool {
-  every at, line in @lines {
-    line.is_in(sheet) and every earlier in 0..at { @lines[earlier].end() < line.offset }
-  }
-}
-
-pub spec fn lines_in(sections: [Section]) -> [Line] { sections.flat_map(section => section.lines) }
-
-// Each line is numbered in turn, and starts just after the break that ends the one before.
-pub spec fn are_consecutive(lines: [Line]) -> Bool {
-  every at, line in lines {
-    line.number == at + 1 and line.offset == offset_after(lines[..at])
-  }
-}
-
-spec fn offset_after(lines: [Line]) -> Int {
-  if lines.last() is some(line) { line.end() + 1 } else { 0 }
-}
-
-// Only its first line may be a heading, and that gives its title and its deck.
-spec fn Section.follows_heading(self, house_deck: Footprint) -> Bool {
-  (every at in 1..@lines.size { @lines[at].meaning is not :heading(_) })
-    and if @lines.first() is some(first) and first.meaning is :heading(heading) {
-      @title == heading.title and @deck == (heading.deck else house_deck)
-    } else {
-      @title is none and @deck == house_deck
-    }
-}
-
-// A sheet is cut at every heading, and nowhere else.
-spec fn are_cut_at_headings(sections: [Section], house_deck: Footprint) -> Bool {
-  every at, section in sections {
-    section.lines.size > 0
-      and section.follows_heading(house_deck)
-      and (at == 0 or section.title is not none)
-  }
-}
-
-// No two pallets have the same name, unless a route lies between them.
-spec fn have_own_names(sections: [Section]) -> Bool {
-  every at, section in sections { is_free(section.name(), sections[..at]) }
-}
-
-spec fn is_free(name: [Text], above: [Section]) -> Bool {
-  name.is_empty() or every at, section in above {
-    section.name() != name
-      or has_route_after_layers(section.lines)
-      or any later in at + 1..above.size {
-        any line in above[later].lines { line.meaning is :route(_) }
-      }
-  }
-}
-
-spec fn has_route_after_layers(lines: [Line]) -> Bool {
-  any at, line in lines {
-    line.meaning is :route(_)
-      and every later in at + 1..lines.size { lines[later].meaning is not :layer(_, _) }
-  }
-}
-
-// A line with words in it is a layer or a query, unless it's marked as something else.
-spec fn may_mean(line: Str, meaning: Meaning) -> Bool {
-  tokens = tokenize(line)
-  match meaning {
-    :remark => tokens.is_empty() or is_caption(line)
-    :route(_) => not tokens.is_empty() and starts_route(tokens)
-    :heading(_) => not tokens.is_empty() and starts_heading(tokens)
-    :layer(_, _) | :query(_) => true
-  }
-}
-
-// A layer has the figures of a listed carton whose whole name is on its line.
-spec fn names_its_carton(line: Str, meaning: Meaning, cartons: Catalog) -> Bool {
-  if meaning is :layer(layer, _) { has_name_of(tokenize(line), layer.carton, cartons) }
-}
-
-// A layer that gives no stop has that of an earlier one, and only remarks lie between them.
-spec fn may_follow(meaning: Meaning, above: [Line]) -> Bool {
-  if meaning is :layer(layer, :carried) {
-    any at, line in above {
-      line.layer()?.stop == layer.stop
-        and every later in at + 1..above.size { above[later].meaning is :remark }
-    }
-  }
-}
-
-spec fn Section.has_unbroken_runs(self) -> Bool {
-  every at, line in @lines { may_follow(line.meaning, @lines[..at]) }
-}
-
-// However long a run is, its stop was written on its own pallet, with no route or query since.
-pub proof fn stop_was_written(section: Section, at: Int) {
-  require section.has_unbroken_runs() and 0 <= at < section.lines.size
-  require section.lines[at].meaning is :layer(_, _)
-  claim any from in 0..=at { starts_run(section.lines, from, at) }
-  decreases at
-
-  if section.lines[at].meaning is :layer(_, :carried)
-      and section.lines[..at].find_last_where(it => it.meaning is not :remark) is some(before) {
-    stop_was_written(section, before)
-  }
-}
-
-spec fn starts_run(lines: [Line], from: Int, at: Int) -> Bool {
-  require 0 <= from <= at < lines.size
-
-  lines[from].meaning is :layer(first, :own)
-    and lines[at].layer()?.stop == first.stop
-    and every later in from + 1..=at { lines[later].meaning is :remark | :layer(_, :carried) }
-}
 
 data Reader {
   cartons: read Catalog,
@@ -228,7 +34,7 @@ pub fn read_sheet(text: Str, cartons: Catalog, house_deck: Footprint) -> List<Se
   claim have_own_names(result)
   claim every line in lines_in(result) { may_mean(line.text, line.meaning) }
   claim every line in lines_in(result) { names_its_carton(line.text, line.meaning, cartons) }
-  claim every section in result { section.has_unbroken_runs() }
+  claim every section in result { has_unbroken_runs(section) }
 
   var reader = Reader { cartons, house_deck, section: Section { deck: house_deck } }
   var number = 1, offset = 0
@@ -250,7 +56,7 @@ pub fn read_sheet(text: Str, cartons: Catalog, house_deck: Footprint) -> List<Se
     // The rules hold of the lines that have been read so far.
     invariant every it in reader.lines() { names_its_carton(it.text, it.meaning, cartons) }
     invariant have_own_names(reader.sections())
-    invariant every it in reader.sections() { it.has_unbroken_runs() }
+    invariant every it in reader.sections() { has_unbroken_runs(it) }
 
     proof first_line_is(text.bytes[offset..])
     meaning = reader.read_line(line)
@@ -278,7 +84,7 @@ spec fn Reader.lines(self) -> [Line] { lines_in(@finished) + @section.lines }
 
 spec fn Reader.is_cut_at_headings(self) -> Bool {
   are_cut_at_headings(@finished, @house_deck)
-    and @section.follows_heading(@house_deck)
+    and follows_heading(@section, @house_deck)
     and (@finished.is_empty() or @section.title is not none)
 }
 
@@ -286,8 +92,8 @@ fn Reader.add(edit self, take line: Line) {
   proved require @is_cut_at_headings() and have_own_names(@sections())
   proved require if line.meaning is :heading(heading) { is_free(heading.name, @sections()) }
   proved require may_follow(line.meaning, @section.lines)
-  proved require every it in @sections() { it.has_unbroken_runs() }
-  claim every it in @sections() { it.has_unbroken_runs() }
+  proved require every it in @sections() { has_unbroken_runs(it) }
+  claim every it in @sections() { has_unbroken_runs(it) }
   claim have_own_names(@sections()) and @cartons == old @cartons
   claim @lines() == old @lines() + [old line]
   claim @is_cut_at_headings() and @house_deck == old @house_deck

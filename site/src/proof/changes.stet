@@ -1,6 +1,7 @@
 // Remembers the swaps and moves that were accepted, so that the margin can undo them out of turn.
 import ../notation/catalog { Catalog }
-import ../notation/sheet { Meaning, read_sheet }
+import ../notation/section { Meaning }
+import ../notation/sheet { read_sheet }
 import ../rules/limits { Limits }
 import ../rules/swap { Swap }
 import ./pallet { Pallet }

@@ -2,7 +2,8 @@
 import ../notation/catalog { Catalog }
 import ../notation/headings { TemperatureWord, read_label, without_number }
 import ../notation/names { Name }
-import ../notation/sheet { Section, read_sheet }
+import ../notation/section { Section }
+import ../notation/sheet { read_sheet }
 import ../rules/limits { Limits }
 import ../rules/move {
   best_berth, has_room, is_berth, is_better_without, laid_on, most_cleared, on_its_own, relieved,

@@ -1,6 +1,7 @@
 // Checks one section of a sheet, and gives its verdict.
 import ../notation/catalog { Catalog }
-import ../notation/sheet { Line, Section, read_sheet }
+import ../notation/section { Line, Section }
+import ../notation/sheet { read_sheet }
 import ../rules/faults { Fault, Load, Stage }
 import ../rules/limits { Limits }
 import ../rules/measures { aboard_after, are_the_faults, piled_at }

@@ -3,7 +3,9 @@ import unicode
 import ../notation/catalog { Catalog }
 import ../notation/headings { TemperatureWord, without_number }
 import ../notation/names { Name }
-import ../notation/sheet { Line, Section, are_consecutive, lines_in, read_sheet }
+import ../notation/section { Line, Section }
+import ../notation/sheet { read_sheet }
+import ../notation/sheet_spec { are_consecutive, lines_in }
 import ../rules/faults { Load }
 import ../rules/limits { Limits }
 import ../rules/move { laid_on, on_its_own, with_layer, without_layer }

@@ -1,7 +1,8 @@
 // Offers a pallet's swap, and makes it in the text that was typed.
 import ../notation/catalog { Catalog }
 import ../notation/headings { read_label }
-import ../notation/sheet { Line, Section, read_sheet }
+import ../notation/section { Line, Section }
+import ../notation/sheet { read_sheet }
 import ../notation/tokens { Span }
 import ../rules/limits { Limits }
 import ../rules/swap { Swap, helps, suggest }

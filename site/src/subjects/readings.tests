@@ -1,7 +1,8 @@
 // The files in this folder test whole sheets, and each has the rules of one subject. These helpers
 // say how a sheet is read and marked, under the usual limits.
 import ../notation/cartons { read_cartons }
-import ../notation/sheet { Line, Section, read_sheet }
+import ../notation/section { Line, Section }
+import ../notation/sheet { read_sheet }
 import ../proof/fixtures { margin_of, pallets, sample_cartons }
 import ../proof/summary { summarize }
 import ../rules/limits { Limits }

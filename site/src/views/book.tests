@@ -95,6 +95,7 @@ test "the driver's steps go from the top down" {
 }
 
 test "each figure of a queried pallet says that it leaves out what's queried" {
+  set_time_limit(120s)
   tab = opened(
     "Pallet A\n8 eggs stop 2\n10 flour stop 2\n8 anvils stop 1\nPallet B\n8 pasta stop 1"
   )

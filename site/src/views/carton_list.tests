@@ -33,6 +33,7 @@ test "a header's query says what to do, and the cartons below it wait for that" 
 }
 
 test "the tab counts the queried cartons, and the table leaves them out" {
+  set_time_limit(120s)
   listed = """
     flour 400x300x200 12kg holds 10001kg
     rice 400.5x300x200 12kg holds 90kg

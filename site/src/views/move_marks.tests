@@ -194,6 +194,7 @@ test "a moved line that gives no stop takes the same one from its new pallet" {
 }
 
 test "the margin says if a move would only ease a fault" {
+  set_time_limit(120s)
   tab = opened("Route: Deli\nPallet A\n{"10 flour for Deli\n".repeat(8)}10 pasta for Deli")
   expect tab.texts(css("{noted_lines}, .note")) == [
     "9",

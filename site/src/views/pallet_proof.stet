@@ -2,7 +2,7 @@
 import widgets/toasts
 import ../desk
 import ../notation/headings { read_label }
-import ../notation/sheet { Line }
+import ../notation/section { Line }
 import ../notation/tokens { Span, without_remark }
 import ../proof/elevation { as_built }
 import ../proof/pallet { Pallet }

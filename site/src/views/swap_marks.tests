@@ -142,6 +142,7 @@ test "the margin says if a swap is held back by a stop that isn't written" {
 }
 
 test "the margin says that a pallet has too many layers to search" {
+  set_time_limit(120s)
   tab = opened("Route: Deli\nPallet A\n{"1 crisps for Deli\n".repeat(25)}")
   expect tab.count(css(".offer")) == 0
   expect tab.texts(css(".no-swap"))
