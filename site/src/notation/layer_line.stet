@@ -5,9 +5,9 @@ import ../rules/units { Count }
 import ./catalog { Catalog }
 import ./cuts { Cut, cuts_of }
 import ./doubts { Doubt, likeliest }
-import ./goods { Goods, has_name_of, is_packaging, name_stays, read_goods }
+import ./goods { Goods, has_name_of, name_stays, read_goods }
 import ./names { Name }
-import ./place { Place, is_signpost, read_place }
+import ./place { Place, read_place }
 import ./tokens { Query, Token, gaps_after, query_about }
 
 pub data Order { carton: Carton, count: Count, stop: Stop }
@@ -15,12 +15,14 @@ pub data Order { carton: Carton, count: Count, stop: Stop }
 // A line, and the names that it can use.
 pub data Context { line: Str, cartons: read Catalog, route: [Name] }
 
-fn Context.goods(self, tokens: [Token]) -> Goods { read_goods(@line, tokens, @cartons) }
-fn Context.place(self, tokens: [Token]) -> Place { read_place(@line, tokens, @route) }
+pub fn Context.goods(self, tokens: [Token]) -> Goods { read_goods(@line, tokens, @cartons) }
+pub fn Context.place(self, tokens: [Token]) -> Place { read_place(@line, tokens, @route) }
 
-// Also returns what the line calls its stop. A number alone gives no name.
-pub fn Context.read_order(self, tokens: [Token]) -> (Order, Name?) {
-  claim if succeeds { has_name_of(tokens, result.0.carton, @cartons) }
+// An order comes with what the line calls its stop. A number alone gives no name.
+pub type OrderReading = order(Order, Name?) | query(Query)
+
+pub fn Context.read_order(self, tokens: [Token]) -> OrderReading {
+  claim if result is :order(order, _) { has_name_of(tokens, order.carton, @cartons) }
 
   var orders = List<Order>(), doubts: List<Doubt> = [@doubt_if_uncut(tokens)]
   var complete: (Order, Name?)? = none
@@ -40,7 +42,7 @@ pub fn Context.read_order(self, tokens: [Token]) -> (Order, Name?) {
       }
 
       // No other cut could settle which stop is meant.
-      (:clear(_, _), :two_stops(query)) => fail query
+      (:clear(_, _), :two_stops(query)) => return :query(query)
       (:clear(_, _), :unclear(query)) if cut.takes_stop_number(@line) =>
         doubts.push(:stop_number_taken(query))
       (:clear(_, _), :unclear(query)) => doubts.push(:place_unclear(cut, query))
@@ -49,12 +51,15 @@ pub fn Context.read_order(self, tokens: [Token]) -> (Order, Name?) {
     }
   }
 
-  if orders.size > 1 { fail two_ways(tokens) }
-  (order, name) = complete else fail @query_for(tokens, likeliest(doubts))
+  if orders.size > 1 { return :query(two_ways(tokens)) }
+  (order, name) = complete else return :query(@query_for(tokens, likeliest(doubts)))
 
   // "8 apple juice" mustn't be taken for apples that go to the Juice Bar.
-  if doubts.any(it => it.suggests_other_than(order.carton, @cartons)) { fail two_ways(tokens) }
-  (order, name)
+  if doubts.any(it => it.suggests_other_than(order.carton, @cartons)) {
+    return :query(two_ways(tokens))
+  }
+
+  :order(order, name)
 }
 
 fn Context.doubt_if_uncut(self, tokens: [Token]) -> Doubt {
@@ -112,47 +117,4 @@ pub fn Context.read_goods_alone(self, tokens: [Token]) -> (Carton, Count)? {
 
 fn leads_on(ending: Str) -> Bool {
   ending.trim_end().char_list() is [.., '-' | '–' | '—' | ':' | '(' | '[']
-}
-
-// "Van: 8 fluor" and "Rouge: 8 fluor" look like a caption and a route. But if the van calls at Van
-// Dyke or Cafe Rouge, they're layers with a slip in them. A plain "Route:" never names a stop.
-pub fn Context.stops_before_colon(self, tokens: [Token]) -> List<Text> {
-  colon = @line.bytes.find(':') else return []
-  before = tokens.filter(token => token.span.start < colon)
-  if before.all(token => token.word == "route") { return [] }
-  Name(@line, before).meanings(@route).map(at => @route[at].text)
-}
-
-// Part of a carton's name is enough here.
-pub fn Context.has_goods_after_colon(self, tokens: [Token]) -> Bool {
-  colon = @line.bytes.find(':') else return false
-  after = tokens.filter(token => token.span.start > colon)
-  if after.is_empty() { return false }
-  if @goods(after).could_be_listed() { return true }
-
-  // With no "for", a route such as "1. Olive Tree" could be read as a layer.
-  after.any(token => is_signpost(token.word))
-    and cuts_of(after)
-      .any(cut => @goods(cut.goods).could_be_listed() and @place(cut.place) is :clear(_, _))
-}
-
-// Whether a number stands beside a word of a carton's name, as in "add 8 cases of flour".
-pub fn Context.counts_cartons(self, tokens: [Token]) -> Bool {
-  gaps = gaps_after(@line, tokens)
-  var previous: Token? = none
-  for at, token in tokens {
-    if not is_packaging(token.word) {
-      if previous is some(other) and other.is_number() != token.is_number() {
-        word = Name(@line, [if token.is_number() { other } else { token }])
-        if @cartons.has_name_like(word) { return true }
-      }
-
-      previous = token
-    }
-
-    // The number in "Run 2: Olive Tree" counts nothing.
-    if not gaps[at].is_blank() { previous = none }
-  }
-
-  false
 }

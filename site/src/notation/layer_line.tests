@@ -16,11 +16,11 @@ const stock = """
 fn reading(line: Str, stops: List<Text> = ["Corner Deli", "Hill School", "Pier 9"]) -> Text {
   cartons = read_cartons(stock)
   route = stops.map(it => Name(it, tokenize(it)))
-  (order, _) = Context { line, cartons, route }.read_order(tokenize(line)) catch query {
-    return "{query.span.of(line)}: {query.question}"
+  context = Context { line, cartons, route }
+  match context.read_order(tokenize(line)) {
+    :order(order, _) => "{order.count}/{order.carton.name}/{order.stop}"
+    :query(query) => "{query.span.of(line)}: {query.question}"
   }
-
-  "{order.count}/{order.carton.name}/{order.stop}"
 }
 
 test "a layer can be written in many ways" {

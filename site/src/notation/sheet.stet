@@ -6,14 +6,15 @@ import ./goods { has_name_of, name_stays }
 import ./headings {
   Heading, is_caption, read_heading, read_label, read_route, starts_heading, starts_route,
 }
-import ./layer_line { Context }
+import ./hidden_layers { hidden_layer }
+import ./layer_line { Context, Order }
 import ./names { Name }
 import ./section { Line, Meaning, Section }
 import ./sheet_spec {
   are_consecutive, are_cut_at_headings, follows_heading, has_unbroken_runs, have_own_names, is_free,
   lines_in, may_follow, may_mean, names_its_carton, offset_after,
 }
-import ./tokens { Query, Span, Token, hidden_break, span_of, tokenize, without_remark }
+import ./tokens { Query, Token, hidden_break, query_about, tokenize, without_remark }
 
 data Reader {
   cartons: read Catalog,
@@ -130,108 +131,167 @@ fn Reader.read_line(edit self, line: Str) -> Meaning {
   if hidden_break(line) is some(query) { :query(query) } else { meaning }
 }
 
+// The first of these that fits decides what a line is. If that then can't be read, it's queried.
 fn Reader.meaning_of(edit self, line: Str) -> Meaning {
   tokens = tokenize(line)
   if tokens.is_empty() { return wordless_meaning(line) }
+  words = after_label(line, tokens)
 
-  // A layer is tried first, since a carton may be called "pallet wrap".
-  (layer, stop_name) = @read_layer(line, tokens) catch query {
-    if is_caption(line) {
-      if @hidden_layer(line, tokens, query) is some(doubt) { fail doubt }
-      return :remark
-    }
-
-    if starts_heading(tokens) and not @starts_carton_name(line, tokens) {
-      return :heading(@read_new_heading(line, tokens))
-    }
-
-    // A line with no stop is tried last, since "Date: 12" and "Pallet 2" could count cartons.
-    if not starts_route(tokens) {
-      carried = @continue_run(line, tokens) else fail query
-      return :layer(carried, :carried)
-    }
-
-    // If this route can't be read, the pallets below it mustn't be checked against the last one.
-    hidden = @hidden_layer(line, tokens, query)
-    @route = []
-    if hidden is some(doubt) { fail doubt }
-    return :route(read_route(line, tokens))
+  // A layer with its stop comes first, since a carton may be called "pallet wrap".
+  slip = match @context(line).read_order(words) {
+    :order(order, stop_name) => return :layer(@lay(line, tokens, words, order, stop_name), :own)
+    :query(query) => query
   }
 
-  @check_place(line, span_of(tokens))
-  if stop_name is some(name) { @check_stop_name(layer.stop, name) }
-  :layer(layer, :own)
+  if is_caption(line) { return @caption_meaning(line, tokens, slip) }
+  if @is_heading(line, tokens) { return :heading(@read_new_heading(line, tokens)) }
+  if starts_route(tokens) { return :route(@read_new_route(line, tokens, slip)) }
+
+  // A layer with no stop comes last, since "Date: 12" and "Pallet 2" could count cartons.
+  order = @order_in_run(line, words) else fail slip
+  :layer(@lay(line, tokens, words, order, none), :carried)
+}
+
+fn Reader.context(self, line: Str) -> Context { Context { line, cartons: @cartons, route: @route } }
+
+// A line with no words is a blank or a rule, unless it's a ditto mark.
+fn wordless_meaning(line: Str) -> Meaning {
+  if not ["\"", "'", "“", "”", "’"].any(mark => without_remark(line).contains(mark)) {
+    return :remark
+  }
+
+  fail Query {
+    span: read_label(line).body,
+    question: "The same again? Write the layer out in full.",
+  }
+}
+
+fn after_label(line: Str, tokens: [Token]) -> [Token] {
+  body = read_label(line).body
+  words = tokens[tokens.count(token => token.span.start < body.start)..]
+  if words.is_empty() { fail query_about(tokens, "What goes in this layer?") }
+
+  words
 }
 
 // Reads a line that gives no stop, if only remarks have come since the pallet's last layer.
-fn Reader.continue_run(edit self, line: Str, tokens: [Token]) -> Layer? {
+fn Reader.order_in_run(self, line: Str, words: [Token]) -> Order? {
   previous = try @section.lines.last_where(it => it.meaning is not :remark)
   :layer(beneath, _) = previous.meaning else return none
-  words = after_label(line, tokens)
   (carton, count) = try @context(line).read_goods_alone(words)
-  proof name_stays(words, tokens, carton, @cartons)
-  @check_label(Name(line, tokens[..=tokens.size - words.size]))
-  @check_place(line, span_of(tokens))
-  Layer(carton, count, beneath.stop, @section.deck)
+  Order { carton, count, stop: beneath.stop }
 }
 
-// The query for a caption or a route that could be a layer. `slip` is why it wasn't read as one.
-fn Reader.hidden_layer(self, line: Str, tokens: [Token], slip: Query) -> Query? {
-  context = @context(line)
-  named = context.stops_before_colon(tokens)
-  if not named.is_empty() {
-    if not @looks_like_route(line, tokens) { return slip }
-    return Query {
-      span: span_of(tokens),
-      question: "Is this a route, or a layer for {named.join(" or ")}? Start a route with “Route:”.",
+// Every layer goes through these checks, however it got its stop. `words` are those of the line's
+// `tokens` that follow its label, and gave the `order`.
+fn Reader.lay(
+  edit self,
+  line: Str,
+  tokens: [Token],
+  words: [Token],
+  order: Order,
+  stop_name: Name?,
+) -> Layer {
+  proved require has_name_of(words, order.carton, @cartons)
+  proved require words.size <= tokens.size and words == tokens[tokens.size - words.size..]
+  claim if succeeds { has_name_of(tokens, result.carton, @cartons) }
+
+  proof name_stays(words, tokens, order.carton, @cartons)
+  @check_label(Name(line, tokens[..=tokens.size - words.size]))
+  @check_place(line, tokens)
+  if stop_name is some(name) { @check_stop_name(order.stop, name) }
+  Layer(order.carton, order.count, order.stop, @section.deck)
+}
+
+// `opening` is a line's label and its next word. "L2 eggs x8" may be a layer of "L2 eggs".
+fn Reader.check_label(self, opening: Name) {
+  has_word_and_number = opening.stems.size > 2
+  if not has_word_and_number { return }
+  if @cartons.has_name_including(opening) or @route.any(name => name.includes(opening.stems)) {
+    fail Query { span: opening.span, question: "Is this a layer's number, or part of a name?" }
+  }
+}
+
+// Queries a layer that's clear in itself, if it's unclear where it goes.
+fn Reader.check_place(edit self, line: Str, tokens: [Token]) {
+  if @route != @section.route {
+    fail query_about(tokens, "Which pallet is this on? Put a Pallet line after the new route.")
+  }
+
+  label = read_label(line).number else return
+  if @last_label is some(last) and label <= last {
+    fail query_about(tokens, "Layer {label} after layer {last}? Write them from the bottom up.")
+  }
+
+  @last_label = label
+}
+
+// "Hill School and Bay Hotel" is read as one stop, as "Rose and Crown" has to be. If a pallet's
+// layers call a stop by different names, it may be two, with one's goods buried under the other's.
+fn Reader.check_stop_name(edit self, stop: Stop, name: Name) {
+  edit earlier = @stop_names.get_or_insert(stop, [])
+  if earlier.first_where(it => it.differs_from(name)) is some(other) {
+    fail Query {
+      span: name.span,
+      question: "Are “{other.text}” and “{name.text}” one stop or two? Commas divide a route. If it's one stop, use one name.",
     }
   }
 
-  // After "Route", a stop may be an address such as "12 Cherry Lane".
-  counts_cartons = tokens[0].word != "route" and context.counts_cartons(tokens)
-  if not counts_cartons and not context.has_goods_after_colon(tokens) { return none }
-  Query {
-    span: span_of(tokens),
-    question: "Are these cartons to load? A layer reads like “8 flour for Deli”. "
-      + "A remark starts with #, and a route with “Route:”.",
-  }
+  if not earlier.any(it => it.stems == name.stems) { earlier.push(name) }
 }
 
-// Whether it reads as a route, and what it lists doesn't look like goods, as "flour" or "8 anvils"
-// does.
-fn Reader.looks_like_route(self, line: Str, tokens: [Token]) -> Bool {
-  if not starts_route(tokens) or @context(line).counts_cartons(tokens) { return false }
-  stops = read_route(line, tokens) catch _ { return false }
-  has_count = stops is [only] and only.text.bytes.any(byte => byte.is_digit())
-  not has_count and not stops.any(stop => @cartons.has_name_like(stop))
+// `slip` is why the line wasn't read as a layer.
+fn Reader.caption_meaning(self, line: Str, tokens: [Token], slip: Query) -> Meaning {
+  if hidden_layer(@context(line), tokens, slip) is some(query) { :query(query) } else { :remark }
 }
 
-fn Reader.starts_carton_name(self, line: Str, tokens: [Token]) -> Bool {
-  tokens.size >= 2 and @cartons.has_meaning(Name(line, tokens[..2]))
+fn Reader.read_new_route(edit self, line: Str, tokens: [Token], slip: Query) -> List<Name> {
+  hidden = hidden_layer(@context(line), tokens, slip)
+
+  // If this route can't be read, the pallets below it mustn't be checked against the last one.
+  @route = []
+  if hidden is some(query) { fail query }
+  read_route(line, tokens)
 }
 
-// If "Pallet A continued" began a new pallet, each half could pass though the whole would not.
+// "Pallet wrap" starts a layer, if a carton has those words in its name.
+fn Reader.is_heading(self, line: Str, tokens: [Token]) -> Bool {
+  starts_heading(tokens)
+    and not (tokens.size >= 2 and @cartons.has_meaning(Name(line, tokens[..2])))
+}
+
+// If a repeated heading began a new pallet, each half could pass though the whole would not. It
+// takes two checks to find them all. The first sees only the pallet just above, but needs no name,
+// and sees past the same route. The second sees every pallet since the last route, but only by
+// name.
 fn Reader.read_new_heading(self, line: Str, tokens: [Token]) -> Heading {
   heading = read_heading(line, tokens)
-  is_repeated = @section.title is some(title) and heading.repeats(title)
-  is_same_route = @route.map(stop => stop.stems) == @section.route.map(stop => stop.stems)
-  if is_repeated and tokens.size > 1 and is_same_route {
-    fail Query {
-      span: span_of(tokens),
-      question: "Is this the same pallet? Delete this line, or give the new one its own name. "
+  if @continues_pallet(heading, tokens) {
+    fail query_about(
+      tokens,
+      "Is this the same pallet? Delete this line, or give the new one its own name. "
         + "The earlier heading is on line {@section.lines[0].number}.",
-    }
+    )
   }
 
   if @line_of_pallet(heading.name) is some(number) {
-    fail Query {
-      span: span_of(tokens),
-      question: "Is this the same pallet as on line {number}? Move its layers there, or give the "
-        + "new one its own name.",
-    }
+    fail query_about(
+      tokens,
+      "Is this the same pallet as on line {number}? Move its layers there, or give the new one "
+        + "its own name.",
+    )
   }
 
   heading
+}
+
+// Whether it has the last heading's title, as a second "Pallet chilled" does, and the stops haven't
+// changed. The top of a second page may give the route again. A bare "Pallet" repeats nothing.
+fn Reader.continues_pallet(self, heading: Heading, tokens: [Token]) -> Bool {
+  tokens.size > 1
+    and @section.title is some(title)
+    and heading.repeats(title)
+    and @route.map(stop => stop.stems) == @section.route.map(stop => stop.stems)
 }
 
 // The line of the heading that has this name, unless a route has come since that pallet.
@@ -251,78 +311,4 @@ fn Reader.line_of_pallet(self, name: [Text]) -> Int? {
   }
 
   none
-}
-
-// A line with no words is a blank or a rule, unless it's a ditto mark.
-fn wordless_meaning(line: Str) -> Meaning {
-  if not ["\"", "'", "“", "”", "’"].any(mark => without_remark(line).contains(mark)) {
-    return :remark
-  }
-
-  fail Query {
-    span: read_label(line).body,
-    question: "The same again? Write the layer out in full.",
-  }
-}
-
-fn Reader.context(self, line: Str) -> Context { Context { line, cartons: @cartons, route: @route } }
-
-fn Reader.read_layer(self, line: Str, tokens: [Token]) -> (Layer, Name?) {
-  claim if succeeds { has_name_of(tokens, result.0.carton, @cartons) }
-
-  words = after_label(line, tokens)
-  (order, stop_name) = @context(line).read_order(words)
-  proof name_stays(words, tokens, order.carton, @cartons)
-  @check_label(Name(line, tokens[..=tokens.size - words.size]))
-  (Layer(order.carton, order.count, order.stop, @section.deck), stop_name)
-}
-
-fn after_label(line: Str, tokens: [Token]) -> [Token] {
-  body = read_label(line).body
-  words = tokens[tokens.count(token => token.span.start < body.start)..]
-  if words.is_empty() {
-    fail Query { span: span_of(tokens), question: "What goes in this layer?" }
-  }
-
-  words
-}
-
-// `opening` is a line's label and its next word. "L2 eggs x8" may be a layer of "L2 eggs".
-fn Reader.check_label(self, opening: Name) {
-  has_word_and_number = opening.stems.size > 2
-  if not has_word_and_number { return }
-  if @cartons.has_name_including(opening) or @route.any(name => name.includes(opening.stems)) {
-    fail Query { span: opening.span, question: "Is this a layer's number, or part of a name?" }
-  }
-}
-
-// Queries a layer that's clear in itself, if it's unclear where it goes.
-fn Reader.check_place(edit self, line: Str, span: Span) {
-  if @route != @section.route {
-    fail Query { span, question: "Which pallet is this on? Put a Pallet line after the new route." }
-  }
-
-  label = read_label(line).number else return
-  if @last_label is some(last) and label <= last {
-    fail Query {
-      span,
-      question: "Layer {label} after layer {last}? Write them from the bottom up.",
-    }
-  }
-
-  @last_label = label
-}
-
-// "Hill School and Bay Hotel" is read as one stop, as "Rose and Crown" has to be. If a pallet's
-// layers call a stop by different names, it may be two, with one's goods buried under the other's.
-fn Reader.check_stop_name(edit self, stop: Stop, name: Name) {
-  edit earlier = @stop_names.get_or_insert(stop, [])
-  if earlier.first_where(it => it.differs_from(name)) is some(other) {
-    fail Query {
-      span: name.span,
-      question: "Are “{other.text}” and “{name.text}” one stop or two? Commas divide a route. If it's one stop, use one name.",
-    }
-  }
-
-  if not earlier.any(it => it.stems == name.stems) { earlier.push(name) }
 }
