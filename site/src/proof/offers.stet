@@ -4,13 +4,14 @@ import ../notation/headings { TemperatureWord, read_label, without_number }
 import ../notation/names { Name }
 import ../notation/section { Section }
 import ../notation/sheet { read_sheet }
+import ../rules/improvement { layers_to_lift, most_layers_searched }
 import ../rules/limits { Limits }
 import ../rules/move {
   best_berth, has_room, is_berth, is_better_without, laid_on, most_cleared, on_its_own, relieved,
 }
 import ../rules/safety { is_safely_built }
 import ../rules/stack { Layer }
-import ../rules/swap { Swap, layers_to_lift, most_layers_searched }
+import ../rules/swap { Swap }
 import ../rules/units { Footprint }
 import ../rules/visit { Position }
 import ./pallet { Pallet, pallets_in }

@@ -1,5 +1,6 @@
 // Judges the two halves of a move: taking a layer off one pallet, and putting it on another.
 import ./faults { Fault, Kind, Load }
+import ./improvement { is_improvement, most_layers_searched }
 import ./lemmas { fault_is_harm, stage_blamed }
 import ./limits { Limits }
 import ./measures {
@@ -12,7 +13,6 @@ import ./move_lemmas {
 import ./runs { Runs, carries_to }
 import ./safety { harm_at }
 import ./stack { Layer, ledge, overload, weight_of }
-import ./swap { is_improvement, most_layers_searched }
 import ./units { Footprint }
 import ./visit { Position }
 

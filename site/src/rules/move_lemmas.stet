@@ -1,11 +1,11 @@
 // What has to be so wherever a layer does no harm. These show that the search's quick looks never
 // rule out a safe move. None of it is ever run.
 import ./faults { Kind, Load }
+import ./improvement { most_layers_searched }
 import ./limits { Limits }
 import ./measures { Place, crush_at, excess_at, ledge_at, total_height, total_weight }
 import ./move { excess_around, is_no_worse_with, with_layer }
 import ./stack { Layer }
-import ./swap { most_layers_searched }
 import ./visit { Position }
 
 // One kind of fault as the pallet is built, on the layer that's then at `at`, is no worse.

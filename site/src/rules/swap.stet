@@ -1,15 +1,12 @@
 // Finds two layers of a pallet that would be better in each other's places.
 import ./faults { Fault, Kind, Load }
+import ./improvement { is_improvement, layers_to_lift, most_layers_searched }
 import ./lemmas { fault_is_harm, stage_blamed }
 import ./limits { Limits }
 import ./measures { Place, are_distinct, are_the_faults, excess_at, is_marked, place_of }
 import ./runs { Runs, carries_to }
 import ./safety { harm_at }
 import ./visit { Position }
-
-// Every pair is tried at every keystroke, which is too slow for a long sheet that has lost its
-// headings. No real pallet has so many layers.
-pub const most_layers_searched = 24
 
 pub data Swap { lower: Position, upper: Position }
 
@@ -71,15 +68,6 @@ spec fn Swap.leaves(self, faults: [Fault], load: Load, limits: Limits) -> Bool {
     and every place: Place {
       if @excess_after(load, limits, place) > 0 { is_marked(place, faults) }
     }
-}
-
-// No fault is new or worse, and at least one is gone or eased.
-pub fn is_improvement(before: [Fault], after: [Fault]) -> Bool {
-  after.all(fault => fault.is_among(before)) and before.any(fault => not fault.is_among(after))
-}
-
-pub fn layers_to_lift(faults: [Fault]) -> Int {
-  faults.filter(fault => fault.kind == :buried).sum(fault => fault.excess)
 }
 
 // The excess at a place after the swap, with its layer named by where that is now.

@@ -4,7 +4,7 @@ import ../desk
 import ../proof/pallet { Pallet }
 import ../proof/relocate { Move, Moved }
 import ../rules/move { without_layer }
-import ./swap_marks { MadeNote, OfferNote, benefit }
+import ./offer_notes { MadeNote, OfferNote, benefit }
 
 pub view MoveOffer(pallet: Pallet, move: Move, on.accept) {
   line = pallet.line_of(move.layer).number

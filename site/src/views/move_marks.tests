@@ -1,6 +1,6 @@
 // Moves as the dispatcher meets them: the offer, the carets, Accept and Undo.
 import test_tabs { BrowserTab, css, open_tab }
-import ./steps { noted_lines, open_folder, opened }
+import ./steps { open_folder, opened }
 
 with test_tabs
 
@@ -24,7 +24,7 @@ test "a move can be accepted, undone and redone" {
   tab = opened(sheet)
   expect tab.texts(css(".offer p")) == ["Move line 4 to Pallet B, on top of line 6? {sound}"]
   expect tab.texts(css(".marked-line:has(.offer) .line-number")) == ["4"]
-  expect marked(tab) == ["6", "Line 4 would go here"] and tab.count(css(".no-swap")) == 0
+  expect marked(tab) == ["6", "Line 4 would go here"] and tab.count(css(".no-offer")) == 0
 
   tab.click("Accept the move of line 4")
   moved = "{route}\nPallet A\n{eggs}\n{heading}\n{tomatoes}\n{flour}\n{crisps}"
@@ -75,25 +75,6 @@ test "a moved line loses its number, and the margin's Undo brings that back" {
   expect tab.is_visible("Passed for loading")
   tab.click("Undo the move to line 5")
   expect tab.value("Build sheet") == sheet and tab.count(css(".made")) == 0
-}
-
-test "the margin says how much a move would mend, and then that nothing more would" {
-  tab = opened(usual.replace("10 flour", "12 flour"))
-  expect tab.texts(css(".offer p"))
-    == ["Move line 3 to Pallet B, on top of line 6? That clears 2 of 3 faults."]
-  tab.click("Accept the move of line 3")
-  expect tab.texts(css("[aria-label='Pallet A'] .no-swap"))
-    == ["No single swap or move would safely help here."]
-}
-
-test "the margin says that moves need a route" {
-  tab = opened(
-    usual.replace("{route}\n", "").replace("for Deli", "stop 1").replace("for School", "stop 2")
-  )
-  expect tab.has_text(css(".note"), "Crushed") and tab.count(css(".offer")) == 0
-  expect tab.texts(css(".no-swap")) == [
-    "No single swap would safely help here. Moves need a route, on one Route line above all of this pallet's layers.",
-  ]
 }
 
 const first_half = "{route}\nPallet A\n{eggs}\n{flour}\nPallet B chilled"
@@ -191,17 +172,4 @@ test "a moved line that gives no stop takes the same one from its new pallet" {
   // On top of these tomatoes, the flour would go to the school.
   tab.type("Build sheet", sheet.replace("tomatoes for Deli", "tomatoes for School"))
   expect tab.count(css(".offer")) == 0
-}
-
-test "the margin says if a move would only ease a fault" {
-  set_time_limit(120s)
-  tab = opened("Route: Deli\nPallet A\n{"10 flour for Deli\n".repeat(8)}10 pasta for Deli")
-  expect tab.texts(css("{noted_lines}, .note")) == [
-    "9",
-    "Too heavy: 1045 kg, with 750 kg allowed",
-    "10",
-    "Too tall: 1970 mm, with 1600 mm allowed",
-  ]
-  expect tab.texts(css(".offer p"))
-    == ["Move line 11 to a new pallet? That eases a fault, but clears none."]
 }

@@ -12,8 +12,9 @@ import ../rules/swap { Swap }
 import ../rules/units { kg }
 import ./engraving { Engraving }
 import ./move_marks { Carets, MoveMade, MoveOffer }
+import ./offer_notes { NoOffer }
 import ./plate { MarginNote, OpenPlate }
-import ./swap_marks { NoOffer, PassedOverSwap, SwapMade, SwapOffer, TranspositionMark }
+import ./swap_marks { PassedOverSwap, SwapMade, SwapOffer, TranspositionMark }
 
 pub view PalletProof(pallet: Pallet, index: Size) {
   var opened: Fault? = none

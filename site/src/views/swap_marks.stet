@@ -2,7 +2,8 @@
 // it, and "stet" to let the lines stand as they were.
 import ../proof/pallet { Pallet }
 import ../proof/transpose { needs_stops_written }
-import ../rules/swap { Swap, most_layers_searched }
+import ../rules/swap { Swap }
+import ./offer_notes { MadeNote, OfferNote, benefit }
 
 // The loop goes in the third column of a pallet's grid, which has a row for each line.
 pub view TranspositionMark(pallet: Pallet, swap: Swap) {
@@ -32,42 +33,6 @@ pub view SwapMade(pallet: Pallet, swap: Swap, on.undo) {
   <MadeNote change="swap of {lines}" on.undo={on.undo()}>"You swapped {lines}."</MadeNote>
 }
 
-// A move is pencilled in with these too. `meaning` is what "tr" stands for.
-pub view OfferNote(meaning: Str, change: Str, children: view(), on.accept) {
-  <div class="pencilled offer">
-    <abbr title={meaning}>"tr"</abbr>
-    <p>children()</p>
-    <button
-      class="primary small screen-only"
-      aria-label="Accept the {change}"
-      on.click={on.accept()}
-    >
-      "Accept"
-    </button>
-  </div>
-}
-
-pub view MadeNote(change: Str, children: view(), on.undo) {
-  <div class="pencilled made screen-only">
-    <abbr title="Let it stand as it was">"stet"</abbr>
-    <p>children()</p>
-    <button class="small" aria-label="Undo the {change}" on.click={on.undo()}>"Undo"</button>
-  </div>
-}
-
-pub view NoOffer(pallet: Pallet) {
-  <p class="no-swap aside">
-    if pallet.load.layers.size > most_layers_searched {
-      "Swaps aren't tried on more than {most_layers_searched} layers. Is a Pallet line missing?"
-    } else if not pallet.section.has_one_route() {
-      "No single swap would safely help here. Moves need a route, on one Route line above all of "
-      "this pallet's layers."
-    } else {
-      "No single swap or move would safely help here."
-    }
-  </p>
-}
-
 pub view PassedOverSwap(pallet: Pallet) {
   if needs_stops_written(pallet) {
     <p class="passed-over aside">"A swap would help if each layer gave its own stop."</p>
@@ -76,11 +41,4 @@ pub view PassedOverSwap(pallet: Pallet) {
 
 fn lines_of(pallet: Pallet, swap: Swap) -> Text {
   "lines {pallet.line_of(swap.lower).number} and {pallet.line_of(swap.upper).number}"
-}
-
-// What a swap or a move mends, if it leaves the pallet with so many faults.
-pub fn benefit(pallet: Pallet, left: Int) -> Text {
-  if left == 0 { return "That makes the pallet sound." }
-  if left == pallet.faults.size { return "That eases a fault, but clears none." }
-  "That clears {pallet.faults.size - left} of {pallet.faults.size} faults."
 }

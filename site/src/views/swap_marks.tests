@@ -89,15 +89,6 @@ test "Undo can't erase what was typed in another tab" {
   expect tab.is_disabled("Undo") and tab.count(css(".made")) == 0
 }
 
-test "the margin says how much a swap would mend, or that none would" {
-  tab = opened("12 flour @1\n12 flour @2")
-  expect tab.texts(css(".offer p")) == ["Swap lines 1 and 2? That clears 1 of 3 faults."]
-  tab.type("Build sheet", "8 crisps @2\n8 flour @1")
-  expect tab.count(css(".offer")) == 0
-  expect tab.texts(css(".no-swap")) is [note]
-    and note.starts_with("No single swap would safely help here.")
-}
-
 test "a swap is refused if a line would read differently in its new place" {
   // Without the label in front of it, "8." would be taken for a label.
   sheet = "1. 8. crisps @1\n8 flour @1"
@@ -139,12 +130,4 @@ test "the margin says if a swap is held back by a stop that isn't written" {
   // No order would mend this overhang.
   tab.type("Build sheet", "12 flour @1\n12 flour")
   expect tab.texts(css(".stamp")) == ["To correct"] and tab.count(css(".passed-over")) == 0
-}
-
-test "the margin says that a pallet has too many layers to search" {
-  set_time_limit(120s)
-  tab = opened("Route: Deli\nPallet A\n{"1 crisps for Deli\n".repeat(25)}")
-  expect tab.count(css(".offer")) == 0
-  expect tab.texts(css(".no-swap"))
-    == ["Swaps aren't tried on more than 24 layers. Is a Pallet line missing?"]
 }
