@@ -7,7 +7,6 @@ import ./proof/changes { Change, Changes }
 import ./proof/offers
 import ./proof/pallet { pallets_in }
 import ./proof/relocate { Move }
-import ./proof/transpose
 import ./rules/limits { Limits }
 import ./rules/swap { Swap }
 import ./samples { Folder, Job }
@@ -110,14 +109,14 @@ pub fn type_cartons(text: Str) { type_job(Version { job: Job { ..@job, cartons: 
 
 // Returns false if the lines can't be swapped without changing how the sheet reads.
 pub fn accept_swap(pallet: Size, swap: Swap) -> Bool {
-  sheet = transpose.accept(@job.sheet, @cartons, @limits, pallet, swap) else return false
+  sheet = offers.accept_swap(@job.sheet, @cartons, @limits, pallet, swap) else return false
   change_sheet(sheet, @made.followed_by(:swap(pallet, swap)))
   true
 }
 
 // Returns false if the move is refused, and then nothing has changed.
 pub fn accept_move(move: Move) -> Bool {
-  (sheet, moved) = offers.accept(@job.sheet, @cartons, @limits, move) else return false
+  (sheet, moved) = offers.accept_move(@job.sheet, @cartons, @limits, move) else return false
   change_sheet(sheet, @made.followed_by(:move(moved)))
   true
 }

@@ -1,6 +1,6 @@
 import ./notation/cartons { read_cartons }
 import ./proof/fixtures { margin_of, pallets }
-import ./proof/offers { accept, offers }
+import ./proof/offers { accept_move, offers }
 import ./proof/summary { summarize }
 import ./rules/limits { Limits }
 
@@ -86,7 +86,7 @@ test "three moves mend “Room next door”, whichever end she starts from" {
     some(:move(move)) =
       (if is_from_top { offered.first() } else { offered.last() }) else panic("a move is offered")
     job.sheet =
-      (accept(job.sheet, read_cartons(cartons), Limits {}, move) else panic("it's made")).0
+      (accept_move(job.sheet, read_cartons(cartons), Limits {}, move) else panic("it's made")).0
   }
 
   expect summarize(pallets(job.sheet, cartons: job.cartons))?.headline == "Passed for loading"

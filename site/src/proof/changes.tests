@@ -1,6 +1,6 @@
 import ../notation/cartons { read_cartons }
 import ./drawn_sheets { checked, drawn_sheet, house, stock }
-import ./offers { accept, offers }
+import ./offers { accept_move, offers }
 
 data Draft { text: Text, changes: Changes = Changes {} }
 
@@ -14,7 +14,8 @@ fn Draft.accept(edit self, pallet: Size) -> Bool {
       (swapped, Change.swap(pallet, swap))
     }
     some(:move(move)) => {
-      (corrected, moved) = accept(@text, entries, house, move) else panic("an offer was refused")
+      (corrected, moved) =
+        accept_move(@text, entries, house, move) else panic("an offer was refused")
       (corrected, Change.move(moved))
     }
   }

@@ -2,7 +2,9 @@ import ../notation/cartons { read_cartons }
 import ../rules/limits { Limits }
 import ../samples { Folder }
 import ./note { Note }
+import ./offers { accept_swap }
 import ./pallet { Pallet, Verdict, pallets_in }
+import ./swap_search { best_swap }
 
 // These have round figures, so that the tests' sums can be checked by eye.
 pub const stock = """
@@ -25,6 +27,11 @@ pub fn pallets(sheet: Str, cartons: Str = stock, limits: Limits = Limits {}) -> 
 }
 
 pub fn verdicts(sheet: Str) -> List<Verdict> { pallets(sheet).map(pallet => pallet.verdict()) }
+
+// The sheet once a pallet's swap is accepted. It's none if there's no swap, or if that's refused.
+pub fn swapped(sheet: Str, index: Size = 0) -> Text? {
+  accept_swap(sheet, read_cartons(stock), Limits {}, index, try best_swap(pallets(sheet)[index]))
+}
 
 // A query or a note, and the number of the line that it's beside.
 pub data Mark { line: Int, is_query: Bool, words: Text }

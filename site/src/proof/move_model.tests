@@ -2,7 +2,7 @@
 // sheet again. It shares nothing with the search, and knows each fault and stop by its line's tag.
 import ../notation/cartons { read_cartons }
 import ./drawn_sheets { Plan, checked, drawn, house, in_runs, route, stock, typed }
-import ./offers { Offer, accept, offers }
+import ./offers { Offer, accept_move, offers }
 import ./pallet { Pallet }
 
 data Marks {
@@ -102,7 +102,7 @@ fn compare(plans: [Plan]) -> List<Offer?> {
       some(:swap(_)) => continue
       some(:move(move)) => {
         (corrected, _) =
-          accept(sheet, read_cartons(stock), house, move) else panic("an offer was refused")
+          accept_move(sheet, read_cartons(stock), house, move) else panic("an offer was refused")
         expect best(plans, index) == corrected
       }
       none => expect best(plans, index) is none

@@ -1,60 +1,12 @@
-// Offers a pallet's swap, and makes it in the text that was typed.
+// Makes a swap in the text that was typed, and takes it back.
 import ../notation/catalog { Catalog }
 import ../notation/headings { read_label }
 import ../notation/section { Line, Section }
 import ../notation/sheet { read_sheet }
 import ../notation/tokens { Span }
 import ../rules/limits { Limits }
-import ../rules/swap { Swap, helps, suggest }
-import ./pallet { Pallet, load_of }
-
-// A queried line may be a layer, and nothing could be promised about what a swap would do to it.
-pub fn offer(pallet: Pallet) -> Swap? {
-  spec runs = pallet.runs()
-  claim if result is some(swap) {
-    helps(swap, pallet.load, pallet.limits) and swap.keeps_stops(pallet.load, runs)
-  }
-
-  claim if pallet.verdict() == :queried { result is none }
-
-  // Where the margin says that no single swap would safely help, none would.
-  claim if result is none and pallet.verdict() == :faulty and pallet.load.layers.size <= 24 {
-    every swap: Swap {
-      not (helps(swap, pallet.load, pallet.limits) and swap.keeps_stops(pallet.load, runs))
-    }
-  }
-
-  if pallet.verdict() != :faulty { return none }
-  suggest(pallet.load, pallet.limits, runs: pallet.runs())
-}
-
-// Whether a pallet that's offered no swap would have one, if each of its layers gave its own stop.
-pub fn needs_stops_written(pallet: Pallet) -> Bool {
-  pallet.verdict() == :faulty
-    and not pallet.runs().carried.is_empty()
-    and suggest(pallet.load, pallet.limits) is not none
-}
-
-// Returns the sheet with the swap made in the section at `index`, or none if it isn't on offer.
-pub fn accept(sheet: Str, cartons: Catalog, limits: Limits, index: Size, swap: Swap) -> Text? {
-  spec sections = read_sheet(sheet, cartons, limits.deck())
-  claim if result is not none {
-    index < sections.size and helps(swap, load_of(sections[index]), limits)
-  }
-
-  claim if result is not none {
-    index < sections.size and every line in sections[index].lines { line.meaning is not :query(_) }
-  }
-
-  claim if result is some(corrected) {
-    is_corrected(sheet, corrected, cartons, limits, index, swap)
-  }
-
-  claim result is none or result == exchange(sheet, cartons, limits, index, swap)
-
-  pallet = Pallet(try read_sheet(sheet, cartons, limits.deck()).get(index), limits)
-  if offer(pallet) == swap { exchange(sheet, cartons, limits, index, swap) } else { none }
-}
+import ../rules/swap { Swap }
+import ./pallet { load_of }
 
 // Exchanges two layers' lines, so doing it again undoes it. It's none if the new text would be read
 // as anything but the same pallets with those two layers swapped, or couldn't be undone exactly.

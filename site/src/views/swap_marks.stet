@@ -1,7 +1,7 @@
 // The proofreader's marks for a swap: the loop that joins two lines, "tr" in the margin to offer
 // it, and "stet" to let the lines stand as they were.
 import ../proof/pallet { Pallet }
-import ../proof/transpose { needs_stops_written }
+import ../proof/swap_search { needs_stops_written }
 import ../rules/swap { Swap }
 import ./offer_notes { MadeNote, OfferNote, benefit }
 
