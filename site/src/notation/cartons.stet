@@ -3,20 +3,10 @@
 import unicode
 import ../rules/stack { Carton }
 import ../rules/units { Grams, Length }
-import ./catalog { Catalog }
+import ./catalog { Catalog, Entry, could_be_named }
 import ./names { Name }
 import ./tokens {
   Query, Token, columns, gaps_after, has_separator, hidden_break, span_of, tokenize, without_remark,
-}
-
-// If a line can't be read, it's unknown where its name ends, so the name has all its words. A
-// layer of that carton is then queried, and isn't matched to a similar one. Lines count from 0.
-pub data Entry { line: Size, name: Name, reading: Reading }
-pub type Reading = carton(Carton) | query(Query)
-
-// Whether that's this carton's whole name, or could be if its line were mended.
-pub fn Entry.answers_to(self, typed: Name) -> Bool {
-  @name.stems == typed.stems or (@reading is :query(_) and could_be_named(@name, typed))
 }
 
 pub fn read_cartons(text: Str) -> Catalog {
@@ -66,12 +56,6 @@ fn is_header(line: Str) -> Bool {
   [without_remark(line), without_remark(titles)].any(
     words => columns(words).size >= 3 and not words.bytes.any(byte => byte.is_digit())
   )
-}
-
-// A queried line's name could end before any of its numbers.
-fn could_be_named(line: Name, name: Name) -> Bool {
-  next = line.stems.get(name.stems.size) else return false
-  line.stems.starts_with(name.stems) and next.bytes.any(byte => byte.is_digit())
 }
 
 // In "flour,400,300,180,12,90" no comma is a decimal mark.

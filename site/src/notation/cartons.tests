@@ -1,3 +1,5 @@
+import ./catalog { Reading }
+
 fn readings(text: Str) -> List<Reading> { read_cartons(text).entries.map(entry => entry.reading) }
 
 fn question(line: Str) -> Text {

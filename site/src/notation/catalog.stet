@@ -1,7 +1,24 @@
 // The carton list, with an index of its names. A sheet is read again at every key, so looking up a
 // line mustn't go through a wholesaler's thousands of cartons.
-import ./cartons { Entry }
+import ../rules/stack { Carton }
 import ./names { Name, is_near }
+import ./tokens { Query }
+
+// If a line can't be read, it's unknown where its name ends, so the name has all its words. A
+// layer of that carton is then queried, and isn't matched to a similar one. Lines count from 0.
+pub data Entry { line: Size, name: Name, reading: Reading }
+pub type Reading = carton(Carton) | query(Query)
+
+// Whether that's this carton's whole name, or could be if its line were mended.
+pub fn Entry.answers_to(self, typed: Name) -> Bool {
+  @name.stems == typed.stems or (@reading is :query(_) and could_be_named(@name, typed))
+}
+
+// A queried line's name could end before any of its numbers.
+pub fn could_be_named(line: Name, name: Name) -> Bool {
+  next = line.stems.get(name.stems.size) else return false
+  line.stems.starts_with(name.stems) and next.bytes.any(byte => byte.is_digit())
+}
 
 // `by_name` and `by_word` give positions in `entries`, in the list's order. `words_by_end` has the
 // words that start or end with each letter.

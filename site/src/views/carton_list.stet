@@ -1,7 +1,7 @@
 // Shows how the carton list was read, so that a wrong unit or column can be seen.
 import fields
 import extra/data_table { column }
-import ../notation/cartons { Entry }
+import ../notation/catalog { Entry }
 import ../rules/units { kg }
 
 data Row { name: Text, size: Text, weight: Int, holds: Int }
