@@ -1,13 +1,13 @@
 // Reads the carton list. Each line has a name and five figures: the length, width and height, the
 // weight and the stacking limit, as in "flour 400x300x180 12kg holds 90kg".
-import unicode
 import ../rules/stack { Carton }
-import ../rules/units { Grams, Length }
 import ./catalog { Catalog, Entry, could_be_named }
+import ./figures { Figure, figures_in, is_padding, millimetres_in }
 import ./names { Name }
 import ./tokens {
-  Query, Token, columns, gaps_after, has_separator, hidden_break, span_of, tokenize, without_remark,
+  Query, Token, columns, gaps_after, hidden_break, span_of, tokenize, without_remark,
 }
+import ./weights { weight_and_limit }
 
 pub fn read_cartons(text: Str) -> Catalog {
   lines = text.lines()
@@ -129,114 +129,6 @@ fn incomplete(tokens: [Token]) -> Query {
   }
 }
 
-// A number, and the words between it and the next one.
-data Figure { token: Token, position: Size, after: List<Text> }
-
-fn figures_in(tokens: [Token]) -> List<Figure> {
-  var figures = List<Figure>()
-  for position, token in tokens {
-    if token.is_number() {
-      figures.push(Figure { token, position, after: [] })
-    } else if not figures.is_empty() {
-      figures[figures.size - 1].after.push(token.word)
-    }
-  }
-
-  figures
-}
-
-fn Figure.query(self, question: Str) -> Query { Query { span: @token.span, question } }
-
-table millimetres_in(unit: Str) -> Int? {
-  "mm" => 1
-  "cm" => 10
-  "m"  => 1000
-  else => none
-}
-
-table grams_in(unit: Str) -> Int? {
-  "g"                      => 1
-  "kg" or "kgs" or "kilos" => 1000
-  else                     => none
-}
-
-fn announces_limit(word: Str) -> Bool {
-  word is "holds" | "bears" | "takes" | "max" | "limit" | "stack" | "stacking" | "up" | "top"
-}
-
-fn announces_weight(word: Str) -> Bool { word is "weighs" | "weight" }
-
-fn is_padding(word: Str) -> Bool {
-  announces_limit(word) or announces_weight(word) or word is "each" | "and" | "to" | "on"
-}
-
-// The weight comes first, unless the words that `lead` up to that figure announce the limit. If any
-// other word says otherwise, the line is queried.
-fn weight_and_limit(
-  line: Str,
-  tokens: [Token],
-  lead: [Text],
-  first: Figure,
-  second: Figure,
-) -> (Figure, Figure) {
-  gaps = gaps_after(line, tokens[first.position..])
-
-  // Of the words between the two, those before a comma or an "and" are about the first.
-  separator = gaps[..=first.after.size].find_where(gap => has_separator(gap))
-  divide = separator
-    else first.after.find_last_where(word => word is "and" | "top").map(at => at + 1)
-    else 0
-  (about_first, about_second) = (lead + first.after[..divide], first.after[divide..] + second.after)
-
-  is_limit_first = lead.any(word => announces_limit(word))
-  (about_weight, about_limit) = if is_limit_first {
-    (about_second, about_first)
-  } else {
-    (about_first, about_second)
-  }
-
-  is_range = first.after == ["to"]
-    or (first.after.is_empty() and gaps[0] is "-" | "–" and not second.after.is_empty())
-  is_unsettled = not is_limit_first
-    and separator is none
-    and has_stranded_limit_word(line, tokens[first.position..second.position], second)
-  if is_range
-      or is_unsettled
-      or about_weight.any(word => announces_limit(word))
-      or speaks_of_own_weight(about_limit) {
-    fail first.query(
-      "Which is the weight, and which is the limit? Write them like “12kg holds 90kg”."
-    )
-  }
-
-  (weight, limit) = if is_limit_first { (second, first) } else { (first, second) }
-
-  // "Stack 5" may mean five high.
-  if about_limit.any(word => word is "stack" | "stacking")
-      and limit.after.all(word => is_padding(word)) {
-    fail limit.query("What unit is this in? Give the kg that one carton holds on top.")
-  }
-
-  (weight, limit)
-}
-
-// Whether punctuation other than a colon comes between a word such as "max" and the `next` figure.
-// In "5kg max - 12kg" that word is about the figure before it, but in "12kg max. 5kg" it isn't.
-fn has_stranded_limit_word(line: Str, tokens: [Token], next: Figure) -> Bool {
-  word = tokens.first_where(token => announces_limit(token.word)) else return false
-  line[word.span.start..next.token.span.start].chars.any(
-    c => not (unicode.is_letter(c) or c.is_space() or c == ':')
-  )
-}
-
-fn speaks_of_own_weight(words: [Text]) -> Bool {
-  phrase = words.join(" ")
-  is_load = ["stack weight", "stacking weight", "weight limit", "weight on top"].any(
-    it => phrase.contains(it)
-  )
-  words.any(word => announces_weight(word)) and not is_load
-}
-
 fn read_carton(name: Str, sizes: [Figure; 3], weight: Figure, limit: Figure) -> Carton {
   for at, size in sizes {
     size.allow(
@@ -259,34 +151,4 @@ fn read_carton(name: Str, sizes: [Figure; 3], weight: Figure, limit: Figure) -> 
   }
 
   Carton { name, length, width, height, weight: weight.grams(limit), bears: limit.grams(weight) }
-}
-
-fn Figure.allow(self, is_known: fn(Str) -> Bool) {
-  if @after.first_where(word => not is_known(word)) is some(word) {
-    fail @query("What is “{word}” here? Sizes are in mm, cm or m, and weights in kg or g.")
-  }
-}
-
-fn Figure.length(self, shared_unit: Int?) -> Length {
-  unit = @after.filter_map(word => millimetres_in(word)).first() else shared_unit else 1
-  Length.of(@scaled(unit)) else fail @query("A size has to be from 1 mm to 10 m.")
-}
-
-fn Figure.weight_unit(self) -> Int? { @after.filter_map(word => grams_in(word)).first() }
-
-// A bare figure is in kilograms, but that can't be taken for granted if the `other` is in grams.
-fn Figure.grams(self, other: Figure) -> Grams {
-  @allow(word => grams_in(word) is not none or is_padding(word))
-  if @weight_unit() is none and other.weight_unit() == 1 {
-    fail @query("What unit is this in? Write kg or g after it.")
-  }
-
-  Grams.of(@scaled(@weight_unit() else 1000)) else fail @query("That's more than ten tonnes.")
-}
-
-fn Figure.scaled(self, unit: Int) -> Int {
-  thousandths =
-    @token.thousandths() else fail @query("What number is this? Write it like 1200 or 1.2.")
-  if thousandths * unit % 1000 != 0 { fail @query("Give this to the nearest millimetre or gram.") }
-  thousandths * unit / 1000
 }
