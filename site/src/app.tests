@@ -1,5 +1,5 @@
-import test_tabs { css, open_tab }
-import ./views/steps { opened }
+import test_tabs { css, open_tab, role }
+import ./views/steps { open_folder, opened }
 
 with test_tabs
 
@@ -15,6 +15,45 @@ test "the first screen is a sample, marked up" {
     "Buried: stop 1 is under 199.2 kg for later stops",
     "Buried: stop 2 is under 147.2 kg for later stops",
   ]
+}
+
+test "the example in README.md goes as it says" {
+  set_time_limit(120s)
+  cartons = """
+    flour 400x300x200 12kg holds 90kg
+    pasta 400x300x220 6kg holds 30kg
+    eggs: 40 × 30 × 24 cm, 7.5 kg, max 12 kg
+    """
+
+  sheet = """
+    Route: Corner Deli, Hill School
+
+    Pallet A euro
+    8 flour for Hill School
+    8 eggs
+    8 flour
+    pasta x8 -> deli   # a remark
+    """
+
+  tab = open_tab("/")
+  open_folder(tab, "My sheets")
+  tab.click(role(:tab, "Cartons"))
+  tab.type("Carton list", cartons)
+  tab.click(role(:tab, "Sheet"))
+  tab.type("Build sheet", sheet)
+  expect tab.texts(css(".stamp")) == ["To correct"] and tab.texts(css(".typed mark")) == ["8 eggs"]
+  expect tab.texts(css(".note")) == ["Crushed: 144 kg on a layer that holds 96 kg"]
+  expect tab.texts(css(".offer p")) == ["Swap lines 5 and 6? That makes the pallet sound."]
+
+  tab.click("Accept the swap of lines 5 and 6")
+  expect tab.value("Build sheet") == sheet.replace("8 eggs\n8 flour", "8 flour\n8 eggs")
+  expect tab.texts(css(".stamp")) == ["Sound"] and tab.is_visible("Passed for loading")
+  expect tab.is_visible("Undo the swap of lines 5 and 6")
+
+  tab.press("right")
+  expect tab.texts(css("h2, .standfirst"))
+    == ["Corner Deli", "8 cartons to deliver, and none in the way."]
+  expect tab.texts(css(".instructions li")) == ["Deliver 8 pasta (48 kg)."]
 }
 
 test "each pallet is drawn from its own lines" {
