@@ -35,7 +35,7 @@ The pallet is stamped **To correct**, and the proof says under each layer how it
 3. Click **Accept**. Those two lines change places, and the rest of your text stays as you typed it. The pallet is now stamped **Sound**, the sheet is "Passed for loading", and the margin offers to undo the swap.
 4. Turn to **Corner Deli** with its tab or the right arrow key. Its page says "8 cartons to deliver, and none in the way." The driver's one step is "Deliver 8 pasta (48 kg)."
 
-Set your own figures under **House limits**. **Guide** has more of the notation.
+The tabs or the arrow keys turn the pages either way. Set your own figures under **House limits**, and open **Guide** for more of the notation.
 
 ## What's proved, and what's only tested
 
