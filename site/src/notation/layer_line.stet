@@ -75,8 +75,10 @@ fn Context.doubt_if_uncut(self, tokens: [Token]) -> Doubt {
 
 // A line is complete only if its goods can be read without a word that may be the stop's.
 fn Context.ask_about_borrowing(self, cut: Cut, stop: Stop, typed: Name?) -> Query? {
-  word = (try cut.borrowed_word(try typed, @route[stop - 1])).span.of(@line)
-  query_about(cut.goods, "Is something missing? “{word}” may be part of the stop's name.")
+  name = try typed
+  word = try cut.borrowed_word(name, @route[stop - 1])
+  question = "Is something missing? “{word.span.of(@line)}” may be part of the stop's name."
+  query_about(cut.goods, question)
 }
 
 fn two_ways(tokens: [Token]) -> Query {

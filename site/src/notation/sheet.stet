@@ -170,7 +170,6 @@ fn after_label(line: Str, tokens: [Token]) -> [Token] {
   body = read_label(line).body
   words = tokens[tokens.count(token => token.span.start < body.start)..]
   if words.is_empty() { fail query_about(tokens, "What goes in this layer?") }
-
   words
 }
 
